@@ -1,0 +1,1 @@
+// Decides who should call or visit whom after a storm.
