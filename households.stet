@@ -1,0 +1,78 @@
+// What's known about one household: what it gave at sign-up, and what has been heard since.
+
+// The daemon's own number for a household.
+pub type HouseholdId = distinct Int
+
+// What a household gave when it signed up.
+pub data Household {
+  id: HouseholdId,
+  // Tags such as "en" or "es". There has to be at least one.
+  languages: List<Text>,
+  has_phone: Bool = true,
+  // It asked to be checked early.
+  is_early: Bool = false,
+}
+
+pub type Person = coordinator | neighbor(HouseholdId)
+pub type Condition = safe | needs_help
+
+// How an answer got here.
+pub type Source =
+  // The household told the daemon itself.
+  | own_message
+  // The household told this person on the phone.
+  | call(Person)
+  // This person went and saw.
+  | visit(Person)
+  // This person heard it from someone else, or guessed.
+  | hearsay(Person)
+
+// `at` is when the household said so or was seen, which may be well before the message came.
+pub data Answer { condition: Condition, source: Source, at: Moment }
+
+// Why a call was refused. A call that's refused changes nothing.
+pub type Refusal =
+  | unknown_household(HouseholdId)
+  | already_signed_up
+  | no_language
+  // Hearsay can't make a household safe.
+  | only_hearsay
+  // The household has needed help since it was said to be safe.
+  | outdated
+
+pub fn Source.reporter(self) -> Person? {
+  match self {
+    :own_message => none
+    :call(person) | :visit(person) | :hearsay(person) => person
+  }
+}
+
+pub type Home { pub readonly household: Household, pub readonly answer: Answer? = none }
+  // A household counts as safe only on its own word or a visitor's report.
+  claim if @answer is some(answer) and answer.condition is :safe {
+    answer.source is :own_message | :call(_) | :visit(_)
+  }
+
+pub fn Home.new(take household: Household) -> Home { Home { household } }
+
+pub fn Home.is_unreached(self) -> Bool { @answer is none }
+
+pub fn Home.is_safe(self) -> Bool { @answer is some(answer) and answer.condition is :safe }
+
+// Returns when the household last said that it needs help, if it still does.
+pub fn Home.needs_help_since(self) -> Moment? {
+  answer = try @answer
+  if answer.condition is :needs_help { answer.at } else { none }
+}
+
+// Messages come late and out of order after a storm. So word of trouble always counts, and only
+// later word that's first-hand can undo it.
+pub fn Home.record(edit self, answer: Answer) fails Refusal {
+  if answer.condition is :safe and answer.source is :hearsay(_) { fail :only_hearsay }
+  if @needs_help_since() is some(since) and answer.at <= since {
+    if answer.condition is :safe { fail :outdated }
+    return
+  }
+
+  @answer = answer
+}
