@@ -11,7 +11,12 @@ pub data Household {
   has_phone: Bool = true,
   // It asked to be checked early.
   is_early: Bool = false,
+  // It doesn't want to be made a caller once it's safe.
+  declines_to_call: Bool = false,
 }
+
+// What a household will do for others, while it's safe itself.
+pub data Offer { will_call: Bool = false }
 
 pub type Person = coordinator | neighbor(HouseholdId)
 pub type Condition = safe | needs_help
@@ -47,17 +52,34 @@ pub fn Source.reporter(self) -> Person? {
   }
 }
 
-pub type Home { pub readonly household: Household, pub readonly answer: Answer? = none }
+pub type Home {
+  pub readonly household: Household,
+  pub readonly offer: Offer,
+  pub readonly answer: Answer? = none,
+  // Whether a message is likely to get through. A visitor's report doesn't show that.
+  is_in_touch: Bool = false,
+}
   // A household counts as safe only on its own word or a visitor's report.
   claim if @answer is some(answer) and answer.condition is :safe {
     answer.source is :own_message | :call(_) | :visit(_)
   }
 
-pub fn Home.new(take household: Household) -> Home { Home { household } }
+pub fn Home.new(take household: Household) -> Home {
+  offer = Offer { will_call: household.has_phone and not household.declines_to_call }
+  Home { household, offer }
+}
 
 pub fn Home.is_unreached(self) -> Bool { @answer is none }
 
 pub fn Home.is_safe(self) -> Bool { @answer is some(answer) and answer.condition is :safe }
+
+pub fn Home.is_on_duty(self) -> Bool { @is_safe() and @is_in_touch }
+
+pub fn Home.shares_language(self, other: Home) -> Bool {
+  @household.languages.any(
+    ours => other.household.languages.any(tag => tag.equals_no_case_ascii(ours))
+  )
+}
 
 // Returns when the household last said that it needs help, if it still does.
 pub fn Home.needs_help_since(self) -> Moment? {
@@ -75,4 +97,10 @@ pub fn Home.record(edit self, answer: Answer) fails Refusal {
   }
 
   @answer = answer
+  if answer.source is :own_message | :call(_) { @is_in_touch = true }
+}
+
+pub fn Home.record_offer(edit self, offer: Offer) {
+  @offer = offer
+  @is_in_touch = true
 }

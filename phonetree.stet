@@ -4,10 +4,28 @@
 // A panic would end the daemon, so every index and sum has to be proved.
 must only panic explicitly
 
-import ./households { Answer, Home, Household, HouseholdId, Person, Refusal }
+part planning, overview
+
+import ./households { Answer, Home, Household, HouseholdId, Offer, Person, Refusal }
+import ./policy { BadPolicy, Policy }
+import ./roster { Assignment, Roster, Task }
 
 // One neighborhood's check-in after one storm.
-pub type Tree { homes: Map<HouseholdId, Home> = Map() }
+pub type Tree {
+  policy: Policy,
+  homes: Map<HouseholdId, Home> = Map(),
+  roster: Roster = Roster.new(),
+}
+  // A volunteer is only asked to check a household that's unreached, and that they may check.
+  claim every volunteer: HouseholdId {
+    every id: HouseholdId {
+      if @task_of(volunteer).has(id) { @is_unreached(id) and @may_call(volunteer, id) }
+    }
+  }
+  // A list is short.
+  claim every volunteer: HouseholdId {
+    if @task_of(volunteer) is :calls(ids) { ids.size <= @policy.calls_per_list }
+  }
   // Nothing but a reported answer changes what a household is known to have said.
   claim every method except [report_answer] {
     every id: HouseholdId { @answer_of(id) == (old self).answer_of(id) }
@@ -17,7 +35,10 @@ pub type Tree { homes: Map<HouseholdId, Home> = Map() }
     every id, _ in old @homes { @homes.has(id) }
   }
 
-export fn Tree.new() -> Tree { Tree {} }
+export fn Tree.new(policy: Policy) -> Tree fails BadPolicy {
+  if not policy.is_valid() { fail :not_positive }
+  Tree { policy }
+}
 
 // Adds a household, which starts out unreached. It may join at any time.
 export fn Tree.sign_up(edit self, household: Household) fails Refusal {
@@ -29,7 +50,8 @@ export fn Tree.sign_up(edit self, household: Household) fails Refusal {
   @homes[household.id] = Home.new(household)
 }
 
-// Records that a household is safe or needs help.
+// Records that a household is safe or needs help. One that's safe becomes a caller, and one that
+// needs help gives up its own task.
 export fn Tree.report_answer(edit self, id: HouseholdId, answer: Answer) fails Refusal {
   claim if fails { identical(self, old self) }
   claim every other: HouseholdId {
@@ -54,25 +76,35 @@ export fn Tree.report_answer(edit self, id: HouseholdId, answer: Answer) fails R
 
   edit home = @homes.get(id) else fail :unknown_household(id)
   home.record(answer)
+  @roster.take_back(id)
+  if answer.condition is :needs_help { @roster.assign(id, :nothing) }
+  if answer.source.reporter() is :neighbor(reporter) { @roster.note_report(reporter, id) }
 }
 
-// Returns the answer that stands for a household, or none if it's unreached or never signed up.
-export fn Tree.answer_of(self, id: HouseholdId) -> Answer? { (try @homes.get(id)).answer }
+// Replaces what a household will do for others. An empty offer withdraws it. An offer isn't an
+// answer, so it only takes effect once the household is safe.
+export fn Tree.report_offer(edit self, id: HouseholdId, offer: Offer) fails Refusal {
+  claim fails == not old @homes.has(id)
+  claim if fails { identical(self, old self) }
 
-pub data HelpNeeded { household: HouseholdId, answer: Answer }
+  edit home = @homes.get(id) else fail :unknown_household(id)
+  home.record_offer(offer)
+  if not offer.will_call { @roster.assign(id, :nothing) }
+}
 
-// Returns the households that need help, in the order they signed up. They're the coordinator's.
-export fn Tree.needing_help(self) -> List<HelpNeeded> {
-  var found = List<HelpNeeded>()
-  for id, home in @homes {
-    if home.answer is some(answer) and answer.condition is :needs_help {
-      found.push(HelpNeeded { household: id, answer })
-    }
-  }
-
-  found
+fn Tree.home(self, id: HouseholdId) -> read Home {
+  @homes.get(id) else panic("a household's id is checked when it comes in")
 }
 
 fn Tree.is_unreached(self, id: HouseholdId) -> Bool {
   @homes.get(id) is some(home) and home.is_unreached()
+}
+
+fn Tree.may_call(self, volunteer: HouseholdId, id: HouseholdId) -> Bool {
+  @homes.get(volunteer) is some(caller)
+    and caller.is_on_duty()
+    and caller.offer.will_call
+    and @homes.get(id) is some(home)
+    and home.household.has_phone
+    and caller.shares_language(home)
 }

@@ -3,6 +3,8 @@
 
 import ../households { Answer, Condition, Household, HouseholdId, Person, Source }
 import ../phonetree { Tree }
+import ../policy { Policy }
+import ../roster { Assignment }
 
 pub fn id(number: Int) -> HouseholdId { HouseholdId(number) }
 
@@ -14,11 +16,37 @@ pub fn household(number: Int) -> Household { Household { id: id(number), languag
 
 // Returns a tree of ordinary households, numbered from 1.
 pub fn tree_of(count: Int) -> Tree {
-  var tree = Tree.new()
+  var tree = Tree.new(Policy {})
   for number in 1..=count { tree.sign_up(household(number)) }
   tree
 }
 
 pub fn report(edit tree: Tree, number: Int, condition: Condition, source: Source, at: Int = 0) {
   tree.report_answer(id(number), Answer { condition, source, at: minute(at) })
+}
+
+pub fn check_in(edit tree: Tree, numbers: [Int], at: Int = 0) {
+  for number in numbers { report(edit tree, number, :safe, :own_message, at) }
+}
+
+// Plans, and returns the messages, as in "1 calls 2 3; 4 stops".
+pub fn plan(edit tree: Tree) -> Text { tree.plan().assignments.map(describe).join("; ") }
+
+fn describe(assignment: Assignment) -> Text {
+  task = match assignment.task {
+    :nothing => "stops"
+    :calls(ids) => "calls {ids.map(each => "{Int(each)}").join(" ")}"
+  }
+
+  "{Int(assignment.volunteer)} {task}"
+}
+
+// Returns each unreached household and its holder, as in "2:1 3:coordinator".
+pub fn holders(tree: Tree) -> Text {
+  rows = tree.unreached().map(row => match row.holder {
+    :coordinator => "{Int(row.household)}:coordinator"
+    :neighbor(holder) => "{Int(row.household)}:{Int(holder)}"
+  })
+
+  rows.join(" ")
 }

@@ -1,0 +1,38 @@
+// What the daemon and the coordinator can ask about a tree.
+
+part of phonetree
+
+// Returns what a volunteer has left to do.
+export fn Tree.task_of(self, volunteer: HouseholdId) -> Task { @roster.task_of(volunteer) }
+
+// Returns the answer that stands for a household, or none if it's unreached or never signed up.
+export fn Tree.answer_of(self, id: HouseholdId) -> Answer? { (try @homes.get(id)).answer }
+
+pub data HelpNeeded { household: HouseholdId, answer: Answer }
+
+// Returns the households that need help, in the order they signed up. They're the coordinator's.
+export fn Tree.needing_help(self) -> List<HelpNeeded> {
+  var found = List<HelpNeeded>()
+  for id, home in @homes {
+    if home.answer is some(answer) and answer.condition is :needs_help {
+      found.push(HelpNeeded { household: id, answer })
+    }
+  }
+
+  found
+}
+
+pub data Unreached { household: HouseholdId, holder: Person }
+
+// Returns every household that has no answer yet, in the order that they're to be checked.
+export fn Tree.unreached(self) -> List<Unreached> {
+  // Nobody is left out, and each is in the task of the volunteer who's named and of no other.
+  claim every id: HouseholdId { result.any(row => row.household == id) == @is_unreached(id) }
+  claim every row in result {
+    every volunteer: HouseholdId {
+      @task_of(volunteer).has(row.household) == (row.holder == :neighbor(volunteer))
+    }
+  }
+
+  @queue().map(id => Unreached { household: id, holder: @roster.holder_of(id) })
+}

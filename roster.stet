@@ -1,0 +1,129 @@
+// Who has which households, and what each volunteer was last told.
+
+import ./households { HouseholdId, Person }
+
+// All that a volunteer is asked to do for now.
+pub type Task =
+  // Stop, and wait for the next message.
+  | nothing
+  // Phone these households, in this order.
+  | calls(List<HouseholdId>)
+
+// A message for the daemon to send. It replaces whatever the volunteer was told before.
+pub data Assignment { volunteer: HouseholdId, task: Task }
+
+pub fn Task.households(self) -> List<HouseholdId> {
+  match self {
+    :nothing => []
+    :calls(ids) => ids
+  }
+}
+
+pub fn Task.has(self, id: HouseholdId) -> Bool {
+  match self {
+    :nothing => false
+    :calls(ids) => ids.has(id)
+  }
+}
+
+pub fn Task.without(self, id: HouseholdId) -> Task {
+  claim every other: HouseholdId { result.has(other) == (other != id and @has(other)) }
+
+  if not @has(id) { return self }
+  :calls(ids) = self else return :nothing
+  rest = ids.filter(other => other != id)
+  if rest.is_empty() { :nothing } else { :calls(rest) }
+}
+
+pub type Roster {
+  // A volunteer who has nothing to do has no entry.
+  pub readonly tasks: Map<HouseholdId, Task> = Map(),
+  // The volunteer for each household that has one. The rest are the coordinator's.
+  holders: Map<HouseholdId, HouseholdId> = Map(),
+  // What each volunteer thinks is left of their task.
+  told: Map<HouseholdId, Task> = Map(),
+}
+  // A household is in its holder's task, and in nobody else's.
+  claim every volunteer: HouseholdId {
+    every id: HouseholdId {
+      @task_of(volunteer).has(id) == (@holders.get(id) == volunteer)
+    }
+  }
+
+pub fn Roster.new() -> Roster { Roster {} }
+
+pub fn Roster.task_of(self, volunteer: HouseholdId) -> Task { @tasks.get(volunteer) else :nothing }
+
+pub fn Roster.is_free(self, volunteer: HouseholdId) -> Bool { not @tasks.has(volunteer) }
+
+pub fn Roster.holder_of(self, id: HouseholdId) -> Person {
+  if @holders.get(id) is some(volunteer) { :neighbor(volunteer) } else { :coordinator }
+}
+
+// Replaces a volunteer's task. The households that it leaves out go back to the coordinator.
+pub fn Roster.assign(edit self, volunteer: HouseholdId, task: Task) {
+  proved require every id: HouseholdId {
+    if task.has(id) {
+      @holder_of(id) is :coordinator or @task_of(volunteer).has(id)
+    }
+  }
+
+  claim @task_of(volunteer) == task
+  claim every other: HouseholdId {
+    other == volunteer or @task_of(other) == (old self).task_of(other)
+  }
+
+  dropped = @task_of(volunteer).households()
+  for at, id in dropped {
+    invariant every other: HouseholdId {
+      @holders.get(other) == if dropped[..at].has(other) { none } else { (old @holders).get(other) }
+    }
+
+    _ = @holders.swap_remove(id)
+  }
+
+  spec kept = @holders
+  given = task.households()
+  for at, id in given {
+    invariant every other: HouseholdId {
+      @holders.get(other) == if given[..at].has(other) { volunteer } else { kept.get(other) }
+    }
+
+    @holders[id] = volunteer
+  }
+
+  if task is :nothing { _ = @tasks.swap_remove(volunteer) } else { @tasks[volunteer] = task }
+}
+
+// Takes a household out of the task that it's in, if any.
+pub fn Roster.take_back(edit self, id: HouseholdId) {
+  claim every volunteer: HouseholdId {
+    @task_of(volunteer) == (old self).task_of(volunteer).without(id)
+  }
+
+  if @holder_of(id) is :neighbor(holder) { @assign(holder, @task_of(holder).without(id)) }
+}
+
+// Notes that a volunteer reported on a household, so they needn't be told that it's off their list.
+pub fn Roster.note_report(edit self, volunteer: HouseholdId, id: HouseholdId) {
+  if edit @told.get(volunteer) is some(told) { told = told.without(id) }
+}
+
+// Returns the task of each volunteer who doesn't know it yet, and counts them as told.
+pub fn Roster.take_news(edit self) -> List<Assignment> {
+  claim every news in result { news.task == @task_of(news.volunteer) }
+
+  var news = List<Assignment>()
+  for volunteer, told in @told {
+    if @is_free(volunteer) and told is not :nothing {
+      news.push(Assignment { volunteer, task: :nothing })
+    }
+  }
+
+  for volunteer, task in @tasks {
+    if @told.get(volunteer) != task { news.push(Assignment { volunteer, task }) }
+  }
+
+  @told = @tasks
+  news
+}
