@@ -22,7 +22,7 @@ export fn Tree.needing_help(self) -> List<HelpNeeded> {
   found
 }
 
-pub data Unreached { household: HouseholdId, holder: Person }
+pub data Unreached { household: HouseholdId, is_early: Bool, holder: Person }
 
 // Returns every household that has no answer yet, in the order that they're to be checked.
 export fn Tree.unreached(self) -> List<Unreached> {
@@ -34,5 +34,9 @@ export fn Tree.unreached(self) -> List<Unreached> {
     }
   }
 
-  @queue().map(id => Unreached { household: id, holder: @roster.holder_of(id) })
+  // Those who asked to be checked early are at the top.
+  claim @has_early_first(result.map(row => row.household))
+
+  @queue()
+    .map(id => Unreached { household: id, is_early: @is_early(id), holder: @roster.holder_of(id) })
 }

@@ -22,9 +22,11 @@ pub type Tree {
       if @task_of(volunteer).has(id) { @is_unreached(id) and @may_call(volunteer, id) }
     }
   }
-  // A list is short.
+  // A list is short, and begins with those who asked to be checked early.
   claim every volunteer: HouseholdId {
-    if @task_of(volunteer) is :calls(ids) { ids.size <= @policy.calls_per_list }
+    if @task_of(volunteer) is :calls(ids) {
+      ids.size <= @policy.calls_per_list and @has_early_first(ids)
+    }
   }
   // Nothing but a reported answer changes what a household is known to have said.
   claim every method except [report_answer] {
@@ -74,10 +76,11 @@ export fn Tree.report_answer(edit self, id: HouseholdId, answer: Answer) fails R
     fail :unknown_household(reporter)
   }
 
-  edit home = @homes.get(id) else fail :unknown_household(id)
+  var home = copy @homes.get(id) else fail :unknown_household(id)
   home.record(answer)
-  @roster.take_back(id)
+  @take_back(id)
   if answer.condition is :needs_help { @roster.assign(id, :nothing) }
+  @homes[id] = home
   if answer.source.reporter() is :neighbor(reporter) { @roster.note_report(reporter, id) }
 }
 
@@ -92,12 +95,40 @@ export fn Tree.report_offer(edit self, id: HouseholdId, offer: Offer) fails Refu
   if not offer.will_call { @roster.assign(id, :nothing) }
 }
 
+// Gives a household back to the coordinator.
+fn Tree.take_back(edit self, id: HouseholdId) {
+  claim every volunteer: HouseholdId { not @task_of(volunteer).has(id) }
+  claim identical(self, Tree { ..old self, roster: @roster })
+
+  :neighbor(holder) = @roster.holder_of(id) else return
+  task = @task_of(holder)
+  proof @filter_keeps_early_first(task.households(), id)
+  @roster.assign(holder, task.without(id))
+}
+
+proof fn Tree.filter_keeps_early_first(self, ids: [HouseholdId], id: HouseholdId) {
+  require @has_early_first(ids)
+  claim @has_early_first(ids.filter(other => other != id))
+
+  if ids.size > 0 { @filter_keeps_early_first(ids[..ids.size - 1], id) }
+}
+
 fn Tree.home(self, id: HouseholdId) -> read Home {
   @homes.get(id) else panic("a household's id is checked when it comes in")
 }
 
 fn Tree.is_unreached(self, id: HouseholdId) -> Bool {
   @homes.get(id) is some(home) and home.is_unreached()
+}
+
+fn Tree.is_early(self, id: HouseholdId) -> Bool {
+  @homes.get(id) is some(home) and home.household.is_early
+}
+
+spec fn Tree.has_early_first(self, ids: [HouseholdId]) -> Bool {
+  every later in 0..ids.size {
+    every sooner in 0..later { @is_early(ids[sooner]) or not @is_early(ids[later]) }
+  }
 }
 
 fn Tree.may_call(self, volunteer: HouseholdId, id: HouseholdId) -> Bool {

@@ -11,10 +11,14 @@ pub data Plan {
 export fn Tree.plan(edit self) -> Plan {
   claim every assignment in result.assignments { assignment.task == @task_of(assignment.volunteer) }
 
-  // A list isn't topped up, so that a caller gets one message for it and can see its end.
-  free = @crew().filter(volunteer => @roster.is_free(volunteer))
+  // Only an early household is added to a list that's under way, so that a caller usually gets one
+  // message for a list, and can see its end.
+  crew = @crew()
+  free = crew.filter(volunteer => @roster.is_free(volunteer))
   for id in @queue() {
-    if @roster.holder_of(id) is :coordinator { @find_caller(id, free) }
+    if @roster.holder_of(id) is :coordinator {
+      @find_caller(id, if @is_early(id) { crew } else { free })
+    }
   }
 
   Plan { assignments: @roster.take_news() }
@@ -27,25 +31,39 @@ fn Tree.crew(self) -> List<HouseholdId> {
 // Returns the unreached households, in the order that they're to be checked.
 fn Tree.queue(self) -> List<HouseholdId> {
   claim every id: HouseholdId { result.has(id) == @is_unreached(id) }
+  claim @has_early_first(result)
 
-  @homes.filter_map((id, home) => if home.is_unreached() { id } else { none })
+  unreached = @homes.filter_map((id, home) => if home.is_unreached() { id } else { none })
+  unreached.sorted_by(id => not @is_early(id))
 }
 
+// An early household that joins a full list pushes the last call back to the coordinator. That
+// call is later in the queue, so the same plan looks for another caller for it.
 fn Tree.find_caller(edit self, id: HouseholdId, volunteers: [HouseholdId]) {
   proved require @is_unreached(id) and @roster.holder_of(id) is :coordinator
   claim identical(@homes, old @homes)
 
-  able = volunteers.filter(volunteer => @may_call(volunteer, id) and @has_room(volunteer))
-  caller = able.min_by(volunteer => @caller_rank(volunteer)) else return
-  @roster.assign(caller, :calls(@task_of(caller).households() + [id]))
+  able = volunteers.filter(volunteer => {
+    @may_call(volunteer, id) and @place_in_list(volunteer, id) < @policy.calls_per_list
+  })
+
+  caller = able.min_by(volunteer => @caller_rank(volunteer, id)) else return
+  var list = @task_of(caller).households()
+  list.insert(@place_in_list(caller, id), id)
+  list.truncate(@policy.calls_per_list)
+  @roster.assign(caller, :calls(list))
 }
 
-fn Tree.has_room(self, volunteer: HouseholdId) -> Bool {
-  @task_of(volunteer).households().size < @policy.calls_per_list
+// Returns how many of a volunteer's households would come before this one.
+fn Tree.place_in_list(self, volunteer: HouseholdId, id: HouseholdId) -> Size {
+  list = @task_of(volunteer).households()
+  if not @is_early(id) { return list.size }
+  list.find_where(other => not @is_early(other)) else list.size
 }
 
-// The lowest rank is chosen. That spreads the calls, and saves those who speak several languages
-// for the households that need them.
-fn Tree.caller_rank(self, volunteer: HouseholdId) -> (Int, Int) {
-  (@task_of(volunteer).households().size, @home(volunteer).household.languages.size)
+// The lowest rank is chosen. That gets the call made soonest, and then saves those who speak
+// several languages for the households that need them.
+fn Tree.caller_rank(self, volunteer: HouseholdId, id: HouseholdId) -> (Int, Int, Int) {
+  list_size = @task_of(volunteer).households().size
+  (@place_in_list(volunteer, id), list_size, @home(volunteer).household.languages.size)
 }

@@ -95,15 +95,6 @@ pub fn Roster.assign(edit self, volunteer: HouseholdId, task: Task) {
   if task is :nothing { _ = @tasks.swap_remove(volunteer) } else { @tasks[volunteer] = task }
 }
 
-// Takes a household out of the task that it's in, if any.
-pub fn Roster.take_back(edit self, id: HouseholdId) {
-  claim every volunteer: HouseholdId {
-    @task_of(volunteer) == (old self).task_of(volunteer).without(id)
-  }
-
-  if @holder_of(id) is :neighbor(holder) { @assign(holder, @task_of(holder).without(id)) }
-}
-
 // Notes that a volunteer reported on a household, so they needn't be told that it's off their list.
 pub fn Roster.note_report(edit self, volunteer: HouseholdId, id: HouseholdId) {
   if edit @told.get(volunteer) is some(told) { told = told.without(id) }

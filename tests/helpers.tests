@@ -14,6 +14,8 @@ pub fn minute(count: Int) -> Moment { Moment.epoch() + 1m * count }
 
 pub fn household(number: Int) -> Household { Household { id: id(number), languages: ["en"] } }
 
+pub fn early(number: Int) -> Household { Household { ..household(number), is_early: true } }
+
 // Returns a tree of ordinary households, numbered from 1.
 pub fn tree_of(count: Int) -> Tree {
   var tree = Tree.new(Policy {})
