@@ -104,3 +104,6 @@ pub fn Home.record_offer(edit self, offer: Offer) {
   @offer = offer
   @is_in_touch = true
 }
+
+// The household gets no more tasks until it's heard from again.
+pub fn Home.mark_silent(edit self) { @is_in_touch = false }

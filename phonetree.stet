@@ -78,14 +78,18 @@ export fn Tree.report_answer(edit self, id: HouseholdId, answer: Answer) fails R
 
   var home = copy @homes.get(id) else fail :unknown_household(id)
   home.record(answer)
+  if answer.source.reporter() is :neighbor(reporter) {
+    @roster.note_report(reporter, id, answer.at)
+  }
+
   @take_back(id)
   if answer.condition is :needs_help { @roster.assign(id, :nothing) }
   @homes[id] = home
-  if answer.source.reporter() is :neighbor(reporter) { @roster.note_report(reporter, id) }
 }
 
 // Replaces what a household will do for others. An empty offer withdraws it. An offer isn't an
-// answer, so it only takes effect once the household is safe.
+// answer, so it only takes effect once the household is safe. It also brings back a volunteer who
+// went silent.
 export fn Tree.report_offer(edit self, id: HouseholdId, offer: Offer) fails Refusal {
   claim fails == not old @homes.has(id)
   claim if fails { identical(self, old self) }
@@ -119,6 +123,10 @@ fn Tree.home(self, id: HouseholdId) -> read Home {
 
 fn Tree.is_unreached(self, id: HouseholdId) -> Bool {
   @homes.get(id) is some(home) and home.is_unreached()
+}
+
+fn Tree.is_on_duty(self, id: HouseholdId) -> Bool {
+  @homes.get(id) is some(home) and home.is_on_duty()
 }
 
 fn Tree.is_early(self, id: HouseholdId) -> Bool {

@@ -5,11 +5,54 @@ part of phonetree
 pub data Plan {
   // One for each volunteer whose task has changed, other than by their own reports.
   assignments: List<Assignment>,
+  // The volunteers whose tasks were just handed on. The coordinator may want to check on them.
+  gone_silent: List<HouseholdId>,
 }
 
-// Hands out work, and returns the messages to send. Call it after each report or batch of reports.
-export fn Tree.plan(edit self) -> Plan {
+// Hands on the tasks of silent volunteers, hands out work, and returns the messages to send. Call
+// it after each report or batch of reports, and about once a minute besides.
+export fn Tree.plan(edit self, now: Moment) -> Plan {
   claim every assignment in result.assignments { assignment.task == @task_of(assignment.volunteer) }
+
+  // A silent volunteer is left with nothing, and whoever has a task is being timed.
+  claim every volunteer, _ in old @roster.tasks {
+    if (old self).is_overdue(volunteer, now) {
+      every id: HouseholdId { not @task_of(volunteer).has(id) }
+    }
+  }
+
+  claim every volunteer, _ in @roster.tasks {
+    @roster.quiet_since.get(volunteer) is some(since) and since <= now
+  }
+
+  gone_silent = @roster.tasks.keys().filter(volunteer => @is_overdue(volunteer, now))
+  for at, volunteer in gone_silent {
+    invariant every done in gone_silent[..at] { not @is_on_duty(done) }
+
+    @stand_down(volunteer)
+  }
+
+  @hand_out()
+  @roster.start_timers(now)
+  Plan { assignments: @roster.take_news(), gone_silent }
+}
+
+fn Tree.is_overdue(self, volunteer: HouseholdId, now: Moment) -> Bool {
+  @roster.quiet_since.get(volunteer) is some(since) and now - since >= @policy.patience
+}
+
+fn Tree.stand_down(edit self, volunteer: HouseholdId) {
+  claim every id: HouseholdId {
+    @is_on_duty(id) == (id != volunteer and (old self).is_on_duty(id))
+  }
+
+  @roster.assign(volunteer, :nothing)
+  edit home = @homes.get(volunteer) else panic("only a household can have a task")
+  home.mark_silent()
+}
+
+fn Tree.hand_out(edit self) {
+  claim identical(@homes, old @homes)
 
   // Only an early household is added to a list that's under way, so that a caller usually gets one
   // message for a list, and can see its end.
@@ -20,8 +63,6 @@ export fn Tree.plan(edit self) -> Plan {
       @find_caller(id, if @is_early(id) { crew } else { free })
     }
   }
-
-  Plan { assignments: @roster.take_news() }
 }
 
 fn Tree.crew(self) -> List<HouseholdId> {

@@ -42,6 +42,8 @@ pub type Roster {
   holders: Map<HouseholdId, HouseholdId> = Map(),
   // What each volunteer thinks is left of their task.
   told: Map<HouseholdId, Task> = Map(),
+  // When each volunteer was sent their task, or last reported on it.
+  pub readonly quiet_since: Map<HouseholdId, Moment> = Map(),
 }
   // A household is in its holder's task, and in nobody else's.
   claim every volunteer: HouseholdId {
@@ -92,12 +94,32 @@ pub fn Roster.assign(edit self, volunteer: HouseholdId, task: Task) {
     @holders[id] = volunteer
   }
 
-  if task is :nothing { _ = @tasks.swap_remove(volunteer) } else { @tasks[volunteer] = task }
+  if task is :nothing {
+    _ = @tasks.swap_remove(volunteer)
+    _ = @quiet_since.swap_remove(volunteer)
+  } else {
+    @tasks[volunteer] = task
+  }
 }
 
 // Notes that a volunteer reported on a household, so they needn't be told that it's off their list.
-pub fn Roster.note_report(edit self, volunteer: HouseholdId, id: HouseholdId) {
+// Only a report on their own task earns more time, or someone who's busy elsewhere could keep a
+// list forever.
+pub fn Roster.note_report(edit self, volunteer: HouseholdId, id: HouseholdId, at: Moment) {
   if edit @told.get(volunteer) is some(told) { told = told.without(id) }
+  if @task_of(volunteer).has(id) and edit @quiet_since.get(volunteer) is some(since) {
+    since = max(since, at)
+  }
+}
+
+// Starts timing each new task. A time that's in the future is brought back to now, so that a clock
+// which was wrong once can't put off noticing a silence.
+pub fn Roster.start_timers(edit self, now: Moment) {
+  claim every volunteer, _ in @tasks { @quiet_since.get(volunteer) is some(since) and since <= now }
+
+  for volunteer, _ in @tasks {
+    @quiet_since[volunteer] = min(@quiet_since.get(volunteer) else now, now)
+  }
 }
 
 // Returns the task of each volunteer who doesn't know it yet, and counts them as told.

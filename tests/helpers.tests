@@ -32,7 +32,9 @@ pub fn check_in(edit tree: Tree, numbers: [Int], at: Int = 0) {
 }
 
 // Plans, and returns the messages, as in "1 calls 2 3; 4 stops".
-pub fn plan(edit tree: Tree) -> Text { tree.plan().assignments.map(describe).join("; ") }
+pub fn plan(edit tree: Tree, at: Int = 0) -> Text {
+  tree.plan(minute(at)).assignments.map(describe).join("; ")
+}
 
 fn describe(assignment: Assignment) -> Text {
   task = match assignment.task {

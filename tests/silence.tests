@@ -1,0 +1,80 @@
+import ../households { Offer }
+import ../phonetree { Tree }
+import ./helpers { check_in, early, holders, id, minute, neighbor, plan, report, tree_of }
+
+// Household 1 has been calling 2, 3 and 4 since minute 0.
+fn tree_with_caller(count: Int) -> Tree {
+  var tree = tree_of(count)
+  check_in(edit tree, [1])
+  expect plan(edit tree) == "1 calls 2 3 4"
+  tree
+}
+
+test "a silent caller's list is handed on" {
+  var tree = tree_with_caller(5)
+  check_in(edit tree, [5], 1)
+  expect plan(edit tree, 19) == ""
+  expect plan(edit tree, 20) == "1 stops; 5 calls 2 3 4"
+  expect tree.answer_of(id(1)) is some(answer) and answer.condition is :safe
+}
+
+test "with nobody else, the list goes to the coordinator, who hears of it once" {
+  var tree = tree_with_caller(4)
+  expect tree.plan(minute(20)).gone_silent == [id(1)]
+  expect holders(tree) == "2:coordinator 3:coordinator 4:coordinator"
+  expect tree.plan(minute(60)).gone_silent.is_empty()
+}
+
+test "a report on the list earns more time" {
+  var tree = tree_with_caller(4)
+  report(edit tree, 2, :needs_help, :call(neighbor(1)), 15)
+  expect plan(edit tree, 34) == ""
+  expect plan(edit tree, 35) == "1 stops"
+}
+
+test "nothing else does" {
+  var tree = tree_with_caller(5)
+  report(edit tree, 5, :needs_help, :call(neighbor(1)), 15)
+  report(edit tree, 4, :needs_help, :own_message, 15)
+  check_in(edit tree, [1], 15)
+  tree.report_offer(id(1), Offer { will_call: true })
+  tree.sign_up(early(6))
+  expect plan(edit tree, 15) == "1 calls 6 2 3"
+  expect plan(edit tree, 20) == "1 stops"
+}
+
+test "a caller who had nothing to do is timed from their new list" {
+  var tree = tree_of(1)
+  check_in(edit tree, [1])
+  expect plan(edit tree) == ""
+  tree.sign_up(early(2))
+  expect plan(edit tree, 100) == "1 calls 2"
+  expect plan(edit tree, 119) == ""
+}
+
+test "a silent caller's late report still counts" {
+  var tree = tree_with_caller(5)
+  check_in(edit tree, [5])
+  _ = plan(edit tree, 20)
+  report(edit tree, 2, :needs_help, :call(neighbor(1)), 18)
+  expect plan(edit tree, 25) == "5 calls 3 4"
+}
+
+test "a silent caller comes back by answering or offering again" {
+  var tree = tree_with_caller(4)
+  expect plan(edit tree, 20) == "1 stops"
+  if each(true, false) {
+    check_in(edit tree, [1], 30)
+  } else {
+    tree.report_offer(id(1), Offer { will_call: true })
+  }
+
+  expect plan(edit tree, 30) == "1 calls 2 3 4"
+}
+
+test "a report that's dated far ahead doesn't let a caller keep a list" {
+  var tree = tree_with_caller(4)
+  report(edit tree, 2, :needs_help, :call(neighbor(1)), 1_000_000)
+  expect plan(edit tree, 5) == ""
+  expect plan(edit tree, 25) == "1 stops"
+}
