@@ -1,5 +1,7 @@
 // What's known about one household: what it gave at sign-up, and what has been heard since.
 
+import ./policy { Policy }
+
 // The daemon's own number for a household.
 pub type HouseholdId = distinct Int
 
@@ -35,7 +37,13 @@ pub type Source =
 // `at` is when the household said so or was seen, which may be well before the message came.
 pub data Answer { condition: Condition, source: Source, at: Moment }
 
-// Why a call was refused. A call that's refused changes nothing.
+// A try that didn't reach the household.
+pub type Miss =
+  | no_answer
+  // The number is wrong or the line is down, so calling again won't help.
+  | dead_line
+
+// Why a report was refused. One that's refused changes nothing.
 pub type Refusal =
   | unknown_household(HouseholdId)
   | already_signed_up
@@ -44,6 +52,8 @@ pub type Refusal =
   | only_hearsay
   // The household has needed help since it was said to be safe.
   | outdated
+  // A miss came from someone who doesn't have the household, or came after its answer.
+  | not_theirs
 
 pub fn Source.reporter(self) -> Person? {
   match self {
@@ -52,10 +62,25 @@ pub fn Source.reporter(self) -> Person? {
   }
 }
 
+pub data Misses { count: Int = 0, last: Moment? = none }
+
+fn Misses.add(edit self, at: Moment) {
+  @count += 1
+  @last = at
+}
+
+// A miss that's dated far ahead doesn't count as recent, or one wrong clock would have the
+// household left alone for good.
+fn Misses.is_recent(self, now: Moment, gap: Duration) -> Bool {
+  @last is some(last) and now - last < gap and last - now < gap
+}
+
 pub type Home {
   pub readonly household: Household,
   pub readonly offer: Offer,
   pub readonly answer: Answer? = none,
+  pub readonly calls: Misses = Misses {},
+  has_dead_line: Bool = false,
   // Whether a message is likely to get through. A visitor's report doesn't show that.
   is_in_touch: Bool = false,
 }
@@ -74,6 +99,14 @@ pub fn Home.is_unreached(self) -> Bool { @answer is none }
 pub fn Home.is_safe(self) -> Bool { @answer is some(answer) and answer.condition is :safe }
 
 pub fn Home.is_on_duty(self) -> Bool { @is_safe() and @is_in_touch }
+
+pub fn Home.is_worth_phoning(self, policy: Policy) -> Bool {
+  @household.has_phone and not @has_dead_line and @calls.count < policy.calls_before_knock
+}
+
+pub fn Home.is_due_a_call(self, policy: Policy, now: Moment) -> Bool {
+  not @calls.is_recent(now, policy.call_again_after)
+}
 
 pub fn Home.shares_language(self, other: Home) -> Bool {
   @household.languages.any(
@@ -98,6 +131,16 @@ pub fn Home.record(edit self, answer: Answer) fails Refusal {
 
   @answer = answer
   if answer.source is :own_message | :call(_) { @is_in_touch = true }
+}
+
+pub fn Home.record_miss(edit self, miss: Miss, at: Moment) {
+  match miss {
+    :no_answer => @calls.add(at)
+    :dead_line => {
+      @calls.add(at)
+      @has_dead_line = true
+    }
+  }
 }
 
 pub fn Home.record_offer(edit self, offer: Offer) {

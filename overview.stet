@@ -22,7 +22,14 @@ export fn Tree.needing_help(self) -> List<HelpNeeded> {
   found
 }
 
-pub data Unreached { household: HouseholdId, is_early: Bool, holder: Person }
+pub data Unreached {
+  household: HouseholdId,
+  is_early: Bool,
+  holder: Person,
+  // It has no phone, or phoning it has been given up.
+  needs_knock: Bool,
+  failed_calls: Int,
+}
 
 // Returns every household that has no answer yet, in the order that they're to be checked.
 export fn Tree.unreached(self) -> List<Unreached> {
@@ -37,6 +44,14 @@ export fn Tree.unreached(self) -> List<Unreached> {
   // Those who asked to be checked early are at the top.
   claim @has_early_first(result.map(row => row.household))
 
-  @queue()
-    .map(id => Unreached { household: id, is_early: @is_early(id), holder: @roster.holder_of(id) })
+  @queue().map(id => {
+    home = @home(id)
+    Unreached {
+      household: id,
+      is_early: home.household.is_early,
+      holder: @roster.holder_of(id),
+      needs_knock: not home.is_worth_phoning(@policy),
+      failed_calls: home.calls.count,
+    }
+  })
 }

@@ -6,7 +6,7 @@ must only panic explicitly
 
 part planning, overview
 
-import ./households { Answer, Home, Household, HouseholdId, Offer, Person, Refusal }
+import ./households { Answer, Home, Household, HouseholdId, Miss, Offer, Person, Refusal }
 import ./policy { BadPolicy, Policy }
 import ./roster { Assignment, Roster, Task }
 
@@ -87,6 +87,21 @@ export fn Tree.report_answer(edit self, id: HouseholdId, answer: Answer) fails R
   @homes[id] = home
 }
 
+// Records a try that failed, and gives the household back to the coordinator until its next one.
+// Only its holder can report that, so a message that's late or repeated doesn't count twice or take
+// it from its next volunteer.
+export fn Tree.report_miss(edit self, id: HouseholdId, miss: Miss, reporter: Person, at: Moment)
+    fails Refusal {
+  claim succeeds == old (@is_unreached(id) and @roster.holder_of(id) == reporter)
+  claim if succeeds { @roster.holder_of(id) is :coordinator } else { identical(self, old self) }
+
+  if not @homes.has(id) { fail :unknown_household(id) }
+  if not @is_unreached(id) or @roster.holder_of(id) != reporter { fail :not_theirs }
+  if reporter is :neighbor(volunteer) { @roster.note_report(volunteer, id, at) }
+  @take_back(id)
+  @homes[id].record_miss(miss, at)
+}
+
 // Replaces what a household will do for others. An empty offer withdraws it. An offer isn't an
 // answer, so it only takes effect once the household is safe. It also brings back a volunteer who
 // went silent.
@@ -101,13 +116,14 @@ export fn Tree.report_offer(edit self, id: HouseholdId, offer: Offer) fails Refu
 
 // Gives a household back to the coordinator.
 fn Tree.take_back(edit self, id: HouseholdId) {
-  claim every volunteer: HouseholdId { not @task_of(volunteer).has(id) }
+  claim @roster.holder_of(id) is :coordinator
   claim identical(self, Tree { ..old self, roster: @roster })
 
   :neighbor(holder) = @roster.holder_of(id) else return
   task = @task_of(holder)
   proof @filter_keeps_early_first(task.households(), id)
   @roster.assign(holder, task.without(id))
+  prove if @roster.holder_of(id) is :neighbor(other) { @task_of(other).has(id) }
 }
 
 proof fn Tree.filter_keeps_early_first(self, ids: [HouseholdId], id: HouseholdId) {
@@ -144,6 +160,6 @@ fn Tree.may_call(self, volunteer: HouseholdId, id: HouseholdId) -> Bool {
     and caller.is_on_duty()
     and caller.offer.will_call
     and @homes.get(id) is some(home)
-    and home.household.has_phone
+    and home.is_worth_phoning(@policy)
     and caller.shares_language(home)
 }

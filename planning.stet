@@ -32,7 +32,7 @@ export fn Tree.plan(edit self, now: Moment) -> Plan {
     @stand_down(volunteer)
   }
 
-  @hand_out()
+  @hand_out(now)
   @roster.start_timers(now)
   Plan { assignments: @roster.take_news(), gone_silent }
 }
@@ -51,7 +51,7 @@ fn Tree.stand_down(edit self, volunteer: HouseholdId) {
   home.mark_silent()
 }
 
-fn Tree.hand_out(edit self) {
+fn Tree.hand_out(edit self, now: Moment) {
   claim identical(@homes, old @homes)
 
   // Only an early household is added to a list that's under way, so that a caller usually gets one
@@ -59,7 +59,7 @@ fn Tree.hand_out(edit self) {
   crew = @crew()
   free = crew.filter(volunteer => @roster.is_free(volunteer))
   for id in @queue() {
-    if @roster.holder_of(id) is :coordinator {
+    if @roster.holder_of(id) is :coordinator and @home(id).is_due_a_call(@policy, now) {
       @find_caller(id, if @is_early(id) { crew } else { free })
     }
   }
@@ -75,7 +75,7 @@ fn Tree.queue(self) -> List<HouseholdId> {
   claim @has_early_first(result)
 
   unreached = @homes.filter_map((id, home) => if home.is_unreached() { id } else { none })
-  unreached.sorted_by(id => not @is_early(id))
+  unreached.sorted_by(id => (not @is_early(id), @home(id).calls.count))
 }
 
 // An early household that joins a full list pushes the last call back to the coordinator. That

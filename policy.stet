@@ -5,6 +5,9 @@ pub data Policy {
   calls_per_list: Int = 3,
   // How long a volunteer may go without reporting on their task before it's handed on.
   patience: Duration = 20m,
+  // How many calls may go unanswered before a household needs a knock on the door.
+  calls_before_knock: Int = 2,
+  call_again_after: Duration = 10m,
 }
 
 // Every count and duration in a policy has to be above zero.
@@ -12,4 +15,6 @@ pub type BadPolicy = not_positive
 
 export fn default_policy() -> Policy { Policy {} }
 
-pub fn Policy.is_valid(self) -> Bool { @calls_per_list > 0 and @patience > 0s }
+pub fn Policy.is_valid(self) -> Bool {
+  @calls_per_list > 0 and @calls_before_knock > 0 and @patience > 0s and @call_again_after > 0s
+}

@@ -1,7 +1,7 @@
 // Short ways to set up a neighborhood and to report on it. Households go by plain numbers, and
 // times by minutes since the storm.
 
-import ../households { Answer, Condition, Household, HouseholdId, Person, Source }
+import ../households { Answer, Condition, Household, HouseholdId, Miss, Person, Source }
 import ../phonetree { Tree }
 import ../policy { Policy }
 import ../roster { Assignment }
@@ -25,6 +25,10 @@ pub fn tree_of(count: Int) -> Tree {
 
 pub fn report(edit tree: Tree, number: Int, condition: Condition, source: Source, at: Int = 0) {
   tree.report_answer(id(number), Answer { condition, source, at: minute(at) })
+}
+
+pub fn miss(edit tree: Tree, number: Int, kind: Miss, volunteer: Int, at: Int = 0) {
+  tree.report_miss(id(number), kind, neighbor(volunteer), minute(at))
 }
 
 pub fn check_in(edit tree: Tree, numbers: [Int], at: Int = 0) {
