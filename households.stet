@@ -1,6 +1,7 @@
 // What's known about one household: what it gave at sign-up, and what has been heard since.
 
 import ./policy { Policy }
+import ./streets { PlaceId }
 
 // The daemon's own number for a household.
 pub type HouseholdId = distinct Int
@@ -8,6 +9,8 @@ pub type HouseholdId = distinct Int
 // What a household gave when it signed up.
 pub data Household {
   id: HouseholdId,
+  // Where it is on the street map. Homes in one building share a place.
+  place: PlaceId,
   // Tags such as "en" or "es". There has to be at least one.
   languages: List<Text>,
   has_phone: Bool = true,
@@ -18,7 +21,12 @@ pub data Household {
 }
 
 // What a household will do for others, while it's safe itself.
-pub data Offer { will_call: Bool = false }
+pub data Offer {
+  will_call: Bool = false,
+  will_visit: Bool = false,
+  // The longest walk from home for a visit, one way.
+  max_meters: u32 = 0,
+}
 
 pub type Person = coordinator | neighbor(HouseholdId)
 pub type Condition = safe | needs_help
@@ -42,6 +50,8 @@ pub type Miss =
   | no_answer
   // The number is wrong or the line is down, so calling again won't help.
   | dead_line
+  // Nobody came to the door.
+  | nobody_home
 
 // Why a report was refused. One that's refused changes nothing.
 pub type Refusal =
@@ -80,6 +90,7 @@ pub type Home {
   pub readonly offer: Offer,
   pub readonly answer: Answer? = none,
   pub readonly calls: Misses = Misses {},
+  pub readonly visits: Misses = Misses {},
   has_dead_line: Bool = false,
   // Whether a message is likely to get through. A visitor's report doesn't show that.
   is_in_touch: Bool = false,
@@ -106,6 +117,10 @@ pub fn Home.is_worth_phoning(self, policy: Policy) -> Bool {
 
 pub fn Home.is_due_a_call(self, policy: Policy, now: Moment) -> Bool {
   not @calls.is_recent(now, policy.call_again_after)
+}
+
+pub fn Home.is_due_a_visit(self, policy: Policy, now: Moment) -> Bool {
+  not @visits.is_recent(now, policy.visit_again_after)
 }
 
 pub fn Home.shares_language(self, other: Home) -> Bool {
@@ -140,6 +155,7 @@ pub fn Home.record_miss(edit self, miss: Miss, at: Moment) {
       @calls.add(at)
       @has_dead_line = true
     }
+    :nobody_home => @visits.add(at)
   }
 }
 

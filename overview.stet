@@ -29,6 +29,7 @@ pub data Unreached {
   // It has no phone, or phoning it has been given up.
   needs_knock: Bool,
   failed_calls: Int,
+  failed_visits: Int,
 }
 
 // Returns every household that has no answer yet, in the order that they're to be checked.
@@ -52,6 +53,7 @@ export fn Tree.unreached(self) -> List<Unreached> {
       holder: @roster.holder_of(id),
       needs_knock: not home.is_worth_phoning(@policy),
       failed_calls: home.calls.count,
+      failed_visits: home.visits.count,
     }
   })
 }

@@ -8,18 +8,26 @@ part planning, overview
 
 import ./households { Answer, Home, Household, HouseholdId, Miss, Offer, Person, Refusal }
 import ./policy { BadPolicy, Policy }
-import ./roster { Assignment, Roster, Task }
+import ./roster { Assignment, Roster, Task, Visit }
+import ./streets { StreetMap, Stretch }
 
 // One neighborhood's check-in after one storm.
 pub type Tree {
   policy: Policy,
+  streets: StreetMap,
   homes: Map<HouseholdId, Home> = Map(),
   roster: Roster = Roster.new(),
 }
-  // A volunteer is only asked to check a household that's unreached, and that they may check.
+  // A volunteer is safe, and is only asked to check households that are unreached.
   claim every volunteer: HouseholdId {
     every id: HouseholdId {
-      if @task_of(volunteer).has(id) { @is_unreached(id) and @may_call(volunteer, id) }
+      if @task_of(volunteer).has(id) { @is_on_duty(volunteer) and @is_unreached(id) }
+    }
+  }
+  // A caller is willing, and shares a language with each household.
+  claim every volunteer: HouseholdId {
+    if @task_of(volunteer) is :calls(ids) {
+      every id in ids { @may_call(volunteer, id) }
     }
   }
   // A list is short, and begins with those who asked to be checked early.
@@ -27,6 +35,10 @@ pub type Tree {
     if @task_of(volunteer) is :calls(ids) {
       ids.size <= @policy.calls_per_list and @has_early_first(ids)
     }
+  }
+  // A visitor has offered to walk that far.
+  claim every volunteer: HouseholdId {
+    if @task_of(volunteer) is :visit(visit) { @may_walk(volunteer, visit.route.meters) }
   }
   // Nothing but a reported answer changes what a household is known to have said.
   claim every method except [report_answer] {
@@ -37,9 +49,10 @@ pub type Tree {
     every id, _ in old @homes { @homes.has(id) }
   }
 
-export fn Tree.new(policy: Policy) -> Tree fails BadPolicy {
+// Every street starts out open.
+export fn Tree.new(streets: [Stretch], policy: Policy) -> Tree fails BadPolicy {
   if not policy.is_valid() { fail :not_positive }
-  Tree { policy }
+  Tree { policy, streets: StreetMap.new(streets) }
 }
 
 // Adds a household, which starts out unreached. It may join at any time.
@@ -111,7 +124,13 @@ export fn Tree.report_offer(edit self, id: HouseholdId, offer: Offer) fails Refu
 
   edit home = @homes.get(id) else fail :unknown_household(id)
   home.record_offer(offer)
-  if not offer.will_call { @roster.assign(id, :nothing) }
+  is_covered = match @roster.task_of(id) {
+    :nothing => true
+    :calls(_) => offer.will_call
+    :visit(visit) => offer.will_visit and visit.route.meters <= offer.max_meters
+  }
+
+  if not is_covered { @roster.assign(id, :nothing) }
 }
 
 // Gives a household back to the coordinator.
@@ -162,4 +181,11 @@ fn Tree.may_call(self, volunteer: HouseholdId, id: HouseholdId) -> Bool {
     and @homes.get(id) is some(home)
     and home.is_worth_phoning(@policy)
     and caller.shares_language(home)
+}
+
+fn Tree.may_walk(self, volunteer: HouseholdId, meters: Int) -> Bool {
+  @homes.get(volunteer) is some(visitor)
+    and visitor.is_on_duty()
+    and visitor.offer.will_visit
+    and meters <= visitor.offer.max_meters
 }

@@ -38,7 +38,9 @@ export fn Tree.plan(edit self, now: Moment) -> Plan {
 }
 
 fn Tree.is_overdue(self, volunteer: HouseholdId, now: Moment) -> Bool {
-  @roster.quiet_since.get(volunteer) is some(since) and now - since >= @policy.patience
+  since = @roster.quiet_since.get(volunteer) else return false
+  walking = if @task_of(volunteer) is :visit(visit) { 2s * visit.route.meters } else { 0s }
+  now - since >= @policy.patience + walking
 }
 
 fn Tree.stand_down(edit self, volunteer: HouseholdId) {
@@ -54,15 +56,25 @@ fn Tree.stand_down(edit self, volunteer: HouseholdId) {
 fn Tree.hand_out(edit self, now: Moment) {
   claim identical(@homes, old @homes)
 
-  // Only an early household is added to a list that's under way, so that a caller usually gets one
-  // message for a list, and can see its end.
+  // Only an early household goes to someone who's busy, so that a caller usually gets one message
+  // for a list, and can see its end.
   crew = @crew()
   free = crew.filter(volunteer => @roster.is_free(volunteer))
   for id in @queue() {
-    if @roster.holder_of(id) is :coordinator and @home(id).is_due_a_call(@policy, now) {
-      @find_caller(id, if @is_early(id) { crew } else { free })
+    if @roster.holder_of(id) is not :coordinator { continue }
+
+    volunteers = if @is_early(id) { crew } else { free }
+    if @can_be_phoned(id, crew) {
+      if @home(id).is_due_a_call(@policy, now) { @find_caller(id, volunteers) }
+    } else if @home(id).is_due_a_visit(@policy, now) {
+      @find_visitor(id, volunteers)
     }
   }
+}
+
+// A household that no caller can talk to gets a knock, like one whose phone has failed.
+fn Tree.can_be_phoned(self, id: HouseholdId, crew: [HouseholdId]) -> Bool {
+  @home(id).is_worth_phoning(@policy) and crew.any(volunteer => @may_call(volunteer, id))
 }
 
 fn Tree.crew(self) -> List<HouseholdId> {
@@ -75,7 +87,18 @@ fn Tree.queue(self) -> List<HouseholdId> {
   claim @has_early_first(result)
 
   unreached = @homes.filter_map((id, home) => if home.is_unreached() { id } else { none })
-  unreached.sorted_by(id => (not @is_early(id), @home(id).calls.count))
+
+  // Knocks come before calls, or the calls would use up the few who can walk. But a door that has
+  // been tried comes after everyone who hasn't been visited.
+  unreached.sorted_by(id => {
+    home = @home(id)
+    (
+      not home.household.is_early,
+      home.visits.count,
+      home.is_worth_phoning(@policy),
+      home.calls.count,
+    )
+  })
 }
 
 // An early household that joins a full list pushes the last call back to the coordinator. That
@@ -85,7 +108,9 @@ fn Tree.find_caller(edit self, id: HouseholdId, volunteers: [HouseholdId]) {
   claim identical(@homes, old @homes)
 
   able = volunteers.filter(volunteer => {
-    @may_call(volunteer, id) and @place_in_list(volunteer, id) < @policy.calls_per_list
+    @may_call(volunteer, id)
+      and @task_of(volunteer) is not :visit(_)
+      and @place_in_list(volunteer, id) < @policy.calls_per_list
   })
 
   caller = able.min_by(volunteer => @caller_rank(volunteer, id)) else return
@@ -102,9 +127,62 @@ fn Tree.place_in_list(self, volunteer: HouseholdId, id: HouseholdId) -> Size {
   list.find_where(other => not @is_early(other)) else list.size
 }
 
-// The lowest rank is chosen. That gets the call made soonest, and then saves those who speak
-// several languages for the households that need them.
-fn Tree.caller_rank(self, volunteer: HouseholdId, id: HouseholdId) -> (Int, Int, Int) {
+// The lowest rank is chosen. That gets the call made soonest, and then saves those who can walk or
+// speak several languages for the households that need them.
+fn Tree.caller_rank(self, volunteer: HouseholdId, id: HouseholdId) -> (Int, Int, Bool, Int) {
+  caller = @home(volunteer)
   list_size = @task_of(volunteer).households().size
-  (@place_in_list(volunteer, id), list_size, @home(volunteer).household.languages.size)
+  (
+    @place_in_list(volunteer, id),
+    list_size,
+    caller.offer.will_visit,
+    caller.household.languages.size,
+  )
+}
+
+// An early household can take a volunteer off ordinary calls, but nobody who has set out is turned
+// back for it.
+fn Tree.find_visitor(edit self, id: HouseholdId, volunteers: [HouseholdId]) {
+  proved require @is_unreached(id) and @roster.holder_of(id) is :coordinator
+  claim identical(@homes, old @homes)
+
+  able = volunteers.filter(volunteer => {
+    @may_walk(volunteer, 0)
+      and @task_of(volunteer) is not :visit(_)
+      and @place_in_list(volunteer, id) == 0
+  })
+
+  walker = @walkers_in_range(id, able).min_by(walker => @visitor_rank(walker, id)) else return
+  route = @streets.route(@home(walker.id).household.place, @home(id).household.place)
+    else panic("a walker in range has a route")
+  if not @may_walk(walker.id, route.meters) { panic("a route is as long as its distance") }
+
+  // Ending the calls first gives the visit a timer of its own.
+  @roster.assign(walker.id, :nothing)
+  @roster.assign(walker.id, :visit(Visit { household: id, route }))
+}
+
+data Walker { id: HouseholdId, meters: Int }
+
+// Returns the volunteers who have offered to walk as far as this household, by open streets.
+fn Tree.walkers_in_range(self, id: HouseholdId, volunteers: [HouseholdId]) -> List<Walker> {
+  limit = volunteers.map(volunteer => @home(volunteer).offer.max_meters).max() else return []
+  places = volunteers.map(volunteer => @home(volunteer).household.place)
+  distances = @streets.distances(@home(id).household.place, places, limit)
+
+  var walkers = List<Walker>()
+  for at, volunteer in volunteers {
+    if distances[at] is some(meters) and @may_walk(volunteer, meters) {
+      walkers.push(Walker { id: volunteer, meters })
+    }
+  }
+
+  walkers
+}
+
+// The lowest rank is chosen. Anyone can see whether a household is safe, so a shared language is
+// only preferred.
+fn Tree.visitor_rank(self, walker: Walker, id: HouseholdId) -> (Bool, Bool, Int) {
+  is_understood = @home(walker.id).shares_language(@home(id))
+  (not is_understood, not @roster.is_free(walker.id), walker.meters)
 }

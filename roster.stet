@@ -1,6 +1,7 @@
 // Who has which households, and what each volunteer was last told.
 
 import ./households { HouseholdId, Person }
+import ./streets { Route }
 
 // All that a volunteer is asked to do for now.
 pub type Task =
@@ -8,6 +9,11 @@ pub type Task =
   | nothing
   // Phone these households, in this order.
   | calls(List<HouseholdId>)
+  | visit(Visit)
+
+// Walk from home by this route, knock, and come back the same way. Visits are given one at a time,
+// so that nobody picks their own way from one door to the next.
+pub data Visit { household: HouseholdId, route: Route }
 
 // A message for the daemon to send. It replaces whatever the volunteer was told before.
 pub data Assignment { volunteer: HouseholdId, task: Task }
@@ -16,6 +22,7 @@ pub fn Task.households(self) -> List<HouseholdId> {
   match self {
     :nothing => []
     :calls(ids) => ids
+    :visit(visit) => [visit.household]
   }
 }
 
@@ -23,6 +30,7 @@ pub fn Task.has(self, id: HouseholdId) -> Bool {
   match self {
     :nothing => false
     :calls(ids) => ids.has(id)
+    :visit(visit) => visit.household == id
   }
 }
 

@@ -94,5 +94,5 @@ test "a caller who withdraws or needs help gives the list back" {
 }
 
 test "a list has to have room for a call" {
-  expect Tree.new(Policy { calls_per_list: 0 }) fails :not_positive
+  expect Tree.new([], Policy { calls_per_list: 0 }) fails :not_positive
 }

@@ -1,10 +1,11 @@
 // Short ways to set up a neighborhood and to report on it. Households go by plain numbers, and
 // times by minutes since the storm.
 
-import ../households { Answer, Condition, Household, HouseholdId, Miss, Person, Source }
+import ../households { Answer, Condition, Household, HouseholdId, Miss, Offer, Person, Source }
 import ../phonetree { Tree }
 import ../policy { Policy }
 import ../roster { Assignment }
+import ../streets { PlaceId, StreetId, Stretch }
 
 pub fn id(number: Int) -> HouseholdId { HouseholdId(number) }
 
@@ -12,13 +13,28 @@ pub fn neighbor(number: Int) -> Person { :neighbor(id(number)) }
 
 pub fn minute(count: Int) -> Moment { Moment.epoch() + 1m * count }
 
-pub fn household(number: Int) -> Household { Household { id: id(number), languages: ["en"] } }
+pub fn household(number: Int) -> Household {
+  Household { id: id(number), place: PlaceId(number), languages: ["en"] }
+}
 
 pub fn early(number: Int) -> Household { Household { ..household(number), is_early: true } }
 
+pub fn phoneless(number: Int) -> Household { Household { ..household(number), has_phone: false } }
+
+// Household n lives at place n. Places 1 to 10 are in a ring, in which street n is 100 meters long
+// and leads from place n to the next.
+fn ring() -> List<Stretch> {
+  List.filled_by(10, at => Stretch {
+    street: StreetId(at + 1),
+    from: PlaceId(at + 1),
+    to: PlaceId((at + 1) % 10 + 1),
+    meters: 100,
+  })
+}
+
 // Returns a tree of ordinary households, numbered from 1.
 pub fn tree_of(count: Int) -> Tree {
-  var tree = Tree.new(Policy {})
+  var tree = Tree.new(ring(), Policy {})
   for number in 1..=count { tree.sign_up(household(number)) }
   tree
 }
@@ -35,7 +51,13 @@ pub fn check_in(edit tree: Tree, numbers: [Int], at: Int = 0) {
   for number in numbers { report(edit tree, number, :safe, :own_message, at) }
 }
 
-// Plans, and returns the messages, as in "1 calls 2 3; 4 stops".
+// Checks a household in, with an offer to call and to walk.
+pub fn enlist_walker(edit tree: Tree, number: Int, max_meters: u32 = 1000) {
+  check_in(edit tree, [number])
+  tree.report_offer(id(number), Offer { will_call: true, will_visit: true, max_meters })
+}
+
+// Plans, and returns the messages, as in "1 calls 2 3; 4 stops; 5 visits 7 by 5 6".
 pub fn plan(edit tree: Tree, at: Int = 0) -> Text {
   tree.plan(minute(at)).assignments.map(describe).join("; ")
 }
@@ -44,6 +66,10 @@ fn describe(assignment: Assignment) -> Text {
   task = match assignment.task {
     :nothing => "stops"
     :calls(ids) => "calls {ids.map(each => "{Int(each)}").join(" ")}"
+    :visit(visit) => {
+      streets = visit.route.legs.map(leg => "{Int(leg.street)}").join(" ")
+      "visits {Int(visit.household)} by {streets}"
+    }
   }
 
   "{Int(assignment.volunteer)} {task}"
