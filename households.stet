@@ -1,7 +1,7 @@
 // What's known about one household: what it gave at sign-up, and what has been heard since.
 
 import ./policy { Policy }
-import ./streets { PlaceId }
+import ./streets { PlaceId, StreetId }
 
 // The daemon's own number for a household.
 pub type HouseholdId = distinct Int
@@ -56,6 +56,7 @@ pub type Miss =
 // Why a report was refused. One that's refused changes nothing.
 pub type Refusal =
   | unknown_household(HouseholdId)
+  | unknown_street
   | already_signed_up
   | no_language
   // Hearsay can't make a household safe.

@@ -9,7 +9,7 @@ part planning, overview
 import ./households { Answer, Home, Household, HouseholdId, Miss, Offer, Person, Refusal }
 import ./policy { BadPolicy, Policy }
 import ./roster { Assignment, Roster, Task, Visit }
-import ./streets { StreetMap, Stretch }
+import ./streets { StreetId, StreetMap, Stretch }
 
 // One neighborhood's check-in after one storm.
 pub type Tree {
@@ -39,6 +39,16 @@ pub type Tree {
   // A visitor has offered to walk that far.
   claim every volunteer: HouseholdId {
     if @task_of(volunteer) is :visit(visit) { @may_walk(volunteer, visit.route.meters) }
+  }
+  // No visitor's route has a closed street.
+  claim every volunteer: HouseholdId {
+    if @task_of(volunteer) is :visit(visit) {
+      every leg in visit.route.legs { not @streets.closed.has(leg.street) }
+    }
+  }
+  // A street stays closed until it's reported open.
+  claim every method except [open_street] {
+    every street in old @streets.closed { @streets.closed.has(street) }
   }
   // Nothing but a reported answer changes what a household is known to have said.
   claim every method except [report_answer] {
@@ -131,6 +141,33 @@ export fn Tree.report_offer(edit self, id: HouseholdId, offer: Offer) fails Refu
   }
 
   if not is_covered { @roster.assign(id, :nothing) }
+}
+
+// Marks a street as closed, and calls off each visit that uses it. Plan straight afterward, to get
+// the messages for those visitors.
+export fn Tree.close_street(edit self, street: StreetId) fails Refusal {
+  claim succeeds == (old @streets).has_street(street)
+  claim if succeeds { @streets.closed.has(street) } else { identical(self, old self) }
+
+  if not @streets.has_street(street) { fail :unknown_street }
+  blocked = @roster.tasks.keys().filter(volunteer => @task_of(volunteer).takes_street(street))
+  for at, volunteer in blocked {
+    invariant every other: HouseholdId {
+      if @task_of(other).takes_street(street) { blocked[at..].has(other) }
+    }
+
+    @roster.assign(volunteer, :nothing)
+  }
+
+  @streets.set_closed(street, true)
+}
+
+export fn Tree.open_street(edit self, street: StreetId) fails Refusal {
+  claim every other in old @streets.closed { other == street or @streets.closed.has(other) }
+  claim if succeeds { not @streets.closed.has(street) } else { identical(self, old self) }
+
+  if not @streets.has_street(street) { fail :unknown_street }
+  @streets.set_closed(street, false)
 }
 
 // Gives a household back to the coordinator.

@@ -14,6 +14,13 @@ pub data Plan {
 export fn Tree.plan(edit self, now: Moment) -> Plan {
   claim every assignment in result.assignments { assignment.task == @task_of(assignment.volunteer) }
 
+  // No message sends anyone along a closed street.
+  claim every assignment in result.assignments {
+    if assignment.task is :visit(visit) {
+      every leg in visit.route.legs { not (old @streets.closed).has(leg.street) }
+    }
+  }
+
   // A silent volunteer is left with nothing, and whoever has a task is being timed.
   claim every volunteer, _ in old @roster.tasks {
     if (old self).is_overdue(volunteer, now) {
@@ -159,6 +166,7 @@ fn Tree.find_visitor(edit self, id: HouseholdId, volunteers: [HouseholdId]) {
 
   // Ending the calls first gives the visit a timer of its own.
   @roster.assign(walker.id, :nothing)
+  prove if @roster.holder_of(id) is :neighbor(other) { @task_of(other).has(id) }
   @roster.assign(walker.id, :visit(Visit { household: id, route }))
 }
 

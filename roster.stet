@@ -1,7 +1,7 @@
 // Who has which households, and what each volunteer was last told.
 
 import ./households { HouseholdId, Person }
-import ./streets { Route }
+import ./streets { Route, StreetId }
 
 // All that a volunteer is asked to do for now.
 pub type Task =
@@ -32,6 +32,10 @@ pub fn Task.has(self, id: HouseholdId) -> Bool {
     :calls(ids) => ids.has(id)
     :visit(visit) => visit.household == id
   }
+}
+
+pub fn Task.takes_street(self, street: StreetId) -> Bool {
+  self is :visit(visit) and visit.route.legs.any(leg => leg.street == street)
 }
 
 pub fn Task.without(self, id: HouseholdId) -> Task {

@@ -64,13 +64,11 @@ pub fn StreetMap.set_closed(edit self, street: StreetId, is_closed: Bool) {
   self = StreetMap.new(@stretches, closed)
 }
 
-pub fn StreetMap.is_open(self, route: Route) -> Bool {
-  route.legs.all(leg => not @closed.has(leg.street))
-}
-
 // Returns the shortest walk along open streets, if there is one.
 pub fn StreetMap.route(self, from: PlaceId, to: PlaceId) -> Route? {
-  claim if result is some(route) { @is_open(route) }
+  claim if result is some(route) {
+    every leg in route.legs { not @closed.has(leg.street) }
+  }
 
   if from == to { return Route { legs: [], meters: 0 } }
   path = try @network.shortest_path(try @node(from), try @node(to), @lengths)

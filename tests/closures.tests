@@ -1,0 +1,45 @@
+import ../phonetree { Tree }
+import ../streets { StreetId }
+import ./helpers { enlist_walker, holders, phoneless, plan, tree_of }
+
+// Household 1 is on its way to 3, by streets 1 and 2.
+fn tree_with_visitor(max_meters: u32 = 1000) -> Tree {
+  var tree = tree_of(1)
+  tree.sign_up(phoneless(3))
+  enlist_walker(edit tree, 1, max_meters)
+  expect plan(edit tree) == "1 visits 3 by 1 2"
+  tree
+}
+
+test "a visitor whose street closes is sent the other way" {
+  var tree = tree_with_visitor()
+  tree.close_street(StreetId(each(1, 2)))
+  expect holders(tree) == "3:coordinator"
+  expect plan(edit tree) == "1 visits 3 by 10 9 8 7 6 5 4 3"
+}
+
+test "a visitor is stopped if the other way is farther than they offered" {
+  var tree = tree_with_visitor(799)
+  tree.close_street(StreetId(2))
+  expect plan(edit tree) == "1 stops"
+}
+
+test "a home that's cut off stays with the coordinator until a street opens" {
+  var tree = tree_with_visitor()
+  for street in [2, 3] { tree.close_street(StreetId(street)) }
+  expect plan(edit tree) == "1 stops" and holders(tree) == "3:coordinator"
+  tree.open_street(StreetId(2))
+  expect plan(edit tree) == "1 visits 3 by 1 2"
+}
+
+test "closing another street, even twice, doesn't disturb a visitor" {
+  var tree = tree_with_visitor()
+  for _ in 0..2 { tree.close_street(StreetId(5)) }
+  expect plan(edit tree) == "" and holders(tree) == "3:1"
+}
+
+test "a mistaken street is refused, so that nobody thinks it was closed" {
+  var tree = tree_with_visitor()
+  expect tree.close_street(StreetId(11)) fails :unknown_street
+  expect tree.open_street(StreetId(11)) fails :unknown_street
+}
