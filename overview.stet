@@ -28,6 +28,9 @@ pub data Unreached {
   holder: Person,
   // It has no phone, or phoning it has been given up.
   needs_knock: Bool,
+  // No volunteer could phone it or walk to it even if they were free, so it's up to the
+  // coordinator.
+  is_stranded: Bool,
   failed_calls: Int,
   failed_visits: Int,
 }
@@ -45,6 +48,8 @@ export fn Tree.unreached(self) -> List<Unreached> {
   // Those who asked to be checked early are at the top.
   claim @has_early_first(result.map(row => row.household))
 
+  crew = @crew()
+  walkers = crew.filter(volunteer => @may_walk(volunteer, 0))
   @queue().map(id => {
     home = @home(id)
     Unreached {
@@ -52,6 +57,7 @@ export fn Tree.unreached(self) -> List<Unreached> {
       is_early: home.household.is_early,
       holder: @roster.holder_of(id),
       needs_knock: not home.is_worth_phoning(@policy),
+      is_stranded: not @can_be_phoned(id, crew) and @walkers_in_range(id, walkers).is_empty(),
       failed_calls: home.calls.count,
       failed_visits: home.visits.count,
     }

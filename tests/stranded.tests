@@ -1,0 +1,29 @@
+import ../households { Household }
+import ../phonetree { Tree }
+import ../streets { StreetId }
+import ./helpers { check_in, enlist_walker, household, phoneless, plan, tree_of }
+
+fn stranded(tree: Tree) -> List<Int> {
+  tree.unreached().filter(row => row.is_stranded).map(row => Int(row.household))
+}
+
+test "a household that only waits for a busy volunteer isn't stranded" {
+  var tree = tree_of(6)
+  expect stranded(tree) == [1, 2, 3, 4, 5, 6]
+  for number in [7, 8] { tree.sign_up(phoneless(number)) }
+  enlist_walker(edit tree, 1)
+  expect plan(edit tree) == "1 visits 7 by 10 9 8 7"
+  expect stranded(tree).is_empty()
+}
+
+test "a household is stranded if no caller can talk to it and no walker can get there" {
+  var tree = tree_of(2)
+  tree.sign_up(phoneless(3))
+  tree.sign_up(Household { ..household(4), languages: ["vi"] })
+  check_in(edit tree, [1])
+  expect stranded(tree) == [3, 4]
+  enlist_walker(edit tree, 1, 200)
+  expect stranded(tree) == [4]
+  tree.close_street(StreetId(1))
+  expect stranded(tree) == [3, 4]
+}
