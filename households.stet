@@ -116,12 +116,16 @@ pub fn Home.is_worth_phoning(self, policy: Policy) -> Bool {
   @household.has_phone and not @has_dead_line and @calls.count < policy.calls_before_knock
 }
 
+pub fn Home.is_worth_visiting(self, policy: Policy) -> Bool {
+  @visits.count < policy.knocks_before_coordinator
+}
+
 pub fn Home.is_due_a_call(self, policy: Policy, now: Moment) -> Bool {
   not @calls.is_recent(now, policy.call_again_after)
 }
 
 pub fn Home.is_due_a_visit(self, policy: Policy, now: Moment) -> Bool {
-  not @visits.is_recent(now, policy.visit_again_after)
+  @is_worth_visiting(policy) and not @visits.is_recent(now, policy.visit_again_after)
 }
 
 pub fn Home.shares_language(self, other: Home) -> Bool {

@@ -28,8 +28,8 @@ pub data Unreached {
   holder: Person,
   // It has no phone, or phoning it has been given up.
   needs_knock: Bool,
-  // No volunteer could phone it or walk to it even if they were free, so it's up to the
-  // coordinator.
+  // It's up to the coordinator. No volunteer can phone it, and either none can walk there or
+  // knocking has been given up. Volunteers who are busy count as able.
   is_stranded: Bool,
   failed_calls: Int,
   failed_visits: Int,
@@ -57,9 +57,13 @@ export fn Tree.unreached(self) -> List<Unreached> {
       is_early: home.household.is_early,
       holder: @roster.holder_of(id),
       needs_knock: not home.is_worth_phoning(@policy),
-      is_stranded: not @can_be_phoned(id, crew) and @walkers_in_range(id, walkers).is_empty(),
+      is_stranded: not @can_be_phoned(id, crew) and not @can_be_visited(id, walkers),
       failed_calls: home.calls.count,
       failed_visits: home.visits.count,
     }
   })
+}
+
+fn Tree.can_be_visited(self, id: HouseholdId, walkers: [HouseholdId]) -> Bool {
+  @home(id).is_worth_visiting(@policy) and not @walkers_in_range(id, walkers).is_empty()
 }

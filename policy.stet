@@ -9,6 +9,9 @@ pub data Policy {
   // How many calls may go unanswered before a household needs a knock on the door.
   calls_before_knock: Int = 2,
   call_again_after: Duration = 10m,
+  // How many knocks may go unanswered before a household is left to the coordinator. Without an
+  // end, a few empty homes that asked to go first could keep the walkers from everyone else.
+  knocks_before_coordinator: Int = 3,
   visit_again_after: Duration = 1h,
 }
 
@@ -18,7 +21,6 @@ pub type BadPolicy = not_positive
 export fn default_policy() -> Policy { Policy {} }
 
 pub fn Policy.is_valid(self) -> Bool {
-  @calls_per_list > 0
-    and @calls_before_knock > 0
+  [@calls_per_list, @calls_before_knock, @knocks_before_coordinator].all(count => count > 0)
     and [@patience, @call_again_after, @visit_again_after].all(duration => duration > 0s)
 }

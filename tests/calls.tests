@@ -93,6 +93,15 @@ test "a caller who withdraws or needs help gives the list back" {
   expect plan(edit tree) == "1 stops; 2 calls 3"
 }
 
-test "a list has to have room for a call" {
-  expect Tree.new([], Policy { calls_per_list: 0 }) fails :not_positive
+test "every number in a policy has to be above zero" {
+  policy = each(
+    Policy { calls_per_list: 0 },
+    Policy { calls_before_knock: 0 },
+    Policy { knocks_before_coordinator: -1 },
+    Policy { patience: 0s },
+    Policy { call_again_after: 0s },
+    Policy { visit_again_after: 0s },
+  )
+
+  expect Tree.new([], policy) fails :not_positive
 }

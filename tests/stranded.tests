@@ -1,7 +1,7 @@
 import ../households { Household }
 import ../phonetree { Tree }
 import ../streets { StreetId }
-import ./helpers { check_in, enlist_walker, household, phoneless, plan, tree_of }
+import ./helpers { check_in, early, enlist_walker, household, miss, phoneless, plan, tree_of }
 
 fn stranded(tree: Tree) -> List<Int> {
   tree.unreached().filter(row => row.is_stranded).map(row => Int(row.household))
@@ -26,4 +26,19 @@ test "a household is stranded if no caller can talk to it and no walker can get 
   expect stranded(tree) == [4]
   tree.close_street(StreetId(1))
   expect stranded(tree) == [3, 4]
+}
+
+test "an empty home that asked to go first can't keep a walker from the others for good" {
+  var tree = tree_of(1)
+  tree.sign_up(Household { ..early(2), has_phone: false })
+  tree.sign_up(phoneless(3))
+  enlist_walker(edit tree, 1)
+  for at in [0, 60, 120] {
+    expect stranded(tree).is_empty()
+    expect plan(edit tree, at) == "1 visits 2 by 1"
+    miss(edit tree, 2, :nobody_home, 1, at)
+  }
+
+  expect plan(edit tree, 180) == "1 visits 3 by 1 2"
+  expect stranded(tree) == [2]
 }
