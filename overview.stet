@@ -5,6 +5,16 @@ part of phonetree
 // Returns what a volunteer has left to do.
 export fn Tree.task_of(self, volunteer: HouseholdId) -> Task { @roster.task_of(volunteer) }
 
+// Returns the shortest walk along open streets. A tree doesn't know where a visitor is, so use this
+// for one who asks the way home after a street has closed.
+export fn Tree.route(self, from: PlaceId, to: PlaceId) -> Route? {
+  claim if result is some(route) {
+    every leg in route.legs { not @streets.closed.has(leg.street) }
+  }
+
+  @streets.route(from, to)
+}
+
 // Returns the answer that stands for a household, or none if it's unreached or never signed up.
 export fn Tree.answer_of(self, id: HouseholdId) -> Answer? { (try @homes.get(id)).answer }
 

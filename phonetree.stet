@@ -9,7 +9,7 @@ part planning, overview
 import ./households { Answer, Home, Household, HouseholdId, Miss, Offer, Person, Refusal }
 import ./policy { BadPolicy, Policy }
 import ./roster { Assignment, Roster, Task, Visit }
-import ./streets { StreetId, StreetMap, Stretch }
+import ./streets { PlaceId, Route, StreetId, StreetMap, Stretch }
 
 // One neighborhood's check-in after one storm.
 pub type Tree {

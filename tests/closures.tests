@@ -1,5 +1,5 @@
 import ../phonetree { Tree }
-import ../streets { StreetId }
+import ../streets { PlaceId, StreetId }
 import ./helpers { enlist_walker, holders, phoneless, plan, tree_of }
 
 // Household 1 is on its way to 3, by streets 1 and 2.
@@ -42,4 +42,12 @@ test "a mistaken street is refused, so that nobody thinks it was closed" {
   var tree = tree_with_visitor()
   expect tree.close_street(StreetId(11)) fails :unknown_street
   expect tree.open_street(StreetId(11)) fails :unknown_street
+}
+
+test "a visitor whose way back has closed can be given another" {
+  var tree = tree_with_visitor()
+  tree.close_street(StreetId(1))
+  expect tree.route(PlaceId(3), PlaceId(1))?.meters == 800
+  tree.close_street(StreetId(10))
+  expect tree.route(PlaceId(3), PlaceId(1)) is none
 }
