@@ -23,7 +23,7 @@ pub fn phoneless(number: Int) -> Household { Household { ..household(number), ha
 
 // Household n lives at place n. Places 1 to 10 are in a ring, in which street n is 100 meters long
 // and leads from place n to the next.
-fn ring() -> List<Stretch> {
+pub fn ring() -> List<Stretch> {
   List.filled_by(10, at => Stretch {
     street: StreetId(at + 1),
     from: PlaceId(at + 1),

@@ -1,0 +1,260 @@
+// Runs random storms. A plain record of what was reported is kept beside the tree, along with the
+// messages that each volunteer was sent, and the rules are checked against those after every plan.
+
+import random
+import ../households { Answer, Condition, Household, HouseholdId, Miss, Offer, Person, Source }
+import ../phonetree { Tree }
+import ../policy { Policy }
+import ../streets { PlaceId, StreetId }
+import ./helpers { id, minute, neighbor, ring }
+
+const tight_policy = Policy { calls_per_list: 2, knocks_before_coordinator: 2 }
+
+data Resident {
+  household: Household,
+  offer: Offer,
+  condition: Condition? = none,
+  is_in_touch: Bool = false,
+  // The minutes at which calls and knocks failed.
+  failed_calls: List<Int> = [],
+  failed_knocks: List<Int> = [],
+  has_dead_line: Bool = false,
+  // The last message, less the households that they've reported on.
+  list: List<Int> = [],
+  is_walking: Bool = false,
+  streets: List<Int> = [],
+  // When they last reported on their task, or were sent one while they had none.
+  quiet_since: Int = 0,
+  last_messaged: Int = 0,
+}
+
+// A household's number is its index in `residents`.
+data Storm { tree: Tree, residents: List<Resident> = [], closed: Set<Int> = Set(), now: Int = 0 }
+
+fn Resident.is_on_duty(self) -> Bool { @condition == :safe and @is_in_touch }
+
+fn Storm.holder(self, number: Int) -> Int? { @residents.find_where(each => each.list.has(number)) }
+
+fn Storm.could_call(self, caller: Resident, number: Int) -> Bool {
+  home = @residents[number]
+  caller.is_on_duty()
+    and caller.offer.will_call
+    and home.household.has_phone
+    and not home.has_dead_line
+    and home.failed_calls.size < 2
+    and home.household.languages.any(tag => caller.household.languages.has(tag))
+}
+
+// Tries both ways around the ring.
+fn Storm.could_walk(self, walker: Resident, number: Int) -> Bool {
+  (a, b) = (Int(walker.household.place), Int(@residents[number].household.place))
+  streets = List.filled_by(10, at => at + 1)
+  inner = streets.filter(street => min(a, b) <= street < max(a, b))
+  outer = streets.filter(street => not inner.has(street))
+  walker.is_on_duty()
+    and walker.offer.will_visit
+    and @residents[number].failed_knocks.size < 2
+    and [inner, outer].any(way => {
+      way.size * 100 <= walker.offer.max_meters and not way.any(street => @closed.has(street))
+    })
+}
+
+fn Storm.sign_up(edit self, edit rng: random.Rng) {
+  languages: [List<Text>; 4] = [["en"], ["en"], ["es"], ["en", "es"]]
+  household = Household {
+    id: id(@residents.size),
+    place: PlaceId(rng.below(10) + 1),
+    languages: languages[rng.below(4)],
+    has_phone: rng.below(5) > 0,
+    is_early: rng.below(3) == 0,
+    declines_to_call: rng.below(4) == 0,
+  }
+
+  @tree.sign_up(household)
+  offer = Offer { will_call: household.has_phone and not household.declines_to_call }
+  @residents.push(Resident { household, offer })
+}
+
+fn Storm.cross_off(edit self, volunteer: Int, number: Int) {
+  edit resident = @residents[volunteer]
+  if resident.list.has(number) { resident.quiet_since = @now }
+  resident.list.retain(other => other != number)
+}
+
+fn Storm.answer(edit self, number: Int, condition: Condition, source: Source) {
+  answer = Answer { condition, source, at: minute(@now) }
+  if condition is :safe and source is :hearsay(_) {
+    expect @tree.report_answer(id(number), answer) fails :only_hearsay
+    return
+  }
+
+  @tree.report_answer(id(number), answer)
+  @residents[number].condition = condition
+  if source is :own_message | :call(_) { @residents[number].is_in_touch = true }
+  if source is :call(:neighbor(by)) | :visit(:neighbor(by)) | :hearsay(:neighbor(by)) {
+    @cross_off(Int(by), number)
+  }
+}
+
+fn Storm.miss(edit self, volunteer: Int, number: Int, miss: Miss) {
+  @tree.report_miss(id(number), miss, neighbor(volunteer), minute(@now))
+  @cross_off(volunteer, number)
+  edit home = @residents[number]
+  if miss is :nobody_home { home.failed_knocks.push(@now) } else { home.failed_calls.push(@now) }
+  if miss is :dead_line { home.has_dead_line = true }
+}
+
+// A volunteer reports on one household of their task.
+fn Storm.work(edit self, volunteer: Int, edit rng: random.Rng) {
+  number = rng.choice(@residents[volunteer].list) else return
+  match (@residents[volunteer].is_walking, rng.below(4)) {
+    (true, 0) => @answer(number, :safe, :visit(neighbor(volunteer)))
+    (true, _) => @miss(volunteer, number, :nobody_home)
+    (false, 0) => @answer(number, :safe, :call(neighbor(volunteer)))
+    (false, 1) => @miss(volunteer, number, :dead_line)
+    (false, _) => @miss(volunteer, number, :no_answer)
+  }
+}
+
+fn Storm.happen(edit self, edit rng: random.Rng) {
+  @now += 1
+  number = rng.below(@residents.size)
+  other = neighbor(rng.below(@residents.size))
+  match rng.below(16) {
+    0 | 1 => @sign_up(edit rng)
+    2 => {
+      sources = [Source.own_message, :own_message, :call(other), :visit(other), :hearsay(other)]
+      @answer(number, if rng.below(4) == 0 { :needs_help } else { :safe }, sources[rng.below(5)])
+    }
+    3 | 4 | 5 => {
+      max_meters = u32(rng.below(10) * 100)
+      offer = Offer { will_call: rng.below(4) > 0, will_visit: rng.below(4) > 0, max_meters }
+      @tree.report_offer(id(number), offer)
+      @residents[number].offer = offer
+      @residents[number].is_in_touch = true
+    }
+    6 => {
+      street = rng.below(10) + 1
+      @tree.close_street(StreetId(street))
+      @closed.add(street)
+    }
+    7 => if rng.choice(@closed.keys()) is some(street) {
+      @tree.open_street(StreetId(street))
+      _ = @closed.swap_remove(street)
+    }
+    8 => @now += rng.below(40)
+    else => if @holder(number) is some(volunteer) { @work(volunteer, edit rng) }
+  }
+}
+
+fn Storm.plan(edit self) {
+  plan = @tree.plan(minute(@now))
+  for volunteer in plan.gone_silent {
+    edit resident = @residents[Int(volunteer)]
+    expect not resident.list.is_empty() and @now - resident.quiet_since >= 20
+    resident.is_in_touch = false
+  }
+
+  for assignment in plan.assignments {
+    edit resident = @residents[Int(assignment.volunteer)]
+    list = assignment.task.households().map(each => Int(each))
+    if resident.list.is_empty() { resident.quiet_since = @now }
+    resident.last_messaged = @now
+    resident.list = list
+    resident.is_walking = assignment.task is :visit(_)
+    resident.streets = []
+    if assignment.task is :visit(visit) {
+      resident.streets = visit.route.legs.map(leg => Int(leg.street))
+    }
+  }
+}
+
+fn Storm.check_volunteer(self, volunteer: Resident) {
+  if volunteer.list.is_empty() { return }
+
+  walking_seconds = volunteer.streets.size * 200
+  quiet_minutes = @now - max(volunteer.quiet_since, volunteer.last_messaged)
+  expect quiet_minutes * 60 < 20 * 60 + walking_seconds
+  expect volunteer.list.all(number => @residents[number].condition is none)
+  if volunteer.is_walking {
+    expect @could_walk(volunteer, volunteer.list[0])
+    expect volunteer.streets.size * 100 <= volunteer.offer.max_meters
+    expect not volunteer.streets.any(street => @closed.has(street))
+  } else {
+    expect volunteer.list.size <= 2 and volunteer.list.all(number => @could_call(volunteer, number))
+    expect volunteer.list.map(number => not @residents[number].household.is_early).is_sorted()
+  }
+}
+
+// A household that's due a try waits only if all who could make it have a good reason not to.
+fn Storm.check_wait(self, number: Int) {
+  home = @residents[number]
+  callers = @residents.filter(each => @could_call(each, number))
+  is_call = not callers.is_empty()
+  (failures, gap) = if is_call { (home.failed_calls, 10) } else { (home.failed_knocks, 60) }
+  if failures.last() is some(last) and @now - last < gap { return }
+
+  able = if is_call { callers } else { @residents.filter(each => @could_walk(each, number)) }
+  for volunteer in able {
+    expect not volunteer.list.is_empty()
+    if home.household.is_early and not volunteer.is_walking {
+      early = volunteer.list.count(other => @residents[other].household.is_early)
+      expect early >= if is_call { 2 } else { 1 }
+    }
+  }
+}
+
+fn Storm.check(self) {
+  rows = @tree.unreached()
+  expect rows.size == @residents.count(each => each.condition is none)
+  expect @tree.needing_help().size == @residents.count(each => each.condition == :needs_help)
+  for number, resident in @residents {
+    expect @tree.answer_of(id(number))?.condition == resident.condition
+    expect @tree.task_of(id(number)).households().map(each => Int(each)) == resident.list
+    @check_volunteer(resident)
+  }
+
+  for row in rows {
+    number = Int(row.household)
+    holder = @holder(number)
+    expect @residents.sum(each => each.list.count(other => other == number)) <= 1
+    expect row.holder == if holder is some(volunteer) { neighbor(volunteer) } else { :coordinator }
+    expect row.is_stranded
+      == not @residents.any(each => @could_call(each, number) or @could_walk(each, number))
+    if holder is none { @check_wait(number) }
+  }
+}
+
+fn random_storm(edit rng: random.Rng) -> Storm {
+  var storm = Storm { tree: Tree.new(ring(), tight_policy) }
+  for _ in 0..8 { storm.sign_up(edit rng) }
+  for _ in 0..120 {
+    storm.happen(edit rng)
+    if rng.below(3) > 0 {
+      storm.plan()
+      storm.check()
+    }
+  }
+
+  storm
+}
+
+test "the rules hold all through a storm, which ends with each home answered or stranded" (
+  seed: u64,
+) {
+  set_time_limit(120s)
+  var rng = random.new(seed)
+  var storm = random_storm(edit rng)
+
+  // From here on, every volunteer reports promptly.
+  for _ in 0..500 {
+    storm.plan()
+    storm.check()
+    if storm.tree.unreached().all(row => row.is_stranded) { break }
+
+    storm.now += 10
+    for volunteer in 0..storm.residents.size { storm.work(volunteer, edit rng) }
+  }
+
+  expect storm.tree.unreached().all(row => row.is_stranded and row.holder is :coordinator)
+}
