@@ -29,18 +29,21 @@ pub data Offer {
 }
 
 pub type Person = coordinator | neighbor(HouseholdId)
-pub type Condition = safe | needs_help
+
+// C gives a field that's left out the first case, so neither this nor Source begins with one that
+// could make a household safe.
+pub type Condition = needs_help | safe
 
 // How an answer got here.
 pub type Source =
+  // This person heard it from someone else, or guessed.
+  | hearsay(Person)
   // The household told the daemon itself.
   | own_message
   // The household told this person on the phone.
   | call(Person)
   // This person went and saw.
   | visit(Person)
-  // This person heard it from someone else, or guessed.
-  | hearsay(Person)
 
 // `at` is when the household said so or was seen, which may be well before the message came.
 pub data Answer { condition: Condition, source: Source, at: Moment }

@@ -1,0 +1,26 @@
+8:00 Ada texts that she's safe.
+     to Ada: please call Eve, Ben, Cruz
+8:02 Cruz texts that he's safe.
+     to Ada: please call Eve, Ben
+     to Cruz: please call Diaz, Fox
+8:05 Cruz reaches Diaz, who is safe.
+8:06 Cruz has heard that Eve is fine.
+     refused: that's only hearsay
+8:08 Cruz finds that Fox's line is dead.
+8:20 There has been no word from Ada.
+     to the coordinator: Ada has gone silent
+     to Ada: nothing more for now
+     to Cruz: please call Eve, Ben
+8:21 The coordinator asks who is left.
+     unreached: Eve, with Cruz
+     unreached: Fox, with the coordinator (stranded)
+     unreached: Ben, with Cruz
+8:23 Cruz reaches Eve, who needs help.
+8:25 Cruz reaches Ben, who is safe.
+8:26 Cruz offers to walk up to a kilometer.
+     to Cruz: please visit Fox (200 m) by Elm Street
+8:27 Elm Street is flooded.
+     to Cruz: please visit Fox (550 m) by Mill Lane, then Oak Road
+8:40 Cruz sees that Fox is safe.
+8:41 The coordinator asks who is left.
+     needs help: Eve
