@@ -12,3 +12,6 @@ compile() {
 compile demo
 dist/demo > dist/demo.txt
 diff hosts/c/demo.txt dist/demo.txt
+
+compile large_storm
+dist/large_storm 2000

@@ -1,0 +1,181 @@
+// Plays a whole storm on a grid of streets, knowing only the messages that the library sends, and
+// plans after every report. Usage: large_storm HOUSEHOLDS
+#include <stdio.h>
+#include <stdlib.h>
+#include <time.h>
+#include "phonetree.h"
+
+#define EXPECT(condition) ((condition) ? (void)0 : (printf("FAILED, line %d: %s\n", __LINE__, #condition), exit(1)))
+#define EXPECT_OK(call) EXPECT((call).kind == phonetree_NothingOrRefusal_ok)
+
+enum { SIDE = 40, STREETS = 2 * SIDE * (SIDE - 1), MAX_HOUSEHOLDS = 20000, MAX_LIST = 3, MAX_LEGS = 16 };
+
+typedef struct {
+  bool is_safe, is_away, has_dead_line, never_reports, will_walk;
+  // The last message, less what has been reported.
+  bool is_walking;
+  size_t list_size, leg_count;
+  int64_t list[MAX_LIST], legs[MAX_LEGS];
+} Resident;
+
+static Resident residents[MAX_HOUSEHOLDS];
+static bool is_closed[STREETS];
+static int count;
+static phonetree_Tree tree;
+static phonetree_Moment now;
+static long plans, visits, silences;
+static clock_t planning, slowest_plan;
+
+// The same storm is played on every machine.
+static int random_below(int limit) {
+  static uint64_t state = 1;
+  state = state * 6364136223846793005u + 1442695040888963407u;
+  return (int)((state >> 33) % (uint64_t)limit);
+}
+
+static void receive(const phonetree_Assignment *assignment) {
+  Resident *volunteer = &residents[assignment->volunteer];
+  const phonetree_Task *task = &assignment->task;
+  volunteer->list_size = volunteer->leg_count = 0;
+  volunteer->is_walking = task->kind == phonetree_Task_visit;
+  if (task->kind == phonetree_Task_calls) {
+    EXPECT(task->calls.size <= MAX_LIST);
+    for (size_t i = 0; i < task->calls.size; i++) volunteer->list[volunteer->list_size++] = task->calls.data[i];
+  } else if (task->kind == phonetree_Task_visit) {
+    const phonetree_StretchList *legs = &task->visit.route.legs;
+    EXPECT(volunteer->will_walk && legs->size <= MAX_LEGS);
+    for (size_t i = 0; i < legs->size; i++) volunteer->legs[volunteer->leg_count++] = legs->data[i].street;
+    volunteer->list[volunteer->list_size++] = task->visit.household;
+    visits++;
+  }
+}
+
+static void plan(void) {
+  clock_t start = clock();
+  phonetree_Plan made = phonetree_Tree_plan(&tree, now);
+  clock_t taken = clock() - start;
+  plans++;
+  planning += taken;
+  if (taken > slowest_plan) slowest_plan = taken;
+
+  silences += (long)made.gone_silent.size;
+  for (size_t i = 0; i < made.assignments.size; i++) receive(&made.assignments.data[i]);
+  phonetree_drop_Plan(&made);
+}
+
+static void report_safe(int64_t id, phonetree_Source source) {
+  phonetree_Answer answer = {.condition = phonetree_Condition_safe, .source = source, .at = now};
+  EXPECT_OK(phonetree_Tree_report_answer(&tree, id, &answer));
+  residents[id].is_safe = true;
+  if (residents[id].will_walk) {
+    phonetree_Offer offer = {.will_call = true, .will_visit = true, .max_meters = MAX_LEGS * 80};
+    EXPECT_OK(phonetree_Tree_report_offer(&tree, id, &offer));
+  }
+}
+
+// A volunteer tries the first household on their list.
+static void work(int id) {
+  Resident *volunteer = &residents[id];
+  phonetree_Person reporter = {.kind = phonetree_Person_neighbor, .neighbor = id};
+  int64_t target = volunteer->list[0];
+  volunteer->list_size--;
+  for (size_t i = 0; i < volunteer->list_size; i++) volunteer->list[i] = volunteer->list[i + 1];
+
+  if (!volunteer->is_walking && residents[target].has_dead_line) {
+    EXPECT_OK(phonetree_Tree_report_miss(&tree, target, phonetree_Miss_dead_line, &reporter, now));
+  } else if (residents[target].is_away) {
+    phonetree_Miss miss = volunteer->is_walking ? phonetree_Miss_nobody_home : phonetree_Miss_no_answer;
+    EXPECT_OK(phonetree_Tree_report_miss(&tree, target, miss, &reporter, now));
+  } else if (volunteer->is_walking) {
+    report_safe(target, (phonetree_Source){.kind = phonetree_Source_visit, .visit = reporter});
+  } else {
+    report_safe(target, (phonetree_Source){.kind = phonetree_Source_call, .call = reporter});
+  }
+  plan();
+}
+
+// Checks the list of unreached homes against the messages, and returns how many aren't stranded.
+static int check(void) {
+  int safe = 0, given = 0, held = 0, hopeful = 0;
+  for (int id = 0; id < count; id++) {
+    const Resident *resident = &residents[id];
+    safe += resident->is_safe;
+    given += (int)resident->list_size;
+    for (size_t i = 0; resident->list_size > 0 && i < resident->leg_count; i++) EXPECT(!is_closed[resident->legs[i]]);
+  }
+
+  phonetree_UnreachedList rows = phonetree_Tree_unreached(&tree);
+  for (size_t i = 0; i < rows.size; i++) {
+    const phonetree_Unreached *row = &rows.data[i];
+    EXPECT(!residents[row->household].is_safe);
+    hopeful += !row->is_stranded;
+    if (row->holder.kind != phonetree_Person_neighbor) continue;
+    const Resident *holder = &residents[row->holder.neighbor];
+    for (size_t j = 0; j < holder->list_size; j++) held += holder->list[j] == row->household;
+  }
+  EXPECT(safe + (int)rows.size == count && held == given);
+  phonetree_drop_UnreachedList(&rows);
+  return hopeful;
+}
+
+static void set_up(void) {
+  static phonetree_Stretch streets[STREETS];
+  int size = 0;
+  for (int place = 0; place < SIDE * SIDE; place++) {
+    int ends[] = {place % SIDE + 1 < SIDE ? place + 1 : SIDE * SIDE, place + SIDE};
+    for (int i = 0; i < 2; i++) {
+      if (ends[i] >= SIDE * SIDE) continue;
+      streets[size] = (phonetree_Stretch){.street = size, .from = place, .to = ends[i], .meters = 80};
+      size++;
+    }
+  }
+
+  phonetree_Policy policy = phonetree_default_policy();
+  phonetree_TreeOrBadPolicy made = phonetree_Tree_new((phonetree_StretchSlice){streets, STREETS}, &policy);
+  EXPECT(made.kind == phonetree_TreeOrBadPolicy_ok);
+  tree = made.ok;
+
+  phonetree_Text tags[] = {{"en", 2, 0}, {"es", 2, 0}, {"vi", 2, 0}};
+  for (int id = 0; id < count; id++) {
+    phonetree_Household household = {.id = id, .place = random_below(SIDE * SIDE)};
+    household.languages = (phonetree_TextList){tags + (random_below(5) ? 0 : 1 + random_below(2)), 1, 0};
+    household.has_phone = random_below(20) > 0;
+    household.is_early = random_below(10) == 0;
+    EXPECT_OK(phonetree_Tree_sign_up(&tree, &household));
+    residents[id].is_away = random_below(20) == 0;
+    residents[id].has_dead_line = random_below(10) == 0;
+    residents[id].never_reports = random_below(5) == 0;
+    residents[id].will_walk = random_below(10) == 0;
+  }
+}
+
+int main(int argc, char **argv) {
+  count = argc == 2 ? atoi(argv[1]) : 0;
+  EXPECT(10 <= count && count <= MAX_HOUSEHOLDS);
+  set_up();
+  for (int id = 0; id < 10; id++) report_safe(id, (phonetree_Source){.kind = phonetree_Source_own_message});
+
+  int minutes = 0;
+  do {
+    EXPECT(++minutes < 24 * 60);
+    now = minutes * INT64_C(60000000);
+    for (int i = 0; i < 10 && minutes <= 120; i++) {
+      int street = random_below(STREETS);
+      EXPECT_OK(phonetree_Tree_close_street(&tree, street));
+      is_closed[street] = true;
+    }
+    plan();
+    for (int id = 0; id < count; id++) {
+      if (residents[id].list_size > 0 && !residents[id].never_reports && random_below(3) == 0) work(id);
+    }
+  } while (check() > 0);
+
+  int safe = 0;
+  for (int id = 0; id < count; id++) safe += residents[id].is_safe;
+  printf("%d of %d safe after %d minutes, and the rest stranded. %ld visits, %ld silences.\n", safe, count, minutes,
+         visits, silences);
+  printf("%ld plans took %.2f ms each, and at most %.1f ms.\n", plans, 1000.0 * planning / CLOCKS_PER_SEC / plans,
+         1000.0 * slowest_plan / CLOCKS_PER_SEC);
+  EXPECT(safe > count * 8 / 10 && visits > 0 && silences > 0);
+  phonetree_drop_Tree(&tree);
+}
