@@ -13,5 +13,8 @@ compile demo
 dist/demo > dist/demo.txt
 diff hosts/c/demo.txt dist/demo.txt
 
+compile mistakes
+dist/mistakes
+
 compile large_storm
 dist/large_storm 2000
