@@ -14,6 +14,12 @@ pub data Plan {
 export fn Tree.plan(edit self, now: Moment) -> Plan {
   claim every assignment in result.assignments { assignment.task == @task_of(assignment.volunteer) }
 
+  // Everyone whose task isn't what they were last told gets a message.
+  claim every volunteer: HouseholdId {
+    (old @roster).last_told(volunteer) == @task_of(volunteer)
+      or any assignment in result.assignments { assignment.volunteer == volunteer }
+  }
+
   // No message sends anyone along a closed street.
   claim every assignment in result.assignments {
     if assignment.task is :visit(visit) {

@@ -134,21 +134,21 @@ pub fn Roster.start_timers(edit self, now: Moment) {
   }
 }
 
+pub fn Roster.last_told(self, volunteer: HouseholdId) -> Task { @told.get(volunteer) else :nothing }
+
 // Returns the task of each volunteer who doesn't know it yet, and counts them as told.
 pub fn Roster.take_news(edit self) -> List<Assignment> {
   claim every news in result { news.task == @task_of(news.volunteer) }
-
-  var news = List<Assignment>()
-  for volunteer, told in @told {
-    if @is_free(volunteer) and told is not :nothing {
-      news.push(Assignment { volunteer, task: :nothing })
-    }
+  claim every volunteer: HouseholdId {
+    (old self).last_told(volunteer) == @task_of(volunteer)
+      or any news in result { news.volunteer == volunteer }
   }
 
-  for volunteer, task in @tasks {
-    if @told.get(volunteer) != task { news.push(Assignment { volunteer, task }) }
-  }
+  claim every volunteer: HouseholdId { @last_told(volunteer) == @task_of(volunteer) }
 
+  stopped = @told.keys().filter(volunteer => @is_free(volunteer))
+  changed =
+    (stopped + @tasks.keys()).filter(volunteer => @last_told(volunteer) != @task_of(volunteer))
   @told = @tasks
-  news
+  changed.map(volunteer => Assignment { volunteer, task: @task_of(volunteer) })
 }
