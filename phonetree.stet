@@ -18,6 +18,7 @@ pub type Tree {
   homes: Map<HouseholdId, Home> = Map(),
   roster: Roster = Roster.new(),
 }
+  claim @policy.calls_per_list > 0
   // A volunteer is safe, and is only asked to check households that are unreached.
   claim every volunteer: HouseholdId {
     every id: HouseholdId {

@@ -27,6 +27,10 @@ export fn Tree.plan(edit self, now: Moment) -> Plan {
     }
   }
 
+  // An early household never waits for a call while someone who could make it is free, or has an
+  // ordinary call to make.
+  claim every id: HouseholdId { not @is_passed_over(id, now) }
+
   // A silent volunteer is left with nothing, and whoever has a task is being timed.
   claim every volunteer, _ in old @roster.tasks {
     if (old self).is_overdue(volunteer, now) {
@@ -50,6 +54,35 @@ export fn Tree.plan(edit self, now: Moment) -> Plan {
   Plan { assignments: @roster.take_news(), gone_silent }
 }
 
+spec fn Tree.is_passed_over(self, id: HouseholdId, now: Moment) -> Bool {
+  @homes.get(id) is some(home)
+    and home.household.is_early
+    and home.is_unreached()
+    and home.is_due_a_call(@policy, now)
+    and @roster.holder_of(id) is :coordinator
+    and any volunteer: HouseholdId { @may_call(volunteer, id) and not @is_tied_up(volunteer) }
+}
+
+spec fn Tree.is_tied_up(self, volunteer: HouseholdId) -> Bool {
+  match @task_of(volunteer) {
+    :nothing => false
+    :calls(ids) => ids.size >= @policy.calls_per_list and every id in ids { @is_early(id) }
+    :visit(_) => true
+  }
+}
+
+// Giving out one household can't cause another to be passed over.
+spec fn Tree.keeps_early_work(self, before: Tree) -> Bool {
+  (every volunteer: HouseholdId {
+    if before.is_tied_up(volunteer) { @is_tied_up(volunteer) }
+  })
+    and every id: HouseholdId {
+      if @is_early(id) and @roster.holder_of(id) is :coordinator {
+        before.roster.holder_of(id) is :coordinator
+      }
+    }
+}
+
 fn Tree.is_overdue(self, volunteer: HouseholdId, now: Moment) -> Bool {
   since = @roster.quiet_since.get(volunteer) else return false
   walking = if @task_of(volunteer) is :visit(visit) { 2s * visit.route.meters } else { 0s }
@@ -67,13 +100,18 @@ fn Tree.stand_down(edit self, volunteer: HouseholdId) {
 }
 
 fn Tree.hand_out(edit self, now: Moment) {
-  claim identical(@homes, old @homes)
+  claim identical(self, Tree { ..old self, roster: @roster })
+  claim every id: HouseholdId { not @is_passed_over(id, now) }
 
   // Only an early household goes to someone who's busy, so that a caller usually gets one message
   // for a list, and can see its end.
   crew = @crew()
   free = crew.filter(volunteer => @roster.is_free(volunteer))
-  for id in @queue() {
+  queue = @queue()
+  for at, id in queue {
+    invariant identical(self, Tree { ..old self, roster: @roster })
+    invariant every done in queue[..at] { not @is_passed_over(done, now) }
+
     if @roster.holder_of(id) is not :coordinator { continue }
 
     volunteers = if @is_early(id) { crew } else { free }
@@ -91,6 +129,8 @@ fn Tree.can_be_phoned(self, id: HouseholdId, crew: [HouseholdId]) -> Bool {
 }
 
 fn Tree.crew(self) -> List<HouseholdId> {
+  claim every id: HouseholdId { result.has(id) == @is_on_duty(id) }
+
   @homes.filter_map((id, home) => if home.is_on_duty() { id } else { none })
 }
 
@@ -118,7 +158,13 @@ fn Tree.queue(self) -> List<HouseholdId> {
 // call is later in the queue, so the same plan looks for another caller for it.
 fn Tree.find_caller(edit self, id: HouseholdId, volunteers: [HouseholdId]) {
   proved require @is_unreached(id) and @roster.holder_of(id) is :coordinator
-  claim identical(@homes, old @homes)
+  claim identical(self, Tree { ..old self, roster: @roster })
+  claim @keeps_early_work(old self)
+  claim if @is_early(id) and @roster.holder_of(id) is :coordinator {
+    every volunteer in volunteers {
+      if @may_call(volunteer, id) { @is_tied_up(volunteer) }
+    }
+  }
 
   able = volunteers.filter(volunteer => {
     @may_call(volunteer, id)
@@ -130,6 +176,17 @@ fn Tree.find_caller(edit self, id: HouseholdId, volunteers: [HouseholdId]) {
   var list = @task_of(caller).households()
   list.insert(@place_in_list(caller, id), id)
   list.truncate(@policy.calls_per_list)
+
+  // Only an ordinary call can fall off the end.
+  spec before = @task_of(caller).households()
+  prove every at in 0..before.size {
+    if @is_early(before[at]) { at < list.size and list[at] == before[at] }
+  }
+
+  prove every other: HouseholdId {
+    if @task_of(caller).has(other) and @is_early(other) { list.has(other) }
+  }
+
   @roster.assign(caller, :calls(list))
 }
 
@@ -157,7 +214,8 @@ fn Tree.caller_rank(self, volunteer: HouseholdId, id: HouseholdId) -> (Int, Int,
 // back for it.
 fn Tree.find_visitor(edit self, id: HouseholdId, volunteers: [HouseholdId]) {
   proved require @is_unreached(id) and @roster.holder_of(id) is :coordinator
-  claim identical(@homes, old @homes)
+  claim identical(self, Tree { ..old self, roster: @roster })
+  claim @keeps_early_work(old self)
 
   able = volunteers.filter(volunteer => {
     @may_walk(volunteer, 0)
@@ -170,6 +228,11 @@ fn Tree.find_visitor(edit self, id: HouseholdId, volunteers: [HouseholdId]) {
     else panic("a walker in range has a route")
   if not @may_walk(walker.id, route.meters) { panic("a route is as long as its distance") }
 
+  prove able.has(walker.id)
+  prove every other: HouseholdId {
+    if @task_of(walker.id).has(other) { not @is_early(other) }
+  }
+
   // Ending the calls first gives the visit a timer of its own.
   @roster.assign(walker.id, :nothing)
   prove if @roster.holder_of(id) is :neighbor(other) { @task_of(other).has(id) }
@@ -180,6 +243,8 @@ data Walker { id: HouseholdId, meters: Int }
 
 // Returns the volunteers who have offered to walk as far as this household, by open streets.
 fn Tree.walkers_in_range(self, id: HouseholdId, volunteers: [HouseholdId]) -> List<Walker> {
+  claim every walker in result { volunteers.has(walker.id) }
+
   limit = volunteers.map(volunteer => @home(volunteer).offer.max_meters).max() else return []
   places = volunteers.map(volunteer => @home(volunteer).household.place)
   distances = @streets.distances(@home(id).household.place, places, limit)

@@ -87,6 +87,17 @@ pub fn Roster.assign(edit self, volunteer: HouseholdId, task: Task) {
     other == volunteer or @task_of(other) == (old self).task_of(other)
   }
 
+  claim every id: HouseholdId {
+    @holder_of(id)
+      == if task.has(id) {
+        :neighbor(volunteer)
+      } else if (old self).task_of(volunteer).has(id) {
+        :coordinator
+      } else {
+        (old self).holder_of(id)
+      }
+  }
+
   dropped = @task_of(volunteer).households()
   for at, id in dropped {
     invariant every other: HouseholdId {
