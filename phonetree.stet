@@ -88,6 +88,14 @@ export fn Tree.report_answer(edit self, id: HouseholdId, answer: Answer) fails R
     @answer_of(id) is some(kept) and kept.condition == answer.condition
   }
 
+  // A household's own message is always taken, unless it would hide a need for help.
+  claim if old @homes.has(id) and answer.source is :own_message and fails {
+    answer.condition is :safe
+      and @answer_of(id) is some(last)
+      and last.condition is :needs_help
+      and last.at >= answer.at
+  }
+
   // Hearsay makes nobody safe, and a late message can't hide a need for help.
   claim if succeeds and answer.condition is :safe {
     answer.source is not :hearsay(_)
