@@ -4,7 +4,8 @@
 - **Does every reached neighbor become a caller?** We assume so, if it's safe, has a phone and didn't decline at sign-up. Nobody is sent out on foot without offering.
 - **What if a household answers that it isn't safe?** It's no longer unreached, and goes on the coordinator's list of those who need help. Volunteers aren't sent to it.
 - **Who is a visitor?** Anyone who says that they saw the household, whether or not they were sent. The daemon has to tell that apart from hearsay.
-- **How far does "go first" go?** An early household pushes ordinary calls off a list, but doesn't turn back a visitor who has set out.
+- **How far does "go first" go?** An early household pushes ordinary calls off a list, but doesn't turn back a visitor who has set out. Others are checked while it waits for its next try.
+- **What of a visitor who is already out when a street closes?** The library doesn't know where anyone is, so every route starts at the visitor's home, and one who has already reported gets no warning. The daemon should announce closures itself, and can ask for a `route` from wherever they are.
 
 ## Rules that must always hold
 1. We count as safe only on our own word or a visitor's report.
@@ -12,5 +13,22 @@
 3. If our volunteer goes silent, we're handed on.
 4. If we asked to be checked early, we go first.
 5. Nobody is sent along a street that's marked closed.
-6. If the phone doesn't reach us, someone is sent to knock, or the coordinator is shown that nobody can be.
+6. If the phone doesn't reach us, someone is sent to knock, or the coordinator is shown that it's up to them.
 7. A volunteer is asked for little: a few calls in a language that they speak, or one walk that they offered, and only while they're safe themselves.
+
+## Other rules
+The numbers are the default policy's.
+- Word that a household needs help always counts, even as hearsay or if it's older than word that it's safe. Only first-hand word with a later time undoes it, so the daemon should date an answer by when it was given.
+- An offer isn't an answer. It takes effect once the household is safe, and replaces any earlier offer.
+- A household that has only been seen by a visitor isn't made a caller until it answers or offers.
+- A volunteer is silent after 20 minutes with no report on their own task. A visitor also gets a second for each meter there and back.
+- A silent volunteer stays safe, and is named once to the coordinator. They get no more tasks until they answer or offer again, but an answer that they bring late still counts.
+- A failed call or knock counts only from whoever has the household, and gives it back to the coordinator until its next try.
+- An unanswered call is tried again after 10 minutes, and a knock after an hour.
+- A household with no phone gets a knock at once. So does one that shares no language with any caller on duty.
+- Language tags match whole, in either case, so "ES" is "es" and "es-MX" isn't.
+- A caller gets a new list on finishing the last. Only an early household is added to a list that's under way.
+- Among early households, and then among the rest, those with fewer failed knocks go first, then those who need a knock, then those with fewer failed calls, and then those who signed up first.
+- A call goes to whoever would get to it soonest. A visit goes to someone who shares a language if possible, then to someone who's free, and then to the nearest.
+- Visits are given one at a time, and streets can be walked both ways.
+- Homes at the same place can visit each other whatever is closed. A home at a place that's on no street can only be visited from there.
