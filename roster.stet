@@ -126,13 +126,14 @@ pub fn Roster.assign(edit self, volunteer: HouseholdId, task: Task) {
 }
 
 // Notes that a volunteer reported on a household, so they needn't be told that it's off their list.
-// Only a report on their own task earns more time, or someone who's busy elsewhere could keep a
-// list forever.
+// Only a report on what they were asked to do earns more time, or someone who's busy elsewhere
+// could keep a list forever.
 pub fn Roster.note_report(edit self, volunteer: HouseholdId, id: HouseholdId, at: Moment) {
-  if edit @told.get(volunteer) is some(told) { told = told.without(id) }
-  if @task_of(volunteer).has(id) and edit @quiet_since.get(volunteer) is some(since) {
-    since = max(since, at)
-  }
+  edit told = @told.get(volunteer) else return
+  if not told.has(id) { return }
+
+  told = told.without(id)
+  if edit @quiet_since.get(volunteer) is some(since) { since = max(since, at) }
 }
 
 // Starts timing each new task. A time that's in the future is brought back to now, so that a clock

@@ -78,3 +78,10 @@ test "a report that's dated far ahead doesn't let a caller keep a list" {
   expect plan(edit tree, 5) == ""
   expect plan(edit tree, 25) == "1 stops"
 }
+
+test "a report earns more time even if the household has just answered by itself" {
+  var tree = tree_with_caller(4)
+  report(edit tree, 2, :needs_help, :own_message, 14)
+  report(edit tree, 2, :needs_help, :call(neighbor(1)), 15)
+  expect plan(edit tree, 34) == ""
+}
