@@ -21,7 +21,7 @@ The numbers are the default policy's.
 - Word that a household needs help always counts, even as hearsay or if it's older than word that it's safe. Only first-hand word with a later time undoes it, so the daemon should date an answer by when it was given.
 - An offer isn't an answer. It takes effect once the household is safe, and replaces any earlier offer.
 - A household that has only been seen by a visitor isn't made a caller until it answers or offers.
-- A volunteer is silent after 20 minutes with no report on their own task. A visitor also gets a second for each meter there and back.
+- A volunteer is silent after 20 minutes with no accepted report on their own task. A visitor also gets a second for each meter there and back.
 - A silent volunteer stays safe, and is named once to the coordinator. They get no more tasks until they answer or offer again, but an answer that they bring late still counts.
 - A failed call or knock counts only from whoever has the household, and gives it back to the coordinator until its next try.
 - An unanswered call is tried again after 10 minutes, and a knock after an hour.

@@ -23,9 +23,11 @@ data Resident {
   list: List<Int> = [],
   is_walking: Bool = false,
   streets: List<Int> = [],
+  // Their task has ended since the last plan, and they don't know it yet.
+  is_called_off: Bool = false,
   // When they last reported on their task, or were sent one while they had none.
   quiet_since: Int = 0,
-  last_messaged: Int = 0,
+  last_assigned: Int = 0,
 }
 
 // A household's number is its index in `residents`.
@@ -90,6 +92,7 @@ fn Storm.answer(edit self, number: Int, condition: Condition, source: Source) {
 
   @tree.report_answer(id(number), answer)
   @residents[number].condition = condition
+  if condition is :needs_help { @residents[number].is_called_off = true }
   if source is :own_message | :call(_) { @residents[number].is_in_touch = true }
   if source is :call(:neighbor(by)) | :visit(:neighbor(by)) | :hearsay(:neighbor(by)) {
     @cross_off(Int(by), number)
@@ -97,6 +100,11 @@ fn Storm.answer(edit self, number: Int, condition: Condition, source: Source) {
 }
 
 fn Storm.miss(edit self, volunteer: Int, number: Int, miss: Miss) {
+  if @residents[volunteer].is_called_off or @residents[number].condition is not none {
+    expect @tree.report_miss(id(number), miss, neighbor(volunteer), minute(@now)) fails :not_theirs
+    return
+  }
+
   @tree.report_miss(id(number), miss, neighbor(volunteer), minute(@now))
   @cross_off(volunteer, number)
   edit home = @residents[number]
@@ -116,6 +124,17 @@ fn Storm.work(edit self, volunteer: Int, edit rng: random.Rng) {
   }
 }
 
+fn Storm.offer(edit self, number: Int, offer: Offer) {
+  @tree.report_offer(id(number), offer)
+  edit resident = @residents[number]
+  resident.offer = offer
+  resident.is_in_touch = true
+  can_walk = offer.will_visit and resident.streets.size * 100 <= offer.max_meters
+  if not (if resident.is_walking { can_walk } else { offer.will_call }) {
+    resident.is_called_off = true
+  }
+}
+
 fn Storm.happen(edit self, edit rng: random.Rng) {
   @now += 1
   number = rng.below(@residents.size)
@@ -129,26 +148,36 @@ fn Storm.happen(edit self, edit rng: random.Rng) {
     3 | 4 | 5 => {
       max_meters = u32(rng.below(10) * 100)
       offer = Offer { will_call: rng.below(4) > 0, will_visit: rng.below(4) > 0, max_meters }
-      @tree.report_offer(id(number), offer)
-      @residents[number].offer = offer
-      @residents[number].is_in_touch = true
+      @offer(number, offer)
     }
     6 => {
       street = rng.below(10) + 1
       @tree.close_street(StreetId(street))
       @closed.add(street)
+      for edit resident in @residents {
+        if resident.streets.has(street) { resident.is_called_off = true }
+      }
     }
     7 => if rng.choice(@closed.keys()) is some(street) {
       @tree.open_street(StreetId(street))
       _ = @closed.swap_remove(street)
     }
     8 => @now += rng.below(40)
-    else => if @holder(number) is some(volunteer) { @work(volunteer, edit rng) }
+    else => {
+      busy = @residents.filter(each => not each.list.is_empty()).map(each => Int(each.household.id))
+      if rng.choice(busy) is some(volunteer) { @work(volunteer, edit rng) }
+    }
   }
 }
 
 fn Storm.plan(edit self) {
   plan = @tree.plan(minute(@now))
+  for edit resident in @residents {
+    // One who is given the same task again gets no message, but is timed afresh.
+    if resident.is_called_off { resident.last_assigned = @now }
+    resident.is_called_off = false
+  }
+
   for volunteer in plan.gone_silent {
     edit resident = @residents[Int(volunteer)]
     expect not resident.list.is_empty() and @now - resident.quiet_since >= 20
@@ -159,7 +188,7 @@ fn Storm.plan(edit self) {
     edit resident = @residents[Int(assignment.volunteer)]
     list = assignment.task.households().map(each => Int(each))
     if resident.list.is_empty() { resident.quiet_since = @now }
-    resident.last_messaged = @now
+    resident.last_assigned = @now
     resident.list = list
     resident.is_walking = assignment.task is :visit(_)
     resident.streets = []
@@ -173,7 +202,7 @@ fn Storm.check_volunteer(self, volunteer: Resident) {
   if volunteer.list.is_empty() { return }
 
   walking_seconds = volunteer.streets.size * 200
-  quiet_minutes = @now - max(volunteer.quiet_since, volunteer.last_messaged)
+  quiet_minutes = @now - max(volunteer.quiet_since, volunteer.last_assigned)
   expect quiet_minutes * 60 < 20 * 60 + walking_seconds
   expect volunteer.list.all(number => @residents[number].condition is none)
   if volunteer.is_walking {
@@ -227,7 +256,12 @@ fn Storm.check(self) {
 
 fn random_storm(edit rng: random.Rng) -> Storm {
   var storm = Storm { tree: Tree.new(ring(), tight_policy) }
-  for _ in 0..8 { storm.sign_up(edit rng) }
+  for _ in 0..14 { storm.sign_up(edit rng) }
+  for number in 0..3 {
+    storm.answer(number, :safe, :own_message)
+    storm.offer(number, Offer { will_call: true, will_visit: true, max_meters: 500 })
+  }
+
   for _ in 0..120 {
     storm.happen(edit rng)
     if rng.below(3) > 0 {
