@@ -24,6 +24,8 @@ The numbers are the default policy's.
 - A volunteer is silent after 20 minutes with no accepted report on their own task. A visitor also gets a second for each meter there and back.
 - A silent volunteer stays safe, and is named once to the coordinator. They get no more tasks until they answer or offer again, but an answer that they bring late still counts.
 - A failed call or knock counts only from whoever has the household, and gives it back to the coordinator until its next try.
+- A caller's miss counts as a call and a visitor's as a knock, whichever of `no_answer` and `nobody_home` they say. The coordinator's is of the kind that they say.
+- A visitor's `dead_line` is refused as `not_a_knock`, and they keep the visit. So is their `no_answer` if it's dated no later than the last failed call, since it may be that call's report again.
 - An unanswered call is tried again after 10 minutes, and a knock after an hour.
 - A household with no phone gets a knock at once. So does one that shares no language with any caller on duty.
 - Language tags match whole, in either case, so "ES" is "es" and "es-MX" isn't.

@@ -48,7 +48,7 @@ pub type Source =
 // `at` is when the household said so or was seen, which may be well before the message came.
 pub data Answer { condition: Condition, source: Source, at: Moment }
 
-// A try that didn't reach the household.
+// A try that didn't reach the household. A caller's counts as a call, and a visitor's as a knock.
 pub type Miss =
   | no_answer
   // The number is wrong or the line is down, so calling again won't help.
@@ -68,6 +68,8 @@ pub type Refusal =
   | outdated
   // A miss came from someone who doesn't have the household, or came after its answer.
   | not_theirs
+  // A visitor's miss was about the phone. They still have the visit.
+  | not_a_knock
 
 pub fn Source.reporter(self) -> Person? {
   match self {
@@ -81,6 +83,10 @@ pub data Misses { count: Int = 0, last: Moment? = none }
 fn Misses.add(edit self, at: Moment) {
   @count += 1
   @last = at
+}
+
+pub spec fn Misses.is_one_more(self, before: Misses, at: Moment) -> Bool {
+  @count == before.count + 1 and @last == at
 }
 
 // A miss that's dated far ahead doesn't count as recent, or one wrong clock would have the
@@ -154,6 +160,16 @@ pub fn Home.record(edit self, answer: Answer) fails Refusal {
 
   @answer = answer
   if answer.source is :own_message | :call(_) { @is_in_touch = true }
+}
+
+// Whether a visitor's miss can't be a knock. The caller who gave up on a phone is often the one
+// who's sent to the door, and their last message may come twice.
+pub fn Home.is_about_phone(self, miss: Miss, at: Moment) -> Bool {
+  match miss {
+    :no_answer => @calls.last is some(last) and at <= last
+    :dead_line => true
+    :nobody_home => false
+  }
 }
 
 pub fn Home.record_miss(edit self, miss: Miss, at: Moment) {

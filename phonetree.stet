@@ -120,18 +120,52 @@ export fn Tree.report_answer(edit self, id: HouseholdId, answer: Answer) fails R
 }
 
 // Records a try that failed, and gives the household back to the coordinator until its next one.
-// Only its holder can report that, so a message that's late or repeated doesn't count twice or take
-// it from its next volunteer.
+// Only its holder can report that, so a message that's late or repeated doesn't take it from its
+// next volunteer. A caller's miss counts as a call and a visitor's as a knock, whatever its kind.
 export fn Tree.report_miss(edit self, id: HouseholdId, miss: Miss, reporter: Person, at: Moment)
     fails Refusal {
-  claim succeeds == old (@is_unreached(id) and @roster.holder_of(id) == reporter)
+  spec is_visitor = reporter is :neighbor(visitor) and (old self).task_of(visitor) is :visit(_)
+  spec is_knock = is_visitor or (reporter is :coordinator and miss is :nobody_home)
+
+  // The holder's miss is always taken, unless it's a visitor's and is about the phone.
+  spec may_be_repeat =
+    (old @homes).get(id) is some(home) and home.calls.last is some(last) and at <= last
+  claim succeeds
+    == (old (@is_unreached(id) and @roster.holder_of(id) == reporter)
+      and not (is_visitor and (miss is :dead_line or (miss is :no_answer and may_be_repeat))))
   claim if succeeds { @roster.holder_of(id) is :coordinator } else { identical(self, old self) }
+
+  // It uses up one try of the sort that was asked for, so that the tries come to an end.
+  claim if succeeds {
+    (before, after) = (old @homes[id], @homes[id])
+    if is_knock {
+      after.visits.is_one_more(before.visits, at) and after.calls == before.calls
+    } else {
+      after.calls.is_one_more(before.calls, at) and after.visits == before.visits
+    }
+  }
 
   if not @homes.has(id) { fail :unknown_household(id) }
   if not @is_unreached(id) or @roster.holder_of(id) != reporter { fail :not_theirs }
-  if reporter is :neighbor(volunteer) { @roster.note_report(volunteer, id, at) }
+  var counted = miss
+  if reporter is :neighbor(volunteer) {
+    counted = fit_to_task(miss, at, @task_of(volunteer), @home(id))
+    @roster.note_report(volunteer, id, at)
+  }
+
   @take_back(id)
-  @homes[id].record_miss(miss, at)
+  @homes[id].record_miss(counted, at)
+}
+
+// People say "no answer" of a door, and "nobody home" of a phone. Taken at their word, they'd never
+// use up the tries of the sort that they were asked to make, and would be sent back forever.
+fn fit_to_task(miss: Miss, at: Moment, task: Task, home: Home) -> Miss fails Refusal {
+  if task is not :visit(_) {
+    return if miss is :nobody_home { :no_answer } else { miss }
+  }
+
+  if home.is_about_phone(miss, at) { fail :not_a_knock }
+  :nobody_home
 }
 
 // Replaces what a household will do for others. An empty offer withdraws it. An offer isn't an
