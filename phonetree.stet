@@ -18,7 +18,9 @@ pub type Tree {
   homes: Map<HouseholdId, Home> = Map(),
   roster: Roster = Roster.new(),
 }
-  claim @policy.calls_per_list > 0
+  // A neighborhood keeps the numbers that it chose.
+  claim @policy.is_valid()
+  claim every method { @policy == old @policy }
   // A volunteer is safe, and is only asked to check households that are unreached.
   claim every volunteer: HouseholdId {
     every id: HouseholdId {
@@ -62,6 +64,9 @@ pub type Tree {
 
 // Every street starts out open.
 export fn Tree.new(streets: [Stretch], policy: Policy) -> Tree fails BadPolicy {
+  claim succeeds == policy.is_valid()
+  claim if succeeds { result.policy == policy }
+
   if not policy.is_valid() { fail :not_positive }
   Tree { policy, streets: StreetMap.new(streets) }
 }

@@ -1,0 +1,88 @@
+// Each of a neighborhood's own numbers counts, whether it's below the default or above it.
+
+import ../phonetree { Tree }
+import ../policy { Policy }
+import ./helpers { check_in, enlist_walker, household, id, miss, phoneless, plan, ring }
+
+// Household 1 is safe, and the others up to `count` wait for a call.
+fn tree_with_caller(policy: Policy, count: Int = 2) -> Tree {
+  var tree = Tree.new(ring(), policy)
+  for number in 1..=count { tree.sign_up(household(number)) }
+  check_in(edit tree, [1])
+  tree
+}
+
+// Household 1 will walk, and 2 waits for a knock.
+fn tree_with_walker(policy: Policy) -> Tree {
+  var tree = tree_with_caller(policy, 1)
+  tree.sign_up(phoneless(2))
+  enlist_walker(edit tree, 1)
+  tree
+}
+
+test "a list is as long as the policy says" {
+  size = each(1, 5)
+  var tree = tree_with_caller(Policy { calls_per_list: size }, 9)
+  _ = plan(edit tree)
+  expect tree.task_of(id(1)).households().size == size
+}
+
+test "a caller is waited for as long as the policy says" {
+  minutes = each(5, 45)
+  var tree = tree_with_caller(Policy { patience: 1m * minutes })
+  expect plan(edit tree) == "1 calls 2"
+  expect plan(edit tree, minutes - 1) == ""
+  expect plan(edit tree, minutes) == "1 stops"
+}
+
+test "so is a visitor, who also gets 200 seconds to walk 100 meters and back" {
+  minutes = each(5, 45)
+  var tree = tree_with_walker(Policy { patience: 1m * minutes })
+  expect plan(edit tree) == "1 visits 2 by 1"
+  expect plan(edit tree, minutes + 3) == ""
+  expect plan(edit tree, minutes + 4) == "1 stops"
+}
+
+test "a knock follows as many failed calls as the policy says" {
+  calls = each(1, 4)
+  var tree = tree_with_caller(Policy { calls_before_knock: calls })
+  enlist_walker(edit tree, 1)
+  for done in 0..calls {
+    expect not tree.unreached()[0].needs_knock
+    expect plan(edit tree, done * 10) == "1 calls 2"
+    miss(edit tree, 2, :no_answer, 1, done * 10)
+  }
+
+  expect tree.unreached()[0].needs_knock
+  expect plan(edit tree, calls * 10) == "1 visits 2 by 1"
+}
+
+test "a call is tried again when the policy says" {
+  minutes = each(3, 25)
+  var tree = tree_with_caller(Policy { call_again_after: 1m * minutes })
+  _ = plan(edit tree)
+  miss(edit tree, 2, :no_answer, 1)
+  expect plan(edit tree, minutes - 1) == ""
+  expect plan(edit tree, minutes) == "1 calls 2"
+}
+
+test "a knock is tried again when the policy says" {
+  minutes = each(15, 150)
+  var tree = tree_with_walker(Policy { visit_again_after: 1m * minutes })
+  _ = plan(edit tree)
+  miss(edit tree, 2, :nobody_home, 1)
+  expect plan(edit tree, minutes - 1) == ""
+  expect plan(edit tree, minutes) == "1 visits 2 by 1"
+}
+
+test "a door is left to the coordinator after as many knocks as the policy says" {
+  knocks = each(1, 5)
+  var tree = tree_with_walker(Policy { knocks_before_coordinator: knocks })
+  for done in 0..knocks {
+    expect not tree.unreached()[0].is_stranded
+    expect plan(edit tree, done * 60) == "1 visits 2 by 1"
+    miss(edit tree, 2, :nobody_home, 1, done * 60)
+  }
+
+  expect plan(edit tree, knocks * 60) == "" and tree.unreached()[0].is_stranded
+}
