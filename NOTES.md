@@ -22,6 +22,7 @@ The numbers are the default policy's.
 - An offer isn't an answer. It takes effect once the household is safe, and replaces any earlier offer.
 - A household that has only been seen by a visitor isn't made a caller until it answers or offers.
 - A volunteer is silent after 20 minutes with no accepted report on their own task. A visitor also gets a second for each meter there and back.
+- A report earns time from its own date. One that's dated earlier takes none away, and one that's dated ahead counts from the next plan.
 - A silent volunteer stays safe, and is named once to the coordinator. They get no more tasks until they answer or offer again, but an answer that they bring late still counts.
 - A failed call or knock counts only from whoever has the household, and gives it back to the coordinator until its next try.
 - A caller's miss counts as a call and a visitor's as a knock, whichever of `no_answer` and `nobody_home` they say. The coordinator's is of the kind that they say.

@@ -4,7 +4,7 @@
 // A panic would end the daemon, so every index and sum has to be proved.
 must only panic explicitly
 
-part planning, overview
+part planning, overview, terms
 
 import ./households { Answer, Home, Household, HouseholdId, Miss, Offer, Person, Refusal }
 import ./policy { BadPolicy, Policy }
@@ -57,6 +57,12 @@ pub type Tree {
   claim every method except [report_answer] {
     every id: HouseholdId { @answer_of(id) == (old self).answer_of(id) }
   }
+  // Nothing but a plan or a report on a household touches the timer of someone who has a task.
+  claim every pub method except [plan, report_answer, report_miss] {
+    every volunteer, _ in @roster.tasks {
+      @roster.quiet_since.get(volunteer) == (old @roster).quiet_since.get(volunteer)
+    }
+  }
   // Nobody who signed up is ever dropped.
   claim every method {
     every id, _ in old @homes { @homes.has(id) }
@@ -91,6 +97,10 @@ export fn Tree.report_answer(edit self, id: HouseholdId, answer: Answer) fails R
 
   claim if succeeds {
     @answer_of(id) is some(kept) and kept.condition == answer.condition
+  }
+
+  claim if succeeds {
+    @credits_report(old self, answer.source.reporter(), id, answer.at)
   }
 
   // A household's own message is always taken, unless it would hide a need for help.
@@ -139,6 +149,7 @@ export fn Tree.report_miss(edit self, id: HouseholdId, miss: Miss, reporter: Per
     == (old (@is_unreached(id) and @roster.holder_of(id) == reporter)
       and not (is_visitor and (miss is :dead_line or (miss is :no_answer and may_be_repeat))))
   claim if succeeds { @roster.holder_of(id) is :coordinator } else { identical(self, old self) }
+  claim if succeeds { @credits_report(old self, reporter, id, at) }
 
   // It uses up one try of the sort that was asked for, so that the tries come to an end.
   claim if succeeds {

@@ -31,20 +31,33 @@ export fn Tree.plan(edit self, now: Moment) -> Plan {
   // ordinary call to make.
   claim every id: HouseholdId { not @is_passed_over(id, now) }
 
-  // A silent volunteer is left with nothing, and whoever has a task is being timed.
-  claim every volunteer, _ in old @roster.tasks {
-    if (old self).is_overdue(volunteer, now) {
-      every id: HouseholdId { not @task_of(volunteer).has(id) }
-    }
+  // Those who are silent are named and left with nothing, and nobody else is taken off duty.
+  claim every volunteer: HouseholdId {
+    is_silent = (old self).is_silent(volunteer, now)
+    result.gone_silent.has(volunteer) == is_silent
+      and @is_on_duty(volunteer) == ((old self).is_on_duty(volunteer) and not is_silent)
+      and (not is_silent or every id: HouseholdId { not @task_of(volunteer).has(id) })
   }
 
-  claim every volunteer, _ in @roster.tasks {
-    @roster.quiet_since.get(volunteer) is some(since) and since <= now
+  // Whoever has a task is being timed. Someone who was free or has a new visit is timed from now,
+  // and nobody else gets more time, even if their list has changed.
+  claim every volunteer, task in @roster.tasks {
+    is_new_visit = task is :visit(_) and task != (old self).task_of(volunteer)
+    since = if is_new_visit { now } else { (old @roster).quiet_since.get(volunteer) else now }
+    @roster.quiet_since.get(volunteer) == min(since, now)
   }
 
   gone_silent = @roster.tasks.keys().filter(volunteer => @is_overdue(volunteer, now))
   for at, volunteer in gone_silent {
-    invariant every done in gone_silent[..at] { not @is_on_duty(done) }
+    invariant every other: HouseholdId {
+      if gone_silent[..at].has(other) {
+        not @is_on_duty(other) and @roster.is_free(other)
+      } else {
+        @is_on_duty(other) == (old self).is_on_duty(other)
+          and @task_of(other) == (old self).task_of(other)
+          and @roster.quiet_since.get(other) == (old @roster).quiet_since.get(other)
+      }
+    }
 
     @stand_down(volunteer)
   }
@@ -83,6 +96,18 @@ spec fn Tree.keeps_early_work(self, before: Tree) -> Bool {
     }
 }
 
+// Handing out work turns no visitor back, and clears a timer only for a new visit.
+spec fn Tree.keeps_work_under_way(self, before: Tree) -> Bool {
+  every volunteer: HouseholdId {
+    task = @task_of(volunteer)
+    is_new_visit = task is :visit(_) and task != before.task_of(volunteer)
+    (before.task_of(volunteer) is not :visit(_) or task == before.task_of(volunteer))
+      and (@is_on_duty(volunteer) or task == before.task_of(volunteer))
+      and @roster.quiet_since.get(volunteer)
+        == if is_new_visit { none } else { before.roster.quiet_since.get(volunteer) }
+  }
+}
+
 fn Tree.is_overdue(self, volunteer: HouseholdId, now: Moment) -> Bool {
   since = @roster.quiet_since.get(volunteer) else return false
   walking = if @task_of(volunteer) is :visit(visit) { 2s * visit.route.meters } else { 0s }
@@ -102,6 +127,7 @@ fn Tree.stand_down(edit self, volunteer: HouseholdId) {
 fn Tree.hand_out(edit self, now: Moment) {
   claim identical(self, Tree { ..old self, roster: @roster })
   claim every id: HouseholdId { not @is_passed_over(id, now) }
+  claim @keeps_work_under_way(old self)
 
   // Only an early household goes to someone who's busy, so that a caller usually gets one message
   // for a list, and can see its end.
@@ -110,6 +136,7 @@ fn Tree.hand_out(edit self, now: Moment) {
   queue = @queue()
   for at, id in queue {
     invariant identical(self, Tree { ..old self, roster: @roster })
+    invariant @keeps_work_under_way(old self)
     invariant every done in queue[..at] { not @is_passed_over(done, now) }
 
     if @roster.holder_of(id) is not :coordinator { continue }
@@ -160,6 +187,7 @@ fn Tree.find_caller(edit self, id: HouseholdId, volunteers: [HouseholdId]) {
   proved require @is_unreached(id) and @roster.holder_of(id) is :coordinator
   claim identical(self, Tree { ..old self, roster: @roster })
   claim @keeps_early_work(old self)
+  claim @keeps_work_under_way(old self)
   claim if @is_early(id) and @roster.holder_of(id) is :coordinator {
     every volunteer in volunteers {
       if @may_call(volunteer, id) { @is_tied_up(volunteer) }
@@ -216,6 +244,7 @@ fn Tree.find_visitor(edit self, id: HouseholdId, volunteers: [HouseholdId]) {
   proved require @is_unreached(id) and @roster.holder_of(id) is :coordinator
   claim identical(self, Tree { ..old self, roster: @roster })
   claim @keeps_early_work(old self)
+  claim @keeps_work_under_way(old self)
 
   able = volunteers.filter(volunteer => {
     @may_walk(volunteer, 0)

@@ -63,6 +63,9 @@ pub type Roster {
       @task_of(volunteer).has(id) == (@holders.get(id) == volunteer)
     }
   }
+  // Only someone who has a task has an entry or a timer.
+  claim every _, task in @tasks { task is not :nothing }
+  claim every volunteer, _ in @quiet_since { @tasks.has(volunteer) }
 
 pub fn Roster.new() -> Roster { Roster {} }
 
@@ -96,6 +99,11 @@ pub fn Roster.assign(edit self, volunteer: HouseholdId, task: Task) {
       } else {
         (old self).holder_of(id)
       }
+  }
+
+  claim every other: HouseholdId {
+    @quiet_since.get(other)
+      == if other == volunteer and task is :nothing { none } else { (old @quiet_since).get(other) }
   }
 
   dropped = @task_of(volunteer).households()
@@ -139,9 +147,16 @@ pub fn Roster.note_report(edit self, volunteer: HouseholdId, id: HouseholdId, at
 // Starts timing each new task. A time that's in the future is brought back to now, so that a clock
 // which was wrong once can't put off noticing a silence.
 pub fn Roster.start_timers(edit self, now: Moment) {
-  claim every volunteer, _ in @tasks { @quiet_since.get(volunteer) is some(since) and since <= now }
+  claim every volunteer, _ in @tasks {
+    @quiet_since.get(volunteer) == min((old @quiet_since).get(volunteer) else now, now)
+  }
 
   for volunteer, _ in @tasks {
+    invariant every other, _ in @tasks {
+      since = (old @quiet_since).get(other)
+      @quiet_since.get(other) == if _rest.has(other) { since } else { min(since else now, now) }
+    }
+
     @quiet_since[volunteer] = min(@quiet_since.get(volunteer) else now, now)
   }
 }

@@ -1,6 +1,6 @@
 import ../households { Offer }
 import ../phonetree { Tree }
-import ./helpers { check_in, early, holders, id, minute, neighbor, plan, report, tree_of }
+import ./helpers { check_in, early, holders, id, minute, miss, neighbor, plan, report, tree_of }
 
 // Household 1 has been calling 2, 3 and 4 since minute 0.
 fn tree_with_caller(count: Int) -> Tree {
@@ -84,4 +84,18 @@ test "a report earns more time even if the household has just answered by itself
   report(edit tree, 2, :needs_help, :own_message, 14)
   report(edit tree, 2, :needs_help, :call(neighbor(1)), 15)
   expect plan(edit tree, 34) == ""
+}
+
+test "a report that's dated earlier doesn't wind the caller's timer back" {
+  var tree = tree_with_caller(4)
+  miss(edit tree, 2, :dead_line, 1, 15)
+  at = each(-1_000_000, 1, 14)
+  if each(true, false) {
+    report(edit tree, 3, :needs_help, :call(neighbor(1)), at)
+  } else {
+    miss(edit tree, 3, :dead_line, 1, at)
+  }
+
+  expect plan(edit tree, 34) == ""
+  expect plan(edit tree, 35) == "1 stops"
 }
