@@ -8,8 +8,6 @@ import ../policy { Policy }
 import ../streets { PlaceId, StreetId }
 import ./helpers { id, minute, neighbor, ring }
 
-const tight_policy = Policy { calls_per_list: 2, knocks_before_coordinator: 2 }
-
 data Resident {
   household: Household,
   offer: Offer,
@@ -25,13 +23,18 @@ data Resident {
   streets: List<Int> = [],
   // Their task has ended since the last plan, and they don't know it yet.
   is_called_off: Bool = false,
-  // When they last reported on their task, or were sent one while they had none.
+  // When they last reported on their task, or were sent a visit, or a list while they had none.
   quiet_since: Int = 0,
-  last_assigned: Int = 0,
 }
 
 // A household's number is its index in `residents`.
-data Storm { tree: Tree, residents: List<Resident> = [], closed: Set<Int> = Set(), now: Int = 0 }
+data Storm {
+  tree: Tree,
+  policy: Policy,
+  residents: List<Resident> = [],
+  closed: Set<Int> = Set(),
+  now: Int = 0,
+}
 
 fn Resident.is_on_duty(self) -> Bool { @condition == :safe and @is_in_touch }
 
@@ -43,7 +46,7 @@ fn Storm.could_call(self, caller: Resident, number: Int) -> Bool {
     and caller.offer.will_call
     and home.household.has_phone
     and not home.has_dead_line
-    and home.failed_calls.size < 2
+    and home.failed_calls.size < @policy.calls_before_knock
     and home.household.languages.any(tag => caller.household.languages.has(tag))
 }
 
@@ -55,7 +58,7 @@ fn Storm.could_walk(self, walker: Resident, number: Int) -> Bool {
   outer = streets.filter(street => not inner.has(street))
   walker.is_on_duty()
     and walker.offer.will_visit
-    and @residents[number].failed_knocks.size < 2
+    and @residents[number].failed_knocks.size < @policy.knocks_before_coordinator
     and [inner, outer].any(way => {
       way.size * 100 <= walker.offer.max_meters and not way.any(street => @closed.has(street))
     })
@@ -170,30 +173,42 @@ fn Storm.happen(edit self, edit rng: random.Rng) {
   }
 }
 
+fn Storm.has_work(self, volunteer: Resident) -> Bool {
+  not volunteer.is_called_off and volunteer.list.any(number => @residents[number].condition is none)
+}
+
+fn Storm.is_silent(self, volunteer: Resident) -> Bool {
+  walking = 200s * volunteer.streets.size
+  @has_work(volunteer) and 1m * (@now - volunteer.quiet_since) >= @policy.patience + walking
+}
+
+fn Storm.is_due(self, number: Int, is_call: Bool) -> Bool {
+  home = @residents[number]
+  last = (if is_call { home.failed_calls } else { home.failed_knocks }).last() else return true
+  1m * (@now - last) >= if is_call { @policy.call_again_after } else { @policy.visit_again_after }
+}
+
 fn Storm.plan(edit self) {
   plan = @tree.plan(minute(@now))
-  for edit resident in @residents {
-    // One who is given the same task again gets no message, but is timed afresh.
-    if resident.is_called_off { resident.last_assigned = @now }
-    resident.is_called_off = false
-  }
+  silent = @residents.filter(each => @is_silent(each)).map(each => Int(each.household.id))
+  expect plan.gone_silent.map(each => Int(each)).sorted() == silent
+  for number in silent { @residents[number].is_in_touch = false }
 
-  for volunteer in plan.gone_silent {
-    edit resident = @residents[Int(volunteer)]
-    expect not resident.list.is_empty() and @now - resident.quiet_since >= 20
-    resident.is_in_touch = false
+  for number in 0..@residents.size {
+    // One who is given the same task again gets no message, but is timed afresh.
+    if not @has_work(@residents[number]) { @residents[number].quiet_since = @now }
+    @residents[number].is_called_off = false
   }
 
   for assignment in plan.assignments {
-    edit resident = @residents[Int(assignment.volunteer)]
     list = assignment.task.households().map(each => Int(each))
-    if resident.list.is_empty() { resident.quiet_since = @now }
-    resident.last_assigned = @now
+    edit resident = @residents[Int(assignment.volunteer)]
     resident.list = list
     resident.is_walking = assignment.task is :visit(_)
     resident.streets = []
     if assignment.task is :visit(visit) {
       resident.streets = visit.route.legs.map(leg => Int(leg.street))
+      resident.quiet_since = @now
     }
   }
 }
@@ -201,16 +216,15 @@ fn Storm.plan(edit self) {
 fn Storm.check_volunteer(self, volunteer: Resident) {
   if volunteer.list.is_empty() { return }
 
-  walking_seconds = volunteer.streets.size * 200
-  quiet_minutes = @now - max(volunteer.quiet_since, volunteer.last_assigned)
-  expect quiet_minutes * 60 < 20 * 60 + walking_seconds
+  expect volunteer.list.all(number => @is_due(number, not volunteer.is_walking))
   expect volunteer.list.all(number => @residents[number].condition is none)
   if volunteer.is_walking {
     expect @could_walk(volunteer, volunteer.list[0])
     expect volunteer.streets.size * 100 <= volunteer.offer.max_meters
     expect not volunteer.streets.any(street => @closed.has(street))
   } else {
-    expect volunteer.list.size <= 2 and volunteer.list.all(number => @could_call(volunteer, number))
+    expect volunteer.list.size <= @policy.calls_per_list
+    expect volunteer.list.all(number => @could_call(volunteer, number))
     expect volunteer.list.map(number => not @residents[number].household.is_early).is_sorted()
   }
 }
@@ -220,15 +234,14 @@ fn Storm.check_wait(self, number: Int) {
   home = @residents[number]
   callers = @residents.filter(each => @could_call(each, number))
   is_call = not callers.is_empty()
-  (failures, gap) = if is_call { (home.failed_calls, 10) } else { (home.failed_knocks, 60) }
-  if failures.last() is some(last) and @now - last < gap { return }
+  if not @is_due(number, is_call) { return }
 
   able = if is_call { callers } else { @residents.filter(each => @could_walk(each, number)) }
   for volunteer in able {
     expect not volunteer.list.is_empty()
     if home.household.is_early and not volunteer.is_walking {
       early = volunteer.list.count(other => @residents[other].household.is_early)
-      expect early >= if is_call { 2 } else { 1 }
+      expect early >= if is_call { @policy.calls_per_list } else { 1 }
     }
   }
 }
@@ -254,8 +267,20 @@ fn Storm.check(self) {
   }
 }
 
+fn random_policy(edit rng: random.Rng) -> Policy {
+  Policy {
+    calls_per_list: 1 + rng.below(4),
+    patience: 1m * (11 + rng.below(30)),
+    calls_before_knock: 1 + rng.below(3),
+    call_again_after: 1m * (1 + rng.below(20)),
+    knocks_before_coordinator: 1 + rng.below(4),
+    visit_again_after: 1m * (1 + rng.below(90)),
+  }
+}
+
 fn random_storm(edit rng: random.Rng) -> Storm {
-  var storm = Storm { tree: Tree.new(ring(), tight_policy) }
+  policy = random_policy(edit rng)
+  var storm = Storm { tree: Tree.new(ring(), policy), policy }
   for _ in 0..14 { storm.sign_up(edit rng) }
   for number in 0..3 {
     storm.answer(number, :safe, :own_message)
