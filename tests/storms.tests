@@ -11,9 +11,9 @@ import ./helpers { id, minute, neighbor, ring }
 data Resident {
   household: Household,
   offer: Offer,
-  condition: Condition? = none,
+  answer: Answer? = none,
   is_in_touch: Bool = false,
-  // The minutes at which calls and knocks failed.
+  // The dates of the calls and knocks that failed, in minutes.
   failed_calls: List<Int> = [],
   failed_knocks: List<Int> = [],
   has_dead_line: Bool = false,
@@ -34,11 +34,15 @@ data Storm {
   residents: List<Resident> = [],
   closed: Set<Int> = Set(),
   now: Int = 0,
+  // The date on the next report.
+  stamp: Int = 0,
 }
 
-fn Resident.is_on_duty(self) -> Bool { @condition == :safe and @is_in_touch }
+fn Resident.is_on_duty(self) -> Bool { @answer?.condition == :safe and @is_in_touch }
 
-fn Storm.holder(self, number: Int) -> Int? { @residents.find_where(each => each.list.has(number)) }
+fn Storm.holder(self, number: Int) -> Int? {
+  @residents.find_where(each => each.list.has(number) and not each.is_called_off)
+}
 
 fn Storm.could_call(self, caller: Resident, number: Int) -> Bool {
   home = @residents[number]
@@ -82,48 +86,74 @@ fn Storm.sign_up(edit self, edit rng: random.Rng) {
 
 fn Storm.cross_off(edit self, volunteer: Int, number: Int) {
   edit resident = @residents[volunteer]
-  if resident.list.has(number) { resident.quiet_since = @now }
+  if resident.list.has(number) { resident.quiet_since = max(resident.quiet_since, @stamp) }
   resident.list.retain(other => other != number)
 }
 
 fn Storm.answer(edit self, number: Int, condition: Condition, source: Source) {
-  answer = Answer { condition, source, at: minute(@now) }
+  answer = Answer { condition, source, at: minute(@stamp) }
   if condition is :safe and source is :hearsay(_) {
     expect @tree.report_answer(id(number), answer) fails :only_hearsay
     return
   }
 
+  is_outdated = @residents[number].answer is some(last)
+    and last.condition is :needs_help
+    and last.at >= answer.at
+  if is_outdated and condition is :safe {
+    expect @tree.report_answer(id(number), answer) fails :outdated
+    return
+  }
+
   @tree.report_answer(id(number), answer)
-  @residents[number].condition = condition
+  if not is_outdated {
+    @residents[number].answer = answer
+    if source is :own_message | :call(_) { @residents[number].is_in_touch = true }
+  }
+
   if condition is :needs_help { @residents[number].is_called_off = true }
-  if source is :own_message | :call(_) { @residents[number].is_in_touch = true }
   if source is :call(:neighbor(by)) | :visit(:neighbor(by)) | :hearsay(:neighbor(by)) {
     @cross_off(Int(by), number)
   }
 }
 
-fn Storm.miss(edit self, volunteer: Int, number: Int, miss: Miss) {
-  if @residents[volunteer].is_called_off or @residents[number].condition is not none {
-    expect @tree.report_miss(id(number), miss, neighbor(volunteer), minute(@now)) fails :not_theirs
+// The reporter is a volunteer's number, or none for the coordinator.
+fn Storm.miss(edit self, reporter: Int?, number: Int, miss: Miss) {
+  person = if reporter is some(volunteer) { neighbor(volunteer) } else { :coordinator }
+  if @residents[number].answer is not none or @holder(number) != reporter {
+    expect @tree.report_miss(id(number), miss, person, minute(@stamp)) fails :not_theirs
     return
   }
 
-  @tree.report_miss(id(number), miss, neighbor(volunteer), minute(@now))
-  @cross_off(volunteer, number)
+  is_knock = if reporter is some(volunteer) {
+    @residents[volunteer].is_walking
+  } else {
+    miss is :nobody_home
+  }
+
+  may_be_repeat = @residents[number].failed_calls.last() is some(last) and @stamp <= last
+  if is_knock and (miss is :dead_line or (miss is :no_answer and may_be_repeat)) {
+    expect @tree.report_miss(id(number), miss, person, minute(@stamp)) fails :not_a_knock
+    return
+  }
+
+  @tree.report_miss(id(number), miss, person, minute(@stamp))
+  if reporter is some(volunteer) { @cross_off(volunteer, number) }
   edit home = @residents[number]
-  if miss is :nobody_home { home.failed_knocks.push(@now) } else { home.failed_calls.push(@now) }
+  if is_knock { home.failed_knocks.push(@stamp) } else { home.failed_calls.push(@stamp) }
   if miss is :dead_line { home.has_dead_line = true }
 }
 
-// A volunteer reports on one household of their task.
+// A volunteer reports on one household of their task. A miss may be of any kind.
 fn Storm.work(edit self, volunteer: Int, edit rng: random.Rng) {
   number = rng.choice(@residents[volunteer].list) else return
-  match (@residents[volunteer].is_walking, rng.below(4)) {
-    (true, 0) => @answer(number, :safe, :visit(neighbor(volunteer)))
-    (true, _) => @miss(volunteer, number, :nobody_home)
-    (false, 0) => @answer(number, :safe, :call(neighbor(volunteer)))
-    (false, 1) => @miss(volunteer, number, :dead_line)
-    (false, _) => @miss(volunteer, number, :no_answer)
+  match (@residents[volunteer].is_walking, rng.below(8)) {
+    (true, 0 | 1) => @answer(number, :safe, :visit(neighbor(volunteer)))
+    (false, 0 | 1) => @answer(number, :safe, :call(neighbor(volunteer)))
+    (true, 2..=4) => @miss(volunteer, number, :nobody_home)
+    (false, 2..=4) => @miss(volunteer, number, :no_answer)
+    (false, 5) => @miss(volunteer, number, :dead_line)
+    else => @miss(volunteer, number, Miss.all[rng.below(3)])
   }
 }
 
@@ -138,11 +168,22 @@ fn Storm.offer(edit self, number: Int, offer: Offer) {
   }
 }
 
+// Most reports have the right date. The rest are off by a little or a lot, either way.
+fn clock_error(edit rng: random.Rng) -> Int {
+  match rng.below(12) {
+    0 | 1 => -rng.below(40)
+    2 => rng.below(40)
+    3 => if rng.below(2) == 0 { -1_000_000 } else { 1_000_000 }
+    else => 0
+  }
+}
+
 fn Storm.happen(edit self, edit rng: random.Rng) {
   @now += 1
+  @stamp = @now + clock_error(edit rng)
   number = rng.below(@residents.size)
   other = neighbor(rng.below(@residents.size))
-  match rng.below(16) {
+  match rng.below(17) {
     0 | 1 => @sign_up(edit rng)
     2 => {
       sources = [Source.own_message, :own_message, :call(other), :visit(other), :hearsay(other)]
@@ -166,6 +207,10 @@ fn Storm.happen(edit self, edit rng: random.Rng) {
       _ = @closed.swap_remove(street)
     }
     8 => @now += rng.below(40)
+    9 => {
+      reporter: Int? = if rng.below(2) == 0 { none } else { rng.below(@residents.size) }
+      @miss(reporter, number, Miss.all[rng.below(3)])
+    }
     else => {
       busy = @residents.filter(each => not each.list.is_empty()).map(each => Int(each.household.id))
       if rng.choice(busy) is some(volunteer) { @work(volunteer, edit rng) }
@@ -174,7 +219,7 @@ fn Storm.happen(edit self, edit rng: random.Rng) {
 }
 
 fn Storm.has_work(self, volunteer: Resident) -> Bool {
-  not volunteer.is_called_off and volunteer.list.any(number => @residents[number].condition is none)
+  not volunteer.is_called_off and volunteer.list.any(number => @residents[number].answer is none)
 }
 
 fn Storm.is_silent(self, volunteer: Resident) -> Bool {
@@ -185,7 +230,8 @@ fn Storm.is_silent(self, volunteer: Resident) -> Bool {
 fn Storm.is_due(self, number: Int, is_call: Bool) -> Bool {
   home = @residents[number]
   last = (if is_call { home.failed_calls } else { home.failed_knocks }).last() else return true
-  1m * (@now - last) >= if is_call { @policy.call_again_after } else { @policy.visit_again_after }
+  1m * (@now - last).abs()
+    >= if is_call { @policy.call_again_after } else { @policy.visit_again_after }
 }
 
 fn Storm.plan(edit self) {
@@ -196,12 +242,18 @@ fn Storm.plan(edit self) {
 
   for number in 0..@residents.size {
     // One who is given the same task again gets no message, but is timed afresh.
-    if not @has_work(@residents[number]) { @residents[number].quiet_since = @now }
+    if not @has_work(@residents[number]) or @residents[number].quiet_since > @now {
+      @residents[number].quiet_since = @now
+    }
+
     @residents[number].is_called_off = false
   }
 
   for assignment in plan.assignments {
     list = assignment.task.households().map(each => Int(each))
+    added = list.filter(number => not @residents[Int(assignment.volunteer)].list.has(number))
+    expect added.all(number => @is_due(number, assignment.task is :calls(_)))
+
     edit resident = @residents[Int(assignment.volunteer)]
     resident.list = list
     resident.is_walking = assignment.task is :visit(_)
@@ -216,8 +268,7 @@ fn Storm.plan(edit self) {
 fn Storm.check_volunteer(self, volunteer: Resident) {
   if volunteer.list.is_empty() { return }
 
-  expect volunteer.list.all(number => @is_due(number, not volunteer.is_walking))
-  expect volunteer.list.all(number => @residents[number].condition is none)
+  expect volunteer.list.all(number => @residents[number].answer is none)
   if volunteer.is_walking {
     expect @could_walk(volunteer, volunteer.list[0])
     expect volunteer.streets.size * 100 <= volunteer.offer.max_meters
@@ -248,10 +299,11 @@ fn Storm.check_wait(self, number: Int) {
 
 fn Storm.check(self) {
   rows = @tree.unreached()
-  expect rows.size == @residents.count(each => each.condition is none)
-  expect @tree.needing_help().size == @residents.count(each => each.condition == :needs_help)
+  expect rows.size == @residents.count(each => each.answer is none)
+  expect @tree.needing_help().size
+    == @residents.count(each => each.answer?.condition == :needs_help)
   for number, resident in @residents {
-    expect @tree.answer_of(id(number))?.condition == resident.condition
+    expect @tree.answer_of(id(number)) == resident.answer
     expect @tree.task_of(id(number)).households().map(each => Int(each)) == resident.list
     @check_volunteer(resident)
   }
@@ -263,6 +315,9 @@ fn Storm.check(self) {
     expect row.holder == if holder is some(volunteer) { neighbor(volunteer) } else { :coordinator }
     expect row.is_stranded
       == not @residents.any(each => @could_call(each, number) or @could_walk(each, number))
+    home = @residents[number]
+    expect (row.failed_calls, row.failed_visits)
+      == (home.failed_calls.size, home.failed_knocks.size)
     if holder is none { @check_wait(number) }
   }
 }
@@ -312,6 +367,7 @@ test "the rules hold all through a storm, which ends with each home answered or 
     if storm.tree.unreached().all(row => row.is_stranded) { break }
 
     storm.now += 10
+    storm.stamp = storm.now
     for volunteer in 0..storm.residents.size { storm.work(volunteer, edit rng) }
   }
 
