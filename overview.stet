@@ -22,6 +22,10 @@ pub data HelpNeeded { household: HouseholdId, answer: Answer }
 
 // Returns the households that need help, in the order they signed up. They're the coordinator's.
 export fn Tree.needing_help(self) -> List<HelpNeeded> {
+  // It has each household that needs help, once and in order, with the answer that says so.
+  claim result.map(row => row.household) == @homes.keys().filter(id => @needs_help(id))
+  claim every row in result { @answer_of(row.household) == row.answer }
+
   var found = List<HelpNeeded>()
   for id, home in @homes {
     if home.answer is some(answer) and answer.condition is :needs_help {

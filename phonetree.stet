@@ -63,10 +63,11 @@ pub type Tree {
       @roster.quiet_since.get(volunteer) == (old @roster).quiet_since.get(volunteer)
     }
   }
-  // Nobody who signed up is ever dropped.
+  // Nobody who signed up is ever dropped, and they stay in the order that they signed up.
   claim every method {
     every id, _ in old @homes { @homes.has(id) }
   }
+  claim every method except [sign_up] { @homes.keys() == old @homes.keys() }
 
 // Every street starts out open.
 export fn Tree.new(streets: [Stretch], policy: Policy) -> Tree fails BadPolicy {
@@ -81,6 +82,7 @@ export fn Tree.new(streets: [Stretch], policy: Policy) -> Tree fails BadPolicy {
 export fn Tree.sign_up(edit self, household: Household) fails Refusal {
   claim fails == (old @homes.has(household.id) or household.languages.is_empty())
   claim if succeeds { @is_unreached(household.id) } else { identical(self, old self) }
+  claim if succeeds { @homes.keys() == old @homes.keys() + [household.id] }
 
   if @homes.has(household.id) { fail :already_signed_up }
   if household.languages.is_empty() { fail :no_language }

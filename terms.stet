@@ -3,6 +3,12 @@
 
 part of phonetree
 
+// Any answer takes a household off the list of unreached homes, so this has to cover all but
+// "safe".
+spec fn Tree.needs_help(self, id: HouseholdId) -> Bool {
+  @answer_of(id) is some(answer) and answer.condition is not :safe
+}
+
 // A visitor gets a second for each meter there and back.
 spec fn Tree.is_silent(self, volunteer: HouseholdId, now: Moment) -> Bool {
   @roster.quiet_since.get(volunteer) is some(since) and match @task_of(volunteer) {

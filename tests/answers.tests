@@ -26,6 +26,13 @@ test "word of trouble counts even if it's hearsay, or older than word of safety"
   expect tree.needing_help() == [HelpNeeded { household: id(1), answer }]
 }
 
+test "those who need help are listed in the order that they signed up" {
+  var tree = tree_of(0)
+  for number in [3, 1, 4, 2] { tree.sign_up(household(number)) }
+  for at, number in [1, 2, 3] { report(edit tree, number, :needs_help, :own_message, at) }
+  expect tree.needing_help().map(row => Int(row.household)) == [3, 1, 2]
+}
+
 test "only later word undoes a need for help" {
   var tree = tree_of(2)
   report(edit tree, 1, :needs_help, :own_message, 10)

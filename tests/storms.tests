@@ -3,7 +3,7 @@
 
 import random
 import ../households { Answer, Condition, Household, HouseholdId, Miss, Offer, Person, Source }
-import ../phonetree { Tree }
+import ../phonetree { HelpNeeded, Tree }
 import ../policy { Policy }
 import ../streets { PlaceId, StreetId }
 import ./helpers { id, minute, neighbor, ring }
@@ -300,8 +300,12 @@ fn Storm.check_wait(self, number: Int) {
 fn Storm.check(self) {
   rows = @tree.unreached()
   expect rows.size == @residents.count(each => each.answer is none)
-  expect @tree.needing_help().size
-    == @residents.count(each => each.answer?.condition == :needs_help)
+  expect @tree.needing_help() == @residents.filter_map(each => {
+    answer = try each.answer
+    if answer.condition is :safe { return none }
+    HelpNeeded { household: each.household.id, answer }
+  })
+
   for number, resident in @residents {
     expect @tree.answer_of(id(number)) == resident.answer
     expect @tree.task_of(id(number)).households().map(each => Int(each)) == resident.list
