@@ -8,6 +8,7 @@ export fn Tree.task_of(self, volunteer: HouseholdId) -> Task { @roster.task_of(v
 // Returns the shortest walk along open streets. A tree doesn't know where a visitor is, so use this
 // for one who asks the way home after a street has closed.
 export fn Tree.route(self, from: PlaceId, to: PlaceId) -> Route? {
+  claim if result is some(route) { route.leads(from, to, @streets.stretches) }
   claim if result is some(route) {
     every leg in route.legs { not @streets.closed.has(leg.street) }
   }

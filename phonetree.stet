@@ -43,11 +43,20 @@ pub type Tree {
   claim every volunteer: HouseholdId {
     if @task_of(volunteer) is :visit(visit) { @may_walk(volunteer, visit.route.meters) }
   }
+  // A visitor's route leads from their home to the door, with no leg left out.
+  claim every volunteer: HouseholdId {
+    if @task_of(volunteer) is :visit(visit) { @leads_to_door(volunteer, visit) }
+  }
   // No visitor's route has a closed street.
   claim every volunteer: HouseholdId {
     if @task_of(volunteer) is :visit(visit) {
       every leg in visit.route.legs { not @streets.closed.has(leg.street) }
     }
+  }
+  // The map, and what each household gave at sign-up, never change.
+  claim every method { @streets.stretches == old @streets.stretches }
+  claim every method {
+    every id, home in old @homes { @homes.get(id)?.household == home.household }
   }
   // A street stays closed until it's reported open.
   claim every method except [open_street] {
@@ -72,7 +81,9 @@ pub type Tree {
 // Every street starts out open.
 export fn Tree.new(streets: [Stretch], policy: Policy) -> Tree fails BadPolicy {
   claim succeeds == policy.is_valid()
-  claim if succeeds { result.policy == policy }
+  claim if succeeds {
+    result.policy == policy and result.streets.stretches == streets
+  }
 
   if not policy.is_valid() { fail :not_positive }
   Tree { policy, streets: StreetMap.new(streets) }
@@ -82,6 +93,7 @@ export fn Tree.new(streets: [Stretch], policy: Policy) -> Tree fails BadPolicy {
 export fn Tree.sign_up(edit self, household: Household) fails Refusal {
   claim fails == (old @homes.has(household.id) or household.languages.is_empty())
   claim if succeeds { @is_unreached(household.id) } else { identical(self, old self) }
+  claim if succeeds { @homes[household.id].household == household }
   claim if succeeds { @homes.keys() == old @homes.keys() + [household.id] }
 
   if @homes.has(household.id) { fail :already_signed_up }

@@ -20,10 +20,11 @@ export fn Tree.plan(edit self, now: Moment) -> Plan {
       or any assignment in result.assignments { assignment.volunteer == volunteer }
   }
 
-  // No message sends anyone along a closed street.
+  // No message sends anyone along a closed street, or leaves them to find part of the way.
   claim every assignment in result.assignments {
     if assignment.task is :visit(visit) {
-      every leg in visit.route.legs { not (old @streets.closed).has(leg.street) }
+      @leads_to_door(assignment.volunteer, visit)
+        and every leg in visit.route.legs { not (old @streets.closed).has(leg.street) }
     }
   }
 

@@ -11,11 +11,13 @@ pub type StreetId = distinct Int
 // The part of a street between two places. It can be walked both ways.
 pub data Stretch { street: StreetId, from: PlaceId, to: PlaceId, meters: u32 }
 
+fn Stretch.reversed(self) -> Stretch { Stretch { ..self, from: @to, to: @from } }
+
 // A walk. Each leg starts where the last one ended, and there are none if it stays in one place.
 pub data Route { legs: List<Stretch>, meters: Int }
 
 pub type StreetMap {
-  stretches: List<Stretch>,
+  pub readonly stretches: List<Stretch>,
   pub readonly closed: Set<StreetId>,
   // The rest is worked out from those two. The network's edges are numbered as `open` is.
   open: List<Stretch>,
@@ -23,13 +25,30 @@ pub type StreetMap {
   nodes: Map<PlaceId, Size>,
   network: graph.Network,
 } where network.edge_count == open.size and lengths.size == open.size
-  claim every stretch in @open { not @closed.has(stretch.street) }
+  claim every stretch in @open { @stretches.has(stretch) and not @closed.has(stretch.street) }
+
+// Whether a route leads from one place to the other with no gap, on stretches that are on the map,
+// and is as long as it says.
+pub spec fn Route.leads(self, from: PlaceId, to: PlaceId, map: [Stretch]) -> Bool {
+  joins(@legs, from, to) and @meters == length(@legs) and every leg in @legs { is_on_map(leg, map) }
+}
+
+spec fn joins(legs: [Stretch], from: PlaceId, to: PlaceId) -> Bool {
+  last = legs.last() else return from == to
+  last.to == to and joins(legs[..legs.size - 1], from, last.from)
+}
+
+spec fn length(legs: [Stretch]) -> Int { legs.sum(leg => Int(leg.meters)) }
+
+spec fn is_on_map(leg: Stretch, map: [Stretch]) -> Bool {
+  map.has(leg) or map.has(Stretch { ..leg, from: leg.to, to: leg.from })
+}
 
 pub fn StreetMap.new(
   take stretches: List<Stretch>,
   take closed: Set<StreetId> = Set(),
 ) -> StreetMap {
-  claim identical(result.closed, closed)
+  claim result.stretches == stretches and identical(result.closed, closed)
 
   open = stretches.filter(stretch => not closed.has(stretch.street))
   var nodes = Map<PlaceId, Size>(), edges = List<(Int, Int)>()
@@ -55,6 +74,7 @@ pub fn StreetMap.has_street(self, street: StreetId) -> Bool {
 }
 
 pub fn StreetMap.set_closed(edit self, street: StreetId, is_closed: Bool) {
+  claim @stretches == old @stretches
   claim every other: StreetId {
     @closed.has(other) == if other == street { is_closed } else { (old @closed).has(other) }
   }
@@ -66,21 +86,29 @@ pub fn StreetMap.set_closed(edit self, street: StreetId, is_closed: Bool) {
 
 // Returns the shortest walk along open streets, if there is one.
 pub fn StreetMap.route(self, from: PlaceId, to: PlaceId) -> Route? {
+  claim if result is some(route) { route.leads(from, to, @stretches) }
   claim if result is some(route) {
     every leg in route.legs { not @closed.has(leg.street) }
   }
 
   if from == to { return Route { legs: [], meters: 0 } }
   path = try @network.shortest_path(try @node(from), try @node(to), @lengths)
-  var legs = List<Stretch>(), here = from
+
+  // The graph package doesn't claim that a path joins up, so that's checked here.
+  var legs = List<Stretch>(), here = from, meters = 0
   for edge in path.edges {
-    stretch = @open[edge]
-    next = if stretch.from == here { stretch.to } else { stretch.from }
-    legs.push(Stretch { ..stretch, from: here, to: next })
-    here = next
+    invariant joins(legs, from, here) and meters == length(legs)
+    invariant every leg in legs { is_on_map(leg, @stretches) and not @closed.has(leg.street) }
+
+    leg = if @open[edge].from == here { @open[edge] } else { @open[edge].reversed() }
+    if leg.from != here { panic("a path has no gaps") }
+    meters = meters.checked_add(leg.meters) else panic("a path has at most 2^30 stretches")
+    legs.push(leg)
+    here = leg.to
   }
 
-  Route { legs, meters: path.cost }
+  if here != to { panic("a path ends at its goal") }
+  Route { legs, meters }
 }
 
 // Returns the length of the shortest walk to each place, or none where that's over the limit.

@@ -9,6 +9,12 @@ spec fn Tree.needs_help(self, id: HouseholdId) -> Bool {
   @answer_of(id) is some(answer) and answer.condition is not :safe
 }
 
+spec fn Tree.leads_to_door(self, volunteer: HouseholdId, visit: Visit) -> Bool {
+  @homes.get(volunteer) is some(visitor)
+    and @homes.get(visit.household) is some(home)
+    and visit.route.leads(visitor.household.place, home.household.place, @streets.stretches)
+}
+
 // A visitor gets a second for each meter there and back.
 spec fn Tree.is_silent(self, volunteer: HouseholdId, now: Moment) -> Bool {
   @roster.quiet_since.get(volunteer) is some(since) and match @task_of(volunteer) {
