@@ -1,5 +1,7 @@
 // The streets, and the shortest walks along those that are open.
 
+part distances, proofs/distances
+
 import graph
 
 // The daemon's own number for a corner, or for any other point where there are homes.
@@ -26,6 +28,8 @@ pub type StreetMap {
   network: graph.Network,
 } where network.edge_count == open.size and lengths.size == open.size
   claim every stretch in @open { @stretches.has(stretch) and not @closed.has(stretch.street) }
+  claim is_network_of(@network, @nodes, @open, @lengths)
+  claim every stretch in @stretches { @closed.has(stretch.street) or @open.has(stretch) }
 
 // Whether a route leads from one place to the other with no gap, on stretches that are on the map,
 // and is as long as it says.
@@ -52,13 +56,19 @@ pub fn StreetMap.new(
 
   open = stretches.filter(stretch => not closed.has(stretch.street))
   var nodes = Map<PlaceId, Size>(), edges = List<(Int, Int)>()
-  for stretch in open {
+  for at, stretch in open {
+    invariant is_numbering(nodes) and edges.size == at
+    invariant every edge in 0..at {
+      nodes.get(open[edge].from) == edges[edge].0 and nodes.get(open[edge].to) == edges[edge].1
+    }
+
     from = nodes.get_or_insert(stretch.from, nodes.size)
     to = nodes.get_or_insert(stretch.to, nodes.size)
     edges.push((from, to))
   }
 
   network = graph.Network.undirected(nodes.size, edges) else panic("over 2^30 stretches of street")
+  prove edges == edges_of(open, nodes)
   StreetMap {
     stretches,
     closed,
@@ -111,27 +121,9 @@ pub fn StreetMap.route(self, from: PlaceId, to: PlaceId) -> Route? {
   Route { legs, meters }
 }
 
-// Returns the length of the shortest walk to each place, or none where that's over the limit.
-pub fn StreetMap.distances(self, from: PlaceId, places: [PlaceId], limit: Int) -> List<Int?> {
-  claim result.size == places.size
-
-  var search = graph.Search.new(@network.graph.node_count)
-  if @node(from) is some(start) { search.start([graph.Step { to: start, cost: 0 }]) }
-  while search.next() is some((_, meters)) and meters <= limit {
-    search.relax_out_edges(@network, @lengths, _ => 0)
-  }
-
-  places.map(place => {
-    meters = if place == from { 0 } else { try search.paths.cost(try @node(place)) }
-    if meters <= limit { meters } else { none }
-  })
-}
-
 // A place that no open street touches has no node.
 fn StreetMap.node(self, place: PlaceId) -> Size? {
   claim if result is some(node) { node < @network.graph.node_count }
 
-  node = try @nodes.get(place)
-  if node >= @network.graph.node_count { panic("the network has a node for each place") }
-  node
+  @nodes.get(place)
 }
