@@ -101,7 +101,7 @@ pub type Home {
   pub readonly answer: Answer? = none,
   pub readonly calls: Misses = Misses {},
   pub readonly visits: Misses = Misses {},
-  has_dead_line: Bool = false,
+  pub readonly has_dead_line: Bool = false,
   // Whether a message is likely to get through. A visitor's report doesn't show that.
   is_in_touch: Bool = false,
 }

@@ -63,6 +63,18 @@ export fn Tree.unreached(self) -> List<Unreached> {
   // Those who asked to be checked early are at the top.
   claim @has_early_first(result.map(row => row.household))
 
+  // The coordinator is shown each household that no volunteer could call or visit, and no other.
+  claim every row in result { row.is_stranded == @is_stranded(row.household) }
+
+  // Each row tells the truth about its household.
+  claim every row in result {
+    home = @homes[row.household]
+    row.is_early == home.household.is_early
+      and row.needs_knock == @is_past_phoning(row.household)
+      and row.failed_calls == home.calls.count
+      and row.failed_visits == home.visits.count
+  }
+
   crew = @crew()
   walkers = crew.filter(volunteer => @may_walk(volunteer, 0))
   @queue().map(id => {
@@ -80,5 +92,7 @@ export fn Tree.unreached(self) -> List<Unreached> {
 }
 
 fn Tree.can_be_visited(self, id: HouseholdId, walkers: [HouseholdId]) -> Bool {
+  claim result == (@has_knocks_left(id) and any walker in walkers { @could_walk_to(walker, id) })
+
   @home(id).is_worth_visiting(@policy) and not @walkers_in_range(id, walkers).is_empty()
 }

@@ -33,10 +33,18 @@ pub type Tree {
       every id in ids { @may_call(volunteer, id) }
     }
   }
+  // Nobody is sent on a call or a knock once the policy says to give it up.
+  claim every volunteer: HouseholdId {
+    match @task_of(volunteer) {
+      :nothing => true
+      :calls(ids) => every id in ids { not @is_past_phoning(id) }
+      :visit(visit) => @has_knocks_left(visit.household)
+    }
+  }
   // A list is short, and begins with those who asked to be checked early.
   claim every volunteer: HouseholdId {
     if @task_of(volunteer) is :calls(ids) {
-      ids.size <= @policy.calls_per_list and @has_early_first(ids)
+      0 < ids.size <= @policy.calls_per_list and @has_early_first(ids)
     }
   }
   // A visitor has offered to walk that far.

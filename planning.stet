@@ -153,6 +153,9 @@ fn Tree.hand_out(edit self, now: Moment) {
 
 // A household that no caller can talk to gets a knock, like one whose phone has failed.
 fn Tree.can_be_phoned(self, id: HouseholdId, crew: [HouseholdId]) -> Bool {
+  proved require every volunteer: HouseholdId { crew.has(volunteer) == @is_on_duty(volunteer) }
+  claim result == not @needs_visitor(id)
+
   @home(id).is_worth_phoning(@policy) and crew.any(volunteer => @may_call(volunteer, id))
 }
 
@@ -243,6 +246,7 @@ fn Tree.caller_rank(self, volunteer: HouseholdId, id: HouseholdId) -> (Int, Int,
 // back for it.
 fn Tree.find_visitor(edit self, id: HouseholdId, volunteers: [HouseholdId]) {
   proved require @is_unreached(id) and @roster.holder_of(id) is :coordinator
+  proved require @has_knocks_left(id)
   claim identical(self, Tree { ..old self, roster: @roster })
   claim @keeps_early_work(old self)
   claim @keeps_work_under_way(old self)
@@ -273,7 +277,12 @@ data Walker { id: HouseholdId, meters: Int }
 
 // Returns the volunteers who have offered to walk as far as this household, by open streets.
 fn Tree.walkers_in_range(self, id: HouseholdId, volunteers: [HouseholdId]) -> List<Walker> {
-  claim every walker in result { volunteers.has(walker.id) }
+  claim every walker in result { volunteers.has(walker.id) and @could_walk_to(walker.id, id) }
+  claim every volunteer in volunteers {
+    if @could_walk_to(volunteer, id) {
+      any walker in result { walker.id == volunteer }
+    }
+  }
 
   limit = volunteers.map(volunteer => @home(volunteer).offer.max_meters).max() else return []
   places = volunteers.map(volunteer => @home(volunteer).household.place)

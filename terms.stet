@@ -43,3 +43,37 @@ spec fn Tree.credits_report(
       }
   }
 }
+
+spec fn Tree.is_past_phoning(self, id: HouseholdId) -> Bool {
+  @homes.get(id) is some(home)
+    and (not home.household.has_phone
+      or home.has_dead_line
+      or home.calls.count >= @policy.calls_before_knock)
+}
+
+// The phone won't reach this household, or nobody who would call can talk to it.
+spec fn Tree.needs_visitor(self, id: HouseholdId) -> Bool {
+  every volunteer: HouseholdId { not @may_call(volunteer, id) }
+}
+
+spec fn Tree.has_knocks_left(self, id: HouseholdId) -> Bool {
+  @homes.get(id) is some(home) and home.visits.count < @policy.knocks_before_coordinator
+}
+
+// Some open way between the two homes is within what the volunteer offered.
+spec fn Tree.could_walk_to(self, volunteer: HouseholdId, id: HouseholdId) -> Bool {
+  @homes.get(volunteer) is some(visitor)
+    and visitor.is_on_duty()
+    and visitor.offer.will_visit
+    and @homes.get(id) is some(home)
+    and @streets.has_way(home.household.place, visitor.household.place, visitor.offer.max_meters)
+}
+
+// This volunteer is one who could knock for a household that needs it, now or once they're free.
+spec fn Tree.could_knock(self, volunteer: HouseholdId, id: HouseholdId) -> Bool {
+  @needs_visitor(id) and @has_knocks_left(id) and @could_walk_to(volunteer, id)
+}
+
+spec fn Tree.is_stranded(self, id: HouseholdId) -> Bool {
+  @needs_visitor(id) and every volunteer: HouseholdId { not @could_knock(volunteer, id) }
+}
