@@ -4,7 +4,7 @@
 // A panic would end the daemon, so every index and sum has to be proved.
 must only panic explicitly
 
-part planning, overview, terms
+part planning, overview, terms, proofs/planning
 
 import ./households { Answer, Home, Household, HouseholdId, Miss, Offer, Person, Refusal }
 import ./policy { BadPolicy, Policy }

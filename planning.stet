@@ -28,9 +28,12 @@ export fn Tree.plan(edit self, now: Moment) -> Plan {
     }
   }
 
-  // An early household never waits for a call while someone who could make it is free, or has an
-  // ordinary call to make.
-  claim every id: HouseholdId { not @is_passed_over(id, now) }
+  // Nobody waits for a call or a knock that's due while someone who could make it is free. An early
+  // household doesn't wait behind ordinary calls either, or behind an ordinary visit that's new.
+  claim every id: HouseholdId { not @is_passed_over(id, now, old self) }
+
+  // Nobody is tried again before the policy's wait is over, or visited if they could be phoned.
+  claim @gives_only_due(old self, now)
 
   // Those who are silent are named and left with nothing, and nobody else is taken off duty.
   claim every volunteer: HouseholdId {
@@ -68,47 +71,6 @@ export fn Tree.plan(edit self, now: Moment) -> Plan {
   Plan { assignments: @roster.take_news(), gone_silent }
 }
 
-spec fn Tree.is_passed_over(self, id: HouseholdId, now: Moment) -> Bool {
-  @homes.get(id) is some(home)
-    and home.household.is_early
-    and home.is_unreached()
-    and home.is_due_a_call(@policy, now)
-    and @roster.holder_of(id) is :coordinator
-    and any volunteer: HouseholdId { @may_call(volunteer, id) and not @is_tied_up(volunteer) }
-}
-
-spec fn Tree.is_tied_up(self, volunteer: HouseholdId) -> Bool {
-  match @task_of(volunteer) {
-    :nothing => false
-    :calls(ids) => ids.size >= @policy.calls_per_list and every id in ids { @is_early(id) }
-    :visit(_) => true
-  }
-}
-
-// Giving out one household can't cause another to be passed over.
-spec fn Tree.keeps_early_work(self, before: Tree) -> Bool {
-  (every volunteer: HouseholdId {
-    if before.is_tied_up(volunteer) { @is_tied_up(volunteer) }
-  })
-    and every id: HouseholdId {
-      if @is_early(id) and @roster.holder_of(id) is :coordinator {
-        before.roster.holder_of(id) is :coordinator
-      }
-    }
-}
-
-// Handing out work turns no visitor back, and clears a timer only for a new visit.
-spec fn Tree.keeps_work_under_way(self, before: Tree) -> Bool {
-  every volunteer: HouseholdId {
-    task = @task_of(volunteer)
-    is_new_visit = task is :visit(_) and task != before.task_of(volunteer)
-    (before.task_of(volunteer) is not :visit(_) or task == before.task_of(volunteer))
-      and (@is_on_duty(volunteer) or task == before.task_of(volunteer))
-      and @roster.quiet_since.get(volunteer)
-        == if is_new_visit { none } else { before.roster.quiet_since.get(volunteer) }
-  }
-}
-
 fn Tree.is_overdue(self, volunteer: HouseholdId, now: Moment) -> Bool {
   since = @roster.quiet_since.get(volunteer) else return false
   walking = if @task_of(volunteer) is :visit(visit) { 2s * visit.route.meters } else { 0s }
@@ -127,8 +89,8 @@ fn Tree.stand_down(edit self, volunteer: HouseholdId) {
 
 fn Tree.hand_out(edit self, now: Moment) {
   claim identical(self, Tree { ..old self, roster: @roster })
-  claim every id: HouseholdId { not @is_passed_over(id, now) }
-  claim @keeps_work_under_way(old self)
+  claim every id: HouseholdId { not @is_passed_over(id, now, old self) }
+  claim @keeps_work_under_way(old self) and @gives_only_due(old self, now)
 
   // Only an early household goes to someone who's busy, so that a caller usually gets one message
   // for a list, and can see its end.
@@ -137,17 +99,33 @@ fn Tree.hand_out(edit self, now: Moment) {
   queue = @queue()
   for at, id in queue {
     invariant identical(self, Tree { ..old self, roster: @roster })
-    invariant @keeps_work_under_way(old self)
-    invariant every done in queue[..at] { not @is_passed_over(done, now) }
+    invariant @keeps_work_under_way(old self) and @gives_only_due(old self, now)
+    invariant every volunteer in crew { free.has(volunteer) or @task_of(volunteer) is not :nothing }
+    invariant every done in queue[..at] { not @is_passed_over(done, now, old self) }
+    invariant every volunteer: HouseholdId {
+      if @task_of(volunteer) is :visit(visit)
+          and @task_of(volunteer) != (old self).task_of(volunteer) {
+        queue[..at].has(visit.household)
+      }
+    }
 
     if @roster.holder_of(id) is not :coordinator { continue }
 
+    spec before = self
     volunteers = if @is_early(id) { crew } else { free }
     if @can_be_phoned(id, crew) {
       if @home(id).is_due_a_call(@policy, now) { @find_caller(id, volunteers) }
     } else if @home(id).is_due_a_visit(@policy, now) {
       @find_visitor(id, volunteers)
     }
+
+    spec is_knock = before.needs_visitor(id)
+    prove @gives_only(before, id, is_knock)
+    prove every done in queue[..at] { not @is_passed_over(done, now, old self) } by {
+      @keeps_turn(before, old self, done, id, is_knock, now)
+    }
+
+    prove not @is_passed_over(id, now, old self)
   }
 }
 
@@ -190,11 +168,10 @@ fn Tree.queue(self) -> List<HouseholdId> {
 fn Tree.find_caller(edit self, id: HouseholdId, volunteers: [HouseholdId]) {
   proved require @is_unreached(id) and @roster.holder_of(id) is :coordinator
   claim identical(self, Tree { ..old self, roster: @roster })
-  claim @keeps_early_work(old self)
-  claim @keeps_work_under_way(old self)
-  claim if @is_early(id) and @roster.holder_of(id) is :coordinator {
-    every volunteer in volunteers {
-      if @may_call(volunteer, id) { @is_tied_up(volunteer) }
+  claim @keeps_work_under_way(old self) and @gives_only(old self, id, false)
+  claim if @roster.holder_of(id) is :coordinator {
+    identical(self, old self) and every volunteer in volunteers {
+      if @may_call(volunteer, id) { @is_excused(volunteer, id, self) }
     }
   }
 
@@ -246,10 +223,14 @@ fn Tree.caller_rank(self, volunteer: HouseholdId, id: HouseholdId) -> (Int, Int,
 // back for it.
 fn Tree.find_visitor(edit self, id: HouseholdId, volunteers: [HouseholdId]) {
   proved require @is_unreached(id) and @roster.holder_of(id) is :coordinator
-  proved require @has_knocks_left(id)
+  proved require @needs_visitor(id) and @has_knocks_left(id)
   claim identical(self, Tree { ..old self, roster: @roster })
-  claim @keeps_early_work(old self)
-  claim @keeps_work_under_way(old self)
+  claim @keeps_work_under_way(old self) and @gives_only(old self, id, true)
+  claim if @roster.holder_of(id) is :coordinator {
+    identical(self, old self) and every volunteer in volunteers {
+      if @could_walk_to(volunteer, id) { @is_excused(volunteer, id, self) }
+    }
+  }
 
   able = volunteers.filter(volunteer => {
     @may_walk(volunteer, 0)

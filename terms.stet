@@ -77,3 +77,66 @@ spec fn Tree.could_knock(self, volunteer: HouseholdId, id: HouseholdId) -> Bool 
 spec fn Tree.is_stranded(self, id: HouseholdId) -> Bool {
   @needs_visitor(id) and every volunteer: HouseholdId { not @could_knock(volunteer, id) }
 }
+
+// The household is due a try that this volunteer could make, and nobody has been given it.
+spec fn Tree.waits_for(self, id: HouseholdId, volunteer: HouseholdId, now: Moment) -> Bool {
+  @is_unreached(id)
+    and @roster.holder_of(id) is :coordinator
+    and ((@may_call(volunteer, id) and @is_call_due(id, now))
+      or (@could_knock(volunteer, id) and @is_knock_due(id, now)))
+}
+
+spec fn Tree.is_call_due(self, id: HouseholdId, now: Moment) -> Bool {
+  @homes.get(id) is some(home) and is_wait_over(home.calls.last, now, @policy.call_again_after)
+}
+
+spec fn Tree.is_knock_due(self, id: HouseholdId, now: Moment) -> Bool {
+  @homes.get(id) is some(home) and is_wait_over(home.visits.last, now, @policy.visit_again_after)
+}
+
+// No date on a miss, however wrong, holds a household back for longer than twice the wait.
+spec fn is_wait_over(last_miss: Moment?, now: Moment, wait: Duration) -> Bool {
+  last = last_miss else return true
+  now - last >= wait or last - now >= wait
+}
+
+// A household waits for a volunteer who has no good reason to keep it waiting. `before` is the tree
+// as the plan found it.
+spec fn Tree.is_passed_over(self, id: HouseholdId, now: Moment, before: Tree) -> Bool {
+  any volunteer: HouseholdId {
+    @waits_for(id, volunteer, now) and not @is_excused(volunteer, id, before)
+  }
+}
+
+// Any task excuses a volunteer from an ordinary household. From an early one, only other early
+// households do, or a visit that they had already set out on.
+spec fn Tree.is_excused(self, volunteer: HouseholdId, id: HouseholdId, before: Tree) -> Bool {
+  task = @task_of(volunteer)
+  if not @is_early(id) { return task is not :nothing }
+  match task {
+    :nothing => false
+    :visit(visit) => @is_early(visit.household) or task == before.task_of(volunteer)
+    :calls(ids) => if @may_call(volunteer, id) {
+      @is_full_of_early(ids)
+    } else {
+      any other in ids { @is_early(other) }
+    }
+  }
+}
+
+spec fn Tree.is_full_of_early(self, ids: [HouseholdId]) -> Bool {
+  ids.size >= @policy.calls_per_list and every id in ids { @is_early(id) }
+}
+
+// Each call or knock that's new since `before` is due, and a knock is only where a call won't do.
+spec fn Tree.gives_only_due(self, before: Tree, now: Moment) -> Bool {
+  every volunteer: HouseholdId {
+    had = before.task_of(volunteer)
+    match @task_of(volunteer) {
+      :nothing => true
+      :calls(ids) => every id in ids { had.has(id) or @is_call_due(id, now) }
+      :visit(visit) => had == :visit(visit)
+        or (@needs_visitor(visit.household) and @is_knock_due(visit.household, now))
+    }
+  }
+}
