@@ -74,7 +74,13 @@ pub type Tree {
   claim every method except [report_answer] {
     every id: HouseholdId { @answer_of(id) == (old self).answer_of(id) }
   }
-  // Nothing but a plan or a report on a household touches the timer of someone who has a task.
+  // Nothing but a plan or a report on a household changes what a volunteer thinks they have to do,
+  // so one whose task is called off is still owed a message. Nor does it touch a running timer.
+  claim every pub method except [plan, report_answer, report_miss] {
+    every volunteer: HouseholdId {
+      @roster.last_told(volunteer) == (old @roster).last_told(volunteer)
+    }
+  }
   claim every pub method except [plan, report_answer, report_miss] {
     every volunteer, _ in @roster.tasks {
       @roster.quiet_since.get(volunteer) == (old @roster).quiet_since.get(volunteer)
@@ -122,7 +128,8 @@ export fn Tree.report_answer(edit self, id: HouseholdId, answer: Answer) fails R
   }
 
   claim if succeeds {
-    @credits_report(old self, answer.source.reporter(), id, answer.at)
+    reporter = answer.source.reporter()
+    @crosses_off(old self, reporter, id) and @credits_report(old self, reporter, id, answer.at)
   }
 
   // A household's own message is always taken, unless it would hide a need for help.
@@ -171,7 +178,9 @@ export fn Tree.report_miss(edit self, id: HouseholdId, miss: Miss, reporter: Per
     == (old (@is_unreached(id) and @roster.holder_of(id) == reporter)
       and not (is_visitor and (miss is :dead_line or (miss is :no_answer and may_be_repeat))))
   claim if succeeds { @roster.holder_of(id) is :coordinator } else { identical(self, old self) }
-  claim if succeeds { @credits_report(old self, reporter, id, at) }
+  claim if succeeds {
+    @crosses_off(old self, reporter, id) and @credits_report(old self, reporter, id, at)
+  }
 
   // It uses up one try of the sort that was asked for, so that the tries come to an end.
   claim if succeeds {

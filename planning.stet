@@ -20,6 +20,8 @@ export fn Tree.plan(edit self, now: Moment) -> Plan {
       or any assignment in result.assignments { assignment.volunteer == volunteer }
   }
 
+  claim every volunteer: HouseholdId { @roster.last_told(volunteer) == @task_of(volunteer) }
+
   // No message sends anyone along a closed street, or leaves them to find part of the way.
   claim every assignment in result.assignments {
     if assignment.task is :visit(visit) {

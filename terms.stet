@@ -140,3 +140,12 @@ spec fn Tree.gives_only_due(self, before: Tree, now: Moment) -> Bool {
     }
   }
 }
+
+// A report crosses one household off what its reporter thinks they have to do, and nothing else.
+spec fn Tree.crosses_off(self, before: Tree, reporter: Person?, id: HouseholdId) -> Bool {
+  every volunteer: HouseholdId {
+    told = before.roster.last_told(volunteer)
+    @roster.last_told(volunteer)
+      == if reporter == :neighbor(volunteer) { told.without(id) } else { told }
+  }
+}
