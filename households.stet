@@ -172,6 +172,10 @@ pub fn Home.is_about_phone(self, miss: Miss, at: Moment) -> Bool {
   }
 }
 
+pub spec fn Home.has_same_misses(self, other: Home) -> Bool {
+  @calls == other.calls and @visits == other.visits and @has_dead_line == other.has_dead_line
+}
+
 pub fn Home.record_miss(edit self, miss: Miss, at: Moment) {
   match miss {
     :no_answer => @calls.add(at)

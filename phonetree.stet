@@ -70,6 +70,17 @@ pub type Tree {
   claim every method except [open_street] {
     every street in old @streets.closed { @streets.closed.has(street) }
   }
+  // And it stays open until it's reported closed.
+  claim every method except [close_street] {
+    every street in @streets.closed { (old @streets.closed).has(street) }
+  }
+  // An offer stands until it's replaced, and a failed try is neither forgotten nor made up.
+  claim every method except [report_offer] {
+    every id, home in old @homes { @homes.get(id)?.offer == home.offer }
+  }
+  claim every method except [report_miss] {
+    every id, home in old @homes { @homes.get(id) is some(kept) and kept.has_same_misses(home) }
+  }
   // Nothing but a reported answer changes what a household is known to have said.
   claim every method except [report_answer] {
     every id: HouseholdId { @answer_of(id) == (old self).answer_of(id) }
@@ -96,7 +107,9 @@ pub type Tree {
 export fn Tree.new(streets: [Stretch], policy: Policy) -> Tree fails BadPolicy {
   claim succeeds == policy.is_valid()
   claim if succeeds {
-    result.policy == policy and result.streets.stretches == streets
+    result.policy == policy
+      and result.streets.stretches == streets
+      and result.streets.closed.is_empty()
   }
 
   if not policy.is_valid() { fail :not_positive }
@@ -107,7 +120,14 @@ export fn Tree.new(streets: [Stretch], policy: Policy) -> Tree fails BadPolicy {
 export fn Tree.sign_up(edit self, household: Household) fails Refusal {
   claim fails == (old @homes.has(household.id) or household.languages.is_empty())
   claim if succeeds { @is_unreached(household.id) } else { identical(self, old self) }
-  claim if succeeds { @homes[household.id].household == household }
+  claim if succeeds {
+    home = @homes[household.id]
+    home.household == household
+      and home.offer == Offer { will_call: household.has_phone and not household.declines_to_call }
+      and (home.calls.count, home.visits.count, home.has_dead_line) == (0, 0, false)
+  }
+
+  claim @keeps_homes_except(old self, household.id)
   claim if succeeds { @homes.keys() == old @homes.keys() + [household.id] }
 
   if @homes.has(household.id) { fail :already_signed_up }
@@ -119,17 +139,33 @@ export fn Tree.sign_up(edit self, household: Household) fails Refusal {
 // needs help gives up its own task.
 export fn Tree.report_answer(edit self, id: HouseholdId, answer: Answer) fails Refusal {
   claim if fails { identical(self, old self) }
-  claim every other: HouseholdId {
-    other == id or @answer_of(other) == (old self).answer_of(other)
+  claim @keeps_homes_except(old self, id)
+
+  // An answer about a neighbor and from one is always taken, unless it says "safe" and is hearsay
+  // or is no later than a need for help.
+  spec is_outdated = (old self).answer_of(id) is some(last)
+    and last.condition is :needs_help
+    and last.at >= answer.at
+  spec is_from_stranger =
+    answer.source.reporter() is :neighbor(reporter) and not (old @homes).has(reporter)
+  claim fails
+    == (not old @homes.has(id)
+      or is_from_stranger
+      or (answer.condition is :safe and (answer.source is :hearsay(_) or is_outdated)))
+
+  // It's kept with its date, unless it only repeats an earlier need for help.
+  claim if succeeds {
+    @answer_of(id) == if is_outdated { (old self).answer_of(id) } else { answer }
+  }
+
+  // A household that says it's safe goes on duty.
+  claim if succeeds and answer.condition is :safe and answer.source is :own_message | :call(_) {
+    @is_on_duty(id)
   }
 
   claim if succeeds {
-    @answer_of(id) is some(kept) and kept.condition == answer.condition
-  }
-
-  claim if succeeds {
-    reporter = answer.source.reporter()
-    @crosses_off(old self, reporter, id) and @credits_report(old self, reporter, id, answer.at)
+    @crosses_off(old self, answer.source.reporter(), id)
+      and @credits_report(old self, answer.source.reporter(), id, answer.at)
   }
 
   // A household's own message is always taken, unless it would hide a need for help.
@@ -159,6 +195,9 @@ export fn Tree.report_answer(edit self, id: HouseholdId, answer: Answer) fails R
   }
 
   @take_back(id)
+
+  // Proving this here keeps the search short.
+  prove @credits_report(old self, answer.source.reporter(), id, answer.at)
   if answer.condition is :needs_help { @roster.assign(id, :nothing) }
   @homes[id] = home
 }
@@ -180,6 +219,11 @@ export fn Tree.report_miss(edit self, id: HouseholdId, miss: Miss, reporter: Per
   claim if succeeds { @roster.holder_of(id) is :coordinator } else { identical(self, old self) }
   claim if succeeds {
     @crosses_off(old self, reporter, id) and @credits_report(old self, reporter, id, at)
+  }
+
+  claim @keeps_homes_except(old self, id)
+  claim if succeeds {
+    @homes[id].has_dead_line == (old @homes[id].has_dead_line or miss is :dead_line)
   }
 
   // It uses up one try of the sort that was asked for, so that the tries come to an end.
@@ -221,6 +265,10 @@ fn fit_to_task(miss: Miss, at: Moment, task: Task, home: Home) -> Miss fails Ref
 export fn Tree.report_offer(edit self, id: HouseholdId, offer: Offer) fails Refusal {
   claim fails == not old @homes.has(id)
   claim if fails { identical(self, old self) }
+  claim @keeps_homes_except(old self, id)
+  claim if succeeds {
+    @homes[id].offer == offer and @is_on_duty(id) == (@answer_of(id)?.condition == :safe)
+  }
 
   edit home = @homes.get(id) else fail :unknown_household(id)
   home.record_offer(offer)
@@ -238,6 +286,7 @@ export fn Tree.report_offer(edit self, id: HouseholdId, offer: Offer) fails Refu
 export fn Tree.close_street(edit self, street: StreetId) fails Refusal {
   claim succeeds == (old @streets).has_street(street)
   claim if succeeds { @streets.closed.has(street) } else { identical(self, old self) }
+  claim every other in @streets.closed { other == street or (old @streets.closed).has(other) }
 
   if not @streets.has_street(street) { fail :unknown_street }
   blocked = @roster.tasks.keys().filter(volunteer => @task_of(volunteer).takes_street(street))
@@ -253,6 +302,7 @@ export fn Tree.close_street(edit self, street: StreetId) fails Refusal {
 }
 
 export fn Tree.open_street(edit self, street: StreetId) fails Refusal {
+  claim succeeds == (old @streets).has_street(street)
   claim every other in old @streets.closed { other == street or @streets.closed.has(other) }
   claim if succeeds { not @streets.closed.has(street) } else { identical(self, old self) }
 
@@ -264,6 +314,13 @@ export fn Tree.open_street(edit self, street: StreetId) fails Refusal {
 fn Tree.take_back(edit self, id: HouseholdId) {
   claim @roster.holder_of(id) is :coordinator
   claim identical(self, Tree { ..old self, roster: @roster })
+  claim every volunteer: HouseholdId {
+    @roster.last_told(volunteer) == (old @roster).last_told(volunteer)
+  }
+
+  claim every volunteer, _ in @roster.tasks {
+    @roster.quiet_since.get(volunteer) == (old @roster).quiet_since.get(volunteer)
+  }
 
   :neighbor(holder) = @roster.holder_of(id) else return
   task = @task_of(holder)

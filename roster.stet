@@ -106,6 +106,8 @@ pub fn Roster.assign(edit self, volunteer: HouseholdId, task: Task) {
       == if other == volunteer and task is :nothing { none } else { (old @quiet_since).get(other) }
   }
 
+  claim identical(@told, old @told)
+
   dropped = @task_of(volunteer).households()
   for at, id in dropped {
     invariant every other: HouseholdId {
@@ -137,6 +139,19 @@ pub fn Roster.assign(edit self, volunteer: HouseholdId, task: Task) {
 // Only a report on what they were asked to do earns more time, or someone who's busy elsewhere
 // could keep a list forever.
 pub fn Roster.note_report(edit self, volunteer: HouseholdId, id: HouseholdId, at: Moment) {
+  claim identical(self, Roster { ..old self, told: @told, quiet_since: @quiet_since })
+  claim every other: HouseholdId {
+    before = (old self).last_told(other)
+    @last_told(other) == if other == volunteer { before.without(id) } else { before }
+  }
+
+  claim every other: HouseholdId {
+    before = (old @quiet_since).get(other)
+    is_credited = other == volunteer and (old self).last_told(other).has(id)
+    @quiet_since.get(other)
+      == if is_credited and before is some(since) and since < at { at } else { before }
+  }
+
   edit told = @told.get(volunteer) else return
   if not told.has(id) { return }
 

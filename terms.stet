@@ -149,3 +149,9 @@ spec fn Tree.crosses_off(self, before: Tree, reporter: Person?, id: HouseholdId)
       == if reporter == :neighbor(volunteer) { told.without(id) } else { told }
   }
 }
+
+spec fn Tree.keeps_homes_except(self, before: Tree, id: HouseholdId) -> Bool {
+  every other: HouseholdId {
+    other == id or identical(@homes.get(other), before.homes.get(other))
+  }
+}
