@@ -44,13 +44,17 @@ fn Storm.holder(self, number: Int) -> Int? {
   @residents.find_where(each => each.list.has(number) and not each.is_called_off)
 }
 
+fn Storm.has_working_phone(self, home: Resident) -> Bool {
+  home.household.has_phone
+    and not home.has_dead_line
+    and home.failed_calls.size < @policy.calls_before_knock
+}
+
 fn Storm.could_call(self, caller: Resident, number: Int) -> Bool {
   home = @residents[number]
   caller.is_on_duty()
     and caller.offer.will_call
-    and home.household.has_phone
-    and not home.has_dead_line
-    and home.failed_calls.size < @policy.calls_before_knock
+    and @has_working_phone(home)
     and home.household.languages.any(tag => caller.household.languages.has(tag))
 }
 
@@ -297,9 +301,21 @@ fn Storm.check_wait(self, number: Int) {
   }
 }
 
+// The lowest goes first.
+fn Storm.turn(self, home: Resident) -> (Bool, Int, Bool, Int, Int) {
+  (
+    not home.household.is_early,
+    home.failed_knocks.size,
+    @has_working_phone(home),
+    home.failed_calls.size,
+    Int(home.household.id),
+  )
+}
+
 fn Storm.check(self) {
   rows = @tree.unreached()
-  expect rows.size == @residents.count(each => each.answer is none)
+  waiting = @residents.filter(each => each.answer is none).sorted_by(each => @turn(each))
+  expect rows.map(row => row.household) == waiting.map(each => each.household.id)
   expect @tree.needing_help() == @residents.filter_map(each => {
     answer = try each.answer
     if answer.condition is :safe { return none }
