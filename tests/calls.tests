@@ -56,6 +56,16 @@ test "a caller shares a language with each household, and one who has several is
   expect holders(tree) == "3:2 4:1 5:coordinator"
 }
 
+test "language tags match whole, in either case" {
+  (a, b, is_shared) = each(("es", "ES", true), ("es", "es-MX", false), ("es", "", false))
+  (spoken, needed) = each((a, b), (b, a))
+  var tree = tree_of(0)
+  tree.sign_up(Household { ..household(1), languages: ["en", spoken] })
+  tree.sign_up(Household { ..household(2), languages: ["vi", needed] })
+  check_in(edit tree, [1])
+  expect plan(edit tree) == if is_shared { "1 calls 2" } else { "" }
+}
+
 test "one who declined, has no phone or was only seen isn't a caller until they offer" {
   var tree = tree_of(1)
   tree.sign_up(Household { ..household(2), declines_to_call: true })
@@ -68,6 +78,13 @@ test "one who declined, has no phone or was only seen isn't a caller until they 
   volunteer = each(2, 3, 4)
   tree.report_offer(id(volunteer), Offer { will_call: true })
   expect plan(edit tree) == "{volunteer} calls 1"
+}
+
+test "hearsay doesn't show that a household would get a message" {
+  var tree = tree_of(2)
+  report(edit tree, 1, :needs_help, :hearsay(:coordinator), 1)
+  report(edit tree, 1, :safe, :visit(:coordinator), 2)
+  expect plan(edit tree, 2) == ""
 }
 
 test "an offer isn't an answer" {

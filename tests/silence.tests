@@ -1,4 +1,4 @@
-import ../households { Offer }
+import ../households { Offer, Source }
 import ../phonetree { Tree }
 import ./helpers { check_in, early, holders, id, minute, miss, neighbor, plan, report, tree_of }
 
@@ -27,7 +27,8 @@ test "with nobody else, the list goes to the coordinator, who hears of it once" 
 
 test "a report on the list earns more time" {
   var tree = tree_with_caller(4)
-  report(edit tree, 2, :needs_help, :call(neighbor(1)), 15)
+  source = each(Source.call(neighbor(1)), :visit(neighbor(1)), :hearsay(neighbor(1)))
+  report(edit tree, 2, :needs_help, source, 15)
   expect plan(edit tree, 34) == ""
   expect plan(edit tree, 35) == "1 stops"
 }
