@@ -54,6 +54,7 @@ pub data Unreached {
 export fn Tree.unreached(self) -> List<Unreached> {
   // Nobody is left out, and each is in the task of the volunteer who's named and of no other.
   claim every id: HouseholdId { result.any(row => row.household == id) == @is_unreached(id) }
+  claim result.size == @homes.count((_, home) => home.answer is none)
   claim every row in result {
     every volunteer: HouseholdId {
       @task_of(volunteer).has(row.household) == (row.holder == :neighbor(volunteer))

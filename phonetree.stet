@@ -270,6 +270,18 @@ export fn Tree.report_offer(edit self, id: HouseholdId, offer: Offer) fails Refu
     @homes[id].offer == offer and @is_on_duty(id) == (@answer_of(id)?.condition == :safe)
   }
 
+  // A task that the new offer still covers goes on, and so does everyone else's.
+  claim every volunteer: HouseholdId {
+    task = (old self).task_of(volunteer)
+    is_kept = volunteer != id or match task {
+      :nothing => true
+      :calls(ids) => every other in ids { @may_call(id, other) }
+      :visit(visit) => @may_walk(id, visit.route.meters)
+    }
+
+    @task_of(volunteer) == if is_kept { task } else { :nothing }
+  }
+
   edit home = @homes.get(id) else fail :unknown_household(id)
   home.record_offer(offer)
   is_covered = match @roster.task_of(id) {
@@ -288,11 +300,21 @@ export fn Tree.close_street(edit self, street: StreetId) fails Refusal {
   claim if succeeds { @streets.closed.has(street) } else { identical(self, old self) }
   claim every other in @streets.closed { other == street or (old @streets.closed).has(other) }
 
+  // No other task is disturbed.
+  claim every volunteer: HouseholdId {
+    task = (old self).task_of(volunteer)
+    task.takes_street(street) or @task_of(volunteer) == task
+  }
+
   if not @streets.has_street(street) { fail :unknown_street }
   blocked = @roster.tasks.keys().filter(volunteer => @task_of(volunteer).takes_street(street))
   for at, volunteer in blocked {
     invariant every other: HouseholdId {
       if @task_of(other).takes_street(street) { blocked[at..].has(other) }
+    }
+
+    invariant every other: HouseholdId {
+      blocked.has(other) or @task_of(other) == (old self).task_of(other)
     }
 
     @roster.assign(volunteer, :nothing)
