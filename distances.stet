@@ -1,6 +1,5 @@
-// How far it is to walk. This decides who can be sent to a door and who is stranded, so it has to
-// be proved. The graph package proves only a search of the whole map, and this one stops at a
-// limit.
+// How far it is to walk, which decides who can be sent to a door and who is stranded. The graph
+// package proves only a search of the whole map, so this has its own, which stops at a limit.
 
 part of streets
 

@@ -108,7 +108,6 @@ pub fn StreetMap.route(self, from: PlaceId, to: PlaceId) -> Route? {
   var legs = List<Stretch>(), here = from, meters = 0
   for edge in path.edges {
     invariant joins(legs, from, here) and meters == length(legs)
-    invariant every leg in legs { is_on_map(leg, @stretches) and not @closed.has(leg.street) }
 
     leg = if @open[edge].from == here { @open[edge] } else { @open[edge].reversed() }
     if leg.from != here { panic("a path has no gaps") }

@@ -1,10 +1,10 @@
-// The terms that the claims use. They're written from NOTES.md, apart from the code that makes each
-// decision, so that one slip can't change both.
+// The terms that the claims use. They're written from NOTES.md and kept apart from the code that
+// makes each decision, so that one slip can't change both. README.md names the few tests, such as
+// that for a shared language, which they take from the code.
 
 part of phonetree
 
-// Any answer takes a household off the list of unreached homes, so this has to cover all but
-// "safe".
+// Any answer takes a household off the list of unreached homes, so this covers all but "safe".
 spec fn Tree.needs_help(self, id: HouseholdId) -> Bool {
   @answer_of(id) is some(answer) and answer.condition is not :safe
 }

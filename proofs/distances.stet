@@ -70,6 +70,7 @@ spec fn StreetMap.is_exact(self, best: [Int], from: PlaceId, to: PlaceId, limit:
 proof fn StreetMap.has_way_to_itself(self, place: PlaceId) {
   claim @has_way(place, place, 0)
 
+  // The walk with no legs will do, even at a place that's on no street.
   @walk_is_way(Walk { legs: [] }, place, place, 0)
 }
 
@@ -146,7 +147,6 @@ proof fn StreetMap.search_is_exact(self, best: [Int], from: PlaceId, to: PlaceId
   require every node in 0..best.size { @is_relaxed(best, node) }
   claim @is_exact(best, from, to, limit)
 
-  @has_way_to_itself(from)
   prove every walk: Walk {
     if @is_open_way(walk.legs, from, to) {
       to == from or (@nodes.get(to) is some(node) and best[node] <= length(walk.legs))
