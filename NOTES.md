@@ -6,6 +6,7 @@
 - **Who is a visitor?** Anyone who says that they saw the household, whether or not they were sent. The daemon has to tell that apart from hearsay.
 - **How far does "go first" go?** An early household pushes ordinary calls off a list, but doesn't turn back a visitor who has set out. Others are checked while it waits for its next try.
 - **What of a visitor who is already out when a street closes?** The library doesn't know where anyone is, so every route starts at the visitor's home, and one who has already reported gets no warning. The daemon should announce closures itself, and can ask for a `route` from wherever they are.
+- **What does a miss mean if its kind doesn't fit the task?** We take "no answer" from a visitor as a knock, and "nobody home" from a caller as a call. A miss doesn't name its task, so one that comes twice counts twice if its volunteer has been given the same try again in between. The daemon should drop repeated messages.
 
 ## Rules that must always hold
 1. We count as safe only on our own word or a visitor's report.
