@@ -70,6 +70,8 @@ pub type Refusal =
   | not_theirs
   // A visitor's miss was about the phone. They still have the visit.
   | not_a_knock
+  // The same miss has been counted before. Its reporter still has the household.
+  | already_counted
 
 pub fn Source.reporter(self) -> Person? {
   match self {
