@@ -27,12 +27,16 @@ data Resident {
   quiet_since: Int = 0,
 }
 
+// The reporter is a volunteer's number, or none for the coordinator.
+data SentMiss { reporter: Int?, number: Int, miss: Miss, stamp: Int }
+
 // A household's number is its index in `residents`.
 data Storm {
   tree: Tree,
   policy: Policy,
   residents: List<Resident> = [],
   closed: Set<Int> = Set(),
+  counted: List<SentMiss> = [],
   now: Int = 0,
   // The date on the next report.
   stamp: Int = 0,
@@ -121,7 +125,6 @@ fn Storm.answer(edit self, number: Int, condition: Condition, source: Source) {
   }
 }
 
-// The reporter is a volunteer's number, or none for the coordinator.
 fn Storm.miss(edit self, reporter: Int?, number: Int, miss: Miss) {
   person = if reporter is some(volunteer) { neighbor(volunteer) } else { :coordinator }
   if @residents[number].answer is not none or @holder(number) != reporter {
@@ -141,7 +144,14 @@ fn Storm.miss(edit self, reporter: Int?, number: Int, miss: Miss) {
     return
   }
 
+  sent = SentMiss { reporter, number, miss, stamp: @stamp }
+  if @counted.has(sent) {
+    expect @tree.report_miss(id(number), miss, person, minute(@stamp)) fails :already_counted
+    return
+  }
+
   @tree.report_miss(id(number), miss, person, minute(@stamp))
+  @counted.push(sent)
   if reporter is some(volunteer) { @cross_off(volunteer, number) }
   edit home = @residents[number]
   if is_knock { home.failed_knocks.push(@stamp) } else { home.failed_calls.push(@stamp) }
@@ -187,7 +197,7 @@ fn Storm.happen(edit self, edit rng: random.Rng) {
   @stamp = @now + clock_error(edit rng)
   number = rng.below(@residents.size)
   other = neighbor(rng.below(@residents.size))
-  match rng.below(17) {
+  match rng.below(19) {
     0 | 1 => @sign_up(edit rng)
     2 => {
       sources = [Source.own_message, :own_message, :call(other), :visit(other), :hearsay(other)]
@@ -214,6 +224,10 @@ fn Storm.happen(edit self, edit rng: random.Rng) {
     9 => {
       reporter: Int? = if rng.below(2) == 0 { none } else { rng.below(@residents.size) }
       @miss(reporter, number, Miss.all[rng.below(3)])
+    }
+    10 | 11 => if rng.choice(@counted) is some(sent) {
+      @stamp = sent.stamp
+      @miss(sent.reporter, sent.number, sent.miss)
     }
     else => {
       busy = @residents.filter(each => not each.list.is_empty()).map(each => Int(each.household.id))
@@ -362,7 +376,7 @@ fn random_storm(edit rng: random.Rng) -> Storm {
     storm.offer(number, Offer { will_call: true, will_visit: true, max_meters: 500 })
   }
 
-  for _ in 0..120 {
+  for _ in 0..140 {
     storm.happen(edit rng)
     if rng.below(3) > 0 {
       storm.plan()
