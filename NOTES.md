@@ -6,7 +6,7 @@
 - **Who is a visitor?** Anyone who says that they saw the household, whether or not they were sent. The daemon has to tell that apart from hearsay.
 - **How far does "go first" go?** An early household pushes ordinary calls off a list, but doesn't turn back a visitor who has set out. Others are checked while it waits for its next try.
 - **What of a visitor who is already out when a street closes?** The library doesn't know where anyone is, so every route starts at the visitor's home, and one who has already reported gets no warning. The daemon should announce closures itself, and can ask for a `route` from wherever they are.
-- **What does a miss mean if its kind doesn't fit the task?** We take "no answer" from a visitor as a knock, and "nobody home" from a caller as a call. A miss doesn't name its task, so one that comes twice counts twice if its volunteer has been given the same try again in between. The daemon should drop repeated messages.
+- **What does a miss mean if its kind doesn't fit the task?** We take "no answer" from a visitor as a knock, and "nobody home" from a caller as a call. A miss doesn't name its task, so one that's held up until its volunteer has the household again counts as the new try.
 
 ## Rules that must always hold
 1. We count as safe only on our own word or a visitor's report.
@@ -26,6 +26,7 @@ The numbers are the default policy's.
 - A report earns time from its own date. One that's dated earlier takes none away, and one that's dated ahead counts from the next plan.
 - A silent volunteer stays safe, and is named once to the coordinator. They get no more tasks until they answer or offer again, but an answer that they bring late still counts.
 - A failed call or knock counts only from whoever has the household, and gives it back to the coordinator until its next try.
+- A miss with the same household, reporter, kind and date as one that has been counted is refused as `already_counted`. So the daemon should date it by when it was sent, and not by when it came.
 - A caller's miss counts as a call and a visitor's as a knock, whichever of `no_answer` and `nobody_home` they say. The coordinator's is of the kind that they say.
 - A visitor's `dead_line` is refused as `not_a_knock`, and they keep the visit. So is their `no_answer` if it's dated no later than the last failed call, since it may be that call's report again.
 - An unanswered call is tried again after 10 minutes, and a knock after an hour.

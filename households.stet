@@ -80,6 +80,9 @@ pub fn Source.reporter(self) -> Person? {
   }
 }
 
+// A miss as it was reported. Two that are the same in every way are one message that came twice.
+pub data MissReport { miss: Miss, reporter: Person, at: Moment }
+
 pub data Misses { count: Int = 0, last: Moment? = none }
 
 fn Misses.add(edit self, at: Moment) {
@@ -104,6 +107,7 @@ pub type Home {
   pub readonly calls: Misses = Misses {},
   pub readonly visits: Misses = Misses {},
   pub readonly has_dead_line: Bool = false,
+  pub readonly counted: List<MissReport> = [],
   // Whether a message is likely to get through. A visitor's report doesn't show that.
   is_in_touch: Bool = false,
 }
@@ -175,17 +179,23 @@ pub fn Home.is_about_phone(self, miss: Miss, at: Moment) -> Bool {
 }
 
 pub spec fn Home.has_same_misses(self, other: Home) -> Bool {
-  @calls == other.calls and @visits == other.visits and @has_dead_line == other.has_dead_line
+  @calls == other.calls
+    and @visits == other.visits
+    and @has_dead_line == other.has_dead_line
+    and @counted == other.counted
 }
 
-pub fn Home.record_miss(edit self, miss: Miss, at: Moment) {
-  match miss {
-    :no_answer => @calls.add(at)
+pub fn Home.record_miss(edit self, report: MissReport, counts_as: Miss) {
+  proved require not @counted.has(report)
+
+  @counted.push(report)
+  match counts_as {
+    :no_answer => @calls.add(report.at)
     :dead_line => {
-      @calls.add(at)
+      @calls.add(report.at)
       @has_dead_line = true
     }
-    :nobody_home => @visits.add(at)
+    :nobody_home => @visits.add(report.at)
   }
 }
 

@@ -6,7 +6,9 @@ must only panic explicitly
 
 part planning, overview, terms, proofs/planning
 
-import ./households { Answer, Home, Household, HouseholdId, Miss, Offer, Person, Refusal }
+import ./households {
+  Answer, Home, Household, HouseholdId, Miss, MissReport, Offer, Person, Refusal,
+}
 import ./policy { BadPolicy, Policy }
 import ./roster { Assignment, Roster, Task, Visit }
 import ./streets { PlaceId, Route, StreetId, StreetMap, Stretch }
@@ -203,19 +205,26 @@ export fn Tree.report_answer(edit self, id: HouseholdId, answer: Answer) fails R
 }
 
 // Records a try that failed, and gives the household back to the coordinator until its next one.
-// Only its holder can report that, so a message that's late or repeated doesn't take it from its
-// next volunteer. A caller's miss counts as a call and a visitor's as a knock, whatever its kind.
+// Only its holder can report that, so a message that's late doesn't take it from its next
+// volunteer. A caller's miss counts as a call and a visitor's as a knock, whatever its kind. `at`
+// is when the try was made, and has to be the same if the message comes again.
 export fn Tree.report_miss(edit self, id: HouseholdId, miss: Miss, reporter: Person, at: Moment)
     fails Refusal {
   spec is_visitor = reporter is :neighbor(visitor) and (old self).task_of(visitor) is :visit(_)
   spec is_knock = is_visitor or (reporter is :coordinator and miss is :nobody_home)
 
-  // The holder's miss is always taken, unless it's a visitor's and is about the phone.
+  // The holder's miss is always taken, unless it has been counted before, or it's a visitor's and
+  // is about the phone.
   spec may_be_repeat =
     (old @homes).get(id) is some(home) and home.calls.last is some(last) and at <= last
   claim succeeds
     == (old (@is_unreached(id) and @roster.holder_of(id) == reporter)
-      and not (is_visitor and (miss is :dead_line or (miss is :no_answer and may_be_repeat))))
+      and not (is_visitor and (miss is :dead_line or (miss is :no_answer and may_be_repeat)))
+      and not (old @homes[id]).counted.has(MissReport { miss, reporter, at }))
+  claim if succeeds {
+    @homes[id].counted == old @homes[id].counted + [MissReport { miss, reporter, at }]
+  }
+
   claim if succeeds { @roster.holder_of(id) is :coordinator } else { identical(self, old self) }
   claim if succeeds {
     @crosses_off(old self, reporter, id) and @credits_report(old self, reporter, id, at)
@@ -238,14 +247,17 @@ export fn Tree.report_miss(edit self, id: HouseholdId, miss: Miss, reporter: Per
 
   if not @homes.has(id) { fail :unknown_household(id) }
   if not @is_unreached(id) or @roster.holder_of(id) != reporter { fail :not_theirs }
-  var counted = miss
-  if reporter is :neighbor(volunteer) {
-    counted = fit_to_task(miss, at, @task_of(volunteer), @home(id))
-    @roster.note_report(volunteer, id, at)
+  counts_as = match reporter {
+    :coordinator => miss
+    :neighbor(volunteer) => fit_to_task(miss, at, @task_of(volunteer), @home(id))
   }
 
+  report = MissReport { miss, reporter, at }
+  if @home(id).counted.has(report) { fail :already_counted }
+
+  if reporter is :neighbor(volunteer) { @roster.note_report(volunteer, id, at) }
   @take_back(id)
-  @homes[id].record_miss(counted, at)
+  @homes[id].record_miss(report, counts_as)
 }
 
 // People say "no answer" of a door, and "nobody home" of a phone. Taken at their word, they'd never

@@ -20,7 +20,9 @@ test "the order is by failed knocks, then needing a knock, then failed calls, th
   is_early = each(false, true)
   for number in 1..=7 {
     tree.sign_up(Household { ..household(number), is_early })
-    for miss in misses[number - 1] { tree.report_miss(id(number), miss, :coordinator, minute(0)) }
+    for at, miss in misses[number - 1] {
+      tree.report_miss(id(number), miss, :coordinator, minute(at))
+    }
   }
 
   expect tree.unreached().map(row => Int(row.household)) == [7, 5, 6, 4, 3, 2, 1]
