@@ -17,6 +17,10 @@ data Resident {
   failed_calls: List<Int> = [],
   failed_knocks: List<Int> = [],
   has_dead_line: Bool = false,
+  // When a volunteer was last given this household, by the true clock.
+  given_at: Int = 0,
+  // For each try that a volunteer failed at, whether it was a knock and when it was given out.
+  spent: List<(Bool, Int)> = [],
   // The last message, less the households that they've reported on.
   list: List<Int> = [],
   is_walking: Bool = false,
@@ -155,6 +159,7 @@ fn Storm.miss(edit self, reporter: Int?, number: Int, miss: Miss) {
   if reporter is some(volunteer) { @cross_off(volunteer, number) }
   edit home = @residents[number]
   if is_knock { home.failed_knocks.push(@stamp) } else { home.failed_calls.push(@stamp) }
+  if reporter is not none { home.spent.push((is_knock, home.given_at)) }
   if miss is :dead_line { home.has_dead_line = true }
 }
 
@@ -252,6 +257,14 @@ fn Storm.is_due(self, number: Int, is_call: Bool) -> Bool {
     >= if is_call { @policy.call_again_after } else { @policy.visit_again_after }
 }
 
+// Whatever dates the reports had, a household's tries are never used up in a rush.
+fn Storm.check_spacing(self, number: Int, is_knock: Bool) {
+  wait = if is_knock { @policy.visit_again_after } else { @policy.call_again_after }
+  for (was_knock, given_at) in @residents[number].spent {
+    expect was_knock != is_knock or 1m * (@now - given_at) >= wait
+  }
+}
+
 fn Storm.plan(edit self) {
   plan = @tree.plan(minute(@now))
   silent = @residents.filter(each => @is_silent(each)).map(each => Int(each.household.id))
@@ -271,6 +284,10 @@ fn Storm.plan(edit self) {
     list = assignment.task.households().map(each => Int(each))
     added = list.filter(number => not @residents[Int(assignment.volunteer)].list.has(number))
     expect added.all(number => @is_due(number, assignment.task is :calls(_)))
+    for number in added {
+      @check_spacing(number, assignment.task is :visit(_))
+      @residents[number].given_at = @now
+    }
 
     edit resident = @residents[Int(assignment.volunteer)]
     resident.list = list
