@@ -29,7 +29,7 @@ The numbers are the default policy's.
 - A miss with the same household, reporter, kind and date as one that has been counted is refused as `already_counted`. So the daemon should date it by when it was sent, and not by when it came.
 - A caller's miss counts as a call and a visitor's as a knock, whichever of `no_answer` and `nobody_home` they say. The coordinator's is of the kind that they say.
 - A visitor's `dead_line` is refused as `not_a_knock`, and they keep the visit. So is their `no_answer` if it's dated no later than the last failed call, since it may be that call's report again.
-- An unanswered call is tried again after 10 minutes, and a knock after an hour.
+- An unanswered call is tried again after 10 minutes, and a knock after an hour. The wait starts at the miss's date, but no sooner than its volunteer was given the household. A miss that's dated ahead counts as made at the next plan, and word of an older one shortens no wait.
 - A household with no phone gets a knock at once. So does one that shares no language with any caller on duty.
 - Language tags match whole, in either case, so "ES" is "es" and "es-MX" isn't.
 - A caller gets a new list on finishing the last. Only an early household is added to a list that's under way.

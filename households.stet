@@ -83,21 +83,41 @@ pub fn Source.reporter(self) -> Person? {
 // A miss as it was reported. Two that are the same in every way are one message that came twice.
 pub data MissReport { miss: Miss, reporter: Person, at: Moment }
 
-pub data Misses { count: Int = 0, last: Moment? = none }
+// A household's failed calls, or its failed knocks.
+pub data Misses {
+  count: Int = 0,
+  // The date on the last one to be reported.
+  last: Moment? = none,
+  // When the wait for the next try began.
+  waiting_since: Moment? = none,
+}
 
-fn Misses.add(edit self, at: Moment) {
+fn Misses.add(edit self, at: Moment, given_at: Moment?) {
   @count += 1
   @last = at
+  @waiting_since = max(at, max(given_at else at, @waiting_since else at))
 }
 
-pub spec fn Misses.is_one_more(self, before: Misses, at: Moment) -> Bool {
-  @count == before.count + 1 and @last == at
+// The wait starts at the miss's date, but not before its volunteer was given the household, and
+// never sooner than it did before.
+pub spec fn Misses.is_one_more(self, before: Misses, at: Moment, given_at: Moment?) -> Bool {
+  @count == before.count + 1
+    and @last == at
+    and @waiting_since is some(since)
+    and since >= at
+    and since >= (given_at else since)
+    and since >= (before.waiting_since else since)
+    and (since == at or given_at == since or before.waiting_since == since)
 }
 
-// A miss that's dated far ahead doesn't count as recent, or one wrong clock would have the
-// household left alone for good.
+fn Misses.capped(self, now: Moment) -> Misses {
+  Misses { ..self, last: cap(@last, now), waiting_since: cap(@waiting_since, now) }
+}
+
+fn cap(date: Moment?, now: Moment) -> Moment? { min(try date, now) }
+
 fn Misses.is_recent(self, now: Moment, gap: Duration) -> Bool {
-  @last is some(last) and now - last < gap and last - now < gap
+  @waiting_since is some(since) and now - since < gap
 }
 
 pub type Home {
@@ -185,18 +205,26 @@ pub spec fn Home.has_same_misses(self, other: Home) -> Bool {
     and @counted == other.counted
 }
 
-pub fn Home.record_miss(edit self, report: MissReport, counts_as: Miss) {
+// `given_at` is when the reporter was given the household, or none for the coordinator.
+pub fn Home.record_miss(edit self, report: MissReport, counts_as: Miss, given_at: Moment?) {
   proved require not @counted.has(report)
 
   @counted.push(report)
   match counts_as {
-    :no_answer => @calls.add(report.at)
+    :no_answer => @calls.add(report.at, given_at)
     :dead_line => {
-      @calls.add(report.at)
+      @calls.add(report.at, given_at)
       @has_dead_line = true
     }
-    :nobody_home => @visits.add(report.at)
+    :nobody_home => @visits.add(report.at, given_at)
   }
+}
+
+// Brings the dates that are ahead back to now, or one wrong clock would have the household left
+// alone for good.
+pub fn Home.cap_dates(edit self, now: Moment) {
+  @calls = @calls.capped(now)
+  @visits = @visits.capped(now)
 }
 
 pub fn Home.record_offer(edit self, offer: Offer) {

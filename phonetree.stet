@@ -7,7 +7,7 @@ must only panic explicitly
 part planning, overview, terms, proofs/planning
 
 import ./households {
-  Answer, Home, Household, HouseholdId, Miss, MissReport, Offer, Person, Refusal,
+  Answer, Home, Household, HouseholdId, Miss, MissReport, Misses, Offer, Person, Refusal,
 }
 import ./policy { BadPolicy, Policy }
 import ./roster { Assignment, Roster, Task, Visit }
@@ -80,7 +80,7 @@ pub type Tree {
   claim every method except [report_offer] {
     every id, home in old @homes { @homes.get(id)?.offer == home.offer }
   }
-  claim every method except [report_miss] {
+  claim every method except [report_miss, plan, cap_dates] {
     every id, home in old @homes { @homes.get(id) is some(kept) and kept.has_same_misses(home) }
   }
   // Nothing but a reported answer changes what a household is known to have said.
@@ -99,6 +99,8 @@ pub type Tree {
       @roster.quiet_since.get(volunteer) == (old @roster).quiet_since.get(volunteer)
     }
   }
+  // Nor does anything but a plan change when a household was given out.
+  claim every method except [plan] { identical(@roster.given_at, old @roster.given_at) }
   // Nobody who signed up is ever dropped, and they stay in the order that they signed up.
   claim every method {
     every id, _ in old @homes { @homes.has(id) }
@@ -126,7 +128,8 @@ export fn Tree.sign_up(edit self, household: Household) fails Refusal {
     home = @homes[household.id]
     home.household == household
       and home.offer == Offer { will_call: household.has_phone and not household.declines_to_call }
-      and (home.calls.count, home.visits.count, home.has_dead_line) == (0, 0, false)
+      and (home.calls, home.visits, home.has_dead_line) == (Misses {}, Misses {}, false)
+      and home.counted.is_empty()
   }
 
   claim @keeps_homes_except(old self, household.id)
@@ -238,10 +241,11 @@ export fn Tree.report_miss(edit self, id: HouseholdId, miss: Miss, reporter: Per
   // It uses up one try of the sort that was asked for, so that the tries come to an end.
   claim if succeeds {
     (before, after) = (old @homes[id], @homes[id])
+    given = if reporter is :coordinator { none } else { (old @roster).given_at.get(id) }
     if is_knock {
-      after.visits.is_one_more(before.visits, at) and after.calls == before.calls
+      after.visits.is_one_more(before.visits, at, given) and after.calls == before.calls
     } else {
-      after.calls.is_one_more(before.calls, at) and after.visits == before.visits
+      after.calls.is_one_more(before.calls, at, given) and after.visits == before.visits
     }
   }
 
@@ -255,9 +259,14 @@ export fn Tree.report_miss(edit self, id: HouseholdId, miss: Miss, reporter: Per
   report = MissReport { miss, reporter, at }
   if @home(id).counted.has(report) { fail :already_counted }
 
-  if reporter is :neighbor(volunteer) { @roster.note_report(volunteer, id, at) }
+  var given_at: Moment? = none
+  if reporter is :neighbor(volunteer) {
+    given_at = @roster.given_at.get(id)
+    @roster.note_report(volunteer, id, at)
+  }
+
   @take_back(id)
-  @homes[id].record_miss(report, counts_as)
+  @homes[id].record_miss(report, counts_as, given_at)
 }
 
 // People say "no answer" of a door, and "nobody home" of a phone. Taken at their word, they'd never

@@ -37,6 +37,16 @@ export fn Tree.plan(edit self, now: Moment) -> Plan {
   // Nobody is tried again before the policy's wait is over, or visited if they could be phoned.
   claim @gives_only_due(old self, now)
 
+  // No miss is forgotten or made up, and none stays dated ahead, so that each wait comes to an end.
+  claim @caps_misses(old self, now)
+
+  // A household that's new to its volunteer counts as given out now.
+  claim every id: HouseholdId {
+    is_new = @roster.holder_of(id) is :neighbor(volunteer)
+      and not (old @roster).last_told(volunteer).has(id)
+    @roster.given_at.get(id) == if is_new { now } else { (old @roster).given_at.get(id) }
+  }
+
   // Those who are silent are named and left with nothing, and nobody else is taken off duty.
   claim every volunteer: HouseholdId {
     is_silent = (old self).is_silent(volunteer, now)
@@ -68,7 +78,9 @@ export fn Tree.plan(edit self, now: Moment) -> Plan {
     @stand_down(volunteer)
   }
 
+  @cap_dates(now)
   @hand_out(now)
+  @roster.date_news(now)
   @roster.start_timers(now)
   Plan { assignments: @roster.take_news(), gone_silent }
 }
@@ -87,6 +99,12 @@ fn Tree.stand_down(edit self, volunteer: HouseholdId) {
   @roster.assign(volunteer, :nothing)
   edit home = @homes.get(volunteer) else panic("only a household can have a task")
   home.mark_silent()
+}
+
+fn Tree.cap_dates(edit self, now: Moment) {
+  claim @caps_misses(old self, now)
+
+  for _, edit home in @homes { home.cap_dates(now) }
 }
 
 fn Tree.hand_out(edit self, now: Moment) {

@@ -56,6 +56,8 @@ pub type Roster {
   told: Map<HouseholdId, Task> = Map(),
   // When each volunteer was sent their task, or last reported on it.
   pub readonly quiet_since: Map<HouseholdId, Moment> = Map(),
+  // When each household was last sent to a volunteer who didn't have it.
+  pub readonly given_at: Map<HouseholdId, Moment> = Map(),
 }
   // A household is in its holder's task, and in nobody else's.
   claim every volunteer: HouseholdId {
@@ -173,6 +175,18 @@ pub fn Roster.start_timers(edit self, now: Moment) {
     }
 
     @quiet_since[volunteer] = min(@quiet_since.get(volunteer) else now, now)
+  }
+}
+
+// Notes the time for each household that its volunteer is about to be told of.
+pub fn Roster.date_news(edit self, now: Moment) {
+  claim every id: HouseholdId {
+    is_news = @holder_of(id) is :neighbor(volunteer) and not @last_told(volunteer).has(id)
+    @given_at.get(id) == if is_news { now } else { (old @given_at).get(id) }
+  }
+
+  for id, volunteer in @holders {
+    if not @last_told(volunteer).has(id) { @given_at[id] = now }
   }
 }
 

@@ -87,17 +87,39 @@ spec fn Tree.waits_for(self, id: HouseholdId, volunteer: HouseholdId, now: Momen
 }
 
 spec fn Tree.is_call_due(self, id: HouseholdId, now: Moment) -> Bool {
-  @homes.get(id) is some(home) and is_wait_over(home.calls.last, now, @policy.call_again_after)
+  @homes.get(id) is some(home)
+    and is_wait_over(home.calls.waiting_since, now, @policy.call_again_after)
 }
 
 spec fn Tree.is_knock_due(self, id: HouseholdId, now: Moment) -> Bool {
-  @homes.get(id) is some(home) and is_wait_over(home.visits.last, now, @policy.visit_again_after)
+  @homes.get(id) is some(home)
+    and is_wait_over(home.visits.waiting_since, now, @policy.visit_again_after)
 }
 
-// No date on a miss, however wrong, holds a household back for longer than twice the wait.
-spec fn is_wait_over(last_miss: Moment?, now: Moment, wait: Duration) -> Bool {
-  last = last_miss else return true
-  now - last >= wait or last - now >= wait
+spec fn is_wait_over(waiting_since: Moment?, now: Moment, wait: Duration) -> Bool {
+  since = waiting_since else return true
+  now - since >= wait
+}
+
+// Each home's misses are as they were, except that a date which was ahead is now.
+spec fn Tree.caps_misses(self, before: Tree, now: Moment) -> Bool {
+  every id, was in before.homes {
+    @homes.get(id) is some(home)
+      and are_capped(home.calls, was.calls, now)
+      and are_capped(home.visits, was.visits, now)
+      and home.has_dead_line == was.has_dead_line
+      and home.counted == was.counted
+  }
+}
+
+spec fn are_capped(misses: Misses, before: Misses, now: Moment) -> Bool {
+  misses.count == before.count
+    and is_capped(misses.last, before.last, now)
+    and is_capped(misses.waiting_since, before.waiting_since, now)
+}
+
+spec fn is_capped(date: Moment?, before: Moment?, now: Moment) -> Bool {
+  date == if before is some(was) and was > now { now } else { before }
 }
 
 // A household waits for a volunteer who has no good reason to keep it waiting. `before` is the tree

@@ -55,8 +55,9 @@ test "only the holder's miss counts, and only once" {
   expect tree.unreached()[0].failed_calls == 2
 }
 
-test "a miss that's dated far ahead doesn't put off the next call" {
+test "a miss that's dated far ahead puts off the next call only for the usual wait" {
   var tree = pair()
   miss(edit tree, 2, :no_answer, 1, 1_000_000)
-  expect plan(edit tree, 1) == "1 calls 2"
+  expect plan(edit tree, 1) == "" and plan(edit tree, 10) == ""
+  expect plan(edit tree, 11) == "1 calls 2"
 }

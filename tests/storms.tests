@@ -8,19 +8,19 @@ import ../policy { Policy }
 import ../streets { PlaceId, StreetId }
 import ./helpers { id, minute, neighbor, ring }
 
+// A try that failed. Its times are in minutes, and the coordinator's was never given out.
+data FailedTry { date: Int, given_at: Int? }
+
 data Resident {
   household: Household,
   offer: Offer,
   answer: Answer? = none,
   is_in_touch: Bool = false,
-  // The dates of the calls and knocks that failed, in minutes.
-  failed_calls: List<Int> = [],
-  failed_knocks: List<Int> = [],
+  failed_calls: List<FailedTry> = [],
+  failed_knocks: List<FailedTry> = [],
   has_dead_line: Bool = false,
   // When a volunteer was last given this household, by the true clock.
   given_at: Int = 0,
-  // For each try that a volunteer failed at, whether it was a knock and when it was given out.
-  spent: List<(Bool, Int)> = [],
   // The last message, less the households that they've reported on.
   list: List<Int> = [],
   is_walking: Bool = false,
@@ -142,7 +142,7 @@ fn Storm.miss(edit self, reporter: Int?, number: Int, miss: Miss) {
     miss is :nobody_home
   }
 
-  may_be_repeat = @residents[number].failed_calls.last() is some(last) and @stamp <= last
+  may_be_repeat = @residents[number].failed_calls.last() is some(last) and @stamp <= last.date
   if is_knock and (miss is :dead_line or (miss is :no_answer and may_be_repeat)) {
     expect @tree.report_miss(id(number), miss, person, minute(@stamp)) fails :not_a_knock
     return
@@ -158,8 +158,8 @@ fn Storm.miss(edit self, reporter: Int?, number: Int, miss: Miss) {
   @counted.push(sent)
   if reporter is some(volunteer) { @cross_off(volunteer, number) }
   edit home = @residents[number]
-  if is_knock { home.failed_knocks.push(@stamp) } else { home.failed_calls.push(@stamp) }
-  if reporter is not none { home.spent.push((is_knock, home.given_at)) }
+  failed = FailedTry { date: @stamp, given_at: reporter.map(_ => home.given_at) }
+  if is_knock { home.failed_knocks.push(failed) } else { home.failed_calls.push(failed) }
   if miss is :dead_line { home.has_dead_line = true }
 }
 
@@ -250,19 +250,13 @@ fn Storm.is_silent(self, volunteer: Resident) -> Bool {
   @has_work(volunteer) and 1m * (@now - volunteer.quiet_since) >= @policy.patience + walking
 }
 
+// Whatever dates the reports had, a household's tries are never used up in a rush.
 fn Storm.is_due(self, number: Int, is_call: Bool) -> Bool {
   home = @residents[number]
-  last = (if is_call { home.failed_calls } else { home.failed_knocks }).last() else return true
-  1m * (@now - last).abs()
-    >= if is_call { @policy.call_again_after } else { @policy.visit_again_after }
-}
-
-// Whatever dates the reports had, a household's tries are never used up in a rush.
-fn Storm.check_spacing(self, number: Int, is_knock: Bool) {
-  wait = if is_knock { @policy.visit_again_after } else { @policy.call_again_after }
-  for (was_knock, given_at) in @residents[number].spent {
-    expect was_knock != is_knock or 1m * (@now - given_at) >= wait
-  }
+  tries = if is_call { home.failed_calls } else { home.failed_knocks }
+  wait = if is_call { @policy.call_again_after } else { @policy.visit_again_after }
+  times = tries.map(each => each.date) + tries.filter_map(each => each.given_at)
+  times.all(time => 1m * (@now - time) >= wait)
 }
 
 fn Storm.plan(edit self) {
@@ -280,14 +274,16 @@ fn Storm.plan(edit self) {
     @residents[number].is_called_off = false
   }
 
+  for edit home in @residents {
+    for edit failed in home.failed_calls { failed.date = min(failed.date, @now) }
+    for edit failed in home.failed_knocks { failed.date = min(failed.date, @now) }
+  }
+
   for assignment in plan.assignments {
     list = assignment.task.households().map(each => Int(each))
     added = list.filter(number => not @residents[Int(assignment.volunteer)].list.has(number))
     expect added.all(number => @is_due(number, assignment.task is :calls(_)))
-    for number in added {
-      @check_spacing(number, assignment.task is :visit(_))
-      @residents[number].given_at = @now
-    }
+    for number in added { @residents[number].given_at = @now }
 
     edit resident = @residents[Int(assignment.volunteer)]
     resident.list = list
