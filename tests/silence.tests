@@ -100,3 +100,14 @@ test "a report that's dated earlier doesn't wind the caller's timer back" {
   expect plan(edit tree, 34) == ""
   expect plan(edit tree, 35) == "1 stops"
 }
+
+test "an answer from before a caller went silent doesn't bring them back" {
+  var tree = tree_with_caller(4)
+  expect plan(edit tree, 20) == "1 stops"
+  report(edit tree, 1, :safe, each(Source.own_message, :call(:coordinator)), each(0, 19))
+  expect plan(edit tree, 21) == ""
+  expect tree.unreached().all(row => row.is_stranded)
+
+  check_in(edit tree, [1], 20)
+  expect plan(edit tree, 22) == "1 calls 2 3 4"
+}
