@@ -16,6 +16,8 @@ data Resident {
   offer: Offer,
   answer: Answer? = none,
   is_in_touch: Bool = false,
+  // When a plan last named them as silent.
+  silent_at: Int? = none,
   failed_calls: List<FailedTry> = [],
   failed_knocks: List<FailedTry> = [],
   has_dead_line: Bool = false,
@@ -120,7 +122,8 @@ fn Storm.answer(edit self, number: Int, condition: Condition, source: Source) {
   @tree.report_answer(id(number), answer)
   if not is_outdated {
     @residents[number].answer = answer
-    if source is :own_message | :call(_) { @residents[number].is_in_touch = true }
+    is_news = @stamp >= (@residents[number].silent_at else @stamp)
+    if is_news and source is :own_message | :call(_) { @residents[number].is_in_touch = true }
   }
 
   if condition is :needs_help { @residents[number].is_called_off = true }
@@ -202,7 +205,7 @@ fn Storm.happen(edit self, edit rng: random.Rng) {
   @stamp = @now + clock_error(edit rng)
   number = rng.below(@residents.size)
   other = neighbor(rng.below(@residents.size))
-  match rng.below(19) {
+  match rng.below(20) {
     0 | 1 => @sign_up(edit rng)
     2 => {
       sources = [Source.own_message, :own_message, :call(other), :visit(other), :hearsay(other)]
@@ -234,6 +237,10 @@ fn Storm.happen(edit self, edit rng: random.Rng) {
       @stamp = sent.stamp
       @miss(sent.reporter, sent.number, sent.miss)
     }
+    12 => if rng.choice(@residents.filter(each => each.silent_at is not none)) is some(silent) {
+      @stamp = rng.below(@now + 1)
+      @answer(Int(silent.household.id), :safe, [Source.own_message, :call(other)][rng.below(2)])
+    }
     else => {
       busy = @residents.filter(each => not each.list.is_empty()).map(each => Int(each.household.id))
       if rng.choice(busy) is some(volunteer) { @work(volunteer, edit rng) }
@@ -263,7 +270,10 @@ fn Storm.plan(edit self) {
   plan = @tree.plan(minute(@now))
   silent = @residents.filter(each => @is_silent(each)).map(each => Int(each.household.id))
   expect plan.gone_silent.map(each => Int(each)).sorted() == silent
-  for number in silent { @residents[number].is_in_touch = false }
+  for number in silent {
+    @residents[number].is_in_touch = false
+    @residents[number].silent_at = @now
+  }
 
   for number in 0..@residents.size {
     // One who is given the same task again gets no message, but is timed afresh.
@@ -389,7 +399,7 @@ fn random_storm(edit rng: random.Rng) -> Storm {
     storm.offer(number, Offer { will_call: true, will_visit: true, max_meters: 500 })
   }
 
-  for _ in 0..140 {
+  for _ in 0..150 {
     storm.happen(edit rng)
     if rng.below(3) > 0 {
       storm.plan()
