@@ -24,7 +24,7 @@ The numbers are the default policy's.
 - A household that has only been seen by a visitor isn't made a caller until it answers or offers.
 - A volunteer is silent after 20 minutes with no accepted report on their own task. A visitor also gets a second for each meter there and back.
 - A report earns time from its own date. One that's dated earlier takes none away, and one that's dated ahead counts from the next plan.
-- A silent volunteer stays safe, and is named once to the coordinator. They get no more tasks until they answer or offer again, but an answer that they bring late still counts.
+- A silent volunteer stays safe, and is named once to the coordinator. They get no more tasks until they offer again, or give an answer of their own that's dated no earlier than the plan that named them. An answer that they bring late for someone else still counts.
 - A failed call or knock counts only from whoever has the household, and gives it back to the coordinator until its next try.
 - A miss with the same household, reporter, kind and date as one that has been counted is refused as `already_counted`. So the daemon should date it by when it was sent, and not by when it came.
 - A caller's miss counts as a call and a visitor's as a knock, whichever of `no_answer` and `nobody_home` they say. The coordinator's is of the kind that they say.

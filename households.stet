@@ -120,6 +120,14 @@ fn Misses.is_recent(self, now: Moment, gap: Duration) -> Bool {
   @waiting_since is some(since) and now - since < gap
 }
 
+// Whether a message is likely to get through.
+pub type Contact =
+  // It hasn't answered or offered. A visitor's report doesn't show that it would get a message.
+  | unheard
+  | in_touch
+  // A plan found it silent at this time.
+  | silent(Moment)
+
 pub type Home {
   pub readonly household: Household,
   pub readonly offer: Offer,
@@ -128,8 +136,7 @@ pub type Home {
   pub readonly visits: Misses = Misses {},
   pub readonly has_dead_line: Bool = false,
   pub readonly counted: List<MissReport> = [],
-  // Whether a message is likely to get through. A visitor's report doesn't show that.
-  is_in_touch: Bool = false,
+  pub readonly contact: Contact = :unheard,
 }
   // A household counts as safe only on its own word or a visitor's report.
   claim if @answer is some(answer) and answer.condition is :safe {
@@ -145,7 +152,7 @@ pub fn Home.is_unreached(self) -> Bool { @answer is none }
 
 pub fn Home.is_safe(self) -> Bool { @answer is some(answer) and answer.condition is :safe }
 
-pub fn Home.is_on_duty(self) -> Bool { @is_safe() and @is_in_touch }
+pub fn Home.is_on_duty(self) -> Bool { @is_safe() and @contact is :in_touch }
 
 pub fn Home.is_worth_phoning(self, policy: Policy) -> Bool {
   @household.has_phone and not @has_dead_line and @calls.count < policy.calls_before_knock
@@ -185,7 +192,8 @@ pub fn Home.record(edit self, answer: Answer) fails Refusal {
   }
 
   @answer = answer
-  if answer.source is :own_message | :call(_) { @is_in_touch = true }
+  is_before_silence = @contact is :silent(found) and answer.at < found
+  if answer.source is :own_message | :call(_) and not is_before_silence { @contact = :in_touch }
 }
 
 // Whether a visitor's miss can't be a knock. The caller who gave up on a phone is often the one
@@ -225,12 +233,13 @@ pub fn Home.record_miss(edit self, report: MissReport, counts_as: Miss, given_at
 pub fn Home.cap_dates(edit self, now: Moment) {
   @calls = @calls.capped(now)
   @visits = @visits.capped(now)
+  if @contact is :silent(found) { @contact = :silent(min(found, now)) }
 }
 
 pub fn Home.record_offer(edit self, offer: Offer) {
   @offer = offer
-  @is_in_touch = true
+  @contact = :in_touch
 }
 
 // The household gets no more tasks until it's heard from again.
-pub fn Home.mark_silent(edit self) { @is_in_touch = false }
+pub fn Home.mark_silent(edit self, now: Moment) { @contact = :silent(now) }

@@ -29,6 +29,15 @@ pub type Tree {
       if @task_of(volunteer).has(id) { @is_on_duty(volunteer) and @is_unreached(id) }
     }
   }
+  // Someone who has gone silent has nobody, and only an answer or an offer brings them back.
+  claim every volunteer: HouseholdId {
+    every id: HouseholdId {
+      if @task_of(volunteer).has(id) { @found_silent(volunteer) is none }
+    }
+  }
+  claim every pub method except [plan, report_answer, report_offer] {
+    every id, home in old @homes { @homes.get(id)?.contact == home.contact }
+  }
   // A caller is willing, and shares a language with each household.
   claim every volunteer: HouseholdId {
     if @task_of(volunteer) is :calls(ids) {
@@ -163,10 +172,12 @@ export fn Tree.report_answer(edit self, id: HouseholdId, answer: Answer) fails R
     @answer_of(id) == if is_outdated { (old self).answer_of(id) } else { answer }
   }
 
-  // A household that says it's safe goes on duty.
-  claim if succeeds and answer.condition is :safe and answer.source is :own_message | :call(_) {
-    @is_on_duty(id)
-  }
+  // A household that says it's safe goes on duty, unless it has gone silent since it said so. No
+  // other answer shows that it's in touch.
+  spec is_fresh_word = answer.source is :own_message | :call(_)
+    and not ((old self).found_silent(id) is some(found) and answer.at < found)
+  claim if succeeds and is_fresh_word and answer.condition is :safe { @is_on_duty(id) }
+  claim if succeeds and not is_fresh_word { @homes[id].contact == old @homes[id].contact }
 
   claim if succeeds {
     @crosses_off(old self, answer.source.reporter(), id)

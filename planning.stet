@@ -55,6 +55,12 @@ export fn Tree.plan(edit self, now: Moment) -> Plan {
       and (not is_silent or every id: HouseholdId { not @task_of(volunteer).has(id) })
   }
 
+  // A silence keeps the time at which it was found, unless that's ahead.
+  claim every volunteer: HouseholdId {
+    found = if result.gone_silent.has(volunteer) { now } else { (old self).found_silent(volunteer) }
+    is_capped(@found_silent(volunteer), found, now)
+  }
+
   // Whoever has a task is being timed. Someone who was free or has a new visit is timed from now,
   // and nobody else gets more time, even if their list has changed.
   claim every volunteer, task in @roster.tasks {
@@ -64,6 +70,7 @@ export fn Tree.plan(edit self, now: Moment) -> Plan {
   }
 
   gone_silent = @roster.tasks.keys().filter(volunteer => @is_overdue(volunteer, now))
+  prove every volunteer: HouseholdId { gone_silent.has(volunteer) == @is_silent(volunteer, now) }
   for at, volunteer in gone_silent {
     invariant every other: HouseholdId {
       if gone_silent[..at].has(other) {
@@ -75,7 +82,16 @@ export fn Tree.plan(edit self, now: Moment) -> Plan {
       }
     }
 
-    @stand_down(volunteer)
+    invariant every other: HouseholdId {
+      @found_silent(other)
+        == if gone_silent[..at].has(other) { now } else { (old self).found_silent(other) }
+    }
+
+    invariant every id, home in old @homes {
+      @homes.get(id) is some(kept) and kept.has_same_misses(home)
+    }
+
+    @stand_down(volunteer, now)
   }
 
   @cap_dates(now)
@@ -91,18 +107,23 @@ fn Tree.is_overdue(self, volunteer: HouseholdId, now: Moment) -> Bool {
   now - since >= @policy.patience + walking
 }
 
-fn Tree.stand_down(edit self, volunteer: HouseholdId) {
+fn Tree.stand_down(edit self, volunteer: HouseholdId, now: Moment) {
   claim every id: HouseholdId {
     @is_on_duty(id) == (id != volunteer and (old self).is_on_duty(id))
+      and @found_silent(id) == if id == volunteer { now } else { (old self).found_silent(id) }
   }
 
   @roster.assign(volunteer, :nothing)
   edit home = @homes.get(volunteer) else panic("only a household can have a task")
-  home.mark_silent()
+  home.mark_silent(now)
 }
 
 fn Tree.cap_dates(edit self, now: Moment) {
   claim @caps_misses(old self, now)
+  claim every id: HouseholdId {
+    @is_on_duty(id) == (old self).is_on_duty(id)
+      and is_capped(@found_silent(id), (old self).found_silent(id), now)
+  }
 
   for _, edit home in @homes { home.cap_dates(now) }
 }

@@ -24,6 +24,11 @@ spec fn Tree.is_silent(self, volunteer: HouseholdId, now: Moment) -> Bool {
   }
 }
 
+// Returns when a volunteer was found silent, if they haven't come back since.
+spec fn Tree.found_silent(self, volunteer: HouseholdId) -> Moment? {
+  if (try @homes.get(volunteer)).contact is :silent(found) { found } else { none }
+}
+
 // A report on a household that its reporter was told to check moves their timer forward to its
 // date. It never moves a timer back, or anyone else's at all.
 spec fn Tree.credits_report(

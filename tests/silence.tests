@@ -111,3 +111,11 @@ test "an answer from before a caller went silent doesn't bring them back" {
   check_in(edit tree, [1], 20)
   expect plan(edit tree, 22) == "1 calls 2 3 4"
 }
+
+test "a caller who was found silent by a clock that was ahead can still come back by answering" {
+  var tree = tree_with_caller(4)
+  expect plan(edit tree, 1_000_000) == "1 stops"
+  expect plan(edit tree, 1) == ""
+  check_in(edit tree, [1], 2)
+  expect plan(edit tree, 2) == "1 calls 2 3 4"
+}
