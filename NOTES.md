@@ -4,8 +4,13 @@
 - **Does every reached neighbor become a caller?** We assume so, if it's safe, has a phone and didn't decline at sign-up. Nobody is sent out on foot without offering.
 - **What if a household answers that it isn't safe?** It's no longer unreached, and goes on the coordinator's list of those who need help. Volunteers aren't sent to it.
 - **Who is a visitor?** Anyone who says that they saw the household, whether or not they were sent. The daemon has to tell that apart from hearsay.
-- **How far does "go first" go?** An early household pushes ordinary calls off a list, but doesn't turn back a visitor who has set out. Others are checked while it waits for its next try.
-- **What of a visitor who is already out when a street closes?** The library doesn't know where anyone is, so every route starts at the visitor's home, and one who has already reported gets no warning. The daemon should announce closures itself, and can ask for a `route` from wherever they are.
+- **How far does "go first" go?** An early household pushes ordinary calls off a list, but doesn't turn back a visitor who has set out. Others are checked while it waits for its next try. Lists aren't shared out again, so it may be third on one list while a new caller starts on ordinary households. Moving it would be quicker, but two people might call it.
+- **What of a visitor who is already out when a street closes?** The library doesn't know where anyone is, so every route starts at the visitor's home, and one who has already reported gets no warning. They were told to come back the same way, which may now be closed. The daemon should announce closures itself, and can ask for a `route` from wherever they are. The alternative is a new report that a visitor is home, and a warning until then.
+- **Is a visitor home when they report?** We assume so, and time their next task at once. One who reports from a door 1,500 meters away can be found silent while walking back. The alternative is to give them nothing until they're home.
+- **Does a new route earn a visitor more time?** We time it afresh, so closures one after another can keep a household with a visitor who never reports. The alternative is one limit for the whole visit, which could stand down someone who's on a detour.
+- **Can the clock that's passed to `plan` jump?** We assume not. A jump ahead, or back and then forward again, looks like time passing, so every busy volunteer can be found silent at once. The alternative is to limit the time that one plan can count, which would hide real silences after an outage.
+- **What if an answer is dated ahead?** We keep its date. Such a need for help stands until an answer with a still later date, and such a "safe" undoes a newer need if it comes after it. The alternative is to refuse those answers, for which `report_answer` would need the time.
+- **Is a blank language a language?** We take it as one, so two households that left it blank may be paired for a call. Refusing it would keep them from signing up.
 - **What does a miss mean if its kind doesn't fit the task?** We take "no answer" from a visitor as a knock, and "nobody home" from a caller as a call. A miss doesn't name its task, so one that's held up until its volunteer has the household again counts as the new try.
 
 ## Rules that must always hold

@@ -34,31 +34,33 @@ Each name below begins with `phonetree_Tree_`, and out/phonetree.h describes the
 
 - Households, places and streets go by your own numbers. A street is one or more stretches, each between two places and with its length. Give homes that are partway along a street their own place, so that closing it cuts them off.
 - Times and durations are in microseconds. The defaults are in [policy.stet](policy.stet).
+- Give `plan` a clock that doesn't jump. Date each report by when it was sent, on that same clock, and keep the date if it comes again.
 - A report that's refused says why, and changes nothing.
 - A caller's miss counts as a call, and a visitor's as a knock. One from a visitor that seems to be about the phone is refused as `not_a_knock`, so ask them whether they've been to the door.
 - Free each result with its `phonetree_drop_` function, and use a tree from one thread at a time.
-- Text that isn't UTF-8, an unknown `kind` or an impossible time aborts the process, unless the call is inside `phonetree_TRY`.
+- Text that isn't UTF-8, an unknown `kind` or an impossible time aborts the process, so check those first. If every call on a tree is inside `phonetree_TRY` with one heap, the process survives, but the tree is lost.
 - A tree lives in memory, and the same calls always give the same results. To recover from a restart, log your calls, including each `plan`, and make them again without sending anything.
 
-In simulated storms, a plan took 0.2 ms on average for 500 households, 2 ms for 2,000 and 8 ms for 5,000.
+In simulated storms, a plan took 0.2 ms on average for 500 households, 2 ms for 2,000 and 8 ms for 5,000. The worst plans grow with the square of the households. With half of them cut off, or given out at once, one took up to 65 ms for 2,000 and 0.4 s for 5,000.
 
 ## What's proved
 The numbers are those of the rules in [NOTES.md](NOTES.md). Each is proved for any map, any policy and any run of calls that return.
 
 1. A household is safe only by an answer that the daemon reported as its own word or a visitor's. An answer from before a need for help can't undo that need, and a household's own message is otherwise always taken. `needing_help` lists exactly those who need help, in the order that they signed up.
 2. The list of unreached homes has every household that has no answer, once, and no other. Each is in the task of the one volunteer that its row names, or else of none and with the coordinator.
-3. A plan names exactly the volunteers who have been quiet for the policy's time, and leaves them nothing. While a task goes on, only their own report on it earns more time, and no report takes any away.
-4. Early households head each caller's list and the list of unreached homes. After a plan, one that's due a call or a knock waits only if each volunteer who could make it is busy with early households, or had already set out on a visit.
+3. A plan names exactly the volunteers who have been quiet for the policy's time, and leaves them nothing. While a task goes on, only their own report on it earns more time, and no report takes any away. They get nothing more until they offer again, or give an answer of their own that isn't dated before they were named.
+4. Early households head each caller's list and the list of unreached homes. After a plan, one that's due a call or a knock is left without a volunteer only if each volunteer who could make it is busy with early households, or had already set out on a visit.
 5. No route that a volunteer has or is sent includes a closed street, and a street stays closed until it's opened.
-6. After a plan, no household that's due a call or a knock waits while a volunteer who could make it is free. Each accepted miss uses up a try of the sort that was asked for, whatever its kind, and the waits between tries and their number are the policy's. A household is shown as stranded exactly when nobody can phone it, and either its knocks are used up or no walker has an open way there within what they offered.
+6. After a plan, no household that's due a call or a knock is left without a volunteer while one who could make it is free. Each accepted miss uses up a try of the sort that was asked for, whatever its kind, and the same report never counts twice. The waits between tries and their number are the policy's. Whatever date a volunteer's miss has, the wait starts between their being given the household and the next plan after the report. A household is shown as stranded exactly when nobody can phone it, and either its knocks are used up or no walker has an open way there within what they offered.
 7. A volunteer with a task is safe. A caller is willing, and has no more calls than the policy allows. A visitor has offered to walk, and is only sent to a household that nobody can phone.
 
 A plan also has a message for everyone whose task isn't what they were last told, and a report that's refused changes nothing.
 
 ### Where the proofs stop
 - They take the daemon's word for who said what and when, and for the map. Nobody is handed on or tried again until it calls `plan`.
+- They cover a route until its visit is reported or called off, and not the walk home. A visit that's given a new route is a new task, with a new timer.
 - They're about one call at a time. A household that waits for a busy volunteer isn't stranded, and it's only tested that its turn comes.
-- They use the code's own tests of who may call whom (a shared language above all), who is in touch, who made a report, and which policies are valid. Those are only tested.
+- They use the code's own tests of who may call whom (a shared language above all), who is on duty, who made a report, and which policies are valid. Those are only tested.
 - They don't say that a call returns. A failed check below, or running out of memory, aborts the process.
 
 ## What's checked at run time
@@ -67,7 +69,8 @@ Routes come from the graph package. Each one is checked as it's built, to see th
 ## What's only tested
 - That each storm ends with every home answered or stranded.
 - The order among early households and among the rest, and which of the able volunteers is chosen.
+- Which reason a refusal gives, that a caller's list has no household twice, and that a plan sends no needless message.
 - That a route is found wherever there is one, and is the shortest. Routes are compared with a plain search.
 - The calls from C. test/hosts.sh runs the callers in hosts/c/, one of which plays a storm on 2,000 households.
 
-Besides examples, random storms check the rules against a plain record of the reports and messages. Each has its own policy, and has reports that are dated early or late and misses of the wrong kind.
+Besides examples, random storms check the rules against a plain record of the reports and messages. Each has its own policy, and has reports that are dated early or late, misses that come again and misses of the wrong kind.

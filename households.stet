@@ -229,7 +229,7 @@ pub fn Home.record_miss(edit self, report: MissReport, counts_as: Miss, given_at
 }
 
 // Brings the dates that are ahead back to now, or one wrong clock would have the household left
-// alone for good.
+// alone, or off duty, for good.
 pub fn Home.cap_dates(edit self, now: Moment) {
   @calls = @calls.capped(now)
   @visits = @visits.capped(now)

@@ -10,7 +10,8 @@ pub data Plan {
 }
 
 // Hands on the tasks of silent volunteers, hands out work, and returns the messages to send. Call
-// it after each report or batch of reports, and about once a minute besides.
+// it after each report or batch of reports, and about once a minute besides. `now` has to come
+// from a clock that doesn't jump, since a jump looks like a silence.
 export fn Tree.plan(edit self, now: Moment) -> Plan {
   claim every assignment in result.assignments { assignment.task == @task_of(assignment.volunteer) }
 
