@@ -31,7 +31,7 @@ The numbers are the default policy's.
 - A report earns time from its own date. One that's dated earlier takes none away, and one that's dated ahead counts from the next plan.
 - A silent volunteer stays safe, and is named once to the coordinator. They get no more tasks until they offer again, or give an answer of their own that's dated no earlier than the plan that named them. An answer that they bring late for someone else still counts.
 - A failed call or knock counts only from whoever has the household, and gives it back to the coordinator until its next try.
-- A miss with the same household, reporter, kind and date as one that has been counted is refused as `already_counted`. So the daemon should date it by when it was sent, and not by when it came.
+- A miss with the same household, reporter, kind and date as one that has been counted is refused as `already_counted`. So the daemon should date it by when the try was made, and not by when the message came.
 - A caller's miss counts as a call and a visitor's as a knock, whichever of `no_answer` and `nobody_home` they say. The coordinator's is of the kind that they say.
 - A visitor's `dead_line` is refused as `not_a_knock`, and they keep the visit. So is their `no_answer` if it's dated no later than the last failed call, since it may be that call's report again.
 - An unanswered call is tried again after 10 minutes, and a knock after an hour. The wait starts at the miss's date, but no sooner than its volunteer was given the household. A miss that's dated ahead counts as made at the next plan, and word of an older one shortens no wait.

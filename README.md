@@ -34,7 +34,7 @@ Each name below begins with `phonetree_Tree_`, and out/phonetree.h describes the
 
 - Households, places and streets go by your own numbers. A street is one or more stretches, each between two places and with its length. Give homes that are partway along a street their own place, so that closing it cuts them off.
 - Times and durations are in microseconds. The defaults are in [policy.stet](policy.stet).
-- Give `plan` a clock that doesn't jump. Date each report by when it was sent, on that same clock, and keep the date if it comes again.
+- Give `plan` a clock that doesn't jump. Date each report by when the answer was given or the try was made, on that same clock, and keep the date if it comes again.
 - A report that's refused says why, and changes nothing.
 - A caller's miss counts as a call, and a visitor's as a knock. One from a visitor that seems to be about the phone is refused as `not_a_knock`, so ask them whether they've been to the door.
 - Free each result with its `phonetree_drop_` function, and use a tree from one thread at a time.
@@ -46,7 +46,7 @@ In simulated storms, a plan took 0.2 ms on average for 500 households, 2 ms for 
 ## What's proved
 The numbers are those of the rules in [NOTES.md](NOTES.md). Each is proved for any map, any policy and any run of calls that return.
 
-1. A household is safe only by an answer that the daemon reported as its own word or a visitor's. An answer from before a need for help can't undo that need, and a household's own message is otherwise always taken. `needing_help` lists exactly those who need help, in the order that they signed up.
+1. A household is safe only by an answer that the daemon reported as its own word or a visitor's. An answer that's dated before a need for help can't undo that need, and a household's own message is otherwise always taken. `needing_help` lists exactly those who need help, in the order that they signed up.
 2. The list of unreached homes has every household that has no answer, once, and no other. Each is in the task of the one volunteer that its row names, or else of none and with the coordinator.
 3. A plan names exactly the volunteers who have been quiet for the policy's time, and leaves them nothing. While a task goes on, only their own report on it earns more time, and no report takes any away. They get nothing more until they offer again, or give an answer of their own that isn't dated before they were named.
 4. Early households head each caller's list and the list of unreached homes. After a plan, one that's due a call or a knock is left without a volunteer only if each volunteer who could make it is busy with early households, or had already set out on a visit.
