@@ -1,17 +1,7 @@
 # Notes
 
 ## Open questions about the spec
-- **Does every reached neighbor become a caller?** We assume so, if it's safe, has a phone and didn't decline at sign-up. Nobody is sent out on foot without offering.
-- **What if a household answers that it isn't safe?** It's no longer unreached, and goes on the coordinator's list of those who need help. Volunteers aren't sent to it.
-- **Who is a visitor?** Anyone who says that they saw the household, whether or not they were sent. The daemon has to tell that apart from hearsay.
-- **How far does "go first" go?** An early household pushes ordinary calls off a list, but doesn't turn back a visitor who has set out. Others are checked while it waits for its next try. Lists aren't shared out again, so it may be third on one list while a new caller starts on ordinary households. Moving it would be quicker, but two people might call it.
-- **What of a visitor who is already out when a street closes?** The library doesn't know where anyone is, so every route starts at the visitor's home, and one who has already reported gets no warning. They were told to come back the same way, which may now be closed. The daemon should announce closures itself, and can ask for a `route` from wherever they are. The alternative is a new report that a visitor is home, and a warning until then.
-- **Is a visitor home when they report?** We assume so, and time their next task at once. One who reports from a door 1,500 meters away can be found silent while walking back. The alternative is to give them nothing until they're home.
-- **Does a new route earn a visitor more time?** We time it afresh, so closures one after another can keep a household with a visitor who never reports. The alternative is one limit for the whole visit, which could stand down someone who's on a detour.
-- **Can the clock that's passed to `plan` jump?** We assume not. A jump ahead, or back and then forward again, looks like time passing, so every busy volunteer can be found silent at once. The alternative is to limit the time that one plan can count, which would hide real silences after an outage.
-- **What if an answer is dated ahead?** We keep its date. Such a need for help stands until an answer with a still later date, and such a "safe" undoes a newer need if it comes after it. The alternative is to refuse those answers, for which `report_answer` would need the time.
-- **Is a blank language a language?** We take it as one, so two households that left it blank may be paired for a call. Refusing it would keep them from signing up.
-- **What does a miss mean if its kind doesn't fit the task?** We take "no answer" from a visitor as a knock, and "nobody home" from a caller as a call. A miss doesn't name its task, so one that's held up until its volunteer has the household again counts as the new try.
+There are none.
 
 ## Rules that must always hold
 1. We count as safe only on our own word or a visitor's report.
@@ -24,21 +14,30 @@
 
 ## Other rules
 The numbers are the default policy's.
+- A reached neighbor becomes a caller if it's safe, has a phone and didn't decline at sign-up. Nobody is sent out on foot without offering.
+- A household that needs help is no longer unreached, and goes on the coordinator's list. Volunteers aren't sent to it.
+- Anyone who says that they saw a household gives a visitor's report, whether or not they were sent. The daemon has to tell that apart from hearsay.
 - Word that a household needs help always counts, even as hearsay or if it's older than word that it's safe. Only first-hand word with a later time undoes it, so the daemon should date an answer by when it was given.
+- An answer that's dated ahead keeps its date. Such a need for help stands until an answer with a still later date, and such a "safe" undoes a newer need if it comes after it.
 - An offer isn't an answer. It takes effect once the household is safe, and replaces any earlier offer.
 - A household that has only been seen by a visitor isn't made a caller until it answers or offers.
 - A volunteer is silent after 20 minutes with no accepted report on their own task. A visitor also gets a second for each meter there and back.
+- A visit that's given a new route is timed afresh, however often that happens.
+- The clock that's passed to `plan` mustn't jump. A jump ahead, or back and then forward again, counts as time passing, so every volunteer with a task can be found silent at once.
 - A report earns time from its own date. One that's dated earlier takes none away, and one that's dated ahead counts from the next plan.
 - A silent volunteer stays safe, and is named once to the coordinator. They get no more tasks until they offer again, or give an answer of their own that's dated no earlier than the plan that named them. An answer that they bring late for someone else still counts.
 - A failed call or knock counts only from whoever has the household, and gives it back to the coordinator until its next try.
 - A miss with the same household, reporter, kind and date as one that has been counted is refused as `already_counted`. So the daemon should date it by when the try was made, and not by when the message came.
 - A caller's miss counts as a call and a visitor's as a knock, whichever of `no_answer` and `nobody_home` they say. The coordinator's is of the kind that they say.
+- A miss doesn't name its task, so one that's held up until its volunteer has the household again counts as the new try.
 - A visitor's `dead_line` is refused as `not_a_knock`, and they keep the visit. So is their `no_answer` if it's dated no later than the last failed call, since it may be that call's report again.
 - An unanswered call is tried again after 10 minutes, and a knock after an hour. The wait starts at the miss's date, but no sooner than its volunteer was given the household. A miss that's dated ahead counts as made at the next plan, and word of an older one shortens no wait.
 - A household with no phone gets a knock at once. So does one that shares no language with any caller on duty.
-- Language tags match whole, in either case, so "ES" is "es" and "es-MX" isn't.
+- Language tags match whole, in either case, so "ES" is "es" and "es-MX" isn't. A blank tag is a language like any other.
 - A caller gets a new list on finishing the last. Only an early household is added to a list that's under way.
+- An early household pushes ordinary calls off a list, but doesn't turn back a visitor who has set out. Others are checked while it waits for its next try. Lists aren't shared out again, so it may be third on one while a new caller starts on ordinary households.
 - Among early households, and then among the rest, those with fewer failed knocks go first, then those who need a knock, then those with fewer failed calls, and then those who signed up first.
 - A call goes to whoever would get to it soonest. A visit goes to someone who shares a language if possible, then to someone who's free, and then to the nearest.
 - Visits are given one at a time, and streets can be walked both ways.
+- Every visit's route starts at the visitor's home, even if they're already out when a street closes.
 - Homes at the same place can visit each other whatever is closed. A home at a place that's on no street can only be visited from there.
