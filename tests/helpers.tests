@@ -84,3 +84,7 @@ pub fn holders(tree: Tree) -> Text {
 
   rows.join(" ")
 }
+
+pub fn stranded(tree: Tree) -> List<Int> {
+  tree.unreached().filter(row => row.is_stranded).map(row => Int(row.household))
+}

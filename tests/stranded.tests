@@ -1,10 +1,7 @@
 import ../households { Household }
-import ../phonetree { Tree }
 import ../streets { StreetId }
-import ./helpers { check_in, early, enlist_walker, household, miss, phoneless, plan, tree_of }
-
-fn stranded(tree: Tree) -> List<Int> {
-  tree.unreached().filter(row => row.is_stranded).map(row => Int(row.household))
+import ./helpers {
+  check_in, early, enlist_walker, household, miss, phoneless, plan, stranded, tree_of,
 }
 
 test "a household that only waits for a busy volunteer isn't stranded" {
