@@ -11,6 +11,9 @@ import ./helpers { id, minute, neighbor, ring }
 // A try that failed. Its times are in minutes, and the coordinator's was never given out.
 data FailedTry { date: Int, given_at: Int? }
 
+// Its streets are in walking order, and it has no start until a plan has seen it.
+data WayHome { streets: List<Int>, start: Int? = none }
+
 data Resident {
   household: Household,
   offer: Offer,
@@ -25,12 +28,13 @@ data Resident {
   given_at: Int = 0,
   // The last message, less the households that they've reported on.
   list: List<Int> = [],
-  is_walking: Bool = false,
+  is_visiting: Bool = false,
   streets: List<Int> = [],
   // Their task has ended since the last plan, and they don't know it yet.
   is_called_off: Bool = false,
   // When they last reported on their task, or were sent a visit, or a list while they had none.
   quiet_since: Int = 0,
+  way_home: WayHome? = none,
 }
 
 // The reporter is a volunteer's number, or none for the coordinator.
@@ -104,6 +108,15 @@ fn Storm.cross_off(edit self, volunteer: Int, number: Int) {
   resident.list.retain(other => other != number)
 }
 
+// Whoever thinks that they're to visit this household starts for home.
+fn Storm.leave_door(edit self, number: Int) {
+  for edit resident in @residents {
+    if resident.is_visiting and resident.list.has(number) {
+      resident.way_home = WayHome { streets: resident.streets.reversed() }
+    }
+  }
+}
+
 fn Storm.answer(edit self, number: Int, condition: Condition, source: Source) {
   answer = Answer { condition, source, at: minute(@stamp) }
   if condition is :safe and source is :hearsay(_) {
@@ -120,6 +133,7 @@ fn Storm.answer(edit self, number: Int, condition: Condition, source: Source) {
   }
 
   @tree.report_answer(id(number), answer)
+  @leave_door(number)
   if not is_outdated {
     @residents[number].answer = answer
     is_news = @stamp >= (@residents[number].silent_at else @stamp)
@@ -140,7 +154,7 @@ fn Storm.miss(edit self, reporter: Int?, number: Int, miss: Miss) {
   }
 
   is_knock = if reporter is some(volunteer) {
-    @residents[volunteer].is_walking
+    @residents[volunteer].is_visiting
   } else {
     miss is :nobody_home
   }
@@ -159,7 +173,11 @@ fn Storm.miss(edit self, reporter: Int?, number: Int, miss: Miss) {
 
   @tree.report_miss(id(number), miss, person, minute(@stamp))
   @counted.push(sent)
-  if reporter is some(volunteer) { @cross_off(volunteer, number) }
+  if reporter is some(volunteer) {
+    @leave_door(number)
+    @cross_off(volunteer, number)
+  }
+
   edit home = @residents[number]
   failed = FailedTry { date: @stamp, given_at: reporter.map(_ => home.given_at) }
   if is_knock { home.failed_knocks.push(failed) } else { home.failed_calls.push(failed) }
@@ -169,7 +187,7 @@ fn Storm.miss(edit self, reporter: Int?, number: Int, miss: Miss) {
 // A volunteer reports on one household of their task. A miss may be of any kind.
 fn Storm.work(edit self, volunteer: Int, edit rng: random.Rng) {
   number = rng.choice(@residents[volunteer].list) else return
-  match (@residents[volunteer].is_walking, rng.below(8)) {
+  match (@residents[volunteer].is_visiting, rng.below(8)) {
     (true, 0 | 1) => @answer(number, :safe, :visit(neighbor(volunteer)))
     (false, 0 | 1) => @answer(number, :safe, :call(neighbor(volunteer)))
     (true, 2..=4) => @miss(volunteer, number, :nobody_home)
@@ -185,7 +203,7 @@ fn Storm.offer(edit self, number: Int, offer: Offer) {
   resident.offer = offer
   resident.is_in_touch = true
   can_walk = offer.will_visit and resident.streets.size * 100 <= offer.max_meters
-  if not (if resident.is_walking { can_walk } else { offer.will_call }) {
+  if not (if resident.is_visiting { can_walk } else { offer.will_call }) {
     resident.is_called_off = true
   }
 }
@@ -200,17 +218,19 @@ fn clock_error(edit rng: random.Rng) -> Int {
   }
 }
 
+fn Storm.any_answer(edit self, number: Int, other: Person, edit rng: random.Rng) {
+  sources = [Source.own_message, :own_message, :call(other), :visit(other), :hearsay(other)]
+  @answer(number, if rng.below(4) == 0 { :needs_help } else { :safe }, sources[rng.below(5)])
+}
+
 fn Storm.happen(edit self, edit rng: random.Rng) {
   @now += 1
   @stamp = @now + clock_error(edit rng)
   number = rng.below(@residents.size)
   other = neighbor(rng.below(@residents.size))
-  match rng.below(20) {
+  match rng.below(21) {
     0 | 1 => @sign_up(edit rng)
-    2 => {
-      sources = [Source.own_message, :own_message, :call(other), :visit(other), :hearsay(other)]
-      @answer(number, if rng.below(4) == 0 { :needs_help } else { :safe }, sources[rng.below(5)])
-    }
+    2 => @any_answer(number, other, edit rng)
     3 | 4 | 5 => {
       max_meters = u32(rng.below(10) * 100)
       offer = Offer { will_call: rng.below(4) > 0, will_visit: rng.below(4) > 0, max_meters }
@@ -241,6 +261,10 @@ fn Storm.happen(edit self, edit rng: random.Rng) {
       @stamp = rng.below(@now + 1)
       @answer(Int(silent.household.id), :safe, [Source.own_message, :call(other)][rng.below(2)])
     }
+    13 => {
+      doors = @residents.filter(each => each.is_visiting).flat_map(each => each.list)
+      if rng.choice(doors) is some(door) { @any_answer(door, other, edit rng) }
+    }
     else => {
       busy = @residents.filter(each => not each.list.is_empty()).map(each => Int(each.household.id))
       if rng.choice(busy) is some(volunteer) { @work(volunteer, edit rng) }
@@ -266,8 +290,18 @@ fn Storm.is_due(self, number: Int, is_call: Bool) -> Bool {
   times.all(time => 1m * (@now - time) >= wait)
 }
 
+fn Storm.walk_home(edit self) {
+  for edit resident in @residents {
+    edit way = resident.way_home else continue
+    start = way.start else @now
+    way.start = start
+    if 1m * (@now - start) >= 100s * way.streets.size { resident.way_home = none }
+  }
+}
+
 fn Storm.plan(edit self) {
   plan = @tree.plan(minute(@now))
+  @walk_home()
   silent = @residents.filter(each => @is_silent(each)).map(each => Int(each.household.id))
   expect plan.gone_silent.map(each => Int(each)).sorted() == silent
   for number in silent {
@@ -297,7 +331,7 @@ fn Storm.plan(edit self) {
 
     edit resident = @residents[Int(assignment.volunteer)]
     resident.list = list
-    resident.is_walking = assignment.task is :visit(_)
+    resident.is_visiting = assignment.task is :visit(_)
     resident.streets = []
     if assignment.task is :visit(visit) {
       resident.streets = visit.route.legs.map(leg => Int(leg.street))
@@ -309,8 +343,9 @@ fn Storm.plan(edit self) {
 fn Storm.check_volunteer(self, volunteer: Resident) {
   if volunteer.list.is_empty() { return }
 
+  expect volunteer.way_home is none
   expect volunteer.list.all(number => @residents[number].answer is none)
-  if volunteer.is_walking {
+  if volunteer.is_visiting {
     expect @could_walk(volunteer, volunteer.list[0])
     expect volunteer.streets.size * 100 <= volunteer.offer.max_meters
     expect not volunteer.streets.any(street => @closed.has(street))
@@ -329,9 +364,9 @@ fn Storm.check_wait(self, number: Int) {
   if not @is_due(number, is_call) { return }
 
   able = if is_call { callers } else { @residents.filter(each => @could_walk(each, number)) }
-  for volunteer in able {
+  for volunteer in able.filter(each => each.way_home is none) {
     expect not volunteer.list.is_empty()
-    if home.household.is_early and not volunteer.is_walking {
+    if home.household.is_early and not volunteer.is_visiting {
       early = volunteer.list.count(other => @residents[other].household.is_early)
       expect early >= if is_call { @policy.calls_per_list } else { 1 }
     }
