@@ -11,6 +11,7 @@ There are none.
 5. Nobody is sent along a street that's marked closed.
 6. If the phone doesn't reach us, someone is sent to knock, or the coordinator is shown that it's up to them.
 7. A volunteer is asked for little: a few calls in a language that they speak, or one walk that they offered, and only while they're safe themselves.
+8. Nobody is given a task, or found silent, while they're walking home. In the rules above, they count as busy.
 
 ## Other rules
 The numbers are the default policy's.
@@ -41,3 +42,10 @@ The numbers are the default policy's.
 - Visits are given one at a time, and streets can be walked both ways.
 - Every visit's route starts at the visitor's home, even if they're already out when a street closes.
 - Homes at the same place can visit each other whatever is closed. A home at a place that's on no street can only be visited from there.
+
+### The walk home
+- A volunteer starts walking home when the last task that a plan sent them is a visit, and their miss for it, or anyone's answer for its household, is accepted. An answer does so even if the visit has been called off, until a plan tells them that. A visit has only one walk home, so a later answer doesn't start it again.
+- Their way home is the visit's route backwards. It takes a second for each meter, counted from the next plan, whatever the report's date. If the clock goes back to before that plan, it's counted from the new time.
+- A plan at or after its end finds them home, and may give them a task. So a route of no length holds nobody up.
+- Until then they're busy, even for an early household. Others who are free get the work, and no household is stranded because it waits for them.
+- Starting and ending the walk send no message. A visitor whose household was answered for by someone else is told that the visit is off.

@@ -110,6 +110,10 @@ pub type Tree {
   }
   // Nor does anything but a plan change when a household was given out.
   claim every method except [plan] { identical(@roster.given_at, old @roster.given_at) }
+  // Only a report on a household starts a walk home, and only a plan changes or ends one.
+  claim every method except [plan, report_answer, report_miss] {
+    identical(@roster.walks_home, old @roster.walks_home)
+  }
   // Nobody who signed up is ever dropped, and they stay in the order that they signed up.
   claim every method {
     every id, _ in old @homes { @homes.has(id) }
@@ -150,7 +154,7 @@ export fn Tree.sign_up(edit self, household: Household) fails Refusal {
 }
 
 // Records that a household is safe or needs help. One that's safe becomes a caller, and one that
-// needs help gives up its own task.
+// needs help gives up its own task. Its visitor, if it has one, starts walking home.
 export fn Tree.report_answer(edit self, id: HouseholdId, answer: Answer) fails Refusal {
   claim if fails { identical(self, old self) }
   claim @keeps_homes_except(old self, id)
@@ -184,6 +188,11 @@ export fn Tree.report_answer(edit self, id: HouseholdId, answer: Answer) fails R
       and @credits_report(old self, answer.source.reporter(), id, answer.at)
   }
 
+  // Whoever gave the answer, it starts the household's visitor for home.
+  claim if succeeds {
+    every volunteer: HouseholdId { @starts_home_if_sent(old self, volunteer, id) }
+  }
+
   // A household's own message is always taken, unless it would hide a need for help.
   claim if old @homes.has(id) and answer.source is :own_message and fails {
     answer.condition is :safe
@@ -206,6 +215,7 @@ export fn Tree.report_answer(edit self, id: HouseholdId, answer: Answer) fails R
 
   var home = copy @homes.get(id) else fail :unknown_household(id)
   home.record(answer)
+  if @roster.visitor_to(id) is some(visitor) { @roster.leave_door(visitor, id) }
   if answer.source.reporter() is :neighbor(reporter) {
     @roster.note_report(reporter, id, answer.at)
   }
@@ -249,6 +259,17 @@ export fn Tree.report_miss(edit self, id: HouseholdId, miss: Miss, reporter: Per
     @homes[id].has_dead_line == (old @homes[id].has_dead_line or miss is :dead_line)
   }
 
+  // Only a visitor's own miss starts them for home.
+  claim if succeeds {
+    every volunteer: HouseholdId {
+      if reporter == :neighbor(volunteer) {
+        @starts_home_if_sent(old self, volunteer, id)
+      } else {
+        @roster.walks_home.get(volunteer) == (old @roster).walks_home.get(volunteer)
+      }
+    }
+  }
+
   // It uses up one try of the sort that was asked for, so that the tries come to an end.
   claim if succeeds {
     (before, after) = (old @homes[id], @homes[id])
@@ -273,6 +294,7 @@ export fn Tree.report_miss(edit self, id: HouseholdId, miss: Miss, reporter: Per
   var given_at: Moment? = none
   if reporter is :neighbor(volunteer) {
     given_at = @roster.given_at.get(id)
+    @roster.leave_door(volunteer, id)
     @roster.note_report(volunteer, id, at)
   }
 

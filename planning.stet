@@ -70,6 +70,18 @@ export fn Tree.plan(edit self, now: Moment) -> Plan {
     @roster.quiet_since.get(volunteer) == min(since, now)
   }
 
+  // A walk home lasts a second for each meter, from the first plan that sees it.
+  claim every volunteer: HouseholdId {
+    @roster.walks_home.get(volunteer) == (old @roster).walk_left(volunteer, now)
+  }
+
+  // Nobody is given a task, or found silent, while they're walking home.
+  claim every assignment in result.assignments {
+    assignment.task is :nothing or not @roster.walks_home.has(assignment.volunteer)
+  }
+
+  claim every volunteer in result.gone_silent { not (old @roster).walks_home.has(volunteer) }
+
   gone_silent = @roster.tasks.keys().filter(volunteer => @is_overdue(volunteer, now))
   prove every volunteer: HouseholdId { gone_silent.has(volunteer) == @is_silent(volunteer, now) }
   for at, volunteer in gone_silent {
@@ -96,6 +108,7 @@ export fn Tree.plan(edit self, now: Moment) -> Plan {
   }
 
   @cap_dates(now)
+  @roster.time_walks(now)
   @hand_out(now)
   @roster.date_news(now)
   @roster.start_timers(now)
@@ -135,14 +148,19 @@ fn Tree.hand_out(edit self, now: Moment) {
   claim @keeps_work_under_way(old self) and @gives_only_due(old self, now)
 
   // Only an early household goes to someone who's busy, so that a caller usually gets one message
-  // for a list, and can see its end.
+  // for a list, and can see its end. None goes to someone who's walking home.
   crew = @crew()
-  free = crew.filter(volunteer => @roster.is_free(volunteer))
+  available = crew.filter(volunteer => not @roster.is_walking_home(volunteer))
+  free = available.filter(volunteer => @roster.is_free(volunteer))
   queue = @queue()
   for at, id in queue {
     invariant identical(self, Tree { ..old self, roster: @roster })
+    invariant identical(@roster.walks_home, old @roster.walks_home)
     invariant @keeps_work_under_way(old self) and @gives_only_due(old self, now)
-    invariant every volunteer in crew { free.has(volunteer) or @task_of(volunteer) is not :nothing }
+    invariant every volunteer in available {
+      free.has(volunteer) or @task_of(volunteer) is not :nothing
+    }
+
     invariant every done in queue[..at] { not @is_passed_over(done, now, old self) }
     invariant every volunteer: HouseholdId {
       if @task_of(volunteer) is :visit(visit)
@@ -154,7 +172,11 @@ fn Tree.hand_out(edit self, now: Moment) {
     if @roster.holder_of(id) is not :coordinator { continue }
 
     spec before = self
-    volunteers = if @is_early(id) { crew } else { free }
+    volunteers = if @is_early(id) { available } else { free }
+    prove every volunteer in crew {
+      volunteers.has(volunteer) or @is_excused(volunteer, id, old self)
+    }
+
     if @can_be_phoned(id, crew) {
       if @home(id).is_due_a_call(@policy, now) { @find_caller(id, volunteers) }
     } else if @home(id).is_due_a_visit(@policy, now) {
@@ -209,6 +231,7 @@ fn Tree.queue(self) -> List<HouseholdId> {
 // An early household that joins a full list pushes the last call back to the coordinator. That
 // call is later in the queue, so the same plan looks for another caller for it.
 fn Tree.find_caller(edit self, id: HouseholdId, volunteers: [HouseholdId]) {
+  proved require every volunteer in volunteers { not @roster.is_walking_home(volunteer) }
   proved require @is_unreached(id) and @roster.holder_of(id) is :coordinator
   claim identical(self, Tree { ..old self, roster: @roster })
   claim @keeps_work_under_way(old self) and @gives_only(old self, id, false)
@@ -265,6 +288,7 @@ fn Tree.caller_rank(self, volunteer: HouseholdId, id: HouseholdId) -> (Int, Int,
 // An early household can take a volunteer off ordinary calls, but nobody who has set out is turned
 // back for it.
 fn Tree.find_visitor(edit self, id: HouseholdId, volunteers: [HouseholdId]) {
+  proved require every volunteer in volunteers { not @roster.is_walking_home(volunteer) }
   proved require @is_unreached(id) and @roster.holder_of(id) is :coordinator
   proved require @needs_visitor(id) and @has_knocks_left(id)
   claim identical(self, Tree { ..old self, roster: @roster })

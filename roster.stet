@@ -1,4 +1,4 @@
-// Who has which households, and what each volunteer was last told.
+// Who has which households, what each volunteer was last told, and who is walking home.
 
 import ./households { HouseholdId, Person }
 import ./streets { Route, StreetId }
@@ -14,6 +14,9 @@ pub type Task =
 // Walk from home by this route, knock, and come back the same way. Visits are given one at a time,
 // so that nobody picks their own way from one door to the next.
 pub data Visit { household: HouseholdId, route: Route }
+
+// A visitor's way back from a household's door. It's timed from the first plan that sees it.
+pub data WalkHome { door: HouseholdId, route: Route, since: Moment? = none }
 
 // A message for the daemon to send. It replaces whatever the volunteer was told before.
 pub data Assignment { volunteer: HouseholdId, task: Task }
@@ -58,6 +61,8 @@ pub type Roster {
   pub readonly quiet_since: Map<HouseholdId, Moment> = Map(),
   // When each household was last sent to a volunteer who didn't have it.
   pub readonly given_at: Map<HouseholdId, Moment> = Map(),
+  // A volunteer who is at home has no entry.
+  pub readonly walks_home: Map<HouseholdId, WalkHome> = Map(),
 }
   // A household is in its holder's task, and in nobody else's.
   claim every volunteer: HouseholdId {
@@ -65,9 +70,17 @@ pub type Roster {
       @task_of(volunteer).has(id) == (@holders.get(id) == volunteer)
     }
   }
+  // No two volunteers think that they have the same household.
+  claim every a, ours in @told {
+    every b, theirs in @told {
+      every id: HouseholdId { a == b or not (ours.has(id) and theirs.has(id)) }
+    }
+  }
   // Only someone who has a task has an entry or a timer.
   claim every _, task in @tasks { task is not :nothing }
   claim every volunteer, _ in @quiet_since { @tasks.has(volunteer) }
+  // Nobody has a task while they're walking home.
+  claim every volunteer, _ in @walks_home { not @tasks.has(volunteer) }
 
 pub fn Roster.new() -> Roster { Roster {} }
 
@@ -75,12 +88,15 @@ pub fn Roster.task_of(self, volunteer: HouseholdId) -> Task { @tasks.get(volunte
 
 pub fn Roster.is_free(self, volunteer: HouseholdId) -> Bool { not @tasks.has(volunteer) }
 
+pub fn Roster.is_walking_home(self, volunteer: HouseholdId) -> Bool { @walks_home.has(volunteer) }
+
 pub fn Roster.holder_of(self, id: HouseholdId) -> Person {
   if @holders.get(id) is some(volunteer) { :neighbor(volunteer) } else { :coordinator }
 }
 
 // Replaces a volunteer's task. The households that it leaves out go back to the coordinator.
 pub fn Roster.assign(edit self, volunteer: HouseholdId, task: Task) {
+  proved require task is :nothing or not @is_walking_home(volunteer)
   proved require every id: HouseholdId {
     if task.has(id) {
       @holder_of(id) is :coordinator or @task_of(volunteer).has(id)
@@ -207,4 +223,46 @@ pub fn Roster.take_news(edit self) -> List<Assignment> {
     (stopped + @tasks.keys()).filter(volunteer => @last_told(volunteer) != @task_of(volunteer))
   @told = @tasks
   changed.map(volunteer => Assignment { volunteer, task: @task_of(volunteer) })
+}
+
+// Returns whoever thinks that they're to visit this household, even if that has been called off.
+pub fn Roster.visitor_to(self, id: HouseholdId) -> HouseholdId? {
+  claim every volunteer: HouseholdId {
+    told = @last_told(volunteer)
+    (result == volunteer) == (told is :visit(_) and told.has(id))
+  }
+
+  for volunteer, task in @told {
+    if task is :visit(_) and task.has(id) { return volunteer }
+  }
+
+  none
+}
+
+// Starts a volunteer for home, if they were last told to visit this household.
+pub fn Roster.leave_door(edit self, volunteer: HouseholdId, id: HouseholdId) {
+  if @last_told(volunteer) is :visit(visit) and visit.household == id {
+    @assign(volunteer, :nothing)
+    @walks_home[volunteer] = WalkHome { door: id, route: visit.route.reversed() }
+  }
+}
+
+// Starts timing each new walk home, and ends those whose time is up. As with a task's timer, a
+// start that's in the future is brought back to now.
+pub fn Roster.time_walks(edit self, now: Moment) {
+  claim every volunteer: HouseholdId {
+    @walks_home.get(volunteer) == (old self).walk_left(volunteer, now)
+  }
+
+  for _, edit walk in @walks_home { walk.since = min(walk.since else now, now) }
+  @walks_home.retain(
+    (_, walk) => walk.since is some(since) and now - since < 1s * walk.route.meters
+  )
+}
+
+// Returns the walk that a plan at this time finds a volunteer on, or none if it finds them home.
+pub spec fn Roster.walk_left(self, volunteer: HouseholdId, now: Moment) -> WalkHome? {
+  walk = try @walks_home.get(volunteer)
+  start = if walk.since is some(since) and since <= now { since } else { now }
+  if now - start >= 1s * walk.route.meters { none } else { WalkHome { ..walk, since: start } }
 }

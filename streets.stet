@@ -18,6 +18,18 @@ fn Stretch.reversed(self) -> Stretch { Stretch { ..self, from: @to, to: @from } 
 // A walk. Each leg starts where the last one ended, and there are none if it stays in one place.
 pub data Route { legs: List<Stretch>, meters: Int }
 
+pub fn Route.reversed(self) -> Route {
+  claim result.retraces(self)
+
+  Route { legs: @legs.reversed().map(leg => leg.reversed()), meters: @meters }
+}
+
+pub spec fn Route.retraces(self, out: Route) -> Bool {
+  @meters == out.meters and @legs.size == out.legs.size and every at, leg in @legs {
+    out.legs[out.legs.size - 1 - at] == Stretch { ..leg, from: leg.to, to: leg.from }
+  }
+}
+
 pub type StreetMap {
   pub readonly stretches: List<Stretch>,
   pub readonly closed: Set<StreetId>,

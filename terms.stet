@@ -136,8 +136,9 @@ spec fn Tree.is_passed_over(self, id: HouseholdId, now: Moment, before: Tree) ->
 }
 
 // Any task excuses a volunteer from an ordinary household. From an early one, only other early
-// households do, or a visit that they had already set out on.
+// households do, or a visit that they had already set out on. Walking home excuses them from both.
 spec fn Tree.is_excused(self, volunteer: HouseholdId, id: HouseholdId, before: Tree) -> Bool {
+  if @roster.walks_home.has(volunteer) { return true }
   task = @task_of(volunteer)
   if not @is_early(id) { return task is not :nothing }
   match task {
@@ -180,5 +181,23 @@ spec fn Tree.crosses_off(self, before: Tree, reporter: Person?, id: HouseholdId)
 spec fn Tree.keeps_homes_except(self, before: Tree, id: HouseholdId) -> Bool {
   every other: HouseholdId {
     other == id or identical(@homes.get(other), before.homes.get(other))
+  }
+}
+
+// A volunteer who was last told to visit this household is now on that route backwards, and isn't
+// being timed yet. Anyone else's walk home is as it was.
+spec fn Tree.starts_home_if_sent(
+  self,
+  before: Tree,
+  volunteer: HouseholdId,
+  id: HouseholdId,
+) -> Bool {
+  if before.roster.last_told(volunteer) is :visit(visit) and visit.household == id {
+    @roster.walks_home.get(volunteer) is some(walk)
+      and walk.door == id
+      and walk.route.retraces(visit.route)
+      and walk.since is none
+  } else {
+    @roster.walks_home.get(volunteer) == before.roster.walks_home.get(volunteer)
   }
 }

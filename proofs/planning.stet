@@ -44,6 +44,7 @@ proof fn Tree.keeps_turn(
   now: Moment,
 ) {
   require identical(self, Tree { ..before, roster: @roster })
+  require identical(@roster.walks_home, before.roster.walks_home)
   require @gives_only(before, id, is_knock) and before.roster.holder_of(id) is :coordinator
   require @is_early(done) or not @is_early(id)
   require not before.is_passed_over(done, now, start)

@@ -32,6 +32,7 @@ test "after a knock that's only reported late, the wait starts at its date" {
   var tree = tree_with_visitor()
   expect plan(edit tree, 20) == ""
   miss(edit tree, 2, :nobody_home, 1, 5)
+  expect plan(edit tree, 20) == ""
   expect plan(edit tree, 64) == ""
   expect plan(edit tree, 65) == "1 visits 2 by 1"
 }
@@ -40,6 +41,7 @@ test "word of an older knock doesn't cut a wait short" {
   var tree = tree_with_visitor()
   miss(edit tree, 2, :nobody_home, 1, 5)
   tree.report_miss(id(2), :nobody_home, :coordinator, minute(-60))
+  expect plan(edit tree, 5) == ""
   expect plan(edit tree, 64) == ""
   expect plan(edit tree, 65) == "1 visits 2 by 1"
 }

@@ -71,6 +71,7 @@ test "a knock is tried again when the policy says" {
   var tree = tree_with_walker(Policy { visit_again_after: 1m * minutes })
   _ = plan(edit tree)
   miss(edit tree, 2, :nobody_home, 1)
+  expect plan(edit tree) == ""
   expect plan(edit tree, minutes - 1) == ""
   expect plan(edit tree, minutes) == "1 visits 2 by 1"
 }
@@ -82,6 +83,7 @@ test "a door is left to the coordinator after as many knocks as the policy says"
     expect not tree.unreached()[0].is_stranded
     expect plan(edit tree, done * 60) == "1 visits 2 by 1"
     miss(edit tree, 2, :nobody_home, 1, done * 60)
+    expect plan(edit tree, done * 60) == ""
   }
 
   expect plan(edit tree, knocks * 60) == "" and tree.unreached()[0].is_stranded

@@ -11,6 +11,7 @@ test "a knock that's reported again isn't another, so its visitor still hears of
   for at in [0, 65] {
     expect plan(edit tree, at) == "1 visits 2 by 1"
     miss(edit tree, 2, :nobody_home, 1, at + 5)
+    expect plan(edit tree, at + 5) == ""
   }
 
   expect plan(edit tree, 130) == "1 visits 2 by 1"

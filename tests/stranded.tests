@@ -34,6 +34,7 @@ test "an empty home that asked to go first can't keep a walker from the others f
     expect stranded(tree).is_empty()
     expect plan(edit tree, at) == "1 visits 2 by 1"
     miss(edit tree, 2, :nobody_home, 1, at)
+    expect plan(edit tree, at) == ""
   }
 
   expect plan(edit tree, 180) == "1 visits 3 by 1 2"

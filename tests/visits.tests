@@ -23,6 +23,7 @@ test "a door that nobody opens stays unreached, and is tried again an hour later
   enlist_walker(edit tree, 1)
   expect plan(edit tree) == "1 visits 9 by 10 9"
   miss(edit tree, 9, :nobody_home, 1, 5)
+  expect plan(edit tree, 5) == ""
   expect plan(edit tree, 64) == "" and holders(tree) == "9:coordinator"
   expect tree.unreached()[0].failed_visits == 1
   expect plan(edit tree, 65) == "1 visits 9 by 10 9"

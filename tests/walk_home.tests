@@ -1,11 +1,12 @@
 // A visitor's walk back from the door.
 
-import ../households { Household }
+import ../households { Household, Source }
 import ../phonetree { Plan, Tree }
 import ../policy { Policy }
 import ../streets { PlaceId, StreetId, Stretch }
 import ./helpers {
-  enlist_walker, holders, household, minute, neighbor, phoneless, plan, report, stranded,
+  check_in, early, enlist_walker, holders, household, id, minute, miss, neighbor, phoneless, plan,
+  report, stranded,
 }
 
 fn stretch(street: Int, from: Int, to: Int, meters: u32) -> Stretch {
@@ -49,4 +50,67 @@ test "a visitor gets the next door once they're home, and isn't found silent on 
   expect tree.plan(minute(50) - 1s) == empty_plan
   expect holders(tree) == "3:coordinator" and stranded(tree).is_empty()
   expect plan(edit tree, 50) == "1 visits 3 by 4"
+}
+
+test "a miss starts the walk home too, which is timed from the next plan whatever its date" {
+  var tree = tree_with_visitor()
+  miss(edit tree, 2, :nobody_home, 1, each(3, 1_000_000))
+  expect_empty_plans(edit tree, [10])
+  tree.close_street(StreetId(2))
+  expect_empty_plans(edit tree, [11, 19])
+  tree.close_street(StreetId(1))
+  expect plan(edit tree, 20) == "1 visits 3 by 4"
+}
+
+test "a visitor whose door is answered for is told so, and gets no early call until they're home" {
+  var tree = tree_with_visitor()
+  report(edit tree, 2, :safe, :visit(:coordinator), 4)
+  expect plan(edit tree, 4) == "1 stops"
+  tree.sign_up(Household { ..early(4), place: PlaceId(0) })
+  expect_empty_plans(edit tree, [5, 13])
+  expect stranded(tree).is_empty()
+  expect plan(edit tree, 14) == "1 calls 4"
+}
+
+test "a route of no length holds nobody up" {
+  var tree = tree_with_visitor(door: 0)
+  report_from_door(edit tree, 2)
+  expect plan(edit tree, 2) == "1 visits 3 by 4"
+}
+
+test "someone who is free gets the work, though the one who's walking home lives nearer" {
+  var tree = tree_with_visitor()
+  tree.sign_up(Household { ..household(4), place: PlaceId(2) })
+  enlist_walker(edit tree, 4)
+  report_from_door(edit tree, 10)
+  expect plan(edit tree, 10) == "4 visits 3 by 3 4"
+}
+
+test "a later answer for the same door doesn't start the walk again" {
+  var tree = tree_with_visitor()
+  miss(edit tree, 2, :nobody_home, 1, 10)
+  expect_empty_plans(edit tree, [10])
+  report(edit tree, 2, :safe, each(Source.own_message, :visit(neighbor(1))), 15)
+  expect_empty_plans(edit tree, [15])
+  expect plan(edit tree, 20) == "1 visits 3 by 4"
+}
+
+test "a visitor whom a plan has already stopped has no walk home" {
+  var tree = tree_with_visitor()
+  tree.close_street(StreetId(1))
+  expect miss(edit tree, 2, :nobody_home, 1, 5) fails :not_theirs
+  tree.report_miss(id(2), :nobody_home, :coordinator, minute(5))
+  check_in(edit tree, [3])
+  expect plan(edit tree, 5) == "1 stops"
+
+  report_from_door(edit tree, 6)
+  tree.sign_up(household(4))
+  expect plan(edit tree, 6) == "1 calls 4"
+}
+
+test "a walk that was timed by a clock that was ahead still comes to an end" {
+  var tree = tree_with_visitor()
+  report_from_door(edit tree, 10)
+  expect_empty_plans(edit tree, [1_000_000, 11, 20])
+  expect plan(edit tree, 21) == "1 visits 3 by 4"
 }

@@ -17,7 +17,8 @@ test "no answer at a door is a failed knock, so the visitor goes on to the next 
   for at in [0, 65, 130] {
     expect plan(edit tree, at) == "1 visits 2 by 1"
     miss(edit tree, 2, :no_answer, 1, at + 2)
-    expect plan(edit tree, at + 2) == "1 visits 3 by 1 2"
+    expect plan(edit tree, at + 2) == ""
+    expect plan(edit tree, at + 4) == "1 visits 3 by 1 2"
     miss(edit tree, 3, :no_answer, 1, at + 5)
     expect plan(edit tree, at + 5) == ""
   }
