@@ -7,6 +7,18 @@ pub data Plan {
   assignments: List<Assignment>,
   // The volunteers whose tasks were just handed on. The coordinator may want to check on them.
   gone_silent: List<HouseholdId>,
+  // One for each volunteer whose way home has a closed street, in the order of their numbers.
+  warnings: List<Warning>,
+}
+
+// A message for a volunteer who is walking home.
+pub data Warning {
+  volunteer: HouseholdId,
+  // The closed streets on the way that they were last given, each once and in walking order.
+  closed_streets: List<StreetId>,
+  // Their new way home, which starts at the door that they visited. If there's none, alert the
+  // coordinator. The volunteer then gets no task until they make a new offer.
+  route: Route?,
 }
 
 // Hands on the tasks of silent volunteers, hands out work, and returns the messages to send. Call
@@ -112,7 +124,7 @@ export fn Tree.plan(edit self, now: Moment) -> Plan {
   @hand_out(now)
   @roster.date_news(now)
   @roster.start_timers(now)
-  Plan { assignments: @roster.take_news(), gone_silent }
+  Plan { assignments: @roster.take_news(), gone_silent, warnings: [] }
 }
 
 fn Tree.is_overdue(self, volunteer: HouseholdId, now: Moment) -> Bool {

@@ -1,9 +1,9 @@
 // A visitor's walk back from the door.
 
 import ../households { Household, Source }
-import ../phonetree { Plan, Tree }
+import ../phonetree { Plan, Tree, Warning }
 import ../policy { Policy }
-import ../streets { PlaceId, StreetId, Stretch }
+import ../streets { PlaceId, Route, StreetId, Stretch }
 import ./helpers {
   check_in, early, enlist_walker, holders, household, id, minute, miss, neighbor, phoneless, plan,
   report, stranded,
@@ -37,7 +37,7 @@ fn report_from_door(edit tree: Tree, at: Int) {
   report(edit tree, 2, :safe, :visit(neighbor(1)), at)
 }
 
-const empty_plan = Plan { assignments: [], gone_silent: [] }
+const empty_plan = Plan { assignments: [], gone_silent: [], warnings: [] }
 
 fn expect_empty_plans(edit tree: Tree, minutes: [Int]) {
   for at in minutes { expect tree.plan(minute(at)) == empty_plan }
@@ -113,4 +113,39 @@ test "a walk that was timed by a clock that was ahead still comes to an end" {
   report_from_door(edit tree, 10)
   expect_empty_plans(edit tree, [1_000_000, 11, 20])
   expect plan(edit tree, 21) == "1 visits 3 by 4"
+}
+
+// Returns a plan that has nothing but a warning for household 1.
+fn warning_plan(closed: [Int], route: Route?) -> Plan {
+  closed_streets = closed.map(street => StreetId(street))
+  Plan { ..empty_plan, warnings: [Warning { volunteer: id(1), closed_streets, route }] }
+}
+
+// The way home around the triangle, which is farther than household 1 offered to walk.
+const detour = Route { legs: [stretch(2, 1, 2, 500), stretch(3, 2, 0, 400)], meters: 900 }
+
+// Household 1 was sent home by the detour at minute 11.
+fn tree_with_detour() -> Tree {
+  var tree = tree_with_visitor()
+  report_from_door(edit tree, 10)
+  expect_empty_plans(edit tree, [10])
+  tree.close_street(StreetId(1))
+  expect tree.plan(minute(11)) == warning_plan([1], detour)
+  expect_empty_plans(edit tree, [12])
+  tree
+}
+
+test "a visitor whose way home closes is warned once, and is timed afresh on the new way" {
+  var tree = tree_with_detour()
+  expect_empty_plans(edit tree, [25])
+  expect plan(edit tree, 26) == "1 visits 3 by 4"
+}
+
+test "so is one whose way closed just before they reported" {
+  var tree = tree_with_visitor()
+  tree.close_street(StreetId(1))
+  report_from_door(edit tree, 10)
+  expect tree.plan(minute(10)) == warning_plan([1], detour)
+  expect_empty_plans(edit tree, [24])
+  expect plan(edit tree, 25) == "1 visits 3 by 4"
 }
