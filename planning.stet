@@ -87,6 +87,11 @@ export fn Tree.plan(edit self, now: Moment) -> Plan {
     @roster.walks_home.get(volunteer) == (old @roster).walk_left(volunteer, now)
   }
 
+  // Nobody who is walking home is left with a closed street on their way.
+  claim every _, walk in @roster.walks_home {
+    every leg in walk.route.legs { not @streets.closed.has(leg.street) }
+  }
+
   // Nobody is given a task, or found silent, while they're walking home.
   claim every assignment in result.assignments {
     assignment.task is :nothing or not @roster.walks_home.has(assignment.volunteer)

@@ -3,16 +3,16 @@
 
 import random
 import ../households { Answer, Condition, Household, HouseholdId, Miss, Offer, Person, Source }
-import ../phonetree { HelpNeeded, Tree }
+import ../phonetree { HelpNeeded, Tree, Warning }
 import ../policy { Policy }
-import ../streets { PlaceId, StreetId }
+import ../streets { PlaceId, Route, StreetId, Stretch }
 import ./helpers { id, minute, neighbor, ring }
 
 // A try that failed. Its times are in minutes, and the coordinator's was never given out.
 data FailedTry { date: Int, given_at: Int? }
 
 // Its streets are in walking order, and it has no start until a plan has seen it.
-data WayHome { streets: List<Int>, start: Int? = none }
+data WayHome { door: PlaceId, streets: List<Int>, start: Int? = none }
 
 data Resident {
   household: Household,
@@ -35,6 +35,8 @@ data Resident {
   // When they last reported on their task, or were sent a visit, or a list while they had none.
   quiet_since: Int = 0,
   way_home: WayHome? = none,
+  // They were told that there's no way home, and haven't offered since.
+  is_cut_off: Bool = false,
 }
 
 // The reporter is a volunteer's number, or none for the coordinator.
@@ -52,7 +54,9 @@ data Storm {
   stamp: Int = 0,
 }
 
-fn Resident.is_on_duty(self) -> Bool { @answer?.condition == :safe and @is_in_touch }
+fn Resident.is_on_duty(self) -> Bool {
+  @answer?.condition == :safe and @is_in_touch and not @is_cut_off
+}
 
 fn Storm.holder(self, number: Int) -> Int? {
   @residents.find_where(each => each.list.has(number) and not each.is_called_off)
@@ -110,9 +114,10 @@ fn Storm.cross_off(edit self, volunteer: Int, number: Int) {
 
 // Whoever thinks that they're to visit this household starts for home.
 fn Storm.leave_door(edit self, number: Int) {
+  door = @residents[number].household.place
   for edit resident in @residents {
     if resident.is_visiting and resident.list.has(number) {
-      resident.way_home = WayHome { streets: resident.streets.reversed() }
+      resident.way_home = WayHome { door, streets: resident.streets.reversed() }
     }
   }
 }
@@ -202,9 +207,18 @@ fn Storm.offer(edit self, number: Int, offer: Offer) {
   edit resident = @residents[number]
   resident.offer = offer
   resident.is_in_touch = true
+  resident.is_cut_off = false
   can_walk = offer.will_visit and resident.streets.size * 100 <= offer.max_meters
   if not (if resident.is_visiting { can_walk } else { offer.will_call }) {
     resident.is_called_off = true
+  }
+}
+
+fn Storm.close(edit self, street: Int) {
+  @tree.close_street(StreetId(street))
+  @closed.add(street)
+  for edit resident in @residents {
+    if resident.streets.has(street) { resident.is_called_off = true }
   }
 }
 
@@ -228,7 +242,7 @@ fn Storm.happen(edit self, edit rng: random.Rng) {
   @stamp = @now + clock_error(edit rng)
   number = rng.below(@residents.size)
   other = neighbor(rng.below(@residents.size))
-  match rng.below(21) {
+  match rng.below(23) {
     0 | 1 => @sign_up(edit rng)
     2 => @any_answer(number, other, edit rng)
     3 | 4 | 5 => {
@@ -236,15 +250,8 @@ fn Storm.happen(edit self, edit rng: random.Rng) {
       offer = Offer { will_call: rng.below(4) > 0, will_visit: rng.below(4) > 0, max_meters }
       @offer(number, offer)
     }
-    6 => {
-      street = rng.below(10) + 1
-      @tree.close_street(StreetId(street))
-      @closed.add(street)
-      for edit resident in @residents {
-        if resident.streets.has(street) { resident.is_called_off = true }
-      }
-    }
-    7 => if rng.choice(@closed.keys()) is some(street) {
+    6 => @close(rng.below(10) + 1)
+    7 | 15 => if rng.choice(@closed.keys()) is some(street) {
       @tree.open_street(StreetId(street))
       _ = @closed.swap_remove(street)
     }
@@ -264,6 +271,10 @@ fn Storm.happen(edit self, edit rng: random.Rng) {
     13 => {
       doors = @residents.filter(each => each.is_visiting).flat_map(each => each.list)
       if rng.choice(doors) is some(door) { @any_answer(door, other, edit rng) }
+    }
+    14 => {
+      streets = @residents.filter_map(each => each.way_home).flat_map(way => way.streets)
+      if rng.choice(streets) is some(street) { @close(street) }
     }
     else => {
       busy = @residents.filter(each => not each.list.is_empty()).map(each => Int(each.household.id))
@@ -290,18 +301,60 @@ fn Storm.is_due(self, number: Int, is_call: Bool) -> Bool {
   times.all(time => 1m * (@now - time) >= wait)
 }
 
-fn Storm.walk_home(edit self) {
-  for edit resident in @residents {
-    edit way = resident.way_home else continue
-    start = way.start else @now
-    way.start = start
-    if 1m * (@now - start) >= 100s * way.streets.size { resident.way_home = none }
+// Returns the walk that goes one way around the ring, unless a street on it is closed.
+fn Storm.way_around(self, from: PlaceId, to: PlaceId, is_forward: Bool) -> Route? {
+  var legs = List<Stretch>(), here = Int(from)
+  while PlaceId(here) != to {
+    next = if is_forward { here % 10 + 1 } else { (here + 8) % 10 + 1 }
+    street = if is_forward { here } else { next }
+    if @closed.has(street) { return none }
+    legs.push(Stretch {
+      street: StreetId(street),
+      from: PlaceId(here),
+      to: PlaceId(next),
+      meters: 100,
+    })
+
+    here = next
   }
+
+  Route { legs, meters: legs.size * 100 }
+}
+
+// Brings a resident's walk home up to date, and returns the warning that they're owed.
+fn Storm.walk_home(edit self, number: Int) -> Warning? {
+  way = try @residents[number].way_home.take()
+  start = way.start else @now
+  if 1m * (@now - start) >= 100s * way.streets.size { return none }
+
+  closed_streets = way.streets.filter(street => @closed.has(street)).map(street => StreetId(street))
+  if closed_streets.is_empty() {
+    @residents[number].way_home = WayHome { ..way, start }
+    return none
+  }
+
+  home = @residents[number].household.place
+  routes = [true, false].filter_map(is_forward => @way_around(way.door, home, is_forward))
+  route = routes.min_by(each => each.meters)
+  if route is some(found) {
+    streets = found.legs.map(leg => Int(leg.street))
+    @residents[number].way_home = WayHome { ..way, streets, start: @now }
+  } else {
+    @residents[number].is_cut_off = true
+  }
+
+  Warning { volunteer: id(number), closed_streets, route }
 }
 
 fn Storm.plan(edit self) {
   plan = @tree.plan(minute(@now))
-  @walk_home()
+  var warnings = List<Warning>()
+  for number in 0..@residents.size {
+    if @walk_home(number) is some(warning) { warnings.push(warning) }
+  }
+
+  expect plan.warnings == warnings
+
   silent = @residents.filter(each => @is_silent(each)).map(each => Int(each.household.id))
   expect plan.gone_silent.map(each => Int(each)).sorted() == silent
   for number in silent {
