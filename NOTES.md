@@ -12,6 +12,7 @@ There are none.
 6. If the phone doesn't reach us, someone is sent to knock, or the coordinator is shown that it's up to them.
 7. A volunteer is asked for little: a few calls in a language that they speak, or one walk that they offered, and only while they're safe themselves.
 8. Nobody is given a task, or found silent, while they're walking home. In the rules above, they count as busy.
+9. After a plan, nobody who is walking home has a closed street on the way that they were last given.
 
 ## Other rules
 The numbers are the default policy's.
@@ -49,3 +50,6 @@ The numbers are the default policy's.
 - A plan at or after its end finds them home, and may give them a task. So a route of no length holds nobody up.
 - Until then they're busy, even for an early household. Others who are free get the work, and no household is stranded because it waits for them.
 - Starting and ending the walk send no message. A visitor whose household was answered for by someone else is told that the visit is off.
+- A plan warns each volunteer who is still walking home and has a closed street anywhere on their way, even if they've since withdrawn or need help. Warnings are ordered by the volunteer's number, and name each such street once, in walking order.
+- A warning gives the shortest open route from the door to their home, even if it's longer than they offered. That becomes their way home, timed from the same plan.
+- If there's no open route, the warning says so, and that ends the walk and its warnings. Their answer stands, and they aren't named as silent. But their offer is withdrawn, so only a new offer brings them back.

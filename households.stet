@@ -241,5 +241,8 @@ pub fn Home.record_offer(edit self, offer: Offer) {
   @contact = :in_touch
 }
 
+// The household gets no more tasks until it offers again, whatever it answers.
+pub fn Home.withdraw_offer(edit self) { @offer = Offer {} }
+
 // The household gets no more tasks until it's heard from again.
 pub fn Home.mark_silent(edit self, now: Moment) { @contact = :silent(now) }

@@ -6,7 +6,7 @@ part of phonetree
 export fn Tree.task_of(self, volunteer: HouseholdId) -> Task { @roster.task_of(volunteer) }
 
 // Returns the shortest walk along open streets. A tree doesn't know where a visitor is, so use this
-// for one who asks the way home after a street has closed.
+// for one who says where they are and asks the way home.
 export fn Tree.route(self, from: PlaceId, to: PlaceId) -> Route? {
   claim if result is some(route) { route.leads(from, to, @streets.stretches) }
   claim if result is some(route) {

@@ -4,13 +4,13 @@
 // A panic would end the daemon, so every index and sum has to be proved.
 must only panic explicitly
 
-part planning, overview, terms, proofs/planning
+part planning, warnings, overview, terms, proofs/planning
 
 import ./households {
   Answer, Home, Household, HouseholdId, Miss, MissReport, Misses, Offer, Person, Refusal,
 }
 import ./policy { BadPolicy, Policy }
-import ./roster { Assignment, Roster, Task, Visit }
+import ./roster { Assignment, Roster, Task, Visit, WalkHome }
 import ./streets { PlaceId, Route, StreetId, StreetMap, Stretch }
 
 // One neighborhood's check-in after one storm.
@@ -85,10 +85,11 @@ pub type Tree {
   claim every method except [close_street] {
     every street in @streets.closed { (old @streets.closed).has(street) }
   }
-  // An offer stands until it's replaced, and a failed try is neither forgotten nor made up.
-  claim every method except [report_offer] {
+  // An offer stands until it's replaced, or a plan finds no way home.
+  claim every method except [report_offer, plan, warn_walkers, heed] {
     every id, home in old @homes { @homes.get(id)?.offer == home.offer }
   }
+  // A failed try is neither forgotten nor made up.
   claim every method except [report_miss, plan, cap_dates] {
     every id, home in old @homes { @homes.get(id) is some(kept) and kept.has_same_misses(home) }
   }
@@ -111,7 +112,7 @@ pub type Tree {
   // Nor does anything but a plan change when a household was given out.
   claim every method except [plan] { identical(@roster.given_at, old @roster.given_at) }
   // Only a report on a household starts a walk home, and only a plan changes or ends one.
-  claim every method except [plan, report_answer, report_miss] {
+  claim every method except [plan, warn_walkers, heed, report_answer, report_miss] {
     identical(@roster.walks_home, old @roster.walks_home)
   }
   // Nobody who signed up is ever dropped, and they stay in the order that they signed up.
@@ -348,7 +349,7 @@ export fn Tree.report_offer(edit self, id: HouseholdId, offer: Offer) fails Refu
 }
 
 // Marks a street as closed, and calls off each visit that uses it. Plan straight afterward, to get
-// the messages for those visitors.
+// the messages for those visitors, and the warnings for those who are walking home.
 export fn Tree.close_street(edit self, street: StreetId) fails Refusal {
   claim succeeds == (old @streets).has_street(street)
   claim if succeeds { @streets.closed.has(street) } else { identical(self, old self) }

@@ -21,9 +21,9 @@ pub data Warning {
   route: Route?,
 }
 
-// Hands on the tasks of silent volunteers, hands out work, and returns the messages to send. Call
-// it after each report or batch of reports, and about once a minute besides. `now` has to come
-// from a clock that doesn't jump, since a jump looks like a silence.
+// Hands on the tasks of silent volunteers, sees visitors home, hands out work, and returns the
+// messages to send. Call it after each report or batch of reports, and about once a minute besides.
+// `now` has to come from a clock that doesn't jump, since a jump looks like a silence.
 export fn Tree.plan(edit self, now: Moment) -> Plan {
   claim every assignment in result.assignments { assignment.task == @task_of(assignment.volunteer) }
 
@@ -82,10 +82,19 @@ export fn Tree.plan(edit self, now: Moment) -> Plan {
     @roster.quiet_since.get(volunteer) == min(since, now)
   }
 
-  // A walk home lasts a second for each meter, from the first plan that sees it.
+  // A walk home lasts a second for each meter, from the first plan that sees it. One that has a
+  // closed street brings a warning, and nothing else does.
   claim every volunteer: HouseholdId {
-    @roster.walks_home.get(volunteer) == (old @roster).walk_left(volunteer, now)
+    (any warning in result.warnings { warning.volunteer == volunteer })
+      or @leaves_alone(old self, volunteer, (old @roster).walk_left(volunteer, now))
   }
+
+  claim every warning in result.warnings {
+    (old self).is_true_warning(warning, (old @roster).walk_left(warning.volunteer, now))
+  }
+
+  claim every warning in result.warnings { @heeds(old self, warning, now) }
+  claim are_in_order(result.warnings)
 
   // Nobody who is walking home is left with a closed street on their way.
   claim every _, walk in @roster.walks_home {
@@ -118,7 +127,7 @@ export fn Tree.plan(edit self, now: Moment) -> Plan {
     }
 
     invariant every id, home in old @homes {
-      @homes.get(id) is some(kept) and kept.has_same_misses(home)
+      @homes.get(id) is some(kept) and kept.has_same_misses(home) and kept.offer == home.offer
     }
 
     @stand_down(volunteer, now)
@@ -126,10 +135,19 @@ export fn Tree.plan(edit self, now: Moment) -> Plan {
 
   @cap_dates(now)
   @roster.time_walks(now)
+  prove every id: HouseholdId { @offer_of(id) == (old self).offer_of(id) }
+  spec timed = self
+  warnings = @warn_walkers(now)
+  prove every warning in warnings {
+    (old self).is_true_warning(warning, (old @roster).walk_left(warning.volunteer, now))
+  } by {
+    (old self).shares_warning(timed, warning, timed.roster.walks_home.get(warning.volunteer))
+  }
+
   @hand_out(now)
   @roster.date_news(now)
   @roster.start_timers(now)
-  Plan { assignments: @roster.take_news(), gone_silent, warnings: [] }
+  Plan { assignments: @roster.take_news(), gone_silent, warnings }
 }
 
 fn Tree.is_overdue(self, volunteer: HouseholdId, now: Moment) -> Bool {

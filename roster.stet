@@ -266,3 +266,15 @@ pub spec fn Roster.walk_left(self, volunteer: HouseholdId, now: Moment) -> WalkH
   start = if walk.since is some(since) and since <= now { since } else { now }
   if now - start >= 1s * walk.route.meters { none } else { WalkHome { ..walk, since: start } }
 }
+
+// Gives a volunteer who is walking home a new route, timed from now. With no route, or one of no
+// length, their walk is over.
+pub fn Roster.redirect(edit self, volunteer: HouseholdId, route: Route?, now: Moment) {
+  proved require @is_walking_home(volunteer)
+
+  if route is some(way) and way.meters > 0 {
+    @walks_home[volunteer] = WalkHome { door: @walks_home[volunteer].door, route: way, since: now }
+  } else {
+    _ = @walks_home.swap_remove(volunteer)
+  }
+}

@@ -106,6 +106,15 @@ pub fn StreetMap.set_closed(edit self, street: StreetId, is_closed: Bool) {
   self = StreetMap.new(@stretches, closed)
 }
 
+// Returns the closed streets on a route, each once and in walking order.
+pub fn StreetMap.closed_along(self, route: Route) -> List<StreetId> {
+  claim every street: StreetId {
+    result.has(street) == (@closed.has(street) and any leg in route.legs { leg.street == street })
+  }
+
+  Set.of(route.legs.map(leg => leg.street).filter(street => @closed.has(street))).keys()
+}
+
 // Returns the shortest walk along open streets, if there is one.
 pub fn StreetMap.route(self, from: PlaceId, to: PlaceId) -> Route? {
   claim if result is some(route) { route.leads(from, to, @stretches) }

@@ -201,3 +201,52 @@ spec fn Tree.starts_home_if_sent(
     @roster.walks_home.get(volunteer) == before.roster.walks_home.get(volunteer)
   }
 }
+
+// The volunteer was found at home, or on a walk with no closed street, and is left as they were.
+spec fn Tree.leaves_alone(self, before: Tree, volunteer: HouseholdId, found_on: WalkHome?) -> Bool {
+  not (found_on is some(walk) and @is_blocked(walk.route))
+    and @roster.walks_home.get(volunteer) == found_on
+    and @offer_of(volunteer) == before.offer_of(volunteer)
+}
+
+spec fn Tree.is_blocked(self, route: Route) -> Bool {
+  any leg in route.legs { @streets.closed.has(leg.street) }
+}
+
+// The volunteer was found on a walk with closed streets, and the warning names just those. Any
+// route that it gives is open, and leads from the door to their home.
+spec fn Tree.is_true_warning(self, warning: Warning, found_on: WalkHome?) -> Bool {
+  walk = found_on else return false
+  names_closures = every street: StreetId {
+    warning.closed_streets.has(street)
+      == (@streets.closed.has(street) and any leg in walk.route.legs { leg.street == street })
+  }
+
+  if not (@is_blocked(walk.route) and names_closures) { return false }
+  route = warning.route else return true
+  @homes.get(walk.door) is some(door)
+    and @homes.get(warning.volunteer) is some(home)
+    and route.leads(door.household.place, home.household.place, @streets.stretches)
+    and not @is_blocked(route)
+}
+
+// A warning's route becomes the way home, timed from now. With none, the walk and the offer end.
+spec fn Tree.heeds(self, before: Tree, warning: Warning, now: Moment) -> Bool {
+  (left, offer) = (@roster.walks_home.get(warning.volunteer), @offer_of(warning.volunteer))
+  route = warning.route else return left is none and offer == Offer {}
+  walk = before.roster.walks_home.get(warning.volunteer) else return false
+  offer == before.offer_of(warning.volunteer)
+    and left
+      == if route.meters > 0 { WalkHome { door: walk.door, route, since: now } } else { none }
+}
+
+spec fn Tree.offer_of(self, id: HouseholdId) -> Offer? { @homes.get(id)?.offer }
+
+// They go by the volunteer's number, and nobody has two.
+spec fn are_in_order(warnings: [Warning]) -> Bool {
+  every later in 0..warnings.size {
+    every sooner in 0..later {
+      Int(warnings[sooner].volunteer) < Int(warnings[later].volunteer)
+    }
+  }
+}

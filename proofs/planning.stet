@@ -58,3 +58,10 @@ proof fn Tree.keeps_turn(
     if before.is_excused(volunteer, done, start) { @is_excused(volunteer, done, start) }
   }
 }
+
+// Whether a warning is true depends only on the streets, and on where each household lives.
+proof fn Tree.shares_warning(self, other: Tree, warning: Warning, found_on: WalkHome?) {
+  require other.is_true_warning(warning, found_on) and identical(@streets, other.streets)
+  require every id: HouseholdId { @homes.get(id)?.household == other.homes.get(id)?.household }
+  claim @is_true_warning(warning, found_on)
+}

@@ -1,6 +1,6 @@
 // A visitor's walk back from the door.
 
-import ../households { Household, Source }
+import ../households { Household, Offer, Source }
 import ../phonetree { Plan, Tree, Warning }
 import ../policy { Policy }
 import ../streets { PlaceId, Route, StreetId, Stretch }
@@ -148,4 +148,68 @@ test "so is one whose way closed just before they reported" {
   expect tree.plan(minute(10)) == warning_plan([1], detour)
   expect_empty_plans(edit tree, [24])
   expect plan(edit tree, 25) == "1 visits 3 by 4"
+}
+
+const first_offer = Offer { will_call: true, will_visit: true, max_meters: 700 }
+
+test "a visitor with no way home is neither a caller nor a walker until they offer again" {
+  var tree = tree_with_detour()
+  tree.close_street(StreetId(3))
+  expect tree.plan(minute(15)) == warning_plan([3], none)
+  expect stranded(tree) == [3] and tree.answer_of(id(1))?.condition == :safe
+  expect_empty_plans(edit tree, [16])
+
+  tree.open_street(StreetId(3))
+  check_in(edit tree, [1], 30)
+  if each(false, true) { tree.sign_up(household(4)) }
+  expect_empty_plans(edit tree, [30])
+  expect tree.unreached().all(row => row.is_stranded)
+
+  tree.report_offer(id(1), first_offer)
+  expect plan(edit tree, 40) == "1 visits 3 by 4"
+}
+
+test "a visitor who withdraws is still warned, and a new offer doesn't shorten their walk" {
+  var tree = tree_with_visitor()
+  report_from_door(edit tree, 10)
+  expect_empty_plans(edit tree, [10])
+  tree.report_offer(id(1), Offer {})
+  tree.close_street(StreetId(1))
+  expect tree.plan(minute(11)) == warning_plan([1], detour) and stranded(tree) == [3]
+  tree.report_offer(id(1), first_offer)
+  expect_empty_plans(edit tree, [12])
+  expect plan(edit tree, 26) == "1 visits 3 by 4"
+}
+
+test "a visitor who needs help is still warned" {
+  var tree = tree_with_visitor()
+  report_from_door(edit tree, 10)
+  report(edit tree, 1, :needs_help, :own_message, 10)
+  tree.close_street(StreetId(1))
+  expect tree.plan(minute(10)) == warning_plan([1], detour)
+}
+
+test "a warning names each closed street once, in walking order" {
+  // The detour is by streets 9, 5, 9 again, 6 and 7.
+  legs = [(9, 1, 4), (5, 4, 5), (9, 5, 6), (6, 6, 7), (7, 7, 0), (1, 0, 1)]
+  var tree = tree_with_visitor(legs.map(((street, from, to)) => stretch(street, from, to, 100)))
+  report_from_door(edit tree, 10)
+  tree.close_street(StreetId(1))
+  _ = plan(edit tree, 10)
+  for street in [5, 7, 9] { tree.close_street(StreetId(street)) }
+  expect tree.plan(minute(11)) == warning_plan([9, 5, 7], none)
+}
+
+test "a new way home that has no length holds nobody up" {
+  var tree = Tree.new([stretch(1, 1, 2, 600), stretch(2, 1, 2, 0)], Policy {})
+  for home in [household(1), phoneless(2), household(3)] { tree.sign_up(home) }
+  enlist_walker(edit tree, 1)
+  tree.close_street(StreetId(2))
+  expect plan(edit tree) == "1 visits 2 by 1"
+
+  report_from_door(edit tree, 10)
+  tree.open_street(StreetId(2))
+  tree.close_street(StreetId(1))
+  wanted = warning_plan([1], Route { legs: [stretch(2, 2, 1, 0)], meters: 0 })
+  expect tree.plan(minute(10)).warnings == wanted.warnings and holders(tree) == "3:1"
 }
