@@ -42,6 +42,13 @@ static void happens(int minute, const char *what) {
   printf("8:%02d %s\n", minute, what);
 }
 
+static void print_route(const phonetree_Route *route) {
+  printf(" (%" PRId64 " m)", route->meters);
+  for (size_t i = 0; i < route->legs.size; i++) {
+    printf("%s %s", i ? ", then" : " by", street_names[route->legs.data[i].street]);
+  }
+}
+
 static void print_assignment(const phonetree_Assignment *assignment) {
   const phonetree_Task *task = &assignment->task;
   printf("     to %s:", names[assignment->volunteer]);
@@ -54,13 +61,26 @@ static void print_assignment(const phonetree_Assignment *assignment) {
       for (size_t i = 0; i < task->calls.size; i++) printf("%s %s", i ? "," : "", names[task->calls.data[i]]);
       break;
     case phonetree_Task_visit:
-      printf(" please visit %s (%" PRId64 " m)", names[task->visit.household], task->visit.route.meters);
-      for (size_t i = 0; i < task->visit.route.legs.size; i++) {
-        printf("%s %s", i ? ", then" : " by", street_names[task->visit.route.legs.data[i].street]);
-      }
+      printf(" please visit %s", names[task->visit.household]);
+      print_route(&task->visit.route);
       break;
   }
   printf("\n");
+}
+
+static void print_warning(const phonetree_Warning *warning) {
+  printf("     to %s: keep off", names[warning->volunteer]);
+  for (size_t i = 0; i < warning->closed_streets.size; i++) {
+    printf("%s %s", i ? "," : "", street_names[warning->closed_streets.data[i]]);
+  }
+  if (warning->route.is_some) {
+    printf(". From the door, walk home");
+    print_route(&warning->route.value);
+    printf("\n");
+  } else {
+    printf(". There's no open way home\n");
+    printf("     to the coordinator: %s has no open way home\n", names[warning->volunteer]);
+  }
 }
 
 // A daemon does this after each report, and once a minute.
@@ -70,6 +90,7 @@ static void send_messages(void) {
     printf("     to the coordinator: %s has gone silent\n", names[plan.gone_silent.data[i]]);
   }
   for (size_t i = 0; i < plan.assignments.size; i++) print_assignment(&plan.assignments.data[i]);
+  for (size_t i = 0; i < plan.warnings.size; i++) print_warning(&plan.warnings.data[i]);
   phonetree_drop_Plan(&plan);
 }
 
@@ -134,6 +155,12 @@ static void play_morning(void) {
   answer(FOX, safe, (phonetree_Source){.kind = phonetree_Source_visit, .visit = cruz});
   happens(41, "The coordinator asks who is left.");
   print_overview();
+  happens(42, "Elm Street is clear again.");
+  after_report(phonetree_Tree_open_street(&tree, ELM));
+  happens(43, "A tree falls across Mill Lane, while Cruz is walking home.");
+  after_report(phonetree_Tree_close_street(&tree, MILL));
+  happens(45, "Elm Street floods again.");
+  after_report(phonetree_Tree_close_street(&tree, ELM));
 }
 
 int main(void) {

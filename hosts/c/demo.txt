@@ -24,3 +24,9 @@
 8:40 Cruz sees that Fox is safe.
 8:41 The coordinator asks who is left.
      needs help: Eve
+8:42 Elm Street is clear again.
+8:43 A tree falls across Mill Lane, while Cruz is walking home.
+     to Cruz: keep off Mill Lane. From the door, walk home (200 m) by Elm Street
+8:45 Elm Street floods again.
+     to Cruz: keep off Elm Street. There's no open way home
+     to the coordinator: Cruz has no open way home
