@@ -1,7 +1,7 @@
 # Notes
 
 ## Open questions about the spec
-There are none.
+- **Should a miss start the walk home if its visit has just been called off?** If a street on the route closes and the visitor then reports nobody home, the miss is refused as `not_theirs`, and only an accepted one starts a walk. So the next plan stops or reroutes them with no warning, though they're at the door. The alternative is to accept that miss until a plan has told them, as with an answer.
 
 ## Rules that must always hold
 1. We count as safe only on our own word or a visitor's report.

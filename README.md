@@ -1,7 +1,7 @@
 # Neighborhood Phone Tree
 A library for a messaging daemon in C. It decides who should call or visit whom after a storm, hands on a silent caller's list, and tracks every household to an answer. The daemon keeps the messages and the clock.
 
-Every household starts with the coordinator. Each one that says it's safe becomes a caller, and gets up to three others who share a language. Two unanswered calls, or a dead line, lead to a knock by a neighbor who has offered to walk. After three unanswered knocks, or if nobody can get there, the household is shown to the coordinator as *stranded*.
+Every household starts with the coordinator. Each one that says it's safe becomes a caller, and gets up to three others who share a language. Two unanswered calls, or a dead line, lead to a knock by a neighbor who has offered to walk. After three unanswered knocks, or if nobody can get there, the household is shown to the coordinator as *stranded*. A visitor is given time to walk home, and is warned if their way back closes.
 
 ## Try it
 ```sh
@@ -28,20 +28,28 @@ Each name below begins with `phonetree_Tree_`, and out/phonetree.h describes the
 | A call or a knock fails | `report_miss` |
 | Someone offers to call or walk, or withdraws | `report_offer` |
 | A street closes or opens | `close_street`, `open_street` |
-| **After any of those, and once a minute** | `plan`. Send each assignment that it returns, which replaces that volunteer's last one |
+| **After any of those, and once a minute** | `plan`. Send each warning and assignment that it returns. An assignment replaces that volunteer's last one |
 | The coordinator wants the picture | `unreached`, `needing_help` |
 | Someone asks | `task_of`, `answer_of`, `route` |
 
 - Households, places and streets go by your own numbers. A street is one or more stretches, each between two places and with its length. Give homes that are partway along a street their own place, so that closing it cuts them off.
 - Times and durations are in microseconds. The defaults are in [policy.stet](policy.stet).
 - Give `plan` a clock that doesn't jump. Date each report by when the answer was given or the try was made, on that same clock, and keep the date if it comes again.
+- **Never date an answer later than your own clock.** The library keeps an answer's date, and can't tell that it's ahead. Such a "safe" can undo a newer need for help, and such a need gets a true "safe" refused until that date has passed.
+- A warning is for a visitor who is walking home. It names the closed streets on their way, and gives another route. If it has none, alert the coordinator. That volunteer then gets no task until they make a new offer.
 - A report that's refused says why, and changes nothing.
 - A caller's miss counts as a call, and a visitor's as a knock. One from a visitor that seems to be about the phone is refused as `not_a_knock`, so ask them whether they've been to the door.
 - Free each result with its `phonetree_drop_` function, and use a tree from one thread at a time.
 - Text that isn't UTF-8, an unknown `kind` or an impossible time aborts the process, so check those first. If every call on a tree is inside `phonetree_TRY` with one heap, the process survives, but the tree is lost.
 - A tree lives in memory, and the same calls always give the same results. To recover from a restart, log your calls, including each `plan`, and make them again without sending anything.
 
-In simulated storms, a plan took 0.2 ms on average for 500 households, 2 ms for 2,000 and 8 ms for 5,000. The worst plans grow with the square of the households. With half of them cut off, or given out at once, one took up to 65 ms for 2,000 and 0.4 s for 5,000.
+### The library doesn't know where anyone is
+- The time home is an estimate, at a second for each meter. Someone who is slower gets no warning once it's up, and may be given a task.
+- A warning's route starts at the door that they were sent to, wherever they've got to. If they say where they are, ask for a `route` from there.
+- A visitor whom a plan stops before their door is reported on counts as home, and gets no warning. One whom it reroutes gets a route that starts at their home, and is later taken to come back by that one.
+
+### Speed
+In simulated storms, a plan took 0.2 ms on average for 500 households, 2.5 ms for 2,000 and 11 ms for 5,000. The worst plans grow with the square of the households. With half of them cut off, or given out at once, one took up to 65 ms for 2,000 and 0.4 s for 5,000. Warning 2,500 visitors at once took 90 ms.
 
 ## What's proved
 The numbers are those of the rules in [NOTES.md](NOTES.md). Each is proved for any map, any policy and any run of calls that return.
@@ -49,28 +57,31 @@ The numbers are those of the rules in [NOTES.md](NOTES.md). Each is proved for a
 1. A household is safe only by an answer that the daemon reported as its own word or a visitor's. An answer that's dated before a need for help can't undo that need, and a household's own message is otherwise always taken. `needing_help` lists exactly those who need help, in the order that they signed up.
 2. The list of unreached homes has every household that has no answer, once, and no other. Each is in the task of the one volunteer that its row names, or else of none and with the coordinator.
 3. A plan names exactly the volunteers who have been quiet for the policy's time, and leaves them nothing. While a task goes on, only their own report on it earns more time, and no report takes any away. They get nothing more until they offer again, or give an answer of their own that isn't dated before they were named.
-4. Early households head each caller's list and the list of unreached homes. After a plan, one that's due a call or a knock is left without a volunteer only if each volunteer who could make it is busy with early households, or had already set out on a visit.
+4. Early households head each caller's list and the list of unreached homes. After a plan, one that's due a call or a knock is left without a volunteer only if each volunteer who could make it is busy with early households, had already set out on a visit, or is walking home.
 5. No route that a volunteer has or is sent includes a closed street, and a street stays closed until it's opened.
-6. After a plan, no household that's due a call or a knock is left without a volunteer while one who could make it is free. Each accepted miss uses up a try of the sort that was asked for, whatever its kind, and the same report never counts twice. The waits between tries and their number are the policy's. Whatever date a volunteer's miss has, the wait starts between their being given the household and the next plan after the report. A household is shown as stranded exactly when nobody can phone it, and either its knocks are used up or no walker has an open way there within what they offered.
+6. After a plan, no household that's due a call or a knock is left without a volunteer while one who could make it has no task and isn't walking home. Each accepted miss uses up a try of the sort that was asked for, whatever its kind, and the same report never counts twice. The waits between tries and their number are the policy's. Whatever date a volunteer's miss has, the wait starts between their being given the household and the next plan after the report. A household is shown as stranded exactly when nobody can phone it, and either its knocks are used up or no walker has an open way there within what they offered.
 7. A volunteer with a task is safe. A caller is willing, and has no more calls than the policy allows. A visitor has offered to walk, and is only sent to a household that nobody can phone.
+8. Nobody who is walking home has a task, is sent one or is named as silent. A walk starts exactly when a visitor's own miss, or anyone's answer, is accepted for the household that they think they're to visit. It's that visit's route backwards, and lasts a second for each meter from the next plan, unless a warning replaces or ends it.
+9. After a plan, no way home has a closed street. The plan has one warning for each volunteer who was still on such a way, in the order of their numbers, and no other. It names just the closed streets on that way. Any route that it gives is open, leads from the door to their home, and becomes their way home. If it gives none, their offer is withdrawn, and a plan changes no other offer.
 
 A plan also has a message for everyone whose task isn't what they were last told, and a report that's refused changes nothing.
 
 ### Where the proofs stop
 - They take the daemon's word for who said what and when, and for the map. Nobody is handed on or tried again until it calls `plan`.
-- They cover a route until its visit is reported or called off, and not the walk home. A visit that's given a new route is a new task, with a new timer.
+- They cover a route until its visit is reported or called off, and a way home until its estimated time is up. A visit that's given a new route is a new task, with a new timer.
 - They're about one call at a time. A household that waits for a busy volunteer isn't stranded, and it's only tested that its turn comes.
 - They use the code's own tests of who may call whom (a shared language above all), who is on duty, who made a report, and which policies are valid. Those are only tested.
 - They don't say that a call returns. A failed check below, or running out of memory, aborts the process.
 
 ## What's checked at run time
-Routes come from the graph package. Each one is checked as it's built, to see that it leads from the visitor's home to the door with no leg left out, and that it's no longer than they offered.
+Routes come from the graph package. Each one is checked as it's built, to see that it joins the visitor's home and the door with no leg left out, and that a visit's is no longer than they offered.
 
 ## What's only tested
 - That each storm ends with every home answered or stranded.
 - The order among early households and among the rest, and which of the able volunteers is chosen.
 - Which reason a refusal gives, that a caller's list has no household twice, and that a plan sends no needless message.
-- That a route is found wherever there is one, and is the shortest. Routes are compared with a plain search.
+- That a route is found wherever there is one, and is the shortest. That includes a warning's, and so its word that there's no way home. Routes are compared with a plain search.
+- That a warning names each street only once, and in walking order.
 - The calls from C. test/hosts.sh runs the callers in hosts/c/, one of which plays a storm on 2,000 households.
 
-Besides examples, random storms check the rules against a plain record of the reports and messages. Each has its own policy, and has reports that are dated early or late, misses that come again and misses of the wrong kind.
+Besides examples, random storms check the rules against a plain record of the reports and messages. Each has its own policy, and has reports that are dated early or late, misses that come again, misses of the wrong kind and closures on the way home.
