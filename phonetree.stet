@@ -216,6 +216,9 @@ export fn Tree.report_answer(edit self, id: HouseholdId, answer: Answer) fails R
 
   var home = copy @homes.get(id) else fail :unknown_household(id)
   home.record(answer)
+
+  // An answer makes nobody silent.
+  prove home.contact is not :silent(_) or @found_silent(id) is not none
   if @roster.visitor_to(id) is some(visitor) { @roster.leave_door(visitor, id) }
   if answer.source.reporter() is :neighbor(reporter) {
     @roster.note_report(reporter, id, answer.at)
