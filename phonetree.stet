@@ -4,13 +4,13 @@
 // A panic would end the daemon, so every index and sum has to be proved.
 must only panic explicitly
 
-part planning, warnings, overview, terms, proofs/planning
+part planning, rounds, warnings, overview, terms, proofs/planning
 
 import ./households {
   Answer, Home, Household, HouseholdId, Miss, MissReport, Misses, Offer, Person, Refusal,
 }
 import ./policy { BadPolicy, Policy }
-import ./roster { Assignment, Roster, Task, Visit, WalkHome }
+import ./roster { Assignment, Door, Roster, Round, Task, WalkHome }
 import ./streets { PlaceId, Route, StreetId, StreetMap, Stretch }
 
 // One neighborhood's check-in after one storm.
@@ -49,7 +49,7 @@ pub type Tree {
     match @task_of(volunteer) {
       :nothing => true
       :calls(ids) => every id in ids { not @is_past_phoning(id) }
-      :visit(visit) => @has_knocks_left(visit.household)
+      :visit(round) => every door in round.doors { @has_knocks_left(door.household) }
     }
   }
   // A list is short, and begins with those who asked to be checked early.
@@ -58,19 +58,17 @@ pub type Tree {
       0 < ids.size <= @policy.calls_per_list and @has_early_first(ids)
     }
   }
-  // A visitor has offered to walk that far.
+  // A visitor has offered to walk half of their round's length.
   claim every volunteer: HouseholdId {
-    if @task_of(volunteer) is :visit(visit) { @may_walk(volunteer, visit.route.meters) }
+    if @task_of(volunteer) is :visit(round) { @covers_half(volunteer, round.meters) }
   }
-  // A visitor's route leads from their home to the door, with no leg left out.
+  // A round leads from door to door, and home from each, with no leg left out.
   claim every volunteer: HouseholdId {
-    if @task_of(volunteer) is :visit(visit) { @leads_to_door(volunteer, visit) }
+    if @task_of(volunteer) is :visit(round) { @leads_to_doors(volunteer, round) }
   }
-  // No visitor's route has a closed street.
+  // No door's route or way home has a closed street.
   claim every volunteer: HouseholdId {
-    if @task_of(volunteer) is :visit(visit) {
-      every leg in visit.route.legs { not @streets.closed.has(leg.street) }
-    }
+    if @task_of(volunteer) is :visit(round) { @is_open(round) }
   }
   // The map, and what each household gave at sign-up, never change.
   claim every method { @streets.stretches == old @streets.stretches }
@@ -334,7 +332,7 @@ export fn Tree.report_offer(edit self, id: HouseholdId, offer: Offer) fails Refu
     is_kept = volunteer != id or match task {
       :nothing => true
       :calls(ids) => every other in ids { @may_call(id, other) }
-      :visit(visit) => @may_walk(id, visit.route.meters)
+      :visit(round) => @covers_half(id, round.meters)
     }
 
     @task_of(volunteer) == if is_kept { task } else { :nothing }
@@ -345,7 +343,7 @@ export fn Tree.report_offer(edit self, id: HouseholdId, offer: Offer) fails Refu
   is_covered = match @roster.task_of(id) {
     :nothing => true
     :calls(_) => offer.will_call
-    :visit(visit) => offer.will_visit and visit.route.meters <= offer.max_meters
+    :visit(round) => offer.will_visit and round.meters <= 2 * Int(offer.max_meters)
   }
 
   if not is_covered { @roster.assign(id, :nothing) }

@@ -37,9 +37,8 @@ export fn Tree.plan(edit self, now: Moment) -> Plan {
 
   // No message sends anyone along a closed street, or leaves them to find part of the way.
   claim every assignment in result.assignments {
-    if assignment.task is :visit(visit) {
-      @leads_to_door(assignment.volunteer, visit)
-        and every leg in visit.route.legs { not (old @streets.closed).has(leg.street) }
+    if assignment.task is :visit(round) {
+      @leads_to_doors(assignment.volunteer, round) and (old self).is_open(round)
     }
   }
 
@@ -152,7 +151,7 @@ export fn Tree.plan(edit self, now: Moment) -> Plan {
 
 fn Tree.is_overdue(self, volunteer: HouseholdId, now: Moment) -> Bool {
   since = @roster.quiet_since.get(volunteer) else return false
-  walking = if @task_of(volunteer) is :visit(visit) { 2s * visit.route.meters } else { 0s }
+  walking = if @task_of(volunteer) is :visit(round) { 1s * round.meters } else { 0s }
   now - since >= @policy.patience + walking
 }
 
@@ -198,9 +197,9 @@ fn Tree.hand_out(edit self, now: Moment) {
 
     invariant every done in queue[..at] { not @is_passed_over(done, now, old self) }
     invariant every volunteer: HouseholdId {
-      if @task_of(volunteer) is :visit(visit)
+      if @task_of(volunteer) is :visit(round)
           and @task_of(volunteer) != (old self).task_of(volunteer) {
-        queue[..at].has(visit.household)
+        round.doors.first() is some(door) and queue[..at].has(door.household)
       }
     }
 
@@ -341,9 +340,7 @@ fn Tree.find_visitor(edit self, id: HouseholdId, volunteers: [HouseholdId]) {
   })
 
   walker = @walkers_in_range(id, able).min_by(walker => @visitor_rank(walker, id)) else return
-  route = @streets.route(@home(walker.id).household.place, @home(id).household.place)
-    else panic("a walker in range has a route")
-  if not @may_walk(walker.id, route.meters) { panic("a route is as long as its distance") }
+  round = @start_round(walker.id, id)
 
   prove able.has(walker.id)
   prove every other: HouseholdId {
@@ -353,7 +350,7 @@ fn Tree.find_visitor(edit self, id: HouseholdId, volunteers: [HouseholdId]) {
   // Ending the calls first gives the visit a timer of its own.
   @roster.assign(walker.id, :nothing)
   prove if @roster.holder_of(id) is :neighbor(other) { @task_of(other).has(id) }
-  @roster.assign(walker.id, :visit(Visit { household: id, route }))
+  @roster.assign(walker.id, :visit(round))
 }
 
 data Walker { id: HouseholdId, meters: Int }

@@ -4,7 +4,7 @@ pub data Policy {
   // The most households that a caller is given at once.
   calls_per_list: Int = 3,
   // How long a volunteer may go without reporting on their task before it's handed on. A visitor
-  // also gets a second for each meter of the walk there and back.
+  // also gets a second for each meter of their round's length.
   patience: Duration = 20m,
   // How many calls may go unanswered before a household needs a knock on the door.
   calls_before_knock: Int = 2,

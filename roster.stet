@@ -9,11 +9,19 @@ pub type Task =
   | nothing
   // Phone these households, in this order.
   | calls(List<HouseholdId>)
-  | visit(Visit)
+  | visit(Round)
 
-// Walk from home by this route, knock, and come back the same way. Visits are given one at a time,
-// so that nobody picks their own way from one door to the next.
-pub data Visit { household: HouseholdId, route: Route }
+// Knock at these doors in order, and then take the last one's way home.
+pub data Round {
+  // The household at whose door the first route starts. In a new round, that's the visitor's own.
+  from: HouseholdId,
+  doors: List<Door>,
+  // Its length as it was first sent, which is all its routes and the last door's way home.
+  meters: Int,
+}
+
+// Its route starts at the door before. Every door has a way home, since a round may end at any.
+pub data Door { household: HouseholdId, route: Route, way_home: Route }
 
 // A visitor's way back from a household's door. It's timed from the first plan that sees it.
 pub data WalkHome { door: HouseholdId, route: Route, since: Moment? = none }
@@ -25,7 +33,7 @@ pub fn Task.households(self) -> List<HouseholdId> {
   match self {
     :nothing => []
     :calls(ids) => ids
-    :visit(visit) => [visit.household]
+    :visit(round) => round.doors.map(door => door.household)
   }
 }
 
@@ -33,12 +41,19 @@ pub fn Task.has(self, id: HouseholdId) -> Bool {
   match self {
     :nothing => false
     :calls(ids) => ids.has(id)
-    :visit(visit) => visit.household == id
+    :visit(round) => round.doors.any(door => door.household == id)
   }
 }
 
 pub fn Task.takes_street(self, street: StreetId) -> Bool {
-  self is :visit(visit) and visit.route.legs.any(leg => leg.street == street)
+  self is :visit(round)
+    and round.doors.any(door => door.route.takes(street) or door.way_home.takes(street))
+}
+
+// Returns a household's door, if the task is a round that has it.
+pub fn Task.door_of(self, id: HouseholdId) -> Door? {
+  :visit(round) = self else return none
+  round.doors.first_where(door => door.household == id)
 }
 
 pub fn Task.without(self, id: HouseholdId) -> Task {
@@ -241,9 +256,9 @@ pub fn Roster.visitor_to(self, id: HouseholdId) -> HouseholdId? {
 
 // Starts a volunteer for home, if they were last told to visit this household.
 pub fn Roster.leave_door(edit self, volunteer: HouseholdId, id: HouseholdId) {
-  if @last_told(volunteer) is :visit(visit) and visit.household == id {
+  if @last_told(volunteer).door_of(id) is some(door) {
     @assign(volunteer, :nothing)
-    @walks_home[volunteer] = WalkHome { door: id, route: visit.route.reversed() }
+    @walks_home[volunteer] = WalkHome { door: id, route: door.way_home }
   }
 }
 

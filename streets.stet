@@ -18,6 +18,8 @@ fn Stretch.reversed(self) -> Stretch { Stretch { ..self, from: @to, to: @from } 
 // A walk. Each leg starts where the last one ended, and there are none if it stays in one place.
 pub data Route { legs: List<Stretch>, meters: Int }
 
+pub fn Route.takes(self, street: StreetId) -> Bool { @legs.any(leg => leg.street == street) }
+
 pub fn Route.reversed(self) -> Route {
   claim result.retraces(self)
 

@@ -9,18 +9,35 @@ spec fn Tree.needs_help(self, id: HouseholdId) -> Bool {
   @answer_of(id) is some(answer) and answer.condition is not :safe
 }
 
-spec fn Tree.leads_to_door(self, volunteer: HouseholdId, visit: Visit) -> Bool {
-  @homes.get(volunteer) is some(visitor)
-    and @homes.get(visit.household) is some(home)
-    and visit.route.leads(visitor.household.place, home.household.place, @streets.stretches)
+spec fn Tree.leads_to_doors(self, volunteer: HouseholdId, round: Round) -> Bool {
+  every at, door in round.doors {
+    from = if at == 0 { round.from } else { round.doors[at - 1].household }
+    @leads(door.route, from, door.household) and @leads(door.way_home, door.household, volunteer)
+  }
 }
 
-// A visitor gets a second for each meter there and back.
+spec fn Tree.leads(self, route: Route, from: HouseholdId, to: HouseholdId) -> Bool {
+  @homes.get(from) is some(start)
+    and @homes.get(to) is some(end)
+    and route.leads(start.household.place, end.household.place, @streets.stretches)
+}
+
+spec fn Tree.is_open(self, round: Round) -> Bool {
+  every door in round.doors {
+    not @is_blocked(door.route) and not @is_blocked(door.way_home)
+  }
+}
+
+spec fn Tree.covers_half(self, volunteer: HouseholdId, meters: Int) -> Bool {
+  @offer_of(volunteer) is some(offer) and offer.will_visit and meters <= 2 * offer.max_meters
+}
+
+// A visitor gets a second for each meter of their round's length.
 spec fn Tree.is_silent(self, volunteer: HouseholdId, now: Moment) -> Bool {
   @roster.quiet_since.get(volunteer) is some(since) and match @task_of(volunteer) {
     :nothing => false
     :calls(_) => now - since >= @policy.patience
-    :visit(visit) => now - since >= @policy.patience + 2s * visit.route.meters
+    :visit(round) => now - since >= @policy.patience + 1s * round.meters
   }
 }
 
@@ -143,7 +160,8 @@ spec fn Tree.is_excused(self, volunteer: HouseholdId, id: HouseholdId, before: T
   if not @is_early(id) { return task is not :nothing }
   match task {
     :nothing => false
-    :visit(visit) => @is_early(visit.household) or task == before.task_of(volunteer)
+    :visit(round) => (round.doors.first() is some(door) and @is_early(door.household))
+      or task == before.task_of(volunteer)
     :calls(ids) => if @may_call(volunteer, id) {
       @is_full_of_early(ids)
     } else {
@@ -163,8 +181,9 @@ spec fn Tree.gives_only_due(self, before: Tree, now: Moment) -> Bool {
     match @task_of(volunteer) {
       :nothing => true
       :calls(ids) => every id in ids { had.has(id) or @is_call_due(id, now) }
-      :visit(visit) => had == :visit(visit)
-        or (@needs_visitor(visit.household) and @is_knock_due(visit.household, now))
+      :visit(round) => had == :visit(round) or every door in round.doors {
+        @needs_visitor(door.household) and @is_knock_due(door.household, now)
+      }
     }
   }
 }
@@ -184,7 +203,7 @@ spec fn Tree.keeps_homes_except(self, before: Tree, id: HouseholdId) -> Bool {
   }
 }
 
-// A volunteer who was last told to visit this household is now on that route backwards, and isn't
+// A volunteer who was last told to visit this household is now on its way home, and isn't
 // being timed yet. Anyone else's walk home is as it was.
 spec fn Tree.starts_home_if_sent(
   self,
@@ -192,10 +211,10 @@ spec fn Tree.starts_home_if_sent(
   volunteer: HouseholdId,
   id: HouseholdId,
 ) -> Bool {
-  if before.roster.last_told(volunteer) is :visit(visit) and visit.household == id {
+  if before.roster.last_told(volunteer).door_of(id) is some(door) {
     @roster.walks_home.get(volunteer) is some(walk)
       and walk.door == id
-      and walk.route.retraces(visit.route)
+      and walk.route == door.way_home
       and walk.since is none
   } else {
     @roster.walks_home.get(volunteer) == before.roster.walks_home.get(volunteer)

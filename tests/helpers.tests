@@ -4,7 +4,7 @@
 import ../households { Answer, Condition, Household, HouseholdId, Miss, Offer, Person, Source }
 import ../phonetree { Tree }
 import ../policy { Policy }
-import ../roster { Assignment }
+import ../roster { Assignment, Door }
 import ../streets { PlaceId, StreetId, Stretch }
 
 pub fn id(number: Int) -> HouseholdId { HouseholdId(number) }
@@ -66,13 +66,14 @@ fn describe(assignment: Assignment) -> Text {
   task = match assignment.task {
     :nothing => "stops"
     :calls(ids) => "calls {ids.map(each => "{Int(each)}").join(" ")}"
-    :visit(visit) => {
-      streets = visit.route.legs.map(leg => "{Int(leg.street)}").join(" ")
-      "visits {Int(visit.household)} by {streets}"
-    }
+    :visit(round) => "visits {round.doors.map(describe_door).join(", ")}"
   }
 
   "{Int(assignment.volunteer)} {task}"
+}
+
+fn describe_door(door: Door) -> Text {
+  "{Int(door.household)} by {door.route.legs.map(leg => "{Int(leg.street)}").join(" ")}"
 }
 
 // Returns each unreached household and its holder, as in "2:1 3:coordinator".

@@ -386,8 +386,8 @@ fn Storm.plan(edit self) {
     resident.list = list
     resident.is_visiting = assignment.task is :visit(_)
     resident.streets = []
-    if assignment.task is :visit(visit) {
-      resident.streets = visit.route.legs.map(leg => Int(leg.street))
+    if assignment.task is :visit(round) {
+      resident.streets = round.doors[0].route.legs.map(leg => Int(leg.street))
       resident.quiet_since = @now
     }
   }

@@ -1,4 +1,6 @@
 import ../households { Household, Offer }
+import ../roster { Door, Round }
+import ../streets { PlaceId }
 import ./helpers {
   check_in, early, enlist_walker, holders, household, id, miss, neighbor, phoneless, plan, report,
   tree_of,
@@ -15,6 +17,16 @@ test "two failed calls lead to a knock, and the visitor's report settles it" {
   expect plan(edit tree, 10) == "1 visits 2 by 1"
   report(edit tree, 2, :safe, :visit(neighbor(1)), 15)
   expect plan(edit tree, 15) == "" and holders(tree) == ""
+}
+
+test "a visit to one door comes back by its route backwards, and is twice as long" {
+  var tree = tree_of(1)
+  tree.sign_up(phoneless(3))
+  enlist_walker(edit tree, 1)
+  _ = plan(edit tree)
+  route = tree.route(PlaceId(1), PlaceId(3)) else panic("the ring is open")
+  door = Door { household: id(3), route, way_home: route.reversed() }
+  expect tree.task_of(id(1)) == :visit(Round { from: id(1), doors: [door], meters: 400 })
 }
 
 test "a door that nobody opens stays unreached, and is tried again an hour later" {

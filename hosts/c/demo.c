@@ -61,8 +61,8 @@ static void print_assignment(const phonetree_Assignment *assignment) {
       for (size_t i = 0; i < task->calls.size; i++) printf("%s %s", i ? "," : "", names[task->calls.data[i]]);
       break;
     case phonetree_Task_visit:
-      printf(" please visit %s", names[task->visit.household]);
-      print_route(&task->visit.route);
+      printf(" please visit %s", names[task->visit.doors.data[0].household]);
+      print_route(&task->visit.doors.data[0].route);
       break;
   }
   printf("\n");

@@ -42,10 +42,10 @@ static void receive(const phonetree_Assignment *assignment) {
     EXPECT(task->calls.size <= MAX_LIST);
     for (size_t i = 0; i < task->calls.size; i++) volunteer->list[volunteer->list_size++] = task->calls.data[i];
   } else if (task->kind == phonetree_Task_visit) {
-    const phonetree_StretchList *legs = &task->visit.route.legs;
+    const phonetree_StretchList *legs = &task->visit.doors.data[0].route.legs;
     EXPECT(volunteer->will_walk && legs->size <= MAX_LEGS);
     for (size_t i = 0; i < legs->size; i++) volunteer->legs[volunteer->leg_count++] = legs->data[i].street;
-    volunteer->list[volunteer->list_size++] = task->visit.household;
+    volunteer->list[volunteer->list_size++] = task->visit.doors.data[0].household;
     visits++;
   }
 }
