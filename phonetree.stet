@@ -222,7 +222,7 @@ export fn Tree.report_answer(edit self, id: HouseholdId, answer: Answer) fails R
     @roster.note_report(reporter, id, answer.at)
   }
 
-  @take_back(id)
+  @take_back(id, answer.source.reporter())
 
   // Proving this here keeps the search short.
   prove @credits_report(old self, answer.source.reporter(), id, answer.at)
@@ -300,7 +300,7 @@ export fn Tree.report_miss(edit self, id: HouseholdId, miss: Miss, reporter: Per
     @roster.note_report(volunteer, id, at)
   }
 
-  @take_back(id)
+  @take_back(id, reporter)
   @homes[id].record_miss(report, counts_as, given_at)
 }
 
@@ -388,8 +388,8 @@ export fn Tree.open_street(edit self, street: StreetId) fails Refusal {
   @streets.set_closed(street, false)
 }
 
-// Gives a household back to the coordinator.
-fn Tree.take_back(edit self, id: HouseholdId) {
+// Gives a household that has been reported on back to the coordinator.
+fn Tree.take_back(edit self, id: HouseholdId, reporter: Person?) {
   claim @roster.holder_of(id) is :coordinator
   claim identical(self, Tree { ..old self, roster: @roster })
   claim every volunteer: HouseholdId {
@@ -403,7 +403,7 @@ fn Tree.take_back(edit self, id: HouseholdId) {
   :neighbor(holder) = @roster.holder_of(id) else return
   task = @task_of(holder)
   proof @filter_keeps_early_first(task.households(), id)
-  @roster.assign(holder, task.without(id))
+  @roster.assign(holder, task.without(id, reporter == :neighbor(holder)))
   prove if @roster.holder_of(id) is :neighbor(other) { @task_of(other).has(id) }
 }
 

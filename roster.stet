@@ -56,13 +56,33 @@ pub fn Task.door_of(self, id: HouseholdId) -> Door? {
   round.doors.first_where(door => door.household == id)
 }
 
-pub fn Task.without(self, id: HouseholdId) -> Task {
+// Crosses a household off. `is_own_report` says whether the task's own volunteer reported on it.
+pub fn Task.without(self, id: HouseholdId, is_own_report: Bool) -> Task {
   claim every other: HouseholdId { result.has(other) == (other != id and @has(other)) }
 
-  if not @has(id) { return self }
-  :calls(ids) = self else return :nothing
-  rest = ids.filter(other => other != id)
-  if rest.is_empty() { :nothing } else { :calls(rest) }
+  if not @has(id) { return copy self }
+  rest: Task = match self {
+    :nothing => :nothing
+    :calls(ids) => :calls(ids.filter(other => other != id))
+    :visit(round) => :visit(round.without(id, is_own_report))
+  }
+
+  if rest.households().is_empty() { :nothing } else { rest }
+}
+
+// Only a visitor's own report on their next door shows that they've walked its route. Any other
+// door is walked past, so that nobody has to pick their own way to the one after it.
+fn Round.without(self, id: HouseholdId, is_own_report: Bool) -> Round {
+  var rest = self
+  at = @doors.find_where(door => door.household == id) else return rest
+  gone = rest.doors.remove(at)
+  if at == 0 and is_own_report {
+    rest.from = id
+  } else if at < rest.doors.size {
+    rest.doors[at].route = gone.route.followed_by(rest.doors[at].route)
+  }
+
+  rest
 }
 
 pub type Roster {
@@ -175,7 +195,7 @@ pub fn Roster.note_report(edit self, volunteer: HouseholdId, id: HouseholdId, at
   claim identical(self, Roster { ..old self, told: @told, quiet_since: @quiet_since })
   claim every other: HouseholdId {
     before = (old self).last_told(other)
-    @last_told(other) == if other == volunteer { before.without(id) } else { before }
+    @last_told(other) == if other == volunteer { before.without(id, true) } else { before }
   }
 
   claim every other: HouseholdId {
@@ -188,7 +208,7 @@ pub fn Roster.note_report(edit self, volunteer: HouseholdId, id: HouseholdId, at
   edit told = @told.get(volunteer) else return
   if not told.has(id) { return }
 
-  told = told.without(id)
+  told = told.without(id, true)
   if edit @quiet_since.get(volunteer) is some(since) { since = max(since, at) }
 }
 

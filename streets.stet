@@ -20,6 +20,12 @@ pub data Route { legs: List<Stretch>, meters: Int }
 
 pub fn Route.takes(self, street: StreetId) -> Bool { @legs.any(leg => leg.street == street) }
 
+// `next` has to start where this route ends.
+pub fn Route.followed_by(self, next: Route) -> Route {
+  meters = @meters.checked_add(next.meters) else panic("a round is no longer than twice an offer")
+  Route { legs: @legs + next.legs, meters }
+}
+
 pub fn Route.reversed(self) -> Route {
   claim result.retraces(self)
 

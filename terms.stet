@@ -193,7 +193,7 @@ spec fn Tree.crosses_off(self, before: Tree, reporter: Person?, id: HouseholdId)
   every volunteer: HouseholdId {
     told = before.roster.last_told(volunteer)
     @roster.last_told(volunteer)
-      == if reporter == :neighbor(volunteer) { told.without(id) } else { told }
+      == if reporter == :neighbor(volunteer) { told.without(id, true) } else { told }
   }
 }
 
