@@ -49,6 +49,16 @@ static void print_route(const phonetree_Route *route) {
   }
 }
 
+static void print_round(const phonetree_Round *round) {
+  printf(" please visit, starting from %s's door", names[round->from]);
+  for (size_t i = 0; i < round->doors.size; i++) {
+    printf("\n       %s", names[round->doors.data[i].household]);
+    print_route(&round->doors.data[i].route);
+  }
+  printf("\n       and then walk home");
+  print_route(&round->doors.data[round->doors.size - 1].way_home);
+}
+
 static void print_assignment(const phonetree_Assignment *assignment) {
   const phonetree_Task *task = &assignment->task;
   printf("     to %s:", names[assignment->volunteer]);
@@ -61,8 +71,7 @@ static void print_assignment(const phonetree_Assignment *assignment) {
       for (size_t i = 0; i < task->calls.size; i++) printf("%s %s", i ? "," : "", names[task->calls.data[i]]);
       break;
     case phonetree_Task_visit:
-      printf(" please visit %s", names[task->visit.doors.data[0].household]);
-      print_route(&task->visit.doors.data[0].route);
+      print_round(&task->visit);
       break;
   }
   printf("\n");

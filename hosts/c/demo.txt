@@ -18,9 +18,13 @@
 8:23 Cruz reaches Eve, who needs help.
 8:25 Cruz reaches Ben, who is safe.
 8:26 Cruz offers to walk up to a kilometer.
-     to Cruz: please visit Fox (200 m) by Elm Street
+     to Cruz: please visit, starting from Cruz's door
+       Fox (200 m) by Elm Street
+       and then walk home (200 m) by Elm Street
 8:27 Elm Street is flooded.
-     to Cruz: please visit Fox (550 m) by Mill Lane, then Oak Road
+     to Cruz: please visit, starting from Cruz's door
+       Fox (550 m) by Mill Lane, then Oak Road
+       and then walk home (550 m) by Oak Road, then Mill Lane
 8:40 Cruz sees that Fox is safe.
 8:41 The coordinator asks who is left.
      needs help: Eve

@@ -8,14 +8,22 @@
 #define EXPECT(condition) ((condition) ? (void)0 : (printf("FAILED, line %d: %s\n", __LINE__, #condition), exit(1)))
 #define EXPECT_OK(call) EXPECT((call).kind == phonetree_NothingOrRefusal_ok)
 
-enum { SIDE = 40, STREETS = 2 * SIDE * (SIDE - 1), MAX_HOUSEHOLDS = 20000, MAX_LIST = 3, MAX_LEGS = 16 };
+enum { SIDE = 40, STREETS = 2 * SIDE * (SIDE - 1), MAX_HOUSEHOLDS = 20000, MAX_CALLS = 3, MAX_DOORS = 4 };
+enum { MAX_LIST = MAX_CALLS > MAX_DOORS ? MAX_CALLS : MAX_DOORS, BLOCK = 80, OFFERED_BLOCKS = 16 };
+
+// A household to call or visit. A door has the streets of its route and its way home.
+typedef struct {
+  int64_t household;
+  size_t leg_count;
+  int64_t legs[2 * OFFERED_BLOCKS];
+} Stop;
 
 typedef struct {
   bool is_safe, is_away, has_dead_line, never_reports, will_walk;
   // The last message, less what has been reported.
   bool is_walking;
-  size_t list_size, leg_count;
-  int64_t list[MAX_LIST], legs[MAX_LEGS];
+  size_t list_size;
+  Stop list[MAX_LIST];
 } Resident;
 
 static Resident residents[MAX_HOUSEHOLDS];
@@ -23,7 +31,7 @@ static bool is_closed[STREETS];
 static int count;
 static phonetree_Tree tree;
 static phonetree_Moment now;
-static long plans, visits, silences;
+static long plans, rounds, doors, silences;
 static clock_t planning, slowest_plan;
 
 // The same storm is played on every machine.
@@ -33,20 +41,33 @@ static int random_below(int limit) {
   return (int)((state >> 33) % (uint64_t)limit);
 }
 
+static void add_legs(Stop *stop, const phonetree_Route *route) {
+  EXPECT(stop->leg_count + route->legs.size <= 2 * OFFERED_BLOCKS);
+  for (size_t i = 0; i < route->legs.size; i++) stop->legs[stop->leg_count++] = route->legs.data[i].street;
+}
+
 static void receive(const phonetree_Assignment *assignment) {
   Resident *volunteer = &residents[assignment->volunteer];
   const phonetree_Task *task = &assignment->task;
-  volunteer->list_size = volunteer->leg_count = 0;
+  volunteer->list_size = 0;
   volunteer->is_walking = task->kind == phonetree_Task_visit;
   if (task->kind == phonetree_Task_calls) {
-    EXPECT(task->calls.size <= MAX_LIST);
-    for (size_t i = 0; i < task->calls.size; i++) volunteer->list[volunteer->list_size++] = task->calls.data[i];
+    EXPECT(task->calls.size <= MAX_CALLS);
+    for (size_t i = 0; i < task->calls.size; i++) {
+      volunteer->list[volunteer->list_size++] = (Stop){.household = task->calls.data[i]};
+    }
   } else if (task->kind == phonetree_Task_visit) {
-    const phonetree_StretchList *legs = &task->visit.doors.data[0].route.legs;
-    EXPECT(volunteer->will_walk && legs->size <= MAX_LEGS);
-    for (size_t i = 0; i < legs->size; i++) volunteer->legs[volunteer->leg_count++] = legs->data[i].street;
-    volunteer->list[volunteer->list_size++] = task->visit.doors.data[0].household;
-    visits++;
+    const phonetree_Round *round = &task->visit;
+    EXPECT(volunteer->will_walk && round->doors.size <= MAX_DOORS && round->meters <= 2 * OFFERED_BLOCKS * BLOCK);
+    for (size_t i = 0; i < round->doors.size; i++) {
+      const phonetree_Door *door = &round->doors.data[i];
+      Stop *stop = &volunteer->list[volunteer->list_size++];
+      *stop = (Stop){.household = door->household};
+      add_legs(stop, &door->route);
+      add_legs(stop, &door->way_home);
+    }
+    rounds++;
+    doors += (long)round->doors.size;
   }
 }
 
@@ -68,7 +89,7 @@ static void report_safe(int64_t id, phonetree_Source source) {
   EXPECT_OK(phonetree_Tree_report_answer(&tree, id, &answer));
   residents[id].is_safe = true;
   if (residents[id].will_walk) {
-    phonetree_Offer offer = {.will_call = true, .will_visit = true, .max_meters = MAX_LEGS * 80};
+    phonetree_Offer offer = {.will_call = true, .will_visit = true, .max_meters = OFFERED_BLOCKS * BLOCK};
     EXPECT_OK(phonetree_Tree_report_offer(&tree, id, &offer));
   }
 }
@@ -77,7 +98,7 @@ static void report_safe(int64_t id, phonetree_Source source) {
 static void work(int id) {
   Resident *volunteer = &residents[id];
   phonetree_Person reporter = {.kind = phonetree_Person_neighbor, .neighbor = id};
-  int64_t target = volunteer->list[0];
+  int64_t target = volunteer->list[0].household;
   volunteer->list_size--;
   for (size_t i = 0; i < volunteer->list_size; i++) volunteer->list[i] = volunteer->list[i + 1];
 
@@ -101,7 +122,9 @@ static int check(void) {
     const Resident *resident = &residents[id];
     safe += resident->is_safe;
     given += (int)resident->list_size;
-    for (size_t i = 0; resident->list_size > 0 && i < resident->leg_count; i++) EXPECT(!is_closed[resident->legs[i]]);
+    for (const Stop *stop = resident->list; stop < resident->list + resident->list_size; stop++) {
+      for (size_t i = 0; i < stop->leg_count; i++) EXPECT(!is_closed[stop->legs[i]]);
+    }
   }
 
   phonetree_UnreachedList rows = phonetree_Tree_unreached(&tree);
@@ -111,7 +134,7 @@ static int check(void) {
     hopeful += !row->is_stranded;
     if (row->holder.kind != phonetree_Person_neighbor) continue;
     const Resident *holder = &residents[row->holder.neighbor];
-    for (size_t j = 0; j < holder->list_size; j++) held += holder->list[j] == row->household;
+    for (size_t j = 0; j < holder->list_size; j++) held += holder->list[j].household == row->household;
   }
   EXPECT(safe + (int)rows.size == count && held == given);
   phonetree_drop_UnreachedList(&rows);
@@ -125,7 +148,7 @@ static void set_up(void) {
     int ends[] = {place % SIDE + 1 < SIDE ? place + 1 : SIDE * SIDE, place + SIDE};
     for (int i = 0; i < 2; i++) {
       if (ends[i] >= SIDE * SIDE) continue;
-      streets[size] = (phonetree_Stretch){.street = size, .from = place, .to = ends[i], .meters = 80};
+      streets[size] = (phonetree_Stretch){.street = size, .from = place, .to = ends[i], .meters = BLOCK};
       size++;
     }
   }
@@ -172,10 +195,10 @@ int main(int argc, char **argv) {
 
   int safe = 0;
   for (int id = 0; id < count; id++) safe += residents[id].is_safe;
-  printf("%d of %d safe after %d minutes, and the rest stranded. %ld visits, %ld silences.\n", safe, count, minutes,
-         visits, silences);
+  printf("%d of %d safe after %d minutes, and the rest stranded. %ld rounds of %ld doors, %ld silences.\n", safe,
+         count, minutes, rounds, doors, silences);
   printf("%ld plans took %.2f ms each, and at most %.1f ms.\n", plans, 1000.0 * planning / CLOCKS_PER_SEC / plans,
          1000.0 * slowest_plan / CLOCKS_PER_SEC);
-  EXPECT(safe > count * 8 / 10 && visits > 0 && silences > 0);
+  EXPECT(safe > count * 8 / 10 && rounds > 0 && silences > 0);
   phonetree_drop_Tree(&tree);
 }
