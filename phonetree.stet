@@ -58,6 +58,13 @@ pub type Tree {
       0 < ids.size <= @policy.calls_per_list and @has_early_first(ids)
     }
   }
+  // So is a round.
+  claim every volunteer: HouseholdId {
+    if @task_of(volunteer) is :visit(round) {
+      0 < round.doors.size <= @policy.doors_per_round
+        and @has_early_first(round.doors.map(door => door.household))
+    }
+  }
   // A visitor has offered to walk half of their round's length.
   claim every volunteer: HouseholdId {
     if @task_of(volunteer) is :visit(round) { @covers_half(volunteer, round.meters) }
@@ -153,7 +160,7 @@ export fn Tree.sign_up(edit self, household: Household) fails Refusal {
 }
 
 // Records that a household is safe or needs help. One that's safe becomes a caller, and one that
-// needs help gives up its own task. Its visitor, if it has one, starts walking home.
+// needs help gives up its own task. Its visitor starts walking home, if they have no other door.
 export fn Tree.report_answer(edit self, id: HouseholdId, answer: Answer) fails Refusal {
   claim if fails { identical(self, old self) }
   claim @keeps_homes_except(old self, id)
@@ -187,9 +194,9 @@ export fn Tree.report_answer(edit self, id: HouseholdId, answer: Answer) fails R
       and @credits_report(old self, answer.source.reporter(), id, answer.at)
   }
 
-  // Whoever gave the answer, it starts the household's visitor for home.
+  // Whoever gave the answer, it starts a visitor for home if it's for their last door.
   claim if succeeds {
-    every volunteer: HouseholdId { @starts_home_if_sent(old self, volunteer, id) }
+    every volunteer: HouseholdId { @starts_home_if_last(old self, volunteer, id) }
   }
 
   // A household's own message is always taken, unless it would hide a need for help.
@@ -217,7 +224,7 @@ export fn Tree.report_answer(edit self, id: HouseholdId, answer: Answer) fails R
 
   // An answer makes nobody silent.
   prove home.contact is not :silent(_) or @found_silent(id) is not none
-  if @roster.visitor_to(id) is some(visitor) { @roster.leave_door(visitor, id) }
+  if @roster.visitor_to(id) is some(visitor) { @leave_if_last(visitor, id) }
   if answer.source.reporter() is :neighbor(reporter) {
     @roster.note_report(reporter, id, answer.at)
   }
@@ -265,7 +272,7 @@ export fn Tree.report_miss(edit self, id: HouseholdId, miss: Miss, reporter: Per
   claim if succeeds {
     every volunteer: HouseholdId {
       if reporter == :neighbor(volunteer) {
-        @starts_home_if_sent(old self, volunteer, id)
+        @starts_home_if_last(old self, volunteer, id)
       } else {
         @roster.walks_home.get(volunteer) == (old @roster).walks_home.get(volunteer)
       }
@@ -296,7 +303,7 @@ export fn Tree.report_miss(edit self, id: HouseholdId, miss: Miss, reporter: Per
   var given_at: Moment? = none
   if reporter is :neighbor(volunteer) {
     given_at = @roster.given_at.get(id)
-    @roster.leave_door(volunteer, id)
+    @leave_if_last(volunteer, id)
     @roster.note_report(volunteer, id, at)
   }
 
@@ -349,7 +356,7 @@ export fn Tree.report_offer(edit self, id: HouseholdId, offer: Offer) fails Refu
   if not is_covered { @roster.assign(id, :nothing) }
 }
 
-// Marks a street as closed, and calls off each visit that uses it. Plan straight afterward, to get
+// Marks a street as closed, and calls off each round that uses it. Plan straight afterward, to get
 // the messages for those visitors, and the warnings for those who are walking home.
 export fn Tree.close_street(edit self, street: StreetId) fails Refusal {
   claim succeeds == (old @streets).has_street(street)
@@ -386,6 +393,15 @@ export fn Tree.open_street(edit self, street: StreetId) fails Refusal {
 
   if not @streets.has_street(street) { fail :unknown_street }
   @streets.set_closed(street, false)
+}
+
+// Starts a volunteer for home if this is the only door left of the round that they were last told
+// of. Their own reports are crossed off that already, but other people's answers aren't.
+fn Tree.leave_if_last(edit self, volunteer: HouseholdId, id: HouseholdId) {
+  told = @roster.last_told(volunteer)
+  door = told.door_of(id) else return
+  is_last = told.households().all(other => other == id or not @is_unreached(other))
+  if is_last and not @roster.is_walking_home(volunteer) { @roster.leave_door(volunteer, door) }
 }
 
 // Gives a household that has been reported on back to the coordinator.

@@ -187,6 +187,12 @@ fn Tree.hand_out(edit self, now: Moment) {
   available = crew.filter(volunteer => not @roster.is_walking_home(volunteer))
   free = available.filter(volunteer => @roster.is_free(volunteer))
   queue = @queue()
+
+  // A call that's pushed off a list can be phoned, so handing out work adds nobody to these.
+  unphoned =
+    queue.filter(id => @roster.holder_of(id) is :coordinator and not @can_be_phoned(id, crew))
+  knocks = unphoned.filter(id => @home(id).is_due_a_visit(@policy, now))
+  needs_knock = Set.of(unphoned)
   for at, id in queue {
     invariant identical(self, Tree { ..old self, roster: @roster })
     invariant identical(@roster.walks_home, old @roster.walks_home)
@@ -211,10 +217,10 @@ fn Tree.hand_out(edit self, now: Moment) {
       volunteers.has(volunteer) or @is_excused(volunteer, id, old self)
     }
 
-    if @can_be_phoned(id, crew) {
+    if not needs_knock.has(id) {
       if @home(id).is_due_a_call(@policy, now) { @find_caller(id, volunteers) }
     } else if @home(id).is_due_a_visit(@policy, now) {
-      @find_visitor(id, volunteers)
+      @find_visitor(id, volunteers, knocks)
     }
 
     spec is_knock = before.needs_visitor(id)
@@ -320,8 +326,8 @@ fn Tree.caller_rank(self, volunteer: HouseholdId, id: HouseholdId) -> (Int, Int,
 }
 
 // An early household can take a volunteer off ordinary calls, but nobody who has set out is turned
-// back for it.
-fn Tree.find_visitor(edit self, id: HouseholdId, volunteers: [HouseholdId]) {
+// back for it. `knocks` has the households that are due one, in the order of the queue.
+fn Tree.find_visitor(edit self, id: HouseholdId, volunteers: [HouseholdId], knocks: [HouseholdId]) {
   proved require every volunteer in volunteers { not @roster.is_walking_home(volunteer) }
   proved require @is_unreached(id) and @roster.holder_of(id) is :coordinator
   proved require @needs_visitor(id) and @has_knocks_left(id)
@@ -340,7 +346,7 @@ fn Tree.find_visitor(edit self, id: HouseholdId, volunteers: [HouseholdId]) {
   })
 
   walker = @walkers_in_range(id, able).min_by(walker => @visitor_rank(walker, id)) else return
-  round = @start_round(walker.id, id)
+  round = @make_round(walker.id, id, knocks)
 
   prove able.has(walker.id)
   prove every other: HouseholdId {

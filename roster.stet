@@ -60,7 +60,6 @@ pub fn Task.door_of(self, id: HouseholdId) -> Door? {
 pub fn Task.without(self, id: HouseholdId, is_own_report: Bool) -> Task {
   claim every other: HouseholdId { result.has(other) == (other != id and @has(other)) }
 
-  if not @has(id) { return copy self }
   rest: Task = match self {
     :nothing => :nothing
     :calls(ids) => :calls(ids.filter(other => other != id))
@@ -274,12 +273,10 @@ pub fn Roster.visitor_to(self, id: HouseholdId) -> HouseholdId? {
   none
 }
 
-// Starts a volunteer for home, if they were last told to visit this household.
-pub fn Roster.leave_door(edit self, volunteer: HouseholdId, id: HouseholdId) {
-  if @last_told(volunteer).door_of(id) is some(door) {
-    @assign(volunteer, :nothing)
-    @walks_home[volunteer] = WalkHome { door: id, route: door.way_home }
-  }
+// Ends a volunteer's round, and starts them for home from this door.
+pub fn Roster.leave_door(edit self, volunteer: HouseholdId, door: Door) {
+  @assign(volunteer, :nothing)
+  @walks_home[volunteer] = WalkHome { door: door.household, route: door.way_home }
 }
 
 // Starts timing each new walk home, and ends those whose time is up. As with a task's timer, a

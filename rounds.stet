@@ -2,6 +2,83 @@
 
 part of phonetree
 
+// Returns a round that starts at `first`, and takes on as many of the other knocks as fit.
+fn Tree.make_round(self, visitor: HouseholdId, first: HouseholdId, knocks: [HouseholdId]) -> Round {
+  var round = @start_round(visitor, first)
+  if @policy.doors_per_round == 1 { return round }
+
+  others = knocks.filter(id => id != first and @roster.holder_of(id) is :coordinator)
+  var waiting = @doors_in_range(visitor, others)
+  while round.doors.size < @policy.doors_per_round {
+    id = @next_door(visitor, round, waiting) else break
+    round = @extended(round, visitor, id)
+    waiting.retain(other => other.id != id)
+  }
+
+  round
+}
+
+// A household, and how far it is to walk there.
+data Nearby { id: HouseholdId, meters: Int }
+
+// Returns the households that a visitor has offered to walk to, with their distances from home. No
+// other can fit a round, since getting to it and back would already be too far.
+fn Tree.doors_in_range(self, visitor: HouseholdId, ids: [HouseholdId]) -> List<Nearby> {
+  home = @home(visitor)
+  places = ids.map(id => @home(id).household.place)
+  distances = @streets.distances(home.household.place, places, home.offer.max_meters)
+
+  var found = List<Nearby>()
+  for at, id in ids {
+    if distances[at] is some(meters) { found.push(Nearby { id, meters }) }
+  }
+
+  found
+}
+
+// Returns the household that fits a round and is nearest to its last door, or the first of those
+// that tie. An early one keeps the ordinary ones off, even if it doesn't fit itself.
+fn Tree.next_door(self, visitor: HouseholdId, round: Round, waiting: [Nearby]) -> HouseholdId? {
+  is_early_waiting = waiting.any(other => @is_early(other.id))
+  allowed = waiting.filter(other => @is_early(other.id) or not is_early_waiting)
+
+  // Two doors that are farther apart than the offer would make a round of more than twice that.
+  offered = Int(@home(visitor).offer.max_meters)
+  limit = u32(min(@policy.meters_between_doors, offered))
+  last = round.doors.last() else panic("a round has a door")
+  places = allowed.map(other => @home(other.id).household.place)
+  steps = @streets.distances(@home(last.household).household.place, places, limit)
+
+  var fitting = List<Nearby>()
+  for at, other in allowed {
+    if steps[at] is some(meters) and length_with(round, meters, other.meters) <= 2 * offered {
+      fitting.push(Nearby { id: other.id, meters })
+    }
+  }
+
+  fitting.min_by(other => other.meters)?.id
+}
+
+// Returns how long a round would be with one more door.
+fn length_with(round: Round, route: Int, way_home: Int) -> i128 {
+  last = round.doors.last() else panic("a round has a door")
+  i128(round.meters) - last.way_home.meters + route + way_home
+}
+
+// Adds a door, which has to fit.
+fn Tree.extended(self, take round: Round, visitor: HouseholdId, id: HouseholdId) -> Round {
+  last = round.doors.last() else panic("a round has a door")
+  (route, way_home) = (@route_between(last.household, id), @route_between(id, visitor))
+  meters = length_with(round, route.meters, way_home.meters)
+  if not (0 <= meters <= 2 * Int(@home(visitor).offer.max_meters)) {
+    panic("a route is as long as its distance")
+  }
+
+  round.meters = Int(meters)
+  round.doors.push(Door { household: id, route, way_home })
+  round
+}
+
 // Returns a round of one door, which has to be within what the visitor offered.
 fn Tree.start_round(self, visitor: HouseholdId, id: HouseholdId) -> Round {
   route = @route_between(visitor, id)

@@ -203,15 +203,20 @@ spec fn Tree.keeps_homes_except(self, before: Tree, id: HouseholdId) -> Bool {
   }
 }
 
-// A volunteer who was last told to visit this household is now on its way home, and isn't
-// being timed yet. Anyone else's walk home is as it was.
-spec fn Tree.starts_home_if_sent(
+// A volunteer for whom this household was the last door is now on its way home, and isn't being
+// timed yet. Anyone else's walk home is as it was.
+spec fn Tree.starts_home_if_last(
   self,
   before: Tree,
   volunteer: HouseholdId,
   id: HouseholdId,
 ) -> Bool {
-  if before.roster.last_told(volunteer).door_of(id) is some(door) {
+  told = before.roster.last_told(volunteer)
+  if told.door_of(id) is some(door)
+      and not before.roster.walks_home.has(volunteer)
+      and every other: HouseholdId {
+        other == id or not (told.has(other) and before.is_unreached(other))
+      } {
     @roster.walks_home.get(volunteer) is some(walk)
       and walk.door == id
       and walk.route == door.way_home

@@ -110,7 +110,7 @@ test "a caller who withdraws or needs help gives the list back" {
   expect plan(edit tree) == "1 stops; 2 calls 3"
 }
 
-test "every number in a policy has to be above zero" {
+test "every number in a policy has to be above zero, or for its meters at least zero" {
   policy = each(
     Policy { calls_per_list: 0 },
     Policy { calls_before_knock: 0 },
@@ -118,6 +118,8 @@ test "every number in a policy has to be above zero" {
     Policy { patience: 0s },
     Policy { call_again_after: 0s },
     Policy { visit_again_after: 0s },
+    Policy { doors_per_round: 0 },
+    Policy { meters_between_doors: -1 },
   )
 
   expect Tree.new([], policy) fails :not_positive

@@ -2,7 +2,7 @@
 // times by minutes since the storm.
 
 import ../households { Answer, Condition, Household, HouseholdId, Miss, Offer, Person, Source }
-import ../phonetree { Tree }
+import ../phonetree { Plan, Tree }
 import ../policy { Policy }
 import ../roster { Assignment, Door }
 import ../streets { PlaceId, StreetId, Stretch }
@@ -21,6 +21,10 @@ pub fn early(number: Int) -> Household { Household { ..household(number), is_ear
 
 pub fn phoneless(number: Int) -> Household { Household { ..household(number), has_phone: false } }
 
+pub fn stretch(street: Int, from: Int, to: Int, meters: u32) -> Stretch {
+  Stretch { street: StreetId(street), from: PlaceId(from), to: PlaceId(to), meters }
+}
+
 // Household n lives at place n. Places 1 to 10 are in a ring, in which street n is 100 meters long
 // and leads from place n to the next.
 pub fn ring() -> List<Stretch> {
@@ -32,9 +36,12 @@ pub fn ring() -> List<Stretch> {
   })
 }
 
+// For tests in which neighbors have to wait their turn for a visitor.
+pub const one_door = Policy { doors_per_round: 1 }
+
 // Returns a tree of ordinary households, numbered from 1.
-pub fn tree_of(count: Int) -> Tree {
-  var tree = Tree.new(ring(), Policy {})
+pub fn tree_of(count: Int, policy: Policy = Policy {}) -> Tree {
+  var tree = Tree.new(ring(), policy)
   for number in 1..=count { tree.sign_up(household(number)) }
   tree
 }
@@ -57,9 +64,15 @@ pub fn enlist_walker(edit tree: Tree, number: Int, max_meters: u32 = 1000) {
   tree.report_offer(id(number), Offer { will_call: true, will_visit: true, max_meters })
 }
 
-// Plans, and returns the messages, as in "1 calls 2 3; 4 stops; 5 visits 7 by 5 6".
+// Plans, and returns the messages, as in "1 calls 2 3; 4 stops; 5 visits 7 by 5 6, 8 by 7".
 pub fn plan(edit tree: Tree, at: Int = 0) -> Text {
   tree.plan(minute(at)).assignments.map(describe).join("; ")
+}
+
+pub const empty_plan = Plan { assignments: [], gone_silent: [], warnings: [] }
+
+pub fn expect_empty_plans(edit tree: Tree, minutes: [Int]) {
+  for at in minutes { expect tree.plan(minute(at)) == empty_plan }
 }
 
 fn describe(assignment: Assignment) -> Text {

@@ -2,7 +2,8 @@
 
 import ../households { Household, Miss, Offer }
 import ./helpers {
-  check_in, early, enlist_walker, holders, household, id, minute, phoneless, plan, tree_of,
+  check_in, early, enlist_walker, holders, household, id, minute, one_door, phoneless, plan,
+  tree_of,
 }
 
 test "the order is by failed knocks, then needing a knock, then failed calls, then sign-up" {
@@ -30,7 +31,7 @@ test "the order is by failed knocks, then needing a knock, then failed calls, th
 
 test "a door that has been tried waits for one that hasn't, unless it asked to be early" {
   (is_early, wanted) = each((false, "1 visits 3 by 1 2"), (true, "1 visits 2 by 1"))
-  var tree = tree_of(1)
+  var tree = tree_of(1, one_door)
   tree.sign_up(Household { ..phoneless(2), is_early })
   tree.sign_up(phoneless(3))
   tree.report_miss(id(2), :nobody_home, :coordinator, minute(0))

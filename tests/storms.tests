@@ -475,6 +475,7 @@ fn random_policy(edit rng: random.Rng) -> Policy {
     call_again_after: 1m * (1 + rng.below(20)),
     knocks_before_coordinator: 1 + rng.below(4),
     visit_again_after: 1m * (1 + rng.below(90)),
+    doors_per_round: 1,
   }
 }
 

@@ -1,11 +1,11 @@
 import ../households { Household }
 import ../streets { StreetId }
 import ./helpers {
-  check_in, early, enlist_walker, household, miss, phoneless, plan, stranded, tree_of,
+  check_in, early, enlist_walker, household, miss, one_door, phoneless, plan, stranded, tree_of,
 }
 
 test "a household that only waits for a busy volunteer isn't stranded" {
-  var tree = tree_of(6)
+  var tree = tree_of(6, one_door)
   expect stranded(tree) == [1, 2, 3, 4, 5, 6]
   for number in [7, 8] { tree.sign_up(phoneless(number)) }
   enlist_walker(edit tree, 1)
@@ -26,7 +26,7 @@ test "a household is stranded if no caller can talk to it and no walker can get 
 }
 
 test "an empty home that asked to go first can't keep a walker from the others for good" {
-  var tree = tree_of(1)
+  var tree = tree_of(1, one_door)
   tree.sign_up(Household { ..early(2), has_phone: false })
   tree.sign_up(phoneless(3))
   enlist_walker(edit tree, 1)

@@ -5,12 +5,8 @@ import ../phonetree { Plan, Tree, Warning }
 import ../policy { Policy }
 import ../streets { PlaceId, Route, StreetId, Stretch }
 import ./helpers {
-  check_in, early, enlist_walker, holders, household, id, minute, miss, neighbor, phoneless, plan,
-  report, stranded,
-}
-
-fn stretch(street: Int, from: Int, to: Int, meters: u32) -> Stretch {
-  Stretch { street: StreetId(street), from: PlaceId(from), to: PlaceId(to), meters }
+  check_in, early, empty_plan, enlist_walker, expect_empty_plans, holders, household, id, minute,
+  miss, neighbor, one_door, phoneless, plan, report, stranded, stretch,
 }
 
 // Places 0, 1 and 2 make a triangle, and place 3 is next door to 0.
@@ -24,7 +20,7 @@ fn tree_with_visitor(
   max_meters: u32 = 700,
   door: Int = 1,
 ) -> Tree {
-  var tree = Tree.new(streets, Policy {})
+  var tree = Tree.new(streets, if door == 0 { one_door } else { Policy {} })
   tree.sign_up(Household { ..household(1), place: PlaceId(0) })
   tree.sign_up(Household { ..phoneless(2), place: PlaceId(door), is_early: true })
   tree.sign_up(phoneless(3))
@@ -35,12 +31,6 @@ fn tree_with_visitor(
 
 fn report_from_door(edit tree: Tree, at: Int) {
   report(edit tree, 2, :safe, :visit(neighbor(1)), at)
-}
-
-const empty_plan = Plan { assignments: [], gone_silent: [], warnings: [] }
-
-fn expect_empty_plans(edit tree: Tree, minutes: [Int]) {
-  for at in minutes { expect tree.plan(minute(at)) == empty_plan }
 }
 
 test "a visitor gets the next door once they're home, and isn't found silent on the way" {

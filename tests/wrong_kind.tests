@@ -2,7 +2,9 @@
 
 import ../households { Miss }
 import ../phonetree { Tree }
-import ./helpers { check_in, enlist_walker, holders, id, minute, miss, phoneless, plan, tree_of }
+import ./helpers {
+  check_in, enlist_walker, holders, id, minute, miss, one_door, phoneless, plan, tree_of,
+}
 
 // Returns the failed calls and the failed knocks of the first unreached household.
 fn failures(tree: Tree) -> (Int, Int) {
@@ -11,7 +13,7 @@ fn failures(tree: Tree) -> (Int, Int) {
 }
 
 test "no answer at a door is a failed knock, so the visitor goes on to the next home" {
-  var tree = tree_of(1)
+  var tree = tree_of(1, one_door)
   for number in [2, 3] { tree.sign_up(phoneless(number)) }
   enlist_walker(edit tree, 1)
   for at in [0, 65, 130] {

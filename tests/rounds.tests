@@ -1,0 +1,188 @@
+// Rounds of nearby doors: how they're made and walked.
+
+import ../households { Household, Source }
+import ../phonetree { Plan, Tree }
+import ../policy { Policy }
+import ../roster { Assignment, Round }
+import ../streets { PlaceId }
+import ./helpers {
+  early, empty_plan, enlist_walker, expect_empty_plans, holders, household, id, minute, miss,
+  neighbor, phoneless, plan, report, stranded, stretch,
+}
+
+// Places 0 to 3 make a loop. Household 1 lives at place 0 and has offered to walk, and the other
+// four have no phone.
+fn tree_with_doors(
+  policy: Policy = Policy {},
+  max_meters: u32 = 700,
+  early_ones: [Int] = [],
+  third_street: u32 = 200,
+) -> Tree {
+  streets = [
+    stretch(1, 0, 1, 500),
+    stretch(2, 1, 2, 100),
+    stretch(3, 2, 3, third_street),
+    stretch(4, 3, 0, 550),
+  ]
+  var tree = Tree.new(streets, policy)
+  tree.sign_up(Household { ..household(1), place: PlaceId(0) })
+  for (number, place) in [(2, 1), (3, 3), (4, 2), (5, 1)] {
+    tree.sign_up(Household {
+      ..phoneless(number),
+      place: PlaceId(place),
+      is_early: early_ones.has(number),
+    })
+  }
+
+  enlist_walker(edit tree, 1, max_meters)
+  tree
+}
+
+const whole_round = "1 visits 2 by 1, 5 by , 4 by 2, 3 by 3"
+
+// Household 1 was sent to all four doors at minute 0.
+fn tree_with_round() -> Tree {
+  var tree = tree_with_doors()
+  expect plan(edit tree) == whole_round
+  tree
+}
+
+fn round_of(tree: Tree) -> Round {
+  :visit(round) = tree.task_of(id(1)) else panic("household 1 has no round")
+  round
+}
+
+fn report_from_door(edit tree: Tree, number: Int, at: Int) {
+  report(edit tree, number, :safe, :visit(neighbor(1)), at)
+}
+
+// Household 1 sees another safe, which brings no message.
+fn see(edit tree: Tree, number: Int, at: Int) {
+  report_from_door(edit tree, number, at)
+  expect_empty_plans(edit tree, [at])
+}
+
+// A plan that has nothing but a message to stop for household 1.
+const stop_plan = Plan {
+  ..empty_plan,
+  assignments: [Assignment { volunteer: id(1), task: :nothing }],
+}
+
+test "a round goes from door to door, and its visitor walks home from the last" {
+  var tree = tree_with_round()
+  round = round_of(tree)
+  expect round.doors.map(door => door.route.meters) == [500, 0, 100, 200]
+  expect round.doors.map(door => door.way_home.meters) == [500, 500, 600, 550]
+  expect round.meters == 1350
+
+  see(edit tree, 2, 9)
+  miss(edit tree, 5, :nobody_home, 1, 10)
+  expect_empty_plans(edit tree, [10])
+  expect holders(tree) == "3:1 4:1 5:coordinator"
+  tree.sign_up(Household { ..early(6), place: PlaceId(0) })
+  expect_empty_plans(edit tree, [11])
+  see(edit tree, 4, 13)
+  see(edit tree, 3, 17)
+  expect_empty_plans(edit tree, [26])
+  expect plan(edit tree, 27) == "1 calls 6"
+}
+
+test "a round is no longer than twice the offer" {
+  var enough = tree_with_doors(max_meters: 675), short = tree_with_doors(max_meters: 674)
+  expect plan(edit enough) == whole_round
+  expect plan(edit short) == "1 visits 2 by 1, 5 by , 4 by 2"
+  expect holders(short) == "2:1 3:coordinator 4:1 5:1" and stranded(short).is_empty()
+}
+
+test "a door that's too far from the last one is left off" {
+  var tree = tree_with_doors(third_street: 201)
+  expect plan(edit tree) == "1 visits 2 by 1, 5 by , 4 by 2"
+}
+
+test "the policy says how many doors a round has, and how far apart" {
+  (policy, wanted) = each(
+    (Policy { meters_between_doors: 0 }, "1 visits 2 by 1, 5 by "),
+    (Policy { doors_per_round: 1 }, "1 visits 2 by 1"),
+    (
+      Policy { doors_per_round: Int.max_value(), meters_between_doors: Int.max_value() },
+      whole_round,
+    ),
+  )
+
+  var tree = tree_with_doors(policy)
+  expect plan(edit tree) == wanted
+}
+
+test "early households head a round" {
+  var tree = tree_with_doors(early_ones: [3, 4])
+  expect plan(edit tree) == "1 visits 3 by 4, 4 by 3, 2 by 2, 5 by "
+}
+
+test "an early household that doesn't fit keeps ordinary ones off the round" {
+  var tree = tree_with_doors(early_ones: [2, 3])
+  expect plan(edit tree) == "1 visits 2 by 1"
+}
+
+test "but not if the visitor couldn't knock for it, or it isn't due" {
+  var too_far = tree_with_doors(max_meters: 549, early_ones: [2, 3])
+  expect plan(edit too_far) == "1 visits 2 by 1, 5 by "
+
+  var just_tried = tree_with_doors(early_ones: [2, 3])
+  just_tried.report_miss(id(3), :nobody_home, :coordinator, minute(0))
+  expect plan(edit just_tried) == "1 visits 2 by 1, 5 by , 4 by 2"
+}
+
+test "a round is filled before the next visitor is chosen, whatever the doors' language" {
+  var tree = tree_with_doors(early_ones: [2, 3]), ordinary = tree_with_doors()
+  second = Household { ..household(6), place: PlaceId(0), languages: ["es"] }
+  tree.sign_up(second)
+  enlist_walker(edit tree, 6, 700)
+  expect plan(edit tree) == "1 visits 2 by 1; 6 visits 3 by 4, 4 by 3, 5 by 2"
+
+  ordinary.sign_up(second)
+  enlist_walker(edit ordinary, 6, 700)
+  expect plan(edit ordinary) == whole_round
+}
+
+test "a round that has been sent gains no doors, even early ones" {
+  var tree = tree_with_round()
+  see(edit tree, 2, 9)
+  tree.sign_up(Household { ..early(6), place: PlaceId(1), has_phone: false })
+  expect_empty_plans(edit tree, [9])
+}
+
+test "a door that someone else answers for is walked past, and the timer runs on" {
+  var tree = tree_with_round()
+  report(edit tree, 4, :safe, :visit(:coordinator), 3)
+  expect plan(edit tree, 3) == "1 visits 2 by 1, 5 by , 3 by 2 3"
+  expect round_of(tree).doors[2].route.meters == 300
+  expect tree.plan(minute(42) + 29s) == empty_plan
+  expect tree.plan(minute(42) + 30s) == Plan { ..stop_plan, gone_silent: [id(1)] }
+  expect stranded(tree) == [2, 3, 5]
+}
+
+test "a visitor may report in any order, and each report earns time" {
+  var tree = tree_with_round()
+  see(edit tree, 5, 9)
+  expect tree.task_of(id(1)).households() == [id(2), id(4), id(3)]
+  see(edit tree, 2, 10)
+  expect tree.plan(minute(52) + 29s) == empty_plan
+  expect tree.plan(minute(52) + 30s) == Plan { ..stop_plan, gone_silent: [id(1)] }
+
+  // Silence starts no walk home.
+  enlist_walker(edit tree, 1, 700)
+  expect plan(edit tree, 53) == "1 visits 3 by 4, 4 by 3"
+}
+
+test "the walk home is from the door that was crossed off last, whoever answered for it" {
+  var tree = tree_with_round()
+  see(edit tree, 2, 9)
+  for number in [3, 5, 4] { report(edit tree, number, :safe, :own_message, 10) }
+
+  // A later answer doesn't move it. It's 600 meters from 4's door, and only 500 from 5's.
+  report(edit tree, 5, :safe, each(Source.own_message, :visit(neighbor(1))), 10)
+  tree.sign_up(Household { ..phoneless(6), place: PlaceId(0) })
+  expect tree.plan(minute(10)) == stop_plan
+  expect tree.plan(minute(20) - 1s) == empty_plan
+  expect plan(edit tree, 20) == "1 visits 6 by "
+}
