@@ -5,6 +5,7 @@ import random
 import ../households { Answer, Condition, Household, HouseholdId, Miss, Offer, Person, Source }
 import ../phonetree { HelpNeeded, Tree, Warning }
 import ../policy { Policy }
+import ../roster { Door, Round }
 import ../streets { PlaceId, Route, StreetId, Stretch }
 import ./helpers { id, minute, neighbor, ring }
 
@@ -13,6 +14,19 @@ data FailedTry { date: Int, given_at: Int? }
 
 // Its streets are in walking order, and it has no start until a plan has seen it.
 data WayHome { door: PlaceId, streets: List<Int>, start: Int? = none }
+
+// A door of a round, with the streets that lead to it and those that lead home from it.
+data Stop { number: Int, streets: List<Int>, way_home: List<Int> }
+
+fn streets_of(route: Route) -> List<Int> { route.legs.map(leg => Int(leg.street)) }
+
+fn stop_of(door: Door) -> Stop {
+  Stop {
+    number: Int(door.household),
+    streets: streets_of(door.route),
+    way_home: streets_of(door.way_home),
+  }
+}
 
 data Resident {
   household: Household,
@@ -29,10 +43,14 @@ data Resident {
   // The last message, less the households that they've reported on.
   list: List<Int> = [],
   is_visiting: Bool = false,
-  streets: List<Int> = [],
+  // The doors of their round that nobody has crossed off, and its length as it was first sent.
+  stops: List<Stop> = [],
+  length: Int = 0,
+  // Someone else has answered for one of those doors since the last plan.
+  has_lost_door: Bool = false,
   // Their task has ended since the last plan, and they don't know it yet.
   is_called_off: Bool = false,
-  // When they last reported on their task, or were sent a visit, or a list while they had none.
+  // When they last reported on their task, or were sent a round, or a list while they had none.
   quiet_since: Int = 0,
   way_home: WayHome? = none,
   // They were told that there's no way home, and haven't offered since.
@@ -46,6 +64,8 @@ data SentMiss { reporter: Int?, number: Int, miss: Miss, stamp: Int }
 data Storm {
   tree: Tree,
   policy: Policy,
+  // How many in five have no phone. Long rounds need many.
+  phoneless_fifths: Int,
   residents: List<Resident> = [],
   closed: Set<Int> = Set(),
   counted: List<SentMiss> = [],
@@ -57,6 +77,8 @@ data Storm {
 fn Resident.is_on_duty(self) -> Bool {
   @answer?.condition == :safe and @is_in_touch and not @is_cut_off
 }
+
+fn Storm.is_early(self, number: Int) -> Bool { @residents[number].household.is_early }
 
 fn Storm.holder(self, number: Int) -> Int? {
   @residents.find_where(each => each.list.has(number) and not each.is_called_off)
@@ -96,7 +118,7 @@ fn Storm.sign_up(edit self, edit rng: random.Rng) {
     id: id(@residents.size),
     place: PlaceId(rng.below(10) + 1),
     languages: languages[rng.below(4)],
-    has_phone: rng.below(5) > 0,
+    has_phone: rng.below(5) >= @phoneless_fifths,
     is_early: rng.below(3) == 0,
     declines_to_call: rng.below(4) == 0,
   }
@@ -112,14 +134,18 @@ fn Storm.cross_off(edit self, volunteer: Int, number: Int) {
   resident.list.retain(other => other != number)
 }
 
-// Whoever thinks that they're to visit this household starts for home.
-fn Storm.leave_door(edit self, number: Int) {
-  door = @residents[number].household.place
-  for edit resident in @residents {
-    if resident.is_visiting and resident.list.has(number) {
-      resident.way_home = WayHome { door, streets: resident.streets.reversed() }
-    }
+// Crosses a household off a visitor's round, if it's there. After the last, they start for home.
+fn Storm.leave_door(edit self, visitor: Int, number: Int, is_own_report: Bool) {
+  door = @place(number)
+  edit resident = @residents[visitor]
+  at = resident.stops.find_where(stop => stop.number == number) else return
+  gone = resident.stops.remove(at)
+  if not is_own_report { resident.has_lost_door = true }
+  if at < resident.stops.size and not (at == 0 and is_own_report) {
+    resident.stops[at].streets = gone.streets + resident.stops[at].streets
   }
+
+  if resident.stops.is_empty() { resident.way_home = WayHome { door, streets: gone.way_home } }
 }
 
 fn Storm.answer(edit self, number: Int, condition: Condition, source: Source) {
@@ -138,7 +164,10 @@ fn Storm.answer(edit self, number: Int, condition: Condition, source: Source) {
   }
 
   @tree.report_answer(id(number), answer)
-  @leave_door(number)
+  for visitor in 0..@residents.size {
+    @leave_door(visitor, number, source.reporter() == neighbor(visitor))
+  }
+
   if not is_outdated {
     @residents[number].answer = answer
     is_news = @stamp >= (@residents[number].silent_at else @stamp)
@@ -179,7 +208,7 @@ fn Storm.miss(edit self, reporter: Int?, number: Int, miss: Miss) {
   @tree.report_miss(id(number), miss, person, minute(@stamp))
   @counted.push(sent)
   if reporter is some(volunteer) {
-    @leave_door(number)
+    @leave_door(volunteer, number, true)
     @cross_off(volunteer, number)
   }
 
@@ -208,7 +237,7 @@ fn Storm.offer(edit self, number: Int, offer: Offer) {
   resident.offer = offer
   resident.is_in_touch = true
   resident.is_cut_off = false
-  can_walk = offer.will_visit and resident.streets.size * 100 <= offer.max_meters
+  can_walk = offer.will_visit and resident.length <= 2 * offer.max_meters
   if not (if resident.is_visiting { can_walk } else { offer.will_call }) {
     resident.is_called_off = true
   }
@@ -218,7 +247,9 @@ fn Storm.close(edit self, street: Int) {
   @tree.close_street(StreetId(street))
   @closed.add(street)
   for edit resident in @residents {
-    if resident.streets.has(street) { resident.is_called_off = true }
+    if resident.stops.any(stop => (stop.streets + stop.way_home).has(street)) {
+      resident.is_called_off = true
+    }
   }
 }
 
@@ -288,7 +319,7 @@ fn Storm.has_work(self, volunteer: Resident) -> Bool {
 }
 
 fn Storm.is_silent(self, volunteer: Resident) -> Bool {
-  walking = 200s * volunteer.streets.size
+  walking = 1s * volunteer.length
   @has_work(volunteer) and 1m * (@now - volunteer.quiet_since) >= @policy.patience + walking
 }
 
@@ -321,6 +352,83 @@ fn Storm.way_around(self, from: PlaceId, to: PlaceId, is_forward: Bool) -> Route
   Route { legs, meters: legs.size * 100 }
 }
 
+// There are two if the places are opposite each other.
+fn Storm.shortest_ways(self, from: PlaceId, to: PlaceId) -> List<Route> {
+  routes = [true, false].filter_map(is_forward => @way_around(from, to, is_forward))
+  routes.filter(route => routes.all(other => route.meters <= other.meters))
+}
+
+fn Storm.place(self, number: Int) -> PlaceId { @residents[number].household.place }
+
+fn Storm.distance(self, from: Int, to: Int) -> Int? {
+  @shortest_ways(@place(from), @place(to)).first()?.meters
+}
+
+// Returns the doors of a round that starts at `first`, if those in `taken` have a visitor.
+fn Storm.plain_round(self, visitor: Int, first: Int, taken: [Int]) -> List<Int> {
+  var doors: List<Int> = [first], walked = @distance(visitor, first) else panic("no way there")
+  while doors.size < @policy.doors_per_round {
+    due = @queue().filter(number => {
+      not (taken + doors).has(number)
+        and not @residents.any(each => @could_call(each, number))
+        and @residents[number].failed_knocks.size < @policy.knocks_before_coordinator
+        and @is_due(number, false)
+    })
+
+    is_early_waiting =
+      due.any(number => @is_early(number) and @could_walk(@residents[visitor], number))
+    fits = due.filter_map(number => {
+      (step, back) = (try @distance(doors[doors.size - 1], number), try @distance(number, visitor))
+      if step > @policy.meters_between_doors { return none }
+      if walked + step + back > 2 * @residents[visitor].offer.max_meters { return none }
+      if is_early_waiting and not @is_early(number) { return none }
+      (step, number)
+    })
+
+    (step, number) = fits.sorted_by(fit => fit.0).first() else break
+    doors.push(number)
+    walked += step
+  }
+
+  doors
+}
+
+// Checks the rounds that a plan has just made, in the order that it made them, and notes them.
+fn Storm.start_rounds(edit self) {
+  var taken = @residents.flat_map(each => each.stops.map(stop => stop.number))
+  for first in @queue() {
+    visitor = @residents.find_where(each => {
+      each.is_visiting and each.stops.is_empty() and each.list.first() == first
+    }) else continue
+
+    :visit(round) = @tree.task_of(id(visitor)) else panic("a visitor has a round")
+    expect @residents[visitor].list == @plain_round(visitor, first, taken)
+    @check_routes(visitor, round)
+    taken += @residents[visitor].list
+
+    edit resident = @residents[visitor]
+    resident.stops = round.doors.map(stop_of)
+    resident.length = round.meters
+    resident.quiet_since = @now
+  }
+}
+
+fn Storm.check_routes(self, visitor: Int, round: Round) {
+  expect round.from == id(visitor)
+  expect round.doors[0].way_home == round.doors[0].route.reversed()
+  var here = @place(visitor)
+  for door in round.doors {
+    there = @place(Int(door.household))
+    expect @shortest_ways(here, there).has(door.route)
+    expect @shortest_ways(there, @place(visitor)).has(door.way_home)
+    here = there
+  }
+
+  expect round.meters
+    == round.doors.sum(door => door.route.meters)
+      + round.doors[round.doors.size - 1].way_home.meters
+}
+
 // Brings a resident's walk home up to date, and returns the warning that they're owed.
 fn Storm.walk_home(edit self, number: Int) -> Warning? {
   way = try @residents[number].way_home.take()
@@ -333,12 +441,9 @@ fn Storm.walk_home(edit self, number: Int) -> Warning? {
     return none
   }
 
-  home = @residents[number].household.place
-  routes = [true, false].filter_map(is_forward => @way_around(way.door, home, is_forward))
-  route = routes.min_by(each => each.meters)
+  route = @shortest_ways(way.door, @place(number)).first()
   if route is some(found) {
-    streets = found.legs.map(leg => Int(leg.street))
-    @residents[number].way_home = WayHome { ..way, streets, start: @now }
+    @residents[number].way_home = WayHome { ..way, streets: streets_of(found), start: @now }
   } else {
     @residents[number].is_cut_off = true
   }
@@ -368,6 +473,11 @@ fn Storm.plan(edit self) {
       @residents[number].quiet_since = @now
     }
 
+    if not @has_work(@residents[number]) or silent.has(number) {
+      @residents[number].stops = []
+      @residents[number].length = 0
+    }
+
     @residents[number].is_called_off = false
   }
 
@@ -385,12 +495,11 @@ fn Storm.plan(edit self) {
     edit resident = @residents[Int(assignment.volunteer)]
     resident.list = list
     resident.is_visiting = assignment.task is :visit(_)
-    resident.streets = []
-    if assignment.task is :visit(round) {
-      resident.streets = round.doors[0].route.legs.map(leg => Int(leg.street))
-      resident.quiet_since = @now
-    }
+    expect resident.stops.is_empty() or resident.has_lost_door
   }
+
+  for edit resident in @residents { resident.has_lost_door = false }
+  @start_rounds()
 }
 
 fn Storm.check_volunteer(self, volunteer: Resident) {
@@ -398,14 +507,18 @@ fn Storm.check_volunteer(self, volunteer: Resident) {
 
   expect volunteer.way_home is none
   expect volunteer.list.all(number => @residents[number].answer is none)
-  if volunteer.is_visiting {
-    expect @could_walk(volunteer, volunteer.list[0])
-    expect volunteer.streets.size * 100 <= volunteer.offer.max_meters
-    expect not volunteer.streets.any(street => @closed.has(street))
+  expect volunteer.list.map(number => not @is_early(number)).is_sorted()
+  if @tree.task_of(volunteer.household.id) is :visit(round) {
+    stops = volunteer.stops
+    expect round.doors.map(stop_of) == stops and round.meters == volunteer.length
+    expect volunteer.list.size <= @policy.doors_per_round
+    expect volunteer.list.all(number => @could_walk(volunteer, number))
+    left = stops.flat_map(stop => stop.streets) + stops[stops.size - 1].way_home
+    expect left.size * 100 <= volunteer.length <= 2 * volunteer.offer.max_meters
+    expect not stops.any(stop => (stop.streets + stop.way_home).any(street => @closed.has(street)))
   } else {
     expect volunteer.list.size <= @policy.calls_per_list
     expect volunteer.list.all(number => @could_call(volunteer, number))
-    expect volunteer.list.map(number => not @residents[number].household.is_early).is_sorted()
   }
 }
 
@@ -437,10 +550,14 @@ fn Storm.turn(self, home: Resident) -> (Bool, Int, Bool, Int, Int) {
   )
 }
 
+fn Storm.queue(self) -> List<Int> {
+  waiting = @residents.filter(each => each.answer is none).sorted_by(each => @turn(each))
+  waiting.map(each => Int(each.household.id))
+}
+
 fn Storm.check(self) {
   rows = @tree.unreached()
-  waiting = @residents.filter(each => each.answer is none).sorted_by(each => @turn(each))
-  expect rows.map(row => row.household) == waiting.map(each => each.household.id)
+  expect rows.map(row => Int(row.household)) == @queue()
   expect @tree.needing_help() == @residents.filter_map(each => {
     answer = try each.answer
     if answer.condition is :safe { return none }
@@ -475,13 +592,19 @@ fn random_policy(edit rng: random.Rng) -> Policy {
     call_again_after: 1m * (1 + rng.below(20)),
     knocks_before_coordinator: 1 + rng.below(4),
     visit_again_after: 1m * (1 + rng.below(90)),
-    doors_per_round: 1,
+    doors_per_round: 1 + rng.below(5),
+    meters_between_doors: 100 * rng.below(5),
   }
 }
 
 fn random_storm(edit rng: random.Rng) -> Storm {
   policy = random_policy(edit rng)
-  var storm = Storm { tree: Tree.new(ring(), policy), policy }
+  var storm = Storm {
+    tree: Tree.new(ring(), policy),
+    policy,
+    phoneless_fifths: [1, 1, 3, 4][rng.below(4)],
+  }
+
   for _ in 0..14 { storm.sign_up(edit rng) }
   for number in 0..3 {
     storm.answer(number, :safe, :own_message)
