@@ -10,7 +10,7 @@ import ./households {
   Answer, Home, Household, HouseholdId, Miss, MissReport, Misses, Offer, Person, Refusal,
 }
 import ./policy { BadPolicy, Policy }
-import ./roster { Assignment, Door, Roster, Round, Task, WalkHome }
+import ./roster { Assignment, Door, Outing, Roster, Round, Task, WalkHome }
 import ./streets { PlaceId, Route, StreetId, StreetMap, Stretch }
 
 // One neighborhood's check-in after one storm.
@@ -116,10 +116,17 @@ pub type Tree {
   }
   // Nor does anything but a plan change when a household was given out.
   claim every method except [plan] { identical(@roster.given_at, old @roster.given_at) }
-  // Only a report on a household starts a walk home, and only a plan changes or ends one.
-  claim every method except [plan, warn_walkers, heed, report_answer, report_miss] {
-    identical(@roster.walks_home, old @roster.walks_home)
-  }
+  // Only a report on a household, or calling a round off, starts a walk home. Only a plan ends one.
+  claim every method except [
+    plan,
+    warn_walkers,
+    heed,
+    report_answer,
+    report_miss,
+    leave_if_last,
+    report_offer,
+    close_street,
+  ] { identical(@roster.walks_home, old @roster.walks_home) }
   // Nobody who signed up is ever dropped, and they stay in the order that they signed up.
   claim every method {
     every id, _ in old @homes { @homes.has(id) }
@@ -194,9 +201,20 @@ export fn Tree.report_answer(edit self, id: HouseholdId, answer: Answer) fails R
       and @credits_report(old self, answer.source.reporter(), id, answer.at)
   }
 
-  // Whoever gave the answer, it starts a visitor for home if it's for their last door.
+  // Whoever gave the answer, it starts a visitor for home if it's for their last door. A visitor's
+  // own answer is noted, and their need for help calls their round off.
   claim if succeeds {
-    every volunteer: HouseholdId { @starts_home_if_last(old self, volunteer, id) }
+    every volunteer: HouseholdId {
+      is_own = answer.source.reporter() == :neighbor(volunteer)
+      is_stopped = volunteer == id and answer.condition is :needs_help
+      @follows_visitor(
+        old self,
+        volunteer,
+        if is_own { id } else { none },
+        (old self).last_door(volunteer, id),
+        is_stopped,
+      )
+    }
   }
 
   // A household's own message is always taken, unless it would hide a need for help.
@@ -226,6 +244,7 @@ export fn Tree.report_answer(edit self, id: HouseholdId, answer: Answer) fails R
   prove home.contact is not :silent(_) or @found_silent(id) is not none
   if @roster.visitor_to(id) is some(visitor) { @leave_if_last(visitor, id) }
   if answer.source.reporter() is :neighbor(reporter) {
+    @roster.note_door(reporter, id)
     @roster.note_report(reporter, id, answer.at)
   }
 
@@ -233,7 +252,7 @@ export fn Tree.report_answer(edit self, id: HouseholdId, answer: Answer) fails R
 
   // Proving this here keeps the search short.
   prove @credits_report(old self, answer.source.reporter(), id, answer.at)
-  if answer.condition is :needs_help { @roster.assign(id, :nothing) }
+  if answer.condition is :needs_help { @roster.call_off(id) }
   @homes[id] = home
 }
 
@@ -272,9 +291,9 @@ export fn Tree.report_miss(edit self, id: HouseholdId, miss: Miss, reporter: Per
   claim if succeeds {
     every volunteer: HouseholdId {
       if reporter == :neighbor(volunteer) {
-        @starts_home_if_last(old self, volunteer, id)
+        @follows_visitor(old self, volunteer, id, (old self).last_door(volunteer, id), false)
       } else {
-        @roster.walks_home.get(volunteer) == (old @roster).walks_home.get(volunteer)
+        @follows_visitor(old self, volunteer, none, none, false)
       }
     }
   }
@@ -304,6 +323,7 @@ export fn Tree.report_miss(edit self, id: HouseholdId, miss: Miss, reporter: Per
   if reporter is :neighbor(volunteer) {
     given_at = @roster.given_at.get(id)
     @leave_if_last(volunteer, id)
+    @roster.note_door(volunteer, id)
     @roster.note_report(volunteer, id, at)
   }
 
@@ -343,6 +363,7 @@ export fn Tree.report_offer(edit self, id: HouseholdId, offer: Offer) fails Refu
     }
 
     @task_of(volunteer) == if is_kept { task } else { :nothing }
+      and @follows_visitor(old self, volunteer, none, none, not is_kept)
   }
 
   edit home = @homes.get(id) else fail :unknown_household(id)
@@ -353,7 +374,7 @@ export fn Tree.report_offer(edit self, id: HouseholdId, offer: Offer) fails Refu
     :visit(round) => offer.will_visit and round.meters <= 2 * Int(offer.max_meters)
   }
 
-  if not is_covered { @roster.assign(id, :nothing) }
+  if not is_covered { @roster.call_off(id) }
 }
 
 // Marks a street as closed, and calls off each round that uses it. Plan straight afterward, to get
@@ -369,6 +390,18 @@ export fn Tree.close_street(edit self, street: StreetId) fails Refusal {
     task.takes_street(street) or @task_of(volunteer) == task
   }
 
+  claim if succeeds {
+    every volunteer: HouseholdId {
+      @follows_visitor(
+        old self,
+        volunteer,
+        none,
+        none,
+        (old self).task_of(volunteer).takes_street(street),
+      )
+    }
+  }
+
   if not @streets.has_street(street) { fail :unknown_street }
   blocked = @roster.tasks.keys().filter(volunteer => @task_of(volunteer).takes_street(street))
   for at, volunteer in blocked {
@@ -380,7 +413,7 @@ export fn Tree.close_street(edit self, street: StreetId) fails Refusal {
       blocked.has(other) or @task_of(other) == (old self).task_of(other)
     }
 
-    @roster.assign(volunteer, :nothing)
+    @roster.call_off(volunteer)
   }
 
   @streets.set_closed(street, true)

@@ -81,6 +81,18 @@ export fn Tree.plan(edit self, now: Moment) -> Plan {
     @roster.quiet_since.get(volunteer) == min(since, now)
   }
 
+  // A new round has had no report, and a plan forgets nothing about one that goes on.
+  claim every volunteer: HouseholdId {
+    @roster.outings.get(volunteer) == match @task_of(volunteer) {
+      :nothing | :calls(_) => none
+      :visit(round) => if (old self).task_of(volunteer) is :visit(_) {
+        (old @roster).outings.get(volunteer)
+      } else {
+        Outing { doors: round.doors }
+      }
+    }
+  }
+
   // A walk home lasts a second for each meter, from the first plan that sees it. One that has a
   // closed street brings a warning, and nothing else does.
   claim every volunteer: HouseholdId {
@@ -143,7 +155,9 @@ export fn Tree.plan(edit self, now: Moment) -> Plan {
     (old self).shares_warning(timed, warning, timed.roster.walks_home.get(warning.volunteer))
   }
 
+  @roster.end_outings()
   @hand_out(now)
+  @roster.start_outings()
   @roster.date_news(now)
   @roster.start_timers(now)
   Plan { assignments: @roster.take_news(), gone_silent, warnings }

@@ -23,6 +23,14 @@ pub data Round {
 // Its route starts at the door before. Every door has a way home, since a round may end at any.
 pub data Door { household: HouseholdId, route: Route, way_home: Route }
 
+// What decides where a visitor walks home from, if their round is called off.
+pub data Outing {
+  // The round's doors as they were first sent.
+  doors: List<Door>,
+  last_reported: Door? = none,
+  is_called_off: Bool = false,
+}
+
 // A visitor's way back from a household's door. It's timed from the first plan that sees it.
 pub data WalkHome { door: HouseholdId, route: Route, since: Moment? = none }
 
@@ -72,7 +80,7 @@ pub fn Task.without(self, id: HouseholdId, is_own_report: Bool) -> Task {
 // Only a visitor's own report on their next door shows that they've walked its route. Any other
 // door is walked past, so that nobody has to pick their own way to the one after it.
 fn Round.without(self, id: HouseholdId, is_own_report: Bool) -> Round {
-  var rest = self
+  var rest = copy self
   at = @doors.find_where(door => door.household == id) else return rest
   gone = rest.doors.remove(at)
   if at == 0 and is_own_report {
@@ -95,6 +103,8 @@ pub type Roster {
   pub readonly quiet_since: Map<HouseholdId, Moment> = Map(),
   // When each household was last sent to a volunteer who didn't have it.
   pub readonly given_at: Map<HouseholdId, Moment> = Map(),
+  // Each is kept from the plan that sends its round to the one that finds it over.
+  pub readonly outings: Map<HouseholdId, Outing> = Map(),
   // A volunteer who is at home has no entry.
   pub readonly walks_home: Map<HouseholdId, WalkHome> = Map(),
 }
@@ -277,6 +287,39 @@ pub fn Roster.visitor_to(self, id: HouseholdId) -> HouseholdId? {
 pub fn Roster.leave_door(edit self, volunteer: HouseholdId, door: Door) {
   @assign(volunteer, :nothing)
   @walks_home[volunteer] = WalkHome { door: door.household, route: door.way_home }
+}
+
+// Takes a volunteer's task away. A visitor who has reported on a door starts home from there.
+pub fn Roster.call_off(edit self, volunteer: HouseholdId) {
+  if @task_of(volunteer) is :visit(_) and edit @outings.get(volunteer) is some(outing) {
+    outing.is_called_off = true
+    if outing.last_reported is some(door) { @leave_door(volunteer, door) }
+  }
+
+  @assign(volunteer, :nothing)
+}
+
+// Notes a volunteer's report, if it's on a door of their round. If that has been called off, they
+// don't know it yet, and start home from this door.
+pub fn Roster.note_door(edit self, volunteer: HouseholdId, id: HouseholdId) {
+  edit outing = @outings.get(volunteer) else return
+  door = outing.doors.first_where(door => door.household == id) else return
+  outing.last_reported = door
+  if outing.is_called_off { @leave_door(volunteer, door) }
+}
+
+// Forgets the rounds that are over.
+pub fn Roster.end_outings(edit self) {
+  @outings.retain((volunteer, _) => @tasks.get(volunteer) is some(:visit(_)))
+}
+
+// Starts following each new round.
+pub fn Roster.start_outings(edit self) {
+  for volunteer, task in @tasks {
+    if task is :visit(round) and not @outings.has(volunteer) {
+      @outings[volunteer] = Outing { doors: round.doors }
+    }
+  }
 }
 
 // Starts timing each new walk home, and ends those whose time is up. As with a task's timer, a

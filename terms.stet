@@ -203,27 +203,56 @@ spec fn Tree.keeps_homes_except(self, before: Tree, id: HouseholdId) -> Bool {
   }
 }
 
-// A volunteer for whom this household was the last door is now on its way home, and isn't being
-// timed yet. Anyone else's walk home is as it was.
-spec fn Tree.starts_home_if_last(
+// Returns a household's door, if it's all that's left of the round that a volunteer was last told
+// of, and they haven't started home yet.
+spec fn Tree.last_door(self, volunteer: HouseholdId, id: HouseholdId) -> Door? {
+  told = @roster.last_told(volunteer)
+  is_last = every other: HouseholdId {
+    other == id or not (told.has(other) and @is_unreached(other))
+  }
+
+  if is_last and not @roster.walks_home.has(volunteer) { told.door_of(id) } else { none }
+}
+
+// What a report or a closure does to a visitor. They may have `reported` on a household, have had
+// their `last_door` crossed off, or have been stopped. They start home from the door that they last
+// reported on if their round is called off, or else from that last door. Otherwise any walk goes
+// on.
+spec fn Tree.follows_visitor(
   self,
   before: Tree,
   volunteer: HouseholdId,
-  id: HouseholdId,
+  reported: HouseholdId?,
+  last_door: Door?,
+  is_stopped: Bool,
 ) -> Bool {
-  told = before.roster.last_told(volunteer)
-  if told.door_of(id) is some(door)
-      and not before.roster.walks_home.has(volunteer)
-      and every other: HouseholdId {
-        other == id or not (told.has(other) and before.is_unreached(other))
-      } {
-    @roster.walks_home.get(volunteer) is some(walk)
-      and walk.door == id
-      and walk.route == door.way_home
-      and walk.since is none
+  outing = @roster.outings.get(volunteer)
+  was = before.roster.outings.get(volunteer)
+    else return outing is none and @starts_home(before, volunteer, last_door)
+  own_door = was.doors.first_where(door => reported == door.household)
+  last_reported = own_door else was.last_reported
+  is_stopped_now = is_stopped and last_door is none and before.task_of(volunteer) is :visit(_)
+  turned_at = if is_stopped_now {
+    last_reported
+  } else if was.is_called_off {
+    own_door
   } else {
-    @roster.walks_home.get(volunteer) == before.roster.walks_home.get(volunteer)
+    none
   }
+
+  outing == Outing { ..was, last_reported, is_called_off: was.is_called_off or is_stopped_now }
+    and @starts_home(before, volunteer, turned_at else last_door)
+}
+
+// The volunteer is on this door's way home, and isn't being timed yet. With no door, their walk is
+// as it was.
+spec fn Tree.starts_home(self, before: Tree, volunteer: HouseholdId, from: Door?) -> Bool {
+  @roster.walks_home.get(volunteer)
+    == if from is some(door) {
+      WalkHome { door: door.household, route: door.way_home }
+    } else {
+      before.roster.walks_home.get(volunteer)
+    }
 }
 
 // The volunteer was found at home, or on a walk with no closed street, and is left as they were.

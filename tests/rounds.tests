@@ -1,10 +1,10 @@
-// Rounds of nearby doors: how they're made and walked.
+// Rounds of nearby doors: how they're made, walked and called off.
 
-import ../households { Household, Source }
-import ../phonetree { Plan, Tree }
+import ../households { Household, Offer, Source }
+import ../phonetree { Plan, Tree, Warning }
 import ../policy { Policy }
 import ../roster { Assignment, Round }
-import ../streets { PlaceId }
+import ../streets { PlaceId, Route, StreetId, Stretch }
 import ./helpers {
   early, empty_plan, enlist_walker, expect_empty_plans, holders, household, id, minute, miss,
   neighbor, phoneless, plan, report, stranded, stretch,
@@ -185,4 +185,119 @@ test "the walk home is from the door that was crossed off last, whoever answered
   expect tree.plan(minute(10)) == stop_plan
   expect tree.plan(minute(20) - 1s) == empty_plan
   expect plan(edit tree, 20) == "1 visits 6 by "
+}
+
+// Household 1 saw 2 at minute 9 and 5 at minute 10. They're both 500 meters from its home.
+fn tree_halfway() -> Tree {
+  var tree = tree_with_round()
+  see(edit tree, 2, 9)
+  see(edit tree, 5, 10)
+  tree
+}
+
+fn offer_to_walk(edit tree: Tree, max_meters: u32) {
+  tree.report_offer(id(1), Offer { will_call: true, will_visit: true, max_meters })
+}
+
+test "a visitor whose round is called off walks home from the door that they last reported on" {
+  var tree = tree_halfway()
+  if each(true, false) { tree.close_street(StreetId(3)) } else { offer_to_walk(edit tree, 600) }
+  expect holders(tree) == "3:coordinator 4:coordinator"
+  expect tree.plan(minute(11)) == stop_plan
+  expect_empty_plans(edit tree, [19])
+  expect plan(edit tree, 20) == "1 visits 3 by 4"
+}
+
+test "a new offer has to cover half of the round's length as it was first sent" {
+  var tree = tree_halfway()
+  offer_to_walk(edit tree, 675)
+  expect_empty_plans(edit tree, [11])
+  offer_to_walk(edit tree, 674)
+  expect tree.plan(minute(11)) == stop_plan
+}
+
+// The plan that stops household 1 at place 1, and sends it home the long way around.
+fn detour_plan() -> Plan {
+  legs: List<Stretch> = [stretch(2, 1, 2, 100), stretch(3, 2, 3, 200), stretch(4, 3, 0, 550)]
+  warning = Warning {
+    volunteer: id(1),
+    closed_streets: [StreetId(1)],
+    route: Route { legs, meters: 850 },
+  }
+
+  Plan { ..stop_plan, warnings: [warning] }
+}
+
+test "a closure on a door's way home calls the round off, and its visitor is warned" {
+  var tree = tree_halfway()
+  tree.close_street(StreetId(1))
+  expect tree.plan(minute(11)) == detour_plan() and stranded(tree) == [4]
+  expect_empty_plans(edit tree, [25])
+  expect plan(edit tree, 26) == "1 visits 3 by 4"
+}
+
+test "a closure that's behind a visitor doesn't" {
+  var tree = tree_halfway()
+  see(edit tree, 4, 13)
+  tree.close_street(StreetId(1))
+  expect_empty_plans(edit tree, [14])
+  expect holders(tree) == "3:1"
+}
+
+test "a visitor who needs help is stopped, and is warned on the way home" {
+  var tree = tree_halfway()
+  report(edit tree, 1, :needs_help, :own_message, 11)
+  expect holders(tree) == "3:coordinator 4:coordinator"
+  tree.close_street(StreetId(1))
+  expect tree.plan(minute(11)) == detour_plan()
+}
+
+test "a visitor who has reported on no door is sent out again from home" {
+  var tree = tree_with_round()
+  tree.close_street(StreetId(2))
+  if each(false, true) { report(edit tree, 4, :safe, :own_message, 1) }
+  expect plan(edit tree, 1) == "1 visits 2 by 1, 5 by "
+}
+
+test "an answer that they bring before a plan has told them counts, though a miss is refused" {
+  var tree = tree_with_round()
+  tree.close_street(StreetId(2))
+  expect miss(edit tree, 5, :nobody_home, 1, 9) fails :not_theirs
+  report_from_door(edit tree, 2, 9)
+  expect tree.plan(minute(9)) == stop_plan
+  expect_empty_plans(edit tree, [17])
+  expect plan(edit tree, 18) == "1 visits 3 by 4"
+}
+
+test "an answer that they bring after a plan has told them doesn't" {
+  var tree = tree_halfway()
+  tree.close_street(StreetId(3))
+  expect tree.plan(minute(11)) == stop_plan
+  see(edit tree, 4, 13)
+  expect plan(edit tree, 20) == "1 visits 3 by 4"
+}
+
+test "a report counts for a door that someone else has already answered for" {
+  var tree = tree_with_round()
+  report(edit tree, 2, :safe, :own_message, 8)
+  expect plan(edit tree, 8) == "1 visits 5 by 1, 4 by 2, 3 by 3"
+  see(edit tree, 2, 9)
+  tree.close_street(StreetId(1))
+  expect tree.plan(minute(10)) == detour_plan()
+}
+
+test "other people's answers don't move the walk home of a visitor who has reported" {
+  var tree = tree_halfway()
+  tree.close_street(StreetId(1))
+  for number in [4, 3] { report(edit tree, number, :safe, :own_message, 11) }
+  expect tree.plan(minute(11)) == detour_plan()
+}
+
+test "a report on one round doesn't count for the next" {
+  var tree = tree_halfway()
+  tree.close_street(StreetId(3))
+  _ = plan(edit tree, 11)
+  expect plan(edit tree, 20) == "1 visits 3 by 4"
+  tree.close_street(StreetId(4))
+  expect plan(edit tree, 21) == "1 visits 4 by 1 2"
 }

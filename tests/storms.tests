@@ -46,6 +46,9 @@ data Resident {
   // The doors of their round that nobody has crossed off, and its length as it was first sent.
   stops: List<Stop> = [],
   length: Int = 0,
+  // All the doors that it had then, and the one that they last reported on.
+  first_sent: List<Stop> = [],
+  last_reported: Stop? = none,
   // Someone else has answered for one of those doors since the last plan.
   has_lost_door: Bool = false,
   // Their task has ended since the last plan, and they don't know it yet.
@@ -136,8 +139,17 @@ fn Storm.cross_off(edit self, volunteer: Int, number: Int) {
 
 // Crosses a household off a visitor's round, if it's there. After the last, they start for home.
 fn Storm.leave_door(edit self, visitor: Int, number: Int, is_own_report: Bool) {
-  door = @place(number)
   edit resident = @residents[visitor]
+  if is_own_report
+      and resident.first_sent.first_where(stop => stop.number == number) is some(stop) {
+    resident.last_reported = stop
+  }
+
+  if resident.is_called_off and resident.last_reported is some(stop) {
+    @start_home(visitor, stop)
+    return
+  }
+
   at = resident.stops.find_where(stop => stop.number == number) else return
   gone = resident.stops.remove(at)
   if not is_own_report { resident.has_lost_door = true }
@@ -145,7 +157,19 @@ fn Storm.leave_door(edit self, visitor: Int, number: Int, is_own_report: Bool) {
     resident.stops[at].streets = gone.streets + resident.stops[at].streets
   }
 
-  if resident.stops.is_empty() { resident.way_home = WayHome { door, streets: gone.way_home } }
+  if resident.stops.is_empty() { @start_home(visitor, gone) }
+}
+
+fn Storm.start_home(edit self, visitor: Int, from: Stop) {
+  @residents[visitor].way_home = WayHome { door: @place(from.number), streets: from.way_home }
+}
+
+// A round that has no door left is over, and can't be called off.
+fn Storm.call_off(edit self, number: Int) {
+  edit resident = @residents[number]
+  if resident.is_visiting and resident.stops.is_empty() { return }
+  resident.is_called_off = true
+  if resident.last_reported is some(stop) { @start_home(number, stop) }
 }
 
 fn Storm.answer(edit self, number: Int, condition: Condition, source: Source) {
@@ -174,7 +198,7 @@ fn Storm.answer(edit self, number: Int, condition: Condition, source: Source) {
     if is_news and source is :own_message | :call(_) { @residents[number].is_in_touch = true }
   }
 
-  if condition is :needs_help { @residents[number].is_called_off = true }
+  if condition is :needs_help { @call_off(number) }
   if source is :call(:neighbor(by)) | :visit(:neighbor(by)) | :hearsay(:neighbor(by)) {
     @cross_off(Int(by), number)
   }
@@ -238,17 +262,15 @@ fn Storm.offer(edit self, number: Int, offer: Offer) {
   resident.is_in_touch = true
   resident.is_cut_off = false
   can_walk = offer.will_visit and resident.length <= 2 * offer.max_meters
-  if not (if resident.is_visiting { can_walk } else { offer.will_call }) {
-    resident.is_called_off = true
-  }
+  if not (if resident.is_visiting { can_walk } else { offer.will_call }) { @call_off(number) }
 }
 
 fn Storm.close(edit self, street: Int) {
   @tree.close_street(StreetId(street))
   @closed.add(street)
-  for edit resident in @residents {
-    if resident.stops.any(stop => (stop.streets + stop.way_home).has(street)) {
-      resident.is_called_off = true
+  for number in 0..@residents.size {
+    if @residents[number].stops.any(stop => (stop.streets + stop.way_home).has(street)) {
+      @call_off(number)
     }
   }
 }
@@ -273,7 +295,7 @@ fn Storm.happen(edit self, edit rng: random.Rng) {
   @stamp = @now + clock_error(edit rng)
   number = rng.below(@residents.size)
   other = neighbor(rng.below(@residents.size))
-  match rng.below(23) {
+  match rng.below(26) {
     0 | 1 => @sign_up(edit rng)
     2 => @any_answer(number, other, edit rng)
     3 | 4 | 5 => {
@@ -306,6 +328,15 @@ fn Storm.happen(edit self, edit rng: random.Rng) {
     14 => {
       streets = @residents.filter_map(each => each.way_home).flat_map(way => way.streets)
       if rng.choice(streets) is some(street) { @close(street) }
+    }
+    16 => if rng.choice(@residents.filter(each => not each.first_sent.is_empty()))
+        is some(visitor) {
+      door = visitor.first_sent[rng.below(visitor.first_sent.size)]
+      @any_answer(door.number, :neighbor(visitor.household.id), edit rng)
+    }
+    17 => {
+      stops = @residents.flat_map(each => each.first_sent)
+      if rng.choice(stops.flat_map(stop => stop.way_home)) is some(street) { @close(street) }
     }
     else => {
       busy = @residents.filter(each => not each.list.is_empty()).map(each => Int(each.household.id))
@@ -408,6 +439,7 @@ fn Storm.start_rounds(edit self) {
 
     edit resident = @residents[visitor]
     resident.stops = round.doors.map(stop_of)
+    resident.first_sent = resident.stops
     resident.length = round.meters
     resident.quiet_since = @now
   }
@@ -474,8 +506,11 @@ fn Storm.plan(edit self) {
     }
 
     if not @has_work(@residents[number]) or silent.has(number) {
-      @residents[number].stops = []
-      @residents[number].length = 0
+      edit resident = @residents[number]
+      resident.stops = []
+      resident.length = 0
+      resident.first_sent = []
+      resident.last_reported = none
     }
 
     @residents[number].is_called_off = false
