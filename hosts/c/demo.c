@@ -1,4 +1,4 @@
-// A messaging daemon in miniature. It plays one morning on six households, and prints the messages
+// A messaging daemon in miniature. It plays one morning on eight households, and prints the messages
 // that a real daemon would send.
 #include <inttypes.h>
 #include <stdio.h>
@@ -7,17 +7,18 @@
 
 #define COUNT(array) (sizeof(array) / sizeof *(array))
 
-enum { ADA, BEN, CRUZ, DIAZ, EVE, FOX };
-static const char *const names[] = {"Ada", "Ben", "Cruz", "Diaz", "Eve", "Fox"};
+enum { ADA, BEN, CRUZ, DIAZ, EVE, FOX, GRAY, HALE };
+static const char *const names[] = {"Ada", "Ben", "Cruz", "Diaz", "Eve", "Fox", "Gray", "Hale"};
 
-enum { ELM, MILL, OAK };
-static const char *const street_names[] = {"Elm Street", "Mill Lane", "Oak Road"};
+enum { ELM, MILL, OAK, QUAY };
+static const char *const street_names[] = {"Elm Street", "Mill Lane", "Oak Road", "Quay Walk"};
 
-enum { SQUARE, CHURCH, BRIDGE };
+enum { SQUARE, CHURCH, BRIDGE, HARBOR };
 static const phonetree_Stretch streets[] = {
   {.street = ELM, .from = SQUARE, .to = BRIDGE, .meters = 200},
   {.street = MILL, .from = SQUARE, .to = CHURCH, .meters = 250},
   {.street = OAK, .from = CHURCH, .to = BRIDGE, .meters = 300},
+  {.street = QUAY, .from = BRIDGE, .to = HARBOR, .meters = 120},
 };
 
 static phonetree_Text tags[] = {{"en", 2, 0}, {"es", 2, 0}};
@@ -32,6 +33,8 @@ static const phonetree_Household households[] = {
   {.id = DIAZ, .place = CHURCH, .languages = SPANISH, .has_phone = true, .declines_to_call = true},
   {.id = EVE, .place = BRIDGE, .languages = ENGLISH, .has_phone = true, .is_early = true},
   {.id = FOX, .place = BRIDGE, .languages = ENGLISH, .has_phone = true},
+  {.id = GRAY, .place = BRIDGE, .languages = ENGLISH, .has_phone = false},
+  {.id = HALE, .place = HARBOR, .languages = ENGLISH, .has_phone = false},
 };
 
 static phonetree_Tree tree;
@@ -160,8 +163,12 @@ static void play_morning(void) {
   after_report(phonetree_Tree_report_offer(&tree, CRUZ, &offer));
   happens(27, "Elm Street is flooded.");
   after_report(phonetree_Tree_close_street(&tree, ELM));
-  happens(40, "Cruz sees that Fox is safe.");
-  answer(FOX, safe, (phonetree_Source){.kind = phonetree_Source_visit, .visit = cruz});
+  happens(37, "Cruz sees that Gray is safe.");
+  answer(GRAY, safe, (phonetree_Source){.kind = phonetree_Source_visit, .visit = cruz});
+  happens(38, "Fox borrows a phone, and texts that all is well.");
+  answer(FOX, safe, own_message);
+  happens(40, "Cruz sees that Hale is safe.");
+  answer(HALE, safe, (phonetree_Source){.kind = phonetree_Source_visit, .visit = cruz});
   happens(41, "The coordinator asks who is left.");
   print_overview();
   happens(42, "Elm Street is clear again.");

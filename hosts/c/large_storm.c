@@ -199,6 +199,6 @@ int main(int argc, char **argv) {
          count, minutes, rounds, doors, silences);
   printf("%ld plans took %.2f ms each, and at most %.1f ms.\n", plans, 1000.0 * planning / CLOCKS_PER_SEC / plans,
          1000.0 * slowest_plan / CLOCKS_PER_SEC);
-  EXPECT(safe > count * 8 / 10 && rounds > 0 && silences > 0);
+  EXPECT(safe > count * 8 / 10 && doors > rounds && silences > 0);
   phonetree_drop_Tree(&tree);
 }
