@@ -4,7 +4,7 @@
 // A panic would end the daemon, so every index and sum has to be proved.
 must only panic explicitly
 
-part planning, rounds, warnings, overview, terms, proofs/planning
+part planning, rounds, warnings, overview, terms, proofs/planning, proofs/rounds
 
 import ./households {
   Answer, Home, Household, HouseholdId, Miss, MissReport, Misses, Offer, Person, Refusal,
@@ -61,8 +61,7 @@ pub type Tree {
   // So is a round.
   claim every volunteer: HouseholdId {
     if @task_of(volunteer) is :visit(round) {
-      0 < round.doors.size <= @policy.doors_per_round
-        and @has_early_first(round.doors.map(door => door.household))
+      0 < round.doors.size <= @policy.doors_per_round and has_early_doors_first(round, @homes)
     }
   }
   // A visitor has offered to walk half of their round's length.
@@ -71,11 +70,13 @@ pub type Tree {
   }
   // A round leads from door to door, and home from each, with no leg left out.
   claim every volunteer: HouseholdId {
-    if @task_of(volunteer) is :visit(round) { @leads_to_doors(volunteer, round) }
+    if @task_of(volunteer) is :visit(round) {
+      leads_to_doors(round, volunteer, @homes, @streets.stretches)
+    }
   }
   // No door's route or way home has a closed street.
   claim every volunteer: HouseholdId {
-    if @task_of(volunteer) is :visit(round) { @is_open(round) }
+    if @task_of(volunteer) is :visit(round) { avoids(round, @streets.closed) }
   }
   // The map, and what each household gave at sign-up, never change.
   claim every method { @streets.stretches == old @streets.stretches }
@@ -123,6 +124,7 @@ pub type Tree {
     heed,
     report_answer,
     report_miss,
+    cross_off,
     leave_if_last,
     report_offer,
     close_street,
@@ -201,19 +203,21 @@ export fn Tree.report_answer(edit self, id: HouseholdId, answer: Answer) fails R
       and @credits_report(old self, answer.source.reporter(), id, answer.at)
   }
 
+  // Nobody loses any other household, unless they need help themselves.
+  claim if succeeds {
+    every volunteer: HouseholdId {
+      is_own = answer.source.reporter() == :neighbor(volunteer)
+      (volunteer == id and answer.condition is :needs_help)
+        or loses_only(@task_of(volunteer), (old self).task_of(volunteer), id, is_own)
+    }
+  }
+
   // Whoever gave the answer, it starts a visitor for home if it's for their last door. A visitor's
   // own answer is noted, and their need for help calls their round off.
   claim if succeeds {
     every volunteer: HouseholdId {
-      is_own = answer.source.reporter() == :neighbor(volunteer)
       is_stopped = volunteer == id and answer.condition is :needs_help
-      @follows_visitor(
-        old self,
-        volunteer,
-        if is_own { id } else { none },
-        (old self).last_door(volunteer, id),
-        is_stopped,
-      )
+      @follows_answer(old self, volunteer, id, answer, is_stopped)
     }
   }
 
@@ -242,18 +246,43 @@ export fn Tree.report_answer(edit self, id: HouseholdId, answer: Answer) fails R
 
   // An answer makes nobody silent.
   prove home.contact is not :silent(_) or @found_silent(id) is not none
-  if @roster.visitor_to(id) is some(visitor) { @leave_if_last(visitor, id) }
-  if answer.source.reporter() is :neighbor(reporter) {
-    @roster.note_door(reporter, id)
-    @roster.note_report(reporter, id, answer.at)
-  }
+  visitor = @roster.visitor_to(id)
+  prove every volunteer: HouseholdId { visitor == volunteer or @last_door(volunteer, id) is none }
+  @cross_off(id, answer.source.reporter(), answer.at, visitor)
+  prove every volunteer: HouseholdId { @follows_answer(old self, volunteer, id, answer, false) }
+  if answer.condition is :needs_help {
+    spec crossed = self
+    prove not (old self).task_of(id).has(id)
+    prove (@task_of(id) is :visit(_)) == ((old self).task_of(id) is :visit(_)) by {
+      stays_a_round(
+        @task_of(id),
+        (old self).task_of(id),
+        id,
+        answer.source.reporter() == :neighbor(id),
+      )
+    }
 
-  @take_back(id, answer.source.reporter())
+    @roster.call_off(id)
+    prove every volunteer: HouseholdId {
+      @follows_answer(old self, volunteer, id, answer, volunteer == id)
+    } by {
+      follows_on(
+        old @roster,
+        crossed.roster,
+        @roster,
+        volunteer,
+        own_report(volunteer, id, answer.source.reporter()),
+        (old self).last_door(volunteer, id),
+        false,
+        volunteer == id,
+      )
+    }
+  }
 
   // Proving this here keeps the search short.
   prove @credits_report(old self, answer.source.reporter(), id, answer.at)
-  if answer.condition is :needs_help { @roster.call_off(id) }
   @homes[id] = home
+  proof rounds_stay_true(old @homes, @homes, @streets.stretches)
 }
 
 // Records a try that failed, and gives the household back to the coordinator until its next one.
@@ -287,13 +316,25 @@ export fn Tree.report_miss(edit self, id: HouseholdId, miss: Miss, reporter: Per
     @homes[id].has_dead_line == (old @homes[id].has_dead_line or miss is :dead_line)
   }
 
+  claim if succeeds {
+    every volunteer: HouseholdId {
+      loses_only(@task_of(volunteer), (old self).task_of(volunteer), id, true)
+    }
+  }
+
   // Only a visitor's own miss starts them for home.
   claim if succeeds {
     every volunteer: HouseholdId {
       if reporter == :neighbor(volunteer) {
-        @follows_visitor(old self, volunteer, id, (old self).last_door(volunteer, id), false)
+        @roster.follows_visitor(
+          old @roster,
+          volunteer,
+          id,
+          (old self).last_door(volunteer, id),
+          false,
+        )
       } else {
-        @follows_visitor(old self, volunteer, none, none, false)
+        @roster.follows_visitor(old @roster, volunteer, none, none, false)
       }
     }
   }
@@ -319,16 +360,11 @@ export fn Tree.report_miss(edit self, id: HouseholdId, miss: Miss, reporter: Per
   report = MissReport { miss, reporter, at }
   if @home(id).counted.has(report) { fail :already_counted }
 
-  var given_at: Moment? = none
-  if reporter is :neighbor(volunteer) {
-    given_at = @roster.given_at.get(id)
-    @leave_if_last(volunteer, id)
-    @roster.note_door(volunteer, id)
-    @roster.note_report(volunteer, id, at)
-  }
-
-  @take_back(id, reporter)
+  holder = if reporter is :neighbor(volunteer) { volunteer } else { none }
+  given_at = if holder is none { none } else { @roster.given_at.get(id) }
+  @cross_off(id, reporter, at, holder)
   @homes[id].record_miss(report, counts_as, given_at)
+  proof rounds_stay_true(old @homes, @homes, @streets.stretches)
 }
 
 // People say "no answer" of a door, and "nobody home" of a phone. Taken at their word, they'd never
@@ -363,7 +399,7 @@ export fn Tree.report_offer(edit self, id: HouseholdId, offer: Offer) fails Refu
     }
 
     @task_of(volunteer) == if is_kept { task } else { :nothing }
-      and @follows_visitor(old self, volunteer, none, none, not is_kept)
+      and @roster.follows_visitor(old @roster, volunteer, none, none, not is_kept)
   }
 
   edit home = @homes.get(id) else fail :unknown_household(id)
@@ -392,8 +428,8 @@ export fn Tree.close_street(edit self, street: StreetId) fails Refusal {
 
   claim if succeeds {
     every volunteer: HouseholdId {
-      @follows_visitor(
-        old self,
+      @roster.follows_visitor(
+        old @roster,
         volunteer,
         none,
         none,
@@ -404,16 +440,53 @@ export fn Tree.close_street(edit self, street: StreetId) fails Refusal {
 
   if not @streets.has_street(street) { fail :unknown_street }
   blocked = @roster.tasks.keys().filter(volunteer => @task_of(volunteer).takes_street(street))
+  prove every volunteer: HouseholdId {
+    blocked.has(volunteer) == @task_of(volunteer).takes_street(street)
+  }
+
   for at, volunteer in blocked {
     invariant every other: HouseholdId {
       if @task_of(other).takes_street(street) { blocked[at..].has(other) }
     }
 
     invariant every other: HouseholdId {
-      blocked.has(other) or @task_of(other) == (old self).task_of(other)
+      @task_of(other) == if blocked[..at].has(other) { :nothing } else { (old self).task_of(other) }
     }
 
+    invariant every other: HouseholdId {
+      @roster.follows_visitor(old @roster, other, none, none, blocked[..at].has(other))
+    }
+
+    invariant every other, _ in @roster.tasks {
+      @roster.quiet_since.get(other) == (old @roster).quiet_since.get(other)
+    }
+
+    invariant every other: HouseholdId {
+      @roster.last_told(other) == (old @roster).last_told(other)
+    }
+
+    spec before = @roster
     @roster.call_off(volunteer)
+    prove every other: HouseholdId {
+      @roster.follows_visitor(
+        old @roster,
+        other,
+        none,
+        none,
+        blocked[..at].has(other) or other == volunteer,
+      )
+    } by {
+      follows_on(
+        old @roster,
+        before,
+        @roster,
+        other,
+        none,
+        none,
+        blocked[..at].has(other),
+        other == volunteer,
+      )
+    }
   }
 
   @streets.set_closed(street, true)
@@ -428,19 +501,74 @@ export fn Tree.open_street(edit self, street: StreetId) fails Refusal {
   @streets.set_closed(street, false)
 }
 
-// Starts a volunteer for home if this is the only door left of the round that they were last told
-// of. Their own reports are crossed off that already, but other people's answers aren't.
+// Takes a household that has been reported on off its volunteer's task. If it was `visitor`'s last
+// door, they start for home.
+fn Tree.cross_off(
+  edit self,
+  id: HouseholdId,
+  reporter: Person?,
+  at: Moment,
+  visitor: HouseholdId?,
+) {
+  claim @roster.holder_of(id) is :coordinator
+  claim identical(self, Tree { ..old self, roster: @roster })
+  claim @crosses_off(old self, reporter, id) and @credits_report(old self, reporter, id, at)
+  claim every volunteer: HouseholdId {
+    every other: HouseholdId {
+      @task_of(volunteer).has(other) == (other != id and (old self).task_of(volunteer).has(other))
+    }
+  }
+
+  claim every volunteer: HouseholdId {
+    loses_only(
+      @task_of(volunteer),
+      (old self).task_of(volunteer),
+      id,
+      reporter == :neighbor(volunteer),
+    )
+  }
+
+  claim every volunteer: HouseholdId {
+    reported = own_report(volunteer, id, reporter)
+    last_door = if visitor == volunteer { (old self).last_door(volunteer, id) } else { none }
+    @roster.follows_visitor(old @roster, volunteer, reported, last_door, false)
+  }
+
+  if reporter is :neighbor(volunteer) { @roster.note_door(volunteer, id) }
+  @take_back(id, reporter)
+  if visitor is some(volunteer) { @leave_if_last(volunteer, id) }
+  if reporter is :neighbor(volunteer) { @roster.note_report(volunteer, id, at) }
+}
+
+// Starts a volunteer for home if this was the only door left of the round that they were last told
+// of. That round may have been called off since, so it isn't enough that they have no task.
 fn Tree.leave_if_last(edit self, volunteer: HouseholdId, id: HouseholdId) {
+  proved require @roster.holder_of(id) is :coordinator
+  claim identical(self, Tree { ..old self, roster: @roster })
+  claim identical(@roster.tasks, old @roster.tasks)
+    and identical(@roster.outings, old @roster.outings)
+  claim every other: HouseholdId {
+    from = if other == volunteer { (old self).last_door(volunteer, id) } else { none }
+    @roster.starts_home(old @roster, other, from)
+  }
+
+  if not @roster.is_free(volunteer) or @roster.is_walking_home(volunteer) { return }
   told = @roster.last_told(volunteer)
   door = told.door_of(id) else return
-  is_last = told.households().all(other => other == id or not @is_unreached(other))
-  if is_last and not @roster.is_walking_home(volunteer) { @roster.leave_door(volunteer, door) }
+  if told.households().all(other => other == id or not @is_unreached(other)) {
+    @roster.leave_door(volunteer, door)
+  }
 }
 
 // Gives a household that has been reported on back to the coordinator.
 fn Tree.take_back(edit self, id: HouseholdId, reporter: Person?) {
   claim @roster.holder_of(id) is :coordinator
   claim identical(self, Tree { ..old self, roster: @roster })
+  claim every volunteer: HouseholdId {
+    is_own = reporter == :neighbor(volunteer)
+    loses_only(@task_of(volunteer), (old self).task_of(volunteer), id, is_own)
+  }
+
   claim every volunteer: HouseholdId {
     @roster.last_told(volunteer) == (old @roster).last_told(volunteer)
   }
@@ -452,7 +580,9 @@ fn Tree.take_back(edit self, id: HouseholdId, reporter: Person?) {
   :neighbor(holder) = @roster.holder_of(id) else return
   task = @task_of(holder)
   proof @filter_keeps_early_first(task.households(), id)
-  @roster.assign(holder, task.without(id, reporter == :neighbor(holder)))
+  rest = task.without(id, reporter == :neighbor(holder))
+  proof @rest_is_sound(holder, task, rest, id, reporter == :neighbor(holder))
+  @roster.assign(holder, rest)
   prove if @roster.holder_of(id) is :neighbor(other) { @task_of(other).has(id) }
 }
 

@@ -38,13 +38,23 @@ export fn Tree.plan(edit self, now: Moment) -> Plan {
   // No message sends anyone along a closed street, or leaves them to find part of the way.
   claim every assignment in result.assignments {
     if assignment.task is :visit(round) {
-      @leads_to_doors(assignment.volunteer, round) and (old self).is_open(round)
+      leads_to_doors(round, assignment.volunteer, @homes, @streets.stretches)
+        and avoids(round, old @streets.closed)
     }
   }
 
   // Nobody waits for a call or a knock that's due while someone who could make it is free. An early
   // household doesn't wait behind ordinary calls either, or behind an ordinary visit that's new.
   claim every id: HouseholdId { not @is_passed_over(id, now, old self) }
+
+  // A new round starts at its visitor's home and is as long as it says. It has no ordinary door if
+  // an early household that they could knock for is left waiting. Other rounds are left as they
+  // are.
+  claim @makes_fair_rounds(old self, now)
+  claim every volunteer: HouseholdId {
+    had = (old self).task_of(volunteer)
+    had is not :visit(_) or @task_of(volunteer) == had or result.gone_silent.has(volunteer)
+  }
 
   // Nobody is tried again before the policy's wait is over, or visited if they could be phoned.
   claim @gives_only_due(old self, now)
@@ -83,14 +93,18 @@ export fn Tree.plan(edit self, now: Moment) -> Plan {
 
   // A new round has had no report, and a plan forgets nothing about one that goes on.
   claim every volunteer: HouseholdId {
-    @roster.outings.get(volunteer) == match @task_of(volunteer) {
-      :nothing | :calls(_) => none
-      :visit(round) => if (old self).task_of(volunteer) is :visit(_) {
-        (old @roster).outings.get(volunteer)
-      } else {
-        Outing { doors: round.doors }
-      }
+    kept = if (old self).task_of(volunteer) is :visit(_) {
+      (old @roster).outings.get(volunteer)
+    } else {
+      none
     }
+
+    @roster.outings.get(volunteer)
+      == if @task_of(volunteer) is :visit(round) {
+        kept else Outing { doors: round.doors }
+      } else {
+        none
+      }
   }
 
   // A walk home lasts a second for each meter, from the first plan that sees it. One that has a
@@ -156,11 +170,27 @@ export fn Tree.plan(edit self, now: Moment) -> Plan {
   }
 
   @roster.end_outings()
+  prove every volunteer: HouseholdId {
+    @task_of(volunteer)
+      == if gone_silent.has(volunteer) { :nothing } else { (old self).task_of(volunteer) }
+  }
+
+  spec ready = self
   @hand_out(now)
+  spec handed = self
   @roster.start_outings()
   @roster.date_news(now)
   @roster.start_timers(now)
-  Plan { assignments: @roster.take_news(), gone_silent, warnings }
+  assignments = @roster.take_news()
+  prove identical(self, Tree { ..handed, roster: @roster })
+  prove identical(@roster.tasks, handed.roster.tasks)
+    and identical(@roster.walks_home, handed.roster.walks_home)
+  prove every id: HouseholdId { @roster.holder_of(id) == handed.roster.holder_of(id) }
+  prove every id: HouseholdId { not @is_passed_over(id, now, old self) } by {
+    @shares_turn(handed, ready, old self, id, now)
+  }
+
+  Plan { assignments, gone_silent, warnings }
 }
 
 fn Tree.is_overdue(self, volunteer: HouseholdId, now: Moment) -> Bool {
@@ -194,6 +224,7 @@ fn Tree.hand_out(edit self, now: Moment) {
   claim identical(self, Tree { ..old self, roster: @roster })
   claim every id: HouseholdId { not @is_passed_over(id, now, old self) }
   claim @keeps_work_under_way(old self) and @gives_only_due(old self, now)
+  claim @makes_fair_rounds(old self, now)
 
   // Only an early household goes to someone who's busy, so that a caller usually gets one message
   // for a list, and can see its end. None goes to someone who's walking home.
@@ -201,16 +232,12 @@ fn Tree.hand_out(edit self, now: Moment) {
   available = crew.filter(volunteer => not @roster.is_walking_home(volunteer))
   free = available.filter(volunteer => @roster.is_free(volunteer))
   queue = @queue()
-
-  // A call that's pushed off a list can be phoned, so handing out work adds nobody to these.
-  unphoned =
-    queue.filter(id => @roster.holder_of(id) is :coordinator and not @can_be_phoned(id, crew))
-  knocks = unphoned.filter(id => @home(id).is_due_a_visit(@policy, now))
-  needs_knock = Set.of(unphoned)
+  (unphoned, knocks) = @find_knocks(queue, crew, now)
   for at, id in queue {
     invariant identical(self, Tree { ..old self, roster: @roster })
     invariant identical(@roster.walks_home, old @roster.walks_home)
     invariant @keeps_work_under_way(old self) and @gives_only_due(old self, now)
+    invariant @makes_rounds_of(old self, knocks)
     invariant every volunteer in available {
       free.has(volunteer) or @task_of(volunteer) is not :nothing
     }
@@ -231,20 +258,64 @@ fn Tree.hand_out(edit self, now: Moment) {
       volunteers.has(volunteer) or @is_excused(volunteer, id, old self)
     }
 
-    if not needs_knock.has(id) {
+    proof @knocks_still_hold(old self, id, unphoned, knocks, now)
+    prove @is_early(id) or every other: HouseholdId {
+      not (@is_early(other) and @is_passed_over(other, now, old self))
+    }
+
+    proof @early_had_their_turn(old self, id, knocks, now)
+    if not unphoned.has(id) {
       if @home(id).is_due_a_call(@policy, now) { @find_caller(id, volunteers) }
     } else if @home(id).is_due_a_visit(@policy, now) {
       @find_visitor(id, volunteers, knocks)
     }
 
-    spec is_knock = before.needs_visitor(id)
+    spec is_knock = unphoned.has(id)
     prove @gives_only(before, id, is_knock)
+    proof @keeps_giving_due(before, old self, id, is_knock, knocks, now)
+    proof @keeps_rounds_fair(before, old self, id, is_knock, knocks)
     prove every done in queue[..at] { not @is_passed_over(done, now, old self) } by {
       @keeps_turn(before, old self, done, id, is_knock, now)
     }
 
     prove not @is_passed_over(id, now, old self)
   }
+
+  proof @rounds_are_fair(old self, unphoned, knocks, now)
+}
+
+// Returns the coordinator's households that nobody can phone, and those of them that are due a
+// knock, in order. Handing out work adds none to either, since it only takes back calls.
+fn Tree.find_knocks(
+  self,
+  queue: [HouseholdId],
+  crew: [HouseholdId],
+  now: Moment,
+) -> (Set<HouseholdId>, List<HouseholdId>) {
+  proved require every id: HouseholdId { queue.has(id) == @is_unreached(id) }
+  proved require every volunteer: HouseholdId { crew.has(volunteer) == @is_on_duty(volunteer) }
+  claim @lists_knocks(result.0, result.1, now)
+
+  var unphoned = Set<HouseholdId>(), knocks = List<HouseholdId>()
+  for at, id in queue {
+    invariant every other: HouseholdId {
+      unphoned.has(other)
+        == (queue[..at].has(other)
+          and @roster.holder_of(other) is :coordinator
+          and @needs_visitor(other))
+    }
+
+    invariant every other: HouseholdId {
+      knocks.has(other)
+        == (unphoned.has(other) and @has_knocks_left(other) and @is_knock_due(other, now))
+    }
+
+    if @roster.holder_of(id) is not :coordinator or @can_be_phoned(id, crew) { continue }
+    unphoned.add(id)
+    if @home(id).is_due_a_visit(@policy, now) { knocks.push(id) }
+  }
+
+  (unphoned, knocks)
 }
 
 // A household that no caller can talk to gets a knock, like one whose phone has failed.
@@ -316,11 +387,18 @@ fn Tree.find_caller(edit self, id: HouseholdId, volunteers: [HouseholdId]) {
     if @task_of(caller).has(other) and @is_early(other) { list.has(other) }
   }
 
+  prove @has_early_first(list)
   @roster.assign(caller, :calls(list))
 }
 
 // Returns how many of a volunteer's households would come before this one.
 fn Tree.place_in_list(self, volunteer: HouseholdId, id: HouseholdId) -> Size {
+  spec task = @task_of(volunteer)
+  claim if task is :nothing { result == 0 }
+  claim if task is :calls(ids) {
+    (result == 0) == (@is_early(id) and not any other in ids { @is_early(other) })
+  }
+
   list = @task_of(volunteer).households()
   if not @is_early(id) { return list.size }
   list.find_where(other => not @is_early(other)) else list.size
@@ -344,8 +422,14 @@ fn Tree.caller_rank(self, volunteer: HouseholdId, id: HouseholdId) -> (Int, Int,
 fn Tree.find_visitor(edit self, id: HouseholdId, volunteers: [HouseholdId], knocks: [HouseholdId]) {
   proved require every volunteer in volunteers { not @roster.is_walking_home(volunteer) }
   proved require @is_unreached(id) and @roster.holder_of(id) is :coordinator
-  proved require @needs_visitor(id) and @has_knocks_left(id)
+  proved require @needs_visitor(id) and knocks.has(id)
+  proved require every other in knocks { @is_unreached(other) and @has_knocks_left(other) }
+  proved require @is_early(id) or every volunteer in volunteers {
+    @task_of(volunteer) is not :nothing or @has_no_early_spare(volunteer, knocks)
+  }
+
   claim identical(self, Tree { ..old self, roster: @roster })
+  claim @makes_rounds_of(old self, knocks)
   claim @keeps_work_under_way(old self) and @gives_only(old self, id, true)
   claim if @roster.holder_of(id) is :coordinator {
     identical(self, old self) and every volunteer in volunteers {
@@ -359,18 +443,28 @@ fn Tree.find_visitor(edit self, id: HouseholdId, volunteers: [HouseholdId], knoc
       and @place_in_list(volunteer, id) == 0
   })
 
+  prove every volunteer in volunteers {
+    if @could_walk_to(volunteer, id) { able.has(volunteer) or @is_excused(volunteer, id, self) }
+  }
+
   walker = @walkers_in_range(id, able).min_by(walker => @visitor_rank(walker, id)) else return
   round = @make_round(walker.id, id, knocks)
 
   prove able.has(walker.id)
+  prove @is_early(id) or @has_no_early_spare(walker.id, knocks)
+  prove has_early_doors_first(round, @homes)
   prove every other: HouseholdId {
     if @task_of(walker.id).has(other) { not @is_early(other) }
   }
 
   // Ending the calls first gives the visit a timer of its own.
+  spec before = self
+  spec given = round
   @roster.assign(walker.id, :nothing)
-  prove if @roster.holder_of(id) is :neighbor(other) { @task_of(other).has(id) }
+  prove every door in round.doors { @roster.holder_of(door.household) is :coordinator }
   @roster.assign(walker.id, :visit(round))
+  prove @roster.holder_of(id) == :neighbor(walker.id)
+  proof @round_is_fair(before, walker.id, given, id, knocks)
 }
 
 data Walker { id: HouseholdId, meters: Int }

@@ -38,6 +38,8 @@ pub data WalkHome { door: HouseholdId, route: Route, since: Moment? = none }
 pub data Assignment { volunteer: HouseholdId, task: Task }
 
 pub fn Task.households(self) -> List<HouseholdId> {
+  claim every id: HouseholdId { result.has(id) == @has(id) }
+
   match self {
     :nothing => []
     :calls(ids) => ids
@@ -64,10 +66,24 @@ pub fn Task.door_of(self, id: HouseholdId) -> Door? {
   round.doors.first_where(door => door.household == id)
 }
 
+pub spec fn Task.has_distinct_doors(self) -> Bool {
+  opaque
+  :visit(round) = self else return true
+  every later in 0..round.doors.size {
+    every sooner in 0..later {
+      round.doors[sooner].household != round.doors[later].household
+    }
+  }
+}
+
 // Crosses a household off. `is_own_report` says whether the task's own volunteer reported on it.
 pub fn Task.without(self, id: HouseholdId, is_own_report: Bool) -> Task {
-  claim every other: HouseholdId { result.has(other) == (other != id and @has(other)) }
+  claim if @has_distinct_doors() {
+    result.has_distinct_doors()
+      and every other: HouseholdId { result.has(other) == (other != id and @has(other)) }
+  }
 
+  if not @has(id) { return copy self }
   rest: Task = match self {
     :nothing => :nothing
     :calls(ids) => :calls(ids.filter(other => other != id))
@@ -80,6 +96,10 @@ pub fn Task.without(self, id: HouseholdId, is_own_report: Bool) -> Task {
 // Only a visitor's own report on their next door shows that they've walked its route. Any other
 // door is walked past, so that nobody has to pick their own way to the one after it.
 fn Round.without(self, id: HouseholdId, is_own_report: Bool) -> Round {
+  claim if @doors.find_where(door => door.household == id) is some(at) {
+    result.is_rest_of(self, at, at == 0 and is_own_report)
+  }
+
   var rest = copy self
   at = @doors.find_where(door => door.household == id) else return rest
   gone = rest.doors.remove(at)
@@ -90,6 +110,24 @@ fn Round.without(self, id: HouseholdId, is_own_report: Bool) -> Round {
   }
 
   rest
+}
+
+// This is what's left of a round without one door, whose route is either behind or walked past.
+pub spec fn Round.is_rest_of(self, was: Round, gone: Size, is_behind: Bool) -> Bool {
+  gone < was.doors.size
+    and @doors.size == was.doors.size - 1
+    and @meters == was.meters
+    and @from == (if is_behind { was.doors[gone].household } else { was.from })
+    and every at, door in @doors {
+      source = was.doors[if at < gone { at } else { at + 1 }]
+      door.household == source.household
+        and door.way_home == source.way_home
+        and if at == gone and not is_behind {
+          door.route.continues(was.doors[gone].route, source.route)
+        } else {
+          door.route == source.route
+        }
+    }
 }
 
 pub type Roster {
@@ -120,6 +158,9 @@ pub type Roster {
       every id: HouseholdId { a == b or not (ours.has(id) and theirs.has(id)) }
     }
   }
+  // No round has a household twice.
+  claim every _, task in @tasks { task.has_distinct_doors() }
+  claim every _, task in @told { task.has_distinct_doors() }
   // Only someone who has a task has an entry or a timer.
   claim every _, task in @tasks { task is not :nothing }
   claim every volunteer, _ in @quiet_since { @tasks.has(volunteer) }
@@ -141,6 +182,7 @@ pub fn Roster.holder_of(self, id: HouseholdId) -> Person {
 // Replaces a volunteer's task. The households that it leaves out go back to the coordinator.
 pub fn Roster.assign(edit self, volunteer: HouseholdId, task: Task) {
   proved require task is :nothing or not @is_walking_home(volunteer)
+  proved require task.has_distinct_doors()
   proved require every id: HouseholdId {
     if task.has(id) {
       @holder_of(id) is :coordinator or @task_of(volunteer).has(id)
@@ -283,38 +325,109 @@ pub fn Roster.visitor_to(self, id: HouseholdId) -> HouseholdId? {
   none
 }
 
-// Ends a volunteer's round, and starts them for home from this door.
+// Starts a volunteer for home from this door.
 pub fn Roster.leave_door(edit self, volunteer: HouseholdId, door: Door) {
-  @assign(volunteer, :nothing)
+  proved require @is_free(volunteer)
+
   @walks_home[volunteer] = WalkHome { door: door.household, route: door.way_home }
 }
 
 // Takes a volunteer's task away. A visitor who has reported on a door starts home from there.
 pub fn Roster.call_off(edit self, volunteer: HouseholdId) {
-  if @task_of(volunteer) is :visit(_) and edit @outings.get(volunteer) is some(outing) {
+  claim every other: HouseholdId {
+    @task_of(other) == (if other == volunteer { :nothing } else { (old self).task_of(other) })
+      and @follows_visitor(old self, other, none, none, other == volunteer)
+  }
+
+  claim every other, _ in @tasks { @quiet_since.get(other) == (old @quiet_since).get(other) }
+  claim identical(@told, old @told) and identical(@given_at, old @given_at)
+
+  was_visiting = @task_of(volunteer) is :visit(_)
+  @assign(volunteer, :nothing)
+  if was_visiting and edit @outings.get(volunteer) is some(outing) {
     outing.is_called_off = true
     if outing.last_reported is some(door) { @leave_door(volunteer, door) }
   }
-
-  @assign(volunteer, :nothing)
 }
 
 // Notes a volunteer's report, if it's on a door of their round. If that has been called off, they
 // don't know it yet, and start home from this door.
 pub fn Roster.note_door(edit self, volunteer: HouseholdId, id: HouseholdId) {
+  claim identical(self, Roster { ..old self, outings: @outings, walks_home: @walks_home })
+  claim every other: HouseholdId {
+    @follows_visitor(old self, other, if other == volunteer { id } else { none }, none, false)
+  }
+
   edit outing = @outings.get(volunteer) else return
   door = outing.doors.first_where(door => door.household == id) else return
   outing.last_reported = door
-  if outing.is_called_off { @leave_door(volunteer, door) }
+  if outing.is_called_off and @is_free(volunteer) { @leave_door(volunteer, door) }
+}
+
+// What a report, an offer or a closure does to a visitor. They may have `reported` on a household,
+// had their `last_door` crossed off, or been stopped. If their round is called off, they start home
+// from the door that they last reported on, and otherwise from that last door. Nothing else starts
+// or changes a walk.
+pub spec fn Roster.follows_visitor(
+  self,
+  before: Roster,
+  volunteer: HouseholdId,
+  reported: HouseholdId?,
+  last_door: Door?,
+  is_stopped: Bool,
+) -> Bool {
+  opaque
+  outing = @outings.get(volunteer)
+  was = before.outings.get(volunteer)
+    else return outing is none and @starts_home(before, volunteer, last_door)
+  own_door = was.doors.first_where(door => reported == door.household)
+  last_reported = own_door else was.last_reported
+  is_stopped_now = is_stopped and before.task_of(volunteer) is :visit(_)
+  turned_at = if is_stopped_now {
+    last_reported
+  } else if was.is_called_off and before.is_free(volunteer) {
+    own_door
+  } else {
+    none
+  }
+
+  outing == Outing { ..was, last_reported, is_called_off: was.is_called_off or is_stopped_now }
+    and @starts_home(before, volunteer, turned_at else last_door)
+}
+
+// The volunteer is on this door's way home, and isn't being timed yet. With no door, their walk is
+// as it was.
+pub spec fn Roster.starts_home(self, before: Roster, volunteer: HouseholdId, from: Door?) -> Bool {
+  @walks_home.get(volunteer)
+    == if from is some(door) {
+      WalkHome { door: door.household, route: door.way_home }
+    } else {
+      before.walks_home.get(volunteer)
+    }
 }
 
 // Forgets the rounds that are over.
 pub fn Roster.end_outings(edit self) {
+  claim every volunteer: HouseholdId {
+    @outings.get(volunteer)
+      == if @task_of(volunteer) is :visit(_) { (old @outings).get(volunteer) } else { none }
+  }
+
   @outings.retain((volunteer, _) => @tasks.get(volunteer) is some(:visit(_)))
 }
 
 // Starts following each new round.
 pub fn Roster.start_outings(edit self) {
+  claim every volunteer: HouseholdId {
+    was = (old @outings).get(volunteer)
+    @outings.get(volunteer)
+      == if was is none and @task_of(volunteer) is :visit(round) {
+        Outing { doors: round.doors }
+      } else {
+        was
+      }
+  }
+
   for volunteer, task in @tasks {
     if task is :visit(round) and not @outings.has(volunteer) {
       @outings[volunteer] = Outing { doors: round.doors }

@@ -4,12 +4,34 @@ part of phonetree
 
 // Returns a round that starts at `first`, and takes on as many of the other knocks as fit.
 fn Tree.make_round(self, visitor: HouseholdId, first: HouseholdId, knocks: [HouseholdId]) -> Round {
+  proved require @may_walk(visitor, 0)
+  claim @is_sound(visitor, result) and result.doors.size <= @policy.doors_per_round
+  claim Task.visit(result).has_distinct_doors()
+  claim result.doors[0].household == first
+  claim every at in 1..result.doors.size { @is_spare(result.doors[at].household, visitor, knocks) }
+
+  // An ordinary door is only added once the round has every early one that it could have.
+  claim @takes_early_first(result, visitor, knocks)
+
   var round = @start_round(visitor, first)
   if @policy.doors_per_round == 1 { return round }
 
   others = knocks.filter(id => id != first and @roster.holder_of(id) is :coordinator)
   var waiting = @doors_in_range(visitor, others)
   while round.doors.size < @policy.doors_per_round {
+    invariant @is_sound(visitor, round) and round.doors.size <= @policy.doors_per_round
+    invariant Task.visit(round).has_distinct_doors() and round.doors[0].household == first
+    invariant every id: HouseholdId {
+      (any other in waiting { other.id == id })
+        == (@is_spare(id, visitor, knocks) and not any door in round.doors { door.household == id })
+    }
+
+    invariant every at in 1..round.doors.size {
+      @is_spare(round.doors[at].household, visitor, knocks)
+    }
+
+    invariant @takes_early_first(round, visitor, knocks)
+
     id = @next_door(visitor, round, waiting) else break
     round = @extended(round, visitor, id)
     waiting.retain(other => other.id != id)
@@ -24,9 +46,20 @@ data Nearby { id: HouseholdId, meters: Int }
 // Returns the households that a visitor has offered to walk to, with their distances from home. No
 // other can fit a round, since getting to it and back would already be too far.
 fn Tree.doors_in_range(self, visitor: HouseholdId, ids: [HouseholdId]) -> List<Nearby> {
+  proved require @may_walk(visitor, 0)
+  claim every door in result { ids.has(door.id) and @could_walk_to(visitor, door.id) }
+  claim every id in ids {
+    if @could_walk_to(visitor, id) {
+      any door in result { door.id == id }
+    }
+  }
+
   home = @home(visitor)
   places = ids.map(id => @home(id).household.place)
   distances = @streets.distances(home.household.place, places, home.offer.max_meters)
+  prove every at, id in ids { (distances[at] is not none) == @could_walk_to(visitor, id) } by {
+    @streets.has_way_back(home.household.place, places[at], home.offer.max_meters)
+  }
 
   var found = List<Nearby>()
   for at, id in ids {
@@ -39,6 +72,11 @@ fn Tree.doors_in_range(self, visitor: HouseholdId, ids: [HouseholdId]) -> List<N
 // Returns the household that fits a round and is nearest to its last door, or the first of those
 // that tie. An early one keeps the ordinary ones off, even if it doesn't fit itself.
 fn Tree.next_door(self, visitor: HouseholdId, round: Round, waiting: [Nearby]) -> HouseholdId? {
+  claim if result is some(id) {
+    (any other in waiting { other.id == id })
+      and (@is_early(id) or every other in waiting { not @is_early(other.id) })
+  }
+
   is_early_waiting = waiting.any(other => @is_early(other.id))
   allowed = waiting.filter(other => @is_early(other.id) or not is_early_waiting)
 
@@ -67,6 +105,12 @@ fn length_with(round: Round, route: Int, way_home: Int) -> i128 {
 
 // Adds a door, which has to fit.
 fn Tree.extended(self, take round: Round, visitor: HouseholdId, id: HouseholdId) -> Round {
+  proved require @is_sound(visitor, round)
+  claim @is_sound(visitor, result)
+  claim result.doors.size == (old round).doors.size + 1
+  claim result.doors[..result.doors.size - 1] == (old round).doors
+  claim result.doors[result.doors.size - 1].household == id
+
   last = round.doors.last() else panic("a round has a door")
   (route, way_home) = (@route_between(last.household, id), @route_between(id, visitor))
   meters = length_with(round, route.meters, way_home.meters)
@@ -81,14 +125,24 @@ fn Tree.extended(self, take round: Round, visitor: HouseholdId, id: HouseholdId)
 
 // Returns a round of one door, which has to be within what the visitor offered.
 fn Tree.start_round(self, visitor: HouseholdId, id: HouseholdId) -> Round {
+  claim @is_sound(visitor, result) and result.doors.size == 1 and result.doors[0].household == id
+
   route = @route_between(visitor, id)
   meters = route.meters
   if not @may_walk(visitor, meters) { panic("a route is as long as its distance") }
   door = Door { household: id, route, way_home: route.reversed() }
+  proof door.way_home.leads_back(
+    door.route,
+    @home(visitor).household.place,
+    @home(id).household.place,
+    @streets.stretches,
+  )
   Round { from: visitor, doors: [door], meters: 2 * meters }
 }
 
 fn Tree.route_between(self, from: HouseholdId, to: HouseholdId) -> Route {
+  claim leads(result, from, to, @homes, @streets.stretches) and not @is_blocked(result)
+
   @streets.route(@home(from).household.place, @home(to).household.place)
     else panic("a door that's in range has a route")
 }

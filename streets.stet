@@ -1,6 +1,6 @@
 // The streets, and the shortest walks along those that are open.
 
-part distances, proofs/distances
+part distances, proofs/distances, proofs/routes
 
 import graph
 
@@ -22,8 +22,14 @@ pub fn Route.takes(self, street: StreetId) -> Bool { @legs.any(leg => leg.street
 
 // `next` has to start where this route ends.
 pub fn Route.followed_by(self, next: Route) -> Route {
+  claim result.continues(self, next)
+
   meters = @meters.checked_add(next.meters) else panic("a round is no longer than twice an offer")
   Route { legs: @legs + next.legs, meters }
+}
+
+pub spec fn Route.continues(self, first: Route, second: Route) -> Bool {
+  @legs == first.legs + second.legs and @meters == first.meters + second.meters
 }
 
 pub fn Route.reversed(self) -> Route {

@@ -9,23 +9,61 @@ spec fn Tree.needs_help(self, id: HouseholdId) -> Bool {
   @answer_of(id) is some(answer) and answer.condition is not :safe
 }
 
-spec fn Tree.leads_to_doors(self, volunteer: HouseholdId, round: Round) -> Bool {
+type Homes = Map<HouseholdId, Home>
+
+// The terms about a round take just the fields that they read, so that a proof needn't look inside
+// them when only the roster changes.
+spec fn leads_to_doors(round: Round, volunteer: HouseholdId, homes: Homes, map: [Stretch]) -> Bool {
+  opaque
   every at, door in round.doors {
     from = if at == 0 { round.from } else { round.doors[at - 1].household }
-    @leads(door.route, from, door.household) and @leads(door.way_home, door.household, volunteer)
+    leads(door.route, from, door.household, homes, map)
+      and leads(door.way_home, door.household, volunteer, homes, map)
   }
 }
 
-spec fn Tree.leads(self, route: Route, from: HouseholdId, to: HouseholdId) -> Bool {
-  @homes.get(from) is some(start)
-    and @homes.get(to) is some(end)
-    and route.leads(start.household.place, end.household.place, @streets.stretches)
+spec fn leads(
+  route: Route,
+  from: HouseholdId,
+  to: HouseholdId,
+  homes: Homes,
+  map: [Stretch],
+) -> Bool {
+  homes.get(from) is some(start)
+    and homes.get(to) is some(end)
+    and route.leads(start.household.place, end.household.place, map)
 }
 
-spec fn Tree.is_open(self, round: Round) -> Bool {
+spec fn avoids(round: Round, closed: Set<StreetId>) -> Bool {
+  opaque
   every door in round.doors {
-    not @is_blocked(door.route) and not @is_blocked(door.way_home)
+    (every leg in door.route.legs { not closed.has(leg.street) })
+      and every leg in door.way_home.legs { not closed.has(leg.street) }
   }
+}
+
+spec fn has_early_doors_first(round: Round, homes: Homes) -> Bool {
+  opaque
+  every later in 0..round.doors.size {
+    every sooner in 0..later {
+      is_early_door(round.doors[sooner], homes) or not is_early_door(round.doors[later], homes)
+    }
+  }
+}
+
+spec fn is_early_door(door: Door, homes: Homes) -> Bool {
+  homes.get(door.household) is some(home) and home.household.is_early
+}
+
+// A new round starts at its visitor's home, and is as long as it says. Its first door's way home is
+// that door's route backwards.
+spec fn is_whole(round: Round, volunteer: HouseholdId) -> Bool {
+  opaque
+  round.from == volunteer
+    and round.doors.first() is some(first)
+    and first.way_home.retraces(first.route)
+    and round.doors.last() is some(last)
+    and round.meters == round.doors.sum(door => door.route.meters) + last.way_home.meters
 }
 
 spec fn Tree.covers_half(self, volunteer: HouseholdId, meters: Int) -> Bool {
@@ -174,6 +212,28 @@ spec fn Tree.is_full_of_early(self, ids: [HouseholdId]) -> Bool {
   ids.size >= @policy.calls_per_list and every id in ids { @is_early(id) }
 }
 
+// The round has an ordinary door, though its visitor could knock for an early household that waits.
+spec fn Tree.keeps_early_waiting(self, volunteer: HouseholdId, round: Round, now: Moment) -> Bool {
+  (any door in round.doors { not @is_early(door.household) })
+    and any id: HouseholdId { @is_early(id) and @waits_for_knock(id, volunteer, now) }
+}
+
+spec fn Tree.waits_for_knock(self, id: HouseholdId, volunteer: HouseholdId, now: Moment) -> Bool {
+  @is_unreached(id)
+    and @roster.holder_of(id) is :coordinator
+    and @could_knock(volunteer, id)
+    and @is_knock_due(id, now)
+}
+
+// Each round that's new since `before` is whole, and keeps no early household waiting.
+spec fn Tree.makes_fair_rounds(self, before: Tree, now: Moment) -> Bool {
+  every volunteer: HouseholdId {
+    if @task_of(volunteer) is :visit(round) and @task_of(volunteer) != before.task_of(volunteer) {
+      is_whole(round, volunteer) and not @keeps_early_waiting(volunteer, round, now)
+    }
+  }
+}
+
 // Each call or knock that's new since `before` is due, and a knock is only where a call won't do.
 spec fn Tree.gives_only_due(self, before: Tree, now: Moment) -> Bool {
   every volunteer: HouseholdId {
@@ -197,6 +257,20 @@ spec fn Tree.crosses_off(self, before: Tree, reporter: Person?, id: HouseholdId)
   }
 }
 
+// A task has lost this household and no other. A round keeps its length, and where it starts only
+// moves to the first door, on its visitor's own report.
+spec fn loses_only(task: Task, had: Task, id: HouseholdId, is_own_report: Bool) -> Bool {
+  opaque
+  (every other: HouseholdId { task.has(other) == (other != id and had.has(other)) })
+    and (task is not :calls(_) or had is :calls(_))
+    and if task is :visit(round) {
+      had is :visit(was)
+        and round.meters == was.meters
+        and round.from
+          == if is_own_report and was.doors.first()?.household == id { id } else { was.from }
+    }
+}
+
 spec fn Tree.keeps_homes_except(self, before: Tree, id: HouseholdId) -> Bool {
   every other: HouseholdId {
     other == id or identical(@homes.get(other), before.homes.get(other))
@@ -206,53 +280,35 @@ spec fn Tree.keeps_homes_except(self, before: Tree, id: HouseholdId) -> Bool {
 // Returns a household's door, if it's all that's left of the round that a volunteer was last told
 // of, and they haven't started home yet.
 spec fn Tree.last_door(self, volunteer: HouseholdId, id: HouseholdId) -> Door? {
-  told = @roster.last_told(volunteer)
-  is_last = every other: HouseholdId {
-    other == id or not (told.has(other) and @is_unreached(other))
+  (told, task) = (@roster.last_told(volunteer), @task_of(volunteer))
+  has_another = any other: HouseholdId {
+    other != id and (task.has(other) or (told.has(other) and @is_unreached(other)))
   }
 
-  if is_last and not @roster.walks_home.has(volunteer) { told.door_of(id) } else { none }
+  if has_another or @roster.walks_home.has(volunteer) { none } else { told.door_of(id) }
 }
 
-// What a report or a closure does to a visitor. They may have `reported` on a household, have had
-// their `last_door` crossed off, or have been stopped. They start home from the door that they last
-// reported on if their round is called off, or else from that last door. Otherwise any walk goes
-// on.
-spec fn Tree.follows_visitor(
+spec fn Tree.follows_answer(
   self,
   before: Tree,
   volunteer: HouseholdId,
-  reported: HouseholdId?,
-  last_door: Door?,
+  id: HouseholdId,
+  answer: Answer,
   is_stopped: Bool,
 ) -> Bool {
-  outing = @roster.outings.get(volunteer)
-  was = before.roster.outings.get(volunteer)
-    else return outing is none and @starts_home(before, volunteer, last_door)
-  own_door = was.doors.first_where(door => reported == door.household)
-  last_reported = own_door else was.last_reported
-  is_stopped_now = is_stopped and last_door is none and before.task_of(volunteer) is :visit(_)
-  turned_at = if is_stopped_now {
-    last_reported
-  } else if was.is_called_off {
-    own_door
-  } else {
-    none
-  }
-
-  outing == Outing { ..was, last_reported, is_called_off: was.is_called_off or is_stopped_now }
-    and @starts_home(before, volunteer, turned_at else last_door)
+  reported = own_report(volunteer, id, answer.source.reporter())
+  @roster.follows_visitor(
+    before.roster,
+    volunteer,
+    reported,
+    before.last_door(volunteer, id),
+    is_stopped,
+  )
 }
 
-// The volunteer is on this door's way home, and isn't being timed yet. With no door, their walk is
-// as it was.
-spec fn Tree.starts_home(self, before: Tree, volunteer: HouseholdId, from: Door?) -> Bool {
-  @roster.walks_home.get(volunteer)
-    == if from is some(door) {
-      WalkHome { door: door.household, route: door.way_home }
-    } else {
-      before.roster.walks_home.get(volunteer)
-    }
+// Returns the household that was reported on, if it was this volunteer who reported.
+spec fn own_report(volunteer: HouseholdId, id: HouseholdId, reporter: Person?) -> HouseholdId? {
+  if reporter == :neighbor(volunteer) { id } else { none }
 }
 
 // The volunteer was found at home, or on a walk with no closed street, and is left as they were.

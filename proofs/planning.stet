@@ -2,8 +2,9 @@
 
 part of phonetree
 
-// What giving out one household may do. It gives out no other, frees nobody, and turns no visitor
-// back. It takes back only ordinary calls, and only for an early household.
+// What giving out one household may do. It gives out no other unless it starts a round, frees
+// nobody, and turns no visitor back. It takes back only ordinary calls, and only for an early
+// household.
 spec fn Tree.gives_only(self, before: Tree, id: HouseholdId, is_knock: Bool) -> Bool {
   (every volunteer: HouseholdId {
     (had, task) = (before.task_of(volunteer), @task_of(volunteer))
@@ -11,14 +12,52 @@ spec fn Tree.gives_only(self, before: Tree, id: HouseholdId, is_knock: Bool) -> 
       or (had is not :visit(_)
         and task.has(id)
         and (task is :visit(_)) == is_knock
-        and (every other: HouseholdId { other == id or had.has(other) or not task.has(other) })
+        and (if task is :visit(round) {
+          round.doors.first() is some(first)
+            and first.household == id
+            and every other: HouseholdId { not (task.has(other) and had.has(other)) }
+        } else {
+          every other: HouseholdId { other == id or had.has(other) or not task.has(other) }
+        })
         and not @is_full_of_early(had.households()))
   })
     and every other: HouseholdId {
       @roster.holder_of(other) == before.roster.holder_of(other)
         or other == id
+        or (is_knock and before.roster.holder_of(other) is :coordinator)
         or (@is_early(id) and not @is_early(other))
     }
+}
+
+// A round that's new since `before` is whole, and has only these knocks. If one of them is
+// ordinary, no early one within its visitor's range is left.
+spec fn Tree.makes_rounds_of(self, before: Tree, knocks: [HouseholdId]) -> Bool {
+  every volunteer: HouseholdId {
+    if @task_of(volunteer) is :visit(round) and @task_of(volunteer) != before.task_of(volunteer) {
+      is_whole(round, volunteer) and every door in round.doors {
+        knocks.has(door.household)
+          and (@is_early(door.household) or @has_no_early_spare(volunteer, knocks))
+      }
+    }
+  }
+}
+
+spec fn Tree.has_no_early_spare(self, visitor: HouseholdId, knocks: [HouseholdId]) -> Bool {
+  every id in knocks { not (@is_early(id) and @is_spare(id, visitor, knocks)) }
+}
+
+spec fn Tree.lists_knocks(
+  self,
+  unphoned: Set<HouseholdId>,
+  knocks: [HouseholdId],
+  now: Moment,
+) -> Bool {
+  opaque
+  every id: HouseholdId {
+    unphoned.has(id)
+        == (@is_unreached(id) and @roster.holder_of(id) is :coordinator and @needs_visitor(id))
+      and knocks.has(id) == (unphoned.has(id) and @has_knocks_left(id) and @is_knock_due(id, now))
+  }
 }
 
 // Handing out work turns no visitor back, and clears a timer only for a new visit.
@@ -55,7 +94,149 @@ proof fn Tree.keeps_turn(
   }
 
   prove every volunteer: HouseholdId {
-    if before.is_excused(volunteer, done, start) { @is_excused(volunteer, done, start) }
+    if @waits_for(done, volunteer, now) and before.is_excused(volunteer, done, start) {
+      @is_excused(volunteer, done, start)
+    }
+  }
+}
+
+proof fn Tree.keeps_giving_due(
+  self,
+  before: Tree,
+  start: Tree,
+  id: HouseholdId,
+  is_knock: Bool,
+  knocks: [HouseholdId],
+  now: Moment,
+) {
+  require identical(self, Tree { ..before, roster: @roster })
+  require @gives_only(before, id, is_knock) and @makes_rounds_of(before, knocks)
+  require every other in knocks { @needs_visitor(other) and @is_knock_due(other, now) }
+  require is_knock or @is_call_due(id, now) or identical(self, before)
+  require before.gives_only_due(start, now)
+  claim @gives_only_due(start, now)
+}
+
+// What a plan found out about knocks at its start is still true partway through.
+proof fn Tree.knocks_still_hold(
+  self,
+  start: Tree,
+  id: HouseholdId,
+  unphoned: Set<HouseholdId>,
+  knocks: [HouseholdId],
+  now: Moment,
+) {
+  require identical(self, Tree { ..start, roster: @roster }) and @keeps_work_under_way(start)
+  require start.lists_knocks(unphoned, knocks, now)
+  require @is_unreached(id) and @roster.holder_of(id) is :coordinator
+  claim unphoned.has(id) == @needs_visitor(id)
+  claim knocks.has(id) == (unphoned.has(id) and @has_knocks_left(id) and @is_knock_due(id, now))
+  claim every other in knocks {
+    @is_unreached(other)
+      and @needs_visitor(other)
+      and @has_knocks_left(other)
+      and @is_knock_due(other, now)
+  }
+
+  prove every other: HouseholdId { @needs_visitor(other) == start.needs_visitor(other) }
+
+  if start.roster.holder_of(id) is :neighbor(holder) {
+    prove start.task_of(holder).has(id) and not @task_of(holder).has(id)
+    prove start.may_call(holder, id)
+  }
+}
+
+// By an ordinary household's turn, no early one is left that a free volunteer could knock for.
+proof fn Tree.early_had_their_turn(
+  self,
+  start: Tree,
+  id: HouseholdId,
+  knocks: [HouseholdId],
+  now: Moment,
+) {
+  require every other in knocks {
+    @is_unreached(other)
+      and @needs_visitor(other)
+      and @has_knocks_left(other)
+      and @is_knock_due(other, now)
+  }
+
+  require @is_early(id) or every other: HouseholdId {
+    not (@is_early(other) and @is_passed_over(other, now, start))
+  }
+
+  claim @is_early(id) or every volunteer: HouseholdId {
+    @task_of(volunteer) is not :nothing
+      or @roster.is_walking_home(volunteer)
+      or @has_no_early_spare(volunteer, knocks)
+  }
+}
+
+proof fn Tree.rounds_are_fair(
+  self,
+  start: Tree,
+  unphoned: Set<HouseholdId>,
+  knocks: [HouseholdId],
+  now: Moment,
+) {
+  require identical(self, Tree { ..start, roster: @roster }) and @keeps_work_under_way(start)
+  require start.lists_knocks(unphoned, knocks, now) and @makes_rounds_of(start, knocks)
+  claim @makes_fair_rounds(start, now)
+
+  prove every id: HouseholdId {
+    if @is_unreached(id) and @roster.holder_of(id) is :coordinator {
+      knocks.has(id) == (@needs_visitor(id) and @has_knocks_left(id) and @is_knock_due(id, now))
+    }
+  } by {
+    @knocks_still_hold(start, id, unphoned, knocks, now)
+  }
+}
+
+// The rounds that a plan has made stay fair as it gives out another household.
+proof fn Tree.keeps_rounds_fair(
+  self,
+  before: Tree,
+  start: Tree,
+  id: HouseholdId,
+  is_knock: Bool,
+  knocks: [HouseholdId],
+) {
+  require identical(self, Tree { ..before, roster: @roster })
+  require @gives_only(before, id, is_knock) and before.roster.holder_of(id) is :coordinator
+  require before.makes_rounds_of(start, knocks) and @makes_rounds_of(before, knocks)
+  claim @makes_rounds_of(start, knocks)
+
+  prove every volunteer: HouseholdId {
+    if before.has_no_early_spare(volunteer, knocks) { @has_no_early_spare(volunteer, knocks) }
+  }
+}
+
+// Who is passed over depends only on who has what, and on the rounds that were already under way.
+proof fn Tree.shares_turn(
+  self,
+  other: Tree,
+  ready: Tree,
+  start: Tree,
+  id: HouseholdId,
+  now: Moment,
+) {
+  require identical(self, Tree { ..other, roster: @roster })
+  require identical(@roster.tasks, other.roster.tasks)
+    and identical(@roster.walks_home, other.roster.walks_home)
+  require @roster.holder_of(id) == other.roster.holder_of(id)
+  require every volunteer: HouseholdId {
+    ready.task_of(volunteer) is :nothing or ready.task_of(volunteer) == start.task_of(volunteer)
+  }
+
+  require not other.is_passed_over(id, now, ready)
+  claim not @is_passed_over(id, now, start)
+
+  prove every volunteer: HouseholdId {
+    if @waits_for(id, volunteer, now) { other.waits_for(id, volunteer, now) }
+  }
+
+  prove every volunteer: HouseholdId {
+    if other.is_excused(volunteer, id, ready) { @is_excused(volunteer, id, start) }
   }
 }
 
