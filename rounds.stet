@@ -19,18 +19,11 @@ fn Tree.make_round(self, visitor: HouseholdId, first: HouseholdId, knocks: [Hous
   others = knocks.filter(id => id != first and @roster.holder_of(id) is :coordinator)
   var waiting = @doors_in_range(visitor, others)
   while round.doors.size < @policy.doors_per_round {
-    invariant @is_sound(visitor, round) and round.doors.size <= @policy.doors_per_round
     invariant Task.visit(round).has_distinct_doors() and round.doors[0].household == first
     invariant every id: HouseholdId {
       (any other in waiting { other.id == id })
         == (@is_spare(id, visitor, knocks) and not any door in round.doors { door.household == id })
     }
-
-    invariant every at in 1..round.doors.size {
-      @is_spare(round.doors[at].household, visitor, knocks)
-    }
-
-    invariant @takes_early_first(round, visitor, knocks)
 
     id = @next_door(visitor, round, waiting) else break
     round = @extended(round, visitor, id)

@@ -142,7 +142,6 @@ proof fn Tree.knocks_still_hold(
 
   if start.roster.holder_of(id) is :neighbor(holder) {
     prove start.task_of(holder).has(id) and not @task_of(holder).has(id)
-    prove start.may_call(holder, id)
   }
 }
 

@@ -58,6 +58,7 @@ proof fn joins_back(legs: [Stretch], from: PlaceId, to: PlaceId) {
 pub proof fn StreetMap.has_way_back(self, from: PlaceId, to: PlaceId, meters: Int) {
   claim @has_way(to, from, meters) == @has_way(from, to, meters)
 
+  // Each direction follows from the other.
   @way_turns(from, to, meters)
   @way_turns(to, from, meters)
 }
