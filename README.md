@@ -1,7 +1,7 @@
 # Neighborhood Phone Tree
 A library for a messaging daemon in C. It decides who should call or visit whom after a storm, hands on a silent caller's list, and tracks every household to an answer. The daemon keeps the messages and the clock.
 
-Every household starts with the coordinator. Each one that says it's safe becomes a caller, and gets up to three others who share a language. Two unanswered calls, or a dead line, lead to a knock by a neighbor who has offered to walk. After three unanswered knocks, or if nobody can get there, the household is shown to the coordinator as *stranded*. A visitor is given time to walk home, and is warned if their way back closes.
+Every household starts with the coordinator. Each one that says it's safe becomes a caller, and gets up to three others who share a language. Two unanswered calls, or a dead line, lead to a knock by a neighbor who has offered to walk. A visitor is sent on a *round* of up to four nearby doors. After three unanswered knocks, or if nobody can get there, the household is shown to the coordinator as *stranded*. A visitor is given time to walk home, and is warned if their way back closes.
 
 ## Try it
 ```sh
@@ -36,6 +36,9 @@ Each name below begins with `phonetree_Tree_`, and out/phonetree.h describes the
 - Times and durations are in microseconds. The defaults are in [policy.stet](policy.stet).
 - Give `plan` a clock that doesn't jump. Date each report by when the answer was given or the try was made, on that same clock, and keep the date if it comes again.
 - **Never date an answer later than your own clock.** The library keeps an answer's date, and can't tell that it's ahead. Such a "safe" can undo a newer need for help, and such a need gets a true "safe" refused until that date has passed.
+- A visit is a `Round`. Send its doors in order, each with its route, and then the last one's way home. The first route starts at the door of the household `from`, which in a new round is the visitor's own. `meters` is the length as it was first sent, even once doors are crossed off.
+- A visitor may report on their doors in any order, and gets no message for that. After someone else's answer, they're sent what's left. For one door a trip, set the policy's `doors_per_round` to 1.
+- **A miss for a round that has been called off is refused** as `not_theirs`, even if no plan has told its visitor yet. It uses up no try, and doesn't show where they are. So one who has reported on no other door counts as home, and gets no warning.
 - A warning is for a visitor who is walking home. It names the closed streets on their way, and gives another route. If it has none, alert the coordinator. That volunteer then gets no task until they make a new offer.
 - A report that's refused says why, and changes nothing.
 - A caller's miss counts as a call, and a visitor's as a knock. One from a visitor that seems to be about the phone is refused as `not_a_knock`, so ask them whether they've been to the door.
@@ -45,11 +48,13 @@ Each name below begins with `phonetree_Tree_`, and out/phonetree.h describes the
 
 ### The library doesn't know where anyone is
 - The time home is an estimate, at a second for each meter. Someone who is slower gets no warning once it's up, and may be given a task.
-- A warning's route starts at the door that they were sent to, wherever they've got to. If they say where they are, ask for a `route` from there.
-- A visitor whom a plan stops before their door is reported on counts as home, and gets no warning. One whom it reroutes gets a route that starts at their home, and is later taken to come back by that one.
+- A warning's route starts at the door that they're taken to have left, wherever they've got to. If they say where they are, ask for a `route` from there.
+- That door is the last one to be crossed off, even by someone else's answer. If the round was called off, it's the last one that the visitor reported on, though they may have walked on since.
+- A visitor whose round is called off before they've reported on any door counts as home, and gets no warning, unless others have answered for every door. Any new round starts at their home.
+- What's left of a round starts at the last door that the visitor reported on in its turn, or else at their home. So it may include streets that they've already walked.
 
 ### Speed
-In simulated storms, a plan took 0.2 ms on average for 500 households, 2.5 ms for 2,000 and 11 ms for 5,000. The worst plans grow with the square of the households. With half of them cut off, or given out at once, one took up to 65 ms for 2,000 and 0.4 s for 5,000. Warning 2,500 visitors at once took 90 ms.
+In simulated storms, a plan took 0.3 ms on average for 500 households, 2 to 4 ms for 2,000 and 12 to 17 ms for 5,000. The worst plans grow with the square of the households. With half of them cut off, or given out at once, one took up to 65 ms for 2,000 and 0.4 s for 5,000. Filling rounds adds to that if many visitors can each reach every door: sending out a fifth of the households at once took 0.13 s for 2,000, 0.7 s for 5,000 and 12 s for 20,000. Warning 2,500 visitors at once took 90 ms.
 
 ## What's proved
 The numbers are those of the rules in [NOTES.md](NOTES.md). Each is proved for any map, any policy and any run of calls that return.
@@ -57,31 +62,35 @@ The numbers are those of the rules in [NOTES.md](NOTES.md). Each is proved for a
 1. A household is safe only by an answer that the daemon reported as its own word or a visitor's. An answer that's dated before a need for help can't undo that need, and a household's own message is otherwise always taken. `needing_help` lists exactly those who need help, in the order that they signed up.
 2. The list of unreached homes has every household that has no answer, once, and no other. Each is in the task of the one volunteer that its row names, or else of none and with the coordinator.
 3. A plan names exactly the volunteers who have been quiet for the policy's time, and leaves them nothing. While a task goes on, only their own report on it earns more time, and no report takes any away. They get nothing more until they offer again, or give an answer of their own that isn't dated before they were named.
-4. Early households head each caller's list and the list of unreached homes. After a plan, one that's due a call or a knock is left without a volunteer only if each volunteer who could make it is busy with early households, had already set out on a visit, or is walking home.
-5. No route that a volunteer has or is sent includes a closed street, and a street stays closed until it's opened.
+4. Early households head each caller's list and the list of unreached homes. After a plan, one that's due a call or a knock is left without a volunteer only if each volunteer who could make it is busy with early households (for a round, its first door), had already set out on a round, or is walking home.
+5. No route or way home of a door that a volunteer has or is sent includes a closed street, and a street stays closed until it's opened.
 6. After a plan, no household that's due a call or a knock is left without a volunteer while one who could make it has no task and isn't walking home. Each accepted miss uses up a try of the sort that was asked for, whatever its kind, and the same report never counts twice. The waits between tries and their number are the policy's. Whatever date a volunteer's miss has, the wait starts between their being given the household and the next plan after the report. A household is shown as stranded exactly when nobody can phone it, and either its knocks are used up or no walker has an open way there within what they offered.
-7. A volunteer with a task is safe. A caller is willing, and has no more calls than the policy allows. A visitor has offered to walk, and is only sent to a household that nobody can phone.
-8. Nobody who is walking home has a task, is sent one or is named as silent. A walk starts exactly when a visitor's own miss, or anyone's answer, is accepted for the household that they think they're to visit. It's that visit's route backwards, and lasts a second for each meter from the next plan, unless a warning replaces or ends it.
+7. A volunteer with a task is safe. A caller is willing, and has no more calls than the policy allows. A visitor has offered to walk, and is only sent to households that nobody can phone.
+8. Nobody who is walking home has a task, is sent one or is named as silent. A walk starts in just two ways. If a round is called off and its visitor has reported on a door, or does so before the next plan, it's from the last such door. Otherwise it's from the last door that's left, when their own miss or anyone's answer is accepted for it. It's that door's way home, and lasts a second for each meter from the next plan, unless a warning replaces or ends it.
 9. After a plan, no way home has a closed street. The plan has one warning for each volunteer who was still on such a way, in the order of their numbers, and no other. It names just the closed streets on that way. Any route that it gives is open, leads from the door to their home, and becomes their way home. If it gives none, their offer is withdrawn, and a plan changes no other offer.
+10. A round has no more doors than the policy allows, and none twice. Its length is that of all its routes and its last way home when it was made, and is at most twice its visitor's offer for as long as it goes on. A plan adds no door to a round that's under way. A report on a door crosses off that door alone, and what's left still leads from door to door, and home from each.
+11. Early households head each round. A plan makes no round with an ordinary door while it leaves an early household without a volunteer, if that one is due a knock and the round's visitor could make it. An early household that's due a *call* doesn't keep doors off a round.
 
 A plan also has a message for everyone whose task isn't what they were last told, and a report that's refused changes nothing.
 
 ### Where the proofs stop
 - They take the daemon's word for who said what and when, and for the map. Nobody is handed on or tried again until it calls `plan`.
-- They cover a route until its visit is reported or called off, and a way home until its estimated time is up. A visit that's given a new route is a new task, with a new timer.
+- They cover a route until its door is crossed off or its round is called off, and a walk home until its estimated time is up. A round that replaces one that was called off is a new task, with a new timer.
 - They're about one call at a time. A household that waits for a busy volunteer isn't stranded, and it's only tested that its turn comes.
-- They use the code's own tests of who may call whom (a shared language above all), who is on duty, who made a report, and which policies are valid. Those are only tested.
+- They use the code's own tests of who may call whom (a shared language above all), who is on duty, who made a report, which rounds use a street that has just closed, and which policies are valid. Those are only tested.
 - They don't say that a call returns. A failed check below, or running out of memory, aborts the process.
 
 ## What's checked at run time
-Routes come from the graph package. Each one is checked as it's built, to see that it joins the visitor's home and the door with no leg left out, and that a visit's is no longer than they offered.
+Routes come from the graph package. Each one is checked as it's built, to see that it joins its two ends with no leg left out. A round's length is checked against the offer as each door is added, which is why a new one keeps rule 10's limit.
 
 ## What's only tested
 - That each storm ends with every home answered or stranded.
 - The order among early households and among the rest, and which of the able volunteers is chosen.
+- Which doors a round takes on: that each is the nearest that fits and is within the policy's walk of the last, and that a round only stops short when none fits.
+- That what's left of a round, with its way home, is no longer than the round was.
 - Which reason a refusal gives, that a caller's list has no household twice, and that a plan sends no needless message.
 - That a route is found wherever there is one, and is the shortest. That includes a warning's, and so its word that there's no way home. Routes are compared with a plain search.
 - That a warning names each street only once, and in walking order.
 - The calls from C. test/hosts.sh runs the callers in hosts/c/, one of which plays a storm on 2,000 households.
 
-Besides examples, random storms check the rules against a plain record of the reports and messages. Each has its own policy, and has reports that are dated early or late, misses that come again, misses of the wrong kind and closures on the way home.
+Besides examples, random storms check the rules against a plain record of the reports and messages. Each has its own policy, and has reports that are dated early or late, misses that come again, misses of the wrong kind, doors that are reported out of order and closures on the way home. The record makes each round again in a plain way, and compares the two.
