@@ -1,7 +1,7 @@
 # Notes
 
 ## Open questions about the spec
-- **Should an early household that's due a *call* also keep ordinary doors off a round?** The ticket only holds them back for one that the visitor could *knock* for, and that's what is built. So if the only caller for an early household is sent to an early door, their round may take on ordinary doors too, and the call waits until they're home from all of them. Rule 11 is read as being about knocks. The alternative is to end such a round at its early doors, which costs more trips.
+- **Should one household's own word make its whole building safe?** The ticket takes any answer for the building, but rule 1 and SPEC.md let a household count as safe only on its *own* word or a visitor's report. The rule is kept: a "safe" that comes by the named household's message or by a call to it is taken for that household alone, and the others stay unreached. A resident who saw everyone in the lobby can be reported as their visitor. The alternative is to loosen rule 1, so that nobody checks on a flat that a neighbor only took to be safe.
 
 ## Rules that must always hold
 1. We count as safe only on our own word or a visitor's report.
@@ -14,7 +14,8 @@
 8. Nobody is given a task, or found silent, while they're walking home. In the rules above, they count as busy.
 9. After a plan, nobody who is walking home has a closed street on the way that they were last given.
 10. No round, with its way home, is longer than twice what its visitor offered, or has more doors than the policy allows.
-11. Early households head each round, and none waits because a new round took on ordinary doors.
+11. Early households head each round, and none that's due a call or a knock waits because a new round took on ordinary doors.
+12. An answer for a building changes no answer at another place, and replaces none but the named household's.
 
 Rules 1 to 9 hold for every door, route and way home of a round.
 
@@ -49,12 +50,21 @@ The numbers are the default policy's.
 - Every new round starts at the visitor's home, even if they're already out when a street closes.
 - Homes at the same place can visit each other whatever is closed. A home at a place that's on no street can only be visited from there.
 
+### An answer for a building
+- A household's building is all the households at its place. The answer is taken for the named one, and then for each other that's still unreached, in the order that they signed up. The call returns them in that order.
+- "Safe" only goes to the others if it's a visitor's report. A need for help goes to them from any source.
+- Each counts as a report of its own would, for lists, rounds, timers, the walk home and the list of those who need help. So the door that a visitor last reported on is the last of theirs in that order.
+- The others keep the answer as it was given, so its source may be the named household's message or a call to it. They get it even if the named household keeps a later need for help.
+- It doesn't show that the others would get a message, so they aren't made callers unless they answer or offer. An offer that they made earlier counts.
+- If the answer is refused for the named household, the call is refused for the same reason, and changes nothing.
+- A household that signs up there later starts out unreached.
+
 ### Rounds
 - A visit is a round of up to 4 doors, in order. Each has the shortest open route from the door before, or from home, and a shortest open way home. The first door's way home is its route backwards.
 - A round's length is all its routes plus the last door's way home, as first sent. It stays the same as doors are crossed off.
 - Once a plan has chosen a visitor and a first door, it adds doors until the round is full or none fits, and only then goes on to another household. A round that has been sent gains no doors, even early ones.
 - A household fits, whatever its language, if it's due a knock, has no volunteer, is within 200 meters' walk of the last door, and would keep the length within twice what the visitor offered. The nearest to the last door is added, with ties in the order of the unreached list.
-- No ordinary household is added while an early one that this visitor could knock for is due and has no volunteer, whether or not it fits.
+- No ordinary household is added while an early one that this visitor could knock for is due and has no volunteer, whether or not it fits. The same goes for an early one that they could call, even if the same plan goes on to find it another caller.
 - The visitor may report on the doors in any order. An accepted miss or anyone's answer crosses off that door alone.
 - Their own report on the first door that's left puts its route behind them. Any other door is walked past: its route joins the front of the next door's, or is dropped if there's no next.
 - Their own reports bring no message. After someone else's answer, they're sent what's left, unless their own reports have already left them with just that.
