@@ -267,7 +267,7 @@ fn Tree.hand_out(edit self, now: Moment) {
     if not unphoned.has(id) {
       if @home(id).is_due_a_call(@policy, now) { @find_caller(id, volunteers) }
     } else if @home(id).is_due_a_visit(@policy, now) {
-      @find_visitor(id, volunteers, knocks)
+      @find_visitor(id, volunteers, knocks, now)
     }
 
     spec is_knock = unphoned.has(id)
@@ -419,7 +419,13 @@ fn Tree.caller_rank(self, volunteer: HouseholdId, id: HouseholdId) -> (Int, Int,
 
 // An early household can take a volunteer off ordinary calls, but nobody who has set out is turned
 // back for it. `knocks` has the households that are due one, in the order of the queue.
-fn Tree.find_visitor(edit self, id: HouseholdId, volunteers: [HouseholdId], knocks: [HouseholdId]) {
+fn Tree.find_visitor(
+  edit self,
+  id: HouseholdId,
+  volunteers: [HouseholdId],
+  knocks: [HouseholdId],
+  now: Moment,
+) {
   proved require every volunteer in volunteers { not @roster.is_walking_home(volunteer) }
   proved require @is_unreached(id) and @roster.holder_of(id) is :coordinator
   proved require @needs_visitor(id) and knocks.has(id)
@@ -448,7 +454,7 @@ fn Tree.find_visitor(edit self, id: HouseholdId, volunteers: [HouseholdId], knoc
   }
 
   walker = @walkers_in_range(id, able).min_by(walker => @visitor_rank(walker, id)) else return
-  round = @make_round(walker.id, id, knocks)
+  round = @make_round(walker.id, id, knocks, now)
 
   prove able.has(walker.id)
   prove @is_early(id) or @has_no_early_spare(walker.id, knocks)

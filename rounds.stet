@@ -3,7 +3,13 @@
 part of phonetree
 
 // Returns a round that starts at `first`, and takes on as many of the other knocks as fit.
-fn Tree.make_round(self, visitor: HouseholdId, first: HouseholdId, knocks: [HouseholdId]) -> Round {
+fn Tree.make_round(
+  self,
+  visitor: HouseholdId,
+  first: HouseholdId,
+  knocks: [HouseholdId],
+  now: Moment,
+) -> Round {
   proved require @may_walk(visitor, 0)
   claim @is_sound(visitor, result) and result.doors.size <= @policy.doors_per_round
   claim Task.visit(result).has_distinct_doors()
@@ -18,6 +24,7 @@ fn Tree.make_round(self, visitor: HouseholdId, first: HouseholdId, knocks: [Hous
 
   others = knocks.filter(id => id != first and @roster.holder_of(id) is :coordinator)
   var waiting = @doors_in_range(visitor, others)
+  has_early_call = @has_early_call(visitor, now)
   while round.doors.size < @policy.doors_per_round {
     invariant Task.visit(round).has_distinct_doors() and round.doors[0].household == first
     invariant every id: HouseholdId {
@@ -25,12 +32,23 @@ fn Tree.make_round(self, visitor: HouseholdId, first: HouseholdId, knocks: [Hous
         == (@is_spare(id, visitor, knocks) and not any door in round.doors { door.household == id })
     }
 
-    id = @next_door(visitor, round, waiting) else break
+    id = @next_door(visitor, round, waiting, has_early_call) else break
     round = @extended(round, visitor, id)
     waiting.retain(other => other.id != id)
   }
 
   round
+}
+
+// Whether this visitor could call an early household that's due a call and has no volunteer.
+fn Tree.has_early_call(self, visitor: HouseholdId, now: Moment) -> Bool {
+  @homes.any((id, home) => {
+    home.household.is_early
+      and home.is_unreached()
+      and home.is_due_a_call(@policy, now)
+      and @roster.holder_of(id) is :coordinator
+      and @may_call(visitor, id)
+  })
 }
 
 // A household, and how far it is to walk there.
@@ -63,14 +81,20 @@ fn Tree.doors_in_range(self, visitor: HouseholdId, ids: [HouseholdId]) -> List<N
 }
 
 // Returns the household that fits a round and is nearest to its last door, or the first of those
-// that tie. An early one keeps the ordinary ones off, even if it doesn't fit itself.
-fn Tree.next_door(self, visitor: HouseholdId, round: Round, waiting: [Nearby]) -> HouseholdId? {
+// that tie. An early one keeps the ordinary ones off, even if it doesn't fit or waits for a call.
+fn Tree.next_door(
+  self,
+  visitor: HouseholdId,
+  round: Round,
+  waiting: [Nearby],
+  has_early_call: Bool,
+) -> HouseholdId? {
   claim if result is some(id) {
     (any other in waiting { other.id == id })
       and (@is_early(id) or every other in waiting { not @is_early(other.id) })
   }
 
-  is_early_waiting = waiting.any(other => @is_early(other.id))
+  is_early_waiting = has_early_call or waiting.any(other => @is_early(other.id))
   allowed = waiting.filter(other => @is_early(other.id) or not is_early_waiting)
 
   // Two doors that are farther apart than the offer would make a round of more than twice that.

@@ -6,8 +6,8 @@ import ../policy { Policy }
 import ../roster { Assignment, Round }
 import ../streets { PlaceId, Route, StreetId, Stretch }
 import ./helpers {
-  early, empty_plan, enlist_walker, expect_empty_plans, holders, household, id, minute, miss,
-  neighbor, phoneless, plan, report, stranded, stretch,
+  check_in, early, empty_plan, enlist_walker, expect_empty_plans, holders, household, id, minute,
+  miss, neighbor, phoneless, plan, report, stranded, stretch,
 }
 
 // Places 0 to 3 make a loop. Household 1 lives at place 0 and has offered to walk, and the other
@@ -130,6 +130,60 @@ test "but not if the visitor couldn't knock for it, or it isn't due" {
   var just_tried = tree_with_doors(early_ones: [2, 3])
   just_tried.report_miss(id(3), :nobody_home, :coordinator, minute(0))
   expect plan(edit just_tried) == "1 visits 2 by 1, 5 by , 4 by 2"
+}
+
+// Household 6 is early, has a phone, and lives at place 0.
+fn tree_with_early_call(early_ones: [Int] = [2], language: Str = "en") -> Tree {
+  var tree = tree_with_doors(early_ones: early_ones)
+  tree.sign_up(Household { ..early(6), place: PlaceId(0), languages: [language] })
+  tree
+}
+
+test "an early household that the visitor could call keeps ordinary ones off the round" {
+  var tree = tree_with_early_call()
+  expect plan(edit tree) == "1 visits 2 by 1"
+  see(edit tree, 2, 9)
+  expect_empty_plans(edit tree, [17])
+  expect plan(edit tree, 18) == "1 calls 6"
+}
+
+test "it does so even if the same plan finds it another caller, but only in a shared language" {
+  (language, round) = each(("en", "1 visits 2 by 1"), ("es", whole_round))
+  var tree = tree_with_early_call(language: language)
+  tree.sign_up(Household { ..household(7), place: PlaceId(0), languages: [language] })
+  check_in(edit tree, [7])
+  expect plan(edit tree) == "{round}; 7 calls 6"
+}
+
+test "it keeps no early door off" {
+  var tree = tree_with_early_call(early_ones: [2, 4])
+  expect plan(edit tree) == "1 visits 2 by 1, 4 by 2"
+}
+
+test "it keeps none off if it has answered, or isn't due" {
+  var answered = tree_with_early_call(), just_tried = tree_with_early_call()
+  report(edit answered, 6, :needs_help, :own_message)
+  expect plan(edit answered) == whole_round
+  just_tried.report_miss(id(6), :no_answer, :coordinator, minute(-9))
+  expect plan(edit just_tried) == whole_round
+}
+
+test "nor if the visitor won't call" {
+  var tree = tree_with_early_call()
+  tree.sign_up(Household { ..household(7), place: PlaceId(0) })
+  check_in(edit tree, [7])
+  tree.report_offer(id(1), Offer { will_visit: true, max_meters: 700 })
+  expect plan(edit tree) == "{whole_round}; 7 calls 6"
+}
+
+test "nor if it got a caller before the round was made" {
+  var tree = tree_with_early_call()
+  tree.sign_up(Household { ..household(7), place: PlaceId(0) })
+  check_in(edit tree, [7])
+
+  // A failed knock puts 2's turn after 6's.
+  tree.report_miss(id(2), :nobody_home, :coordinator, minute(-60))
+  expect plan(edit tree) == "7 calls 6; {whole_round}"
 }
 
 test "a round is filled before the next visitor is chosen, whatever the doors' language" {

@@ -395,8 +395,15 @@ fn Storm.distance(self, from: Int, to: Int) -> Int? {
   @shortest_ways(@place(from), @place(to)).first()?.meters
 }
 
-// Returns the doors of a round that starts at `first`, if those in `taken` have a visitor.
+// Returns the doors of a round that starts at `first`, if those in `taken` have a volunteer.
 fn Storm.plain_round(self, visitor: Int, first: Int, taken: [Int]) -> List<Int> {
+  has_early_call = @queue().any(number => {
+    @is_early(number)
+      and not taken.has(number)
+      and @could_call(@residents[visitor], number)
+      and @is_due(number, true)
+  })
+
   var doors: List<Int> = [first], walked = @distance(visitor, first) else panic("no way there")
   while doors.size < @policy.doors_per_round {
     due = @queue().filter(number => {
@@ -412,7 +419,7 @@ fn Storm.plain_round(self, visitor: Int, first: Int, taken: [Int]) -> List<Int> 
       (step, back) = (try @distance(doors[doors.size - 1], number), try @distance(number, visitor))
       if step > @policy.meters_between_doors { return none }
       if walked + step + back > 2 * @residents[visitor].offer.max_meters { return none }
-      if is_early_waiting and not @is_early(number) { return none }
+      if (is_early_waiting or has_early_call) and not @is_early(number) { return none }
       (step, number)
     })
 
@@ -425,9 +432,11 @@ fn Storm.plain_round(self, visitor: Int, first: Int, taken: [Int]) -> List<Int> 
 }
 
 // Checks the rounds that a plan has just made, in the order that it made them, and notes them.
-fn Storm.start_rounds(edit self) {
-  var taken = @residents.flat_map(each => each.stops.map(stop => stop.number))
+// `kept` has the households that still had a volunteer when it began to hand out work.
+fn Storm.start_rounds(edit self, kept: [Int]) {
+  var taken = copy kept
   for first in @queue() {
+    if @holder(first) is some(holder) and not @residents[holder].is_visiting { taken.push(first) }
     visitor = @residents.find_where(each => {
       each.is_visiting and each.stops.is_empty() and each.list.first() == first
     }) else continue
@@ -499,6 +508,8 @@ fn Storm.plan(edit self) {
     @residents[number].silent_at = @now
   }
 
+  kept =
+    @residents.filter(each => @has_work(each) and not @is_silent(each)).flat_map(each => each.list)
   for number in 0..@residents.size {
     // One who is given the same task again gets no message, but is timed afresh.
     if not @has_work(@residents[number]) or @residents[number].quiet_since > @now {
@@ -534,7 +545,7 @@ fn Storm.plan(edit self) {
   }
 
   for edit resident in @residents { resident.has_lost_door = false }
-  @start_rounds()
+  @start_rounds(kept)
 }
 
 fn Storm.check_volunteer(self, volunteer: Resident) {
