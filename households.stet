@@ -80,6 +80,10 @@ pub fn Source.reporter(self) -> Person? {
   }
 }
 
+// Whether one household's answer can stand for its neighbors. Its own word isn't theirs, so it
+// takes a visitor's report to make them safe. Word of trouble always counts.
+pub fn Answer.covers_neighbors(self) -> Bool { @condition is :needs_help or @source is :visit(_) }
+
 // A miss as it was reported. Two that are the same in every way are one message that came twice.
 pub data MissReport { miss: Miss, reporter: Person, at: Moment }
 
@@ -194,6 +198,13 @@ pub fn Home.record(edit self, answer: Answer) fails Refusal {
   @answer = answer
   is_before_silence = @contact is :silent(found) and answer.at < found
   if answer.source is :own_message | :call(_) and not is_before_silence { @contact = :in_touch }
+}
+
+// Takes an answer that was given for a neighbor, which doesn't show that this home is in touch.
+pub fn Home.record_shared(edit self, answer: Answer) {
+  proved require @is_unreached() and answer.covers_neighbors()
+
+  @answer = answer
 }
 
 // Whether a visitor's miss can't be a knock. The caller who gave up on a phone is often the one

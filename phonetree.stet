@@ -4,7 +4,7 @@
 // A panic would end the daemon, so every index and sum has to be proved.
 must only panic explicitly
 
-part planning, rounds, warnings, overview, terms, proofs/planning, proofs/rounds
+part buildings, planning, rounds, warnings, overview, terms, proofs/planning, proofs/rounds
 
 import ./households {
   Answer, Home, Household, HouseholdId, Miss, MissReport, Misses, Offer, Person, Refusal,

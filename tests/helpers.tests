@@ -4,7 +4,7 @@
 import ../households { Answer, Condition, Household, HouseholdId, Miss, Offer, Person, Source }
 import ../phonetree { Plan, Tree }
 import ../policy { Policy }
-import ../roster { Assignment, Door }
+import ../roster { Assignment, Door, Round }
 import ../streets { PlaceId, StreetId, Stretch }
 
 pub fn id(number: Int) -> HouseholdId { HouseholdId(number) }
@@ -101,4 +101,52 @@ pub fn holders(tree: Tree) -> Text {
 
 pub fn stranded(tree: Tree) -> List<Int> {
   tree.unreached().filter(row => row.is_stranded).map(row => Int(row.household))
+}
+
+// Places 0 to 3 make a loop. Household 1 lives at place 0 and has offered to walk, and the other
+// four have no phone.
+pub fn tree_with_doors(
+  policy: Policy = Policy {},
+  max_meters: u32 = 700,
+  early_ones: [Int] = [],
+  third_street: u32 = 200,
+) -> Tree {
+  streets = [
+    stretch(1, 0, 1, 500),
+    stretch(2, 1, 2, 100),
+    stretch(3, 2, 3, third_street),
+    stretch(4, 3, 0, 550),
+  ]
+  var tree = Tree.new(streets, policy)
+  tree.sign_up(Household { ..household(1), place: PlaceId(0) })
+  for (number, place) in [(2, 1), (3, 3), (4, 2), (5, 1)] {
+    tree.sign_up(Household {
+      ..phoneless(number),
+      place: PlaceId(place),
+      is_early: early_ones.has(number),
+    })
+  }
+
+  enlist_walker(edit tree, 1, max_meters)
+  tree
+}
+
+pub const whole_round = "1 visits 2 by 1, 5 by , 4 by 2, 3 by 3"
+
+// Household 1 was sent to all four doors at minute 0.
+pub fn tree_with_round() -> Tree {
+  var tree = tree_with_doors()
+  expect plan(edit tree) == whole_round
+  tree
+}
+
+pub fn round_of(tree: Tree) -> Round {
+  :visit(round) = tree.task_of(id(1)) else panic("household 1 has no round")
+  round
+}
+
+// A plan that has nothing but a message to stop for household 1.
+pub const stop_plan = Plan {
+  ..empty_plan,
+  assignments: [Assignment { volunteer: id(1), task: :nothing }],
 }

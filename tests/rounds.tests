@@ -3,53 +3,11 @@
 import ../households { Household, Offer, Source }
 import ../phonetree { Plan, Tree, Warning }
 import ../policy { Policy }
-import ../roster { Assignment, Round }
 import ../streets { PlaceId, Route, StreetId, Stretch }
 import ./helpers {
   check_in, early, empty_plan, enlist_walker, expect_empty_plans, holders, household, id, minute,
-  miss, neighbor, phoneless, plan, report, stranded, stretch,
-}
-
-// Places 0 to 3 make a loop. Household 1 lives at place 0 and has offered to walk, and the other
-// four have no phone.
-fn tree_with_doors(
-  policy: Policy = Policy {},
-  max_meters: u32 = 700,
-  early_ones: [Int] = [],
-  third_street: u32 = 200,
-) -> Tree {
-  streets = [
-    stretch(1, 0, 1, 500),
-    stretch(2, 1, 2, 100),
-    stretch(3, 2, 3, third_street),
-    stretch(4, 3, 0, 550),
-  ]
-  var tree = Tree.new(streets, policy)
-  tree.sign_up(Household { ..household(1), place: PlaceId(0) })
-  for (number, place) in [(2, 1), (3, 3), (4, 2), (5, 1)] {
-    tree.sign_up(Household {
-      ..phoneless(number),
-      place: PlaceId(place),
-      is_early: early_ones.has(number),
-    })
-  }
-
-  enlist_walker(edit tree, 1, max_meters)
-  tree
-}
-
-const whole_round = "1 visits 2 by 1, 5 by , 4 by 2, 3 by 3"
-
-// Household 1 was sent to all four doors at minute 0.
-fn tree_with_round() -> Tree {
-  var tree = tree_with_doors()
-  expect plan(edit tree) == whole_round
-  tree
-}
-
-fn round_of(tree: Tree) -> Round {
-  :visit(round) = tree.task_of(id(1)) else panic("household 1 has no round")
-  round
+  miss, neighbor, phoneless, plan, report, round_of, stop_plan, stranded, stretch, tree_with_doors,
+  tree_with_round, whole_round,
 }
 
 fn report_from_door(edit tree: Tree, number: Int, at: Int) {
@@ -60,12 +18,6 @@ fn report_from_door(edit tree: Tree, number: Int, at: Int) {
 fn see(edit tree: Tree, number: Int, at: Int) {
   report_from_door(edit tree, number, at)
   expect_empty_plans(edit tree, [at])
-}
-
-// A plan that has nothing but a message to stop for household 1.
-const stop_plan = Plan {
-  ..empty_plan,
-  assignments: [Assignment { volunteer: id(1), task: :nothing }],
 }
 
 test "a round goes from door to door, and its visitor walks home from the last" {

@@ -1,0 +1,162 @@
+// One answer for a whole building. Households 2 and 5 share place 1, and 1 is their visitor.
+
+import ../households { Answer, Condition, Household, Offer, Source }
+import ../phonetree { HelpNeeded, Plan, Tree }
+import ../roster { Assignment }
+import ../streets { PlaceId, StreetId }
+import ./helpers {
+  check_in, empty_plan, expect_empty_plans, holders, household, id, minute, neighbor, one_door,
+  plan, report, round_of, stop_plan, tree_of, tree_with_doors, tree_with_round, whole_round,
+}
+
+fn move_in(edit tree: Tree, number: Int, place: Int) {
+  tree.sign_up(Household { ..household(number), place: PlaceId(place) })
+}
+
+fn report_all(
+  edit tree: Tree,
+  number: Int,
+  condition: Condition,
+  source: Source,
+  at: Int = 0,
+) -> List<Int> {
+  tree.report_building(id(number), Answer { condition, source, at: minute(at) })
+    .map(each => Int(each))
+}
+
+fn see_building(edit tree: Tree, number: Int, at: Int) -> List<Int> {
+  report_all(edit tree, number, :safe, :visit(neighbor(1)), at)
+}
+
+test "a visitor's answer for a building crosses off its doors, and earns time" {
+  var tree = tree_with_round()
+  expect see_building(edit tree, 5, 9) == [5, 2]
+  expect_empty_plans(edit tree, [9])
+  expect tree.task_of(id(1)).households() == [id(4), id(3)]
+  expect round_of(tree).from == id(2) and round_of(tree).doors[0].route.meters == 100
+  expect tree.plan(minute(51) + 29s) == empty_plan
+  expect tree.plan(minute(51) + 30s) == Plan { ..stop_plan, gone_silent: [id(1)] }
+}
+
+test "it starts the walk home from a last door that wasn't the one named" {
+  var tree = tree_with_doors(one_door)
+  expect plan(edit tree) == "1 visits 2 by 1"
+  expect see_building(edit tree, 5, 9) == [5, 2]
+  expect_empty_plans(edit tree, [9, 17])
+  expect plan(edit tree, 18) == "1 visits 3 by 4"
+}
+
+test "it shows where a visitor is whose round was called off" {
+  var tree = tree_with_round()
+  move_in(edit tree, 6, 1)
+  tree.close_street(StreetId(2))
+  expect see_building(edit tree, 6, 9) == [6, 2, 5]
+  expect tree.plan(minute(9)) == stop_plan
+  expect_empty_plans(edit tree, [17])
+  expect plan(edit tree, 18) == "1 visits 3 by 4"
+}
+
+test "hearsay that a building needs help lists each household, and its visitor walks past" {
+  var tree = tree_with_round()
+  answer = Answer { condition: :needs_help, source: :hearsay(:coordinator), at: minute(3) }
+  expect tree.report_building(id(2), answer) == [id(2), id(5)]
+  expect tree.needing_help()
+    == [HelpNeeded { household: id(2), answer }, HelpNeeded { household: id(5), answer }]
+  expect plan(edit tree, 3) == "1 visits 4 by 1 2, 3 by 3"
+  expect round_of(tree).from == id(1) and round_of(tree).doors[0].route.meters == 600
+}
+
+// Household 5 said at minute 2 that it needs help.
+fn tree_with_need() -> Tree {
+  var tree = tree_with_round()
+  report(edit tree, 5, :needs_help, :own_message, 2)
+  tree
+}
+
+test "only the named household's answer is replaced" {
+  var unnamed = tree_with_need(), named = tree_with_need()
+  expect see_building(edit unnamed, 2, 9) == [2]
+  expect unnamed.needing_help().map(row => row.household) == [id(5)]
+  expect see_building(edit named, 5, 9) == [5, 2]
+  expect named.needing_help().is_empty()
+}
+
+test "an answer that's refused for the named household is refused for its building" {
+  var tree = tree_with_need()
+  expect see_building(edit tree, 5, 1) fails :outdated
+  expect see_building(edit tree, 99, 9) fails :unknown_household(id(99))
+  expect report_all(edit tree, 2, :safe, :visit(neighbor(98)), 9) fails :unknown_household(id(98))
+  expect report_all(edit tree, 2, :safe, :hearsay(neighbor(1)), 9) fails :only_hearsay
+  expect holders(tree) == "2:1 3:1 4:1"
+  expect tree.needing_help() == tree_with_need().needing_help()
+}
+
+test "a household that signs up in the building later starts out unreached" {
+  var tree = tree_with_round()
+  expect see_building(edit tree, 2, 9) == [2, 5]
+  move_in(edit tree, 6, 1)
+  expect holders(tree) == "3:1 4:1 6:coordinator"
+  expect see_building(edit tree, 2, 10) == [2, 6]
+}
+
+test "the others come in the order that they signed up" {
+  var tree = tree_of(1)
+  for number in [7, 3, 9, 4] { move_in(edit tree, number, 2) }
+  expect see_building(edit tree, 9, 0) == [9, 7, 3, 4]
+}
+
+test "the others come off their callers' lists, and don't become callers" {
+  var tree = tree_with_doors()
+  for (number, place) in [(6, 0), (7, 1), (8, 2)] { move_in(edit tree, number, place) }
+  check_in(edit tree, [6])
+  expect plan(edit tree) == "{whole_round}; 6 calls 7 8"
+  expect see_building(edit tree, 2, 9) == [2, 5, 7]
+  move_in(edit tree, 9, 2)
+  expect tree.plan(minute(9))
+    == Plan { ..empty_plan, assignments: [Assignment { volunteer: id(6), task: :calls([id(8)]) }] }
+
+  check_in(edit tree, [7], 10)
+  expect plan(edit tree, 10) == "7 calls 9"
+}
+
+// Nobody is reached, and household 3 lives in 1's building.
+fn tree_with_flats() -> Tree {
+  var tree = tree_of(2)
+  move_in(edit tree, 3, 1)
+  tree
+}
+
+test "one that had already offered does become a caller" {
+  var tree = tree_with_flats()
+  tree.report_offer(id(3), Offer { will_call: true })
+  expect report_all(edit tree, 1, :safe, :visit(:coordinator)) == [1, 3]
+  expect plan(edit tree) == "3 calls 2"
+}
+
+test "a household's own word makes no neighbor safe, though its report of seeing them does" {
+  var tree = tree_with_flats()
+  expect report_all(edit tree, 1, :safe, each(Source.own_message, :call(:coordinator))) == [1]
+  expect plan(edit tree) == "1 calls 2 3"
+
+  expect see_building(edit tree, 1, 1) == [1, 3]
+  expect_empty_plans(edit tree, [1])
+  expect holders(tree) == "2:1"
+}
+
+test "its own word that the building needs help counts for all, but puts only it in touch" {
+  var tree = tree_with_flats()
+  source = each(Source.own_message, :call(:coordinator))
+  expect report_all(edit tree, 3, :needs_help, source) == [3, 1]
+  expect tree.needing_help().map(row => row.answer.source) == [source, source]
+
+  report(edit tree, 1, :safe, :visit(:coordinator), 1)
+  expect_empty_plans(edit tree, [1])
+  report(edit tree, 3, :safe, :visit(:coordinator), 2)
+  expect plan(edit tree, 2) == "3 calls 2"
+}
+
+test "a need for help goes to the others even if the named household keeps a later one" {
+  var tree = tree_with_need()
+  expect report_all(edit tree, 5, :needs_help, :hearsay(:coordinator), 1) == [5, 2]
+  expect tree.needing_help().map(row => row.answer.at) == [minute(1), minute(2)]
+}
