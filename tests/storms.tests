@@ -172,10 +172,26 @@ fn Storm.call_off(edit self, number: Int) {
   if resident.last_reported is some(stop) { @start_home(number, stop) }
 }
 
-fn Storm.answer(edit self, number: Int, condition: Condition, source: Source) {
+// Returns the households that the tree took the answer for.
+fn Storm.send(edit self, number: Int, answer: Answer, is_for_building: Bool) -> List<Int> {
+  if is_for_building {
+    return @tree.report_building(id(number), answer).map(each => Int(each))
+  }
+
+  @tree.report_answer(id(number), answer)
+  [number]
+}
+
+fn Storm.answer(
+  edit self,
+  number: Int,
+  condition: Condition,
+  source: Source,
+  is_for_building: Bool = false,
+) {
   answer = Answer { condition, source, at: minute(@stamp) }
   if condition is :safe and source is :hearsay(_) {
-    expect @tree.report_answer(id(number), answer) fails :only_hearsay
+    expect @send(number, answer, is_for_building) fails :only_hearsay
     return
   }
 
@@ -183,23 +199,37 @@ fn Storm.answer(edit self, number: Int, condition: Condition, source: Source) {
     and last.condition is :needs_help
     and last.at >= answer.at
   if is_outdated and condition is :safe {
-    expect @tree.report_answer(id(number), answer) fails :outdated
+    expect @send(number, answer, is_for_building) fails :outdated
     return
   }
 
-  @tree.report_answer(id(number), answer)
-  for visitor in 0..@residents.size {
-    @leave_door(visitor, number, source.reporter() == neighbor(visitor))
-  }
-
+  is_own_word = source is :own_message | :call(_)
+  is_shared = is_for_building and not (condition is :safe and is_own_word)
+  others = @queue()
+    .sorted()
+    .filter(other => is_shared and other != number and @place(other) == @place(number))
+  expect @send(number, answer, is_for_building) == [number] + others
+  @follow_answer(number, answer)
   if not is_outdated {
     @residents[number].answer = answer
     is_news = @stamp >= (@residents[number].silent_at else @stamp)
-    if is_news and source is :own_message | :call(_) { @residents[number].is_in_touch = true }
+    if is_news and is_own_word { @residents[number].is_in_touch = true }
   }
 
-  if condition is :needs_help { @call_off(number) }
-  if source is :call(:neighbor(by)) | :visit(:neighbor(by)) | :hearsay(:neighbor(by)) {
+  for other in others {
+    @follow_answer(other, answer)
+    @residents[other].answer = answer
+  }
+}
+
+// Brings each volunteer's task and walk up to date with one household's answer.
+fn Storm.follow_answer(edit self, number: Int, answer: Answer) {
+  for visitor in 0..@residents.size {
+    @leave_door(visitor, number, answer.source.reporter() == neighbor(visitor))
+  }
+
+  if answer.condition is :needs_help { @call_off(number) }
+  if answer.source is :call(:neighbor(by)) | :visit(:neighbor(by)) | :hearsay(:neighbor(by)) {
     @cross_off(Int(by), number)
   }
 }
@@ -287,7 +317,8 @@ fn clock_error(edit rng: random.Rng) -> Int {
 
 fn Storm.any_answer(edit self, number: Int, other: Person, edit rng: random.Rng) {
   sources = [Source.own_message, :own_message, :call(other), :visit(other), :hearsay(other)]
-  @answer(number, if rng.below(4) == 0 { :needs_help } else { :safe }, sources[rng.below(5)])
+  condition: Condition = if rng.below(4) == 0 { :needs_help } else { :safe }
+  @answer(number, condition, sources[rng.below(5)], is_for_building: rng.below(3) == 0)
 }
 
 fn Storm.happen(edit self, edit rng: random.Rng) {
