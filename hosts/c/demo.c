@@ -1,4 +1,4 @@
-// A messaging daemon in miniature. It plays one morning on eight households, and prints the messages
+// A messaging daemon in miniature. It plays one morning on nine households, and prints the messages
 // that a real daemon would send.
 #include <inttypes.h>
 #include <stdio.h>
@@ -7,8 +7,8 @@
 
 #define COUNT(array) (sizeof(array) / sizeof *(array))
 
-enum { ADA, BEN, CRUZ, DIAZ, EVE, FOX, GRAY, HALE };
-static const char *const names[] = {"Ada", "Ben", "Cruz", "Diaz", "Eve", "Fox", "Gray", "Hale"};
+enum { ADA, BEN, CRUZ, DIAZ, EVE, FOX, GRAY, HALE, ITO };
+static const char *const names[] = {"Ada", "Ben", "Cruz", "Diaz", "Eve", "Fox", "Gray", "Hale", "Ito"};
 
 enum { ELM, MILL, OAK, QUAY };
 static const char *const street_names[] = {"Elm Street", "Mill Lane", "Oak Road", "Quay Walk"};
@@ -35,6 +35,7 @@ static const phonetree_Household households[] = {
   {.id = FOX, .place = BRIDGE, .languages = ENGLISH, .has_phone = true},
   {.id = GRAY, .place = BRIDGE, .languages = ENGLISH, .has_phone = false},
   {.id = HALE, .place = HARBOR, .languages = ENGLISH, .has_phone = false},
+  {.id = ITO, .place = HARBOR, .languages = ENGLISH, .has_phone = false},
 };
 
 static phonetree_Tree tree;
@@ -106,10 +107,14 @@ static void send_messages(void) {
   phonetree_drop_Plan(&plan);
 }
 
+static void print_refusal(phonetree_Refusal refusal) {
+  if (refusal.kind == phonetree_Refusal_only_hearsay) printf("     refused: that's only hearsay\n");
+  else printf("     refused: reason %d\n", refusal.kind);
+}
+
 static void after_report(phonetree_NothingOrRefusal result) {
   if (result.kind == phonetree_NothingOrRefusal_ok) send_messages();
-  else if (result.failed.kind == phonetree_Refusal_only_hearsay) printf("     refused: that's only hearsay\n");
-  else printf("     refused: reason %d\n", result.failed.kind);
+  else print_refusal(result.failed);
 }
 
 static phonetree_Person neighbor(int64_t id) {
@@ -119,6 +124,21 @@ static phonetree_Person neighbor(int64_t id) {
 static void answer(int64_t id, phonetree_Condition condition, phonetree_Source source) {
   phonetree_Answer given = {.condition = condition, .source = source, .at = now};
   after_report(phonetree_Tree_report_answer(&tree, id, &given));
+}
+
+static void answer_for_building(int64_t id, phonetree_Condition condition, phonetree_Source source) {
+  phonetree_Answer given = {.condition = condition, .source = source, .at = now};
+  phonetree_IntListOrRefusal result = phonetree_Tree_report_building(&tree, id, &given);
+  if (result.kind != phonetree_IntListOrRefusal_ok) {
+    print_refusal(result.failed);
+    return;
+  }
+
+  printf("     taken for");
+  for (size_t i = 0; i < result.ok.size; i++) printf("%s %s", i ? "," : "", names[result.ok.data[i]]);
+  printf("\n");
+  phonetree_drop_IntList(&result.ok);
+  send_messages();
 }
 
 static void print_overview(void) {
@@ -167,8 +187,8 @@ static void play_morning(void) {
   answer(GRAY, safe, (phonetree_Source){.kind = phonetree_Source_visit, .visit = cruz});
   happens(38, "Fox borrows a phone, and texts that all is well.");
   answer(FOX, safe, own_message);
-  happens(40, "Cruz sees that Hale is safe.");
-  answer(HALE, safe, (phonetree_Source){.kind = phonetree_Source_visit, .visit = cruz});
+  happens(40, "Cruz sees that everyone in Hale's building is safe.");
+  answer_for_building(HALE, safe, (phonetree_Source){.kind = phonetree_Source_visit, .visit = cruz});
   happens(41, "The coordinator asks who is left.");
   print_overview();
   happens(42, "Elm Street is clear again.");

@@ -15,6 +15,7 @@
      unreached: Eve, with Cruz
      unreached: Gray, with the coordinator (stranded)
      unreached: Hale, with the coordinator (stranded)
+     unreached: Ito, with the coordinator (stranded)
      unreached: Fox, with the coordinator (stranded)
      unreached: Ben, with Cruz
 8:23 Cruz reaches Eve, who needs help.
@@ -24,19 +25,23 @@
        Gray (200 m) by Elm Street
        Fox (0 m)
        Hale (120 m) by Quay Walk
+       Ito (0 m)
        and then walk home (320 m) by Quay Walk, then Elm Street
 8:27 Elm Street is flooded.
      to Cruz: please visit, starting from Cruz's door
        Gray (550 m) by Mill Lane, then Oak Road
        Fox (0 m)
        Hale (120 m) by Quay Walk
+       Ito (0 m)
        and then walk home (670 m) by Quay Walk, then Oak Road, then Mill Lane
 8:37 Cruz sees that Gray is safe.
 8:38 Fox borrows a phone, and texts that all is well.
      to Cruz: please visit, starting from Gray's door
        Hale (120 m) by Quay Walk
+       Ito (0 m)
        and then walk home (670 m) by Quay Walk, then Oak Road, then Mill Lane
-8:40 Cruz sees that Hale is safe.
+8:40 Cruz sees that everyone in Hale's building is safe.
+     taken for Hale, Ito
 8:41 The coordinator asks who is left.
      needs help: Eve
 8:42 Elm Street is clear again.
