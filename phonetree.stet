@@ -35,7 +35,7 @@ pub type Tree {
       if @task_of(volunteer).has(id) { @found_silent(volunteer) is none }
     }
   }
-  claim every pub method except [plan, report_answer, report_offer] {
+  claim every pub method except [plan, report_answer, report_building, report_offer] {
     every id, home in old @homes { @homes.get(id)?.contact == home.contact }
   }
   // A caller is willing, and shares a language with each household.
@@ -100,17 +100,17 @@ pub type Tree {
     every id, home in old @homes { @homes.get(id) is some(kept) and kept.has_same_misses(home) }
   }
   // Nothing but a reported answer changes what a household is known to have said.
-  claim every method except [report_answer] {
+  claim every method except [report_answer, report_building, share_answer] {
     every id: HouseholdId { @answer_of(id) == (old self).answer_of(id) }
   }
   // Nothing but a plan or a report on a household changes what a volunteer thinks they have to do,
   // so one whose task is called off is still owed a message. Nor does it touch a running timer.
-  claim every pub method except [plan, report_answer, report_miss] {
+  claim every pub method except [plan, report_answer, report_building, report_miss] {
     every volunteer: HouseholdId {
       @roster.last_told(volunteer) == (old @roster).last_told(volunteer)
     }
   }
-  claim every pub method except [plan, report_answer, report_miss] {
+  claim every pub method except [plan, report_answer, report_building, report_miss] {
     every volunteer, _ in @roster.tasks {
       @roster.quiet_since.get(volunteer) == (old @roster).quiet_since.get(volunteer)
     }
@@ -123,6 +123,8 @@ pub type Tree {
     warn_walkers,
     heed,
     report_answer,
+    report_building,
+    share_answer,
     report_miss,
     cross_off,
     leave_if_last,
@@ -176,25 +178,17 @@ export fn Tree.report_answer(edit self, id: HouseholdId, answer: Answer) fails R
 
   // An answer about a neighbor and from one is always taken, unless it says "safe" and is hearsay
   // or is no later than a need for help.
-  spec is_outdated = (old self).answer_of(id) is some(last)
-    and last.condition is :needs_help
-    and last.at >= answer.at
-  spec is_from_stranger =
-    answer.source.reporter() is :neighbor(reporter) and not (old @homes).has(reporter)
-  claim fails
-    == (not old @homes.has(id)
-      or is_from_stranger
-      or (answer.condition is :safe and (answer.source is :hearsay(_) or is_outdated)))
+  claim fails == (old self).refuses(id, answer)
 
   // It's kept with its date, unless it only repeats an earlier need for help.
   claim if succeeds {
-    @answer_of(id) == if is_outdated { (old self).answer_of(id) } else { answer }
+    @answer_of(id)
+      == if (old self).is_outdated(id, answer) { (old self).answer_of(id) } else { answer }
   }
 
   // A household that says it's safe goes on duty, unless it has gone silent since it said so. No
   // other answer shows that it's in touch.
-  spec is_fresh_word = answer.source is :own_message | :call(_)
-    and not ((old self).found_silent(id) is some(found) and answer.at < found)
+  spec is_fresh_word = (old self).is_fresh_word(id, answer)
   claim if succeeds and is_fresh_word and answer.condition is :safe { @is_on_duty(id) }
   claim if succeeds and not is_fresh_word { @homes[id].contact == old @homes[id].contact }
 

@@ -48,8 +48,8 @@ export fn Tree.plan(edit self, now: Moment) -> Plan {
   claim every id: HouseholdId { not @is_passed_over(id, now, old self) }
 
   // A new round starts at its visitor's home and is as long as it says. It has no ordinary door if
-  // an early household that they could knock for is left waiting. Other rounds are left as they
-  // are.
+  // an early household that they could call or knock for is left waiting. Other rounds are left as
+  // they are.
   claim @makes_fair_rounds(old self, now)
   claim every volunteer: HouseholdId {
     had = (old self).task_of(volunteer)
@@ -237,7 +237,7 @@ fn Tree.hand_out(edit self, now: Moment) {
     invariant identical(self, Tree { ..old self, roster: @roster })
     invariant identical(@roster.walks_home, old @roster.walks_home)
     invariant @keeps_work_under_way(old self) and @gives_only_due(old self, now)
-    invariant @makes_rounds_of(old self, knocks)
+    invariant @makes_rounds_of(old self, knocks, now)
     invariant every volunteer in available {
       free.has(volunteer) or @task_of(volunteer) is not :nothing
     }
@@ -273,7 +273,7 @@ fn Tree.hand_out(edit self, now: Moment) {
     spec is_knock = unphoned.has(id)
     prove @gives_only(before, id, is_knock)
     proof @keeps_giving_due(before, old self, id, is_knock, knocks, now)
-    proof @keeps_rounds_fair(before, old self, id, is_knock, knocks)
+    proof @keeps_rounds_fair(before, old self, id, is_knock, knocks, now)
     prove every done in queue[..at] { not @is_passed_over(done, now, old self) } by {
       @keeps_turn(before, old self, done, id, is_knock, now)
     }
@@ -431,11 +431,11 @@ fn Tree.find_visitor(
   proved require @needs_visitor(id) and knocks.has(id)
   proved require every other in knocks { @is_unreached(other) and @has_knocks_left(other) }
   proved require @is_early(id) or every volunteer in volunteers {
-    @task_of(volunteer) is not :nothing or @has_no_early_spare(volunteer, knocks)
+    @task_of(volunteer) is not :nothing or @has_no_early_spare(volunteer, knocks, now)
   }
 
   claim identical(self, Tree { ..old self, roster: @roster })
-  claim @makes_rounds_of(old self, knocks)
+  claim @makes_rounds_of(old self, knocks, now)
   claim @keeps_work_under_way(old self) and @gives_only(old self, id, true)
   claim if @roster.holder_of(id) is :coordinator {
     identical(self, old self) and every volunteer in volunteers {
@@ -457,7 +457,7 @@ fn Tree.find_visitor(
   round = @make_round(walker.id, id, knocks, now)
 
   prove able.has(walker.id)
-  prove @is_early(id) or @has_no_early_spare(walker.id, knocks)
+  prove @is_early(id) or @has_no_early_spare(walker.id, knocks, now)
   prove has_early_doors_first(round, @homes)
   prove every other: HouseholdId {
     if @task_of(walker.id).has(other) { not @is_early(other) }
@@ -470,7 +470,7 @@ fn Tree.find_visitor(
   prove every door in round.doors { @roster.holder_of(door.household) is :coordinator }
   @roster.assign(walker.id, :visit(round))
   prove @roster.holder_of(id) == :neighbor(walker.id)
-  proof @round_is_fair(before, walker.id, given, id, knocks)
+  proof @round_is_fair(before, walker.id, given, id, knocks, now)
 }
 
 data Walker { id: HouseholdId, meters: Int }

@@ -16,8 +16,10 @@ fn Tree.make_round(
   claim result.doors[0].household == first
   claim every at in 1..result.doors.size { @is_spare(result.doors[at].household, visitor, knocks) }
 
-  // An ordinary door is only added once the round has every early one that it could have.
+  // An ordinary door is only added once the round has every early one that it could have, and
+  // never while an early call waits.
   claim @takes_early_first(result, visitor, knocks)
+  claim if @could_call_early(visitor, now) { @adds_only_early(result) }
 
   var round = @start_round(visitor, first)
   if @policy.doors_per_round == 1 { return round }
@@ -27,6 +29,7 @@ fn Tree.make_round(
   has_early_call = @has_early_call(visitor, now)
   while round.doors.size < @policy.doors_per_round {
     invariant Task.visit(round).has_distinct_doors() and round.doors[0].household == first
+    invariant if has_early_call { @adds_only_early(round) }
     invariant every id: HouseholdId {
       (any other in waiting { other.id == id })
         == (@is_spare(id, visitor, knocks) and not any door in round.doors { door.household == id })
@@ -42,6 +45,8 @@ fn Tree.make_round(
 
 // Whether this visitor could call an early household that's due a call and has no volunteer.
 fn Tree.has_early_call(self, visitor: HouseholdId, now: Moment) -> Bool {
+  claim result == @could_call_early(visitor, now)
+
   @homes.any((id, home) => {
     home.household.is_early
       and home.is_unreached()
@@ -91,7 +96,8 @@ fn Tree.next_door(
 ) -> HouseholdId? {
   claim if result is some(id) {
     (any other in waiting { other.id == id })
-      and (@is_early(id) or every other in waiting { not @is_early(other.id) })
+      and (@is_early(id)
+        or (not has_early_call and every other in waiting { not @is_early(other.id) }))
   }
 
   is_early_waiting = has_early_call or waiting.any(other => @is_early(other.id))

@@ -212,17 +212,11 @@ spec fn Tree.is_full_of_early(self, ids: [HouseholdId]) -> Bool {
   ids.size >= @policy.calls_per_list and every id in ids { @is_early(id) }
 }
 
-// The round has an ordinary door, though its visitor could knock for an early household that waits.
+// The round has an ordinary door, though an early household waits for a call or a knock that its
+// visitor could make.
 spec fn Tree.keeps_early_waiting(self, volunteer: HouseholdId, round: Round, now: Moment) -> Bool {
   (any door in round.doors { not @is_early(door.household) })
-    and any id: HouseholdId { @is_early(id) and @waits_for_knock(id, volunteer, now) }
-}
-
-spec fn Tree.waits_for_knock(self, id: HouseholdId, volunteer: HouseholdId, now: Moment) -> Bool {
-  @is_unreached(id)
-    and @roster.holder_of(id) is :coordinator
-    and @could_knock(volunteer, id)
-    and @is_knock_due(id, now)
+    and any id: HouseholdId { @is_early(id) and @waits_for(id, volunteer, now) }
 }
 
 // Each round that's new since `before` is whole, and keeps no early household waiting.
@@ -304,6 +298,56 @@ spec fn Tree.follows_answer(
     before.last_door(volunteer, id),
     is_stopped,
   )
+}
+
+spec fn Tree.is_outdated(self, id: HouseholdId, answer: Answer) -> Bool {
+  @answer_of(id) is some(last) and last.condition is :needs_help and last.at >= answer.at
+}
+
+spec fn Tree.refuses(self, id: HouseholdId, answer: Answer) -> Bool {
+  not @homes.has(id)
+    or (answer.source.reporter() is :neighbor(reporter) and not @homes.has(reporter))
+    or (answer.condition is :safe and (answer.source is :hearsay(_) or @is_outdated(id, answer)))
+}
+
+// The household gave this answer itself, and hasn't gone silent since.
+spec fn Tree.is_fresh_word(self, id: HouseholdId, answer: Answer) -> Bool {
+  answer.source is :own_message | :call(_)
+    and not (@found_silent(id) is some(found) and answer.at < found)
+}
+
+spec fn Tree.place_of(self, id: HouseholdId) -> PlaceId? { (try @homes.get(id)).household.place }
+
+// An answer for the building of `named` goes to this household too.
+spec fn Tree.shares(self, id: HouseholdId, named: HouseholdId, answer: Answer) -> Bool {
+  id != named
+    and @is_unreached(id)
+    and @place_of(id) == @place_of(named)
+    and (answer.condition is not :safe or answer.source is :visit(_))
+}
+
+// What `report_answer` claims that it does to answers, lists, rounds, timers and walks home.
+spec fn Tree.counts_answer(self, before: Tree, id: HouseholdId, answer: Answer) -> Bool {
+  opaque
+  reporter = answer.source.reporter()
+  @answer_of(id) == (if before.is_outdated(id, answer) { before.answer_of(id) } else { answer })
+    and @keeps_homes_except(before, id)
+    and @crosses_off(before, reporter, id)
+    and @credits_report(before, reporter, id, answer.at)
+    and every volunteer: HouseholdId {
+      is_stopped = volunteer == id and answer.condition is :needs_help
+      is_own = reporter == :neighbor(volunteer)
+      @follows_answer(before, volunteer, id, answer, is_stopped)
+        and (is_stopped or loses_only(@task_of(volunteer), before.task_of(volunteer), id, is_own))
+    }
+}
+
+// The tree came from `start` by counting the answer for each of these households in turn.
+spec fn Tree.counts_each(self, start: Tree, ids: [HouseholdId], answer: Answer) -> Bool {
+  last = ids.last() else return identical(self, start)
+  any before: Tree {
+    before.counts_each(start, ids[..ids.size - 1], answer) and @counts_answer(before, last, answer)
+  }
 }
 
 // Returns the household that was reported on, if it was this volunteer who reported.

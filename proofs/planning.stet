@@ -30,20 +30,36 @@ spec fn Tree.gives_only(self, before: Tree, id: HouseholdId, is_knock: Bool) -> 
 }
 
 // A round that's new since `before` is whole, and has only these knocks. If one of them is
-// ordinary, no early one within its visitor's range is left.
-spec fn Tree.makes_rounds_of(self, before: Tree, knocks: [HouseholdId]) -> Bool {
+// ordinary, no early household is left that its visitor could knock for or call.
+spec fn Tree.makes_rounds_of(self, before: Tree, knocks: [HouseholdId], now: Moment) -> Bool {
   every volunteer: HouseholdId {
     if @task_of(volunteer) is :visit(round) and @task_of(volunteer) != before.task_of(volunteer) {
       is_whole(round, volunteer) and every door in round.doors {
         knocks.has(door.household)
-          and (@is_early(door.household) or @has_no_early_spare(volunteer, knocks))
+          and (@is_early(door.household) or @has_no_early_spare(volunteer, knocks, now))
       }
     }
   }
 }
 
-spec fn Tree.has_no_early_spare(self, visitor: HouseholdId, knocks: [HouseholdId]) -> Bool {
-  every id in knocks { not (@is_early(id) and @is_spare(id, visitor, knocks)) }
+spec fn Tree.has_no_early_spare(
+  self,
+  visitor: HouseholdId,
+  knocks: [HouseholdId],
+  now: Moment,
+) -> Bool {
+  not @could_call_early(visitor, now)
+    and every id in knocks { not (@is_early(id) and @is_spare(id, visitor, knocks)) }
+}
+
+spec fn Tree.could_call_early(self, visitor: HouseholdId, now: Moment) -> Bool {
+  any id: HouseholdId {
+    @is_early(id)
+      and @is_unreached(id)
+      and @roster.holder_of(id) is :coordinator
+      and @may_call(visitor, id)
+      and @is_call_due(id, now)
+  }
 }
 
 spec fn Tree.lists_knocks(
@@ -110,7 +126,7 @@ proof fn Tree.keeps_giving_due(
   now: Moment,
 ) {
   require identical(self, Tree { ..before, roster: @roster })
-  require @gives_only(before, id, is_knock) and @makes_rounds_of(before, knocks)
+  require @gives_only(before, id, is_knock) and @makes_rounds_of(before, knocks, now)
   require every other in knocks { @needs_visitor(other) and @is_knock_due(other, now) }
   require is_knock or @is_call_due(id, now) or identical(self, before)
   require before.gives_only_due(start, now)
@@ -145,7 +161,7 @@ proof fn Tree.knocks_still_hold(
   }
 }
 
-// By an ordinary household's turn, no early one is left that a free volunteer could knock for.
+// By an ordinary household's turn, no early one is left that a free volunteer could check.
 proof fn Tree.early_had_their_turn(
   self,
   start: Tree,
@@ -167,7 +183,7 @@ proof fn Tree.early_had_their_turn(
   claim @is_early(id) or every volunteer: HouseholdId {
     @task_of(volunteer) is not :nothing
       or @roster.is_walking_home(volunteer)
-      or @has_no_early_spare(volunteer, knocks)
+      or @has_no_early_spare(volunteer, knocks, now)
   }
 }
 
@@ -179,7 +195,7 @@ proof fn Tree.rounds_are_fair(
   now: Moment,
 ) {
   require identical(self, Tree { ..start, roster: @roster }) and @keeps_work_under_way(start)
-  require start.lists_knocks(unphoned, knocks, now) and @makes_rounds_of(start, knocks)
+  require start.lists_knocks(unphoned, knocks, now) and @makes_rounds_of(start, knocks, now)
   claim @makes_fair_rounds(start, now)
 
   prove every id: HouseholdId {
@@ -199,14 +215,21 @@ proof fn Tree.keeps_rounds_fair(
   id: HouseholdId,
   is_knock: Bool,
   knocks: [HouseholdId],
+  now: Moment,
 ) {
   require identical(self, Tree { ..before, roster: @roster })
   require @gives_only(before, id, is_knock) and before.roster.holder_of(id) is :coordinator
-  require before.makes_rounds_of(start, knocks) and @makes_rounds_of(before, knocks)
-  claim @makes_rounds_of(start, knocks)
+  require before.makes_rounds_of(start, knocks, now) and @makes_rounds_of(before, knocks, now)
+  claim @makes_rounds_of(start, knocks, now)
 
   prove every volunteer: HouseholdId {
-    if before.has_no_early_spare(volunteer, knocks) { @has_no_early_spare(volunteer, knocks) }
+    if @could_call_early(volunteer, now) { before.could_call_early(volunteer, now) }
+  }
+
+  prove every volunteer: HouseholdId {
+    if before.has_no_early_spare(volunteer, knocks, now) {
+      @has_no_early_spare(volunteer, knocks, now)
+    }
   }
 }
 

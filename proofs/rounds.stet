@@ -30,6 +30,10 @@ spec fn Tree.takes_early_first(
   }
 }
 
+spec fn Tree.adds_only_early(self, round: Round) -> Bool {
+  every at in 1..round.doors.size { @is_early(round.doors[at].household) }
+}
+
 // Giving a visitor a round that was just made leaves no early household behind an ordinary door.
 proof fn Tree.round_is_fair(
   self,
@@ -38,6 +42,7 @@ proof fn Tree.round_is_fair(
   round: Round,
   id: HouseholdId,
   knocks: [HouseholdId],
+  now: Moment,
 ) {
   require identical(self, Tree { ..before, roster: @roster })
   require round.doors.size > 0 and round.doors[0].household == id and is_whole(round, visitor)
@@ -46,7 +51,8 @@ proof fn Tree.round_is_fair(
   }
 
   require before.takes_early_first(round, visitor, knocks)
-  require @is_early(id) or before.has_no_early_spare(visitor, knocks)
+  require not before.could_call_early(visitor, now) or @adds_only_early(round)
+  require @is_early(id) or before.has_no_early_spare(visitor, knocks, now)
   require @task_of(visitor) == :visit(round)
   require every other: HouseholdId { other == visitor or @task_of(other) == before.task_of(other) }
   require before.task_of(visitor) is not :visit(_)
@@ -65,7 +71,7 @@ proof fn Tree.round_is_fair(
       }
   }
 
-  claim @makes_rounds_of(before, knocks) and @gives_only(before, id, true)
+  claim @makes_rounds_of(before, knocks, now) and @gives_only(before, id, true)
 
   prove every other: HouseholdId {
     if @is_early(other) and @is_spare(other, visitor, knocks) {
@@ -73,8 +79,9 @@ proof fn Tree.round_is_fair(
     }
   }
 
+  prove if @could_call_early(visitor, now) { before.could_call_early(visitor, now) }
   prove every door in round.doors {
-    @is_early(door.household) or @has_no_early_spare(visitor, knocks)
+    @is_early(door.household) or @has_no_early_spare(visitor, knocks, now)
   }
 
   prove before.task_of(visitor) is :nothing
