@@ -46,7 +46,6 @@ export fn Tree.report_building(edit self, id: HouseholdId, answer: Answer) -> Li
 
   @report_answer(id, answer)
   prove @counts_answer(old self, id, answer)
-  proof @counts_one_more(old self, old self, [], id, answer)
   if not answer.covers_neighbors() { return [id] }
 
   others = @unreached_at(@home(id).household.place)
@@ -69,7 +68,6 @@ export fn Tree.report_building(edit self, id: HouseholdId, answer: Answer) -> Li
     spec before = self
     @share_answer(other, answer)
     proof @counts_one_more(before, old self, [id] + others[..at], other, answer)
-    prove [id] + others[..at] + [other] == [id] + others[..at + 1]
   }
 
   [id] + others

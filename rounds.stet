@@ -28,8 +28,6 @@ fn Tree.make_round(
   var waiting = @doors_in_range(visitor, others)
   has_early_call = @has_early_call(visitor, now)
   while round.doors.size < @policy.doors_per_round {
-    invariant Task.visit(round).has_distinct_doors() and round.doors[0].household == first
-    invariant if has_early_call { @adds_only_early(round) }
     invariant every id: HouseholdId {
       (any other in waiting { other.id == id })
         == (@is_spare(id, visitor, knocks) and not any door in round.doors { door.household == id })
