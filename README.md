@@ -1,7 +1,7 @@
 # Neighborhood Phone Tree
 A library for a messaging daemon in C. It decides who should call or visit whom after a storm, hands on a silent caller's list, and tracks every household to an answer. The daemon keeps the messages and the clock.
 
-Every household starts with the coordinator. Each one that says it's safe becomes a caller, and gets up to three others who share a language. Two unanswered calls, or a dead line, lead to a knock by a neighbor who has offered to walk. A visitor is sent on a *round* of up to four nearby doors. After three unanswered knocks, or if nobody can get there, the household is shown to the coordinator as *stranded*. A visitor is given time to walk home, and is warned if their way back closes.
+Every household starts with the coordinator. Each one that says it's safe becomes a caller, and gets up to three others who share a language. Two unanswered calls, or a dead line, lead to a knock by a neighbor who has offered to walk. A visitor is sent on a *round* of up to four nearby doors. After three unanswered knocks, or if nobody can get there, the household is shown to the coordinator as *stranded*. A visitor is given time to walk home, and is warned if their way back closes. One answer can stand for a whole *building*, which is all the households at a place.
 
 ## Try it
 ```sh
@@ -25,6 +25,7 @@ Each name below begins with `phonetree_Tree_`, and out/phonetree.h describes the
 |-|-|
 | To begin | `new`, with the streets and a policy such as `phonetree_default_policy()`, and then `sign_up` for each household |
 | A household is safe or needs help | `report_answer` |
+| A whole building is safe or needs help | `report_building`, naming any of its households |
 | A call or a knock fails | `report_miss` |
 | Someone offers to call or walk, or withdraws | `report_offer` |
 | A street closes or opens | `close_street`, `open_street` |
@@ -36,6 +37,8 @@ Each name below begins with `phonetree_Tree_`, and out/phonetree.h describes the
 - Times and durations are in microseconds. The defaults are in [policy.stet](policy.stet).
 - Give `plan` a clock that doesn't jump. Date each report by when the answer was given or the try was made, on that same clock, and keep the date if it comes again.
 - **Never date an answer later than your own clock.** The library keeps an answer's date, and can't tell that it's ahead. Such a "safe" can undo a newer need for help, and such a need gets a true "safe" refused until that date has passed.
+- `report_building` takes the answer for the named household, and then for each other one at its place that's still unreached. It returns those households, which you free with `phonetree_drop_IntList`. The others still have to answer or offer to become callers. Give separate buildings separate places, or an answer for one counts for them all.
+- **Only a visitor's report makes a whole building safe.** A household's own "safe", by message or on a call, is taken for it alone. If a resident saw everyone, report that as their `visit`. A need for help goes to the building from any source.
 - A visit is a `Round`. Send its doors in order, each with its route, and then the last one's way home. The first route starts at the door of the household `from`, which in a new round is the visitor's own. `meters` is the length as it was first sent, even once doors are crossed off.
 - A visitor may report on their doors in any order, and gets no message for that. After someone else's answer, they're sent what's left. For one door a trip, set the policy's `doors_per_round` to 1.
 - **A miss for a round that has been called off is refused** as `not_theirs`, even if no plan has told its visitor yet. It uses up no try, and doesn't show where they are. So one who has reported on no other door counts as home, and gets no warning.
@@ -54,7 +57,7 @@ Each name below begins with `phonetree_Tree_`, and out/phonetree.h describes the
 - What's left of a round starts at the last door that the visitor reported on in its turn, or else at their home. So it may include streets that they've already walked.
 
 ### Speed
-In simulated storms, a plan took 0.3 ms on average for 500 households, 2 to 4 ms for 2,000 and 12 to 17 ms for 5,000. The worst plans grow with the square of the households. With half of them cut off, or given out at once, one took up to 65 ms for 2,000 and 0.4 s for 5,000. Filling rounds adds to that if many visitors can each reach every door: sending out a fifth of the households at once took 0.13 s for 2,000, 0.7 s for 5,000 and 12 s for 20,000. Warning 2,500 visitors at once took 90 ms.
+In simulated storms, a plan took 0.3 ms on average for 500 households, 2 to 4 ms for 2,000 and 12 to 17 ms for 5,000. The worst plans grow with the square of the households. With half of them cut off, or given out at once, one took up to 65 ms for 2,000 and 0.4 s for 5,000. Filling rounds adds to that if many visitors can each reach every door: sending out a fifth of the households at once took 0.13 s for 2,000, 0.7 s for 5,000 and 12 s for 20,000. Warning 2,500 visitors at once took 90 ms. An answer for a building of 19,000 households took 11 ms.
 
 ## What's proved
 The numbers are those of the rules in [NOTES.md](NOTES.md). Each is proved for any map, any policy and any run of calls that return.
@@ -69,7 +72,8 @@ The numbers are those of the rules in [NOTES.md](NOTES.md). Each is proved for a
 8. Nobody who is walking home has a task, is sent one or is named as silent. A walk starts in just two ways. If a round is called off and its visitor has reported on a door, or does so before the next plan, it's from the last such door. Otherwise it's from the last door that's left, when their own miss or anyone's answer is accepted for it. It's that door's way home, and lasts a second for each meter from the next plan, unless a warning replaces or ends it.
 9. After a plan, no way home has a closed street. The plan has one warning for each volunteer who was still on such a way, in the order of their numbers, and no other. It names just the closed streets on that way. Any route that it gives is open, leads from the door to their home, and becomes their way home. If it gives none, their offer is withdrawn, and a plan changes no other offer.
 10. A round has no more doors than the policy allows, and none twice. Its length is that of all its routes and its last way home when it was made, and is at most twice its visitor's offer for as long as it goes on. A plan adds no door to a round that's under way. A report on a door crosses off that door alone, and what's left still leads from door to door, and home from each.
-11. Early households head each round. A plan makes no round with an ordinary door while it leaves an early household without a volunteer, if that one is due a knock and the round's visitor could make it. An early household that's due a *call* doesn't keep doors off a round.
+11. Early households head each round. A plan makes no round with an ordinary door while it leaves an early household without a volunteer, if that one is due a call or a knock that the round's visitor could make.
+12. An answer for a building changes no answer at another place, and replaces none but the named household's. It's refused exactly when that household's would be. Otherwise it's taken for that one, and then, if it's a need for help or a visitor's report, for each unreached one at its place in the order that they signed up. The call returns just those, and each counts in turn as a report of its own under the rules above. It makes none of the others count as in touch.
 
 A plan also has a message for everyone whose task isn't what they were last told, and a report that's refused changes nothing.
 
@@ -87,10 +91,11 @@ Routes come from the graph package. Each one is checked as it's built, to see th
 - That each storm ends with every home answered or stranded.
 - The order among early households and among the rest, and which of the able volunteers is chosen.
 - Which doors a round takes on: that each is the nearest that fits and is within the policy's walk of the last, and that a round only stops short when none fits.
+- That a plan keeps ordinary doors off a round for an early call even if it goes on to find another caller.
 - That what's left of a round, with its way home, is no longer than the round was.
 - Which reason a refusal gives, that a caller's list has no household twice, and that a plan sends no needless message.
 - That a route is found wherever there is one, and is the shortest. That includes a warning's, and so its word that there's no way home. Routes are compared with a plain search.
 - That a warning names each street only once, and in walking order.
 - The calls from C. test/hosts.sh runs the callers in hosts/c/, one of which plays a storm on 2,000 households.
 
-Besides examples, random storms check the rules against a plain record of the reports and messages. Each has its own policy, and has reports that are dated early or late, misses that come again, misses of the wrong kind, doors that are reported out of order and closures on the way home. The record makes each round again in a plain way, and compares the two.
+Besides examples, random storms check the rules against a plain record of the reports and messages. Each has its own policy, and has reports that are dated early or late, misses that come again, misses of the wrong kind, doors that are reported out of order, answers for buildings and closures on the way home. The record makes each round again in a plain way, and compares the two.
