@@ -60,28 +60,29 @@ Each name below begins with `phonetree_Tree_`, and out/phonetree.h describes the
 In simulated storms, a plan took 0.3 ms on average for 500 households, 2 to 4 ms for 2,000 and 12 to 17 ms for 5,000. The worst plans grow with the square of the households. With half of them cut off, or given out at once, one took up to 65 ms for 2,000 and 0.4 s for 5,000. Filling rounds adds to that if many visitors can each reach every door: sending out a fifth of the households at once took 0.13 s for 2,000, 0.7 s for 5,000 and 12 s for 20,000. Warning 2,500 visitors at once took 90 ms. An answer for a building of 19,000 households took 11 ms.
 
 ## What's proved
-The numbers are those of the rules in [NOTES.md](NOTES.md). Each is proved for any map, any policy and any run of calls that return.
+The numbers are those of the rules in [NOTES.md](NOTES.md). Each says how much of its rule is proved, for any map, any policy and any run of calls that return. The gaps are listed after them.
 
-1. A household is safe only by an answer that the daemon reported as its own word or a visitor's. An answer that's dated before a need for help can't undo that need, and a household's own message is otherwise always taken. `needing_help` lists exactly those who need help, in the order that they signed up.
+1. A household is safe only by an answer that the daemon reported as its own word or a visitor's. Only an answer with a later date can undo a need for help, and a household's own message is refused for no other reason. `needing_help` lists exactly those who need help, in the order that they signed up.
 2. The list of unreached homes has every household that has no answer, once, and no other. Each is in the task of the one volunteer that its row names, or else of none and with the coordinator.
-3. A plan names exactly the volunteers who have been quiet for the policy's time, and leaves them nothing. While a task goes on, only their own report on it earns more time, and no report takes any away. They get nothing more until they offer again, or give an answer of their own that isn't dated before they were named.
+3. A plan names exactly the volunteers who have been quiet for the policy's time, plus a second for each meter of a visitor's round, and takes their tasks away. While a task goes on, only their own report on it earns more time, and no report takes any away. A silent volunteer gets nothing more until they offer again, or give an answer of their own that isn't dated before they were named.
 4. Early households head each caller's list and the list of unreached homes. After a plan, one that's due a call or a knock is left without a volunteer only if each volunteer who could make it is busy with early households (for a round, its first door), had already set out on a round, or is walking home.
 5. No route or way home of a door that a volunteer has or is sent includes a closed street, and a street stays closed until it's opened.
-6. After a plan, no household that's due a call or a knock is left without a volunteer while one who could make it has no task and isn't walking home. Each accepted miss uses up a try of the sort that was asked for, whatever its kind, and the same report never counts twice. The waits between tries and their number are the policy's. Whatever date a volunteer's miss has, the wait starts between their being given the household and the next plan after the report. A household is shown as stranded exactly when nobody can phone it, and either its knocks are used up or no walker has an open way there within what they offered.
+6. After a plan, no household that's due a call or a knock is left without a volunteer while one who could make it has no task and isn't walking home. A caller's accepted miss uses up a call, and a visitor's a knock. The same miss with the same date never counts twice. The waits between tries and their number are the policy's. Whatever date a volunteer's miss has, the wait starts between their being given the household and the next plan after the report. A household is shown as stranded exactly when nobody can phone it, and either its knocks are used up or no walker has an open way there within what they offered.
 7. A volunteer with a task is safe. A caller is willing, and has no more calls than the policy allows. A visitor has offered to walk, and is only sent to households that nobody can phone.
-8. Nobody who is walking home has a task, is sent one or is named as silent. A walk starts in just two ways. If a round is called off and its visitor has reported on a door, or does so before the next plan, it's from the last such door. Otherwise it's from the last door that's left, when their own miss or anyone's answer is accepted for it. It's that door's way home, and lasts a second for each meter from the next plan, unless a warning replaces or ends it.
-9. After a plan, no way home has a closed street. The plan has one warning for each volunteer who was still on such a way, in the order of their numbers, and no other. It names just the closed streets on that way. Any route that it gives is open, leads from the door to their home, and becomes their way home. If it gives none, their offer is withdrawn, and a plan changes no other offer.
-10. A round has no more doors than the policy allows, and none twice. Its length is that of all its routes and its last way home when it was made, and is at most twice its visitor's offer for as long as it goes on. A plan adds no door to a round that's under way. A report on a door crosses off that door alone, and what's left still leads from door to door, and home from each.
+8. Nobody who is walking home has a task, is sent one or is named as silent. A visitor starts home from the last door that's left, once their own miss or anyone's answer crosses it off. But if their round is called off, they start from the door that they last reported on, if there is one. Reports count for that until the next plan. Nothing else starts a walk. A walk follows that door's way home, and lasts a second for each meter from the next plan, unless a warning replaces or ends it.
+9. After a plan, nobody who is walking home has a closed street on the way that rule 8 puts them on. **That isn't always the way that they were sent** (see below). The plan has one warning for each volunteer whose way had a closed street, in the order of their numbers, and no other. It names just the closed streets on that way. Any route that it gives is open, leads from the door to their home, and becomes their way home. If it gives none, their offer is withdrawn, and a plan changes no other offer.
+10. A round has no more doors than the policy allows, and none twice. Its length is that of all its routes and its last way home when it was made, and is at most twice its visitor's offer. That limit is checked at run time as the round is made, and proved from then on. A plan adds no door to a round that's under way. A report on a door crosses off that door alone, and what's left still leads from door to door, and home from each.
 11. Early households head each round. A plan makes no round with an ordinary door while it leaves an early household without a volunteer, if that one is due a call or a knock that the round's visitor could make.
-12. An answer for a building changes no answer at another place, and replaces none but the named household's. It's refused exactly when that household's would be. Otherwise it's taken for that one, and then, if it's a need for help or a visitor's report, for each unreached one at its place in the order that they signed up. The call returns just those, and each counts in turn as a report of its own under the rules above. It makes none of the others count as in touch.
+12. An answer for a building changes no answer at another place, and replaces none but the named household's. It's refused exactly when that household's would be. Otherwise it's taken for that one, and then, if it's a need for help or a visitor's report, for each unreached one at its place in the order that they signed up. The call returns just those, and each counts in turn as a report of its own under the rules above. That the others still have to answer or offer to become callers is only tested.
 
 A plan also has a message for everyone whose task isn't what they were last told, and a report that's refused changes nothing.
 
 ### Where the proofs stop
 - They take the daemon's word for who said what and when, and for the map. Nobody is handed on or tried again until it calls `plan`.
+- They don't know which way home the daemon sent. If it sends just the last door's, a visitor whose round ends at another door is taken to be on that door's way, which can differ even within one building. They then get no warning if a street closes that's only on the way that they were sent. That's bug 1 in [REVIEWS.md](REVIEWS.md).
 - They cover a route until its door is crossed off or its round is called off, and a walk home until its estimated time is up. A round that replaces one that was called off is a new task, with a new timer.
 - They're about one call at a time. A household that waits for a busy volunteer isn't stranded, and it's only tested that its turn comes.
-- They use the code's own tests of who may call whom (a shared language above all), who is on duty, who made a report, which rounds use a street that has just closed, and which policies are valid. Those are only tested.
+- They take the code's word for who may call whom (a shared language above all), who has been heard from and so may be given a task, who made a report, which rounds use a street that has just closed, and which policies are valid. Those are only tested.
 - They don't say that a call returns. A failed check below, or running out of memory, aborts the process.
 
 ## What's checked at run time
@@ -89,7 +90,7 @@ Routes come from the graph package. Each one is checked as it's built, to see th
 
 ## What's only tested
 - That each storm ends with every home answered or stranded.
-- The order among early households and among the rest, and which of the able volunteers is chosen.
+- The order among early households and among the rest, and which of the able volunteers is chosen. A household that needs a knock only because of its language isn't put before the calls, which is bug 2 in [REVIEWS.md](REVIEWS.md).
 - Which doors a round takes on: that each is the nearest that fits and is within the policy's walk of the last, and that a round only stops short when none fits.
 - That a plan keeps ordinary doors off a round for an early call even if it goes on to find another caller.
 - That what's left of a round, with its way home, is no longer than the round was.
