@@ -49,3 +49,43 @@ The owner has already accepted two other gaps, which are still as described: a "
 ### What else was tried
 - 10,000 random runs, 1,000 of them with the address sanitizer, on maps with ties, loops, doubled streets and lengths from 0 to 2^32 - 1. They had the largest and smallest ids, extreme policies, misdated reports and batches with no plan between. Answers, refusals of answers, buildings and both lists' households matched a plain record, and new rounds' routes matched a plain search. No run aborted, no assignment had a closed street or a call twice, and a second plan at the same time was always empty.
 - Size. An answer for a building of 15,000 took 34 ms, and a plan that gave out 15,000 calls took 7 s, in line with README.md. With every phone down and offers of any distance, `unreached` took 1 s for 5,000 homes on 4,900 places, 16 s for 20,000 on 19,600, and 34 s for 5,000 on 90,000 (0.3 s with offers of 1,500 m). README.md gives no time for it. The slow cases are far larger than a neighborhood, so they aren't counted as a bug.
+
+## 2027-01-08, again, at d1504bf
+Two more bugs were found, both milder than those above, which are still open. This review looked where that one didn't, with the same defaults, and again through callers in C against the released library.
+
+### Bug 3: a resident who reports their building safe, as README.md says to, doesn't become a caller
+**Input.** One street joins places 0 and 1 (100 m). Households 1 and 2 are at place 0, and 3 (early) and 4 are at place 1. All have phones, and nobody has answered or offered. At 0, household 1 texts that everyone in its building is safe in the lobby. README.md says "If a resident saw everyone, report that as their `visit`", so `report_building` names 1, safe, with 1 as the visitor. It returns 1, 2. Plan at 0.
+
+**Right answer.** The plan asks 1 to call 3 and 4. Household 1 has itself told the daemon that it's safe. SPEC.md turns reached neighbors into callers, README.md says that each one that says it's safe becomes one, and the ticket only holds back "the others". Reported as 1's own message, the same text does make 1 a caller, but leaves 2 unreached.
+
+**What it did.** The plans at 0 and at 600 are empty, and 3 and 4 are shown as stranded. So the ticket's own example, the lobby, doesn't start the tree.
+
+The library follows the note on a household that "has only been seen by a visitor", though here the visitor is that household. A daemon gets the right answer if it also reports 1's own message, but nothing tells it to.
+
+### Bug 4: a restart takes five minutes if many homes are cut off
+**Input.** A 70 by 70 grid of 40 m blocks, with 5,000 households at random places, which is the largest storm in README.md. A flood closes every street across the middle, and every line on the far side is dead. A tenth of the near side's lines are dead too. A tenth of the households are early, and a tenth offer to walk 1,500 m once they're safe. Ten walkers on the near side start it off. Each minute, a third of those with a task report on one household, with a plan after each report. After 61 minutes and 5,316 plans, 2,525 homes are stranded and the rest are safe. Then make the same calls again, which is README.md's way to recover from a restart.
+
+**Right answer.** Seconds. With no flood, the storm has 5,551 plans, and they take 4 s in all.
+
+**What it did.** The plans took 275 s in one run and 304 s in another, and a daemon that's recovering can hand out no work for that long. For 2,000 households it was 32 s, against 0.5 s with no flood.
+
+Each plan is within the worst time that README.md gives, but that time isn't rare here. Once the storm is over, a plan with nothing to do still takes 0.25 s, so each further hour adds 15 s to a restart. Live, the daemon keeps up: the busiest minute had 34 s of planning.
+
+### For the owner to decide
+These go on from the seven above. Each follows the notes or a test, but could hurt someone.
+
+8. **A late "safe" can take a flat in a flooded building off the list of those who need help.** On the loop, 5 says at 2 that it needs help. At 30 the coordinator sees that 2's building needs help, which returns just 2, so 5's need keeps its old date. A held-up "safe" from 5, dated 10, is then accepted, and only 2 is listed.
+9. **A need for help is refused if its reporter hasn't signed up.** On the loop, a passer-by that the daemon numbers 99 sees that 2 needs help. That's refused as `unknown_household`, and nobody is listed. A test asks for this, but NOTES.md says that such word "always counts". Neither it nor README.md says to report a stranger's word as the coordinator's.
+10. **A held-up failed call can count as a knock that nobody made.** 1 has only said that it's safe, and is asked at 0 to call 2, which is early and 100 m away. At 5, 1 offers to walk instead of calling, and is sent there. Its "no answer", dated 3, then arrives, and counts as a knock though it's dated before the visit was given. 1's real "nobody home" at 7 is refused, and 2 isn't tried again until 63.
+11. **A caller who is working can be found silent.** 1 is asked at 0 to call 2, 3 and 4, and rings 2, which texts the daemon itself at 14. There's a plan. 1's report on 2 at 15 is accepted but earns no time, and 1 is named as silent at 20. It does earn time if there's no plan between, but README.md says to plan after each report. Likewise, a caller who is given an early household at 19 is silent at 20, and their "dead line" for it at 21 is refused.
+12. **A household whose line is dead becomes a caller.** The coordinator finds 1's line dead, and 1 then texts that it's safe from a borrowed phone, as Fox does in the demo. 1 is given an early household, which waits 20 minutes for the silence.
+13. **A dead line is for good.** If 2's line is dead at 1 because the network is down, and nobody walks, 2 is still stranded at 600 with a caller free. There's no way to say that the phones are back.
+14. **An early knock can wait while a walker starts on an ordinary door.** Early households 2 and 3 have no phone. Walker 1 can reach both, and walker 9 only 2 and the ordinary 4. The plan sends 1 to 2, since 1 is nearer, and 9 to 4, and 3 waits. Sending 9 to 2 and 1 to 3 would have put both first.
+15. **A visitor who never reports isn't named while closures keep changing their round.** On the loop, streets 1 and 4 take turns to be closed, changing every 30 minutes. After three hours without a word, 1 is still being sent rounds.
+
+### What else was tried
+- 4,000 random storms, seen only through the messages, with three languages, late and repeated reports, and streets that close and reopen. Each household's holder matched the messages, the unreached list was in the notes' order, warnings' routes were the shortest, no "stop" was needless, and every storm ended with each home answered or stranded.
+- 400 of those were replayed in another process, with the address and leak sanitizers, each call on a new thread, the tree moved in memory between calls, and the streets and language tags overwritten and freed after use. The results were the same, with no report from a sanitizer.
+- About 2,000 memory limits under `phonetree_TRY`. Each run returned or stopped cleanly.
+- Policies with no real limit on a list or a round. A round of 2,000 doors took 0.1 s to make and 0.6 s to answer for as a building. A duration of `INT64_MAX`, for "never", aborts in `new`, as README.md says of an impossible time. It doesn't give the limit, which is 2^60.
+- The header lists 15 of the Tree's claims as "not proved", such as that a street stays closed. They're the `every method` claims. `stet prove` did refuse a scratch copy in which `sign_up` opens a street, so the label seems only to mislead.
