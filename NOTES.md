@@ -1,7 +1,7 @@
 # Notes
 
 ## Open questions about the spec
-- **Should one household's own word make its whole building safe?** The ticket takes any answer for the building, but rule 1 and SPEC.md let a household count as safe only on its *own* word or a visitor's report. The rule is kept: a "safe" that comes by the named household's message or by a call to it is taken for that household alone, and the others stay unreached. A resident who saw everyone in the lobby can be reported as their visitor. The alternative is to loosen rule 1, so that nobody checks on a flat that a neighbor only took to be safe.
+None.
 
 ## Rules that must always hold
 1. We count as safe only on our own word or a visitor's report.
@@ -52,7 +52,7 @@ The numbers are the default policy's.
 
 ### An answer for a building
 - A household's building is all the households at its place. The answer is taken for the named one, and then for each other that's still unreached, in the order that they signed up. The call returns them in that order.
-- "Safe" only goes to the others if it's a visitor's report. A need for help goes to them from any source.
+- "Safe" only goes to the others if it's a visitor's report, so a household's own word makes nobody else safe. A need for help goes to them from any source.
 - Each counts as a report of its own would, for lists, rounds, timers, the walk home and the list of those who need help. So the door that a visitor last reported on is the last of theirs in that order.
 - The others keep the answer as it was given, so its source may be the named household's message or a call to it. They get it even if the named household keeps a later need for help.
 - It doesn't show that the others would get a message, so they aren't made callers unless they answer or offer. An offer that they made earlier counts.
