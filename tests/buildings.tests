@@ -160,3 +160,38 @@ test "a need for help goes to the others even if the named household keeps a lat
   expect report_all(edit tree, 5, :needs_help, :hearsay(:coordinator), 1) == [5, 2]
   expect tree.needing_help().map(row => row.answer.at) == [minute(1), minute(2)]
 }
+
+// The coordinator's report that every flat is flooded.
+fn flooded(at: Int) -> Answer {
+  Answer { condition: :needs_help, source: :visit(:coordinator), at: minute(at) }
+}
+
+test "a need for help goes to a flat that was safe, which gives up its task" {
+  var tree = tree_with_round()
+  expect see_building(edit tree, 2, 9) == [2, 5]
+  tree.report_offer(id(5), Offer { will_visit: true, max_meters: 700 })
+  expect_empty_plans(edit tree, [9])
+  tree.sign_up(Household { ..household(6), place: PlaceId(2), has_phone: false })
+  expect plan(edit tree, 29) == "5 visits 6 by 2"
+
+  answer = flooded(30)
+  expect tree.report_building(id(2), answer) == [id(2), id(5)]
+  expect tree.needing_help()
+    == [HelpNeeded { household: id(2), answer }, HelpNeeded { household: id(5), answer }]
+  expect plan(edit tree, 30) == "5 stops"
+  expect holders(tree) == "3:1 4:1 6:coordinator"
+}
+
+test "it replaces a flat's earlier need, so a held-up word that it's safe is refused" {
+  var tree = tree_with_need()
+  expect tree.report_building(id(2), flooded(30)) == [id(2), id(5)]
+  expect check_in(edit tree, [5], 10) fails :outdated
+  check_in(edit tree, [5], 31)
+  expect tree.needing_help().map(row => row.household) == [id(2)]
+}
+
+test "a flat keeps a need that's dated no earlier, and is still returned" {
+  var tree = tree_with_need()
+  expect tree.report_building(id(2), flooded(each(1, 2))) == [id(2), id(5)]
+  expect tree.answer_of(id(5)) == tree_with_need().answer_of(id(5))
+}
