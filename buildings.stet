@@ -24,6 +24,13 @@ export fn Tree.report_building(edit self, id: HouseholdId, answer: Answer) -> Li
     }
   }
 
+  // Once a building needs help, so does everyone there, and no "safe" from before can undo that.
+  claim if succeeds and answer.condition is :needs_help {
+    every other: HouseholdId {
+      if @place_of(other) == @place_of(id) { @needs_help(other) and @is_outdated(other, answer) }
+    }
+  }
+
   // No answer changes at another place, and none is replaced but the named household's.
   claim every other, was in old @homes {
     is_elsewhere = (old self).place_of(id) != was.household.place
