@@ -15,7 +15,7 @@ None.
 9. After a plan, nobody who is walking home has a closed street on the way that they were last given.
 10. No round, with its way home, is longer than twice what its visitor offered, or has more doors than the policy allows.
 11. Early households head each round, and none that's due a call or a knock waits because a new round took on ordinary doors.
-12. An answer for a building changes no answer at another place, and replaces none but the named household's.
+12. Once a need for help is accepted for a building, every household there is listed as needing help. An answer for a building changes no answer at another place, and a "safe" replaces none but the named household's.
 
 Rules 1 to 9 hold for every door, route and way home of a round.
 
@@ -51,8 +51,8 @@ The numbers are the default policy's.
 - Homes at the same place can visit each other whatever is closed. A home at a place that's on no street can only be visited from there.
 
 ### An answer for a building
-- A household's building is all the households at its place. The answer is taken for the named one, and then for each other that's still unreached, in the order that they signed up. The call returns them in that order.
-- "Safe" only goes to the others if it's a visitor's report, so a household's own word makes nobody else safe. A need for help goes to them from any source.
+- A household's building is all the households at its place. The answer is taken for the named one, and then for the others that it goes to, in the order that they signed up. The call returns them in that order.
+- "Safe" only goes to those that are unreached, and only if it's a visitor's report, so a household's own word makes nobody else safe. A need for help goes to them all, from any source and whatever they had answered. One whose own need is dated no earlier keeps it, and is still returned.
 - Each counts as a report of its own would, for lists, rounds, timers, the walk home and the list of those who need help. So the door that a visitor last reported on is the last of theirs in that order.
 - The others keep the answer as it was given, so its source may be the named household's message or a call to it. They get it even if the named household keeps a later need for help.
 - It doesn't show that the others would get a message, so they aren't made callers unless they answer or offer. An offer that they made earlier counts.

@@ -2,10 +2,10 @@
 
 part of phonetree
 
-// Records an answer as `report_answer` does, and then for each other household at the same place
-// that's still unreached, in the order that they signed up. Returns those that it was taken for, in
-// that order. It only makes the others safe if it's a visitor's report, and they still have to
-// answer or offer to become callers.
+// Records an answer as `report_answer` does, and then for the other households at the same place,
+// in the order that they signed up. Returns those that it was taken for, in that order. A need for
+// help goes to them all. "Safe" only goes to those that are unreached, and only if it's a visitor's
+// report. They still have to answer or offer to become callers.
 export fn Tree.report_building(edit self, id: HouseholdId, answer: Answer) -> List<HouseholdId>
     fails Refusal {
   // It's refused just when the named household's answer would be.
@@ -20,7 +20,9 @@ export fn Tree.report_building(edit self, id: HouseholdId, answer: Answer) -> Li
   claim if succeeds { @counts_each(old self, result, answer) }
   claim if succeeds {
     every other: HouseholdId {
-      if (old self).shares(other, id, answer) { @answer_of(other) == answer }
+      if (old self).shares(other, id, answer) {
+        @answer_of(other) == (old self).answer_after(other, answer)
+      }
     }
   }
 
@@ -31,10 +33,11 @@ export fn Tree.report_building(edit self, id: HouseholdId, answer: Answer) -> Li
     }
   }
 
-  // No answer changes at another place, and none is replaced but the named household's.
+  // No answer changes at another place, and "safe" replaces none but the named household's.
   claim every other, was in old @homes {
     is_elsewhere = (old self).place_of(id) != was.household.place
-    if is_elsewhere or (other != id and was.answer is not none) { @answer_of(other) == was.answer }
+    is_kept = answer.condition is :safe and other != id and was.answer is not none
+    if is_elsewhere or is_kept { @answer_of(other) == was.answer }
   }
 
   // Nobody becomes safe on a neighbor's word, or is taken to be in touch because of it.
@@ -53,15 +56,19 @@ export fn Tree.report_building(edit self, id: HouseholdId, answer: Answer) -> Li
 
   @report_answer(id, answer)
   prove @counts_answer(old self, id, answer)
-  if not answer.covers_neighbors() { return [id] }
 
-  others = @unreached_at(@home(id).household.place)
+  others = @covered_neighbors(id, answer)
   prove others == (old @homes).keys().filter(other => (old self).shares(other, id, answer))
   spec named = self
   for at, other in others {
     invariant @counts_each(old self, [id] + others[..at], answer)
     invariant every each: HouseholdId {
-      @answer_of(each) == if others[..at].has(each) { answer } else { named.answer_of(each) }
+      @answer_of(each)
+        == if others[..at].has(each) {
+          named.answer_after(each, answer)
+        } else {
+          named.answer_of(each)
+        }
     }
 
     invariant every each, was in named.homes {
@@ -73,45 +80,27 @@ export fn Tree.report_building(edit self, id: HouseholdId, answer: Answer) -> Li
     invariant @homes.keys() == old @homes.keys()
 
     spec before = self
-    @share_answer(other, answer)
+    @take_answer(other, answer, false)
     proof @counts_one_more(before, old self, [id] + others[..at], other, answer)
   }
 
   [id] + others
 }
 
-fn Tree.unreached_at(self, place: PlaceId) -> List<HouseholdId> {
-  claim result == @homes.keys().filter(id => @is_unreached(id) and @place_of(id) == place)
-  claim every id: HouseholdId {
-    result.has(id) == (@is_unreached(id) and @place_of(id) == place)
-  }
-
+fn Tree.covered_neighbors(self, named: HouseholdId, answer: Answer) -> List<HouseholdId> {
+  claim result == @homes.keys().filter(id => @shares(id, named, answer))
+  claim every id: HouseholdId { result.has(id) == @shares(id, named, answer) }
   claim every at, id in result { not result[..at].has(id) }
 
+  place = @home(named).household.place
   var found = List<HouseholdId>()
   for id, home in @homes {
-    if home.household.place == place and home.is_unreached() { found.push(id) }
+    if id != named and home.household.place == place and home.is_covered_by(answer) {
+      found.push(id)
+    }
   }
 
   found
-}
-
-// An unreached household has no task, so there's none to call off if it needs help.
-fn Tree.share_answer(edit self, id: HouseholdId, answer: Answer) {
-  proved require @is_unreached(id) and answer.covers_neighbors()
-  claim @counts_answer(old self, id, answer)
-  claim @keeps_homes_except(old self, id)
-  claim @answer_of(id) == answer and @homes[id].contact == old @homes[id].contact
-
-  visitor = @roster.visitor_to(id)
-  prove every volunteer: HouseholdId { visitor == volunteer or @last_door(volunteer, id) is none }
-  prove if @task_of(id) is :visit(round) { @task_of(id).has(round.doors[0].household) }
-  prove @task_of(id) is not :visit(_)
-  @cross_off(id, answer.source.reporter(), answer.at, visitor)
-  prove every volunteer: HouseholdId { @follows_answer(old self, volunteer, id, answer, false) }
-  prove @follows_answer(old self, id, id, answer, true)
-  @homes[id].record_shared(answer)
-  proof rounds_stay_true(old @homes, @homes, @streets.stretches)
 }
 
 proof fn Tree.counts_one_more(

@@ -80,10 +80,6 @@ pub fn Source.reporter(self) -> Person? {
   }
 }
 
-// Whether one household's answer can stand for its neighbors. Its own word isn't theirs, so it
-// takes a visitor's report to make them safe. Word of trouble always counts.
-pub fn Answer.covers_neighbors(self) -> Bool { @condition is :needs_help or @source is :visit(_) }
-
 // A miss as it was reported. Two that are the same in every way are one message that came twice.
 pub data MissReport { miss: Miss, reporter: Person, at: Moment }
 
@@ -188,23 +184,30 @@ pub fn Home.needs_help_since(self) -> Moment? {
 
 // Messages come late and out of order after a storm. So word of trouble always counts, and only
 // later word that's first-hand can undo it.
-pub fn Home.record(edit self, answer: Answer) fails Refusal {
-  if answer.condition is :safe and answer.source is :hearsay(_) { fail :only_hearsay }
-  if @needs_help_since() is some(since) and answer.at <= since {
-    if answer.condition is :safe { fail :outdated }
-    return
-  }
-
-  @answer = answer
-  is_before_silence = @contact is :silent(found) and answer.at < found
-  if answer.source is :own_message | :call(_) and not is_before_silence { @contact = :in_touch }
+pub fn Home.refusal(self, answer: Answer) -> Refusal? {
+  if answer.condition is :needs_help { return none }
+  if answer.source is :hearsay(_) { return :only_hearsay }
+  if @keeps_need(answer) { :outdated } else { none }
 }
 
-// Takes an answer that was given for a neighbor, which doesn't show that this home is in touch.
-pub fn Home.record_shared(edit self, answer: Answer) {
-  proved require @is_unreached() and answer.covers_neighbors()
+fn Home.keeps_need(self, answer: Answer) -> Bool {
+  @needs_help_since() is some(since) and answer.at <= since
+}
 
+// Whether an answer for a neighbor in the building stands for this household too. Word of trouble
+// always counts. But a neighbor's own "safe" isn't ours, and a visitor's replaces no answer.
+pub fn Home.is_covered_by(self, answer: Answer) -> Bool {
+  answer.condition is :needs_help or (answer.source is :visit(_) and @is_unreached())
+}
+
+// Only an answer that the household gave itself shows that it's in touch.
+pub fn Home.record(edit self, answer: Answer, is_own_word: Bool) {
+  proved require @refusal(answer) is none
+
+  if @keeps_need(answer) { return }
   @answer = answer
+  is_before_silence = @contact is :silent(found) and answer.at < found
+  if is_own_word and not is_before_silence { @contact = :in_touch }
 }
 
 // Whether a visitor's miss can't be a knock. The caller who gave up on a phone is often the one

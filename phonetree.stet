@@ -100,7 +100,7 @@ pub type Tree {
     every id, home in old @homes { @homes.get(id) is some(kept) and kept.has_same_misses(home) }
   }
   // Nothing but a reported answer changes what a household is known to have said.
-  claim every method except [report_answer, report_building, share_answer] {
+  claim every method except [report_answer, report_building, take_answer] {
     every id: HouseholdId { @answer_of(id) == (old self).answer_of(id) }
   }
   // Nothing but a plan or a report on a household changes what a volunteer thinks they have to do,
@@ -124,7 +124,7 @@ pub type Tree {
     heed,
     report_answer,
     report_building,
-    share_answer,
+    take_answer,
     report_miss,
     cross_off,
     leave_if_last,
@@ -181,10 +181,7 @@ export fn Tree.report_answer(edit self, id: HouseholdId, answer: Answer) fails R
   claim fails == (old self).refuses(id, answer)
 
   // It's kept with its date, unless it only repeats an earlier need for help.
-  claim if succeeds {
-    @answer_of(id)
-      == if (old self).is_outdated(id, answer) { (old self).answer_of(id) } else { answer }
-  }
+  claim if succeeds { @answer_of(id) == (old self).answer_after(id, answer) }
 
   // A household that says it's safe goes on duty, unless it has gone silent since it said so. No
   // other answer shows that it's in touch.
@@ -235,8 +232,24 @@ export fn Tree.report_answer(edit self, id: HouseholdId, answer: Answer) fails R
     fail :unknown_household(reporter)
   }
 
-  var home = copy @homes.get(id) else fail :unknown_household(id)
-  home.record(answer)
+  home = @homes.get(id) else fail :unknown_household(id)
+  if home.refusal(answer) is some(reason) { fail reason }
+  @take_answer(id, answer, answer.source is :own_message | :call(_))
+}
+
+// Counts an answer for one household, whether it was named or only shares the building.
+fn Tree.take_answer(edit self, id: HouseholdId, answer: Answer, is_own_word: Bool) {
+  proved require not @refuses(id, answer)
+  claim @counts_answer(old self, id, answer)
+  claim @keeps_homes_except(old self, id)
+  claim @answer_of(id) == (old self).answer_after(id, answer)
+
+  spec is_heard = is_own_word and not (old self).is_before_silence(id, answer)
+  claim if is_heard and answer.condition is :safe { @is_on_duty(id) }
+  claim is_heard or @homes[id].contact == old @homes[id].contact
+
+  var home = copy @home(id)
+  home.record(answer, is_own_word)
 
   // An answer makes nobody silent.
   prove home.contact is not :silent(_) or @found_silent(id) is not none

@@ -304,6 +304,11 @@ spec fn Tree.is_outdated(self, id: HouseholdId, answer: Answer) -> Bool {
   @answer_of(id) is some(last) and last.condition is :needs_help and last.at >= answer.at
 }
 
+// Returns the answer that stands for a household once this one has been taken.
+spec fn Tree.answer_after(self, id: HouseholdId, answer: Answer) -> Answer? {
+  if @is_outdated(id, answer) { @answer_of(id) } else { answer }
+}
+
 spec fn Tree.refuses(self, id: HouseholdId, answer: Answer) -> Bool {
   not @homes.has(id)
     or (answer.source.reporter() is :neighbor(reporter) and not @homes.has(reporter))
@@ -312,8 +317,11 @@ spec fn Tree.refuses(self, id: HouseholdId, answer: Answer) -> Bool {
 
 // The household gave this answer itself, and hasn't gone silent since.
 spec fn Tree.is_fresh_word(self, id: HouseholdId, answer: Answer) -> Bool {
-  answer.source is :own_message | :call(_)
-    and not (@found_silent(id) is some(found) and answer.at < found)
+  answer.source is :own_message | :call(_) and not @is_before_silence(id, answer)
+}
+
+spec fn Tree.is_before_silence(self, id: HouseholdId, answer: Answer) -> Bool {
+  @found_silent(id) is some(found) and answer.at < found
 }
 
 spec fn Tree.place_of(self, id: HouseholdId) -> PlaceId? { (try @homes.get(id)).household.place }
@@ -321,16 +329,16 @@ spec fn Tree.place_of(self, id: HouseholdId) -> PlaceId? { (try @homes.get(id)).
 // An answer for the building of `named` goes to this household too.
 spec fn Tree.shares(self, id: HouseholdId, named: HouseholdId, answer: Answer) -> Bool {
   id != named
-    and @is_unreached(id)
+    and @homes.has(id)
     and @place_of(id) == @place_of(named)
-    and (answer.condition is not :safe or answer.source is :visit(_))
+    and (answer.condition is not :safe or (answer.source is :visit(_) and @is_unreached(id)))
 }
 
 // What `report_answer` claims that it does to answers, lists, rounds, timers and walks home.
 spec fn Tree.counts_answer(self, before: Tree, id: HouseholdId, answer: Answer) -> Bool {
   opaque
   reporter = answer.source.reporter()
-  @answer_of(id) == (if before.is_outdated(id, answer) { before.answer_of(id) } else { answer })
+  @answer_of(id) == before.answer_after(id, answer)
     and @keeps_homes_except(before, id)
     and @crosses_off(before, reporter, id)
     and @credits_report(before, reporter, id, answer.at)

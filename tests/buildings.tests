@@ -73,7 +73,7 @@ fn tree_with_need() -> Tree {
   tree
 }
 
-test "only the named household's answer is replaced" {
+test "word that a building is safe replaces only the named household's answer" {
   var unnamed = tree_with_need(), named = tree_with_need()
   expect see_building(edit unnamed, 2, 9) == [2]
   expect unnamed.needing_help().map(row => row.household) == [id(5)]

@@ -195,31 +195,29 @@ fn Storm.answer(
     return
   }
 
-  is_outdated = @residents[number].answer is some(last)
-    and last.condition is :needs_help
-    and last.at >= answer.at
-  if is_outdated and condition is :safe {
+  if condition is :safe and @is_outdated(number, answer) {
     expect @send(number, answer, is_for_building) fails :outdated
     return
   }
 
   is_own_word = source is :own_message | :call(_)
-  is_shared = is_for_building and not (condition is :safe and is_own_word)
-  others = @queue()
-    .sorted()
-    .filter(other => is_shared and other != number and @place(other) == @place(number))
+  others = @residents
+    .filter(each => is_for_building and each.household.place == @place(number))
+    .filter(each => condition is :needs_help or (each.answer is none and not is_own_word))
+    .map(each => Int(each.household.id))
+    .filter(other => other != number)
   expect @send(number, answer, is_for_building) == [number] + others
-  @follow_answer(number, answer)
-  if not is_outdated {
-    @residents[number].answer = answer
-    is_news = @stamp >= (@residents[number].silent_at else @stamp)
-    if is_news and is_own_word { @residents[number].is_in_touch = true }
+  for each in [number] + others {
+    @follow_answer(each, answer)
+    if @is_outdated(each, answer) { continue }
+    @residents[each].answer = answer
+    is_news = @stamp >= (@residents[each].silent_at else @stamp)
+    if is_news and is_own_word and each == number { @residents[each].is_in_touch = true }
   }
+}
 
-  for other in others {
-    @follow_answer(other, answer)
-    @residents[other].answer = answer
-  }
+fn Storm.is_outdated(self, number: Int, answer: Answer) -> Bool {
+  @residents[number].answer is some(last) and last.condition is :needs_help and last.at >= answer.at
 }
 
 // Brings each volunteer's task and walk up to date with one household's answer.
