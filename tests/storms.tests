@@ -56,6 +56,8 @@ data Resident {
   // When they last reported on their task, or were sent a round, or a list while they had none.
   quiet_since: Int = 0,
   way_home: WayHome? = none,
+  // The streets of the last way home that a message gave them, in a round or a warning.
+  sent_way: List<Int> = [],
   // They were told that there's no way home, and haven't offered since.
   is_cut_off: Bool = false,
 }
@@ -529,6 +531,9 @@ fn Storm.plan(edit self) {
   }
 
   expect plan.warnings == warnings
+  for warning in plan.warnings {
+    @residents[Int(warning.volunteer)].sent_way = warning.route.map(streets_of) else []
+  }
 
   silent = @residents.filter(each => @is_silent(each)).map(each => Int(each.household.id))
   expect plan.gone_silent.map(each => Int(each)).sorted() == silent
@@ -571,6 +576,9 @@ fn Storm.plan(edit self) {
     resident.list = list
     resident.is_visiting = assignment.task is :visit(_)
     expect resident.stops.is_empty() or resident.has_lost_door
+    if assignment.task is :visit(round) {
+      resident.sent_way = streets_of(round.doors[round.doors.size - 1].way_home)
+    }
   }
 
   for edit resident in @residents { resident.has_lost_door = false }
@@ -642,6 +650,7 @@ fn Storm.check(self) {
   for number, resident in @residents {
     expect @tree.answer_of(id(number)) == resident.answer
     expect @tree.task_of(id(number)).households().map(each => Int(each)) == resident.list
+    expect resident.way_home is none or not resident.sent_way.any(street => @closed.has(street))
     @check_volunteer(resident)
   }
 
