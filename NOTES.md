@@ -12,7 +12,7 @@ None.
 6. If the phone doesn't reach us, someone is sent to knock, or the coordinator is shown that it's up to them.
 7. A volunteer is asked for little: a few calls in a language that they speak, or one walk that they offered (a round is one walk), and only while they're safe themselves.
 8. Nobody is given a task, or found silent, while they're walking home. In the rules above, they count as busy.
-9. After a plan, nobody who is walking home has a closed street on the way that they were last given.
+9. After a plan, nobody who is walking home has a closed street on the way home that they were last sent, in a round or a warning.
 10. No round, with its way home, is longer than twice what its visitor offered, or has more doors than the policy allows.
 11. Early households head each round, and none that's due a call or a knock waits because a new round took on ordinary doors.
 12. Once a need for help is accepted for a building, every household there is listed as needing help. An answer for a building changes no answer at another place, and a "safe" replaces none but the named household's.
@@ -79,6 +79,7 @@ The numbers are the default policy's.
 - A plan at or after its end finds them home, and may give them a task. So a route of no length holds nobody up.
 - Until then they're busy, even for an early household. Others who are free get the work, and no household is stranded because it waits for them.
 - Starting and ending the walk send no message. A visitor is told that they have nothing more to do if their round was called off or someone else answered for its last door, unless they've reported on every door that they knew of.
-- A plan warns each volunteer who is still walking home and has a closed street anywhere on their way, even if they've since withdrawn or need help. Warnings are ordered by the volunteer's number, and name each such street once, in walking order.
-- A warning gives the shortest open route from the door to their home, even if it's longer than they offered. That becomes their way home, timed from the same plan.
+- The *sent way* is the last door's way home in the round as a plan last sent it. A visitor's own reports bring no message, so they don't change it.
+- A plan warns each volunteer who is still walking home and has a closed street anywhere on the sent way or on their door's way home, whenever it closed, and even if they've since withdrawn or need help. Warnings are ordered by the volunteer's number. Each names the sent way's closed streets and then the other's, each once and in walking order.
+- A warning gives the shortest open route from the door to their home, even if it's longer than they offered. That becomes their way home, timed from the same plan even if it's the same way, and is then the only one that's watched.
 - If there's no open route, the warning says so, and that ends the walk and its warnings. Their answer stands, and they aren't named as silent. But their offer is withdrawn, so only a new offer brings them back.

@@ -42,7 +42,7 @@ Each name below begins with `phonetree_Tree_`, and out/phonetree.h describes the
 - A visit is a `Round`. Send its doors in order, each with its route, and then the last one's way home. The first route starts at the door of the household `from`, which in a new round is the visitor's own. `meters` is the length as it was first sent, even once doors are crossed off.
 - A visitor may report on their doors in any order, and gets no message for that. After someone else's answer, they're sent what's left. For one door a trip, set the policy's `doors_per_round` to 1.
 - **A miss for a round that has been called off is refused** as `not_theirs`, even if no plan has told its visitor yet. It uses up no try, and doesn't show where they are. So one who has reported on no other door counts as home, and gets no warning.
-- A warning is for a visitor who is walking home. It names the closed streets on their way, and gives another route. If it has none, alert the coordinator. That volunteer then gets no task until they make a new offer.
+- A warning is for a visitor who is walking home. It names the closed streets on their way, and gives an open route. If it has none, alert the coordinator. That volunteer then gets no task until they make a new offer.
 - A report that's refused says why, and changes nothing.
 - A caller's miss counts as a call, and a visitor's as a knock. One from a visitor that seems to be about the phone is refused as `not_a_knock`, so ask them whether they've been to the door.
 - Free each result with its `phonetree_drop_` function, and use a tree from one thread at a time.
@@ -53,6 +53,7 @@ Each name below begins with `phonetree_Tree_`, and out/phonetree.h describes the
 - The time home is an estimate, at a second for each meter. Someone who is slower gets no warning once it's up, and may be given a task.
 - A warning's route starts at the door that they're taken to have left, wherever they've got to. If they say where they are, ask for a `route` from there.
 - That door is the last one to be crossed off, even by someone else's answer. If the round was called off, it's the last one that the visitor reported on, though they may have walked on since.
+- That door's way home may not be the one that they were sent, which is the last door's in the round as a plan last sent it. A closed street on either brings a warning, and after that only the warning's route is watched. **The time home still goes by that door's way alone,** so someone on a longer sent way gets no warning once it's up. The warning's route starts at that door too, even if they left from another.
 - A visitor whose round is called off before they've reported on any door counts as home, and gets no warning, unless others have answered for every door. Any new round starts at their home.
 - What's left of a round starts at the last door that the visitor reported on in its turn, or else at their home. So it may include streets that they've already walked.
 
@@ -79,7 +80,7 @@ A plan also has a message for everyone whose task isn't what they were last told
 
 ### Where the proofs stop
 - They take the daemon's word for who said what and when, and for the map. Nobody is handed on or tried again until it calls `plan`.
-- They don't know which way home the daemon sent. If it sends just the last door's, a visitor whose round ends at another door is taken to be on that door's way, which can differ even within one building. They then get no warning if a street closes that's only on the way that they were sent. That's bug 1 in [REVIEWS.md](REVIEWS.md).
+- They take it that the daemon sends each round's last way home, and each warning.
 - They cover a route until its door is crossed off or its round is called off, and a walk home until its estimated time is up. A round that replaces one that was called off is a new task, with a new timer.
 - They're about one call at a time. A household that waits for a busy volunteer isn't stranded, and it's only tested that its turn comes.
 - They take the code's word for who may call whom (a shared language above all), who has been heard from and so may be given a task, who made a report, which rounds use a street that has just closed, and which policies are valid. Those are only tested.

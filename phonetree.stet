@@ -131,6 +131,10 @@ pub type Tree {
     report_offer,
     close_street,
   ] { identical(@roster.walks_home, old @roster.walks_home) }
+  // Only a plan sends anyone a way home.
+  claim every method except [plan, warn_walkers, heed] {
+    identical(@roster.sent_ways, old @roster.sent_ways)
+  }
   // Nobody who signed up is ever dropped, and they stay in the order that they signed up.
   claim every method {
     every id, _ in old @homes { @homes.has(id) }

@@ -14,7 +14,8 @@ pub data Plan {
 // A message for a volunteer who is walking home.
 pub data Warning {
   volunteer: HouseholdId,
-  // The closed streets on the way that they were last given, each once and in walking order.
+  // The closed streets on the way home that they were last sent, and then on their door's own, each
+  // once and in walking order.
   closed_streets: List<StreetId>,
   // Their new way home, which starts at the door that they visited. If there's none, alert the
   // coordinator. The volunteer then gets no task until they make a new offer.
@@ -121,9 +122,28 @@ export fn Tree.plan(edit self, now: Moment) -> Plan {
   claim every warning in result.warnings { @heeds(old self, warning, now) }
   claim are_in_order(result.warnings)
 
-  // Nobody who is walking home is left with a closed street on their way.
+  // A volunteer's sent way is that of the round that they're sent, or else of their warning. With
+  // neither, it's as it was.
+  claim every volunteer: HouseholdId {
+    if (any assignment in result.assignments { assignment.volunteer == volunteer })
+        and @task_of(volunteer) is :visit(round) {
+      @sent_way(volunteer) == round.doors.last()?.way_home
+    } else {
+      (any warning in result.warnings {
+        warning.volunteer == volunteer and @sent_way(volunteer) == warning.route
+      })
+        or (@sent_way(volunteer) == (old self).sent_way(volunteer)
+          and every warning in result.warnings { warning.volunteer != volunteer })
+    }
+  }
+
+  // Nobody who is walking home is left with a closed street on their way, or on their sent way.
   claim every _, walk in @roster.walks_home {
     every leg in walk.route.legs { not @streets.closed.has(leg.street) }
+  }
+
+  claim every volunteer, _ in @roster.walks_home {
+    if @sent_way(volunteer) is some(way) { not @is_blocked(way) }
   }
 
   // Nobody is given a task, or found silent, while they're walking home.

@@ -66,6 +66,12 @@ pub fn Task.door_of(self, id: HouseholdId) -> Door? {
   round.doors.first_where(door => door.household == id)
 }
 
+// Returns the way home that a visitor is sent with this task, which is its last door's.
+pub fn Task.way_home(self) -> Route? {
+  :visit(round) = self else return none
+  round.doors.last()?.way_home
+}
+
 pub spec fn Task.has_distinct_doors(self) -> Bool {
   opaque
   :visit(round) = self else return true
@@ -145,6 +151,9 @@ pub type Roster {
   pub readonly outings: Map<HouseholdId, Outing> = Map(),
   // A volunteer who is at home has no entry.
   pub readonly walks_home: Map<HouseholdId, WalkHome> = Map(),
+  // The last way home that each volunteer was sent, in a round or a warning. They may take it even
+  // if their round ends at another door.
+  pub readonly sent_ways: Map<HouseholdId, Route> = Map(),
 }
   // A household is in its holder's task, and in nobody else's.
   claim every volunteer: HouseholdId {
@@ -303,10 +312,19 @@ pub fn Roster.take_news(edit self) -> List<Assignment> {
   }
 
   claim every volunteer: HouseholdId { @last_told(volunteer) == @task_of(volunteer) }
+  claim every volunteer: HouseholdId {
+    is_sent = any news in result { news.volunteer == volunteer }
+    sent = if is_sent { @task_of(volunteer).way_home() } else { none }
+    @sent_ways.get(volunteer) == (sent else (old @sent_ways).get(volunteer))
+  }
 
   stopped = @told.keys().filter(volunteer => @is_free(volunteer))
   changed =
     (stopped + @tasks.keys()).filter(volunteer => @last_told(volunteer) != @task_of(volunteer))
+  for volunteer in changed {
+    if @task_of(volunteer).way_home() is some(way) { @sent_ways[volunteer] = way }
+  }
+
   @told = @tasks
   changed.map(volunteer => Assignment { volunteer, task: @task_of(volunteer) })
 }
@@ -459,6 +477,12 @@ pub spec fn Roster.walk_left(self, volunteer: HouseholdId, now: Moment) -> WalkH
 // length, their walk is over.
 pub fn Roster.redirect(edit self, volunteer: HouseholdId, route: Route?, now: Moment) {
   proved require @is_walking_home(volunteer)
+
+  if route is some(way) {
+    @sent_ways[volunteer] = way
+  } else {
+    _ = @sent_ways.swap_remove(volunteer)
+  }
 
   if route is some(way) and way.meters > 0 {
     @walks_home[volunteer] = WalkHome { door: @walks_home[volunteer].door, route: way, since: now }

@@ -120,13 +120,13 @@ pub fn StreetMap.set_closed(edit self, street: StreetId, is_closed: Bool) {
   self = StreetMap.new(@stretches, closed)
 }
 
-// Returns the closed streets on a route, each once and in walking order.
-pub fn StreetMap.closed_along(self, route: Route) -> List<StreetId> {
+// Returns the closed streets among these legs, each once and in order.
+pub fn StreetMap.closed_along(self, legs: [Stretch]) -> List<StreetId> {
   claim every street: StreetId {
-    result.has(street) == (@closed.has(street) and any leg in route.legs { leg.street == street })
+    result.has(street) == (@closed.has(street) and any leg in legs { leg.street == street })
   }
 
-  Set.of(route.legs.map(leg => leg.street).filter(street => @closed.has(street))).keys()
+  Set.of(legs.map(leg => leg.street).filter(street => @closed.has(street))).keys()
 }
 
 // Returns the shortest walk along open streets, if there is one.

@@ -365,7 +365,7 @@ spec fn own_report(volunteer: HouseholdId, id: HouseholdId, reporter: Person?) -
 
 // The volunteer was found at home, or on a walk with no closed street, and is left as they were.
 spec fn Tree.leaves_alone(self, before: Tree, volunteer: HouseholdId, found_on: WalkHome?) -> Bool {
-  not (found_on is some(walk) and @is_blocked(walk.route))
+  not (found_on is some(walk) and before.may_meet_closure(volunteer, walk))
     and @roster.walks_home.get(volunteer) == found_on
     and @offer_of(volunteer) == before.offer_of(volunteer)
 }
@@ -374,16 +374,25 @@ spec fn Tree.is_blocked(self, route: Route) -> Bool {
   any leg in route.legs { @streets.closed.has(leg.street) }
 }
 
-// The volunteer was found on a walk with closed streets, and the warning names just those. Any
-// route that it gives is open, and leads from the door to their home.
+spec fn Tree.sent_way(self, volunteer: HouseholdId) -> Route? { @roster.sent_ways.get(volunteer) }
+
+// A street is closed on the walk's own route, or on the way home that the volunteer was last sent.
+spec fn Tree.may_meet_closure(self, volunteer: HouseholdId, walk: WalkHome) -> Bool {
+  @is_blocked(walk.route) or (@sent_way(volunteer) is some(way) and @is_blocked(way))
+}
+
+// The volunteer was found on a walk with closed streets on either of those, and the warning names
+// just them. Any route that it gives is open, and leads from the door to their home.
 spec fn Tree.is_true_warning(self, warning: Warning, found_on: WalkHome?) -> Bool {
   walk = found_on else return false
   names_closures = every street: StreetId {
-    warning.closed_streets.has(street)
-      == (@streets.closed.has(street) and any leg in walk.route.legs { leg.street == street })
+    is_on_way = (any leg in walk.route.legs { leg.street == street })
+      or (@sent_way(warning.volunteer) is some(way)
+        and any leg in way.legs { leg.street == street })
+    warning.closed_streets.has(street) == (@streets.closed.has(street) and is_on_way)
   }
 
-  if not (@is_blocked(walk.route) and names_closures) { return false }
+  if not (@may_meet_closure(warning.volunteer, walk) and names_closures) { return false }
   route = warning.route else return true
   @homes.get(walk.door) is some(door)
     and @homes.get(warning.volunteer) is some(home)

@@ -21,14 +21,21 @@ fn Tree.warn_walkers(edit self, now: Moment) -> List<Warning> {
   }
 
   claim every warning in result { @heeds(old self, warning, now) }
+  claim every warning in result { @sent_way(warning.volunteer) == warning.route }
+  claim every volunteer: HouseholdId {
+    (any warning in result { warning.volunteer == volunteer })
+      or @sent_way(volunteer) == (old self).sent_way(volunteer)
+  }
 
   warnings = @warnings()
   for at, warning in warnings {
     invariant identical(self, Tree { ..old self, roster: @roster, homes: @homes })
     invariant every done in warnings[..at] { @heeds(old self, done, now) }
+    invariant every done in warnings[..at] { @sent_way(done.volunteer) == done.route }
     invariant every other: HouseholdId {
       (any done in warnings[..at] { done.volunteer == other })
         or (@roster.walks_home.get(other) == (old @roster).walks_home.get(other)
+          and @sent_way(other) == (old self).sent_way(other)
           and @offer_of(other) == (old self).offer_of(other))
     }
 
@@ -54,6 +61,10 @@ fn Tree.heed(edit self, warning: Warning, now: Moment) {
   proved require @roster.is_walking_home(warning.volunteer)
   claim @heeds(old self, warning, now)
   claim every id: HouseholdId {
+    @sent_way(id) == if id == warning.volunteer { warning.route } else { (old self).sent_way(id) }
+  }
+
+  claim every id: HouseholdId {
     @is_on_duty(id) == (old self).is_on_duty(id)
       and @found_silent(id) == (old self).found_silent(id)
   }
@@ -72,7 +83,8 @@ fn Tree.warnings(self) -> List<Warning> {
   }
 
   claim every volunteer, walk in @roster.walks_home {
-    not @is_blocked(walk.route) or any warning in result { warning.volunteer == volunteer }
+    not @may_meet_closure(volunteer, walk)
+      or any warning in result { warning.volunteer == volunteer }
   }
 
   walkers = @roster.walks_home.keys().sorted_by(volunteer => Int(volunteer))
@@ -85,7 +97,7 @@ fn Tree.warnings(self) -> List<Warning> {
     invariant are_in_order(warnings)
     invariant every warning in warnings { walkers[..at].has(warning.volunteer) }
     invariant every done in walkers[..at] {
-      if @roster.walks_home.get(done) is some(walk) and @is_blocked(walk.route) {
+      if @roster.walks_home.get(done) is some(walk) and @may_meet_closure(done, walk) {
         any warning in warnings { warning.volunteer == done }
       }
     }
@@ -96,16 +108,19 @@ fn Tree.warnings(self) -> List<Warning> {
   warnings
 }
 
-// Returns none unless the volunteer is walking home, and their way has a closed street.
+// Returns none unless the volunteer is walking home, and may meet a closed street.
 fn Tree.warning_for(self, volunteer: HouseholdId) -> Warning? {
   spec found_on = @roster.walks_home.get(volunteer)
-  claim (result is not none) == (found_on is some(walk) and @is_blocked(walk.route))
+  claim (result is not none) == (found_on is some(walk) and @may_meet_closure(volunteer, walk))
   claim if result is some(warning) {
     warning.volunteer == volunteer and @is_true_warning(warning, found_on)
   }
 
   walk = try @roster.walks_home.get(volunteer)
-  closed_streets = @streets.closed_along(walk.route)
+
+  // Nobody knows whether they took the way that they were sent or their door's own.
+  sent = @roster.sent_ways.get(volunteer) else walk.route
+  closed_streets = @streets.closed_along(sent.legs + walk.route.legs)
   if closed_streets.is_empty() { return none }
 
   route = @streets.route(@home(walk.door).household.place, @home(volunteer).household.place)

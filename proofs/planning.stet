@@ -262,9 +262,10 @@ proof fn Tree.shares_turn(
   }
 }
 
-// Whether a warning is true depends only on the streets, and on where each household lives.
+// Whether a warning is true depends only on the streets, the sent ways and where each home is.
 proof fn Tree.shares_warning(self, other: Tree, warning: Warning, found_on: WalkHome?) {
   require other.is_true_warning(warning, found_on) and identical(@streets, other.streets)
+  require identical(@roster.sent_ways, other.roster.sent_ways)
   require every id: HouseholdId { @homes.get(id)?.household == other.homes.get(id)?.household }
   claim @is_true_warning(warning, found_on)
 }

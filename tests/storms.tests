@@ -507,7 +507,8 @@ fn Storm.walk_home(edit self, number: Int) -> Warning? {
   start = way.start else @now
   if 1m * (@now - start) >= 100s * way.streets.size { return none }
 
-  closed_streets = way.streets.filter(street => @closed.has(street)).map(street => StreetId(street))
+  watched = Set.of(@residents[number].sent_way + way.streets).keys()
+  closed_streets = watched.filter(street => @closed.has(street)).map(street => StreetId(street))
   if closed_streets.is_empty() {
     @residents[number].way_home = WayHome { ..way, start }
     return none
