@@ -36,6 +36,9 @@ pub fn ring() -> List<Stretch> {
   })
 }
 
+// One street joins places 0 and 1.
+pub fn lane() -> List<Stretch> { [stretch(1, 0, 1, 100)] }
+
 // For tests in which neighbors have to wait their turn for a visitor.
 pub const one_door = Policy { doors_per_round: 1 }
 
