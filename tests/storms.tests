@@ -624,11 +624,12 @@ fn Storm.check_wait(self, number: Int) {
 }
 
 // The lowest goes first.
-fn Storm.turn(self, home: Resident) -> (Bool, Int, Bool, Int, Int) {
+fn Storm.turn(self, home: Resident) -> (Bool, Int, Bool, Bool, Int, Int) {
   (
     not home.household.is_early,
     home.failed_knocks.size,
     @has_working_phone(home),
+    @residents.any(each => @could_call(each, Int(home.household.id))),
     home.failed_calls.size,
     Int(home.household.id),
   )
@@ -663,6 +664,12 @@ fn Storm.check(self) {
     expect row.is_stranded
       == not @residents.any(each => @could_call(each, number) or @could_walk(each, number))
     home = @residents[number]
+    if @residents.any(each => each.is_on_duty() and each.offer.will_call) {
+      expect row.needs_knock == not @residents.any(each => @could_call(each, number))
+    } else {
+      expect row.needs_knock == not @has_working_phone(home)
+    }
+
     expect (row.failed_calls, row.failed_visits)
       == (home.failed_calls.size, home.failed_knocks.size)
     if holder is none { @check_wait(number) }
