@@ -40,11 +40,11 @@ The numbers are the default policy's.
 - A miss doesn't name its task, so one that's held up until its volunteer has the household again counts as the new try.
 - A visitor's `dead_line` is refused as `not_a_knock`, and they keep the door. So is their `no_answer` if it's dated no later than the last failed call, since it may be that call's report again.
 - An unanswered call is tried again after 10 minutes, and a knock after an hour. The wait starts at the miss's date, but no sooner than its volunteer was given the household. A miss that's dated ahead counts as made at the next plan, and word of an older one shortens no wait.
-- A household with no phone gets a knock at once. So does one that shares no language with any caller on duty.
+- A household with no phone gets a knock at once. So does one that shares no language with any caller on duty. Its row says that it needs a knock, unless there's no caller on duty at all.
 - Language tags match whole, in either case, so "ES" is "es" and "es-MX" isn't. A blank tag is a language like any other.
 - A caller gets a new list on finishing the last. Only an early household is added to a list that's under way.
 - An early household pushes ordinary calls off a list, but doesn't turn back a visitor who has set out. Others are checked while it waits for its next try. Lists aren't shared out again, so it may be third on one while a new caller starts on ordinary households.
-- Among early households, and then among the rest, those with fewer failed knocks go first, then those who need a knock, then those with fewer failed calls, and then those who signed up first.
+- Among early households, and then among the rest, those with fewer failed knocks go first, then those that the phone can't reach, then those that share no language with any caller on duty, then those with fewer failed calls, and then those who signed up first.
 - A call goes to whoever would get to it soonest. A round's first door goes to someone who shares a language if possible, then to someone who's free, and then to the nearest.
 - Streets can be walked both ways.
 - Every new round starts at the visitor's home, even if they're already out when a street closes.

@@ -1,7 +1,7 @@
 # Neighborhood Phone Tree
 A library for a messaging daemon in C. It decides who should call or visit whom after a storm, hands on a silent caller's list, and tracks every household to an answer. The daemon keeps the messages and the clock.
 
-Every household starts with the coordinator. Each one that says it's safe becomes a caller, and gets up to three others who share a language. Two unanswered calls, or a dead line, lead to a knock by a neighbor who has offered to walk. A visitor is sent on a *round* of up to four nearby doors. After three unanswered knocks, or if nobody can get there, the household is shown to the coordinator as *stranded*. A visitor is given time to walk home, and is warned if their way back closes. One answer can stand for a whole *building*, which is all the households at a place.
+Every household starts with the coordinator. Each one that says it's safe becomes a caller, and gets up to three others who share a language. Two unanswered calls, a dead line or a language that no caller speaks lead to a knock by a neighbor who has offered to walk. A visitor is sent on a *round* of up to four nearby doors. After three unanswered knocks, or if nobody can get there, the household is shown to the coordinator as *stranded*. A visitor is given time to walk home, and is warned if their way back closes. One answer can stand for a whole *building*, which is all the households at a place.
 
 ## Try it
 ```sh
@@ -91,7 +91,7 @@ Routes come from the graph package. Each one is checked as it's built, to see th
 
 ## What's only tested
 - That each storm ends with every home answered or stranded.
-- The order among early households and among the rest, and which of the able volunteers is chosen. A household that needs a knock only because of its language isn't put before the calls, which is bug 2 in [REVIEWS.md](REVIEWS.md).
+- The order among early households and among the rest, and which of the able volunteers is chosen.
 - Which doors a round takes on: that each is the nearest that fits and is within the policy's walk of the last, and that a round only stops short when none fits.
 - That a plan keeps ordinary doors off a round for an early call even if it goes on to find another caller.
 - That what's left of a round, with its way home, is no longer than the round was.

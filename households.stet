@@ -154,6 +154,8 @@ pub fn Home.is_safe(self) -> Bool { @answer is some(answer) and answer.condition
 
 pub fn Home.is_on_duty(self) -> Bool { @is_safe() and @contact is :in_touch }
 
+pub fn Home.is_caller(self) -> Bool { @is_on_duty() and @offer.will_call }
+
 pub fn Home.is_worth_phoning(self, policy: Policy) -> Bool {
   @household.has_phone and not @has_dead_line and @calls.count < policy.calls_before_knock
 }
@@ -170,11 +172,11 @@ pub fn Home.is_due_a_visit(self, policy: Policy, now: Moment) -> Bool {
   @is_worth_visiting(policy) and not @visits.is_recent(now, policy.visit_again_after)
 }
 
-pub fn Home.shares_language(self, other: Home) -> Bool {
-  @household.languages.any(
-    ours => other.household.languages.any(tag => tag.equals_no_case_ascii(ours))
-  )
+pub fn Home.speaks_any(self, tags: [Text]) -> Bool {
+  tags.any(tag => @household.languages.any(ours => ours.equals_no_case_ascii(tag)))
 }
+
+pub fn Home.shares_language(self, other: Home) -> Bool { other.speaks_any(@household.languages) }
 
 // Returns when the household last said that it needs help, if it still does.
 pub fn Home.needs_help_since(self) -> Moment? {

@@ -41,7 +41,8 @@ pub data Unreached {
   household: HouseholdId,
   is_early: Bool,
   holder: Person,
-  // It has no phone, or phoning it has been given up.
+  // It has no phone, phoning it has been given up, or there are callers on duty and none of them
+  // shares a language with it.
   needs_knock: Bool,
   // It's up to the coordinator. No volunteer can phone it, and either none can walk there or
   // knocking has been given up. Volunteers who are busy count as able.
@@ -71,21 +72,24 @@ export fn Tree.unreached(self) -> List<Unreached> {
   claim every row in result {
     home = @homes[row.household]
     row.is_early == home.household.is_early
-      and row.needs_knock == @is_past_phoning(row.household)
+      and row.needs_knock == @needs_knock(row.household)
       and row.failed_calls == home.calls.count
       and row.failed_visits == home.visits.count
   }
 
   crew = @crew()
   walkers = crew.filter(volunteer => @may_walk(volunteer, 0))
-  @queue().map(id => {
+  spoken = @callers_languages(crew)
+  has_caller = crew.any(volunteer => @home(volunteer).is_caller())
+  @queue(spoken).map(id => {
     home = @home(id)
+    is_call = @can_be_phoned(id, spoken)
     Unreached {
       household: id,
       is_early: home.household.is_early,
       holder: @roster.holder_of(id),
-      needs_knock: not home.is_worth_phoning(@policy),
-      is_stranded: not @can_be_phoned(id, crew) and not @can_be_visited(id, walkers),
+      needs_knock: if has_caller { not is_call } else { not home.is_worth_phoning(@policy) },
+      is_stranded: not is_call and not @can_be_visited(id, walkers),
       failed_calls: home.calls.count,
       failed_visits: home.visits.count,
     }

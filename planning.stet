@@ -251,8 +251,9 @@ fn Tree.hand_out(edit self, now: Moment) {
   crew = @crew()
   available = crew.filter(volunteer => not @roster.is_walking_home(volunteer))
   free = available.filter(volunteer => @roster.is_free(volunteer))
-  queue = @queue()
-  (unphoned, knocks) = @find_knocks(queue, crew, now)
+  spoken = @callers_languages(crew)
+  queue = @queue(spoken)
+  (unphoned, knocks) = @find_knocks(queue, spoken, now)
   for at, id in queue {
     invariant identical(self, Tree { ..old self, roster: @roster })
     invariant identical(@roster.walks_home, old @roster.walks_home)
@@ -309,11 +310,11 @@ fn Tree.hand_out(edit self, now: Moment) {
 fn Tree.find_knocks(
   self,
   queue: [HouseholdId],
-  crew: [HouseholdId],
+  spoken: [Text],
   now: Moment,
 ) -> (Set<HouseholdId>, List<HouseholdId>) {
   proved require every id: HouseholdId { queue.has(id) == @is_unreached(id) }
-  proved require every volunteer: HouseholdId { crew.has(volunteer) == @is_on_duty(volunteer) }
+  proved require @lists_languages(spoken)
   claim @lists_knocks(result.0, result.1, now)
 
   var unphoned = Set<HouseholdId>(), knocks = List<HouseholdId>()
@@ -330,7 +331,7 @@ fn Tree.find_knocks(
         == (unphoned.has(other) and @has_knocks_left(other) and @is_knock_due(other, now))
     }
 
-    if @roster.holder_of(id) is not :coordinator or @can_be_phoned(id, crew) { continue }
+    if @roster.holder_of(id) is not :coordinator or @can_be_phoned(id, spoken) { continue }
     unphoned.add(id)
     if @home(id).is_due_a_visit(@policy, now) { knocks.push(id) }
   }
@@ -339,11 +340,27 @@ fn Tree.find_knocks(
 }
 
 // A household that no caller can talk to gets a knock, like one whose phone has failed.
-fn Tree.can_be_phoned(self, id: HouseholdId, crew: [HouseholdId]) -> Bool {
-  proved require every volunteer: HouseholdId { crew.has(volunteer) == @is_on_duty(volunteer) }
-  claim result == not @needs_visitor(id)
+fn Tree.can_be_phoned(self, id: HouseholdId, spoken: [Text]) -> Bool {
+  @homes.get(id) is some(home) and home.is_worth_phoning(@policy) and home.speaks_any(spoken)
+}
 
-  @home(id).is_worth_phoning(@policy) and crew.any(volunteer => @may_call(volunteer, id))
+// Returns the languages of the callers among these volunteers, so that a household needn't be tried
+// against each caller.
+fn Tree.callers_languages(self, volunteers: [HouseholdId]) -> List<Text> {
+  claim every id: HouseholdId {
+    @can_be_phoned(id, result) == any volunteer in volunteers { @may_call(volunteer, id) }
+  }
+
+  var spoken = List<Text>()
+  for volunteer in volunteers {
+    home = @home(volunteer)
+    if not home.is_caller() { continue }
+    for tag in home.household.languages {
+      if not spoken.has(tag) { spoken.push(tag) }
+    }
+  }
+
+  spoken
 }
 
 fn Tree.crew(self) -> List<HouseholdId> {
@@ -353,7 +370,7 @@ fn Tree.crew(self) -> List<HouseholdId> {
 }
 
 // Returns the unreached households, in the order that they're to be checked.
-fn Tree.queue(self) -> List<HouseholdId> {
+fn Tree.queue(self, spoken: [Text]) -> List<HouseholdId> {
   claim every id: HouseholdId { result.has(id) == @is_unreached(id) }
   claim result.size == @homes.count((_, home) => home.answer is none)
   claim @has_early_first(result)
@@ -368,6 +385,7 @@ fn Tree.queue(self) -> List<HouseholdId> {
       not home.household.is_early,
       home.visits.count,
       home.is_worth_phoning(@policy),
+      @can_be_phoned(id, spoken),
       home.calls.count,
     )
   })

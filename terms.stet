@@ -116,6 +116,15 @@ spec fn Tree.needs_visitor(self, id: HouseholdId) -> Bool {
   every volunteer: HouseholdId { not @may_call(volunteer, id) }
 }
 
+// With no caller on duty at all, a household's language isn't what keeps it from being phoned.
+spec fn Tree.needs_knock(self, id: HouseholdId) -> Bool {
+  has_caller = any volunteer: HouseholdId {
+    @is_on_duty(volunteer) and @offer_of(volunteer)?.will_call == true
+  }
+
+  @is_past_phoning(id) or (has_caller and @needs_visitor(id))
+}
+
 spec fn Tree.has_knocks_left(self, id: HouseholdId) -> Bool {
   @homes.get(id) is some(home) and home.visits.count < @policy.knocks_before_coordinator
 }

@@ -62,6 +62,11 @@ spec fn Tree.could_call_early(self, visitor: HouseholdId, now: Moment) -> Bool {
   }
 }
 
+// These languages are enough to tell which households some caller could phone.
+spec fn Tree.lists_languages(self, spoken: [Text]) -> Bool {
+  every id: HouseholdId { @can_be_phoned(id, spoken) == not @needs_visitor(id) }
+}
+
 spec fn Tree.lists_knocks(
   self,
   unphoned: Set<HouseholdId>,

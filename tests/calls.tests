@@ -53,7 +53,7 @@ test "a caller shares a language with each household, and one who has several is
   tree.sign_up(Household { ..household(5), languages: ["vi"] })
   check_in(edit tree, [1, 2])
   _ = plan(edit tree)
-  expect holders(tree) == "3:2 4:1 5:coordinator"
+  expect holders(tree) == "5:coordinator 3:2 4:1"
 }
 
 test "language tags match whole, in either case" {
