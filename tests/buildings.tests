@@ -2,11 +2,13 @@
 
 import ../households { Answer, Condition, Household, Offer, Source }
 import ../phonetree { HelpNeeded, Plan, Tree }
+import ../policy { Policy }
 import ../roster { Assignment }
 import ../streets { PlaceId, StreetId }
 import ./helpers {
-  check_in, empty_plan, expect_empty_plans, holders, household, id, minute, neighbor, one_door,
-  plan, report, round_of, stop_plan, tree_of, tree_with_doors, tree_with_round, whole_round,
+  check_in, empty_plan, expect_empty_plans, holders, household, id, lane, minute, neighbor,
+  one_door, plan, report, round_of, stop_plan, tree_of, tree_with_doors, tree_with_round,
+  whole_round,
 }
 
 fn move_in(edit tree: Tree, number: Int, place: Int) {
@@ -194,4 +196,55 @@ test "a flat keeps a need that's dated no earlier, and is still returned" {
   var tree = tree_with_need()
   expect tree.report_building(id(2), flooded(each(1, 2))) == [id(2), id(5)]
   expect tree.answer_of(id(5)) == tree_with_need().answer_of(id(5))
+}
+
+// Nobody has answered or offered. Households 1 and 2 share a building, and so do 3 and 4.
+fn tree_with_lobby() -> Tree {
+  var tree = Tree.new(lane(), Policy {})
+  for (number, place) in [(1, 0), (2, 0), (3, 1), (4, 1)] {
+    tree.sign_up(Household { ..household(number), place: PlaceId(place), is_early: number == 3 })
+  }
+
+  tree
+}
+
+test "a resident who sees their own building becomes a caller, and their neighbor doesn't" {
+  var tree = tree_with_lobby()
+  (named, other) = each((1, 2), (2, 1))
+  expect see_building(edit tree, named, 0) == [named, other]
+  expect plan(edit tree) == "1 calls 3 4"
+}
+
+// Household 1 saw its own building, and was named as silent at minute 20.
+fn tree_with_silent_resident() -> Tree {
+  var tree = tree_with_lobby()
+  _ = see_building(edit tree, each(1, 2), 0)
+  expect plan(edit tree) == "1 calls 3 4"
+  expect tree.plan(minute(20)) == Plan { ..stop_plan, gone_silent: [id(1)] }
+  tree
+}
+
+test "seeing their own household brings them back, unless it's dated before their silence" {
+  var tree = tree_with_silent_resident()
+  report(edit tree, 1, :safe, :visit(neighbor(1)), 19)
+  expect_empty_plans(edit tree, [21])
+  report(edit tree, 1, :safe, :visit(neighbor(1)), 22)
+  expect plan(edit tree, 22) == "1 calls 3 4"
+}
+
+test "seeing their building only brings them back if it's taken for their own household" {
+  var tree = tree_with_silent_resident()
+  expect see_building(edit tree, 2, 21) == [2]
+  expect_empty_plans(edit tree, [21])
+  expect see_building(edit tree, 1, 22) == [1]
+  expect plan(edit tree, 22) == "1 calls 3 4"
+}
+
+test "seeing that their building needs help puts them in touch, and passing on hearsay doesn't" {
+  var tree = tree_with_lobby()
+  (source, wanted) =
+    each((Source.visit(neighbor(1)), "1 calls 3 4"), (Source.hearsay(neighbor(1)), ""))
+  _ = report_all(edit tree, each(1, 2), :needs_help, source)
+  for number in [1, 2] { report(edit tree, number, :safe, :visit(:coordinator), 1) }
+  expect plan(edit tree, 1) == wanted
 }
