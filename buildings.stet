@@ -54,6 +54,13 @@ export fn Tree.report_building(edit self, id: HouseholdId, answer: Answer) -> Li
     @is_on_duty(id)
   }
 
+  // A reporter whose own household is taken to be safe goes on duty, whoever they named.
+  claim if succeeds {
+    every other in result {
+      if (old self).reports_itself_safe(other, answer) { @is_on_duty(other) }
+    }
+  }
+
   @report_answer(id, answer)
   prove @counts_answer(old self, id, answer)
 

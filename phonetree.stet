@@ -191,6 +191,7 @@ export fn Tree.report_answer(edit self, id: HouseholdId, answer: Answer) fails R
   // other answer shows that it's in touch.
   spec is_fresh_word = (old self).is_fresh_word(id, answer)
   claim if succeeds and is_fresh_word and answer.condition is :safe { @is_on_duty(id) }
+  claim if succeeds and (old self).reports_itself_safe(id, answer) { @is_on_duty(id) }
   claim if succeeds and not is_fresh_word { @homes[id].contact == old @homes[id].contact }
 
   claim if succeeds {

@@ -329,6 +329,14 @@ spec fn Tree.is_fresh_word(self, id: HouseholdId, answer: Answer) -> Bool {
   answer.source is :own_message | :call(_) and not @is_before_silence(id, answer)
 }
 
+// The household is the one who reported that it's safe, in whatever way, and hasn't gone silent
+// since.
+spec fn Tree.reports_itself_safe(self, id: HouseholdId, answer: Answer) -> Bool {
+  answer.condition is :safe
+    and answer.source.reporter() == :neighbor(id)
+    and not @is_before_silence(id, answer)
+}
+
 spec fn Tree.is_before_silence(self, id: HouseholdId, answer: Answer) -> Bool {
   @found_silent(id) is some(found) and answer.at < found
 }
