@@ -27,7 +27,7 @@ The numbers are the default policy's.
 - Word that a household needs help always counts, even as hearsay or if it's older than word that it's safe. Only first-hand word with a later time undoes it, so the daemon should date an answer by when it was given.
 - An answer that's dated ahead keeps its date. Such a need for help stands until an answer with a still later date, and such a "safe" undoes a newer need if it comes after it.
 - An offer isn't an answer. It takes effect once the household is safe, and replaces any earlier offer.
-- A household that has only been seen by a visitor isn't made a caller until it answers or offers.
+- A household that has only been seen by a visitor isn't made a caller until it answers or offers. But a visitor's report that's taken for their own household counts as its own answer, for that and for coming back from silence.
 - A volunteer is silent after 20 minutes with no accepted report on their own task. A visitor also gets a second for each meter of their round's length.
 - A round that replaces one that was called off is timed afresh, however often that happens. Losing a door doesn't restart the timer.
 - The clock that's passed to `plan` mustn't jump. A jump ahead, or back and then forward again, counts as time passing, so every volunteer with a task can be found silent at once.
@@ -56,6 +56,7 @@ The numbers are the default policy's.
 - Each counts as a report of its own would, for lists, rounds, timers, the walk home and the list of those who need help. So the door that a visitor last reported on is the last of theirs in that order.
 - The others keep the answer as it was given, so its source may be the named household's message or a call to it. They get it even if the named household keeps a later need for help.
 - It doesn't show that the others would get a message, so they aren't made callers unless they answer or offer. An offer that they made earlier counts.
+- A visitor who lives there is heard from only if the answer is taken for their own household. So a "safe" that names a neighbor doesn't bring back one who already has an answer.
 - If the answer is refused for the named household, the call is refused for the same reason, and changes nothing.
 - A household that signs up there later starts out unreached.
 

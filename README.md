@@ -38,7 +38,7 @@ Each name below begins with `phonetree_Tree_`, and out/phonetree.h describes the
 - Give `plan` a clock that doesn't jump. Date each report by when the answer was given or the try was made, on that same clock, and keep the date if it comes again.
 - **Never date an answer later than your own clock.** The library keeps an answer's date, and can't tell that it's ahead. Such a "safe" can undo a newer need for help, and such a need gets a true "safe" refused until that date has passed.
 - `report_building` takes the answer for the named household, and then for the others at its place. A need for help goes to them all, whatever they had answered, and a "safe" only to those that are unreached. It returns the households that it was taken for, which you free with `phonetree_drop_IntList`. The others still have to answer or offer to become callers. Give separate buildings separate places, or an answer for one counts for them all.
-- **Only a visitor's report makes a whole building safe.** A household's own "safe", by message or on a call, is taken for it alone. If a resident saw everyone, report that as their `visit`. A need for help goes to the building from any source.
+- **Only a visitor's report makes a whole building safe.** A household's own "safe", by message or on a call, is taken for it alone. If a resident saw everyone, report that as their `visit`, and name their own household. It then counts as their own answer too, so they become a caller. A need for help goes to the building from any source.
 - A visit is a `Round`. Send its doors in order, each with its route, and then the last one's way home. The first route starts at the door of the household `from`, which in a new round is the visitor's own. `meters` is the length as it was first sent, even once doors are crossed off.
 - A visitor may report on their doors in any order, and gets no message for that. After someone else's answer, they're sent what's left. For one door a trip, set the policy's `doors_per_round` to 1.
 - **A miss for a round that has been called off is refused** as `not_theirs`, even if no plan has told its visitor yet. It uses up no try, and doesn't show where they are. So one who has reported on no other door counts as home, and gets no warning.

@@ -5,7 +5,7 @@ part of phonetree
 // Records an answer as `report_answer` does, and then for the other households at the same place,
 // in the order that they signed up. Returns those that it was taken for, in that order. A need for
 // help goes to them all. "Safe" only goes to those that are unreached, and only if it's a visitor's
-// report. They still have to answer or offer to become callers.
+// report. Apart from that visitor, they still have to answer or offer to become callers.
 export fn Tree.report_building(edit self, id: HouseholdId, answer: Answer) -> List<HouseholdId>
     fails Refusal {
   // It's refused just when the named household's answer would be.
@@ -46,11 +46,11 @@ export fn Tree.report_building(edit self, id: HouseholdId, answer: Answer) -> Li
   }
 
   claim every other, was in old @homes {
-    is_heard = succeeds and other == id and (old self).is_fresh_word(id, answer)
+    is_heard = succeeds and result.has(other) and (old self).is_fresh_word(other, id, answer)
     is_heard or @homes[other].contact == was.contact
   }
 
-  claim if succeeds and (old self).is_fresh_word(id, answer) and answer.condition is :safe {
+  claim if succeeds and (old self).is_fresh_word(id, id, answer) and answer.condition is :safe {
     @is_on_duty(id)
   }
 
@@ -81,13 +81,18 @@ export fn Tree.report_building(edit self, id: HouseholdId, answer: Answer) -> Li
     invariant every each, was in named.homes {
       @homes.get(each) is some(home)
         and home.has_same_misses(was)
-        and (home.household, home.offer, home.contact) == (was.household, was.offer, was.contact)
+        and (home.household, home.offer) == (was.household, was.offer)
+        and if others[..at].has(each) and named.is_fresh_word(each, id, answer) {
+          answer.condition is not :safe or home.is_on_duty()
+        } else {
+          home.contact == was.contact
+        }
     }
 
     invariant @homes.keys() == old @homes.keys()
 
     spec before = self
-    @take_answer(other, answer, false)
+    @take_answer(other, answer, answer.source.is_word_of(other, is_named: false))
     proof @counts_one_more(before, old self, [id] + others[..at], other, answer)
   }
 

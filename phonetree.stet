@@ -189,7 +189,7 @@ export fn Tree.report_answer(edit self, id: HouseholdId, answer: Answer) fails R
 
   // A household that says it's safe goes on duty, unless it has gone silent since it said so. No
   // other answer shows that it's in touch.
-  spec is_fresh_word = (old self).is_fresh_word(id, answer)
+  spec is_fresh_word = (old self).is_fresh_word(id, id, answer)
   claim if succeeds and is_fresh_word and answer.condition is :safe { @is_on_duty(id) }
   claim if succeeds and (old self).reports_itself_safe(id, answer) { @is_on_duty(id) }
   claim if succeeds and not is_fresh_word { @homes[id].contact == old @homes[id].contact }
@@ -239,7 +239,7 @@ export fn Tree.report_answer(edit self, id: HouseholdId, answer: Answer) fails R
 
   home = @homes.get(id) else fail :unknown_household(id)
   if home.refusal(answer) is some(reason) { fail reason }
-  @take_answer(id, answer, answer.source is :own_message | :call(_))
+  @take_answer(id, answer, answer.source.is_word_of(id, is_named: true))
 }
 
 // Counts an answer for one household, whether it was named or only shares the building.

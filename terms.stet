@@ -325,8 +325,10 @@ spec fn Tree.refuses(self, id: HouseholdId, answer: Answer) -> Bool {
 }
 
 // The household gave this answer itself, and hasn't gone silent since.
-spec fn Tree.is_fresh_word(self, id: HouseholdId, answer: Answer) -> Bool {
-  answer.source is :own_message | :call(_) and not @is_before_silence(id, answer)
+spec fn Tree.is_fresh_word(self, id: HouseholdId, named: HouseholdId, answer: Answer) -> Bool {
+  is_own = answer.source == :visit(:neighbor(id))
+    or (id == named and answer.source is :own_message | :call(_))
+  is_own and not @is_before_silence(id, answer)
 }
 
 // The household is the one who reported that it's safe, in whatever way, and hasn't gone silent

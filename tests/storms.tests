@@ -214,7 +214,8 @@ fn Storm.answer(
     if @is_outdated(each, answer) { continue }
     @residents[each].answer = answer
     is_news = @stamp >= (@residents[each].silent_at else @stamp)
-    if is_news and is_own_word and each == number { @residents[each].is_in_touch = true }
+    is_theirs = (is_own_word and each == number) or source == :visit(neighbor(each))
+    if is_news and is_theirs { @residents[each].is_in_touch = true }
   }
 }
 
@@ -326,7 +327,7 @@ fn Storm.happen(edit self, edit rng: random.Rng) {
   @stamp = @now + clock_error(edit rng)
   number = rng.below(@residents.size)
   other = neighbor(rng.below(@residents.size))
-  match rng.below(26) {
+  match rng.below(27) {
     0 | 1 => @sign_up(edit rng)
     2 => @any_answer(number, other, edit rng)
     3 | 4 | 5 => {
@@ -350,7 +351,8 @@ fn Storm.happen(edit self, edit rng: random.Rng) {
     }
     12 => if rng.choice(@residents.filter(each => each.silent_at is not none)) is some(silent) {
       @stamp = rng.below(@now + 1)
-      @answer(Int(silent.household.id), :safe, [Source.own_message, :call(other)][rng.below(2)])
+      sources = [Source.own_message, :call(other), :visit(:neighbor(silent.household.id))]
+      @answer(Int(silent.household.id), :safe, sources[rng.below(3)])
     }
     13 => {
       doors = @residents.filter(each => each.is_visiting).flat_map(each => each.list)
@@ -368,6 +370,10 @@ fn Storm.happen(edit self, edit rng: random.Rng) {
     17 => {
       stops = @residents.flat_map(each => each.first_sent)
       if rng.choice(stops.flat_map(stop => stop.way_home)) is some(street) { @close(street) }
+    }
+    18 => {
+      flats = @residents.filter(each => each.household.place == @place(number))
+      @any_answer(number, :neighbor(flats[rng.below(flats.size)].household.id), edit rng)
     }
     else => {
       busy = @residents.filter(each => not each.list.is_empty()).map(each => Int(each.household.id))
