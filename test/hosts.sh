@@ -18,3 +18,6 @@ dist/mistakes
 
 compile large_storm
 dist/large_storm 2000
+
+compile restart
+dist/restart 5000
