@@ -1,6 +1,6 @@
-// A daemon recovers from a restart by making all its plans again, so homes that nobody can reach
-// mustn't make each plan slow. This times the plans of a storm that cuts off half of the homes,
-// against those of one that doesn't. Usage: restart HOUSEHOLDS
+// A daemon recovers from a restart by making all its plans again, so homes that no volunteer can
+// take mustn't make each plan slow. This times the plans of storms that leave half of the homes
+// waiting, each for another reason, against those of one that doesn't. Usage: restart HOUSEHOLDS
 #include <math.h>
 #include <stdio.h>
 #include <stdlib.h>
@@ -11,12 +11,17 @@
 #define EXPECT_OK(call) EXPECT((call).kind == phonetree_NothingOrRefusal_ok)
 
 enum { SIDE = 70, PLACES = SIDE * SIDE, STREETS = 2 * SIDE * (SIDE - 1), BLOCK = 40, OFFER = 1500 };
-enum { MAX_HOUSEHOLDS = 20000, MAX_SLOWDOWN = 5 };
+enum { MAX_HOUSEHOLDS = 20000, STARTERS = 10, MAX_SLOWDOWN = 5 };
 
 // What keeps volunteers from the far half of the grid.
 typedef struct {
   const char *name;
-  bool is_flooded, has_dead_lines;
+  // The streets across the middle are closed, or are longer than anyone offers to walk.
+  bool is_flooded, is_remote;
+  // The far side's lines are dead, or its homes speak another language and won't volunteer.
+  bool has_dead_lines, speaks_spanish;
+  // Those who start the tree speak both languages.
+  bool has_interpreters;
 } Storm;
 
 typedef struct {
@@ -81,6 +86,7 @@ static void lay_out_streets(const Storm *storm) {
     for (int i = 0; i < 2; i++) {
       if (ends[i] >= PLACES) continue;
       streets[size] = (phonetree_Stretch){.street = size, .from = place, .to = ends[i], .meters = BLOCK};
+      if (storm->is_remote && is_far(place) != is_far(ends[i])) streets[size].meters = OFFER + 1;
       size++;
     }
   }
@@ -94,15 +100,23 @@ static void lay_out_streets(const Storm *storm) {
   }
 }
 
-static void sign_up(const Storm *storm, int id) {
-  phonetree_Text tag = {"en", 2, 0};
-  phonetree_Household household = {.id = id, .place = random_below(PLACES), .languages = {&tag, 1, 0}, .has_phone = true};
-  household.is_early = random_below(10) == 0;
-  Resident *resident = &residents[id];
-  resident->is_far = is_far(household.place);
-  resident->has_dead_line = random_below(10) == 0 || (resident->is_far && storm->has_dead_lines);
-  resident->will_walk = random_below(10) == 0;
-  EXPECT_OK(phonetree_Tree_sign_up(&tree, &household));
+static void sign_up(const Storm *storm) {
+  phonetree_Text tags[] = {{"en", 2, 0}, {"es", 2, 0}};
+  for (int id = 0, starters = 0; id < count; id++) {
+    phonetree_Household household = {.id = id, .place = random_below(PLACES), .has_phone = true};
+    household.is_early = random_below(10) == 0;
+    Resident *resident = &residents[id];
+    resident->is_far = is_far(household.place);
+    bool speaks_spanish = resident->is_far && storm->speaks_spanish;
+    resident->has_dead_line = random_below(10) == 0 || (resident->is_far && storm->has_dead_lines);
+    resident->will_walk = random_below(10) == 0 && !speaks_spanish;
+    bool is_starter = resident->will_walk && !resident->is_far && starters++ < STARTERS;
+    bool is_interpreter = is_starter && storm->has_interpreters;
+    household.languages = (phonetree_TextList){tags + speaks_spanish, is_interpreter ? 2 : 1, 0};
+    household.declines_to_call = speaks_spanish;
+    EXPECT_OK(phonetree_Tree_sign_up(&tree, &household));
+    if (is_starter) report_safe(id, (phonetree_Source){.kind = phonetree_Source_own_message});
+  }
 }
 
 static bool is_over(void) {
@@ -114,16 +128,11 @@ static bool is_over(void) {
 }
 
 // Plays a storm to its end, and returns how long its plans took. Each has the same households.
-static double play(Storm storm, bool is_far_side_stranded, double limit) {
+static double play(Storm storm, double limit) {
   printf("%s: ", storm.name);
   random_state = 1, now = 0, plans = 0, seconds = 0, max_seconds = limit;
   lay_out_streets(&storm);
-  for (int id = 0; id < count; id++) sign_up(&storm, id);
-  for (int id = 0, started = 0; id < count && started < 10; id++) {
-    if (residents[id].is_far || !residents[id].will_walk) continue;
-    report_safe(id, (phonetree_Source){.kind = phonetree_Source_own_message});
-    started++;
-  }
+  sign_up(&storm);
 
   for (int minutes = 0; !is_over(); minutes++) {
     EXPECT(minutes < 24 * 60);
@@ -133,7 +142,10 @@ static double play(Storm storm, bool is_far_side_stranded, double limit) {
   }
 
   for (int id = 0; id < count; id++) {
-    EXPECT(phonetree_Tree_answer_of(&tree, id).is_some != (residents[id].is_far && is_far_side_stranded));
+    const Resident *resident = &residents[id];
+    bool is_cut_off = resident->is_far && (storm.is_flooded || storm.is_remote);
+    bool needs_knock = resident->has_dead_line || (storm.speaks_spanish && !storm.has_interpreters);
+    EXPECT(phonetree_Tree_answer_of(&tree, id).is_some == !(is_cut_off && needs_knock));
   }
   phonetree_drop_Tree(&tree);
   printf("%ld plans took %.1f s.\n", plans, seconds);
@@ -143,6 +155,8 @@ static double play(Storm storm, bool is_far_side_stranded, double limit) {
 int main(int argc, char **argv) {
   count = argc == 2 ? atoi(argv[1]) : 0;
   EXPECT(1000 <= count && count <= MAX_HOUSEHOLDS);
-  double limit = MAX_SLOWDOWN * play((Storm){.name = "Nobody cut off"}, false, INFINITY);
-  play((Storm){.name = "A flood", .is_flooded = true, .has_dead_lines = true}, true, limit);
+  double limit = MAX_SLOWDOWN * play((Storm){.name = "Nobody cut off"}, INFINITY);
+  play((Storm){.name = "A flood", .is_flooded = true, .has_dead_lines = true}, limit);
+  play((Storm){.name = "Too far to walk, and no caller", .is_remote = true, .speaks_spanish = true}, limit);
+  play((Storm){.name = "Too few callers", .is_flooded = true, .speaks_spanish = true, .has_interpreters = true}, limit);
 }
