@@ -78,10 +78,11 @@ export fn Tree.unreached(self) -> List<Unreached> {
   }
 
   crew = @crew()
-  walkers = crew.filter(volunteer => @may_walk(volunteer, 0))
   spoken = @callers_languages(crew)
   has_caller = crew.any(volunteer => @home(volunteer).is_caller())
-  @queue(spoken).map(id => {
+  queue = @queue(spoken)
+  too_far = @out_of_range(queue, crew)
+  queue.map(id => {
     home = @home(id)
     is_call = @can_be_phoned(id, spoken)
     Unreached {
@@ -89,15 +90,9 @@ export fn Tree.unreached(self) -> List<Unreached> {
       is_early: home.household.is_early,
       holder: @roster.holder_of(id),
       needs_knock: if has_caller { not is_call } else { not home.is_worth_phoning(@policy) },
-      is_stranded: not is_call and not @can_be_visited(id, walkers),
+      is_stranded: not is_call and (too_far.has(id) or not home.is_worth_visiting(@policy)),
       failed_calls: home.calls.count,
       failed_visits: home.visits.count,
     }
   })
-}
-
-fn Tree.can_be_visited(self, id: HouseholdId, walkers: [HouseholdId]) -> Bool {
-  claim result == (@has_knocks_left(id) and any walker in walkers { @could_walk_to(walker, id) })
-
-  @home(id).is_worth_visiting(@policy) and not @walkers_in_range(id, walkers).is_empty()
 }

@@ -11,7 +11,7 @@ import ./households {
 }
 import ./policy { BadPolicy, Policy }
 import ./roster { Assignment, Door, Outing, Roster, Round, Task, WalkHome }
-import ./streets { PlaceId, Route, StreetId, StreetMap, Stretch }
+import ./streets { PlaceId, Reach, Route, StreetId, StreetMap, Stretch }
 
 // One neighborhood's check-in after one storm.
 pub type Tree {

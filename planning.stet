@@ -536,6 +536,28 @@ fn Tree.walkers_in_range(self, id: HouseholdId, volunteers: [HouseholdId]) -> Li
   walkers
 }
 
+// Returns the households that none of these volunteers has offered to walk as far as.
+fn Tree.out_of_range(self, ids: [HouseholdId], volunteers: [HouseholdId]) -> Set<HouseholdId> {
+  claim every id: HouseholdId {
+    result.has(id)
+      == (ids.has(id) and every volunteer in volunteers { not @could_walk_to(volunteer, id) })
+  }
+
+  walkers = volunteers.filter(volunteer => @may_walk(volunteer, 0))
+  reaches = walkers.map(walker => {
+    home = @home(walker)
+    Reach { from: home.household.place, meters: home.offer.max_meters }
+  })
+
+  are_within = @streets.are_within(reaches, ids.map(id => @home(id).household.place))
+  var found = Set<HouseholdId>()
+  for at, id in ids {
+    if not are_within[at] { found.add(id) }
+  }
+
+  found
+}
+
 // The lowest rank is chosen. Anyone can see whether a household is safe, so a shared language is
 // only preferred.
 fn Tree.visitor_rank(self, walker: Walker, id: HouseholdId) -> (Bool, Bool, Int) {

@@ -79,3 +79,20 @@ test "walks agree with a plain search" (
     expect here == PlaceId(place) and route.legs.sum(leg => Int(leg.meters)) == route.meters
   }
 }
+
+test "so do the places that any of several walkers can reach" (
+  sketches: List<Sketch>,
+  closed: Small,
+  walkers: List<(Small, Small)>,
+) {
+  var map =
+    StreetMap.new(sketches.map(each => stretch(each.street, each.from, each.to, each.meters)))
+  map.set_closed(StreetId(closed), true)
+
+  wanted = List.filled_by(6, place => walkers.any(((start, limit)) => {
+    plain_distances(sketches, [closed], start)[place] is some(meters) and meters <= limit
+  }))
+
+  reaches = walkers.map(((start, limit)) => Reach { from: PlaceId(start), meters: limit })
+  expect map.are_within(reaches, List.filled_by(6, place => PlaceId(place))) == wanted
+}

@@ -33,12 +33,25 @@ spec fn edges_of(open: [Stretch], nodes: Map<PlaceId, Size>) -> [(Int, Int)] {
   open.map(stretch => (Int(nodes.get(stretch.from) else 0), Int(nodes.get(stretch.to) else 0)))
 }
 
-spec fn StreetMap.are_walkable(self, best: [Int], from: PlaceId, limit: Int) -> Bool {
+spec fn StreetMap.are_walkable(self, best: [Int], reaches: [Reach], limit: Int) -> Bool {
   best.size == @network.graph.node_count
     and (every meters in best { 0 <= meters <= limit + 1 })
     and every place, node in @nodes {
-      node < best.size and (best[node] > limit or @has_way(from, place, best[node]))
+      node < best.size and (best[node] > limit or @gets_to(reaches, place, limit - best[node]))
     }
+}
+
+// One of the reaches gets to this place with so many meters to spare.
+spec fn StreetMap.gets_to(self, reaches: [Reach], place: PlaceId, spare: Int) -> Bool {
+  any reach in reaches { @has_way(reach.from, place, reach.meters - spare) }
+}
+
+spec fn StreetMap.has_started(self, best: [Int], reaches: [Reach], limit: Int) -> Bool {
+  every reach in reaches {
+    if @nodes.get(reach.from) is some(start) {
+      start < best.size and best[start] <= limit - reach.meters
+    }
+  }
 }
 
 // No edge out of this node gives a shorter walk than the best so far.
@@ -67,6 +80,21 @@ spec fn StreetMap.is_exact(self, best: [Int], from: PlaceId, to: PlaceId, limit:
   }
 }
 
+spec fn StreetMap.is_exact_for_all(
+  self,
+  best: [Int],
+  reaches: [Reach],
+  to: PlaceId,
+  limit: Int,
+) -> Bool {
+  (any reach in reaches { @has_way(to, reach.from, reach.meters) })
+    == if @nodes.get(to) is some(node) {
+      node < best.size and best[node] <= limit
+    } else {
+      any reach in reaches { reach.from == to }
+    }
+}
+
 proof fn StreetMap.has_way_to_itself(self, place: PlaceId) {
   claim @has_way(place, place, 0)
 
@@ -92,18 +120,24 @@ proof fn StreetMap.leg_extends_way(self, from: PlaceId, leg: Stretch, meters: In
   }
 }
 
-proof fn StreetMap.exit_extends_way(self, from: PlaceId, node: Size, at: Size, meters: Int) {
+proof fn StreetMap.exit_extends_way(self, reaches: [Reach], node: Size, at: Size, spare: Int) {
   require node < @network.graph.node_count and at < @network.successors(node).size
-  require every place, number in @nodes { number != node or @has_way(from, place, meters) }
+  require every place, number in @nodes { number != node or @gets_to(reaches, place, spare) }
   claim every place, number in @nodes {
     number != @network.successors(node)[at]
-      or @has_way(from, place, meters + @lengths[@network.out_edges(node)[at]])
+      or @gets_to(reaches, place, spare - @lengths[@network.out_edges(node)[at]])
   }
 
   stretch = @open[@network.out_edges(node)[at]]
   leg = if @nodes.get(stretch.from) == node { stretch } else { stretch.reversed() }
   prove @nodes.get(leg.from) == node and @nodes.get(leg.to) == Size(@network.successors(node)[at])
-  @leg_extends_way(from, leg, meters)
+  prove every reach in reaches {
+    if @has_way(reach.from, leg.from, reach.meters - spare) {
+      @has_way(reach.from, leg.to, reach.meters - (spare - leg.meters))
+    }
+  } by {
+    @leg_extends_way(reach.from, leg, reach.meters - spare)
+  }
 }
 
 proof fn StreetMap.leg_is_relaxed(self, best: [Int], leg: Stretch) {
@@ -128,30 +162,76 @@ proof fn StreetMap.no_walk_is_shorter(
   legs: [Stretch],
   from: PlaceId,
   to: PlaceId,
+  walked: Int,
 ) {
   require best.size == @network.graph.node_count and @is_open_way(legs, from, to)
-  require if @nodes.get(from) is some(start) { best.get(start) == 0 }
+  require if @nodes.get(from) is some(start) { start < best.size and best[start] <= walked }
   require every node in 0..best.size { @is_relaxed(best, node) }
   claim to == from
-    or (@nodes.get(to) is some(node) and node < best.size and best[node] <= length(legs))
+    or (@nodes.get(to) is some(node) and node < best.size and best[node] <= walked + length(legs))
 
   if legs.last() is some(last) {
-    @no_walk_is_shorter(best, legs[..legs.size - 1], from, last.from)
+    @no_walk_is_shorter(best, legs[..legs.size - 1], from, last.from, walked)
     @leg_is_relaxed(best, last)
   }
 }
 
-proof fn StreetMap.search_is_exact(self, best: [Int], from: PlaceId, to: PlaceId, limit: Int) {
-  require @are_walkable(best, from, limit)
-  require if @nodes.get(from) is some(start) { best.get(start) == 0 }
+proof fn StreetMap.no_way_is_shorter(self, best: [Int], from: PlaceId, to: PlaceId, walked: Int) {
+  require best.size == @network.graph.node_count
+  require if @nodes.get(from) is some(start) { start < best.size and best[start] <= walked }
   require every node in 0..best.size { @is_relaxed(best, node) }
-  claim @is_exact(best, from, to, limit)
+  claim every meters: Int {
+    if @has_way(from, to, meters) {
+      to == from
+        or (@nodes.get(to) is some(node) and node < best.size and best[node] <= walked + meters)
+    }
+  }
 
   prove every walk: Walk {
     if @is_open_way(walk.legs, from, to) {
-      to == from or (@nodes.get(to) is some(node) and best[node] <= length(walk.legs))
+      to == from
+        or (@nodes.get(to) is some(node)
+          and node < best.size
+          and best[node] <= walked + length(walk.legs))
     }
   } by {
-    @no_walk_is_shorter(best, walk.legs, from, to)
+    @no_walk_is_shorter(best, walk.legs, from, to, walked)
+  }
+}
+
+proof fn StreetMap.search_is_exact(self, best: [Int], from: PlaceId, to: PlaceId, limit: u32) {
+  require @are_walkable(best, [Reach { from, meters: limit }], limit)
+  require @has_started(best, [Reach { from, meters: limit }], limit)
+  require every node in 0..best.size { @is_relaxed(best, node) }
+  claim @is_exact(best, from, to, limit)
+
+  @has_way_to_itself(from)
+  @no_way_is_shorter(best, from, to, 0)
+}
+
+proof fn StreetMap.search_is_exact_for_all(
+  self,
+  best: [Int],
+  reaches: [Reach],
+  to: PlaceId,
+  limit: u32,
+) {
+  require @are_walkable(best, reaches, limit) and @has_started(best, reaches, limit)
+  require every node in 0..best.size { @is_relaxed(best, node) }
+  claim @is_exact_for_all(best, reaches, to, limit)
+
+  @has_way_to_itself(to)
+  prove every reach in reaches {
+    @has_way(to, reach.from, reach.meters) == @has_way(reach.from, to, reach.meters)
+  } by {
+    @has_way_back(reach.from, to, reach.meters)
+  }
+
+  prove every reach in reaches {
+    if @has_way(reach.from, to, reach.meters) {
+      to == reach.from or (@nodes.get(to) is some(node) and best[node] <= limit)
+    }
+  } by {
+    @no_way_is_shorter(best, reach.from, to, Int(limit) - reach.meters)
   }
 }
