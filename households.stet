@@ -170,6 +170,12 @@ pub fn Home.is_worth_phoning(self, policy: Policy) -> Bool {
   @household.has_phone and not @has_dead_line and @calls.count < policy.calls_before_knock
 }
 
+// A household that no caller can talk to gets a knock, like one whose phone has failed. `spoken`
+// has the callers' languages.
+pub fn Home.can_be_phoned(self, policy: Policy, spoken: [Text]) -> Bool {
+  @is_worth_phoning(policy) and @speaks_any(spoken)
+}
+
 pub fn Home.is_worth_visiting(self, policy: Policy) -> Bool {
   @visits.count < policy.knocks_before_coordinator
 }

@@ -254,6 +254,7 @@ fn Tree.hand_out(edit self, now: Moment) {
   spoken = @callers_languages(crew)
   queue = @queue(spoken)
   (unphoned, knocks) = @find_knocks(queue, spoken, now)
+  var outlook = Outlook { languages: spoken }
   for at, id in queue {
     invariant identical(self, Tree { ..old self, roster: @roster })
     invariant identical(@roster.walks_home, old @roster.walks_home)
@@ -264,6 +265,7 @@ fn Tree.hand_out(edit self, now: Moment) {
     }
 
     invariant every done in queue[..at] { not @is_passed_over(done, now, old self) }
+    invariant @foresees(outlook, queue[at..])
     invariant every volunteer: HouseholdId {
       if @task_of(volunteer) is :visit(round)
           and @task_of(volunteer) != (old self).task_of(volunteer) {
@@ -285,13 +287,20 @@ fn Tree.hand_out(edit self, now: Moment) {
     }
 
     proof @early_had_their_turn(old self, id, knocks, now)
-    if not unphoned.has(id) {
-      if @home(id).is_due_a_call(@policy, now) { @find_caller(id, volunteers) }
-    } else if @home(id).is_due_a_visit(@policy, now) {
-      @find_visitor(id, volunteers, knocks, now)
+    is_knock = unphoned.has(id)
+    if @is_worth_trying(id, is_knock, outlook, now) {
+      if is_knock {
+        @find_visitor(id, volunteers, knocks, now)
+      } else {
+        @find_caller(id, volunteers)
+      }
+
+      proof @still_foresees(before, outlook, queue[at..], id, is_knock)
+      if @roster.holder_of(id) is :coordinator {
+        @narrow(edit outlook, id, is_knock, volunteers, knocks)
+      }
     }
 
-    spec is_knock = unphoned.has(id)
     prove @gives_only(before, id, is_knock)
     proof @keeps_giving_due(before, old self, id, is_knock, knocks, now)
     proof @keeps_rounds_fair(before, old self, id, is_knock, knocks, now)
@@ -303,6 +312,59 @@ fn Tree.hand_out(edit self, now: Moment) {
   }
 
   proof @rounds_are_fair(old self, unphoned, knocks, now)
+}
+
+// What a plan may still find a volunteer for. Looking for one is slow, and in a bad storm there's
+// none for thousands of households, so each look that fails rules out all the others that would.
+data Outlook {
+  // No caller who has room speaks any other language.
+  languages: List<Text>,
+  // Nobody who could set out would walk as far as these.
+  too_far: Set<HouseholdId> = Set(),
+}
+
+fn Tree.is_worth_trying(
+  self,
+  id: HouseholdId,
+  is_knock: Bool,
+  outlook: Outlook,
+  now: Moment,
+) -> Bool {
+  home = @home(id)
+  if is_knock {
+    home.is_due_a_visit(@policy, now) and not outlook.too_far.has(id)
+  } else {
+    home.is_due_a_call(@policy, now) and home.speaks_any(outlook.languages)
+  }
+}
+
+// Goes by the volunteers who aren't too busy for this household. They only get busier as a plan
+// goes on, and early households come first, so the others are too busy for every later one as well.
+fn Tree.narrow(
+  self,
+  edit outlook: Outlook,
+  id: HouseholdId,
+  is_knock: Bool,
+  volunteers: [HouseholdId],
+  knocks: [HouseholdId],
+) {
+  proved require every volunteer: HouseholdId {
+    not @is_on_duty(volunteer) or volunteers.has(volunteer) or @is_excused(volunteer, id, self)
+  }
+
+  claim every other: HouseholdId {
+    if (@is_early(id) or not @is_early(other)) and @rules_out(outlook, other) {
+      @rules_out(old outlook, other) or @has_nobody(other)
+    }
+  }
+
+  if is_knock {
+    visitors = volunteers.filter(volunteer => @could_set_out(volunteer, id))
+    outlook.too_far = @out_of_range(knocks, visitors)
+  } else {
+    callers = volunteers.filter(volunteer => @has_room_for_call(volunteer, id))
+    outlook.languages = @callers_languages(callers)
+  }
 }
 
 // Returns the coordinator's households that nobody can phone, and those of them that are due a
@@ -339,9 +401,8 @@ fn Tree.find_knocks(
   (unphoned, knocks)
 }
 
-// A household that no caller can talk to gets a knock, like one whose phone has failed.
 fn Tree.can_be_phoned(self, id: HouseholdId, spoken: [Text]) -> Bool {
-  @homes.get(id) is some(home) and home.is_worth_phoning(@policy) and home.speaks_any(spoken)
+  @homes.get(id) is some(home) and home.can_be_phoned(@policy, spoken)
 }
 
 // Returns the languages of the callers among these volunteers, so that a household needn't be tried
@@ -385,7 +446,7 @@ fn Tree.queue(self, spoken: [Text]) -> List<HouseholdId> {
       not home.household.is_early,
       home.visits.count,
       home.is_worth_phoning(@policy),
-      @can_be_phoned(id, spoken),
+      home.can_be_phoned(@policy, spoken),
       home.calls.count,
     )
   })
@@ -404,12 +465,8 @@ fn Tree.find_caller(edit self, id: HouseholdId, volunteers: [HouseholdId]) {
     }
   }
 
-  able = volunteers.filter(volunteer => {
-    @may_call(volunteer, id)
-      and @task_of(volunteer) is not :visit(_)
-      and @place_in_list(volunteer, id) < @policy.calls_per_list
-  })
-
+  able =
+    volunteers.filter(volunteer => @may_call(volunteer, id) and @has_room_for_call(volunteer, id))
   caller = able.min_by(volunteer => @caller_rank(volunteer, id)) else return
   var list = @task_of(caller).households()
   list.insert(@place_in_list(caller, id), id)
@@ -427,6 +484,10 @@ fn Tree.find_caller(edit self, id: HouseholdId, volunteers: [HouseholdId]) {
 
   prove @has_early_first(list)
   @roster.assign(caller, :calls(list))
+}
+
+fn Tree.has_room_for_call(self, volunteer: HouseholdId, id: HouseholdId) -> Bool {
+  @task_of(volunteer) is not :visit(_) and @place_in_list(volunteer, id) < @policy.calls_per_list
 }
 
 // Returns how many of a volunteer's households would come before this one.
@@ -481,12 +542,7 @@ fn Tree.find_visitor(
     }
   }
 
-  able = volunteers.filter(volunteer => {
-    @may_walk(volunteer, 0)
-      and @task_of(volunteer) is not :visit(_)
-      and @place_in_list(volunteer, id) == 0
-  })
-
+  able = volunteers.filter(volunteer => @could_set_out(volunteer, id))
   prove every volunteer in volunteers {
     if @could_walk_to(volunteer, id) { able.has(volunteer) or @is_excused(volunteer, id, self) }
   }
@@ -509,6 +565,12 @@ fn Tree.find_visitor(
   @roster.assign(walker.id, :visit(round))
   prove @roster.holder_of(id) == :neighbor(walker.id)
   proof @round_is_fair(before, walker.id, given, id, knocks, now)
+}
+
+fn Tree.could_set_out(self, volunteer: HouseholdId, id: HouseholdId) -> Bool {
+  @may_walk(volunteer, 0)
+    and @task_of(volunteer) is not :visit(_)
+    and @place_in_list(volunteer, id) == 0
 }
 
 data Walker { id: HouseholdId, meters: Int }

@@ -93,6 +93,52 @@ spec fn Tree.keeps_work_under_way(self, before: Tree) -> Bool {
   }
 }
 
+// Everyone who could call this household or knock for it has a good reason not to.
+spec fn Tree.has_nobody(self, id: HouseholdId) -> Bool {
+  opaque
+  every volunteer: HouseholdId {
+    if @may_call(volunteer, id) or @could_knock(volunteer, id) { @is_excused(volunteer, id, self) }
+  }
+}
+
+spec fn Tree.rules_out(self, outlook: Outlook, id: HouseholdId) -> Bool {
+  if @needs_visitor(id) {
+    outlook.too_far.has(id)
+  } else {
+    not @can_be_phoned(id, outlook.languages)
+  }
+}
+
+// The outlook rules out none of these households that a volunteer could take.
+spec fn Tree.foresees(self, outlook: Outlook, ids: [HouseholdId]) -> Bool {
+  every id in ids {
+    if @rules_out(outlook, id) { @has_nobody(id) }
+  }
+}
+
+// Giving out one household frees no volunteer for another.
+proof fn Tree.still_foresees(
+  self,
+  before: Tree,
+  outlook: Outlook,
+  ids: [HouseholdId],
+  id: HouseholdId,
+  is_knock: Bool,
+) {
+  require identical(self, Tree { ..before, roster: @roster })
+  require identical(@roster.walks_home, before.roster.walks_home)
+  require @gives_only(before, id, is_knock) and before.roster.holder_of(id) is :coordinator
+  require before.foresees(outlook, ids)
+    and every other in ids { @is_early(id) or not @is_early(other) }
+  claim @foresees(outlook, ids)
+
+  prove every other in ids {
+    every volunteer: HouseholdId {
+      if before.is_excused(volunteer, other, before) { @is_excused(volunteer, other, self) }
+    }
+  }
+}
+
 // A household that has had its turn isn't passed over because a later one is given out.
 proof fn Tree.keeps_turn(
   self,
