@@ -61,42 +61,40 @@ export fn Tree.report_building(edit self, id: HouseholdId, answer: Answer) -> Li
     }
   }
 
-  @report_answer(id, answer)
-  prove @counts_answer(old self, id, answer)
-
-  others = @covered_neighbors(id, answer)
-  prove others == (old @homes).keys().filter(other => (old self).shares(other, id, answer))
-  spec named = self
-  for at, other in others {
-    invariant @counts_each(old self, [id] + others[..at], answer)
+  @check_answer(id, answer)
+  ids = [id] + @covered_neighbors(id, answer)
+  prove every each: HouseholdId { ids.has(each) == (each == id or @shares(each, id, answer)) }
+  prove every at, each in ids { not ids[..at].has(each) }
+  for at, other in ids {
+    invariant @counts_each(old self, ids[..at], answer)
     invariant every each: HouseholdId {
-      @answer_of(each)
-        == if others[..at].has(each) {
-          named.answer_after(each, answer)
-        } else {
-          named.answer_of(each)
-        }
+      ids[..at].has(each) or identical(@homes.get(each), (old @homes).get(each))
     }
 
-    invariant every each, was in named.homes {
+    invariant every each in ids[..at] { @answer_of(each) == (old self).answer_after(each, answer) }
+
+    invariant every each in ids[..at] {
+      if (old self).is_fresh_word(each, id, answer) {
+        answer.condition is not :safe or @is_on_duty(each)
+      } else {
+        @homes.get(each)?.contact == (old @homes).get(each)?.contact
+      }
+    }
+
+    invariant every each, was in old @homes {
       @homes.get(each) is some(home)
         and home.has_same_misses(was)
         and (home.household, home.offer) == (was.household, was.offer)
-        and if others[..at].has(each) and named.is_fresh_word(each, id, answer) {
-          answer.condition is not :safe or home.is_on_duty()
-        } else {
-          home.contact == was.contact
-        }
     }
 
     invariant @homes.keys() == old @homes.keys()
 
     spec before = self
-    @take_answer(other, answer, answer.source.is_word_of(other, is_named: false))
-    proof @counts_one_more(before, old self, [id] + others[..at], other, answer)
+    @take_answer(other, id, answer)
+    proof @counts_one_more(before, old self, ids[..at], other, answer)
   }
 
-  [id] + others
+  ids
 }
 
 fn Tree.covered_neighbors(self, named: HouseholdId, answer: Answer) -> List<HouseholdId> {

@@ -79,9 +79,15 @@ export fn Tree.unreached(self) -> List<Unreached> {
 
   crew = @crew()
   spoken = @callers_languages(crew)
-  has_caller = crew.any(volunteer => @home(volunteer).is_caller())
+  has_caller = @homes.any((_, home) => home.is_caller())
   queue = @queue(spoken)
   too_far = @out_of_range(queue, crew)
+  prove every id in queue {
+    too_far.has(id) == every volunteer: HouseholdId { not @could_walk_to(volunteer, id) }
+  }
+
+  prove @lists_languages(spoken)
+  prove has_caller == @has_caller()
   queue.map(id => {
     home = @home(id)
     is_call = @can_be_phoned(id, spoken)

@@ -233,28 +233,34 @@ export fn Tree.report_answer(edit self, id: HouseholdId, answer: Answer) fails R
         and last.at >= answer.at)
   }
 
+  @check_answer(id, answer)
+  @take_answer(id, id, answer)
+}
+
+fn Tree.check_answer(self, id: HouseholdId, answer: Answer) fails Refusal {
+  claim fails == @refuses(id, answer)
+
   if answer.source.reporter() is :neighbor(reporter) and not @homes.has(reporter) {
     fail :unknown_household(reporter)
   }
 
   home = @homes.get(id) else fail :unknown_household(id)
   if home.refusal(answer) is some(reason) { fail reason }
-  @take_answer(id, answer, answer.source.is_word_of(id, is_named: true))
 }
 
-// Counts an answer for one household, whether it was named or only shares the building.
-fn Tree.take_answer(edit self, id: HouseholdId, answer: Answer, is_own_word: Bool) {
+// Counts an answer for one household, which is the `named` one or shares its building.
+fn Tree.take_answer(edit self, id: HouseholdId, named: HouseholdId, answer: Answer) {
   proved require not @refuses(id, answer)
   claim @counts_answer(old self, id, answer)
   claim @keeps_homes_except(old self, id)
   claim @answer_of(id) == (old self).answer_after(id, answer)
 
-  spec is_heard = is_own_word and not (old self).is_before_silence(id, answer)
+  spec is_heard = (old self).is_fresh_word(id, named, answer)
   claim if is_heard and answer.condition is :safe { @is_on_duty(id) }
   claim is_heard or @homes[id].contact == old @homes[id].contact
 
   var home = copy @home(id)
-  home.record(answer, is_own_word)
+  home.record(answer, answer.source.is_word_of(id, named))
 
   // An answer makes nobody silent.
   prove home.contact is not :silent(_) or @found_silent(id) is not none

@@ -288,6 +288,12 @@ fn Tree.hand_out(edit self, now: Moment) {
 
     proof @early_had_their_turn(old self, id, knocks, now)
     is_knock = unphoned.has(id)
+    prove if @rules_out(outlook, id) { @has_nobody(id) }
+    prove if @has_nobody(id) { not @is_passed_over(id, now, old self) } by {
+      @waits_fairly(old self, id, now)
+    }
+
+    prove @is_worth_trying(id, is_knock, outlook, now) or not @is_passed_over(id, now, old self)
     if @is_worth_trying(id, is_knock, outlook, now) {
       if is_knock {
         @find_visitor(id, volunteers, knocks, now)
@@ -349,7 +355,10 @@ fn Tree.narrow(
   knocks: [HouseholdId],
 ) {
   proved require every volunteer: HouseholdId {
-    not @is_on_duty(volunteer) or volunteers.has(volunteer) or @is_excused(volunteer, id, self)
+    if @is_on_duty(volunteer) and not volunteers.has(volunteer) {
+      @roster.is_walking_home(volunteer)
+        or (not @is_early(id) and @task_of(volunteer) is not :nothing)
+    }
   }
 
   claim every other: HouseholdId {
@@ -413,15 +422,34 @@ fn Tree.callers_languages(self, volunteers: [HouseholdId]) -> List<Text> {
   }
 
   var spoken = List<Text>()
-  for volunteer in volunteers {
-    home = @home(volunteer)
-    if not home.is_caller() { continue }
-    for tag in home.household.languages {
-      if not spoken.has(tag) { spoken.push(tag) }
+  for at, volunteer in volunteers {
+    invariant every tag in spoken {
+      any caller in volunteers { @calls_in(caller, tag) }
     }
+
+    invariant every caller in volunteers[..at] {
+      every tag: Text {
+        if @calls_in(caller, tag) { spoken.has(tag) }
+      }
+    }
+
+    home = @home(volunteer)
+    if home.is_caller() { add_new_tags(edit spoken, home.household.languages) }
   }
 
   spoken
+}
+
+fn add_new_tags(edit known: List<Text>, tags: [Text]) {
+  claim every tag: Text { known.has(tag) == ((old known).has(tag) or tags.has(tag)) }
+
+  for at, tag in tags {
+    invariant every other: Text {
+      known.has(other) == ((old known).has(other) or tags[..at].has(other))
+    }
+
+    if not known.has(tag) { known.push(tag) }
+  }
 }
 
 fn Tree.crew(self) -> List<HouseholdId> {

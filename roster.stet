@@ -321,7 +321,12 @@ pub fn Roster.take_news(edit self) -> List<Assignment> {
   stopped = @told.keys().filter(volunteer => @is_free(volunteer))
   changed =
     (stopped + @tasks.keys()).filter(volunteer => @last_told(volunteer) != @task_of(volunteer))
-  for volunteer in changed {
+  for at, volunteer in changed {
+    invariant every other: HouseholdId {
+      sent = if changed[..at].has(other) { @task_of(other).way_home() } else { none }
+      @sent_ways.get(other) == (sent else (old @sent_ways).get(other))
+    }
+
     if @task_of(volunteer).way_home() is some(way) { @sent_ways[volunteer] = way }
   }
 

@@ -118,11 +118,13 @@ spec fn Tree.needs_visitor(self, id: HouseholdId) -> Bool {
 
 // With no caller on duty at all, a household's language isn't what keeps it from being phoned.
 spec fn Tree.needs_knock(self, id: HouseholdId) -> Bool {
-  has_caller = any volunteer: HouseholdId {
+  @is_past_phoning(id) or (@has_caller() and @needs_visitor(id))
+}
+
+spec fn Tree.has_caller(self) -> Bool {
+  any volunteer: HouseholdId {
     @is_on_duty(volunteer) and @offer_of(volunteer)?.will_call == true
   }
-
-  @is_past_phoning(id) or (has_caller and @needs_visitor(id))
 }
 
 spec fn Tree.has_knocks_left(self, id: HouseholdId) -> Bool {

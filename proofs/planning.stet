@@ -62,6 +62,10 @@ spec fn Tree.could_call_early(self, visitor: HouseholdId, now: Moment) -> Bool {
   }
 }
 
+spec fn Tree.calls_in(self, volunteer: HouseholdId, tag: Text) -> Bool {
+  @homes.get(volunteer) is some(home) and home.is_caller() and home.household.languages.has(tag)
+}
+
 // These languages are enough to tell which households some caller could phone.
 spec fn Tree.lists_languages(self, spoken: [Text]) -> Bool {
   every id: HouseholdId { @can_be_phoned(id, spoken) == not @needs_visitor(id) }
@@ -114,6 +118,17 @@ spec fn Tree.foresees(self, outlook: Outlook, ids: [HouseholdId]) -> Bool {
   every id in ids {
     if @rules_out(outlook, id) { @has_nobody(id) }
   }
+}
+
+proof fn Tree.waits_fairly(self, start: Tree, id: HouseholdId, now: Moment) {
+  require @has_nobody(id)
+  require not @is_early(id) or every volunteer: HouseholdId {
+    if @task_of(volunteer) is :visit(round) and @task_of(volunteer) != start.task_of(volunteer) {
+      round.doors.first() is some(door) and @is_early(door.household)
+    }
+  }
+
+  claim not @is_passed_over(id, now, start)
 }
 
 // Giving out one household frees no volunteer for another.
