@@ -65,6 +65,9 @@ export fn Tree.unreached(self) -> List<Unreached> {
   // Those who asked to be checked early are at the top.
   claim @has_early_first(result.map(row => row.household))
 
+  // A household that no call will reach doesn't wait behind the calls.
+  claim @has_knocks_first(result.map(row => row.household))
+
   // The coordinator is shown each household that no volunteer could call or visit, and no other.
   claim every row in result { row.is_stranded == @is_stranded(row.household) }
 

@@ -460,9 +460,10 @@ fn Tree.crew(self) -> List<HouseholdId> {
 
 // Returns the unreached households, in the order that they're to be checked.
 fn Tree.queue(self, spoken: [Text]) -> List<HouseholdId> {
+  proved require @lists_languages(spoken)
   claim every id: HouseholdId { result.has(id) == @is_unreached(id) }
   claim result.size == @homes.count((_, home) => home.answer is none)
-  claim @has_early_first(result)
+  claim @has_early_first(result) and @has_knocks_first(result)
 
   unreached = @homes.filter_map((id, home) => if home.is_unreached() { id } else { none })
 

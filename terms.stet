@@ -127,6 +127,22 @@ spec fn Tree.has_caller(self) -> Bool {
   }
 }
 
+// Of two households that are as early and have had as many knocks, one that the phone can't reach
+// comes before one that it can, and one that nobody could call comes before a call.
+spec fn Tree.has_knocks_first(self, ids: [HouseholdId]) -> Bool {
+  opaque
+  every later in 0..ids.size {
+    every sooner in 0..later { @may_come_before(ids[sooner], ids[later]) }
+  }
+}
+
+spec fn Tree.may_come_before(self, sooner: HouseholdId, later: HouseholdId) -> Bool {
+  @is_early(sooner) != @is_early(later)
+    or @homes.get(sooner)?.visits.count != @homes.get(later)?.visits.count
+    or ((@is_past_phoning(sooner) or not @is_past_phoning(later))
+      and (@needs_visitor(sooner) or not @needs_visitor(later)))
+}
+
 spec fn Tree.has_knocks_left(self, id: HouseholdId) -> Bool {
   @homes.get(id) is some(home) and home.visits.count < @policy.knocks_before_coordinator
 }
