@@ -443,11 +443,7 @@ fn Tree.callers_languages(self, volunteers: [HouseholdId]) -> List<Text> {
 fn add_new_tags(edit known: List<Text>, tags: [Text]) {
   claim every tag: Text { known.has(tag) == ((old known).has(tag) or tags.has(tag)) }
 
-  for at, tag in tags {
-    invariant every other: Text {
-      known.has(other) == ((old known).has(other) or tags[..at].has(other))
-    }
-
+  for tag in tags {
     if not known.has(tag) { known.push(tag) }
   }
 }

@@ -205,7 +205,6 @@ proof fn StreetMap.search_is_exact(self, best: [Int], from: PlaceId, to: PlaceId
   require every node in 0..best.size { @is_relaxed(best, node) }
   claim @is_exact(best, from, to, limit)
 
-  @has_way_to_itself(from)
   @no_way_is_shorter(best, from, to, 0)
 }
 
@@ -220,7 +219,6 @@ proof fn StreetMap.search_is_exact_for_all(
   require every node in 0..best.size { @is_relaxed(best, node) }
   claim @is_exact_for_all(best, reaches, to, limit)
 
-  @has_way_to_itself(to)
   prove every reach in reaches {
     @has_way(to, reach.from, reach.meters) == @has_way(reach.from, to, reach.meters)
   } by {
