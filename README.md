@@ -37,7 +37,7 @@ Each name below begins with `phonetree_Tree_`, and out/phonetree.h describes the
 - Times and durations are in microseconds. The defaults are in [policy.stet](policy.stet).
 - Give `plan` a clock that doesn't jump. Date each report by when the answer was given or the try was made, on that same clock, and keep the date if it comes again.
 - **Never date an answer later than your own clock.** The library keeps an answer's date, and can't tell that it's ahead. Such a "safe" can undo a newer need for help, and such a need gets a true "safe" refused until that date has passed.
-- `report_building` takes the answer for the named household, and then for the others at its place. A need for help goes to them all, whatever they had answered, and a "safe" only to those that are unreached. It returns the households that it was taken for, which you free with `phonetree_drop_IntList`. The others still have to answer or offer to become callers. Give separate buildings separate places, or an answer for one counts for them all.
+- `report_building` takes the answer for the named household, and then for the others at its place. A need for help goes to them all, whatever they had answered, and a "safe" only to those that are unreached. It returns the households that it was taken for, which you free with `phonetree_drop_IntList`. Apart from a visitor who lives there, the others still have to answer or offer to become callers. Give separate buildings separate places, or an answer for one counts for them all.
 - **Only a visitor's report makes a whole building safe.** A household's own "safe", by message or on a call, is taken for it alone. If a resident saw everyone, report that as their `visit`, and name their own household. It then counts as their own answer too, so they become a caller. A need for help goes to the building from any source.
 - A visit is a `Round`. Send its doors in order, each with its route, and then the last one's way home. The first route starts at the door of the household `from`, which in a new round is the visitor's own. `meters` is the length as it was first sent, even once doors are crossed off.
 - A visitor may report on their doors in any order, and gets no message for that. After someone else's answer, they're sent what's left. For one door a trip, set the policy's `doors_per_round` to 1.
@@ -58,23 +58,25 @@ Each name below begins with `phonetree_Tree_`, and out/phonetree.h describes the
 - What's left of a round starts at the last door that the visitor reported on in its turn, or else at their home. So it may include streets that they've already walked.
 
 ### Speed
-In simulated storms, a plan took 0.3 ms on average for 500 households, 2 to 4 ms for 2,000 and 12 to 17 ms for 5,000. The worst plans grow with the square of the households. With half of them cut off, or given out at once, one took up to 65 ms for 2,000 and 0.4 s for 5,000. Filling rounds adds to that if many visitors can each reach every door: sending out a fifth of the households at once took 0.13 s for 2,000, 0.7 s for 5,000 and 12 s for 20,000. Warning 2,500 visitors at once took 90 ms. An answer for a building of 19,000 households took 11 ms.
+In simulated storms, a plan took 0.1 ms on average for 500 households, 0.3 ms for 2,000 and 1 to 1.5 ms for 5,000. A restart makes every plan again, which for 5,000 households took 5 s, or 7 s with half of them behind a flood.
+
+A plan that gives out thousands of tasks at once grows with the square of the households. Having half of them call the rest, or sending a fifth out on rounds when each can reach every door, took up to 0.2 s for 2,000, 0.8 s for 5,000 and 15 s for 20,000. Warning 2,500 visitors at once took under 0.2 s. A need for help for a building of 19,000 households, of which 4,000 had a task, took 70 ms.
 
 ## What's proved
 The numbers are those of the rules in [NOTES.md](NOTES.md). Each says how much of its rule is proved, for any map, any policy and any run of calls that return. The gaps are listed after them.
 
 1. A household is safe only by an answer that the daemon reported as its own word or a visitor's. Only an answer with a later date can undo a need for help, and a household's own message is refused for no other reason. `needing_help` lists exactly those who need help, in the order that they signed up.
 2. The list of unreached homes has every household that has no answer, once, and no other. Each is in the task of the one volunteer that its row names, or else of none and with the coordinator.
-3. A plan names exactly the volunteers who have been quiet for the policy's time, plus a second for each meter of a visitor's round, and takes their tasks away. While a task goes on, only their own report on it earns more time, and no report takes any away. A silent volunteer gets nothing more until they offer again, or give an answer of their own that isn't dated before they were named.
+3. A plan names exactly the volunteers who have been quiet for the policy's time, plus a second for each meter of a visitor's round, and takes their tasks away. While a task goes on, only their own report on it earns more time, and no report takes any away. A silent volunteer gets nothing more until they offer again, or give an answer of their own that isn't dated before they were named. Their report of seeing their own household is such an answer.
 4. Early households head each caller's list and the list of unreached homes. After a plan, one that's due a call or a knock is left without a volunteer only if each volunteer who could make it is busy with early households (for a round, its first door), had already set out on a round, or is walking home.
 5. No route or way home of a door that a volunteer has or is sent includes a closed street, and a street stays closed until it's opened.
-6. After a plan, no household that's due a call or a knock is left without a volunteer while one who could make it has no task and isn't walking home. A caller's accepted miss uses up a call, and a visitor's a knock. The same miss with the same date never counts twice. The waits between tries and their number are the policy's. Whatever date a volunteer's miss has, the wait starts between their being given the household and the next plan after the report. A household is shown as stranded exactly when nobody can phone it, and either its knocks are used up or no walker has an open way there within what they offered.
+6. After a plan, no household that's due a call or a knock is left without a volunteer while one who could make it has no task and isn't walking home. A caller's accepted miss uses up a call, and a visitor's a knock. The same miss with the same date never counts twice. The waits between tries and their number are the policy's. Whatever date a volunteer's miss has, the wait starts between their being given the household and the next plan after the report. A household is shown as stranded exactly when nobody can phone it, and either its knocks are used up or no walker has an open way there within what they offered. Its row says that it needs a knock exactly when the phone can't reach it, or there are callers on duty and none can talk to it. Among households that are as early and have had as many knocks, the list has those that the phone can't reach, then those that no caller can talk to, and then the calls.
 7. A volunteer with a task is safe. A caller is willing, and has no more calls than the policy allows. A visitor has offered to walk, and is only sent to households that nobody can phone.
 8. Nobody who is walking home has a task, is sent one or is named as silent. A visitor starts home from the last door that's left, once their own miss or anyone's answer crosses it off. But if their round is called off, they start from the door that they last reported on, if there is one. Reports count for that until the next plan. Nothing else starts a walk. A walk follows that door's way home, and lasts a second for each meter from the next plan, unless a warning replaces or ends it.
-9. After a plan, nobody who is walking home has a closed street on the way that rule 8 puts them on. **That isn't always the way that they were sent** (see below). The plan has one warning for each volunteer whose way had a closed street, in the order of their numbers, and no other. It names just the closed streets on that way. Any route that it gives is open, leads from the door to their home, and becomes their way home. If it gives none, their offer is withdrawn, and a plan changes no other offer.
+9. After a plan, nobody who is walking home has a closed street on the way home that they were last sent, in a round or a warning, or on the way that rule 8 puts them on. The plan has one warning for each of them who had a closed street on either, in the order of their numbers, and no other. It names just the closed streets on those ways. Any route that it gives is open, leads from the door to their home, and becomes their way home. If it gives none, their offer is withdrawn, and a plan changes no other offer.
 10. A round has no more doors than the policy allows, and none twice. Its length is that of all its routes and its last way home when it was made, and is at most twice its visitor's offer. That limit is checked at run time as the round is made, and proved from then on. A plan adds no door to a round that's under way. A report on a door crosses off that door alone, and what's left still leads from door to door, and home from each.
 11. Early households head each round. A plan makes no round with an ordinary door while it leaves an early household without a volunteer, if that one is due a call or a knock that the round's visitor could make.
-12. An answer for a building changes no answer at another place, and replaces none but the named household's. It's refused exactly when that household's would be. Otherwise it's taken for that one, and then, if it's a need for help or a visitor's report, for each unreached one at its place in the order that they signed up. The call returns just those, and each counts in turn as a report of its own under the rules above. That the others still have to answer or offer to become callers is only tested.
+12. Once a need for help is accepted for a building, every household there needs help, with a date that's no earlier. An answer for a building changes no answer at another place, and a "safe" replaces none but the named household's. It's refused exactly when that household's would be. Otherwise it's taken for that one, and then for the others in the order that they signed up: all of them for a need for help, and the unreached for a visitor's "safe". The call returns just those, and each counts in turn as a report of its own under the rules above. A visitor whose own household it's taken for as safe goes on duty, unless it's dated before their silence. That the others still have to answer or offer to become callers is only tested.
 
 A plan also has a message for everyone whose task isn't what they were last told, and a report that's refused changes nothing.
 
@@ -91,13 +93,14 @@ Routes come from the graph package. Each one is checked as it's built, to see th
 
 ## What's only tested
 - That each storm ends with every home answered or stranded.
-- The order among early households and among the rest, and which of the able volunteers is chosen.
+- The rest of the unreached list's order, that a plan follows that order among early households and among the rest, and which of the able volunteers is chosen.
 - Which doors a round takes on: that each is the nearest that fits and is within the policy's walk of the last, and that a round only stops short when none fits.
 - That a plan keeps ordinary doors off a round for an early call even if it goes on to find another caller.
 - That what's left of a round, with its way home, is no longer than the round was.
 - Which reason a refusal gives, that a caller's list has no household twice, and that a plan sends no needless message.
 - That a route is found wherever there is one, and is the shortest. That includes a warning's, and so its word that there's no way home. Routes are compared with a plain search.
-- That a warning names each street only once, and in walking order.
+- That a warning names each street only once, with the sent way's first, and in walking order.
 - The calls from C. test/hosts.sh runs the callers in hosts/c/, one of which plays a storm on 2,000 households.
+- That a restart is quick. hosts/c/restart.c plays storms that leave half of 5,000 homes waiting, and holds each one's plans to five times those of a storm that doesn't.
 
 Besides examples, random storms check the rules against a plain record of the reports and messages. Each has its own policy, and has reports that are dated early or late, misses that come again, misses of the wrong kind, doors that are reported out of order, answers for buildings and closures on the way home. The record makes each round again in a plain way, and compares the two.

@@ -1,4 +1,5 @@
 # Reviews
+Each describes the library at the commit that it names. Bugs 1 to 4 and cases 1 and 8 have since been fixed, and the owner has accepted case 3.
 
 ## 2027-01-08, at 426fd16
 Two bugs were found. Everything here was seen through a caller in C, against the released library.
