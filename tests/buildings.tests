@@ -6,9 +6,9 @@ import ../policy { Policy }
 import ../roster { Assignment }
 import ../streets { PlaceId, StreetId }
 import ./helpers {
-  check_in, empty_plan, expect_empty_plans, holders, household, id, lane, minute, neighbor,
-  one_door, plan, report, round_of, stop_plan, tree_of, tree_with_doors, tree_with_round,
-  whole_round,
+  check_in, empty_plan, expect_empty_plans, holders, household, id, lane, minute, miss,
+  needing_help, neighbor, one_door, plan, report, round_of, stop_plan, tree_of, tree_with_doors,
+  tree_with_round, whole_round,
 }
 
 fn move_in(edit tree: Tree, number: Int, place: Int) {
@@ -247,4 +247,33 @@ test "seeing that their building needs help puts them in touch, and passing on h
   _ = report_all(edit tree, each(1, 2), :needs_help, source)
   for number in [1, 2] { report(edit tree, number, :safe, :visit(:coordinator), 1) }
   expect plan(edit tree, 1) == wanted
+}
+
+test "a stranger's word is refused, and is taken as the coordinator's hearsay" {
+  var tree = tree_with_round()
+  source = Source.visit(neighbor(99))
+  expect report(edit tree, 2, :needs_help, source, 3) fails :unknown_household(id(99))
+  expect report_all(edit tree, 2, :needs_help, source, 3) fails :unknown_household(id(99))
+  expect needing_help(tree).is_empty()
+
+  report(edit tree, 2, :needs_help, :hearsay(:coordinator), 3)
+  expect needing_help(tree) == [2]
+}
+
+test "a false alarm for a building is cleared one household at a time" {
+  var tree = tree_with_round()
+  expect report_all(edit tree, 2, :needs_help, :hearsay(:coordinator), 3) == [2, 5]
+  expect see_building(edit tree, 2, 9) == [2]
+  expect needing_help(tree) == [5]
+  expect see_building(edit tree, 5, 9) == [5]
+  expect needing_help(tree).is_empty()
+}
+
+test "an old report on a building goes to a flat where nobody has been home since" {
+  var tree = tree_with_round()
+  miss(edit tree, 5, :nobody_home, 1, 10)
+  expect_empty_plans(edit tree, [10])
+  answer = Answer { condition: :safe, source: :visit(:coordinator), at: minute(1) }
+  expect tree.report_building(id(2), answer) == [id(2), id(5)]
+  expect tree.answer_of(id(5)) == answer
 }

@@ -39,6 +39,16 @@ pub fn ring() -> List<Stretch> {
 // One street joins places 0 and 1.
 pub fn lane() -> List<Stretch> { [stretch(1, 0, 1, 100)] }
 
+// Places 0 to 3 make a loop.
+pub fn loop_streets(third_street: u32 = 200) -> List<Stretch> {
+  [
+    stretch(1, 0, 1, 500),
+    stretch(2, 1, 2, 100),
+    stretch(3, 2, 3, third_street),
+    stretch(4, 3, 0, 550),
+  ]
+}
+
 // For tests in which neighbors have to wait their turn for a visitor.
 pub const one_door = Policy { doors_per_round: 1 }
 
@@ -106,21 +116,16 @@ pub fn stranded(tree: Tree) -> List<Int> {
   tree.unreached().filter(row => row.is_stranded).map(row => Int(row.household))
 }
 
-// Places 0 to 3 make a loop. Household 1 lives at place 0 and has offered to walk, and the other
-// four have no phone.
+pub fn needing_help(tree: Tree) -> List<Int> { tree.needing_help().map(row => Int(row.household)) }
+
+// On the loop, household 1 lives at place 0 and has offered to walk. The other four have no phone.
 pub fn tree_with_doors(
   policy: Policy = Policy {},
   max_meters: u32 = 700,
   early_ones: [Int] = [],
   third_street: u32 = 200,
 ) -> Tree {
-  streets = [
-    stretch(1, 0, 1, 500),
-    stretch(2, 1, 2, 100),
-    stretch(3, 2, 3, third_street),
-    stretch(4, 3, 0, 550),
-  ]
-  var tree = Tree.new(streets, policy)
+  var tree = Tree.new(loop_streets(third_street), policy)
   tree.sign_up(Household { ..household(1), place: PlaceId(0) })
   for (number, place) in [(2, 1), (3, 3), (4, 2), (5, 1)] {
     tree.sign_up(Household {

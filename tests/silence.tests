@@ -1,6 +1,11 @@
-import ../households { Offer, Source }
-import ../phonetree { Tree }
-import ./helpers { check_in, early, holders, id, minute, miss, neighbor, plan, report, tree_of }
+import ../households { Household, Offer, Source }
+import ../phonetree { Plan, Tree }
+import ../policy { Policy }
+import ../streets { PlaceId }
+import ./helpers {
+  check_in, early, expect_empty_plans, holders, household, id, lane, minute, miss, neighbor, plan,
+  report, stop_plan, tree_of,
+}
 
 // Household 1 has been calling 2, 3 and 4 since minute 0.
 fn tree_with_caller(count: Int) -> Tree {
@@ -85,6 +90,23 @@ test "a report earns more time even if the household has just answered by itself
   report(edit tree, 2, :needs_help, :own_message, 14)
   report(edit tree, 2, :needs_help, :call(neighbor(1)), 15)
   expect plan(edit tree, 34) == ""
+}
+
+test "it earns none once a plan has sent the caller a list without that household" {
+  var tree = Tree.new(lane(), Policy {})
+  tree.sign_up(Household { ..household(1), place: PlaceId(0) })
+  for number in 2..=4 {
+    tree.sign_up(Household { ..household(number), place: PlaceId(1) })
+  }
+
+  check_in(edit tree, [1])
+  expect plan(edit tree) == "1 calls 2 3 4"
+
+  report(edit tree, 2, :needs_help, :own_message, 14)
+  expect plan(edit tree, 14) == "1 calls 3 4"
+  report(edit tree, 2, :needs_help, :call(neighbor(1)), 15)
+  expect_empty_plans(edit tree, [19])
+  expect tree.plan(minute(20)) == Plan { ..stop_plan, gone_silent: [id(1)] }
 }
 
 test "a report that's dated earlier doesn't wind the caller's timer back" {

@@ -5,8 +5,8 @@ import ../phonetree { Plan, Tree, Warning }
 import ../policy { Policy }
 import ../streets { PlaceId, Route, StreetId, Stretch }
 import ./helpers {
-  check_in, early, empty_plan, enlist_walker, expect_empty_plans, holders, household, id, minute,
-  miss, neighbor, one_door, phoneless, plan, report, stranded, stretch,
+  check_in, early, empty_plan, enlist_walker, expect_empty_plans, holders, household, id,
+  loop_streets, minute, miss, neighbor, one_door, phoneless, plan, report, stranded, stretch,
 }
 
 // Places 0, 1 and 2 make a triangle, and place 3 is next door to 0.
@@ -202,4 +202,26 @@ test "a new way home that has no length holds nobody up" {
   tree.close_street(StreetId(1))
   wanted = warning_plan([1], Route { legs: [stretch(2, 2, 1, 0)], meters: 0 })
   expect tree.plan(minute(10)).warnings == wanted.warnings and holders(tree) == "3:1"
+}
+
+test "warnings go by the volunteers' numbers, and not by who signed up or set out first" {
+  var tree = Tree.new(loop_streets(), Policy {})
+  for (walker, door, place, wanted) in [
+    (9, 2, 1, "9 visits 2 by 1"),
+    (1, 3, 3, "1 visits 3 by 4"),
+  ] {
+    tree.sign_up(Household { ..household(walker), place: PlaceId(0) })
+    enlist_walker(edit tree, walker, 700)
+    tree.sign_up(Household { ..phoneless(door), place: PlaceId(place) })
+    expect plan(edit tree) == wanted
+  }
+
+  report(edit tree, 2, :safe, :visit(neighbor(9)), 10)
+  report(edit tree, 3, :safe, :visit(neighbor(1)), 10)
+  expect_empty_plans(edit tree, [10])
+  for street in [1, 4] { tree.close_street(StreetId(street)) }
+  first = Warning { volunteer: id(1), closed_streets: [StreetId(4)], route: none }
+  second = Warning { volunteer: id(9), closed_streets: [StreetId(1)], route: none }
+  expect tree.plan(minute(11)) == Plan { ..empty_plan, warnings: [first, second] }
+  expect_empty_plans(edit tree, [12])
 }
