@@ -10,8 +10,9 @@ import ./households {
   Answer, Home, Household, HouseholdId, Miss, MissReport, Misses, Offer, Person, Refusal,
 }
 import ./policy { BadPolicy, Policy }
-import ./roster { Assignment, Door, Outing, Roster, Round, Task, WalkHome }
+import ./roster { Assignment, Outing, Roster, WalkHome }
 import ./streets { PlaceId, Reach, Route, StreetId, StreetMap, Stretch }
+import ./tasks { Door, Round, Task }
 
 // One neighborhood's check-in after one storm.
 pub type Tree {

@@ -4,6 +4,8 @@
 
 part of phonetree
 
+import ./tasks { Door, Round, Task }
+
 // Any answer takes a household off the list of unreached homes, so this covers all but "safe".
 spec fn Tree.needs_help(self, id: HouseholdId) -> Bool {
   @answer_of(id) is some(answer) and answer.condition is not :safe

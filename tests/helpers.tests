@@ -4,8 +4,9 @@
 import ../households { Answer, Condition, Household, HouseholdId, Miss, Offer, Person, Source }
 import ../phonetree { Plan, Tree }
 import ../policy { Policy }
-import ../roster { Assignment, Door, Round }
+import ../roster { Assignment }
 import ../streets { PlaceId, StreetId, Stretch }
+import ../tasks { Door, Round }
 
 pub fn id(number: Int) -> HouseholdId { HouseholdId(number) }
 

@@ -5,9 +5,9 @@ import random
 import ../households { Answer, Condition, Household, HouseholdId, Miss, Offer, Person, Source }
 import ../phonetree { HelpNeeded, Tree, Warning }
 import ../policy { Policy }
-import ../roster { Door, Round }
 import ../streets { PlaceId, Route, StreetId, Stretch }
 import ./helpers { id, minute, neighbor, ring }
+import ../tasks { Door, Round }
 
 // A try that failed. Its times are in minutes, and the coordinator's was never given out.
 data FailedTry { date: Int, given_at: Int? }

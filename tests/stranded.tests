@@ -1,12 +1,12 @@
 import ../households { Household, Offer }
 import ../phonetree { Tree }
 import ../policy { Policy }
-import ../roster { Door, Round }
 import ../streets { PlaceId, Route, StreetId }
 import ./helpers {
   check_in, early, enlist_walker, expect_empty_plans, household, id, lane, miss, one_door,
   phoneless, plan, stranded, tree_of,
 }
+import ../tasks { Door, Round }
 
 test "a household that only waits for a busy volunteer isn't stranded" {
   var tree = tree_of(6, one_door)

@@ -1,10 +1,10 @@
 import ../households { Household, Offer }
-import ../roster { Door, Round }
 import ../streets { PlaceId }
 import ./helpers {
   check_in, early, enlist_walker, holders, household, id, miss, neighbor, phoneless, plan, report,
   tree_of,
 }
+import ../tasks { Door, Round }
 
 test "two failed calls lead to a knock, and the visitor's report settles it" {
   var tree = tree_of(2)
