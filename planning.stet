@@ -11,17 +11,6 @@ pub data Plan {
   warnings: List<Warning>,
 }
 
-// A message for a volunteer who is walking home.
-pub data Warning {
-  volunteer: HouseholdId,
-  // The closed streets on the way home that they were last sent, and then on their door's own, each
-  // once and in walking order.
-  closed_streets: List<StreetId>,
-  // Their new way home, which starts at the door that they visited. If there's none, alert the
-  // coordinator. The volunteer then gets no task until they make a new offer.
-  route: Route?,
-}
-
 // Hands on the tasks of silent volunteers, sees visitors home, hands out work, and returns the
 // messages to send. Call it after each report or batch of reports, and about once a minute besides.
 // `now` has to come from a clock that doesn't jump, since a jump looks like a silence.

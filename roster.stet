@@ -1,19 +1,10 @@
-// Who has which households, what each volunteer was last told, and who is walking home.
+// Who has which households, what each volunteer was last told, and how long they've been quiet.
+
+part walk_home, walk_terms
 
 import ./households { HouseholdId, Person }
 import ./streets { Route }
 import ./tasks { Door, Task }
-
-// What decides where a visitor walks home from, if their round is called off.
-pub data Outing {
-  // The round's doors as they were first sent.
-  doors: List<Door>,
-  last_reported: Door? = none,
-  is_called_off: Bool = false,
-}
-
-// A visitor's way back from a household's door. It's timed from the first plan that sees it.
-pub data WalkHome { door: HouseholdId, route: Route, since: Moment? = none }
 
 // A message for the daemon to send. It replaces whatever the volunteer was told before.
 pub data Assignment { volunteer: HouseholdId, task: Task }
@@ -185,7 +176,8 @@ pub fn Roster.date_news(edit self, now: Moment) {
 
 pub fn Roster.last_told(self, volunteer: HouseholdId) -> Task { @told.get(volunteer) else :nothing }
 
-// Returns the task of each volunteer who doesn't know it yet, and counts them as told.
+// Returns the task of each volunteer who doesn't know it yet, and counts them as told. A round's
+// last way home becomes its visitor's sent way.
 pub fn Roster.take_news(edit self) -> List<Assignment> {
   claim every news in result { news.task == @task_of(news.volunteer) }
   claim every volunteer: HouseholdId {
@@ -203,177 +195,7 @@ pub fn Roster.take_news(edit self) -> List<Assignment> {
   stopped = @told.keys().filter(volunteer => @is_free(volunteer))
   changed =
     (stopped + @tasks.keys()).filter(volunteer => @last_told(volunteer) != @task_of(volunteer))
-  for at, volunteer in changed {
-    invariant every other: HouseholdId {
-      sent = if changed[..at].has(other) { @task_of(other).way_home() } else { none }
-      @sent_ways.get(other) == (sent else (old @sent_ways).get(other))
-    }
-
-    if @task_of(volunteer).way_home() is some(way) { @sent_ways[volunteer] = way }
-  }
-
+  @note_sent_ways(changed)
   @told = @tasks
   changed.map(volunteer => Assignment { volunteer, task: @task_of(volunteer) })
-}
-
-// Returns whoever thinks that they're to visit this household, even if that has been called off.
-pub fn Roster.visitor_to(self, id: HouseholdId) -> HouseholdId? {
-  claim every volunteer: HouseholdId {
-    told = @last_told(volunteer)
-    (result == volunteer) == (told is :visit(_) and told.has(id))
-  }
-
-  for volunteer, task in @told {
-    if task is :visit(_) and task.has(id) { return volunteer }
-  }
-
-  none
-}
-
-// Starts a volunteer for home from this door.
-pub fn Roster.leave_door(edit self, volunteer: HouseholdId, door: Door) {
-  proved require @is_free(volunteer)
-
-  @walks_home[volunteer] = WalkHome { door: door.household, route: door.way_home }
-}
-
-// Takes a volunteer's task away. A visitor who has reported on a door starts home from there.
-pub fn Roster.call_off(edit self, volunteer: HouseholdId) {
-  claim every other: HouseholdId {
-    @task_of(other) == (if other == volunteer { :nothing } else { (old self).task_of(other) })
-      and @follows_visitor(old self, other, none, none, other == volunteer)
-  }
-
-  claim every other, _ in @tasks { @quiet_since.get(other) == (old @quiet_since).get(other) }
-  claim identical(@told, old @told) and identical(@given_at, old @given_at)
-
-  was_visiting = @task_of(volunteer) is :visit(_)
-  @assign(volunteer, :nothing)
-  if was_visiting and edit @outings.get(volunteer) is some(outing) {
-    outing.is_called_off = true
-    if outing.last_reported is some(door) { @leave_door(volunteer, door) }
-  }
-}
-
-// Notes a volunteer's report, if it's on a door of their round. If that has been called off, they
-// don't know it yet, and start home from this door.
-pub fn Roster.note_door(edit self, volunteer: HouseholdId, id: HouseholdId) {
-  claim identical(self, Roster { ..old self, outings: @outings, walks_home: @walks_home })
-  claim every other: HouseholdId {
-    @follows_visitor(old self, other, if other == volunteer { id } else { none }, none, false)
-  }
-
-  edit outing = @outings.get(volunteer) else return
-  door = outing.doors.first_where(door => door.household == id) else return
-  outing.last_reported = door
-  if outing.is_called_off and @is_free(volunteer) { @leave_door(volunteer, door) }
-}
-
-// What a report, an offer or a closure does to a visitor. They may have `reported` on a household,
-// had their `last_door` crossed off, or been stopped. If their round is called off, they start home
-// from the door that they last reported on, and otherwise from that last door. Nothing else starts
-// or changes a walk.
-pub spec fn Roster.follows_visitor(
-  self,
-  before: Roster,
-  volunteer: HouseholdId,
-  reported: HouseholdId?,
-  last_door: Door?,
-  is_stopped: Bool,
-) -> Bool {
-  opaque
-  outing = @outings.get(volunteer)
-  was = before.outings.get(volunteer)
-    else return outing is none and @starts_home(before, volunteer, last_door)
-  own_door = was.doors.first_where(door => reported == door.household)
-  last_reported = own_door else was.last_reported
-  is_stopped_now = is_stopped and before.task_of(volunteer) is :visit(_)
-  turned_at = if is_stopped_now {
-    last_reported
-  } else if was.is_called_off and before.is_free(volunteer) {
-    own_door
-  } else {
-    none
-  }
-
-  outing == Outing { ..was, last_reported, is_called_off: was.is_called_off or is_stopped_now }
-    and @starts_home(before, volunteer, turned_at else last_door)
-}
-
-// The volunteer is on this door's way home, and isn't being timed yet. With no door, their walk is
-// as it was.
-pub spec fn Roster.starts_home(self, before: Roster, volunteer: HouseholdId, from: Door?) -> Bool {
-  @walks_home.get(volunteer)
-    == if from is some(door) {
-      WalkHome { door: door.household, route: door.way_home }
-    } else {
-      before.walks_home.get(volunteer)
-    }
-}
-
-// Forgets the rounds that are over.
-pub fn Roster.end_outings(edit self) {
-  claim every volunteer: HouseholdId {
-    @outings.get(volunteer)
-      == if @task_of(volunteer) is :visit(_) { (old @outings).get(volunteer) } else { none }
-  }
-
-  @outings.retain((volunteer, _) => @tasks.get(volunteer) is some(:visit(_)))
-}
-
-// Starts following each new round.
-pub fn Roster.start_outings(edit self) {
-  claim every volunteer: HouseholdId {
-    was = (old @outings).get(volunteer)
-    @outings.get(volunteer)
-      == if was is none and @task_of(volunteer) is :visit(round) {
-        Outing { doors: round.doors }
-      } else {
-        was
-      }
-  }
-
-  for volunteer, task in @tasks {
-    if task is :visit(round) and not @outings.has(volunteer) {
-      @outings[volunteer] = Outing { doors: round.doors }
-    }
-  }
-}
-
-// Starts timing each new walk home, and ends those whose time is up. As with a task's timer, a
-// start that's in the future is brought back to now.
-pub fn Roster.time_walks(edit self, now: Moment) {
-  claim every volunteer: HouseholdId {
-    @walks_home.get(volunteer) == (old self).walk_left(volunteer, now)
-  }
-
-  for _, edit walk in @walks_home { walk.since = min(walk.since else now, now) }
-  @walks_home.retain(
-    (_, walk) => walk.since is some(since) and now - since < 1s * walk.route.meters
-  )
-}
-
-// Returns the walk that a plan at this time finds a volunteer on, or none if it finds them home.
-pub spec fn Roster.walk_left(self, volunteer: HouseholdId, now: Moment) -> WalkHome? {
-  walk = try @walks_home.get(volunteer)
-  start = if walk.since is some(since) and since <= now { since } else { now }
-  if now - start >= 1s * walk.route.meters { none } else { WalkHome { ..walk, since: start } }
-}
-
-// Gives a volunteer who is walking home a new route, timed from now. With no route, or one of no
-// length, their walk is over.
-pub fn Roster.redirect(edit self, volunteer: HouseholdId, route: Route?, now: Moment) {
-  proved require @is_walking_home(volunteer)
-
-  if route is some(way) {
-    @sent_ways[volunteer] = way
-  } else {
-    _ = @sent_ways.swap_remove(volunteer)
-  }
-
-  if route is some(way) and way.meters > 0 {
-    @walks_home[volunteer] = WalkHome { door: @walks_home[volunteer].door, route: way, since: now }
-  } else {
-    _ = @walks_home.swap_remove(volunteer)
-  }
 }

@@ -2,6 +2,17 @@
 
 part of phonetree
 
+// A message for a volunteer who is walking home.
+pub data Warning {
+  volunteer: HouseholdId,
+  // The closed streets on the way home that they were last sent, and then on their door's own, each
+  // once and in walking order.
+  closed_streets: List<StreetId>,
+  // Their new way home, which starts at the door that they visited. If there's none, alert the
+  // coordinator. The volunteer then gets no task until they make a new offer.
+  route: Route?,
+}
+
 fn Tree.warn_walkers(edit self, now: Moment) -> List<Warning> {
   claim identical(self, Tree { ..old self, roster: @roster, homes: @homes })
   claim identical(@roster.tasks, old @roster.tasks)
