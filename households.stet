@@ -153,6 +153,9 @@ pub type Home {
     answer.source is :own_message | :call(_) | :visit(_)
   }
 
+// In the order that they signed up.
+pub type Homes = Map<HouseholdId, Home>
+
 pub fn Home.new(take household: Household) -> Home {
   offer = Offer { will_call: household.has_phone and not household.declines_to_call }
   Home { household, offer }

@@ -2,8 +2,6 @@
 
 part of phonetree
 
-import ./tasks { Task }
-
 // Returns what a volunteer has left to do.
 export fn Tree.task_of(self, volunteer: HouseholdId) -> Task { @roster.task_of(volunteer) }
 

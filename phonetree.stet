@@ -7,10 +7,10 @@ must only panic explicitly
 part buildings, planning, rounds, warnings, overview, terms, proofs/planning, proofs/rounds
 
 import ./households {
-  Answer, Home, Household, HouseholdId, Miss, MissReport, Misses, Offer, Person, Refusal,
+  Answer, Home, Homes, Household, HouseholdId, Miss, MissReport, Misses, Offer, Person, Refusal,
 }
 import ./policy { BadPolicy, Policy }
-import ./roster { Assignment, Outing, Roster, WalkHome }
+import ./roster { Assignment, Outcome, Outing, Roster, WalkHome, own_report }
 import ./streets { PlaceId, Reach, Route, StreetId, StreetMap, Stretch }
 import ./tasks { Door, Round, Task }
 
@@ -18,7 +18,7 @@ import ./tasks { Door, Round, Task }
 pub type Tree {
   policy: Policy,
   streets: StreetMap,
-  homes: Map<HouseholdId, Home> = Map(),
+  homes: Homes = Map(),
   roster: Roster = Roster.new(),
 }
   // A neighborhood keeps the numbers that it chose.
@@ -128,7 +128,6 @@ pub type Tree {
     take_answer,
     report_miss,
     cross_off,
-    leave_if_last,
     report_offer,
     close_street,
   ] { identical(@roster.walks_home, old @roster.walks_home) }
@@ -265,9 +264,7 @@ fn Tree.take_answer(edit self, id: HouseholdId, named: HouseholdId, answer: Answ
 
   // An answer makes nobody silent.
   prove home.contact is not :silent(_) or @found_silent(id) is not none
-  visitor = @roster.visitor_to(id)
-  prove every volunteer: HouseholdId { visitor == volunteer or @last_door(volunteer, id) is none }
-  @cross_off(id, answer.source.reporter(), answer.at, visitor)
+  @cross_off(id, answer.source.reporter(), answer.at, :answered)
   prove every volunteer: HouseholdId { @follows_answer(old self, volunteer, id, answer, false) }
   if answer.condition is :needs_help {
     spec crossed = self
@@ -291,7 +288,7 @@ fn Tree.take_answer(edit self, id: HouseholdId, named: HouseholdId, answer: Answ
         @roster,
         volunteer,
         own_report(volunteer, id, answer.source.reporter()),
-        (old self).last_door(volunteer, id),
+        (old @roster).last_door(volunteer, id, old @homes),
         false,
         volunteer == id,
       )
@@ -349,7 +346,7 @@ export fn Tree.report_miss(edit self, id: HouseholdId, miss: Miss, reporter: Per
           old @roster,
           volunteer,
           id,
-          (old self).last_door(volunteer, id),
+          (old @roster).last_door(volunteer, id, old @homes),
           false,
         )
       } else {
@@ -379,9 +376,8 @@ export fn Tree.report_miss(edit self, id: HouseholdId, miss: Miss, reporter: Per
   report = MissReport { miss, reporter, at }
   if @home(id).counted.has(report) { fail :already_counted }
 
-  holder = if reporter is :neighbor(volunteer) { volunteer } else { none }
-  given_at = if holder is none { none } else { @roster.given_at.get(id) }
-  @cross_off(id, reporter, at, holder)
+  given_at = if reporter is :coordinator { none } else { @roster.given_at.get(id) }
+  @cross_off(id, reporter, at, :missed)
   @homes[id].record_miss(report, counts_as, given_at)
   proof rounds_stay_true(old @homes, @homes, @streets.stretches)
 }
@@ -520,15 +516,8 @@ export fn Tree.open_street(edit self, street: StreetId) fails Refusal {
   @streets.set_closed(street, false)
 }
 
-// Takes a household that has been reported on off its volunteer's task. If it was `visitor`'s last
-// door, they start for home.
-fn Tree.cross_off(
-  edit self,
-  id: HouseholdId,
-  reporter: Person?,
-  at: Moment,
-  visitor: HouseholdId?,
-) {
+// Takes a household that has been reported on off its volunteer's task, and credits the reporter.
+fn Tree.cross_off(edit self, id: HouseholdId, reporter: Person?, at: Moment, outcome: Outcome) {
   claim @roster.holder_of(id) is :coordinator
   claim identical(self, Tree { ..old self, roster: @roster })
   claim @crosses_off(old self, reporter, id) and @credits_report(old self, reporter, id, at)
@@ -549,60 +538,20 @@ fn Tree.cross_off(
 
   claim every volunteer: HouseholdId {
     reported = own_report(volunteer, id, reporter)
-    last_door = if visitor == volunteer { (old self).last_door(volunteer, id) } else { none }
+    may_end_round = outcome is :answered or reporter == :neighbor(volunteer)
+    last_door = if may_end_round { (old @roster).last_door(volunteer, id, @homes) } else { none }
     @roster.follows_visitor(old @roster, volunteer, reported, last_door, false)
   }
 
-  if reporter is :neighbor(volunteer) { @roster.note_door(volunteer, id) }
-  @take_back(id, reporter)
-  if visitor is some(volunteer) { @leave_if_last(volunteer, id) }
+  proof if @roster.holder_of(id) is :neighbor(holder) {
+    task = @task_of(holder)
+    is_own = reporter == :neighbor(holder)
+    @filter_keeps_early_first(task.households(), id)
+    @rest_is_sound(holder, task, task.without(id, is_own), id, is_own)
+  }
+
+  @roster.cross_off(id, reporter, outcome, @homes)
   if reporter is :neighbor(volunteer) { @roster.note_report(volunteer, id, at) }
-}
-
-// Starts a volunteer for home if this was the only door left of the round that they were last told
-// of. That round may have been called off since, so it isn't enough that they have no task.
-fn Tree.leave_if_last(edit self, volunteer: HouseholdId, id: HouseholdId) {
-  proved require @roster.holder_of(id) is :coordinator
-  claim identical(self, Tree { ..old self, roster: @roster })
-  claim identical(@roster.tasks, old @roster.tasks)
-    and identical(@roster.outings, old @roster.outings)
-  claim every other: HouseholdId {
-    from = if other == volunteer { (old self).last_door(volunteer, id) } else { none }
-    @roster.starts_home(old @roster, other, from)
-  }
-
-  if not @roster.is_free(volunteer) or @roster.is_walking_home(volunteer) { return }
-  told = @roster.last_told(volunteer)
-  door = told.door_of(id) else return
-  if told.households().all(other => other == id or not @is_unreached(other)) {
-    @roster.leave_door(volunteer, door)
-  }
-}
-
-// Gives a household that has been reported on back to the coordinator.
-fn Tree.take_back(edit self, id: HouseholdId, reporter: Person?) {
-  claim @roster.holder_of(id) is :coordinator
-  claim identical(self, Tree { ..old self, roster: @roster })
-  claim every volunteer: HouseholdId {
-    is_own = reporter == :neighbor(volunteer)
-    loses_only(@task_of(volunteer), (old self).task_of(volunteer), id, is_own)
-  }
-
-  claim every volunteer: HouseholdId {
-    @roster.last_told(volunteer) == (old @roster).last_told(volunteer)
-  }
-
-  claim every volunteer, _ in @roster.tasks {
-    @roster.quiet_since.get(volunteer) == (old @roster).quiet_since.get(volunteer)
-  }
-
-  :neighbor(holder) = @roster.holder_of(id) else return
-  task = @task_of(holder)
-  proof @filter_keeps_early_first(task.households(), id)
-  rest = task.without(id, reporter == :neighbor(holder))
-  proof @rest_is_sound(holder, task, rest, id, reporter == :neighbor(holder))
-  @roster.assign(holder, rest)
-  prove if @roster.holder_of(id) is :neighbor(other) { @task_of(other).has(id) }
 }
 
 proof fn Tree.filter_keeps_early_first(self, ids: [HouseholdId], id: HouseholdId) {

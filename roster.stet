@@ -2,7 +2,7 @@
 
 part walk_home, walk_terms
 
-import ./households { HouseholdId, Person }
+import ./households { Homes, HouseholdId, Person }
 import ./streets { Route }
 import ./tasks { Door, Task }
 
@@ -119,6 +119,26 @@ pub fn Roster.assign(edit self, volunteer: HouseholdId, task: Task) {
   } else {
     @tasks[volunteer] = task
   }
+}
+
+// Gives a household that has been reported on back to the coordinator.
+fn Roster.take_back(edit self, id: HouseholdId, reporter: Person?) {
+  claim @takes_back(old self, id, reporter)
+
+  :neighbor(holder) = @holder_of(id) else return
+  @assign(holder, @task_of(holder).without(id, reporter == :neighbor(holder)))
+}
+
+// The household is off its task. Nobody has been told, and no timer that's running has moved.
+pub spec fn Roster.takes_back(self, before: Roster, id: HouseholdId, reporter: Person?) -> Bool {
+  @holder_of(id) is :coordinator
+    and identical(@told, before.told)
+    and (every volunteer, _ in @tasks {
+      @quiet_since.get(volunteer) == before.quiet_since.get(volunteer)
+    })
+    and every volunteer: HouseholdId {
+      @task_of(volunteer) == before.task_of(volunteer).without(id, reporter == :neighbor(volunteer))
+    }
 }
 
 // Notes that a volunteer reported on a household, so they needn't be told that it's off their list.

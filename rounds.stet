@@ -2,8 +2,6 @@
 
 part of phonetree
 
-import ./tasks { Door, Round, Task }
-
 // Returns a round that starts at `first`, and takes on as many of the other knocks as fit.
 fn Tree.make_round(
   self,

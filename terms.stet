@@ -4,14 +4,10 @@
 
 part of phonetree
 
-import ./tasks { Door, Round, Task }
-
 // Any answer takes a household off the list of unreached homes, so this covers all but "safe".
 spec fn Tree.needs_help(self, id: HouseholdId) -> Bool {
   @answer_of(id) is some(answer) and answer.condition is not :safe
 }
-
-type Homes = Map<HouseholdId, Home>
 
 // The terms about a round take just the fields that they read, so that a proof needn't look inside
 // them when only the roster changes.
@@ -300,17 +296,6 @@ spec fn Tree.keeps_homes_except(self, before: Tree, id: HouseholdId) -> Bool {
   }
 }
 
-// Returns a household's door, if it's all that's left of the round that a volunteer was last told
-// of, and they haven't started home yet.
-spec fn Tree.last_door(self, volunteer: HouseholdId, id: HouseholdId) -> Door? {
-  (told, task) = (@roster.last_told(volunteer), @task_of(volunteer))
-  has_another = any other: HouseholdId {
-    other != id and (task.has(other) or (told.has(other) and @is_unreached(other)))
-  }
-
-  if has_another or @roster.walks_home.has(volunteer) { none } else { told.door_of(id) }
-}
-
 spec fn Tree.follows_answer(
   self,
   before: Tree,
@@ -324,7 +309,7 @@ spec fn Tree.follows_answer(
     before.roster,
     volunteer,
     reported,
-    before.last_door(volunteer, id),
+    before.roster.last_door(volunteer, id, before.homes),
     is_stopped,
   )
 }
@@ -395,11 +380,6 @@ spec fn Tree.counts_each(self, start: Tree, ids: [HouseholdId], answer: Answer) 
   any before: Tree {
     before.counts_each(start, ids[..ids.size - 1], answer) and @counts_answer(before, last, answer)
   }
-}
-
-// Returns the household that was reported on, if it was this volunteer who reported.
-spec fn own_report(volunteer: HouseholdId, id: HouseholdId, reporter: Person?) -> HouseholdId? {
-  if reporter == :neighbor(volunteer) { id } else { none }
 }
 
 // The volunteer was found at home, or on a walk with no closed street, and is left as they were.

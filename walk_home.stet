@@ -1,4 +1,7 @@
 // Where a visitor starts home from, how long they walk, and which way home they were sent.
+//
+// They start from the last door of their round to be crossed off. But if the round is called off,
+// they start from the door that they last reported on, if there is one.
 
 part of roster
 
@@ -12,6 +15,34 @@ pub data Outing {
 
 // A visitor's way back from a household's door. It's timed from the first plan that sees it.
 pub data WalkHome { door: HouseholdId, route: Route, since: Moment? = none }
+
+// What a report says of a household.
+pub type Outcome = answered | missed
+
+// Takes a household that has been reported on off its volunteer's task. Anyone's answer for a
+// visitor's last door starts them home from it, but a miss only does if it's their own.
+pub fn Roster.cross_off(
+  edit self,
+  id: HouseholdId,
+  reporter: Person?,
+  outcome: Outcome,
+  homes: Homes,
+) {
+  claim @takes_back(old self, id, reporter)
+  claim every volunteer: HouseholdId {
+    reported = own_report(volunteer, id, reporter)
+    may_end_round = outcome is :answered or reporter == :neighbor(volunteer)
+    last_door = if may_end_round { (old self).last_door(volunteer, id, homes) } else { none }
+    @follows_visitor(old self, volunteer, reported, last_door, false)
+  }
+
+  if reporter is :neighbor(volunteer) { @note_door(volunteer, id) }
+  @take_back(id, reporter)
+  match outcome {
+    :answered => if @visitor_to(id) is some(visitor) { @leave_if_last(visitor, id, homes) }
+    :missed => if reporter is :neighbor(volunteer) { @leave_if_last(volunteer, id, homes) }
+  }
+}
 
 // Takes a volunteer's task away. A visitor who has reported on a door starts home from there.
 pub fn Roster.call_off(edit self, volunteer: HouseholdId) {
@@ -33,7 +64,7 @@ pub fn Roster.call_off(edit self, volunteer: HouseholdId) {
 
 // Notes a volunteer's report, if it's on a door of their round. If that has been called off, they
 // don't know it yet, and start home from this door.
-pub fn Roster.note_door(edit self, volunteer: HouseholdId, id: HouseholdId) {
+fn Roster.note_door(edit self, volunteer: HouseholdId, id: HouseholdId) {
   claim identical(self, Roster { ..old self, outings: @outings, walks_home: @walks_home })
   claim every other: HouseholdId {
     @follows_visitor(old self, other, if other == volunteer { id } else { none }, none, false)
@@ -46,7 +77,7 @@ pub fn Roster.note_door(edit self, volunteer: HouseholdId, id: HouseholdId) {
 }
 
 // Returns whoever thinks that they're to visit this household, even if that has been called off.
-pub fn Roster.visitor_to(self, id: HouseholdId) -> HouseholdId? {
+fn Roster.visitor_to(self, id: HouseholdId) -> HouseholdId? {
   claim every volunteer: HouseholdId {
     told = @last_told(volunteer)
     (result == volunteer) == (told is :visit(_) and told.has(id))
@@ -59,8 +90,28 @@ pub fn Roster.visitor_to(self, id: HouseholdId) -> HouseholdId? {
   none
 }
 
-// Starts a volunteer for home from this door.
-pub fn Roster.leave_door(edit self, volunteer: HouseholdId, door: Door) {
+// Starts a volunteer for home if this was the only door left of the round that they were last told
+// of. That round may have been called off since, so it isn't enough that they have no task.
+fn Roster.leave_if_last(edit self, volunteer: HouseholdId, id: HouseholdId, homes: Homes) {
+  proved require @holder_of(id) is :coordinator
+  claim identical(self, Roster { ..old self, walks_home: @walks_home })
+  claim every other: HouseholdId {
+    from = if other == volunteer { (old self).last_door(volunteer, id, homes) } else { none }
+    @starts_home(old self, other, from)
+  }
+
+  if not @is_free(volunteer) or @is_walking_home(volunteer) { return }
+  told = @last_told(volunteer)
+  door = told.door_of(id) else return
+  has_another = told.households().any(other => {
+    other != id and homes.get(other) is some(home) and home.is_unreached()
+  })
+
+  if not has_another { @leave_door(volunteer, door) }
+}
+
+// Every walk home starts here.
+fn Roster.leave_door(edit self, volunteer: HouseholdId, door: Door) {
   proved require @is_free(volunteer)
 
   @walks_home[volunteer] = WalkHome { door: door.household, route: door.way_home }

@@ -45,6 +45,23 @@ pub spec fn Roster.starts_home(self, before: Roster, volunteer: HouseholdId, fro
     }
 }
 
+// Returns the household that was reported on, if it was this volunteer who reported.
+pub spec fn own_report(volunteer: HouseholdId, id: HouseholdId, reporter: Person?) -> HouseholdId? {
+  if reporter == :neighbor(volunteer) { id } else { none }
+}
+
+// Returns a household's door, if it's all that's left of the round that a volunteer was last told
+// of, and they haven't started home yet.
+pub spec fn Roster.last_door(self, volunteer: HouseholdId, id: HouseholdId, homes: Homes) -> Door? {
+  (told, task) = (@last_told(volunteer), @task_of(volunteer))
+  has_another = any other: HouseholdId {
+    is_unreached = homes.get(other) is some(home) and home.is_unreached()
+    other != id and (task.has(other) or (told.has(other) and is_unreached))
+  }
+
+  if has_another or @walks_home.has(volunteer) { none } else { told.door_of(id) }
+}
+
 // Returns the walk that a plan at this time finds a volunteer on, or none if it finds them home.
 pub spec fn Roster.walk_left(self, volunteer: HouseholdId, now: Moment) -> WalkHome? {
   walk = try @walks_home.get(volunteer)

@@ -2,8 +2,6 @@
 
 part of phonetree
 
-import ../tasks { Door, Round, Task }
-
 // What holds of a round at each step of making it.
 spec fn Tree.is_sound(self, visitor: HouseholdId, round: Round) -> Bool {
   round.doors.size > 0
