@@ -10,7 +10,7 @@ import ./households {
   Answer, Home, Homes, Household, HouseholdId, Miss, MissReport, Misses, Offer, Person, Refusal,
 }
 import ./policy { BadPolicy, Policy }
-import ./roster { Assignment, Outcome, Outing, Roster, WalkHome, own_report }
+import ./roster { Assignment, Event, Outcome, Outing, Roster, WalkHome }
 import ./streets { PlaceId, Reach, Route, StreetId, StreetMap, Stretch }
 import ./tasks { Door, Round, Task }
 
@@ -212,8 +212,7 @@ export fn Tree.report_answer(edit self, id: HouseholdId, answer: Answer) fails R
   // own answer is noted, and their need for help calls their round off.
   claim if succeeds {
     every volunteer: HouseholdId {
-      is_stopped = volunteer == id and answer.condition is :needs_help
-      @follows_answer(old self, volunteer, id, answer, is_stopped)
+      @roster.walk_follows(old @roster, volunteer, (old self).answer_event(volunteer, id, answer))
     }
   }
 
@@ -265,7 +264,6 @@ fn Tree.take_answer(edit self, id: HouseholdId, named: HouseholdId, answer: Answ
   // An answer makes nobody silent.
   prove home.contact is not :silent(_) or @found_silent(id) is not none
   @cross_off(id, answer.source.reporter(), answer.at, :answered)
-  prove every volunteer: HouseholdId { @follows_answer(old self, volunteer, id, answer, false) }
   if answer.condition is :needs_help {
     spec crossed = self
     prove not (old self).task_of(id).has(id)
@@ -280,17 +278,15 @@ fn Tree.take_answer(edit self, id: HouseholdId, named: HouseholdId, answer: Answ
 
     @roster.call_off(id)
     prove every volunteer: HouseholdId {
-      @follows_answer(old self, volunteer, id, answer, volunteer == id)
+      @roster.walk_follows(old @roster, volunteer, (old self).answer_event(volunteer, id, answer))
     } by {
       follows_on(
         old @roster,
         crossed.roster,
         @roster,
         volunteer,
-        own_report(volunteer, id, answer.source.reporter()),
-        (old @roster).last_door(volunteer, id, old @homes),
-        false,
-        volunteer == id,
+        (old @roster).report_event(volunteer, id, answer.source.reporter(), :answered, old @homes),
+        is_stopped: volunteer == id,
       )
     }
   }
@@ -341,17 +337,8 @@ export fn Tree.report_miss(edit self, id: HouseholdId, miss: Miss, reporter: Per
   // Only a visitor's own miss starts them for home.
   claim if succeeds {
     every volunteer: HouseholdId {
-      if reporter == :neighbor(volunteer) {
-        @roster.follows_visitor(
-          old @roster,
-          volunteer,
-          id,
-          (old @roster).last_door(volunteer, id, old @homes),
-          false,
-        )
-      } else {
-        @roster.follows_visitor(old @roster, volunteer, none, none, false)
-      }
+      event = (old @roster).report_event(volunteer, id, reporter, :missed, old @homes)
+      @roster.walk_follows(old @roster, volunteer, event)
     }
   }
 
@@ -414,7 +401,7 @@ export fn Tree.report_offer(edit self, id: HouseholdId, offer: Offer) fails Refu
     }
 
     @task_of(volunteer) == if is_kept { task } else { :nothing }
-      and @roster.follows_visitor(old @roster, volunteer, none, none, not is_kept)
+      and @roster.walk_follows(old @roster, volunteer, Event { is_stopped: not is_kept })
   }
 
   edit home = @homes.get(id) else fail :unknown_household(id)
@@ -443,13 +430,8 @@ export fn Tree.close_street(edit self, street: StreetId) fails Refusal {
 
   claim if succeeds {
     every volunteer: HouseholdId {
-      @roster.follows_visitor(
-        old @roster,
-        volunteer,
-        none,
-        none,
-        (old self).task_of(volunteer).takes_street(street),
-      )
+      is_stopped = (old self).task_of(volunteer).takes_street(street)
+      @roster.walk_follows(old @roster, volunteer, Event { is_stopped })
     }
   }
 
@@ -469,7 +451,7 @@ export fn Tree.close_street(edit self, street: StreetId) fails Refusal {
     }
 
     invariant every other: HouseholdId {
-      @roster.follows_visitor(old @roster, other, none, none, blocked[..at].has(other))
+      @roster.walk_follows(old @roster, other, Event { is_stopped: blocked[..at].has(other) })
     }
 
     invariant every other, _ in @roster.tasks {
@@ -483,23 +465,16 @@ export fn Tree.close_street(edit self, street: StreetId) fails Refusal {
     spec before = @roster
     @roster.call_off(volunteer)
     prove every other: HouseholdId {
-      @roster.follows_visitor(
-        old @roster,
-        other,
-        none,
-        none,
-        blocked[..at].has(other) or other == volunteer,
-      )
+      is_stopped = blocked[..at].has(other) or other == volunteer
+      @roster.walk_follows(old @roster, other, Event { is_stopped })
     } by {
       follows_on(
         old @roster,
         before,
         @roster,
         other,
-        none,
-        none,
-        blocked[..at].has(other),
-        other == volunteer,
+        Event { is_stopped: blocked[..at].has(other) },
+        is_stopped: other == volunteer,
       )
     }
   }
@@ -537,10 +512,8 @@ fn Tree.cross_off(edit self, id: HouseholdId, reporter: Person?, at: Moment, out
   }
 
   claim every volunteer: HouseholdId {
-    reported = own_report(volunteer, id, reporter)
-    may_end_round = outcome is :answered or reporter == :neighbor(volunteer)
-    last_door = if may_end_round { (old @roster).last_door(volunteer, id, @homes) } else { none }
-    @roster.follows_visitor(old @roster, volunteer, reported, last_door, false)
+    event = (old @roster).report_event(volunteer, id, reporter, outcome, old @homes)
+    @roster.walk_follows(old @roster, volunteer, event)
   }
 
   proof if @roster.holder_of(id) is :neighbor(holder) {

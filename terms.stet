@@ -296,22 +296,12 @@ spec fn Tree.keeps_homes_except(self, before: Tree, id: HouseholdId) -> Bool {
   }
 }
 
-spec fn Tree.follows_answer(
-  self,
-  before: Tree,
-  volunteer: HouseholdId,
-  id: HouseholdId,
-  answer: Answer,
-  is_stopped: Bool,
-) -> Bool {
-  reported = own_report(volunteer, id, answer.source.reporter())
-  @roster.follows_visitor(
-    before.roster,
-    volunteer,
-    reported,
-    before.roster.last_door(volunteer, id, before.homes),
-    is_stopped,
-  )
+// An answer is a report, and also stops its own household if that needs help.
+spec fn Tree.answer_event(self, volunteer: HouseholdId, id: HouseholdId, answer: Answer) -> Event {
+  Event {
+    ..@roster.report_event(volunteer, id, answer.source.reporter(), :answered, @homes),
+    is_stopped: volunteer == id and answer.condition is :needs_help,
+  }
 }
 
 spec fn Tree.is_outdated(self, id: HouseholdId, answer: Answer) -> Bool {
@@ -367,10 +357,11 @@ spec fn Tree.counts_answer(self, before: Tree, id: HouseholdId, answer: Answer) 
     and @crosses_off(before, reporter, id)
     and @credits_report(before, reporter, id, answer.at)
     and every volunteer: HouseholdId {
-      is_stopped = volunteer == id and answer.condition is :needs_help
+      event = before.answer_event(volunteer, id, answer)
       is_own = reporter == :neighbor(volunteer)
-      @follows_answer(before, volunteer, id, answer, is_stopped)
-        and (is_stopped or loses_only(@task_of(volunteer), before.task_of(volunteer), id, is_own))
+      @roster.walk_follows(before.roster, volunteer, event)
+        and (event.is_stopped
+          or loses_only(@task_of(volunteer), before.task_of(volunteer), id, is_own))
     }
 }
 

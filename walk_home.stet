@@ -30,10 +30,8 @@ pub fn Roster.cross_off(
 ) {
   claim @takes_back(old self, id, reporter)
   claim every volunteer: HouseholdId {
-    reported = own_report(volunteer, id, reporter)
-    may_end_round = outcome is :answered or reporter == :neighbor(volunteer)
-    last_door = if may_end_round { (old self).last_door(volunteer, id, homes) } else { none }
-    @follows_visitor(old self, volunteer, reported, last_door, false)
+    event = (old self).report_event(volunteer, id, reporter, outcome, homes)
+    @walk_follows(old self, volunteer, event)
   }
 
   if reporter is :neighbor(volunteer) { @note_door(volunteer, id) }
@@ -48,7 +46,7 @@ pub fn Roster.cross_off(
 pub fn Roster.call_off(edit self, volunteer: HouseholdId) {
   claim every other: HouseholdId {
     @task_of(other) == (if other == volunteer { :nothing } else { (old self).task_of(other) })
-      and @follows_visitor(old self, other, none, none, other == volunteer)
+      and @walk_follows(old self, other, Event { is_stopped: other == volunteer })
   }
 
   claim every other, _ in @tasks { @quiet_since.get(other) == (old @quiet_since).get(other) }
@@ -67,7 +65,7 @@ pub fn Roster.call_off(edit self, volunteer: HouseholdId) {
 fn Roster.note_door(edit self, volunteer: HouseholdId, id: HouseholdId) {
   claim identical(self, Roster { ..old self, outings: @outings, walks_home: @walks_home })
   claim every other: HouseholdId {
-    @follows_visitor(old self, other, if other == volunteer { id } else { none }, none, false)
+    @walk_follows(old self, other, Event { reported: if other == volunteer { id } else { none } })
   }
 
   edit outing = @outings.get(volunteer) else return

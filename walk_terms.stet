@@ -3,25 +3,47 @@
 
 part of roster
 
-// What a report, an offer or a closure does to a visitor. They may have `reported` on a household,
-// had their `last_door` crossed off, or been stopped. If their round is called off, they start home
-// from the door that they last reported on, and otherwise from that last door. Nothing else starts
-// or changes a walk.
-pub spec fn Roster.follows_visitor(
+// What one report, offer or closure means for one volunteer.
+pub data Event {
+  // They reported on this household themselves.
+  reported: HouseholdId? = none,
+  // This door was crossed off, and was the last that they had.
+  last_door: Door? = none,
+  // Their task was taken away.
+  is_stopped: Bool = false,
+}
+
+// Anyone's answer crosses off a visitor's last door, but a miss only does if it's their own.
+pub spec fn Roster.report_event(
+  self,
+  volunteer: HouseholdId,
+  id: HouseholdId,
+  reporter: Person?,
+  outcome: Outcome,
+  homes: Homes,
+) -> Event {
+  is_own = reporter == :neighbor(volunteer)
+  Event {
+    reported: if is_own { id } else { none },
+    last_door: if is_own or outcome is :answered { @last_door(volunteer, id, homes) } else { none },
+  }
+}
+
+// If a visitor's round is called off, they start home from the door that they last reported on, and
+// otherwise from their last door. Nothing else starts or changes a walk.
+pub spec fn Roster.walk_follows(
   self,
   before: Roster,
   volunteer: HouseholdId,
-  reported: HouseholdId?,
-  last_door: Door?,
-  is_stopped: Bool,
+  event: Event,
 ) -> Bool {
   opaque
   outing = @outings.get(volunteer)
   was = before.outings.get(volunteer)
-    else return outing is none and @starts_home(before, volunteer, last_door)
-  own_door = was.doors.first_where(door => reported == door.household)
+    else return outing is none and @starts_home(before, volunteer, event.last_door)
+  own_door = was.doors.first_where(door => event.reported == door.household)
   last_reported = own_door else was.last_reported
-  is_stopped_now = is_stopped and before.task_of(volunteer) is :visit(_)
+  is_stopped_now = event.is_stopped and before.task_of(volunteer) is :visit(_)
   turned_at = if is_stopped_now {
     last_reported
   } else if was.is_called_off and before.is_free(volunteer) {
@@ -31,7 +53,7 @@ pub spec fn Roster.follows_visitor(
   }
 
   outing == Outing { ..was, last_reported, is_called_off: was.is_called_off or is_stopped_now }
-    and @starts_home(before, volunteer, turned_at else last_door)
+    and @starts_home(before, volunteer, turned_at else event.last_door)
 }
 
 // The volunteer is on this door's way home, and isn't being timed yet. With no door, their walk is
@@ -43,11 +65,6 @@ pub spec fn Roster.starts_home(self, before: Roster, volunteer: HouseholdId, fro
     } else {
       before.walks_home.get(volunteer)
     }
-}
-
-// Returns the household that was reported on, if it was this volunteer who reported.
-pub spec fn own_report(volunteer: HouseholdId, id: HouseholdId, reporter: Person?) -> HouseholdId? {
-  if reporter == :neighbor(volunteer) { id } else { none }
 }
 
 // Returns a household's door, if it's all that's left of the round that a volunteer was last told

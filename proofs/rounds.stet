@@ -173,17 +173,18 @@ proof fn follows_on(
   second: Roster,
   third: Roster,
   volunteer: HouseholdId,
-  reported: HouseholdId?,
-  last_door: Door?,
-  was_stopped: Bool,
+  event: Event,
   is_stopped: Bool,
 ) {
-  require second.follows_visitor(first, volunteer, reported, last_door, was_stopped)
-  require third.follows_visitor(second, volunteer, none, none, is_stopped)
+  require second.walk_follows(first, volunteer, event)
+  require third.walk_follows(second, volunteer, Event { is_stopped })
   require not is_stopped
     or (second.task_of(volunteer) is :visit(_))
-      == (first.task_of(volunteer) is :visit(_) and not was_stopped)
-  claim third.follows_visitor(first, volunteer, reported, last_door, was_stopped or is_stopped)
+      == (first.task_of(volunteer) is :visit(_) and not event.is_stopped)
+  claim third.walk_follows(first, volunteer, Event {
+    ..event,
+    is_stopped: event.is_stopped or is_stopped,
+  })
 }
 
 // What's true of a round depends only on what each household gave at sign-up.
