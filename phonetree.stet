@@ -4,7 +4,9 @@
 // A panic would end the daemon, so every index and sum has to be proved.
 must only panic explicitly
 
-part buildings, planning, rounds, warnings, overview, terms, proofs/planning, proofs/rounds
+part buildings, overview
+part planning, silence, warnings, queue, rounds
+part terms, proofs/planning, proofs/rounds
 
 import ./households {
   Answer, Home, Homes, Household, HouseholdId, Miss, MissReport, Misses, Offer, Person, Refusal,

@@ -142,31 +142,7 @@ export fn Tree.plan(edit self, now: Moment) -> Plan {
 
   claim every volunteer in result.gone_silent { not (old @roster).walks_home.has(volunteer) }
 
-  gone_silent = @roster.tasks.keys().filter(volunteer => @is_overdue(volunteer, now))
-  prove every volunteer: HouseholdId { gone_silent.has(volunteer) == @is_silent(volunteer, now) }
-  for at, volunteer in gone_silent {
-    invariant every other: HouseholdId {
-      if gone_silent[..at].has(other) {
-        not @is_on_duty(other) and @roster.is_free(other)
-      } else {
-        @is_on_duty(other) == (old self).is_on_duty(other)
-          and @task_of(other) == (old self).task_of(other)
-          and @roster.quiet_since.get(other) == (old @roster).quiet_since.get(other)
-      }
-    }
-
-    invariant every other: HouseholdId {
-      @found_silent(other)
-        == if gone_silent[..at].has(other) { now } else { (old self).found_silent(other) }
-    }
-
-    invariant every id, home in old @homes {
-      @homes.get(id) is some(kept) and kept.has_same_misses(home) and kept.offer == home.offer
-    }
-
-    @stand_down(volunteer, now)
-  }
-
+  gone_silent = @stand_down_silent(now)
   @cap_dates(now)
   @roster.time_walks(now)
   prove every id: HouseholdId { @offer_of(id) == (old self).offer_of(id) }
@@ -200,23 +176,6 @@ export fn Tree.plan(edit self, now: Moment) -> Plan {
   }
 
   Plan { assignments, gone_silent, warnings }
-}
-
-fn Tree.is_overdue(self, volunteer: HouseholdId, now: Moment) -> Bool {
-  since = @roster.quiet_since.get(volunteer) else return false
-  walking = if @task_of(volunteer) is :visit(round) { 1s * round.meters } else { 0s }
-  now - since >= @policy.patience + walking
-}
-
-fn Tree.stand_down(edit self, volunteer: HouseholdId, now: Moment) {
-  claim every id: HouseholdId {
-    @is_on_duty(id) == (id != volunteer and (old self).is_on_duty(id))
-      and @found_silent(id) == if id == volunteer { now } else { (old self).found_silent(id) }
-  }
-
-  @roster.assign(volunteer, :nothing)
-  edit home = @homes.get(volunteer) else panic("only a household can have a task")
-  home.mark_silent(now)
 }
 
 fn Tree.cap_dates(edit self, now: Moment) {
@@ -397,73 +356,6 @@ fn Tree.find_knocks(
   }
 
   (unphoned, knocks)
-}
-
-fn Tree.can_be_phoned(self, id: HouseholdId, spoken: [Text]) -> Bool {
-  @homes.get(id) is some(home) and home.can_be_phoned(@policy, spoken)
-}
-
-// Returns the languages of the callers among these volunteers, so that a household needn't be tried
-// against each caller.
-fn Tree.callers_languages(self, volunteers: [HouseholdId]) -> List<Text> {
-  claim every id: HouseholdId {
-    @can_be_phoned(id, result) == any volunteer in volunteers { @may_call(volunteer, id) }
-  }
-
-  var spoken = List<Text>()
-  for at, volunteer in volunteers {
-    invariant every tag in spoken {
-      any caller in volunteers { @calls_in(caller, tag) }
-    }
-
-    invariant every caller in volunteers[..at] {
-      every tag: Text {
-        if @calls_in(caller, tag) { spoken.has(tag) }
-      }
-    }
-
-    home = @home(volunteer)
-    if home.is_caller() { add_new_tags(edit spoken, home.household.languages) }
-  }
-
-  spoken
-}
-
-fn add_new_tags(edit known: List<Text>, tags: [Text]) {
-  claim every tag: Text { known.has(tag) == ((old known).has(tag) or tags.has(tag)) }
-
-  for tag in tags {
-    if not known.has(tag) { known.push(tag) }
-  }
-}
-
-fn Tree.crew(self) -> List<HouseholdId> {
-  claim every id: HouseholdId { result.has(id) == @is_on_duty(id) }
-
-  @homes.filter_map((id, home) => if home.is_on_duty() { id } else { none })
-}
-
-// Returns the unreached households, in the order that they're to be checked.
-fn Tree.queue(self, spoken: [Text]) -> List<HouseholdId> {
-  proved require @lists_languages(spoken)
-  claim every id: HouseholdId { result.has(id) == @is_unreached(id) }
-  claim result.size == @homes.count((_, home) => home.answer is none)
-  claim @has_early_first(result) and @has_knocks_first(result)
-
-  unreached = @homes.filter_map((id, home) => if home.is_unreached() { id } else { none })
-
-  // Knocks come before calls, or the calls would use up the few who can walk. But a door that has
-  // been tried comes after everyone who hasn't been visited.
-  unreached.sorted_by(id => {
-    home = @home(id)
-    (
-      not home.household.is_early,
-      home.visits.count,
-      home.is_worth_phoning(@policy),
-      home.can_be_phoned(@policy, spoken),
-      home.calls.count,
-    )
-  })
 }
 
 // An early household that joins a full list pushes the last call back to the coordinator. That

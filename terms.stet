@@ -82,6 +82,20 @@ spec fn Tree.found_silent(self, volunteer: HouseholdId) -> Moment? {
   if (try @homes.get(volunteer)).contact is :silent(found) { found } else { none }
 }
 
+// These volunteers were found silent now, and are off duty with no task. The rest are as they were.
+spec fn Tree.stands_down(self, before: Tree, silent: [HouseholdId], now: Moment) -> Bool {
+  every id: HouseholdId {
+    if silent.has(id) {
+      @found_silent(id) == now and not @is_on_duty(id) and @roster.is_free(id)
+    } else {
+      @found_silent(id) == before.found_silent(id)
+        and @is_on_duty(id) == before.is_on_duty(id)
+        and @task_of(id) == before.task_of(id)
+        and @roster.quiet_since.get(id) == before.roster.quiet_since.get(id)
+    }
+  }
+}
+
 // A report on a household that its reporter was told to check moves their timer forward to its
 // date. It never moves a timer back, or anyone else's at all.
 spec fn Tree.credits_report(
