@@ -5,7 +5,7 @@
 must only panic explicitly
 
 part buildings, overview
-part planning, silence, warnings, queue, rounds
+part planning, silence, warnings, queue, calls, visits, rounds, range
 part terms, proofs/planning, proofs/rounds
 
 import ./households {
@@ -556,20 +556,4 @@ spec fn Tree.has_early_first(self, ids: [HouseholdId]) -> Bool {
   every later in 0..ids.size {
     every sooner in 0..later { @is_early(ids[sooner]) or not @is_early(ids[later]) }
   }
-}
-
-fn Tree.may_call(self, volunteer: HouseholdId, id: HouseholdId) -> Bool {
-  @homes.get(volunteer) is some(caller)
-    and caller.is_on_duty()
-    and caller.offer.will_call
-    and @homes.get(id) is some(home)
-    and home.is_worth_phoning(@policy)
-    and caller.shares_language(home)
-}
-
-fn Tree.may_walk(self, volunteer: HouseholdId, meters: Int) -> Bool {
-  @homes.get(volunteer) is some(visitor)
-    and visitor.is_on_duty()
-    and visitor.offer.will_visit
-    and meters <= visitor.offer.max_meters
 }

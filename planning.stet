@@ -357,178 +357,3 @@ fn Tree.find_knocks(
 
   (unphoned, knocks)
 }
-
-// An early household that joins a full list pushes the last call back to the coordinator. That
-// call is later in the queue, so the same plan looks for another caller for it.
-fn Tree.find_caller(edit self, id: HouseholdId, volunteers: [HouseholdId]) {
-  proved require every volunteer in volunteers { not @roster.is_walking_home(volunteer) }
-  proved require @is_unreached(id) and @roster.holder_of(id) is :coordinator
-  claim identical(self, Tree { ..old self, roster: @roster })
-  claim @keeps_work_under_way(old self) and @gives_only(old self, id, false)
-  claim if @roster.holder_of(id) is :coordinator {
-    identical(self, old self) and every volunteer in volunteers {
-      if @may_call(volunteer, id) { @is_excused(volunteer, id, self) }
-    }
-  }
-
-  able =
-    volunteers.filter(volunteer => @may_call(volunteer, id) and @has_room_for_call(volunteer, id))
-  caller = able.min_by(volunteer => @caller_rank(volunteer, id)) else return
-  var list = @task_of(caller).households()
-  list.insert(@place_in_list(caller, id), id)
-  list.truncate(@policy.calls_per_list)
-
-  // Only an ordinary call can fall off the end.
-  spec before = @task_of(caller).households()
-  prove every at in 0..before.size {
-    if @is_early(before[at]) { at < list.size and list[at] == before[at] }
-  }
-
-  prove every other: HouseholdId {
-    if @task_of(caller).has(other) and @is_early(other) { list.has(other) }
-  }
-
-  prove @has_early_first(list)
-  @roster.assign(caller, :calls(list))
-}
-
-fn Tree.has_room_for_call(self, volunteer: HouseholdId, id: HouseholdId) -> Bool {
-  @task_of(volunteer) is not :visit(_) and @place_in_list(volunteer, id) < @policy.calls_per_list
-}
-
-// Returns how many of a volunteer's households would come before this one.
-fn Tree.place_in_list(self, volunteer: HouseholdId, id: HouseholdId) -> Size {
-  spec task = @task_of(volunteer)
-  claim if task is :nothing { result == 0 }
-  claim if task is :calls(ids) {
-    (result == 0) == (@is_early(id) and not any other in ids { @is_early(other) })
-  }
-
-  list = @task_of(volunteer).households()
-  if not @is_early(id) { return list.size }
-  list.find_where(other => not @is_early(other)) else list.size
-}
-
-// The lowest rank is chosen. That gets the call made soonest, and then saves those who can walk or
-// speak several languages for the households that need them.
-fn Tree.caller_rank(self, volunteer: HouseholdId, id: HouseholdId) -> (Int, Int, Bool, Int) {
-  caller = @home(volunteer)
-  list_size = @task_of(volunteer).households().size
-  (
-    @place_in_list(volunteer, id),
-    list_size,
-    caller.offer.will_visit,
-    caller.household.languages.size,
-  )
-}
-
-// An early household can take a volunteer off ordinary calls, but nobody who has set out is turned
-// back for it. `knocks` has the households that are due one, in the order of the queue.
-fn Tree.find_visitor(
-  edit self,
-  id: HouseholdId,
-  volunteers: [HouseholdId],
-  knocks: [HouseholdId],
-  now: Moment,
-) {
-  proved require every volunteer in volunteers { not @roster.is_walking_home(volunteer) }
-  proved require @is_unreached(id) and @roster.holder_of(id) is :coordinator
-  proved require @needs_visitor(id) and knocks.has(id)
-  proved require every other in knocks { @is_unreached(other) and @has_knocks_left(other) }
-  proved require @is_early(id) or every volunteer in volunteers {
-    @task_of(volunteer) is not :nothing or @has_no_early_spare(volunteer, knocks, now)
-  }
-
-  claim identical(self, Tree { ..old self, roster: @roster })
-  claim @makes_rounds_of(old self, knocks, now)
-  claim @keeps_work_under_way(old self) and @gives_only(old self, id, true)
-  claim if @roster.holder_of(id) is :coordinator {
-    identical(self, old self) and every volunteer in volunteers {
-      if @could_walk_to(volunteer, id) { @is_excused(volunteer, id, self) }
-    }
-  }
-
-  able = volunteers.filter(volunteer => @could_set_out(volunteer, id))
-  prove every volunteer in volunteers {
-    if @could_walk_to(volunteer, id) { able.has(volunteer) or @is_excused(volunteer, id, self) }
-  }
-
-  walker = @walkers_in_range(id, able).min_by(walker => @visitor_rank(walker, id)) else return
-  round = @make_round(walker.id, id, knocks, now)
-
-  prove able.has(walker.id)
-  prove @is_early(id) or @has_no_early_spare(walker.id, knocks, now)
-  prove has_early_doors_first(round, @homes)
-  prove every other: HouseholdId {
-    if @task_of(walker.id).has(other) { not @is_early(other) }
-  }
-
-  // Ending the calls first gives the visit a timer of its own.
-  spec before = self
-  spec given = round
-  @roster.assign(walker.id, :nothing)
-  prove every door in round.doors { @roster.holder_of(door.household) is :coordinator }
-  @roster.assign(walker.id, :visit(round))
-  prove @roster.holder_of(id) == :neighbor(walker.id)
-  proof @round_is_fair(before, walker.id, given, id, knocks, now)
-}
-
-fn Tree.could_set_out(self, volunteer: HouseholdId, id: HouseholdId) -> Bool {
-  @may_walk(volunteer, 0)
-    and @task_of(volunteer) is not :visit(_)
-    and @place_in_list(volunteer, id) == 0
-}
-
-data Walker { id: HouseholdId, meters: Int }
-
-// Returns the volunteers who have offered to walk as far as this household, by open streets.
-fn Tree.walkers_in_range(self, id: HouseholdId, volunteers: [HouseholdId]) -> List<Walker> {
-  claim every walker in result { volunteers.has(walker.id) and @could_walk_to(walker.id, id) }
-  claim every volunteer in volunteers {
-    if @could_walk_to(volunteer, id) {
-      any walker in result { walker.id == volunteer }
-    }
-  }
-
-  limit = volunteers.map(volunteer => @home(volunteer).offer.max_meters).max() else return []
-  places = volunteers.map(volunteer => @home(volunteer).household.place)
-  distances = @streets.distances(@home(id).household.place, places, limit)
-
-  var walkers = List<Walker>()
-  for at, volunteer in volunteers {
-    if distances[at] is some(meters) and @may_walk(volunteer, meters) {
-      walkers.push(Walker { id: volunteer, meters })
-    }
-  }
-
-  walkers
-}
-
-// Returns the households that none of these volunteers has offered to walk as far as.
-fn Tree.out_of_range(self, ids: [HouseholdId], volunteers: [HouseholdId]) -> Set<HouseholdId> {
-  claim every id: HouseholdId {
-    result.has(id)
-      == (ids.has(id) and every volunteer in volunteers { not @could_walk_to(volunteer, id) })
-  }
-
-  walkers = volunteers.filter(volunteer => @may_walk(volunteer, 0))
-  reaches = walkers.map(walker => {
-    home = @home(walker)
-    Reach { from: home.household.place, meters: home.offer.max_meters }
-  })
-
-  are_within = @streets.are_within(reaches, ids.map(id => @home(id).household.place))
-  var found = Set<HouseholdId>()
-  for at, id in ids {
-    if not are_within[at] { found.add(id) }
-  }
-
-  found
-}
-
-// The lowest rank is chosen. Anyone can see whether a household is safe, so a shared language is
-// only preferred.
-fn Tree.visitor_rank(self, walker: Walker, id: HouseholdId) -> (Bool, Bool, Int) {
-  is_understood = @home(walker.id).shares_language(@home(id))
-  (not is_understood, not @roster.is_free(walker.id), walker.meters)
-}

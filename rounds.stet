@@ -54,35 +54,6 @@ fn Tree.has_early_call(self, visitor: HouseholdId, now: Moment) -> Bool {
   })
 }
 
-// A household, and how far it is to walk there.
-data Nearby { id: HouseholdId, meters: Int }
-
-// Returns the households that a visitor has offered to walk to, with their distances from home. No
-// other can fit a round, since getting to it and back would already be too far.
-fn Tree.doors_in_range(self, visitor: HouseholdId, ids: [HouseholdId]) -> List<Nearby> {
-  proved require @may_walk(visitor, 0)
-  claim every door in result { ids.has(door.id) and @could_walk_to(visitor, door.id) }
-  claim every id in ids {
-    if @could_walk_to(visitor, id) {
-      any door in result { door.id == id }
-    }
-  }
-
-  home = @home(visitor)
-  places = ids.map(id => @home(id).household.place)
-  distances = @streets.distances(home.household.place, places, home.offer.max_meters)
-  prove every at, id in ids { (distances[at] is not none) == @could_walk_to(visitor, id) } by {
-    @streets.has_way_back(home.household.place, places[at], home.offer.max_meters)
-  }
-
-  var found = List<Nearby>()
-  for at, id in ids {
-    if distances[at] is some(meters) { found.push(Nearby { id, meters }) }
-  }
-
-  found
-}
-
 // Returns the household that fits a round and is nearest to its last door, or the first of those
 // that tie. An early one keeps the ordinary ones off, even if it doesn't fit or waits for a call.
 fn Tree.next_door(
