@@ -169,6 +169,8 @@ pub fn Home.is_on_duty(self) -> Bool { @is_safe() and @contact is :in_touch }
 
 pub fn Home.is_caller(self) -> Bool { @is_on_duty() and @offer.will_call }
 
+pub fn Home.is_walker(self) -> Bool { @is_on_duty() and @offer.will_visit }
+
 pub fn Home.is_worth_phoning(self, policy: Policy) -> Bool {
   @household.has_phone and not @has_dead_line and @calls.count < policy.calls_before_knock
 }

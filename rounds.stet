@@ -10,7 +10,7 @@ fn Tree.make_round(
   knocks: [HouseholdId],
   now: Moment,
 ) -> Round {
-  proved require @may_walk(visitor, 0)
+  proved require @is_walker(visitor)
   claim @is_sound(visitor, result) and result.doors.size <= @policy.doors_per_round
   claim Task.visit(result).has_distinct_doors()
   claim result.doors[0].household == first

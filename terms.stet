@@ -159,6 +159,13 @@ spec fn Tree.has_knocks_left(self, id: HouseholdId) -> Bool {
   @homes.get(id) is some(home) and home.visits.count < @policy.knocks_before_coordinator
 }
 
+// Some open way between the two homes is no longer than this.
+spec fn Tree.are_within(self, from: HouseholdId, to: HouseholdId, meters: Int) -> Bool {
+  @homes.get(from) is some(start)
+    and @homes.get(to) is some(end)
+    and @streets.has_way(start.household.place, end.household.place, meters)
+}
+
 // Some open way between the two homes is within what the volunteer offered.
 spec fn Tree.could_walk_to(self, volunteer: HouseholdId, id: HouseholdId) -> Bool {
   @homes.get(volunteer) is some(visitor)

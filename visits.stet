@@ -54,14 +54,14 @@ fn Tree.find_visitor(
 }
 
 fn Tree.could_set_out(self, volunteer: HouseholdId, id: HouseholdId) -> Bool {
-  @may_walk(volunteer, 0)
+  @is_walker(volunteer)
     and @task_of(volunteer) is not :visit(_)
     and @place_in_list(volunteer, id) == 0
 }
 
 // The lowest rank is chosen. Anyone can see whether a household is safe, so a shared language is
 // only preferred.
-fn Tree.visitor_rank(self, walker: Walker, id: HouseholdId) -> (Bool, Bool, Int) {
+fn Tree.visitor_rank(self, walker: Nearby, id: HouseholdId) -> (Bool, Bool, Int) {
   is_understood = @home(walker.id).shares_language(@home(id))
   (not is_understood, not @roster.is_free(walker.id), walker.meters)
 }
