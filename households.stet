@@ -186,7 +186,7 @@ pub fn Home.is_worth_visiting(self, policy: Policy) -> Bool {
 }
 
 pub fn Home.is_due_a_call(self, policy: Policy, now: Moment) -> Bool {
-  not @calls.is_recent(now, policy.call_again_after)
+  @is_worth_phoning(policy) and not @calls.is_recent(now, policy.call_again_after)
 }
 
 pub fn Home.is_due_a_visit(self, policy: Policy, now: Moment) -> Bool {
