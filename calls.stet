@@ -8,7 +8,7 @@ fn Tree.find_caller(edit self, id: HouseholdId, volunteers: [HouseholdId]) {
   proved require every volunteer in volunteers { not @roster.is_walking_home(volunteer) }
   proved require @is_unreached(id) and @roster.holder_of(id) is :coordinator
   claim identical(self, Tree { ..old self, roster: @roster })
-  claim @keeps_work_under_way(old self) and @gives_only(old self, id, false)
+  claim @keeps_work_under_way(old self) and @gives_only(old self, id, is_knock: false)
   claim if @roster.holder_of(id) is :coordinator {
     identical(self, old self) and every volunteer in volunteers {
       if @may_call(volunteer, id) { @is_excused(volunteer, id, self) }

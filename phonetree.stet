@@ -5,7 +5,7 @@
 must only panic explicitly
 
 part buildings, overview
-part planning, silence, warnings, queue, calls, visits, rounds, range
+part planning, silence, warnings, queue, hand_out, calls, visits, rounds, range
 part terms, proofs/planning, proofs/rounds
 
 import ./households {

@@ -1,4 +1,4 @@
-// Gives the households that are waiting to the volunteers who can take them.
+// A plan: what it promises, and the steps that it takes.
 
 part of phonetree
 
@@ -186,174 +186,4 @@ fn Tree.cap_dates(edit self, now: Moment) {
   }
 
   for _, edit home in @homes { home.cap_dates(now) }
-}
-
-fn Tree.hand_out(edit self, now: Moment) {
-  claim identical(self, Tree { ..old self, roster: @roster })
-  claim every id: HouseholdId { not @is_passed_over(id, now, old self) }
-  claim @keeps_work_under_way(old self) and @gives_only_due(old self, now)
-  claim @makes_fair_rounds(old self, now)
-
-  // Only an early household goes to someone who's busy, so that a caller usually gets one message
-  // for a list, and can see its end. None goes to someone who's walking home.
-  crew = @crew()
-  available = crew.filter(volunteer => not @roster.is_walking_home(volunteer))
-  free = available.filter(volunteer => @roster.is_free(volunteer))
-  spoken = @callers_languages(crew)
-  queue = @queue(spoken)
-  (unphoned, knocks) = @find_knocks(queue, spoken, now)
-  var outlook = Outlook { languages: spoken }
-  for at, id in queue {
-    invariant identical(self, Tree { ..old self, roster: @roster })
-    invariant identical(@roster.walks_home, old @roster.walks_home)
-    invariant @keeps_work_under_way(old self) and @gives_only_due(old self, now)
-    invariant @makes_rounds_of(old self, knocks, now)
-    invariant every volunteer in available {
-      free.has(volunteer) or @task_of(volunteer) is not :nothing
-    }
-
-    invariant every done in queue[..at] { not @is_passed_over(done, now, old self) }
-    invariant @foresees(outlook, queue[at..])
-    invariant every volunteer: HouseholdId {
-      if @task_of(volunteer) is :visit(round)
-          and @task_of(volunteer) != (old self).task_of(volunteer) {
-        round.doors.first() is some(door) and queue[..at].has(door.household)
-      }
-    }
-
-    if @roster.holder_of(id) is not :coordinator { continue }
-
-    spec before = self
-    volunteers = if @is_early(id) { available } else { free }
-    prove every volunteer in crew {
-      volunteers.has(volunteer) or @is_excused(volunteer, id, old self)
-    }
-
-    proof @knocks_still_hold(old self, id, unphoned, knocks, now)
-    prove @is_early(id) or every other: HouseholdId {
-      not (@is_early(other) and @is_passed_over(other, now, old self))
-    }
-
-    proof @early_had_their_turn(old self, id, knocks, now)
-    is_knock = unphoned.has(id)
-    prove if @rules_out(outlook, id) { @has_nobody(id) }
-    prove if @has_nobody(id) { not @is_passed_over(id, now, old self) } by {
-      @waits_fairly(old self, id, now)
-    }
-
-    prove @is_worth_trying(id, is_knock, outlook, now) or not @is_passed_over(id, now, old self)
-    if @is_worth_trying(id, is_knock, outlook, now) {
-      if is_knock {
-        @find_visitor(id, volunteers, knocks, now)
-      } else {
-        @find_caller(id, volunteers)
-      }
-
-      proof @still_foresees(before, outlook, queue[at..], id, is_knock)
-      if @roster.holder_of(id) is :coordinator {
-        @narrow(edit outlook, id, is_knock, volunteers, knocks)
-      }
-    }
-
-    prove @gives_only(before, id, is_knock)
-    proof @keeps_giving_due(before, old self, id, is_knock, knocks, now)
-    proof @keeps_rounds_fair(before, old self, id, is_knock, knocks, now)
-    prove every done in queue[..at] { not @is_passed_over(done, now, old self) } by {
-      @keeps_turn(before, old self, done, id, is_knock, now)
-    }
-
-    prove not @is_passed_over(id, now, old self)
-  }
-
-  proof @rounds_are_fair(old self, unphoned, knocks, now)
-}
-
-// What a plan may still find a volunteer for. Looking for one is slow, and in a bad storm there's
-// none for thousands of households, so each look that fails rules out all the others that would.
-data Outlook {
-  // No caller who has room speaks any other language.
-  languages: List<Text>,
-  // Nobody who could set out would walk as far as these.
-  too_far: Set<HouseholdId> = Set(),
-}
-
-fn Tree.is_worth_trying(
-  self,
-  id: HouseholdId,
-  is_knock: Bool,
-  outlook: Outlook,
-  now: Moment,
-) -> Bool {
-  home = @home(id)
-  if is_knock {
-    home.is_due_a_visit(@policy, now) and not outlook.too_far.has(id)
-  } else {
-    home.is_due_a_call(@policy, now) and home.speaks_any(outlook.languages)
-  }
-}
-
-// Goes by the volunteers who aren't too busy for this household. They only get busier as a plan
-// goes on, and early households come first, so the others are too busy for every later one as well.
-fn Tree.narrow(
-  self,
-  edit outlook: Outlook,
-  id: HouseholdId,
-  is_knock: Bool,
-  volunteers: [HouseholdId],
-  knocks: [HouseholdId],
-) {
-  proved require every volunteer: HouseholdId {
-    if @is_on_duty(volunteer) and not volunteers.has(volunteer) {
-      @roster.is_walking_home(volunteer)
-        or (not @is_early(id) and @task_of(volunteer) is not :nothing)
-    }
-  }
-
-  claim every other: HouseholdId {
-    if (@is_early(id) or not @is_early(other)) and @rules_out(outlook, other) {
-      @rules_out(old outlook, other) or @has_nobody(other)
-    }
-  }
-
-  if is_knock {
-    visitors = volunteers.filter(volunteer => @could_set_out(volunteer, id))
-    outlook.too_far = @out_of_range(knocks, visitors)
-  } else {
-    callers = volunteers.filter(volunteer => @has_room_for_call(volunteer, id))
-    outlook.languages = @callers_languages(callers)
-  }
-}
-
-// Returns the coordinator's households that nobody can phone, and those of them that are due a
-// knock, in order. Handing out work adds none to either, since it only takes back calls.
-fn Tree.find_knocks(
-  self,
-  queue: [HouseholdId],
-  spoken: [Text],
-  now: Moment,
-) -> (Set<HouseholdId>, List<HouseholdId>) {
-  proved require every id: HouseholdId { queue.has(id) == @is_unreached(id) }
-  proved require @lists_languages(spoken)
-  claim @lists_knocks(result.0, result.1, now)
-
-  var unphoned = Set<HouseholdId>(), knocks = List<HouseholdId>()
-  for at, id in queue {
-    invariant every other: HouseholdId {
-      unphoned.has(other)
-        == (queue[..at].has(other)
-          and @roster.holder_of(other) is :coordinator
-          and @needs_visitor(other))
-    }
-
-    invariant every other: HouseholdId {
-      knocks.has(other)
-        == (unphoned.has(other) and @has_knocks_left(other) and @is_knock_due(other, now))
-    }
-
-    if @roster.holder_of(id) is not :coordinator or @can_be_phoned(id, spoken) { continue }
-    unphoned.add(id)
-    if @home(id).is_due_a_visit(@policy, now) { knocks.push(id) }
-  }
-
-  (unphoned, knocks)
 }

@@ -21,7 +21,7 @@ fn Tree.find_visitor(
 
   claim identical(self, Tree { ..old self, roster: @roster })
   claim @makes_rounds_of(old self, knocks, now)
-  claim @keeps_work_under_way(old self) and @gives_only(old self, id, true)
+  claim @keeps_work_under_way(old self) and @gives_only(old self, id, is_knock: true)
   claim if @roster.holder_of(id) is :coordinator {
     identical(self, old self) and every volunteer in volunteers {
       if @could_walk_to(volunteer, id) { @is_excused(volunteer, id, self) }

@@ -2,6 +2,99 @@
 
 part of phonetree
 
+// What holds once the households before `at` in the queue have had their turn.
+spec fn Tree.is_partway(
+  self,
+  start: Tree,
+  queue: [HouseholdId],
+  at: Size,
+  outlook: Outlook,
+  now: Moment,
+) -> Bool {
+  at <= queue.size
+    and identical(self, Tree { ..start, roster: @roster })
+    and identical(@roster.walks_home, start.roster.walks_home)
+    and start.lists_knocks(outlook.unphoned, outlook.knocks, now)
+    and @keeps_work_under_way(start)
+    and @gives_only_due(start, now)
+    and @makes_rounds_of(start, outlook.knocks, now)
+    and @starts_rounds_at(start, queue[..at])
+    and @foresees(outlook, queue[at..])
+    and every done in queue[..at] { not @is_passed_over(done, now, start) }
+}
+
+// Each round that's new since `start` has one of these as its first door.
+spec fn Tree.starts_rounds_at(self, start: Tree, ids: [HouseholdId]) -> Bool {
+  every volunteer: HouseholdId {
+    if @task_of(volunteer) is :visit(round) and @task_of(volunteer) != start.task_of(volunteer) {
+      round.doors.first() is some(door) and ids.has(door.household)
+    }
+  }
+}
+
+// The household is waiting, and the outlook is still right about knocks. If it's an ordinary one,
+// no early one is left that a free volunteer could check.
+spec fn Tree.is_turn_of(self, id: HouseholdId, outlook: Outlook, now: Moment) -> Bool {
+  @is_unreached(id)
+    and @roster.holder_of(id) is :coordinator
+    and outlook.unphoned.has(id) == @needs_visitor(id)
+    and outlook.knocks.has(id)
+      == (outlook.unphoned.has(id) and @has_knocks_left(id) and @is_knock_due(id, now))
+    and @are_due_knocks(outlook.knocks, now)
+    and (@is_early(id) or @leaves_no_early(outlook.knocks, now))
+}
+
+spec fn Tree.are_due_knocks(self, ids: [HouseholdId], now: Moment) -> Bool {
+  every id in ids {
+    @is_unreached(id) and @needs_visitor(id) and @has_knocks_left(id) and @is_knock_due(id, now)
+  }
+}
+
+spec fn Tree.leaves_no_early(self, knocks: [HouseholdId], now: Moment) -> Bool {
+  every volunteer: HouseholdId {
+    @task_of(volunteer) is not :nothing
+      or @roster.is_walking_home(volunteer)
+      or @has_no_early_spare(volunteer, knocks, now)
+  }
+}
+
+// None of these volunteers is walking home, and anyone else on duty is too busy for the household.
+spec fn Tree.lists_volunteers(self, id: HouseholdId, volunteers: [HouseholdId]) -> Bool {
+  (every volunteer in volunteers { not @roster.is_walking_home(volunteer) })
+    and every volunteer: HouseholdId {
+      if @is_on_duty(volunteer) and not volunteers.has(volunteer) {
+        @roster.is_walking_home(volunteer)
+          or (not @is_early(id) and @task_of(volunteer) is not :nothing)
+      }
+    }
+}
+
+// The household was given a try that's due. Or else nothing changed, and either the outlook had
+// ruled it out or nobody who could take it was passed over.
+spec fn Tree.took_turn(self, before: Tree, id: HouseholdId, outlook: Outlook, now: Moment) -> Bool {
+  is_knock = outlook.unphoned.has(id)
+  identical(self, Tree { ..before, roster: @roster })
+    and @keeps_work_under_way(before)
+    and @gives_only(before, id, is_knock)
+    and @makes_rounds_of(before, outlook.knocks, now)
+    and if @roster.holder_of(id) is :coordinator {
+      identical(self, before) and (@rules_out(outlook, id) or not @is_passed_over(id, now, self))
+    } else {
+      is_knock or @is_call_due(id, now)
+    }
+}
+
+// Of the households that may come after `id`, the outlook has only ruled out some that have nobody.
+spec fn Tree.narrows(self, outlook: Outlook, was: Outlook, id: HouseholdId) -> Bool {
+  identical(outlook.unphoned, was.unphoned)
+    and outlook.knocks == was.knocks
+    and every other: HouseholdId {
+      if (@is_early(id) or not @is_early(other)) and @rules_out(outlook, other) {
+        @rules_out(was, other) or @has_nobody(other)
+      }
+    }
+}
+
 // What giving out one household may do. It gives out no other unless it starts a round, frees
 // nobody, and turns no visitor back. It takes back only ordinary calls, and only for an early
 // household.
@@ -120,8 +213,64 @@ spec fn Tree.foresees(self, outlook: Outlook, ids: [HouseholdId]) -> Bool {
   }
 }
 
+proof fn Tree.turn_starts(
+  self,
+  start: Tree,
+  queue: [HouseholdId],
+  at: Size,
+  outlook: Outlook,
+  now: Moment,
+) {
+  require @has_early_first(queue) and every id: HouseholdId { queue.has(id) == @is_unreached(id) }
+  require at < queue.size and @roster.holder_of(queue[at]) is :coordinator
+  require @is_partway(start, queue, at, outlook, now)
+  claim @is_turn_of(queue[at], outlook, now)
+
+  id = queue[at]
+  @knocks_still_hold(start, id, outlook.unphoned, outlook.knocks, now)
+  prove @is_early(id) or every other: HouseholdId {
+    not (@is_early(other) and @is_passed_over(other, now, start))
+  }
+
+  @early_had_their_turn(start, id, outlook.knocks, now)
+}
+
+proof fn Tree.turn_ends(
+  self,
+  before: Tree,
+  start: Tree,
+  queue: [HouseholdId],
+  at: Size,
+  was: Outlook,
+  outlook: Outlook,
+  now: Moment,
+) {
+  require @has_early_first(queue)
+  require at < queue.size and before.roster.holder_of(queue[at]) is :coordinator
+  require before.is_partway(start, queue, at, was, now) and before.are_due_knocks(was.knocks, now)
+  require @took_turn(before, queue[at], was, now) and @narrows(outlook, was, queue[at])
+  require identical(@roster.walks_home, before.roster.walks_home)
+  claim @is_partway(start, queue, at + 1, outlook, now)
+
+  id = queue[at]
+  is_knock = was.unphoned.has(id)
+  @still_foresees(before, was, queue[at..], id, is_knock)
+  @keeps_giving_due(before, start, id, is_knock, was.knocks, now)
+  @keeps_rounds_fair(before, start, id, is_knock, was.knocks, now)
+  prove every done in queue[..at] { not @is_passed_over(done, now, start) } by {
+    @keeps_turn(before, start, done, id, is_knock, now)
+  }
+
+  if @roster.holder_of(id) is :coordinator {
+    prove if @rules_out(was, id) { @has_nobody(id) }
+    @waits_fairly(start, id, now)
+  }
+
+  prove not @is_passed_over(id, now, start)
+}
+
 proof fn Tree.waits_fairly(self, start: Tree, id: HouseholdId, now: Moment) {
-  require @has_nobody(id)
+  require not @is_passed_over(id, now, self)
   require not @is_early(id) or every volunteer: HouseholdId {
     if @task_of(volunteer) is :visit(round) and @task_of(volunteer) != start.task_of(volunteer) {
       round.doors.first() is some(door) and @is_early(door.household)
@@ -213,12 +362,7 @@ proof fn Tree.knocks_still_hold(
   require @is_unreached(id) and @roster.holder_of(id) is :coordinator
   claim unphoned.has(id) == @needs_visitor(id)
   claim knocks.has(id) == (unphoned.has(id) and @has_knocks_left(id) and @is_knock_due(id, now))
-  claim every other in knocks {
-    @is_unreached(other)
-      and @needs_visitor(other)
-      and @has_knocks_left(other)
-      and @is_knock_due(other, now)
-  }
+  claim @are_due_knocks(knocks, now)
 
   prove every other: HouseholdId { @needs_visitor(other) == start.needs_visitor(other) }
 
@@ -235,22 +379,12 @@ proof fn Tree.early_had_their_turn(
   knocks: [HouseholdId],
   now: Moment,
 ) {
-  require every other in knocks {
-    @is_unreached(other)
-      and @needs_visitor(other)
-      and @has_knocks_left(other)
-      and @is_knock_due(other, now)
-  }
-
+  require @are_due_knocks(knocks, now)
   require @is_early(id) or every other: HouseholdId {
     not (@is_early(other) and @is_passed_over(other, now, start))
   }
 
-  claim @is_early(id) or every volunteer: HouseholdId {
-    @task_of(volunteer) is not :nothing
-      or @roster.is_walking_home(volunteer)
-      or @has_no_early_spare(volunteer, knocks, now)
-  }
+  claim @is_early(id) or @leaves_no_early(knocks, now)
 }
 
 proof fn Tree.rounds_are_fair(

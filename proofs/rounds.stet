@@ -71,7 +71,7 @@ proof fn Tree.round_is_fair(
       }
   }
 
-  claim @makes_rounds_of(before, knocks, now) and @gives_only(before, id, true)
+  claim @makes_rounds_of(before, knocks, now) and @gives_only(before, id, is_knock: true)
 
   prove every other: HouseholdId {
     if @is_early(other) and @is_spare(other, visitor, knocks) {
