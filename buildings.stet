@@ -112,15 +112,3 @@ fn Tree.covered_neighbors(self, named: HouseholdId, answer: Answer) -> List<Hous
 
   found
 }
-
-proof fn Tree.counts_one_more(
-  self,
-  before: Tree,
-  start: Tree,
-  ids: [HouseholdId],
-  id: HouseholdId,
-  answer: Answer,
-) {
-  require before.counts_each(start, ids, answer) and @counts_answer(before, id, answer)
-  claim @counts_each(start, ids + [id], answer)
-}

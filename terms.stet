@@ -40,6 +40,12 @@ spec fn avoids(round: Round, closed: Set<StreetId>) -> Bool {
   }
 }
 
+spec fn Tree.has_early_first(self, ids: [HouseholdId]) -> Bool {
+  every later in 0..ids.size {
+    every sooner in 0..later { @is_early(ids[sooner]) or not @is_early(ids[later]) }
+  }
+}
+
 spec fn has_early_doors_first(round: Round, homes: Homes) -> Bool {
   opaque
   every later in 0..round.doors.size {

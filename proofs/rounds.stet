@@ -167,26 +167,6 @@ proof fn Tree.joined_leads(
   )
 }
 
-// Stopping a visitor, after whatever else has happened to them, is the same as doing both at once.
-proof fn follows_on(
-  first: Roster,
-  second: Roster,
-  third: Roster,
-  volunteer: HouseholdId,
-  event: Event,
-  is_stopped: Bool,
-) {
-  require second.walk_follows(first, volunteer, event)
-  require third.walk_follows(second, volunteer, Event { is_stopped })
-  require not is_stopped
-    or (second.task_of(volunteer) is :visit(_))
-      == (first.task_of(volunteer) is :visit(_) and not event.is_stopped)
-  claim third.walk_follows(first, volunteer, Event {
-    ..event,
-    is_stopped: event.is_stopped or is_stopped,
-  })
-}
-
 // What's true of a round depends only on what each household gave at sign-up.
 proof fn rounds_stay_true(before: Homes, after: Homes, map: [Stretch]) {
   require every id: HouseholdId { after.get(id)?.household == before.get(id)?.household }
@@ -199,12 +179,4 @@ proof fn rounds_stay_true(before: Homes, after: Homes, map: [Stretch]) {
       if leads_to_doors(round, visitor, before, map) { leads_to_doors(round, visitor, after, map) }
     }
   }
-}
-
-proof fn stays_a_round(task: Task, had: Task, id: HouseholdId, is_own: Bool) {
-  require loses_only(task, had, id, is_own) and not had.has(id)
-  require if had is :visit(round) { round.doors.size > 0 }
-  claim (task is :visit(_)) == (had is :visit(_))
-
-  if had is :visit(round) { prove had.has(round.doors[0].household) }
 }
