@@ -46,11 +46,13 @@ export fn Tree.report_building(edit self, id: HouseholdId, answer: Answer) -> Li
   }
 
   claim every other, was in old @homes {
-    is_heard = succeeds and result.has(other) and (old self).is_fresh_word(other, id, answer)
-    is_heard or @homes[other].contact == was.contact
+    is_fresh_word = (old self).is_fresh_word(other, answer, is_named: other == id)
+    (succeeds and result.has(other) and is_fresh_word) or @homes[other].contact == was.contact
   }
 
-  claim if succeeds and (old self).is_fresh_word(id, id, answer) and answer.condition is :safe {
+  claim if succeeds
+      and (old self).is_fresh_word(id, answer, is_named: true)
+      and answer.condition is :safe {
     @is_on_duty(id)
   }
 
@@ -74,7 +76,7 @@ export fn Tree.report_building(edit self, id: HouseholdId, answer: Answer) -> Li
     invariant every each in ids[..at] { @answer_of(each) == (old self).answer_after(each, answer) }
 
     invariant every each in ids[..at] {
-      if (old self).is_fresh_word(each, id, answer) {
+      if (old self).is_fresh_word(each, answer, is_named: each == id) {
         answer.condition is not :safe or @is_on_duty(each)
       } else {
         @homes.get(each)?.contact == (old @homes).get(each)?.contact
@@ -90,7 +92,7 @@ export fn Tree.report_building(edit self, id: HouseholdId, answer: Answer) -> Li
     invariant @homes.keys() == old @homes.keys()
 
     spec before = self
-    @take_answer(other, id, answer)
+    @take_answer(other, answer, is_named: other == id)
     proof @counts_one_more(before, old self, ids[..at], other, answer)
   }
 

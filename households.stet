@@ -82,9 +82,9 @@ pub fn Source.reporter(self) -> Person? {
 
 // Whether this household gave the answer itself. A message or a call is only the word of the one
 // that it names, but a visitor may live in the building that they report on.
-pub fn Source.is_word_of(self, id: HouseholdId, named: HouseholdId) -> Bool {
+pub fn Source.is_word_of(self, id: HouseholdId, is_named: Bool) -> Bool {
   match self {
-    :own_message | :call(_) => id == named
+    :own_message | :call(_) => is_named
     :visit(visitor) => visitor == :neighbor(id)
     :hearsay(_) => false
   }

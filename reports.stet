@@ -2,66 +2,23 @@
 
 part of phonetree
 
-// Records that a household is safe or needs help. One that's safe becomes a caller, and one that
-// needs help gives up its own task. Its visitor starts walking home, if they have no other door.
+// Records that a household is safe or needs help. One that says itself that it's safe goes on duty,
+// but one that a neighbor only saw still has to answer or offer. One that needs help gives up its
+// own task. Its visitor starts walking home, if they have no other door.
 export fn Tree.report_answer(edit self, id: HouseholdId, answer: Answer) fails Refusal {
-  claim if fails { identical(self, old self) }
-  claim @keeps_homes_except(old self, id)
-
   // An answer about a neighbor and from one is always taken, unless it says "safe" and is hearsay
   // or is no later than a need for help.
   claim fails == (old self).refuses(id, answer)
-
-  // It's kept with its date, unless it only repeats an earlier need for help.
-  claim if succeeds { @answer_of(id) == (old self).answer_after(id, answer) }
+  claim if succeeds { @counts_answer(old self, id, answer) } else { identical(self, old self) }
 
   // A household that says it's safe goes on duty, unless it has gone silent since it said so. No
   // other answer shows that it's in touch.
-  spec is_fresh_word = (old self).is_fresh_word(id, id, answer)
+  spec is_fresh_word = (old self).is_fresh_word(id, answer, is_named: true)
   claim if succeeds and is_fresh_word and answer.condition is :safe { @is_on_duty(id) }
-  claim if succeeds and (old self).reports_itself_safe(id, answer) { @is_on_duty(id) }
   claim if succeeds and not is_fresh_word { @homes[id].contact == old @homes[id].contact }
 
-  claim if succeeds {
-    @crosses_off(old self, answer.source.reporter(), id)
-      and @credits_report(old self, answer.source.reporter(), id, answer.at)
-  }
-
-  // Nobody loses any other household, unless they need help themselves.
-  claim if succeeds {
-    every volunteer: HouseholdId {
-      is_own = answer.source.reporter() == :neighbor(volunteer)
-      (volunteer == id and answer.condition is :needs_help)
-        or loses_only(@task_of(volunteer), (old self).task_of(volunteer), id, is_own)
-    }
-  }
-
-  // Whoever gave the answer, it starts a visitor for home if it's for their last door. A visitor's
-  // own answer is noted, and their need for help calls their round off.
-  claim if succeeds {
-    every volunteer: HouseholdId {
-      @roster.walk_follows(old @roster, volunteer, (old self).answer_event(volunteer, id, answer))
-    }
-  }
-
-  // A household's own message is always taken, unless it would hide a need for help.
-  claim if old @homes.has(id) and answer.source is :own_message and fails {
-    answer.condition is :safe
-      and @answer_of(id) is some(last)
-      and last.condition is :needs_help
-      and last.at >= answer.at
-  }
-
-  // Hearsay makes nobody safe, and a late message can't hide a need for help.
-  claim if succeeds and answer.condition is :safe {
-    answer.source is not :hearsay(_)
-      and not ((old self).answer_of(id) is some(last)
-        and last.condition is :needs_help
-        and last.at >= answer.at)
-  }
-
   @check_answer(id, answer)
-  @take_answer(id, id, answer)
+  @take_answer(id, answer, is_named: true)
 }
 
 // Records a try that failed, and gives the household back to the coordinator until its next one.
@@ -258,48 +215,27 @@ fn Tree.check_answer(self, id: HouseholdId, answer: Answer) fails Refusal {
   if home.refusal(answer) is some(reason) { fail reason }
 }
 
-// Counts an answer for one household, which is the `named` one or shares its building.
-fn Tree.take_answer(edit self, id: HouseholdId, named: HouseholdId, answer: Answer) {
+// Counts an answer for one household, which the report either named or covered with its building.
+fn Tree.take_answer(edit self, id: HouseholdId, answer: Answer, is_named: Bool) {
   proved require not @refuses(id, answer)
   claim @counts_answer(old self, id, answer)
   claim @keeps_homes_except(old self, id)
   claim @answer_of(id) == (old self).answer_after(id, answer)
 
-  spec is_heard = (old self).is_fresh_word(id, named, answer)
+  spec is_heard = (old self).is_fresh_word(id, answer, is_named)
   claim if is_heard and answer.condition is :safe { @is_on_duty(id) }
   claim is_heard or @homes[id].contact == old @homes[id].contact
 
   var home = copy @home(id)
-  home.record(answer, answer.source.is_word_of(id, named))
+  home.record(answer, answer.source.is_word_of(id, is_named))
 
   // An answer makes nobody silent.
   prove home.contact is not :silent(_) or @found_silent(id) is not none
   @cross_off(id, answer.source.reporter(), answer.at, :answered)
   if answer.condition is :needs_help {
-    spec crossed = self
-    prove not (old self).task_of(id).has(id)
-    prove (@task_of(id) is :visit(_)) == ((old self).task_of(id) is :visit(_)) by {
-      stays_a_round(
-        @task_of(id),
-        (old self).task_of(id),
-        id,
-        answer.source.reporter() == :neighbor(id),
-      )
-    }
-
+    spec crossed = @roster
     @roster.call_off(id)
-    prove every volunteer: HouseholdId {
-      @roster.walk_follows(old @roster, volunteer, (old self).answer_event(volunteer, id, answer))
-    } by {
-      follows_on(
-        old @roster,
-        crossed.roster,
-        @roster,
-        volunteer,
-        (old @roster).report_event(volunteer, id, answer.source.reporter(), :answered, old @homes),
-        is_stopped: volunteer == id,
-      )
-    }
+    proof { (old self).stop_follows_answer(crossed, @roster, id, answer) }
   }
 
   // Proving this here keeps the search short.

@@ -347,9 +347,9 @@ spec fn Tree.refuses(self, id: HouseholdId, answer: Answer) -> Bool {
 }
 
 // The household gave this answer itself, and hasn't gone silent since.
-spec fn Tree.is_fresh_word(self, id: HouseholdId, named: HouseholdId, answer: Answer) -> Bool {
+spec fn Tree.is_fresh_word(self, id: HouseholdId, answer: Answer, is_named: Bool) -> Bool {
   is_own = answer.source == :visit(:neighbor(id))
-    or (id == named and answer.source is :own_message | :call(_))
+    or (is_named and answer.source is :own_message | :call(_))
   is_own and not @is_before_silence(id, answer)
 }
 
@@ -375,7 +375,9 @@ spec fn Tree.shares(self, id: HouseholdId, named: HouseholdId, answer: Answer) -
     and (answer.condition is not :safe or (answer.source is :visit(_) and @is_unreached(id)))
 }
 
-// What `report_answer` claims that it does to answers, lists, rounds, timers and walks home.
+// The answer is kept with its date, unless it only repeats an earlier need for help. Its household
+// comes off every task, and its reporter is credited. Nobody loses any other household, unless they
+// need help themselves, and each visitor's walk home follows from that.
 spec fn Tree.counts_answer(self, before: Tree, id: HouseholdId, answer: Answer) -> Bool {
   opaque
   reporter = answer.source.reporter()

@@ -21,6 +21,38 @@ proof fn Tree.counts_one_more(
   claim @counts_each(start, ids + [id], answer)
 }
 
+// Crossing off a household that needs help, and then taking its task away, counts as one event.
+proof fn Tree.stop_follows_answer(
+  self,
+  crossed: Roster,
+  stopped: Roster,
+  id: HouseholdId,
+  answer: Answer,
+) {
+  spec reporter = answer.source.reporter()
+
+  require answer.condition is :needs_help
+  require loses_only(crossed.task_of(id), @task_of(id), id, reporter == :neighbor(id))
+  require every volunteer: HouseholdId {
+    event = @roster.report_event(volunteer, id, reporter, :answered, @homes)
+    crossed.walk_follows(@roster, volunteer, event)
+      and stopped.walk_follows(crossed, volunteer, Event { is_stopped: volunteer == id })
+  }
+
+  claim every volunteer: HouseholdId {
+    stopped.walk_follows(@roster, volunteer, @answer_event(volunteer, id, answer))
+  }
+
+  prove not @task_of(id).has(id)
+  stays_a_round(crossed.task_of(id), @task_of(id), id, reporter == :neighbor(id))
+  prove every volunteer: HouseholdId {
+    stopped.walk_follows(@roster, volunteer, @answer_event(volunteer, id, answer))
+  } by {
+    event = @roster.report_event(volunteer, id, reporter, :answered, @homes)
+    follows_on(@roster, crossed, stopped, volunteer, event, is_stopped: volunteer == id)
+  }
+}
+
 // Stopping a visitor, after whatever else has happened to them, is the same as doing both at once.
 proof fn follows_on(
   first: Roster,
