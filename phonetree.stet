@@ -23,23 +23,19 @@ pub type Tree {
   homes: Homes = Map(),
   roster: Roster = Roster.new(),
 }
-  // A neighborhood keeps the numbers that it chose.
+  // ---- The rules that hold of every tree ----
   claim @policy.is_valid()
-  claim every method { @policy == old @policy }
   // A volunteer is safe, and is only asked to check households that are unreached.
   claim every volunteer: HouseholdId {
     every id: HouseholdId {
       if @task_of(volunteer).has(id) { @is_on_duty(volunteer) and @is_unreached(id) }
     }
   }
-  // Someone who has gone silent has nobody, and only an answer or an offer brings them back.
+  // Someone who has gone silent has nobody.
   claim every volunteer: HouseholdId {
     every id: HouseholdId {
       if @task_of(volunteer).has(id) { @found_silent(volunteer) is none }
     }
-  }
-  claim every pub method except [plan, report_answer, report_building, report_offer] {
-    every id, home in old @homes { @homes.get(id)?.contact == home.contact }
   }
   // A caller is willing, and shares a language with each household.
   claim every volunteer: HouseholdId {
@@ -81,6 +77,11 @@ pub type Tree {
   claim every volunteer: HouseholdId {
     if @task_of(volunteer) is :visit(round) { avoids(round, @streets.closed) }
   }
+
+  // ---- The rules for how a tree changes ----
+
+  // A neighborhood keeps the numbers that it chose.
+  claim every method { @policy == old @policy }
   // The map, and what each household gave at sign-up, never change.
   claim every method { @streets.stretches == old @streets.stretches }
   claim every method {
@@ -94,17 +95,14 @@ pub type Tree {
   claim every method except [close_street] {
     every street in @streets.closed { (old @streets.closed).has(street) }
   }
-  // An offer stands until it's replaced, or a plan finds no way home.
-  claim every method except [report_offer, plan, warn_walkers, heed] {
-    every id, home in old @homes { @homes.get(id)?.offer == home.offer }
+  // Nobody who signed up is ever dropped, and they stay in the order that they signed up.
+  claim every method {
+    every id, _ in old @homes { @homes.has(id) }
   }
-  // A failed try is neither forgotten nor made up.
-  claim every method except [report_miss, plan, cap_dates] {
-    every id, home in old @homes { @homes.get(id) is some(kept) and kept.has_same_misses(home) }
-  }
-  // Nothing but a reported answer changes what a household is known to have said.
-  claim every method except [report_answer, report_building, take_answer] {
-    every id: HouseholdId { @answer_of(id) == (old self).answer_of(id) }
+  claim every method except [sign_up] { @homes.keys() == old @homes.keys() }
+  // Only a plan finds someone silent, and only an answer or an offer brings them back.
+  claim every pub method except [plan, report_answer, report_building, report_offer] {
+    every id, home in old @homes { @homes.get(id)?.contact == home.contact }
   }
   // Nothing but a plan or a report on a household changes what a volunteer thinks they have to do,
   // so one whose task is called off is still owed a message. Nor does it touch a running timer.
@@ -118,7 +116,24 @@ pub type Tree {
       @roster.quiet_since.get(volunteer) == (old @roster).quiet_since.get(volunteer)
     }
   }
-  // Nor does anything but a plan change when a household was given out.
+
+  // ---- What each method leaves alone ----
+  // These name private helpers too, since their callers' proofs rely on them. A new helper that
+  // changes one of these fields has to join its list.
+
+  // An offer stands until it's replaced, or a plan finds no way home.
+  claim every method except [report_offer, plan, warn_walkers, heed] {
+    every id, home in old @homes { @homes.get(id)?.offer == home.offer }
+  }
+  // A failed try is neither forgotten nor made up.
+  claim every method except [report_miss, plan, cap_dates] {
+    every id, home in old @homes { @homes.get(id) is some(kept) and kept.has_same_misses(home) }
+  }
+  // Nothing but a reported answer changes what a household is known to have said.
+  claim every method except [report_answer, report_building, take_answer] {
+    every id: HouseholdId { @answer_of(id) == (old self).answer_of(id) }
+  }
+  // Only a plan changes when a household was given out.
   claim every method except [plan] { identical(@roster.given_at, old @roster.given_at) }
   // Only a report on a household, or calling a round off, starts a walk home. Only a plan ends one.
   claim every method except [
@@ -137,11 +152,6 @@ pub type Tree {
   claim every method except [plan, warn_walkers, heed] {
     identical(@roster.sent_ways, old @roster.sent_ways)
   }
-  // Nobody who signed up is ever dropped, and they stay in the order that they signed up.
-  claim every method {
-    every id, _ in old @homes { @homes.has(id) }
-  }
-  claim every method except [sign_up] { @homes.keys() == old @homes.keys() }
 
 // Every street starts out open.
 export fn Tree.new(streets: [Stretch], policy: Policy) -> Tree fails BadPolicy {
