@@ -1,19 +1,17 @@
 // Misses whose dates are wrong, or out of order.
 
 import ../phonetree { Tree }
-import ./helpers { enlist_walker, id, minute, miss, phoneless, plan, tree_of }
+import ./helpers { enlist_walker, id, minute, miss, plan, tree_of, tree_with_walker }
 
 // Household 1 was sent to knock for 2 at minute 0.
-fn tree_with_visitor() -> Tree {
-  var tree = tree_of(1)
-  tree.sign_up(phoneless(2))
-  enlist_walker(edit tree, 1)
+fn tree_with_one_knock() -> Tree {
+  var tree = tree_with_walker()
   expect plan(edit tree) == "1 visits 2 by 1"
   tree
 }
 
 test "after a knock that's dated ahead, the hour's wait starts at the next plan" {
-  var tree = tree_with_visitor()
+  var tree = tree_with_one_knock()
   miss(edit tree, 2, :nobody_home, 1, each(65, 30, 1_000_000))
   expect plan(edit tree, 5) == ""
   expect plan(edit tree, 64) == ""
@@ -21,7 +19,7 @@ test "after a knock that's dated ahead, the hour's wait starts at the next plan"
 }
 
 test "after a knock that's dated before its visitor was sent, the wait starts when they were" {
-  var tree = tree_with_visitor()
+  var tree = tree_with_one_knock()
   miss(edit tree, 2, :nobody_home, 1, each(-55, -1, -1_000_000))
   expect plan(edit tree, 5) == ""
   expect plan(edit tree, 59) == ""
@@ -29,7 +27,7 @@ test "after a knock that's dated before its visitor was sent, the wait starts wh
 }
 
 test "after a knock that's only reported late, the wait starts at its date" {
-  var tree = tree_with_visitor()
+  var tree = tree_with_one_knock()
   expect plan(edit tree, 20) == ""
   miss(edit tree, 2, :nobody_home, 1, 5)
   expect plan(edit tree, 20) == ""
@@ -38,7 +36,7 @@ test "after a knock that's only reported late, the wait starts at its date" {
 }
 
 test "word of an older knock doesn't cut a wait short" {
-  var tree = tree_with_visitor()
+  var tree = tree_with_one_knock()
   miss(edit tree, 2, :nobody_home, 1, 5)
   tree.report_miss(id(2), :nobody_home, :coordinator, minute(-60))
   expect plan(edit tree, 5) == ""

@@ -2,10 +2,10 @@
 // times by minutes since the storm.
 
 import ../households { Answer, Condition, Household, HouseholdId, Miss, Offer, Person, Source }
-import ../phonetree { Plan, Tree }
+import ../phonetree { Plan, Tree, Warning }
 import ../policy { Policy }
 import ../roster { Assignment }
-import ../streets { PlaceId, StreetId, Stretch }
+import ../streets { PlaceId, Route, StreetId, Stretch }
 import ../tasks { Door, Round }
 
 pub fn id(number: Int) -> HouseholdId { HouseholdId(number) }
@@ -76,6 +76,32 @@ pub fn check_in(edit tree: Tree, numbers: [Int], at: Int = 0) {
 pub fn enlist_walker(edit tree: Tree, number: Int, max_meters: u32 = 1000) {
   check_in(edit tree, [number])
   tree.report_offer(id(number), Offer { will_call: true, will_visit: true, max_meters })
+}
+
+// Household 1 is safe, and the others up to `count` wait for a call. There has been no plan.
+pub fn tree_with_caller(policy: Policy = Policy {}, count: Int = 2) -> Tree {
+  var tree = tree_of(count, policy)
+  check_in(edit tree, [1])
+  tree
+}
+
+// Household 1 will walk, and `door` waits for a knock. There has been no plan.
+pub fn tree_with_walker(policy: Policy = Policy {}, door: Int = 2, max_meters: u32 = 1000) -> Tree {
+  var tree = tree_of(1, policy)
+  tree.sign_up(phoneless(door))
+  enlist_walker(edit tree, 1, max_meters)
+  tree
+}
+
+// Household 1 reports that it saw another safe.
+pub fn see(edit tree: Tree, number: Int, at: Int) {
+  report(edit tree, number, :safe, :visit(neighbor(1)), at)
+}
+
+// The same, and then expects a plan at that time to be empty.
+pub fn see_quietly(edit tree: Tree, number: Int, at: Int) {
+  see(edit tree, number, at)
+  expect_empty_plans(edit tree, [at])
 }
 
 // Plans, and returns the messages, as in "1 calls 2 3; 4 stops; 5 visits 7 by 5 6, 8 by 7".
@@ -149,6 +175,15 @@ pub fn tree_with_round() -> Tree {
   tree
 }
 
+// It then saw 2 at minute 9 and 5 at minute 10, which are both 500 meters from its home. It has 4
+// and then 3 left, and was sent home by street 4.
+pub fn tree_halfway() -> Tree {
+  var tree = tree_with_round()
+  see_quietly(edit tree, 2, 9)
+  see_quietly(edit tree, 5, 10)
+  tree
+}
+
 pub fn round_of(tree: Tree) -> Round {
   :visit(round) = tree.task_of(id(1)) else panic("household 1 has no round")
   round
@@ -158,4 +193,17 @@ pub fn round_of(tree: Tree) -> Round {
 pub const stop_plan = Plan {
   ..empty_plan,
   assignments: [Assignment { volunteer: id(1), task: :nothing }],
+}
+
+pub fn warning(volunteer: Int, closed: [Int], route: Route?) -> Warning {
+  Warning {
+    volunteer: id(volunteer),
+    closed_streets: closed.map(street => StreetId(street)),
+    route,
+  }
+}
+
+// Returns a plan such as `empty_plan` or `stop_plan`, with a warning for household 1.
+pub fn with_warning(base: Plan, closed: [Int], route: Route?) -> Plan {
+  Plan { ..base, warnings: [warning(1, closed, route)] }
 }

@@ -7,7 +7,7 @@ import ../streets { PlaceId }
 import ./helpers { check_in, enlist_walker, household, id, lane, minute, plan }
 
 // Household 1 lives at one end of the lane, and has offered to call and to walk.
-fn tree_with_walker() -> Tree {
+fn lane_with_walker() -> Tree {
   var tree = Tree.new(lane(), Policy {})
   tree.sign_up(Household { ..household(1), place: PlaceId(0) })
   enlist_walker(edit tree, 1, 700)
@@ -26,7 +26,7 @@ fn rows(tree: Tree) -> Text {
 }
 
 test "it's visited before any call is made" {
-  var tree = tree_with_walker()
+  var tree = lane_with_walker()
   for number in 2..=31 {
     tree.sign_up(Household { ..at_far_end(number), declines_to_call: true })
   }
@@ -40,8 +40,8 @@ test "it's visited before any call is made" {
 }
 
 // Household 4 speaks only "es", and 5 has no phone. Household 9 is a second caller.
-fn tree_with_caller(languages: List<Text> = ["en"], is_early: Bool = false) -> Tree {
-  var tree = tree_with_walker()
+fn lane_with_two_callers(languages: List<Text> = ["en"], is_early: Bool = false) -> Tree {
+  var tree = lane_with_walker()
   for (number, language) in [(2, "en"), (3, "en"), (4, "es"), (5, "en")] {
     tree.sign_up(Household { ..at_far_end(number, language), has_phone: number != 5, is_early })
   }
@@ -52,27 +52,27 @@ fn tree_with_caller(languages: List<Text> = ["en"], is_early: Bool = false) -> T
 }
 
 test "it goes after those that the phone can't reach, and before the calls" {
-  var tree = tree_with_caller(is_early: each(false, true))
+  var tree = lane_with_two_callers(is_early: each(false, true))
   expect rows(tree) == "5! 4! 2 3"
   expect plan(edit tree) == "1 visits 5 by 1, 4 by ; 9 calls 2 3"
 }
 
 test "it's a call like any other while a caller on duty speaks its language" {
-  var tree = tree_with_caller(["en", each("es", "ES")], each(false, true))
+  var tree = lane_with_two_callers(["en", each("es", "ES")], each(false, true))
   expect rows(tree) == "5! 2 3 4"
   tree.report_offer(id(9), Offer { will_visit: true })
   expect rows(tree) == "5! 4! 2 3"
 }
 
 test "so it is while there's no caller on duty at all" {
-  var tree = tree_with_caller(is_early: each(false, true))
+  var tree = lane_with_two_callers(is_early: each(false, true))
   tree.report_offer(id(1), each(Offer {}, Offer { will_visit: true, max_meters: 700 }))
   tree.report_offer(id(9), Offer {})
   expect rows(tree) == "5! 2 3 4"
 }
 
 test "it still waits for an early call, and for every call once its door has been tried" {
-  var tree = tree_with_caller()
+  var tree = lane_with_two_callers()
   tree.sign_up(Household { ..at_far_end(6), is_early: true })
   expect rows(tree) == "6 5! 4! 2 3"
   tree.report_miss(id(4), :nobody_home, :coordinator, minute(0))

@@ -1,16 +1,15 @@
 import ../phonetree { Tree }
-import ./helpers { check_in, holders, id, minute, miss, plan, tree_of }
+import ./helpers { check_in, holders, id, minute, miss, plan, tree_of, tree_with_caller }
 
 // Household 1 has been calling 2 since minute 0.
-fn pair() -> Tree {
-  var tree = tree_of(2)
-  check_in(edit tree, [1])
+fn tree_with_one_call() -> Tree {
+  var tree = tree_with_caller()
   expect plan(edit tree) == "1 calls 2"
   tree
 }
 
 test "an unanswered call is tried again after a while, and then needs a knock" {
-  var tree = pair()
+  var tree = tree_with_one_call()
   miss(edit tree, 2, :no_answer, 1, 1)
   expect plan(edit tree, 10) == ""
   expect holders(tree) == "2:coordinator" and not tree.unreached()[0].needs_knock
@@ -22,7 +21,7 @@ test "an unanswered call is tried again after a while, and then needs a knock" {
 }
 
 test "a dead line needs a knock at once" {
-  var tree = pair()
+  var tree = tree_with_one_call()
   miss(edit tree, 2, :dead_line, 1)
   expect tree.unreached()[0].needs_knock
 }
@@ -44,7 +43,7 @@ test "a miss earns the caller more time" {
 }
 
 test "only the holder's miss counts, and only once" {
-  var tree = pair()
+  var tree = tree_with_one_call()
   expect tree.report_miss(id(2), :no_answer, :coordinator, minute(0)) fails :not_theirs
   miss(edit tree, 2, :no_answer, 1)
   expect miss(edit tree, 2, :no_answer, 1) fails :not_theirs
@@ -56,7 +55,7 @@ test "only the holder's miss counts, and only once" {
 }
 
 test "a miss that's dated far ahead puts off the next call only for the usual wait" {
-  var tree = pair()
+  var tree = tree_with_one_call()
   miss(edit tree, 2, :no_answer, 1, 1_000_000)
   expect plan(edit tree, 1) == "" and plan(edit tree, 10) == ""
   expect plan(edit tree, 11) == "1 calls 2"

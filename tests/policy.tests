@@ -1,24 +1,7 @@
 // Each of a neighborhood's own numbers counts, whether it's below the default or above it.
 
-import ../phonetree { Tree }
 import ../policy { Policy }
-import ./helpers { check_in, enlist_walker, household, id, miss, phoneless, plan, ring }
-
-// Household 1 is safe, and the others up to `count` wait for a call.
-fn tree_with_caller(policy: Policy, count: Int = 2) -> Tree {
-  var tree = Tree.new(ring(), policy)
-  for number in 1..=count { tree.sign_up(household(number)) }
-  check_in(edit tree, [1])
-  tree
-}
-
-// Household 1 will walk, and 2 waits for a knock.
-fn tree_with_walker(policy: Policy) -> Tree {
-  var tree = tree_with_caller(policy, 1)
-  tree.sign_up(phoneless(2))
-  enlist_walker(edit tree, 1)
-  tree
-}
+import ./helpers { enlist_walker, id, miss, plan, tree_with_caller, tree_with_walker }
 
 test "a list is as long as the policy says" {
   size = each(1, 5)

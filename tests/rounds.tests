@@ -1,23 +1,13 @@
 // Rounds of nearby doors: how they're made, walked and called off.
 
 import ../households { Household, Offer, Source }
-import ../phonetree { Plan, Tree, Warning }
+import ../phonetree { Plan, Tree }
 import ../policy { Policy }
-import ../streets { PlaceId, Route, StreetId, Stretch }
+import ../streets { PlaceId, Route, StreetId }
 import ./helpers {
   check_in, early, empty_plan, enlist_walker, expect_empty_plans, holders, household, id, minute,
-  miss, neighbor, phoneless, plan, report, round_of, stop_plan, stranded, stretch, tree_with_doors,
-  tree_with_round, whole_round,
-}
-
-fn report_from_door(edit tree: Tree, number: Int, at: Int) {
-  report(edit tree, number, :safe, :visit(neighbor(1)), at)
-}
-
-// Household 1 sees another safe, which brings no message.
-fn see(edit tree: Tree, number: Int, at: Int) {
-  report_from_door(edit tree, number, at)
-  expect_empty_plans(edit tree, [at])
+  miss, neighbor, phoneless, plan, report, round_of, see, see_quietly, stop_plan, stranded, stretch,
+  tree_halfway, tree_with_doors, tree_with_round, whole_round, with_warning,
 }
 
 test "a round goes from door to door, and its visitor walks home from the last" {
@@ -27,14 +17,14 @@ test "a round goes from door to door, and its visitor walks home from the last" 
   expect round.doors.map(door => door.way_home.meters) == [500, 500, 600, 550]
   expect round.meters == 1350
 
-  see(edit tree, 2, 9)
+  see_quietly(edit tree, 2, 9)
   miss(edit tree, 5, :nobody_home, 1, 10)
   expect_empty_plans(edit tree, [10])
   expect holders(tree) == "3:1 4:1 5:coordinator"
   tree.sign_up(Household { ..early(6), place: PlaceId(0) })
   expect_empty_plans(edit tree, [11])
-  see(edit tree, 4, 13)
-  see(edit tree, 3, 17)
+  see_quietly(edit tree, 4, 13)
+  see_quietly(edit tree, 3, 17)
   expect_empty_plans(edit tree, [26])
   expect plan(edit tree, 27) == "1 calls 6"
 }
@@ -94,7 +84,7 @@ fn tree_with_early_call(early_ones: [Int] = [2], language: Str = "en") -> Tree {
 test "an early household that the visitor could call keeps ordinary ones off the round" {
   var tree = tree_with_early_call()
   expect plan(edit tree) == "1 visits 2 by 1"
-  see(edit tree, 2, 9)
+  see_quietly(edit tree, 2, 9)
   expect_empty_plans(edit tree, [17])
   expect plan(edit tree, 18) == "1 calls 6"
 }
@@ -152,7 +142,7 @@ test "a round is filled before the next visitor is chosen, whatever the doors' l
 
 test "a round that has been sent gains no doors, even early ones" {
   var tree = tree_with_round()
-  see(edit tree, 2, 9)
+  see_quietly(edit tree, 2, 9)
   tree.sign_up(Household { ..early(6), place: PlaceId(1), has_phone: false })
   expect_empty_plans(edit tree, [9])
 }
@@ -169,9 +159,9 @@ test "a door that someone else answers for is walked past, and the timer runs on
 
 test "a visitor may report in any order, and each report earns time" {
   var tree = tree_with_round()
-  see(edit tree, 5, 9)
+  see_quietly(edit tree, 5, 9)
   expect tree.task_of(id(1)).households() == [id(2), id(4), id(3)]
-  see(edit tree, 2, 10)
+  see_quietly(edit tree, 2, 10)
   expect tree.plan(minute(52) + 29s) == empty_plan
   expect tree.plan(minute(52) + 30s) == Plan { ..stop_plan, gone_silent: [id(1)] }
 
@@ -182,7 +172,7 @@ test "a visitor may report in any order, and each report earns time" {
 
 test "the walk home is from the door that was crossed off last, whoever answered for it" {
   var tree = tree_with_round()
-  see(edit tree, 2, 9)
+  see_quietly(edit tree, 2, 9)
   for number in [3, 5, 4] { report(edit tree, number, :safe, :own_message, 10) }
 
   // A later answer doesn't move it. It's 600 meters from 4's door, and only 500 from 5's.
@@ -191,14 +181,6 @@ test "the walk home is from the door that was crossed off last, whoever answered
   expect tree.plan(minute(10)) == stop_plan
   expect tree.plan(minute(20) - 1s) == empty_plan
   expect plan(edit tree, 20) == "1 visits 6 by "
-}
-
-// Household 1 saw 2 at minute 9 and 5 at minute 10. They're both 500 meters from its home.
-fn tree_halfway() -> Tree {
-  var tree = tree_with_round()
-  see(edit tree, 2, 9)
-  see(edit tree, 5, 10)
-  tree
 }
 
 fn offer_to_walk(edit tree: Tree, max_meters: u32) {
@@ -222,29 +204,23 @@ test "a new offer has to cover half of the round's length as it was first sent" 
   expect tree.plan(minute(11)) == stop_plan
 }
 
-// The plan that stops household 1 at place 1, and sends it home the long way around.
-fn detour_plan() -> Plan {
-  legs: List<Stretch> = [stretch(2, 1, 2, 100), stretch(3, 2, 3, 200), stretch(4, 3, 0, 550)]
-  warning = Warning {
-    volunteer: id(1),
-    closed_streets: [StreetId(1)],
-    route: Route { legs, meters: 850 },
-  }
-
-  Plan { ..stop_plan, warnings: [warning] }
+// The way home from place 1 that goes the long way around.
+const long_way = Route {
+  legs: [stretch(2, 1, 2, 100), stretch(3, 2, 3, 200), stretch(4, 3, 0, 550)],
+  meters: 850,
 }
 
 test "a closure on a door's way home calls the round off, and its visitor is warned" {
   var tree = tree_halfway()
   tree.close_street(StreetId(1))
-  expect tree.plan(minute(11)) == detour_plan() and stranded(tree) == [4]
+  expect tree.plan(minute(11)) == with_warning(stop_plan, [1], long_way) and stranded(tree) == [4]
   expect_empty_plans(edit tree, [25])
   expect plan(edit tree, 26) == "1 visits 3 by 4"
 }
 
 test "a closure that's behind a visitor doesn't" {
   var tree = tree_halfway()
-  see(edit tree, 4, 13)
+  see_quietly(edit tree, 4, 13)
   tree.close_street(StreetId(1))
   expect_empty_plans(edit tree, [14])
   expect holders(tree) == "3:1"
@@ -255,7 +231,7 @@ test "a visitor who needs help is stopped, and is warned on the way home" {
   report(edit tree, 1, :needs_help, :own_message, 11)
   expect holders(tree) == "3:coordinator 4:coordinator"
   tree.close_street(StreetId(1))
-  expect tree.plan(minute(11)) == detour_plan()
+  expect tree.plan(minute(11)) == with_warning(stop_plan, [1], long_way)
 }
 
 test "a visitor who has reported on no door is sent out again from home" {
@@ -269,7 +245,7 @@ test "an answer that they bring before a plan has told them counts, though a mis
   var tree = tree_with_round()
   tree.close_street(StreetId(2))
   expect miss(edit tree, 5, :nobody_home, 1, 9) fails :not_theirs
-  report_from_door(edit tree, 2, 9)
+  see(edit tree, 2, 9)
   expect tree.plan(minute(9)) == stop_plan
   expect_empty_plans(edit tree, [17])
   expect plan(edit tree, 18) == "1 visits 3 by 4"
@@ -279,7 +255,7 @@ test "an answer that they bring after a plan has told them doesn't" {
   var tree = tree_halfway()
   tree.close_street(StreetId(3))
   expect tree.plan(minute(11)) == stop_plan
-  see(edit tree, 4, 13)
+  see_quietly(edit tree, 4, 13)
   expect plan(edit tree, 20) == "1 visits 3 by 4"
 }
 
@@ -287,16 +263,16 @@ test "a report counts for a door that someone else has already answered for" {
   var tree = tree_with_round()
   report(edit tree, 2, :safe, :own_message, 8)
   expect plan(edit tree, 8) == "1 visits 5 by 1, 4 by 2, 3 by 3"
-  see(edit tree, 2, 9)
+  see_quietly(edit tree, 2, 9)
   tree.close_street(StreetId(1))
-  expect tree.plan(minute(10)) == detour_plan()
+  expect tree.plan(minute(10)) == with_warning(stop_plan, [1], long_way)
 }
 
 test "other people's answers don't move the walk home of a visitor who has reported" {
   var tree = tree_halfway()
   tree.close_street(StreetId(1))
   for number in [4, 3] { report(edit tree, number, :safe, :own_message, 11) }
-  expect tree.plan(minute(11)) == detour_plan()
+  expect tree.plan(minute(11)) == with_warning(stop_plan, [1], long_way)
 }
 
 test "a report on one round doesn't count for the next" {

@@ -1,22 +1,13 @@
 // The way home that a visitor was sent, which isn't always that of the door where they stop.
 
 import ../households { Answer, Household }
-import ../phonetree { Plan, Tree, Warning }
+import ../phonetree { Tree }
 import ../policy { Policy }
 import ../streets { PlaceId, Route, StreetId }
 import ./helpers {
   check_in, empty_plan, enlist_walker, expect_empty_plans, household, id, minute, neighbor,
-  phoneless, plan, report, round_of, stop_plan, stretch, tree_with_round,
-}
-
-// Household 1 sees another safe, and the plan that follows is returned.
-fn see(edit tree: Tree, number: Int, at: Int) -> Plan {
-  report(edit tree, number, :safe, :visit(neighbor(1)), at)
-  tree.plan(minute(at))
-}
-
-fn warning(closed: [Int], route: Route?) -> List<Warning> {
-  [Warning { volunteer: id(1), closed_streets: closed.map(street => StreetId(street)), route }]
+  phoneless, plan, report, round_of, see, see_quietly, stop_plan, stretch, tree_halfway,
+  with_warning,
 }
 
 // The two ways home from the far corner of the block.
@@ -49,7 +40,7 @@ fn tree_after_building() -> Tree {
 test "a closure on the sent way brings a warning, and then only its route is watched" {
   var tree = tree_after_building()
   tree.close_street(StreetId(4))
-  expect tree.plan(minute(10)) == Plan { ..empty_plan, warnings: warning([4], way_back) }
+  expect tree.plan(minute(10)) == with_warning(empty_plan, [4], way_back)
   tree.close_street(StreetId(3))
   expect_empty_plans(edit tree, [11])
 }
@@ -57,64 +48,55 @@ test "a closure on the sent way brings a warning, and then only its route is wat
 test "so does one on the door's own way home" {
   var tree = tree_after_building()
   tree.close_street(StreetId(1))
-  expect tree.plan(minute(10)) == Plan { ..empty_plan, warnings: warning([1], way_on) }
+  expect tree.plan(minute(10)) == with_warning(empty_plan, [1], way_on)
 }
 
 test "a warning names the sent way's closed streets first" {
   var tree = tree_after_building()
   for street in 1..=4 { tree.close_street(StreetId(street)) }
-  expect tree.plan(minute(10)) == Plan { ..empty_plan, warnings: warning([3, 4, 2, 1], none) }
+  expect tree.plan(minute(10)) == with_warning(empty_plan, [3, 4, 2, 1], none)
 }
 
 test "a closure on the sent way that calls a round off brings a warning too" {
   var tree = tree_with_block()
-  expect see(edit tree, 2, 9) == empty_plan
+  see_quietly(edit tree, 2, 9)
   tree.close_street(StreetId(4))
-  expect tree.plan(minute(10)) == Plan { ..stop_plan, warnings: warning([4], way_back) }
+  expect tree.plan(minute(10)) == with_warning(stop_plan, [4], way_back)
 }
 
-// On the loop, household 1 has 4 and then 3 left, and was sent home by street 4.
-fn tree_halfway() -> Tree {
-  var tree = tree_with_round()
-  expect see(edit tree, 2, 9) == empty_plan
-  expect see(edit tree, 5, 10) == empty_plan
-  tree
-}
-
-// The warning of street 4, with the way home from 4's door.
-fn loop_warning() -> List<Warning> {
-  warning([4], Route { legs: [stretch(2, 2, 1, 100), stretch(1, 1, 0, 500)], meters: 600 })
-}
+// On the loop, the way home from 4's door.
+const way_from_4 = Route { legs: [stretch(2, 2, 1, 100), stretch(1, 1, 0, 500)], meters: 600 }
 
 test "a visitor who is stopped short of the last door is warned of its way home" {
   var tree = tree_halfway()
-  expect see(edit tree, 4, 13) == empty_plan
+  see_quietly(edit tree, 4, 13)
   tree.close_street(StreetId(4))
-  expect tree.plan(minute(14)) == Plan { ..stop_plan, warnings: loop_warning() }
+  expect tree.plan(minute(14)) == with_warning(stop_plan, [4], way_from_4)
 }
 
 test "so is one whose last two reports cross" {
   var tree = tree_halfway()
-  expect see(edit tree, 3, 17) == empty_plan
+  see_quietly(edit tree, 3, 17)
   report(edit tree, 4, :safe, :visit(neighbor(1)), 13)
   expect_empty_plans(edit tree, [17])
   tree.close_street(StreetId(4))
-  expect tree.plan(minute(18)) == Plan { ..empty_plan, warnings: loop_warning() }
+  expect tree.plan(minute(18)) == with_warning(empty_plan, [4], way_from_4)
 }
 
 test "a street that closed before they started home is named once they do" {
   var tree = tree_halfway()
-  expect see(edit tree, 3, 17) == empty_plan
+  see_quietly(edit tree, 3, 17)
   tree.close_street(StreetId(4))
   expect_empty_plans(edit tree, [18])
-  expect see(edit tree, 4, 21) == Plan { ..empty_plan, warnings: loop_warning() }
+  see(edit tree, 4, 21)
+  expect tree.plan(minute(21)) == with_warning(empty_plan, [4], way_from_4)
 }
 
 test "sending what's left of a round replaces the sent way" {
   var tree = tree_halfway()
   check_in(edit tree, [3], 11)
   expect plan(edit tree, 11) == "1 visits 4 by 2"
-  expect see(edit tree, 4, 13) == empty_plan
+  see_quietly(edit tree, 4, 13)
   tree.close_street(StreetId(4))
   expect_empty_plans(edit tree, [14])
 }

@@ -1,12 +1,13 @@
 // A visitor's walk back from the door.
 
 import ../households { Household, Offer, Source }
-import ../phonetree { Plan, Tree, Warning }
+import ../phonetree { Plan, Tree }
 import ../policy { Policy }
 import ../streets { PlaceId, Route, StreetId, Stretch }
 import ./helpers {
   check_in, early, empty_plan, enlist_walker, expect_empty_plans, holders, household, id,
-  loop_streets, minute, miss, neighbor, one_door, phoneless, plan, report, stranded, stretch,
+  loop_streets, minute, miss, neighbor, one_door, phoneless, plan, report, see, stranded, stretch,
+  warning, with_warning,
 }
 
 // Places 0, 1 and 2 make a triangle, and place 3 is next door to 0.
@@ -15,7 +16,7 @@ fn triangle() -> List<Stretch> {
 }
 
 // Household 1 lives at place 0, and was sent to 2's door at minute 0. Household 3 is next.
-fn tree_with_visitor(
+fn tree_with_early_visit(
   streets: List<Stretch> = triangle(),
   max_meters: u32 = 700,
   door: Int = 1,
@@ -29,13 +30,9 @@ fn tree_with_visitor(
   tree
 }
 
-fn report_from_door(edit tree: Tree, at: Int) {
-  report(edit tree, 2, :safe, :visit(neighbor(1)), at)
-}
-
 test "a visitor gets the next door once they're home, and isn't found silent on the way" {
-  var tree = tree_with_visitor([stretch(1, 0, 1, 1500), stretch(4, 0, 3, 20)], 1500)
-  report_from_door(edit tree, 25)
+  var tree = tree_with_early_visit([stretch(1, 0, 1, 1500), stretch(4, 0, 3, 20)], 1500)
+  see(edit tree, 2, 25)
   expect_empty_plans(edit tree, [25, 46])
   expect tree.plan(minute(50) - 1s) == empty_plan
   expect holders(tree) == "3:coordinator" and stranded(tree).is_empty()
@@ -43,7 +40,7 @@ test "a visitor gets the next door once they're home, and isn't found silent on 
 }
 
 test "a miss starts the walk home too, which is timed from the next plan whatever its date" {
-  var tree = tree_with_visitor()
+  var tree = tree_with_early_visit()
   miss(edit tree, 2, :nobody_home, 1, each(3, 1_000_000))
   expect_empty_plans(edit tree, [10])
   tree.close_street(StreetId(2))
@@ -53,7 +50,7 @@ test "a miss starts the walk home too, which is timed from the next plan whateve
 }
 
 test "a visitor whose door is answered for is told so, and gets no early call until they're home" {
-  var tree = tree_with_visitor()
+  var tree = tree_with_early_visit()
   report(edit tree, 2, :safe, :visit(:coordinator), 4)
   expect plan(edit tree, 4) == "1 stops"
   tree.sign_up(Household { ..early(4), place: PlaceId(0) })
@@ -63,21 +60,21 @@ test "a visitor whose door is answered for is told so, and gets no early call un
 }
 
 test "a route of no length holds nobody up" {
-  var tree = tree_with_visitor(door: 0)
-  report_from_door(edit tree, 2)
+  var tree = tree_with_early_visit(door: 0)
+  see(edit tree, 2, 2)
   expect plan(edit tree, 2) == "1 visits 3 by 4"
 }
 
 test "someone who is free gets the work, though the one who's walking home lives nearer" {
-  var tree = tree_with_visitor()
+  var tree = tree_with_early_visit()
   tree.sign_up(Household { ..household(4), place: PlaceId(2) })
   enlist_walker(edit tree, 4)
-  report_from_door(edit tree, 10)
+  see(edit tree, 2, 10)
   expect plan(edit tree, 10) == "4 visits 3 by 3 4"
 }
 
 test "a later answer for the same door doesn't start the walk again" {
-  var tree = tree_with_visitor()
+  var tree = tree_with_early_visit()
   miss(edit tree, 2, :nobody_home, 1, 10)
   expect_empty_plans(edit tree, [10])
   report(edit tree, 2, :safe, each(Source.own_message, :visit(neighbor(1))), 15)
@@ -86,29 +83,23 @@ test "a later answer for the same door doesn't start the walk again" {
 }
 
 test "a visitor whom a plan has already stopped has no walk home" {
-  var tree = tree_with_visitor()
+  var tree = tree_with_early_visit()
   tree.close_street(StreetId(1))
   expect miss(edit tree, 2, :nobody_home, 1, 5) fails :not_theirs
   tree.report_miss(id(2), :nobody_home, :coordinator, minute(5))
   check_in(edit tree, [3])
   expect plan(edit tree, 5) == "1 stops"
 
-  report_from_door(edit tree, 6)
+  see(edit tree, 2, 6)
   tree.sign_up(household(4))
   expect plan(edit tree, 6) == "1 calls 4"
 }
 
 test "a walk that was timed by a clock that was ahead still comes to an end" {
-  var tree = tree_with_visitor()
-  report_from_door(edit tree, 10)
+  var tree = tree_with_early_visit()
+  see(edit tree, 2, 10)
   expect_empty_plans(edit tree, [1_000_000, 11, 20])
   expect plan(edit tree, 21) == "1 visits 3 by 4"
-}
-
-// Returns a plan that has nothing but a warning for household 1.
-fn warning_plan(closed: [Int], route: Route?) -> Plan {
-  closed_streets = closed.map(street => StreetId(street))
-  Plan { ..empty_plan, warnings: [Warning { volunteer: id(1), closed_streets, route }] }
 }
 
 // The way home around the triangle, which is farther than household 1 offered to walk.
@@ -116,11 +107,11 @@ const detour = Route { legs: [stretch(2, 1, 2, 500), stretch(3, 2, 0, 400)], met
 
 // Household 1 was sent home by the detour at minute 11.
 fn tree_with_detour() -> Tree {
-  var tree = tree_with_visitor()
-  report_from_door(edit tree, 10)
+  var tree = tree_with_early_visit()
+  see(edit tree, 2, 10)
   expect_empty_plans(edit tree, [10])
   tree.close_street(StreetId(1))
-  expect tree.plan(minute(11)) == warning_plan([1], detour)
+  expect tree.plan(minute(11)) == with_warning(empty_plan, [1], detour)
   expect_empty_plans(edit tree, [12])
   tree
 }
@@ -132,10 +123,10 @@ test "a visitor whose way home closes is warned once, and is timed afresh on the
 }
 
 test "so is one whose way closed just before they reported" {
-  var tree = tree_with_visitor()
+  var tree = tree_with_early_visit()
   tree.close_street(StreetId(1))
-  report_from_door(edit tree, 10)
-  expect tree.plan(minute(10)) == warning_plan([1], detour)
+  see(edit tree, 2, 10)
+  expect tree.plan(minute(10)) == with_warning(empty_plan, [1], detour)
   expect_empty_plans(edit tree, [24])
   expect plan(edit tree, 25) == "1 visits 3 by 4"
 }
@@ -145,7 +136,7 @@ const first_offer = Offer { will_call: true, will_visit: true, max_meters: 700 }
 test "a visitor with no way home is neither a caller nor a walker until they offer again" {
   var tree = tree_with_detour()
   tree.close_street(StreetId(3))
-  expect tree.plan(minute(15)) == warning_plan([3], none)
+  expect tree.plan(minute(15)) == with_warning(empty_plan, [3], none)
   expect stranded(tree) == [3] and tree.answer_of(id(1))?.condition == :safe
   expect_empty_plans(edit tree, [16])
 
@@ -160,34 +151,34 @@ test "a visitor with no way home is neither a caller nor a walker until they off
 }
 
 test "a visitor who withdraws is still warned, and a new offer doesn't shorten their walk" {
-  var tree = tree_with_visitor()
-  report_from_door(edit tree, 10)
+  var tree = tree_with_early_visit()
+  see(edit tree, 2, 10)
   expect_empty_plans(edit tree, [10])
   tree.report_offer(id(1), Offer {})
   tree.close_street(StreetId(1))
-  expect tree.plan(minute(11)) == warning_plan([1], detour) and stranded(tree) == [3]
+  expect tree.plan(minute(11)) == with_warning(empty_plan, [1], detour) and stranded(tree) == [3]
   tree.report_offer(id(1), first_offer)
   expect_empty_plans(edit tree, [12])
   expect plan(edit tree, 26) == "1 visits 3 by 4"
 }
 
 test "a visitor who needs help is still warned" {
-  var tree = tree_with_visitor()
-  report_from_door(edit tree, 10)
+  var tree = tree_with_early_visit()
+  see(edit tree, 2, 10)
   report(edit tree, 1, :needs_help, :own_message, 10)
   tree.close_street(StreetId(1))
-  expect tree.plan(minute(10)) == warning_plan([1], detour)
+  expect tree.plan(minute(10)) == with_warning(empty_plan, [1], detour)
 }
 
 test "a warning names each closed street once, in walking order" {
   // The detour is by streets 9, 5, 9 again, 6 and 7.
   legs = [(9, 1, 4), (5, 4, 5), (9, 5, 6), (6, 6, 7), (7, 7, 0), (1, 0, 1)]
-  var tree = tree_with_visitor(legs.map(((street, from, to)) => stretch(street, from, to, 100)))
-  report_from_door(edit tree, 10)
+  var tree = tree_with_early_visit(legs.map(((street, from, to)) => stretch(street, from, to, 100)))
+  see(edit tree, 2, 10)
   tree.close_street(StreetId(1))
   _ = plan(edit tree, 10)
   for street in [5, 7, 9] { tree.close_street(StreetId(street)) }
-  expect tree.plan(minute(11)) == warning_plan([9, 5, 7], none)
+  expect tree.plan(minute(11)) == with_warning(empty_plan, [9, 5, 7], none)
 }
 
 test "a new way home that has no length holds nobody up" {
@@ -197,11 +188,11 @@ test "a new way home that has no length holds nobody up" {
   tree.close_street(StreetId(2))
   expect plan(edit tree) == "1 visits 2 by 1"
 
-  report_from_door(edit tree, 10)
+  see(edit tree, 2, 10)
   tree.open_street(StreetId(2))
   tree.close_street(StreetId(1))
-  wanted = warning_plan([1], Route { legs: [stretch(2, 2, 1, 0)], meters: 0 })
-  expect tree.plan(minute(10)).warnings == wanted.warnings and holders(tree) == "3:1"
+  wanted = warning(1, [1], Route { legs: [stretch(2, 2, 1, 0)], meters: 0 })
+  expect tree.plan(minute(10)).warnings == [wanted] and holders(tree) == "3:1"
 }
 
 test "warnings go by the volunteers' numbers, and not by who signed up or set out first" {
@@ -220,8 +211,7 @@ test "warnings go by the volunteers' numbers, and not by who signed up or set ou
   report(edit tree, 3, :safe, :visit(neighbor(1)), 10)
   expect_empty_plans(edit tree, [10])
   for street in [1, 4] { tree.close_street(StreetId(street)) }
-  first = Warning { volunteer: id(1), closed_streets: [StreetId(4)], route: none }
-  second = Warning { volunteer: id(9), closed_streets: [StreetId(1)], route: none }
-  expect tree.plan(minute(11)) == Plan { ..empty_plan, warnings: [first, second] }
+  expect tree.plan(minute(11))
+    == Plan { ..empty_plan, warnings: [warning(1, [4], none), warning(9, [1], none)] }
   expect_empty_plans(edit tree, [12])
 }

@@ -2,9 +2,7 @@
 
 import ../households { Miss }
 import ../phonetree { Tree }
-import ./helpers {
-  check_in, enlist_walker, holders, id, minute, miss, one_door, phoneless, plan, tree_of,
-}
+import ./helpers { enlist_walker, holders, id, minute, miss, one_door, phoneless, plan, tree_of }
 
 // Returns the failed calls and the failed knocks of the first unreached household.
 fn failures(tree: Tree) -> (Int, Int) {
