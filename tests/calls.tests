@@ -1,6 +1,4 @@
 import ../households { Household, Offer }
-import ../phonetree { Tree }
-import ../policy { Policy }
 import ./helpers { check_in, holders, household, id, neighbor, plan, report, tree_of }
 
 test "the coordinator has everyone until somebody is reached" {
@@ -42,28 +40,6 @@ test "a caller is told when a household has answered by itself" {
   expect plan(edit tree) == "1 calls 3"
   check_in(edit tree, [3])
   expect plan(edit tree) == "1 stops"
-}
-
-test "a caller shares a language with each household, and one who has several is saved" {
-  var tree = tree_of(0)
-  tree.sign_up(Household { ..household(1), languages: ["en", "ES"] })
-  tree.sign_up(household(2))
-  tree.sign_up(household(3))
-  tree.sign_up(Household { ..household(4), languages: ["es"] })
-  tree.sign_up(Household { ..household(5), languages: ["vi"] })
-  check_in(edit tree, [1, 2])
-  _ = plan(edit tree)
-  expect holders(tree) == "5:coordinator 3:2 4:1"
-}
-
-test "language tags match whole, in either case" {
-  (a, b, is_shared) = each(("es", "ES", true), ("es", "es-MX", false), ("es", "", false))
-  (spoken, needed) = each((a, b), (b, a))
-  var tree = tree_of(0)
-  tree.sign_up(Household { ..household(1), languages: ["en", spoken] })
-  tree.sign_up(Household { ..household(2), languages: ["vi", needed] })
-  check_in(edit tree, [1])
-  expect plan(edit tree) == if is_shared { "1 calls 2" } else { "" }
 }
 
 test "one who declined, has no phone or was only seen isn't a caller until they offer" {
@@ -108,19 +84,4 @@ test "a caller who withdraws or needs help gives the list back" {
 
   expect holders(tree) == "3:coordinator"
   expect plan(edit tree) == "1 stops; 2 calls 3"
-}
-
-test "every number in a policy has to be above zero, or for its meters at least zero" {
-  policy = each(
-    Policy { calls_per_list: 0 },
-    Policy { calls_before_knock: 0 },
-    Policy { knocks_before_coordinator: -1 },
-    Policy { patience: 0s },
-    Policy { call_again_after: 0s },
-    Policy { visit_again_after: 0s },
-    Policy { doors_per_round: 0 },
-    Policy { meters_between_doors: -1 },
-  )
-
-  expect Tree.new([], policy) fails :not_positive
 }

@@ -1,10 +1,34 @@
-// A household that no caller on duty can talk to.
+// Who can talk to whom.
 
 import ../households { Household, Offer }
 import ../phonetree { Tree }
 import ../policy { Policy }
 import ../streets { PlaceId }
-import ./helpers { check_in, enlist_walker, household, id, lane, minute, plan }
+import ./helpers { check_in, enlist_walker, holders, household, id, lane, minute, plan, tree_of }
+
+test "language tags match whole, in either case" {
+  (a, b, is_shared) = each(("es", "ES", true), ("es", "es-MX", false), ("es", "", false))
+  (spoken, needed) = each((a, b), (b, a))
+  var tree = tree_of(0)
+  tree.sign_up(Household { ..household(1), languages: ["en", spoken] })
+  tree.sign_up(Household { ..household(2), languages: ["vi", needed] })
+  check_in(edit tree, [1])
+  expect plan(edit tree) == if is_shared { "1 calls 2" } else { "" }
+}
+
+test "a caller shares a language with each household, and one who has several is saved" {
+  var tree = tree_of(0)
+  tree.sign_up(Household { ..household(1), languages: ["en", "ES"] })
+  tree.sign_up(household(2))
+  tree.sign_up(household(3))
+  tree.sign_up(Household { ..household(4), languages: ["es"] })
+  tree.sign_up(Household { ..household(5), languages: ["vi"] })
+  check_in(edit tree, [1, 2])
+  _ = plan(edit tree)
+  expect holders(tree) == "5:coordinator 3:2 4:1"
+}
+
+// ---- A household that no caller on duty can talk to ----
 
 // Household 1 lives at one end of the lane, and has offered to call and to walk.
 fn lane_with_walker() -> Tree {

@@ -1,7 +1,23 @@
-// Each of a neighborhood's own numbers counts, whether it's below the default or above it.
+// Which policies are valid, and that each number counts, whether it's below the default or above.
 
+import ../phonetree { Tree }
 import ../policy { Policy }
 import ./helpers { enlist_walker, id, miss, plan, tree_with_caller, tree_with_walker }
+
+test "every number in a policy has to be above zero, or for its meters at least zero" {
+  policy = each(
+    Policy { calls_per_list: 0 },
+    Policy { calls_before_knock: 0 },
+    Policy { knocks_before_coordinator: -1 },
+    Policy { patience: 0s },
+    Policy { call_again_after: 0s },
+    Policy { visit_again_after: 0s },
+    Policy { doors_per_round: 0 },
+    Policy { meters_between_doors: -1 },
+  )
+
+  expect Tree.new([], policy) fails :not_positive
+}
 
 test "a list is as long as the policy says" {
   size = each(1, 5)
