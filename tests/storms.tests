@@ -306,6 +306,11 @@ fn Storm.close(edit self, street: Int) {
   }
 }
 
+fn Storm.open(edit self, street: Int) {
+  @tree.open_street(StreetId(street))
+  _ = @closed.swap_remove(street)
+}
+
 // Most reports have the right date. The rest are off by a little or a lot, either way.
 fn clock_error(edit rng: random.Rng) -> Int {
   match rng.below(12) {
@@ -322,64 +327,108 @@ fn Storm.any_answer(edit self, number: Int, other: Person, edit rng: random.Rng)
   @answer(number, condition, sources[rng.below(5)], is_for_building: rng.below(3) == 0)
 }
 
+// What may happen in a minute of a storm, and how often compared with the others.
+table Event                 | odds: Int {
+  sign_up                   | 2
+  any_answer                | 1
+  offer                     | 3
+  any_closure               | 1
+  reopening                 | 2
+  lull                      | 1
+  any_miss                  | 1
+  repeated_miss             | 2
+  word_from_silent          | 1
+  answer_for_door           | 1
+  closure_on_walk_home      | 1
+  visitors_answer           | 1
+  closure_on_doors_way_home | 1
+  answer_from_building      | 1
+  work                      | 8
+}
+
+const events: List<Event> = Event.all.flat_map(event => List.filled(event.odds, event))
+
 fn Storm.happen(edit self, edit rng: random.Rng) {
   @now += 1
   @stamp = @now + clock_error(edit rng)
   number = rng.below(@residents.size)
   other = neighbor(rng.below(@residents.size))
-  match rng.below(27) {
-    0 | 1 => @sign_up(edit rng)
-    2 => @any_answer(number, other, edit rng)
-    3 | 4 | 5 => {
-      max_meters = u32(rng.below(10) * 100)
-      offer = Offer { will_call: rng.below(4) > 0, will_visit: rng.below(4) > 0, max_meters }
-      @offer(number, offer)
-    }
-    6 => @close(rng.below(10) + 1)
-    7 | 15 => if rng.choice(@closed.keys()) is some(street) {
-      @tree.open_street(StreetId(street))
-      _ = @closed.swap_remove(street)
-    }
-    8 => @now += rng.below(40)
-    9 => {
-      reporter: Int? = if rng.below(2) == 0 { none } else { rng.below(@residents.size) }
-      @miss(reporter, number, Miss.all[rng.below(3)])
-    }
-    10 | 11 => if rng.choice(@counted) is some(sent) {
-      @stamp = sent.stamp
-      @miss(sent.reporter, sent.number, sent.miss)
-    }
-    12 => if rng.choice(@residents.filter(each => each.silent_at is not none)) is some(silent) {
-      @stamp = rng.below(@now + 1)
-      sources = [Source.own_message, :call(other), :visit(:neighbor(silent.household.id))]
-      @answer(Int(silent.household.id), :safe, sources[rng.below(3)])
-    }
-    13 => {
-      doors = @residents.filter(each => each.is_visiting).flat_map(each => each.list)
-      if rng.choice(doors) is some(door) { @any_answer(door, other, edit rng) }
-    }
-    14 => {
-      streets = @residents.filter_map(each => each.way_home).flat_map(way => way.streets)
-      if rng.choice(streets) is some(street) { @close(street) }
-    }
-    16 => if rng.choice(@residents.filter(each => not each.first_sent.is_empty()))
-        is some(visitor) {
-      door = visitor.first_sent[rng.below(visitor.first_sent.size)]
-      @any_answer(door.number, :neighbor(visitor.household.id), edit rng)
-    }
-    17 => {
-      stops = @residents.flat_map(each => each.first_sent)
-      if rng.choice(stops.flat_map(stop => stop.way_home)) is some(street) { @close(street) }
-    }
-    18 => {
-      flats = @residents.filter(each => each.household.place == @place(number))
-      @any_answer(number, :neighbor(flats[rng.below(flats.size)].household.id), edit rng)
-    }
-    else => {
-      busy = @residents.filter(each => not each.list.is_empty()).map(each => Int(each.household.id))
-      if rng.choice(busy) is some(volunteer) { @work(volunteer, edit rng) }
-    }
+  match events[rng.below(events.size)] {
+    :sign_up => @sign_up(edit rng)
+    :any_answer => @any_answer(number, other, edit rng)
+    :offer => @offer(number, random_offer(edit rng))
+    :any_closure => @close(rng.below(10) + 1)
+    :reopening => if rng.choice(@closed.keys()) is some(street) { @open(street) }
+    :lull => @now += rng.below(40)
+    :any_miss => @any_miss(number, edit rng)
+    :repeated_miss => @repeat_miss(edit rng)
+    :word_from_silent => @hear_from_silent(other, edit rng)
+    :answer_for_door => @answer_for_door(other, edit rng)
+    :closure_on_walk_home => @close_walk_home(edit rng)
+    :visitors_answer => @hear_from_visitor(edit rng)
+    :closure_on_doors_way_home => @close_doors_way_home(edit rng)
+    :answer_from_building => @hear_from_building(number, edit rng)
+    :work => @any_work(edit rng)
   }
+}
+
+fn random_offer(edit rng: random.Rng) -> Offer {
+  max_meters = u32(rng.below(10) * 100)
+  Offer { will_call: rng.below(4) > 0, will_visit: rng.below(4) > 0, max_meters }
+}
+
+// Its reporter may not have the household.
+fn Storm.any_miss(edit self, number: Int, edit rng: random.Rng) {
+  reporter: Int? = if rng.below(2) == 0 { none } else { rng.below(@residents.size) }
+  @miss(reporter, number, Miss.all[rng.below(3)])
+}
+
+fn Storm.repeat_miss(edit self, edit rng: random.Rng) {
+  sent = rng.choice(@counted) else return
+  @stamp = sent.stamp
+  @miss(sent.reporter, sent.number, sent.miss)
+}
+
+// Someone who was once named as silent says that they're safe, with a date from any time so far.
+fn Storm.hear_from_silent(edit self, caller: Person, edit rng: random.Rng) {
+  silent = rng.choice(@residents.filter(each => each.silent_at is not none)) else return
+  @stamp = rng.below(@now + 1)
+  sources = [Source.own_message, :call(caller), :visit(:neighbor(silent.household.id))]
+  @answer(Int(silent.household.id), :safe, sources[rng.below(3)])
+}
+
+// Anyone answers for a household that a visitor has been sent to.
+fn Storm.answer_for_door(edit self, reporter: Person, edit rng: random.Rng) {
+  doors = @residents.filter(each => each.is_visiting).flat_map(each => each.list)
+  if rng.choice(doors) is some(door) { @any_answer(door, reporter, edit rng) }
+}
+
+// The answer is for any door of a visitor's round, even one that has been crossed off.
+fn Storm.hear_from_visitor(edit self, edit rng: random.Rng) {
+  visitor = rng.choice(@residents.filter(each => not each.first_sent.is_empty())) else return
+  door = visitor.first_sent[rng.below(visitor.first_sent.size)]
+  @any_answer(door.number, :neighbor(visitor.household.id), edit rng)
+}
+
+// The reporter lives at the same place as the household, and may be that household.
+fn Storm.hear_from_building(edit self, number: Int, edit rng: random.Rng) {
+  flats = @residents.filter(each => each.household.place == @place(number))
+  @any_answer(number, :neighbor(flats[rng.below(flats.size)].household.id), edit rng)
+}
+
+fn Storm.close_walk_home(edit self, edit rng: random.Rng) {
+  streets = @residents.filter_map(each => each.way_home).flat_map(way => way.streets)
+  if rng.choice(streets) is some(street) { @close(street) }
+}
+
+fn Storm.close_doors_way_home(edit self, edit rng: random.Rng) {
+  stops = @residents.flat_map(each => each.first_sent)
+  if rng.choice(stops.flat_map(stop => stop.way_home)) is some(street) { @close(street) }
+}
+
+fn Storm.any_work(edit self, edit rng: random.Rng) {
+  busy = @residents.filter(each => not each.list.is_empty()).map(each => Int(each.household.id))
+  if rng.choice(busy) is some(volunteer) { @work(volunteer, edit rng) }
 }
 
 fn Storm.has_work(self, volunteer: Resident) -> Bool {
