@@ -2,9 +2,12 @@
 // messages that each volunteer was sent, and the rules are checked against those after every plan.
 
 import random
-import ../households { Answer, Condition, Household, HouseholdId, Miss, Offer, Person, Source }
+import ../households {
+  Answer, Condition, Household, HouseholdId, Miss, Offer, Person, Refusal, Source,
+}
 import ../phonetree { HelpNeeded, Tree, Warning }
 import ../policy { Policy }
+import ../roster { Assignment }
 import ../streets { PlaceId, Route, StreetId, Stretch }
 import ./helpers { id, minute, neighbor, ring }
 import ../tasks { Door, Round }
@@ -192,23 +195,29 @@ fn Storm.answer(
   is_for_building: Bool = false,
 ) {
   answer = Answer { condition, source, at: minute(@stamp) }
-  if condition is :safe and source is :hearsay(_) {
-    expect @send(number, answer, is_for_building) fails :only_hearsay
-    return
+  if @answer_refusal(number, answer) is some(reason) {
+    expect @send(number, answer, is_for_building) fails reason
+  } else {
+    taken_for = @take_answer(number, answer, is_for_building)
+    expect @send(number, answer, is_for_building) == taken_for
   }
+}
 
-  if condition is :safe and @is_outdated(number, answer) {
-    expect @send(number, answer, is_for_building) fails :outdated
-    return
-  }
+fn Storm.answer_refusal(self, number: Int, answer: Answer) -> Refusal? {
+  if answer.condition is :safe and answer.source is :hearsay(_) { return :only_hearsay }
+  if answer.condition is :safe and @is_outdated(number, answer) { return :outdated }
+  none
+}
 
+// Returns the households that the answer is taken for.
+fn Storm.take_answer(edit self, number: Int, answer: Answer, is_for_building: Bool) -> List<Int> {
+  (condition, source) = (answer.condition, answer.source)
   is_own_word = source is :own_message | :call(_)
   others = @residents
     .filter(each => is_for_building and each.household.place == @place(number))
     .filter(each => condition is :needs_help or (each.answer is none and not is_own_word))
     .map(each => Int(each.household.id))
     .filter(other => other != number)
-  expect @send(number, answer, is_for_building) == [number] + others
   for each in [number] + others {
     @follow_answer(each, answer)
     if @is_outdated(each, answer) { continue }
@@ -217,6 +226,8 @@ fn Storm.answer(
     is_theirs = (is_own_word and each == number) or source == :visit(neighbor(each))
     if is_news and is_theirs { @residents[each].is_in_touch = true }
   }
+
+  [number] + others
 }
 
 fn Storm.is_outdated(self, number: Int, answer: Answer) -> Bool {
@@ -237,40 +248,42 @@ fn Storm.follow_answer(edit self, number: Int, answer: Answer) {
 
 fn Storm.miss(edit self, reporter: Int?, number: Int, miss: Miss) {
   person = if reporter is some(volunteer) { neighbor(volunteer) } else { :coordinator }
-  if @residents[number].answer is not none or @holder(number) != reporter {
-    expect @tree.report_miss(id(number), miss, person, minute(@stamp)) fails :not_theirs
-    return
-  }
-
-  is_knock = if reporter is some(volunteer) {
-    @residents[volunteer].is_visiting
-  } else {
-    miss is :nobody_home
-  }
-
-  may_be_repeat = @residents[number].failed_calls.last() is some(last) and @stamp <= last.date
-  if is_knock and (miss is :dead_line or (miss is :no_answer and may_be_repeat)) {
-    expect @tree.report_miss(id(number), miss, person, minute(@stamp)) fails :not_a_knock
-    return
-  }
-
   sent = SentMiss { reporter, number, miss, stamp: @stamp }
-  if @counted.has(sent) {
-    expect @tree.report_miss(id(number), miss, person, minute(@stamp)) fails :already_counted
-    return
+  if @miss_refusal(sent) is some(reason) {
+    expect @tree.report_miss(id(number), miss, person, minute(sent.stamp)) fails reason
+  } else {
+    @tree.report_miss(id(number), miss, person, minute(sent.stamp))
+    @count_miss(sent)
   }
+}
 
-  @tree.report_miss(id(number), miss, person, minute(@stamp))
+fn Storm.miss_refusal(self, sent: SentMiss) -> Refusal? {
+  home = @residents[sent.number]
+  if home.answer is not none or @holder(sent.number) != sent.reporter { return :not_theirs }
+
+  may_be_repeat = home.failed_calls.last() is some(last) and sent.stamp <= last.date
+  is_about_phone = sent.miss is :dead_line or (sent.miss is :no_answer and may_be_repeat)
+  if @is_knock(sent) and is_about_phone { return :not_a_knock }
+  if @counted.has(sent) { :already_counted } else { none }
+}
+
+fn Storm.is_knock(self, sent: SentMiss) -> Bool {
+  volunteer = sent.reporter else return sent.miss is :nobody_home
+  @residents[volunteer].is_visiting
+}
+
+fn Storm.count_miss(edit self, sent: SentMiss) {
+  is_knock = @is_knock(sent)
   @counted.push(sent)
-  if reporter is some(volunteer) {
-    @leave_door(volunteer, number, true)
-    @cross_off(volunteer, number)
+  if sent.reporter is some(volunteer) {
+    @leave_door(volunteer, sent.number, true)
+    @cross_off(volunteer, sent.number)
   }
 
-  edit home = @residents[number]
-  failed = FailedTry { date: @stamp, given_at: reporter.map(_ => home.given_at) }
+  edit home = @residents[sent.number]
+  failed = FailedTry { date: sent.stamp, given_at: sent.reporter.map(_ => home.given_at) }
   if is_knock { home.failed_knocks.push(failed) } else { home.failed_calls.push(failed) }
-  if miss is :dead_line { home.has_dead_line = true }
+  if sent.miss is :dead_line { home.has_dead_line = true }
 }
 
 // A volunteer reports on one household of their task. A miss may be of any kind.
@@ -531,12 +544,7 @@ fn Storm.start_rounds(edit self, kept: [Int]) {
     expect @residents[visitor].list == @plain_round(visitor, first, taken)
     @check_routes(visitor, round)
     taken += @residents[visitor].list
-
-    edit resident = @residents[visitor]
-    resident.stops = round.doors.map(stop_of)
-    resident.first_sent = resident.stops
-    resident.length = round.meters
-    resident.quiet_since = @now
+    @start_round(visitor, round)
   }
 }
 
@@ -579,33 +587,46 @@ fn Storm.walk_home(edit self, number: Int) -> Warning? {
   Warning { volunteer: id(number), closed_streets, route }
 }
 
-fn Storm.plan(edit self) {
-  plan = @tree.plan(minute(@now))
+// Returns the warnings that a plan owes.
+fn Storm.warn_walkers(edit self) -> List<Warning> {
   var warnings = List<Warning>()
   for number in 0..@residents.size {
-    if @walk_home(number) is some(warning) { warnings.push(warning) }
+    warning = @walk_home(number) else continue
+    @residents[number].sent_way = warning.route.map(streets_of) else []
+    warnings.push(warning)
   }
 
-  expect plan.warnings == warnings
-  for warning in plan.warnings {
-    @residents[Int(warning.volunteer)].sent_way = warning.route.map(streets_of) else []
-  }
+  warnings
+}
 
+// Returns the volunteers that a plan has to name.
+fn Storm.stand_down_silent(edit self) -> List<Int> {
   silent = @residents.filter(each => @is_silent(each)).map(each => Int(each.household.id))
-  expect plan.gone_silent.map(each => Int(each)).sorted() == silent
   for number in silent {
     @residents[number].is_in_touch = false
     @residents[number].silent_at = @now
   }
 
-  kept =
-    @residents.filter(each => @has_work(each) and not @is_silent(each)).flat_map(each => each.list)
+  silent
+}
+
+// Returns the households that still have a volunteer when a plan begins to hand out work.
+fn Storm.kept_households(self) -> List<Int> {
+  @residents.filter(each => @has_work(each) and not @is_silent(each)).flat_map(each => each.list)
+}
+
+// One who is given the same task again gets no message, but is timed afresh.
+fn Storm.restart_timers(edit self) {
   for number in 0..@residents.size {
-    // One who is given the same task again gets no message, but is timed afresh.
     if not @has_work(@residents[number]) or @residents[number].quiet_since > @now {
       @residents[number].quiet_since = @now
     }
+  }
+}
 
+// Forgets the rounds that are over.
+fn Storm.end_tasks(edit self, silent: [Int]) {
+  for number in 0..@residents.size {
     if not @has_work(@residents[number]) or silent.has(number) {
       edit resident = @residents[number]
       resident.stops = []
@@ -616,29 +637,69 @@ fn Storm.plan(edit self) {
 
     @residents[number].is_called_off = false
   }
+}
 
+fn Storm.cap_dates(edit self) {
   for edit home in @residents {
     for edit failed in home.failed_calls { failed.date = min(failed.date, @now) }
     for edit failed in home.failed_knocks { failed.date = min(failed.date, @now) }
   }
+}
 
+// Returns the households in a message that are new to its volunteer.
+fn Storm.added_by(self, assignment: Assignment) -> List<Int> {
+  list = assignment.task.households().map(each => Int(each))
+  list.filter(number => not @residents[Int(assignment.volunteer)].list.has(number))
+}
+
+fn Storm.receive(edit self, assignment: Assignment) {
+  for number in @added_by(assignment) { @residents[number].given_at = @now }
+  edit resident = @residents[Int(assignment.volunteer)]
+  resident.list = assignment.task.households().map(each => Int(each))
+  resident.is_visiting = assignment.task is :visit(_)
+  if assignment.task is :visit(round) {
+    resident.sent_way = streets_of(round.doors[round.doors.size - 1].way_home)
+  }
+}
+
+fn Storm.forget_lost_doors(edit self) {
+  for edit resident in @residents { resident.has_lost_door = false }
+}
+
+fn Storm.start_round(edit self, visitor: Int, round: Round) {
+  edit resident = @residents[visitor]
+  resident.stops = round.doors.map(stop_of)
+  resident.first_sent = resident.stops
+  resident.length = round.meters
+  resident.quiet_since = @now
+}
+
+// Has the tree make a plan, and checks each part of it as the record follows.
+fn Storm.plan(edit self) {
+  plan = @tree.plan(minute(@now))
+  warnings = @warn_walkers()
+  expect plan.warnings == warnings
+  silent = @stand_down_silent()
+  expect plan.gone_silent.map(each => Int(each)).sorted() == silent
+
+  kept = @kept_households()
+  @restart_timers()
+  @end_tasks(silent)
+  @cap_dates()
   for assignment in plan.assignments {
-    list = assignment.task.households().map(each => Int(each))
-    added = list.filter(number => not @residents[Int(assignment.volunteer)].list.has(number))
-    expect added.all(number => @is_due(number, assignment.task is :calls(_)))
-    for number in added { @residents[number].given_at = @now }
-
-    edit resident = @residents[Int(assignment.volunteer)]
-    resident.list = list
-    resident.is_visiting = assignment.task is :visit(_)
-    expect resident.stops.is_empty() or resident.has_lost_door
-    if assignment.task is :visit(round) {
-      resident.sent_way = streets_of(round.doors[round.doors.size - 1].way_home)
-    }
+    @check_message(assignment)
+    @receive(assignment)
   }
 
-  for edit resident in @residents { resident.has_lost_door = false }
+  @forget_lost_doors()
   @start_rounds(kept)
+}
+
+// A message adds only tries that are due, and a round is only sent again if it has lost a door.
+fn Storm.check_message(self, assignment: Assignment) {
+  expect @added_by(assignment).all(number => @is_due(number, assignment.task is :calls(_)))
+  volunteer = @residents[Int(assignment.volunteer)]
+  expect volunteer.stops.is_empty() or volunteer.has_lost_door
 }
 
 fn Storm.check_volunteer(self, volunteer: Resident) {
