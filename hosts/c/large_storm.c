@@ -3,12 +3,11 @@
 #include <stdio.h>
 #include <stdlib.h>
 #include <time.h>
+#include "expect.h"
 #include "phonetree.h"
+#include "storm.h"
 
-#define EXPECT(condition) ((condition) ? (void)0 : (printf("FAILED, line %d: %s\n", __LINE__, #condition), exit(1)))
-#define EXPECT_OK(call) EXPECT((call).kind == phonetree_NothingOrRefusal_ok)
-
-enum { SIDE = 40, STREETS = 2 * SIDE * (SIDE - 1), MAX_HOUSEHOLDS = 20000, MAX_CALLS = 3, MAX_DOORS = 4 };
+enum { SIDE = 40, STREETS = GRID_STREETS(SIDE), MAX_CALLS = 3, MAX_DOORS = 4 };
 enum { MAX_LIST = MAX_CALLS > MAX_DOORS ? MAX_CALLS : MAX_DOORS, BLOCK = 80, OFFERED_BLOCKS = 16 };
 
 // A household to call or visit. A door has the streets of its route and its way home.
@@ -19,7 +18,9 @@ typedef struct {
 } Stop;
 
 typedef struct {
-  bool is_safe, is_away, has_dead_line, never_reports, will_walk;
+  bool is_safe, is_away, has_dead_line, never_reports;
+  // How far they offer to walk once they're safe, or 0 if they won't.
+  uint32_t offered_meters;
   // The last message, less what has been reported.
   bool is_walking;
   size_t list_size;
@@ -33,13 +34,6 @@ static phonetree_Tree tree;
 static phonetree_Moment now;
 static long plans, rounds, doors, silences;
 static clock_t planning, slowest_plan;
-
-// The same storm is played on every machine.
-static int random_below(int limit) {
-  static uint64_t state = 1;
-  state = state * 6364136223846793005u + 1442695040888963407u;
-  return (int)((state >> 33) % (uint64_t)limit);
-}
 
 static void add_legs(Stop *stop, const phonetree_Route *route) {
   EXPECT(stop->leg_count + route->legs.size <= 2 * OFFERED_BLOCKS);
@@ -58,7 +52,8 @@ static void receive(const phonetree_Assignment *assignment) {
     }
   } else if (task->kind == phonetree_Task_visit) {
     const phonetree_Round *round = &task->visit;
-    EXPECT(volunteer->will_walk && round->doors.size <= MAX_DOORS && round->meters <= 2 * OFFERED_BLOCKS * BLOCK);
+    EXPECT(volunteer->offered_meters > 0);
+    EXPECT(round->doors.size <= MAX_DOORS && round->meters <= 2 * OFFERED_BLOCKS * BLOCK);
     for (size_t i = 0; i < round->doors.size; i++) {
       const phonetree_Door *door = &round->doors.data[i];
       Stop *stop = &volunteer->list[volunteer->list_size++];
@@ -84,16 +79,6 @@ static void plan(void) {
   phonetree_drop_Plan(&made);
 }
 
-static void report_safe(int64_t id, phonetree_Source source) {
-  phonetree_Answer answer = {.condition = phonetree_Condition_safe, .source = source, .at = now};
-  EXPECT_OK(phonetree_Tree_report_answer(&tree, id, &answer));
-  residents[id].is_safe = true;
-  if (residents[id].will_walk) {
-    phonetree_Offer offer = {.will_call = true, .will_visit = true, .max_meters = OFFERED_BLOCKS * BLOCK};
-    EXPECT_OK(phonetree_Tree_report_offer(&tree, id, &offer));
-  }
-}
-
 // A volunteer tries the first household on their list.
 static void work(int id) {
   Resident *volunteer = &residents[id];
@@ -107,10 +92,11 @@ static void work(int id) {
   } else if (residents[target].is_away) {
     phonetree_Miss miss = volunteer->is_walking ? phonetree_Miss_nobody_home : phonetree_Miss_no_answer;
     EXPECT_OK(phonetree_Tree_report_miss(&tree, target, miss, &reporter, now));
-  } else if (volunteer->is_walking) {
-    report_safe(target, (phonetree_Source){.kind = phonetree_Source_visit, .visit = reporter});
   } else {
-    report_safe(target, (phonetree_Source){.kind = phonetree_Source_call, .call = reporter});
+    phonetree_Source visit = {.kind = phonetree_Source_visit, .visit = reporter};
+    phonetree_Source call = {.kind = phonetree_Source_call, .call = reporter};
+    report_safe(&tree, target, volunteer->is_walking ? visit : call, now, residents[target].offered_meters);
+    residents[target].is_safe = true;
   }
   plan();
 }
@@ -143,20 +129,8 @@ static int check(void) {
 
 static void set_up(void) {
   static phonetree_Stretch streets[STREETS];
-  int size = 0;
-  for (int place = 0; place < SIDE * SIDE; place++) {
-    int ends[] = {place % SIDE + 1 < SIDE ? place + 1 : SIDE * SIDE, place + SIDE};
-    for (int i = 0; i < 2; i++) {
-      if (ends[i] >= SIDE * SIDE) continue;
-      streets[size] = (phonetree_Stretch){.street = size, .from = place, .to = ends[i], .meters = BLOCK};
-      size++;
-    }
-  }
-
-  phonetree_Policy policy = phonetree_default_policy();
-  phonetree_TreeOrBadPolicy made = phonetree_Tree_new((phonetree_StretchSlice){streets, STREETS}, &policy);
-  EXPECT(made.kind == phonetree_TreeOrBadPolicy_ok);
-  tree = made.ok;
+  lay_out_grid(streets, SIDE, BLOCK);
+  tree = new_tree(streets, STREETS);
 
   phonetree_Text tags[] = {{"en", 2, 0}, {"es", 2, 0}, {"vi", 2, 0}};
   for (int id = 0; id < count; id++) {
@@ -168,7 +142,7 @@ static void set_up(void) {
     residents[id].is_away = random_below(20) == 0;
     residents[id].has_dead_line = random_below(10) == 0;
     residents[id].never_reports = random_below(5) == 0;
-    residents[id].will_walk = random_below(10) == 0;
+    residents[id].offered_meters = random_below(10) == 0 ? OFFERED_BLOCKS * BLOCK : 0;
   }
 }
 
@@ -176,7 +150,11 @@ int main(int argc, char **argv) {
   count = argc == 2 ? atoi(argv[1]) : 0;
   EXPECT(10 <= count && count <= MAX_HOUSEHOLDS);
   set_up();
-  for (int id = 0; id < 10; id++) report_safe(id, (phonetree_Source){.kind = phonetree_Source_own_message});
+  phonetree_Source own_message = {.kind = phonetree_Source_own_message};
+  for (int id = 0; id < 10; id++) {
+    report_safe(&tree, id, own_message, now, residents[id].offered_meters);
+    residents[id].is_safe = true;
+  }
 
   int minutes = 0;
   do {

@@ -1,9 +1,6 @@
 // Tries the mistakes that only a caller in C can make.
-#include <stdio.h>
-#include <stdlib.h>
+#include "expect.h"
 #include "phonetree.h"
-
-#define EXPECT(condition) ((condition) ? (void)0 : (printf("FAILED, line %d: %s\n", __LINE__, #condition), exit(1)))
 
 static phonetree_Tree tree_of_one(void) {
   phonetree_Policy policy = phonetree_default_policy();
@@ -11,7 +8,7 @@ static phonetree_Tree tree_of_one(void) {
   EXPECT(made.kind == phonetree_TreeOrBadPolicy_ok);
   phonetree_Text english = {"en", 2, 0};
   phonetree_Household household = {.id = 1, .languages = {&english, 1, 0}};
-  EXPECT(phonetree_Tree_sign_up(&made.ok, &household).kind == phonetree_NothingOrRefusal_ok);
+  EXPECT_OK(phonetree_Tree_sign_up(&made.ok, &household));
   return made.ok;
 }
 
@@ -27,7 +24,7 @@ static void a_field_that_is_left_out_makes_nobody_safe(void) {
   EXPECT(result.kind == phonetree_NothingOrRefusal_failed && result.failed.kind == phonetree_Refusal_only_hearsay);
 
   phonetree_Answer no_condition = {.source = {.kind = phonetree_Source_own_message}};
-  EXPECT(phonetree_Tree_report_answer(&tree, 1, &no_condition).kind == phonetree_NothingOrRefusal_ok);
+  EXPECT_OK(phonetree_Tree_report_answer(&tree, 1, &no_condition));
   phonetree_AnswerOrNone kept = phonetree_Tree_answer_of(&tree, 1);
   EXPECT(kept.is_some && kept.value.condition == phonetree_Condition_needs_help);
   phonetree_drop_Tree(&tree);

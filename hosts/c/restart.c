@@ -5,13 +5,12 @@
 #include <stdio.h>
 #include <stdlib.h>
 #include <time.h>
+#include "expect.h"
 #include "phonetree.h"
+#include "storm.h"
 
-#define EXPECT(condition) ((condition) ? (void)0 : (printf("FAILED, line %d: %s\n", __LINE__, #condition), exit(1)))
-#define EXPECT_OK(call) EXPECT((call).kind == phonetree_NothingOrRefusal_ok)
-
-enum { SIDE = 70, PLACES = SIDE * SIDE, STREETS = 2 * SIDE * (SIDE - 1), BLOCK = 40, OFFER = 1500 };
-enum { MAX_HOUSEHOLDS = 20000, STARTERS = 10, MAX_SLOWDOWN = 5 };
+enum { SIDE = 70, PLACES = SIDE * SIDE, STREETS = GRID_STREETS(SIDE), BLOCK = 40, OFFER = 1500 };
+enum { STARTERS = 10, MAX_SLOWDOWN = 5 };
 
 // What keeps volunteers from the far half of the grid.
 typedef struct {
@@ -25,23 +24,21 @@ typedef struct {
 } Storm;
 
 typedef struct {
-  bool is_far, has_dead_line, will_walk;
+  bool is_far, has_dead_line;
+  // How far they offer to walk once they're safe, or 0 if they won't.
+  uint32_t offered_meters;
 } Resident;
 
 static Resident residents[MAX_HOUSEHOLDS];
 static int count;
 static phonetree_Tree tree;
 static phonetree_Moment now;
-static uint64_t random_state;
 static long plans;
 static double seconds, max_seconds;
 
-static int random_below(int limit) {
-  random_state = random_state * 6364136223846793005u + 1442695040888963407u;
-  return (int)((random_state >> 33) % (uint64_t)limit);
-}
-
 static bool is_far(int64_t place) { return place >= PLACES / 2; }
+
+static bool crosses_middle(const phonetree_Stretch *street) { return is_far(street->from) != is_far(street->to); }
 
 // This is processor time, so a busy machine doesn't fail the test.
 static void plan(void) {
@@ -53,25 +50,20 @@ static void plan(void) {
   phonetree_drop_Plan(&made);
 }
 
-static void report_safe(int64_t id, phonetree_Source source) {
-  phonetree_Answer answer = {.condition = phonetree_Condition_safe, .source = source, .at = now};
-  EXPECT_OK(phonetree_Tree_report_answer(&tree, id, &answer));
-  phonetree_Offer offer = {.will_call = true, .will_visit = true, .max_meters = OFFER};
-  if (residents[id].will_walk) EXPECT_OK(phonetree_Tree_report_offer(&tree, id, &offer));
-}
-
 // A third of those who have a task report on its first household.
 static void work(int id) {
   phonetree_Task task = phonetree_Tree_task_of(&tree, id);
   phonetree_Person reporter = {.kind = phonetree_Person_neighbor, .neighbor = id};
   if (task.kind != phonetree_Task_nothing && random_below(3) == 0) {
+    int64_t target = task.kind == phonetree_Task_visit ? task.visit.doors.data[0].household : task.calls.data[0];
     if (task.kind == phonetree_Task_visit) {
-      int64_t target = task.visit.doors.data[0].household;
-      report_safe(target, (phonetree_Source){.kind = phonetree_Source_visit, .visit = reporter});
-    } else if (residents[task.calls.data[0]].has_dead_line) {
-      EXPECT_OK(phonetree_Tree_report_miss(&tree, task.calls.data[0], phonetree_Miss_dead_line, &reporter, now));
+      phonetree_Source visit = {.kind = phonetree_Source_visit, .visit = reporter};
+      report_safe(&tree, target, visit, now, residents[target].offered_meters);
+    } else if (residents[target].has_dead_line) {
+      EXPECT_OK(phonetree_Tree_report_miss(&tree, target, phonetree_Miss_dead_line, &reporter, now));
     } else {
-      report_safe(task.calls.data[0], (phonetree_Source){.kind = phonetree_Source_call, .call = reporter});
+      phonetree_Source call = {.kind = phonetree_Source_call, .call = reporter};
+      report_safe(&tree, target, call, now, residents[target].offered_meters);
     }
     plan();
   }
@@ -80,28 +72,20 @@ static void work(int id) {
 
 static void lay_out_streets(const Storm *storm) {
   static phonetree_Stretch streets[STREETS];
-  int size = 0;
-  for (int place = 0; place < PLACES; place++) {
-    int ends[] = {place % SIDE + 1 < SIDE ? place + 1 : PLACES, place + SIDE};
-    for (int i = 0; i < 2; i++) {
-      if (ends[i] >= PLACES) continue;
-      streets[size] = (phonetree_Stretch){.street = size, .from = place, .to = ends[i], .meters = BLOCK};
-      if (storm->is_remote && is_far(place) != is_far(ends[i])) streets[size].meters = OFFER + 1;
-      size++;
-    }
+  lay_out_grid(streets, SIDE, BLOCK);
+  for (int i = 0; i < STREETS && storm->is_remote; i++) {
+    if (crosses_middle(&streets[i])) streets[i].meters = OFFER + 1;
   }
 
-  phonetree_Policy policy = phonetree_default_policy();
-  phonetree_TreeOrBadPolicy made = phonetree_Tree_new((phonetree_StretchSlice){streets, STREETS}, &policy);
-  EXPECT(made.kind == phonetree_TreeOrBadPolicy_ok);
-  tree = made.ok;
+  tree = new_tree(streets, STREETS);
   for (int i = 0; i < STREETS && storm->is_flooded; i++) {
-    if (is_far(streets[i].from) != is_far(streets[i].to)) EXPECT_OK(phonetree_Tree_close_street(&tree, i));
+    if (crosses_middle(&streets[i])) EXPECT_OK(phonetree_Tree_close_street(&tree, i));
   }
 }
 
 static void sign_up(const Storm *storm) {
   phonetree_Text tags[] = {{"en", 2, 0}, {"es", 2, 0}};
+  phonetree_Source own_message = {.kind = phonetree_Source_own_message};
   for (int id = 0, starters = 0; id < count; id++) {
     phonetree_Household household = {.id = id, .place = random_below(PLACES), .has_phone = true};
     household.is_early = random_below(10) == 0;
@@ -109,13 +93,14 @@ static void sign_up(const Storm *storm) {
     resident->is_far = is_far(household.place);
     bool speaks_spanish = resident->is_far && storm->speaks_spanish;
     resident->has_dead_line = random_below(10) == 0 || (resident->is_far && storm->has_dead_lines);
-    resident->will_walk = random_below(10) == 0 && !speaks_spanish;
-    bool is_starter = resident->will_walk && !resident->is_far && starters++ < STARTERS;
+    bool will_walk = random_below(10) == 0 && !speaks_spanish;
+    resident->offered_meters = will_walk ? OFFER : 0;
+    bool is_starter = will_walk && !resident->is_far && starters++ < STARTERS;
     bool is_interpreter = is_starter && storm->has_interpreters;
     household.languages = (phonetree_TextList){tags + speaks_spanish, is_interpreter ? 2 : 1, 0};
     household.declines_to_call = speaks_spanish;
     EXPECT_OK(phonetree_Tree_sign_up(&tree, &household));
-    if (is_starter) report_safe(id, (phonetree_Source){.kind = phonetree_Source_own_message});
+    if (is_starter) report_safe(&tree, id, own_message, now, resident->offered_meters);
   }
 }
 
@@ -130,7 +115,7 @@ static bool is_over(void) {
 // Plays a storm to its end, and returns how long its plans took. Each has the same households.
 static double play(Storm storm, double limit) {
   printf("%s: ", storm.name);
-  random_state = 1, now = 0, plans = 0, seconds = 0, max_seconds = limit;
+  random_state = RANDOM_SEED, now = 0, plans = 0, seconds = 0, max_seconds = limit;
   lay_out_streets(&storm);
   sign_up(&storm);
 
