@@ -37,6 +37,10 @@ fn Tree.find_caller(edit self, id: HouseholdId, volunteers: [HouseholdId]) {
 }
 
 fn Tree.has_room_for_call(self, volunteer: HouseholdId, id: HouseholdId) -> Bool {
+  claim if not result and @is_early(id) and @task_of(volunteer) is :calls(ids) {
+    @is_full_of_early(ids)
+  }
+
   @task_of(volunteer) is not :visit(_) and @place_in_list(volunteer, id) < @policy.calls_per_list
 }
 
@@ -46,6 +50,10 @@ fn Tree.place_in_list(self, volunteer: HouseholdId, id: HouseholdId) -> Size {
   claim if task is :nothing { result == 0 }
   claim if task is :calls(ids) {
     (result == 0) == (@is_early(id) and not any other in ids { @is_early(other) })
+  }
+
+  claim if task is :calls(ids) and @is_early(id) {
+    result <= ids.size and every at in 0..result { @is_early(ids[at]) }
   }
 
   list = @task_of(volunteer).households()

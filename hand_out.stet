@@ -80,8 +80,7 @@ fn Tree.outlook(self, queue: [HouseholdId], take spoken: List<Text>, now: Moment
   Outlook { unphoned, knocks, languages: spoken }
 }
 
-// Gives a household a caller, if it's due a call and one has room. Volunteers only get busier as a
-// plan goes on, and early households come first, so one who has no room has none for any later one.
+// Gives a household a caller, if it's due a call and one has room.
 fn Tree.try_call(
   edit self,
   id: HouseholdId,
@@ -96,14 +95,10 @@ fn Tree.try_call(
   home = @home(id)
   if not home.is_due_a_call(@policy, now) or not home.speaks_any(outlook.languages) { return }
   @find_caller(id, volunteers)
-  if @roster.holder_of(id) is :coordinator {
-    callers = volunteers.filter(volunteer => @has_room_for_call(volunteer, id))
-    outlook.languages = @callers_languages(callers)
-  }
+  if @roster.holder_of(id) is :coordinator { @rule_out_calls(edit outlook, id, volunteers) }
 }
 
-// Gives a household a visitor, if it's due a knock and one can go. As with calls, one who is too
-// busy for it is too busy for any later one.
+// Gives a household a visitor, if it's due a knock and one can go.
 fn Tree.try_knock(
   edit self,
   id: HouseholdId,
@@ -117,8 +112,24 @@ fn Tree.try_knock(
 
   if not @home(id).is_due_a_visit(@policy, now) or outlook.too_far.has(id) { return }
   @find_visitor(id, volunteers, outlook.knocks, now)
-  if @roster.holder_of(id) is :coordinator {
-    visitors = volunteers.filter(volunteer => @could_set_out(volunteer, id))
-    outlook.too_far = @out_of_range(outlook.knocks, visitors)
-  }
+  if @roster.holder_of(id) is :coordinator { @rule_out_knocks(edit outlook, id, volunteers) }
+}
+
+// Goes by the callers who have room for this household. Volunteers only get busier as a plan goes
+// on, and early households come first, so the others have no room for any later one either.
+fn Tree.rule_out_calls(self, edit outlook: Outlook, id: HouseholdId, volunteers: [HouseholdId]) {
+  proved require @lists_volunteers(id, volunteers)
+  claim @narrows(outlook, old outlook, id)
+
+  callers = volunteers.filter(volunteer => @has_room_for_call(volunteer, id))
+  outlook.languages = @callers_languages(callers)
+}
+
+// In the same way, goes by the walkers who could set out for this household.
+fn Tree.rule_out_knocks(self, edit outlook: Outlook, id: HouseholdId, volunteers: [HouseholdId]) {
+  proved require @lists_volunteers(id, volunteers)
+  claim @narrows(outlook, old outlook, id)
+
+  visitors = volunteers.filter(volunteer => @could_set_out(volunteer, id))
+  outlook.too_far = @out_of_range(outlook.knocks, visitors)
 }

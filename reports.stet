@@ -280,13 +280,10 @@ fn Tree.cross_off(edit self, id: HouseholdId, reporter: Person?, at: Moment, out
     @roster.walk_follows(old @roster, volunteer, event)
   }
 
-  proof if @roster.holder_of(id) is :neighbor(holder) {
-    task = @task_of(holder)
-    is_own = reporter == :neighbor(holder)
-    @filter_keeps_early_first(task.households(), id)
-    @rest_is_sound(holder, task, task.without(id, is_own), id, is_own)
+  @roster.cross_off(id, reporter, outcome, @homes)
+  proof if (old @roster).holder_of(id) is :neighbor(holder) {
+    (old self).rest_is_sound(holder, @roster.task_of(holder), id, reporter == :neighbor(holder))
   }
 
-  @roster.cross_off(id, reporter, outcome, @homes)
   if reporter is :neighbor(volunteer) { @roster.note_report(volunteer, id, at) }
 }

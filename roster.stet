@@ -44,7 +44,7 @@ pub type Roster {
   claim every _, task in @tasks { task.has_distinct_doors() }
   claim every _, task in @told { task.has_distinct_doors() }
   // Only someone who has a task has an entry or a timer.
-  claim every _, task in @tasks { task is not :nothing }
+  claim every _, task in @tasks { not task.is_empty() }
   claim every volunteer, _ in @quiet_since { @tasks.has(volunteer) }
   // Nobody has a task while they're walking home.
   claim every volunteer, _ in @walks_home { not @tasks.has(volunteer) }
@@ -64,6 +64,7 @@ pub fn Roster.holder_of(self, id: HouseholdId) -> Person {
 // Replaces a volunteer's task. The households that it leaves out go back to the coordinator.
 pub fn Roster.assign(edit self, volunteer: HouseholdId, task: Task) {
   proved require task is :nothing or not @is_walking_home(volunteer)
+  proved require task is :nothing or not task.is_empty()
   proved require task.has_distinct_doors()
   proved require every id: HouseholdId {
     if task.has(id) {
@@ -137,7 +138,12 @@ pub spec fn Roster.takes_back(self, before: Roster, id: HouseholdId, reporter: P
       @quiet_since.get(volunteer) == before.quiet_since.get(volunteer)
     })
     and every volunteer: HouseholdId {
-      @task_of(volunteer) == before.task_of(volunteer).without(id, reporter == :neighbor(volunteer))
+      (task, had) = (@task_of(volunteer), before.task_of(volunteer))
+      if had.has(id) {
+        task.is_rest_of(had, id, reporter == :neighbor(volunteer))
+      } else {
+        task == had
+      }
     }
 }
 

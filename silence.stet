@@ -36,6 +36,13 @@ fn Tree.stand_down(edit self, volunteer: HouseholdId, now: Moment) {
       and @found_silent(id) == if id == volunteer { now } else { (old self).found_silent(id) }
   }
 
+  claim @roster.is_free(volunteer)
+  claim every id: HouseholdId {
+    id == volunteer
+      or (@task_of(id) == (old self).task_of(id)
+        and @roster.quiet_since.get(id) == (old @roster).quiet_since.get(id))
+  }
+
   @roster.assign(volunteer, :nothing)
   edit home = @homes.get(volunteer) else panic("only a household can have a task")
   home.mark_silent(now)

@@ -1,5 +1,7 @@
 // What a volunteer is asked to do, and what's left of it once a household is crossed off.
 
+part proofs/tasks
+
 import ./households { HouseholdId }
 import ./streets { Route, StreetId }
 
@@ -58,6 +60,14 @@ pub fn Task.way_home(self) -> Route? {
   round.doors.last()?.way_home
 }
 
+pub spec fn Task.is_empty(self) -> Bool {
+  match self {
+    :nothing => true
+    :calls(ids) => ids.is_empty()
+    :visit(round) => round.doors.is_empty()
+  }
+}
+
 pub spec fn Task.has_distinct_doors(self) -> Bool {
   opaque
   :visit(round) = self else return true
@@ -75,6 +85,8 @@ pub fn Task.without(self, id: HouseholdId, is_own_report: Bool) -> Task {
       and every other: HouseholdId { result.has(other) == (other != id and @has(other)) }
   }
 
+  claim if @has_distinct_doors() and @has(id) { result.is_rest_of(self, id, is_own_report) }
+
   if not @has(id) { return copy self }
   rest: Task = match self {
     :nothing => :nothing
@@ -83,6 +95,20 @@ pub fn Task.without(self, id: HouseholdId, is_own_report: Bool) -> Task {
   }
 
   if rest.households().is_empty() { :nothing } else { rest }
+}
+
+// This is what's left of a task without one of its households.
+pub spec fn Task.is_rest_of(self, was: Task, id: HouseholdId, is_own_report: Bool) -> Bool {
+  opaque
+  (every other: HouseholdId { @has(other) == (other != id and was.has(other)) })
+    and (self is :nothing or not @is_empty())
+    and match self {
+      :nothing => true
+      :calls(ids) => was is :calls(had) and ids == had.filter(other => other != id)
+      :visit(round) => was is :visit(had)
+        and had.doors.find_where(door => door.household == id) is some(at)
+        and round.is_rest_of(had, at, at == 0 and is_own_report)
+    }
 }
 
 // Only a visitor's own report on their next door shows that they've walked its route. Any other

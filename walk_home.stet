@@ -98,6 +98,7 @@ fn Roster.leave_if_last(edit self, volunteer: HouseholdId, id: HouseholdId, home
     @starts_home(old self, other, from)
   }
 
+  proof @task_of(volunteer).has_someone()
   if not @is_free(volunteer) or @is_walking_home(volunteer) { return }
   told = @last_told(volunteer)
   door = told.door_of(id) else return

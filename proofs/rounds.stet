@@ -89,27 +89,39 @@ proof fn Tree.round_is_fair(
   prove not @is_full_of_early(before.task_of(visitor).households())
 }
 
+// What's left of a volunteer's task keeps the rules that the whole of it did.
 proof fn Tree.rest_is_sound(
   self,
-  visitor: HouseholdId,
-  task: Task,
+  volunteer: HouseholdId,
   rest: Task,
   id: HouseholdId,
   is_own: Bool,
 ) {
-  require task == @task_of(visitor) and task.has(id) and rest == task.without(id, is_own)
+  spec task = @task_of(volunteer)
+
+  require task.has(id) and rest.is_rest_of(task, id, is_own)
+
+  claim loses_only(rest, task, id, is_own)
+  claim if rest is :calls(ids) {
+    task is :calls(had)
+      and 0 < ids.size <= had.size
+      and @has_early_first(ids)
+      and every other in ids { had.has(other) }
+  }
+
   claim if rest is :visit(round) { 0 < round.doors.size <= @policy.doors_per_round }
 
   claim if rest is :visit(round) {
-    leads_to_doors(round, visitor, @homes, @streets.stretches)
+    leads_to_doors(round, volunteer, @homes, @streets.stretches)
       and avoids(round, @streets.closed)
       and has_early_doors_first(round, @homes)
   }
 
+  if task is :calls(had) { @filter_keeps_early_first(had, id) }
   if task is :visit(was)
       and rest is :visit(round)
       and was.doors.find_where(door => door.household == id) is some(gone) {
-    @rest_leads(visitor, was, round, gone, gone == 0 and is_own)
+    @rest_leads(volunteer, was, round, gone, gone == 0 and is_own)
   }
 }
 
