@@ -17,12 +17,12 @@ data Nearby { id: HouseholdId, meters: Int }
 fn Tree.nearby(self, from: HouseholdId, ids: [HouseholdId], limit: u32) -> List<Nearby> {
   claim every found in result {
     ids.has(found.id) and found.meters <= limit and every meters in 0..=Int(limit) {
-      @are_within(from, found.id, meters) == (found.meters <= meters)
+      @has_way(from, found.id, meters) == (found.meters <= meters)
     }
   }
 
   claim every id in ids {
-    if @are_within(from, id, limit) {
+    if @has_way(from, id, limit) {
       any found in result { found.id == id }
     }
   }
@@ -66,7 +66,7 @@ fn Tree.doors_in_range(self, visitor: HouseholdId, ids: [HouseholdId]) -> List<N
 
   offered = @home(visitor).offer.max_meters
   prove every id in ids {
-    @are_within(visitor, id, offered) == @could_walk_to(visitor, id)
+    @has_way(visitor, id, offered) == @could_walk_to(visitor, id)
   } by {
     if @place_of(id) is some(place) {
       @streets.has_way_back(@home(visitor).household.place, place, offered)

@@ -166,7 +166,7 @@ spec fn Tree.has_knocks_left(self, id: HouseholdId) -> Bool {
 }
 
 // Some open way between the two homes is no longer than this.
-spec fn Tree.are_within(self, from: HouseholdId, to: HouseholdId, meters: Int) -> Bool {
+spec fn Tree.has_way(self, from: HouseholdId, to: HouseholdId, meters: Int) -> Bool {
   @homes.get(from) is some(start)
     and @homes.get(to) is some(end)
     and @streets.has_way(start.household.place, end.household.place, meters)
