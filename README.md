@@ -4,19 +4,60 @@ A library for a messaging daemon in C. It decides who should call or visit whom 
 Every household starts with the coordinator. Each one that says it's safe becomes a caller, and gets up to three others who share a language. Two unanswered calls, a dead line or a language that no caller speaks lead to a knock by a neighbor who has offered to walk. A visitor is sent on a *round* of up to four nearby doors. After three unanswered knocks, or if nobody can get there, the household is shown to the coordinator as *stranded*. A visitor is given time to walk home, and is warned if their way back closes. One answer can stand for a whole *building*, which is all the households at a place.
 
 ## Try it
+This is [hosts/c/first.c](hosts/c/first.c). It makes a tree, signs up three households, reports an answer and asks for a plan.
+```c
+#include <inttypes.h>
+#include <stdio.h>
+#include "phonetree.h"
+
+int main(void) {
+  // Make a tree for a neighborhood of one street.
+  phonetree_Stretch street = {.street = 1, .from = 0, .to = 1, .meters = 100};
+  phonetree_Policy policy = phonetree_default_policy();
+  phonetree_TreeOrBadPolicy made = phonetree_Tree_new((phonetree_StretchSlice){&street, 1}, &policy);
+  if (made.kind != phonetree_TreeOrBadPolicy_ok) return 1;
+  phonetree_Tree tree = made.ok;
+
+  // Sign up three households. The third asks to be checked early.
+  phonetree_Text english = {"en", 2, 0};
+  for (int64_t id = 1; id <= 3; id++) {
+    phonetree_Household household = {
+      .id = id, .place = id % 2, .languages = {&english, 1, 0}, .has_phone = true, .is_early = id == 3};
+    if (phonetree_Tree_sign_up(&tree, &household).kind != phonetree_NothingOrRefusal_ok) return 1;
+  }
+
+  // Report that household 1 has texted that it's safe.
+  phonetree_Moment now = 0;
+  phonetree_Answer safe = {
+    .condition = phonetree_Condition_safe, .source = {.kind = phonetree_Source_own_message}, .at = now};
+  if (phonetree_Tree_report_answer(&tree, 1, &safe).kind != phonetree_NothingOrRefusal_ok) return 1;
+
+  // Plan, and send the calls. A real daemon also sends the other tasks and the warnings.
+  phonetree_Plan plan = phonetree_Tree_plan(&tree, now);
+  for (size_t i = 0; i < plan.assignments.size; i++) {
+    const phonetree_Assignment *message = &plan.assignments.data[i];
+    if (message->task.kind != phonetree_Task_calls) continue;
+    for (size_t j = 0; j < message->task.calls.size; j++) {
+      printf("to %" PRId64 ": please call %" PRId64 "\n", message->volunteer, message->task.calls.data[j]);
+    }
+  }
+
+  phonetree_drop_Plan(&plan);
+  phonetree_drop_Tree(&tree);
+}
+```
+Build the library and run the program from the top of this project. The first build takes several minutes, since it checks every proof.
 ```sh
 stet release phonetree.stet --lib c -o out
-cc -O2 -iquote out hosts/c/demo.c out/phonetree_rt.c out/libphonetree.a -pthread -o out/demo
-out/demo
+cc -O2 -iquote out hosts/c/first.c out/phonetree_rt.c out/libphonetree.a -pthread -o out/first
+out/first
 ```
-[hosts/c/demo.c](hosts/c/demo.c) is the caller to start from. It plays one morning, which begins:
+It prints:
 ```text
-8:00 Ada texts that she's safe.
-     to Ada: please call Eve, Ben, Cruz
-8:02 Cruz texts that he's safe.
-     to Ada: please call Eve, Ben
-     to Cruz: please call Diaz, Fox
+to 1: please call 3
+to 1: please call 2
 ```
+To start a real daemon, copy [hosts/c/demo.c](hosts/c/demo.c), which builds in the same way. It plays [a whole morning](hosts/c/demo.txt), with a silent caller, a round of visits and flooded streets.
 
 ## Calling it
 Each name below begins with `phonetree_Tree_`, and out/phonetree.h describes them all.

@@ -9,6 +9,16 @@ compile() {
     -pthread -o "dist/$1"
 }
 
+# Prints the code block in README.md that's in this language.
+readme_block() {
+  awk -v start='```'"$1" '/^```/ { inside = ($0 == start); next } inside' README.md
+}
+
+readme_block c | diff - hosts/c/first.c
+compile first
+dist/first > dist/first.txt
+readme_block text | diff - dist/first.txt
+
 compile demo
 dist/demo > dist/demo.txt
 diff hosts/c/demo.txt dist/demo.txt
