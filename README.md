@@ -90,15 +90,33 @@ Each name below begins with `phonetree_Tree_`, and out/phonetree.h describes the
 - Text that isn't UTF-8, an unknown `kind` or an impossible time aborts the process, so check those first. If every call on a tree is inside `phonetree_TRY` with one heap, the process survives, but the tree is lost.
 - A tree lives in memory, and the same calls always give the same results. To recover from a restart, log your calls, including each `plan`, and make them again without sending anything.
 
-### The library doesn't know where anyone is
-- The time home is an estimate, at a second for each meter. Someone who is slower gets no warning once it's up, and may be given a task.
-- A warning's route starts at the door that they're taken to have left, wherever they've got to. If they say where they are, ask for a `route` from there.
-- That door is the last one to be crossed off, even by someone else's answer. If the round was called off, it's the last one that the visitor reported on, though they may have walked on since.
-- That door's way home may not be the one that they were sent, which is the last door's in the round as a plan last sent it. A closed street on either brings a warning, and after that only the warning's route is watched. **The time home still goes by that door's way alone,** so someone on a longer sent way gets no warning once it's up. The warning's route starts at that door too, even if they left from another.
-- A visitor whose round is called off before they've reported on any door counts as home, and gets no warning, unless others have answered for every door. Any new round starts at their home.
-- What's left of a round starts at the last door that the visitor reported on in its turn, or else at their home. So it may include streets that they've already walked.
+## Limits
+### Answers
+- Word from someone who hasn't signed up is refused as `unknown_household`, even if it's a need for help, so **report it as the coordinator's hearsay.**
+- **A false alarm for a building is cleared one household at a time,** since a "safe" for the building replaces only the named household's answer.
+- An old "safe" for a building goes to every household there that's unreached when it comes, even one that signed up after its date or where nobody has been home since.
+- A building's need for help keeps its source for every household, so `needing_help` can show a message or a call for one that nobody has heard from.
 
-### Speed
+### Calls and knocks
+- A dead line is never called again, since there's no way to say that the phones are back.
+- A household whose line is dead still becomes a caller if it says that it's safe from a borrowed phone, so its list may wait until it's found silent.
+- A caller who is working can be found silent, since they earn no time by reporting on a household that a plan has already taken off their list, or by being given an early one.
+- A caller's held-up "no answer" can count as a knock if they've since been sent to that door, which gets their real miss refused and puts off the next knock.
+- An early knock can wait while a walker who can't reach it starts on an ordinary door, since a plan never swaps visitors to cover more early households.
+- A visitor who never reports isn't found silent while closures keep replacing their round, since each new round is timed afresh.
+
+### The library doesn't know where anyone is
+- The time home is an estimate, at a second for each meter, so someone who is slower gets no warning once it's up, and may be given a task.
+- A visitor is taken to start home from the last door to be crossed off, even by someone else's answer. If their round was called off, it's the last door that they reported on, though they may have walked on since.
+- A warning's route starts at that door, wherever they've got to. If they say where they are, ask for a `route` from there.
+- That door's way home may not be the *sent way*, which is the last door's in the round as a plan last sent it. A closed street on either brings a warning, and after that only the warning's route is watched. The time home goes by that door's way alone, so someone on a longer sent way gets no warning once it's up.
+- A visitor whose round is called off before they've reported on any door counts as home, unless others answer for every door before the next plan. Any new round starts at their home.
+- So a visitor who is cut off on the way to their first door is only told to stop, and nobody hears that they have no way home.
+- A visitor who still has a round, or has been found silent, gets no warning even if closures cut them off.
+- What's left of a round starts at the last door that the visitor reported on in its turn, or else at their home, so it may include streets that they've already walked.
+- A visitor's hearsay about their next door counts as their being there, so their round may lose a street that they're still on.
+
+## Speed
 In simulated storms, a plan took 0.1 ms on average for 500 households, 0.3 ms for 2,000 and 1 to 1.5 ms for 5,000. A restart makes every plan again, which for 5,000 households took 5 s, or 7 s with half of them behind a flood.
 
 A plan that gives out thousands of tasks at once grows with the square of the households. Having half of them call the rest, or sending a fifth out on rounds when each can reach every door, took up to 0.2 s for 2,000, 0.8 s for 5,000 and 15 s for 20,000. Warning 2,500 visitors at once took under 0.2 s. A need for help for a building of 19,000 households, of which 4,000 had a task, took 70 ms.
