@@ -228,6 +228,8 @@ proof fn Tree.turn_starts(
 
   id = queue[at]
   @knocks_still_hold(start, id, outlook.unphoned, outlook.knocks, now)
+
+  // Early households head the queue, so by an ordinary one's turn they've all had theirs.
   prove @is_early(id) or every other: HouseholdId {
     not (@is_early(other) and @is_passed_over(other, now, start))
   }

@@ -43,7 +43,6 @@ proof fn Tree.stop_follows_answer(
     stopped.walk_follows(@roster, volunteer, @answer_event(volunteer, id, answer))
   }
 
-  prove not @task_of(id).has(id)
   stays_a_round(crossed.task_of(id), @task_of(id), id, reporter == :neighbor(id))
   prove every volunteer: HouseholdId {
     stopped.walk_follows(@roster, volunteer, @answer_event(volunteer, id, answer))

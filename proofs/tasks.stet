@@ -5,6 +5,5 @@ part of tasks
 pub proof fn Task.has_someone(self) {
   claim @is_empty() or any id: HouseholdId { @has(id) }
 
-  if self is :calls(ids) and ids.first() is some(id) { prove @has(id) }
   if self is :visit(round) and round.doors.first() is some(door) { prove @has(door.household) }
 }
