@@ -169,7 +169,7 @@ Stet's compiler proves the following for any map, any policy and any run of call
 ### 5. Closed streets
 - No route or way home in a round has a closed street, and a street stays closed until it's opened.
 - After a plan, nobody who is walking home has a closed street on their way home or their sent way.
-- A plan has one warning for each of them who had one, and no other. The warnings go by the volunteers' numbers, and name just the closed streets on those ways.
+- A plan warns each of them who had a closed street on either, once, and nobody else. The warnings go by the volunteers' numbers, and name just the closed streets on those ways.
 - A warning's route is open, leads home from the door, and becomes their way home. If there's none, their offer is withdrawn, and a plan changes no other offer.
 
 ### 6. From calls to knocks
