@@ -4,8 +4,8 @@ import ../households { Answer, Condition, Household, Miss, Offer, Source }
 import ../phonetree { HelpNeeded, Tree }
 import ../roster { Assignment }
 import ../streets { StreetId }
-import ./helpers { id, minute, neighbor }
 import ../tasks { Round }
+import ./helpers { id, minute, neighbor }
 import ./storm_record { Record, Resident, SentMiss, stop_of }
 
 pub data Storm {
